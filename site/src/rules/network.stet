@@ -1,0 +1,61 @@
+// The lines that the user draws and shifts.
+import ./region { Town }
+
+pub const most_stops = 12
+
+pub type Minute = Int where 0 <= it < 60
+
+// A line is known by its color, so there can be only as many lines as liveries.
+pub table Livery | title: Str | color: u32 {
+  red            | "Red"      | 0xff5d5d
+  blue           | "Blue"     | 0x4f9dff
+  gold           | "Gold"     | 0xffc93c
+  green          | "Green"    | 0x5fdc6e
+  violet         | "Violet"   | 0xb583ff
+  teal           | "Teal"     | 0x35dfd6
+  pink           | "Pink"     | 0xff7fcb
+  orange         | "Orange"   | 0xff9340
+  lime           | "Lime"     | 0xcdf04a
+  silver         | "Silver"   | 0xcfd8e6
+}
+
+pub type Stops = List<Town> where 2 <= it.size <= most_stops and Set.of(it).size == it.size
+
+// `shift` is the minute of each hour at which a train leaves the first stop.
+pub data Line { key livery: Livery, stops: Stops, shift: Minute }
+
+pub type Network { pub readonly lines: List<Line> }
+
+pub fn Network.new() -> Network { Network { lines: [] } }
+
+pub fn Network.line(self, livery: Livery) -> Line? {
+  @lines.first_where(line => line.livery == livery)
+}
+
+pub fn Network.spare_livery(self) -> Livery? {
+  Livery.all.first_where(livery => @line(livery) is none)
+}
+
+// Returns the new line's livery, or none if they're all in use.
+pub fn Network.add(edit self, stops: Stops, shift: Minute) -> ignorable Livery? {
+  livery = try @spare_livery()
+  @lines.push(Line { livery, stops, shift })
+  livery
+}
+
+pub fn Network.remove(edit self, livery: Livery) { @lines.retain(line => line.livery != livery) }
+
+pub fn Network.with_shift(self, livery: Livery, shift: Minute) -> Network {
+  Network {
+    lines: @lines.map(line => if line.livery == livery { Line { ..line, shift } } else { line }),
+  }
+}
+
+// A station is a set of rings around a clock, with one for each line that calls there.
+pub fn Network.ring_count(self, town: Town) -> Size { @lines.count(line => line.stops.has(town)) }
+
+// Rings count outward from 0, and older lines have the inner ones.
+pub fn Network.ring(self, livery: Livery, town: Town) -> Size {
+  calling = @lines.filter(line => line.stops.has(town))
+  calling.find_where(line => line.livery == livery) else panic("the line doesn't call there")
+}
