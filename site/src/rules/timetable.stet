@@ -1,0 +1,110 @@
+// The hourly timetable that a network's lines make. Times are whole minutes.
+import ./network { Line, Livery, Network }
+import ./region { Town }
+
+pub type Direction = outward | back
+
+// One direction of a line.
+pub data Service { livery: Livery, direction: Direction }
+
+// One run of a service, from end to end. It's known by the hour in which it starts.
+pub data Train { service: Service, hour: Int }
+
+// Each ring of a station has a platform for each direction.
+pub data Platform { ring: Size, direction: Direction }
+
+// Where someone is at some time. With no platform, they're out in the street.
+pub data Position { town: Town, platform: Platform? = none, time: Int }
+
+pub const entrance_minutes = 3
+
+// Staying on a train takes no time, and a change takes longer the more rings there are to cross.
+pub fn walking_minutes(from: Platform?, to: Platform) -> Int {
+  claim if from == to { result == 0 } else { result >= 2 }
+
+  start = from else return entrance_minutes
+  if start == to { 0 } else { 2 + (start.ring - to.ring).abs() / 2 }
+}
+
+// A service's ride from one stop to the next. `departs` counts from the top of the hour in which
+// the train starts, so it passes 60 on a long line.
+pub data Hop {
+  service: Service,
+  from: Town,
+  to: Town,
+  from_platform: Platform,
+  to_platform: Platform,
+  departs: Int,
+  minutes: Int,
+} where minutes > 0
+
+// A hop, as it's made by the train of one hour.
+pub data Leg { hop: Hop, hour: Int }
+
+pub fn Leg.departs(self) -> Int { @hour * 60 + @hop.departs }
+
+pub fn Leg.arrives(self) -> Int { @departs() + @hop.minutes }
+
+pub fn Leg.train(self) -> Train { Train { service: @hop.service, hour: @hour } }
+
+pub fn Leg.end(self) -> Position {
+  Position { town: @hop.to, platform: @hop.to_platform, time: @arrives() }
+}
+
+pub fn Position.can_catch(self, leg: Leg) -> Bool {
+  @town == leg.hop.from
+    and @time + walking_minutes(@platform, leg.hop.from_platform) <= leg.departs()
+}
+
+// The hour of the first train on this hop that someone at its station can catch.
+pub fn Hop.first_hour(self, at: Position) -> Int {
+  (at.time + walking_minutes(at.platform, @from_platform) - @departs).ceil_div(60)
+}
+
+// Each service's hops come together, in the order that its trains make them.
+pub fn hops(network: Network) -> List<Hop> {
+  network.lines.flat_map(
+    line => service_hops(network, line, :outward) + service_hops(network, line, :back)
+  )
+}
+
+pub fn service_hops(network: Network, line: Line, direction: Direction) -> List<Hop> {
+  stops = if direction == :outward { line.stops } else { line.stops.reversed() }
+  var found = List<Hop>(), departs = first_departure(line, direction)
+  for stop in 1..stops.size {
+    (from, to) = (stops[stop - 1], stops[stop])
+    minutes = region.running_minutes(from, to)
+    found.push(Hop {
+      service: Service { livery: line.livery, direction },
+      from,
+      to,
+      from_platform: Platform { ring: network.ring(line.livery, from), direction },
+      to_platform: Platform { ring: network.ring(line.livery, to), direction },
+      departs,
+      minutes,
+    })
+
+    departs += minutes + to.rank.dwell_minutes
+  }
+
+  found
+}
+
+// The way back mirrors the way out about the top of the hour, as in the Swiss timetable: if trains
+// leave for somewhere at :10, they arrive from there at :50. So a connection that works in one
+// direction works just as well in the other.
+pub fn first_departure(line: Line, direction: Direction) -> Int {
+  match direction {
+    :outward => line.shift
+    :back => (-line.shift - end_to_end_minutes(line)).floor_mod(60)
+  }
+}
+
+pub fn end_to_end_minutes(line: Line) -> Int {
+  var minutes = line.stops[1..line.stops.size - 1].sum(town => town.rank.dwell_minutes)
+  for stop in 1..line.stops.size {
+    minutes += region.running_minutes(line.stops[stop - 1], line.stops[stop])
+  }
+
+  minutes
+}
