@@ -1,0 +1,154 @@
+// Finds the earliest arrival that a timetable allows.
+//
+// The timetable repeats, so it's enough to know, for each goal and each hop, when someone who rides
+// that hop in hour 0 can be at the goal. Any journey is then read off a station's departure board.
+import ./journey { arrival, connects, final_arrival, is_chain, is_journey, starts_with }
+import ./region { Town }
+import ./timetable { Hop, Leg, Platform, Position, walking_minutes }
+
+part proofs/planner
+
+// The first leg of a journey, and when that journey ends.
+pub data Choice { leg: Leg, arrives: Int }
+
+// `boards` has the positions of the hops that leave each town, and `arrivals` has a row for each
+// goal.
+pub type Planner {
+  pub readonly hops: List<Hop>,
+  boards: List<List<Size>>,
+  arrivals: List<List<Int?>>,
+}
+  claim are_boards(@hops, @boards)
+  claim @arrivals.size == Town.all.size
+  claim every goal: Town { is_settled(@hops, goal, @arrivals[Int(goal)]) }
+
+pub fn Planner.new(take hops: List<Hop>) -> Planner {
+  claim result.hops == hops
+
+  boards = List.filled_by(Town.all.size, i => board(hops, Town.all[i]))
+  arrivals = List.filled_by(Town.all.size, i => arrivals_at(hops, boards, Town.all[i]))
+  Planner { hops, boards, arrivals }
+}
+
+fn board(hops: [Hop], town: Town) -> List<Size> {
+  claim is_board(hops, town, result)
+
+  var leaving = List<Size>()
+  for i, hop in hops {
+    invariant is_board(hops[..i], town, leaving)
+
+    if hop.from == town { leaving.push(i) }
+  }
+
+  leaving
+}
+
+// Works out each hop's answer from the others', until none changes. Going backward carries an
+// answer along a whole line in one round.
+fn arrivals_at(hops: [Hop], boards: [List<Size>], goal: Town) -> List<Int?> {
+  proved require are_boards(hops, boards)
+  claim is_settled(hops, goal, result)
+
+  var arrivals: List<Int?> = List.filled(hops.size, none)
+  loop {
+    var has_changed = false
+    for i, hop in reverse hops {
+      invariant has_changed
+        or every j in i + 1..hops.size { is_settled_at(hops, goal, arrivals, j) }
+
+      end = Leg { hop, hour: 0 }.end()
+      soonest = if hop.to == goal {
+        some(end.time)
+      } else {
+        best_choice(hops, boards[Int(hop.to)], arrivals, end)?.arrives
+      }
+
+      if soonest != arrivals[i] { (arrivals[i], has_changed) = (soonest, true) }
+    }
+
+    if not has_changed { return arrivals }
+  }
+}
+
+// Of two trains that get someone there equally soon, they take the one that's the shorter walk. So
+// nobody leaves a train for nothing.
+fn best_choice(hops: [Hop], leaving: [Size], arrivals: [Int?], at: Position) -> Choice? {
+  proved require is_board(hops, at.town, leaving) and arrivals.size == hops.size
+  claim none_is_sooner(hops, arrivals, at.town, at.platform, at.time, result?.arrives)
+  claim if result is some(choice) {
+    any i in 0..hops.size { offers(hops[i], arrivals[i], at, choice) }
+  }
+
+  var best: Choice? = none, shortest_walk = 0
+  for seen, i in leaving {
+    invariant every k in 0..seen {
+      is_no_sooner(hops[leaving[k]], arrivals[leaving[k]], at.platform, at.time, best?.arrives)
+    }
+
+    invariant if best is some(choice) {
+      any j in 0..hops.size { offers(hops[j], arrivals[j], at, choice) }
+    }
+
+    in_hour_zero = arrivals[i] else continue
+    hour = hops[i].first_hour(at)
+    (arrives, walk) =
+      (in_hour_zero + hour * 60, walking_minutes(at.platform, hops[i].from_platform))
+    if best is some(other) and (other.arrives, shortest_walk) <= (arrives, walk) { continue }
+    (best, shortest_walk) = (Choice { leg: Leg { hop: hops[i], hour }, arrives }, walk)
+  }
+
+  best
+}
+
+// The train to take next. Passengers ask this when they set out, and again at every stop.
+pub fn Planner.choose(self, at: Position, goal: Town) -> Choice? {
+  claim if result is some(choice) { @hops.has(choice.leg.hop) and starts_with(at, choice.leg) }
+
+  // No journey arrives sooner, and none is overlooked.
+  claim every other: List<Leg> {
+    if is_journey(@hops, at, other, goal) {
+      result is some(choice) and choice.arrives <= final_arrival(other)
+    }
+  } by {
+    no_journey_is_sooner(@hops, goal, @arrivals[Int(goal)], at, other, result?.arrives)
+  }
+
+  best_choice(@hops, @boards[Int(at.town)], @arrivals[Int(goal)], at)
+}
+
+// The whole journey that comes of asking `choose` at every stop.
+pub fn Planner.plan(self, start: Position, goal: Town) -> List<Leg>? {
+  claim (result is none) == (@choose(start, goal) is none)
+  claim if result is some(legs) {
+    is_journey(@hops, start, legs, goal) and @choose(start, goal)?.arrives == final_arrival(legs)
+  }
+
+  claim every other: List<Leg> {
+    if is_journey(@hops, start, other, goal) {
+      result is some(legs) and final_arrival(legs) <= final_arrival(other)
+    }
+  }
+
+  first = try @choose(start, goal)
+  var leg = first.leg
+  var legs: List<Leg> = [leg]
+  while leg.hop.to != goal {
+    invariant is_journey(@hops, start, legs, leg.hop.to) and legs[legs.size - 1] == leg
+    invariant leads_to(@hops, @arrivals[Int(goal)], leg, first.arrives)
+
+    next = @choose(leg.end(), goal) else panic("a journey that was promised has no next leg")
+    proof next_choice_keeps_promise(
+      @hops,
+      goal,
+      @arrivals[Int(goal)],
+      leg,
+      first.arrives,
+      leg.end(),
+      next,
+    )
+    leg = next.leg
+    legs.push(leg)
+  }
+
+  legs
+}

@@ -1,0 +1,64 @@
+import ./network { Minute, Network }
+import ./samples
+
+// Red reaches Averne at :13, and it's a walk of two minutes from there to Blue.
+fn change_at_averne(blue_leaves: Minute) -> Planner {
+  var lines = Network()
+  lines.add([:hollin, :averne], 0)
+  lines.add([:averne, :juniper], blue_leaves)
+  Planner(timetable.hops(lines))
+}
+
+test "a change needs time to cross the platforms, and a minute less costs an hour" {
+  start = Position { town: :hollin, time: 57 }
+  expect change_at_averne(15).choose(start, :juniper)?.arrives == 88
+  expect change_at_averne(14).choose(start, :juniper)?.arrives == 147
+}
+
+test "there's no plan for a town that no line reaches, or with no lines at all" {
+  start = Position { town: :hollin, time: 0 }
+  expect change_at_averne(15).plan(start, :quill) is none
+  expect Planner([]).plan(start, :averne) is none
+}
+
+test "someone lets a slow train go if a later one arrives sooner" {
+  var lines = Network()
+  lines.add([:hollin, :kestle, :juniper, :averne], 5)
+  lines.add([:hollin, :averne], 30)
+  legs = Planner(timetable.hops(lines)).plan(Position { town: :hollin, time: 0 }, :averne)
+    else panic("no plan")
+  expect legs.map(leg => (leg.hop.service.livery, leg.arrives())) == [(:blue, 43)]
+}
+
+test "nobody changes to a train that gets them there no sooner" {
+  var lines = Network()
+  lines.add([:averne, :juniper], 17)
+  lines.add([:hollin, :averne, :juniper], 0)
+  legs = Planner(timetable.hops(lines)).plan(Position { town: :hollin, time: 0 }, :juniper)
+    else panic("no plan")
+  expect legs.map(leg => leg.hop.service.livery) == [:blue, :blue]
+}
+
+// Goes through a day a minute at a time, and takes every train that can be caught.
+fn slow_earliest_arrival(hops: [Hop], start: Position, goal: Town) -> Int? {
+  var reached: List<Position> = [start], is_ridden = List.filled(hops.size, false)
+  for time in start.time..start.time + 24 * 60 {
+    for i, hop in hops {
+      if is_ridden[i] or (time - hop.departs) % 60 != 0 { continue }
+      leg = Leg { hop, hour: (time - hop.departs) / 60 }
+      if reached.any(position => position.can_catch(leg)) {
+        is_ridden[i] = true
+        reached.push(leg.end())
+      }
+    }
+  }
+
+  reached[1..].filter(position => position.town == goal).map(position => position.time).min()
+}
+
+test "plans agree with a search of every train" (seed: u32, from: u8, to: u8, time: i16) {
+  hops = timetable.hops(samples.random_network(seed))
+  (start, goal) = (Position { town: samples.town(from), time }, samples.town(to))
+  legs = Planner(hops).plan(start, goal) else []
+  expect legs.last().map(leg => leg.arrives()) == slow_earliest_arrival(hops, start, goal)
+}
