@@ -1,0 +1,70 @@
+// Judges a timetable by its passengers' journeys, and finds the best shift of one line.
+import ./demand { Errand, people_per_errand }
+import ./network { Livery, Minute, Network }
+import ./planner { Planner }
+import ./region { Town }
+import ./timetable { Position }
+
+// A journey's time runs from when someone is ready to leave until they arrive.
+pub fn journey_minutes(routes: Planner, from: Town, to: Town, time: Int) -> Int? {
+  choice = try routes.choose(Position { town: from, time }, to)
+  choice.arrives - time
+}
+
+// The total planned journey time of every passenger, there and back. Someone who has no way to get
+// there plans no journey. No shift changes who they are, since another train always comes.
+pub fn total_minutes(lines: Network, errands: [Errand]) -> Int {
+  routes = Planner(timetable.hops(lines))
+  var total = 0
+  for errand in errands {
+    total += journey_minutes(routes, errand.home, errand.away, errand.minute) else 0
+    total += journey_minutes(routes, errand.away, errand.home, errand.minute) else 0
+  }
+
+  total * people_per_errand
+}
+
+// What each of a line's 60 shifts would do to a network, with the other lines as they are.
+pub fn totals_by_shift(lines: Network, livery: Livery, errands: [Errand]) -> List<Int> {
+  claim result.size == 60
+  claim every shift: Minute {
+    result[shift] == total_minutes(lines.with_shift(livery, shift), errands)
+  }
+
+  List.filled_by(60, shift => total_minutes(lines.with_shift(livery, shift), errands))
+}
+
+pub data Suggestion { shift: Minute, minutes_saved: Int }
+
+// Returns none if the line is at its best already.
+pub fn suggest(lines: Network, livery: Livery, errands: [Errand]) -> Suggestion? {
+  spec advised = if result is some(suggestion) {
+    lines.with_shift(livery, suggestion.shift)
+  } else {
+    lines
+  }
+
+  // Taking the advice never increases the total, and no other shift of the line would do better.
+  claim total_minutes(advised, errands) <= total_minutes(lines, errands)
+  claim every shift: Minute {
+    total_minutes(advised, errands) <= total_minutes(lines.with_shift(livery, shift), errands)
+  }
+
+  claim if result is some(suggestion) {
+    0 < suggestion.minutes_saved == total_minutes(lines, errands) - total_minutes(advised, errands)
+  }
+
+  (now, totals) = (total_minutes(lines, errands), totals_by_shift(lines, livery, errands))
+  var best: Minute = 0
+  for shift in 0..60 {
+    invariant every earlier in 0..shift { totals[best] <= totals[earlier] }
+
+    if totals[shift] < totals[best] { best = shift }
+  }
+
+  if totals[best] < now {
+    Suggestion { shift: best, minutes_saved: now - totals[best] }
+  } else {
+    none
+  }
+}
