@@ -1,0 +1,115 @@
+// The passengers, as they go back and forth through the timetable.
+import ./demand { Errand, people_per_errand }
+import ./ledger { Ledger, Place, Wait }
+import ./network { Minute, Network }
+import ./planner { Planner }
+import ./region { Town }
+import ./timetable { Leg, Position, entrance_minutes, walking_minutes }
+
+// The journey that a passenger is on, or will make next. They're ready to leave at `sets_out`.
+pub data Trip { origin: Town, goal: Town, sets_out: Int }
+
+// `due` has the time at which each passenger next does something. Everything that was due by `now`
+// has happened.
+pub type Traffic {
+  pub readonly routes: Planner,
+  pub readonly ledger: Ledger,
+  pub readonly trips: List<Trip>,
+  pub readonly now: Int,
+  due: List<Int>,
+}
+
+// Everyone begins at home, and sets out within three hours.
+pub fn Traffic.new(lines: Network, errands: [Errand], now: Int) -> Traffic {
+  trips = List.filled_by(errands.size * people_per_errand, passenger => {
+    errand = errands[passenger / people_per_errand]
+    sets_out = next_time_at(errand.minute, now + passenger % 3 * 60)
+    Trip { origin: errand.home, goal: errand.away, sets_out }
+  })
+
+  (homes, due) = (trips.map(trip => trip.origin), trips.map(trip => trip.sets_out))
+  Traffic { routes: Planner(timetable.hops(lines)), ledger: Ledger(homes), trips, now, due }
+}
+
+fn next_time_at(minute: Minute, after: Int) -> Int { after + 60 - (after - minute).floor_mod(60) }
+
+// Returns the passengers who did something. Trains are never full, so passengers don't affect each
+// other, and each can be brought up to date alone.
+pub fn Traffic.run_until(edit self, time: Int) -> ignorable List<Size> {
+  require time >= @now
+
+  var active = List<Size>()
+  for passenger in 0..@due.size {
+    if @due[passenger] > time { continue }
+    while @due[passenger] <= time { @act(passenger) }
+    active.push(passenger)
+  }
+
+  @now = time
+  @ledger.forget_before(time / 60 - 24)
+  active
+}
+
+fn Traffic.act(edit self, passenger: Size) {
+  time = @due[passenger]
+  match copy @ledger.places[passenger] {
+    :in_town(town) => @set_out(passenger, Position { town, time })
+    :waiting(wait) => @put(passenger, :riding(wait.leg), wait.leg.arrives())
+    :riding(leg) => @reach_stop(passenger, leg, time)
+  }
+}
+
+fn Traffic.put(edit self, passenger: Size, place: Place, until: Int) {
+  @ledger.move(passenger, place)
+  @due[passenger] = until
+}
+
+// People stay in town until their train is nearly due, so a station's crowd is mostly changing.
+fn Traffic.set_out(edit self, passenger: Size, at: Position) {
+  choice = @routes.choose(at, @trips[passenger].goal) else {
+    @due[passenger] += 60
+    return
+  }
+
+  minutes_to_spare = passenger % 5
+  leaves_town = choice.leg.departs() - entrance_minutes - minutes_to_spare
+  if leaves_town > at.time {
+    @due[passenger] = leaves_town
+  } else {
+    @wait_for(passenger, choice.leg, at)
+  }
+}
+
+fn Traffic.reach_stop(edit self, passenger: Size, leg: Leg, time: Int) {
+  (at, goal) = (Position { ..leg.end(), time }, @trips[passenger].goal)
+  if at.town == goal { return @finish(passenger, time) }
+  next = @routes.choose(at, goal)?.leg else return @strand(passenger, at.town, time)
+  if next.train() == leg.train() {
+    @put(passenger, :riding(next), next.arrives())
+  } else {
+    @wait_for(passenger, next, at)
+  }
+}
+
+fn Traffic.wait_for(edit self, passenger: Size, leg: Leg, from: Position) {
+  ready = from.time + walking_minutes(from.platform, leg.hop.from_platform)
+  wait = Wait { leg, since: from.time, ready, is_changing: from.platform is not none }
+  @put(passenger, :waiting(wait), leg.departs())
+}
+
+fn Traffic.finish(edit self, passenger: Size, time: Int) {
+  Trip { origin, goal, sets_out } = @trips[passenger]
+  shortest_stay = 10 + passenger % 67
+  @trips[passenger] = Trip {
+    origin: goal,
+    goal: origin,
+    sets_out: next_time_at(sets_out.floor_mod(60), time + shortest_stay),
+  }
+
+  @put(passenger, :in_town(goal), @trips[passenger].sets_out)
+}
+
+// Someone who has no way on goes into town until there is one.
+fn Traffic.strand(edit self, passenger: Size, town: Town, time: Int) {
+  @put(passenger, :in_town(town), time + 1)
+}
