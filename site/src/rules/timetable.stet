@@ -51,6 +51,14 @@ pub fn Leg.end(self) -> Position {
   Position { town: @hop.to, platform: @hop.to_platform, time: @arrives() }
 }
 
+// The same ride in another timetable, on the train that's nearest to it in time.
+pub fn Leg.shifted_to(self, others: [Hop]) -> Leg? {
+  hop = try others.first_where(
+    other => other.from == @hop.from and other.to == @hop.to and other.service == @hop.service
+  )
+  Leg { hop, hour: (@departs() - hop.departs + 30).floor_div(60) }
+}
+
 pub fn Position.can_catch(self, leg: Leg) -> Bool {
   @town == leg.hop.from
     and @time + walking_minutes(@platform, leg.hop.from_platform) <= leg.departs()

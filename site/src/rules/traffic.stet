@@ -113,3 +113,40 @@ fn Traffic.finish(edit self, passenger: Size, time: Int) {
 fn Traffic.strand(edit self, passenger: Size, town: Town, time: Int) {
   @put(passenger, :in_town(town), time + 1)
 }
+
+// ## Changing the timetable
+
+// Everyone who's on their way plans again from where they are.
+pub fn Traffic.adopt(edit self, lines: Network) {
+  @routes = Planner(timetable.hops(lines))
+  for passenger in 0..@due.size {
+    match copy @ledger.places[passenger] {
+      :in_town(_) => @due[passenger] = max(@trips[passenger].sets_out, @now + 1)
+      :waiting(wait) => @choose_again(passenger, wait)
+      :riding(leg) => @move_with_train(passenger, leg)
+    }
+  }
+}
+
+fn Traffic.choose_again(edit self, passenger: Size, wait: Wait) {
+  hop = wait.leg.hop
+  at = Position { town: hop.from, platform: hop.from_platform, time: max(wait.ready, @now + 1) }
+  leg = @routes.choose(at, @trips[passenger].goal)?.leg
+    else return @strand(passenger, at.town, @now)
+  ready = at.time + walking_minutes(at.platform, leg.hop.from_platform)
+  @put(passenger, :waiting(Wait { ..wait, leg, ready }), leg.departs())
+}
+
+// A shift slides a train along its line with its riders, but never carries them past their stop.
+// If the line has gone, they're put back at the last one.
+fn Traffic.move_with_train(edit self, passenger: Size, before: Leg) {
+  goal = @trips[passenger].goal
+  var leg = before.shifted_to(@routes.hops) else return @strand(passenger, before.hop.from, @now)
+  while leg.arrives() <= @now and leg.hop.to != goal {
+    next = @routes.choose(leg.end(), goal)?.leg else break
+    if next.train() != leg.train() { break }
+    leg = next
+  }
+
+  @put(passenger, :riding(leg), max(leg.arrives(), @now + 1))
+}

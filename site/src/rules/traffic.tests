@@ -61,3 +61,61 @@ test "everyone arrives in the very minute that they planned" (seed: u32) {
   var traffic = Traffic(samples.random_network(seed), some_errands(), 0)
   expect_arrivals_as_planned(edit traffic)
 }
+
+test "a crowd that's waiting catches a train that's brought forward" {
+  var traffic = Traffic(two_lines(), across_averne, 0)
+  traffic.run_until(76)
+  traffic.adopt(two_lines().with_shift(:blue, 18))
+  traffic.run_until(78)
+  expect traffic.ledger.tally(outward(:blue, 1)).load() == 4
+}
+
+test "a change of timetable doesn't shorten anyone's walk" {
+  var traffic = Traffic(two_lines(), across_averne, 0)
+  traffic.run_until(73)
+  traffic.adopt(two_lines().with_shift(:blue, 14))
+  expect traffic.ledger.places[0] is :waiting(wait) and wait.leg.departs() == 134
+}
+
+test "riders stay with a train that's shifted, and are put back if its line closes" {
+  var traffic = Traffic(two_lines(), across_averne, 0)
+  traffic.run_until(65)
+  traffic.adopt(two_lines().with_shift(:red, 58))
+  expect traffic.ledger.places[0] is :riding(leg) and leg.arrives() == 71
+  traffic.adopt(Network())
+  expect traffic.ledger.places.all(place => place == :in_town(:hollin))
+}
+
+type Edit =
+  | pass(minutes: Minute)
+  | shift(network.Livery, Minute)
+  | close(network.Livery)
+  | redraw(seed: u32)
+
+test "whatever the user does, trains stay counted and journeys go as planned" (
+  seed: u32,
+  edits: [Edit; 8],
+) {
+  var lines = samples.random_network(seed)
+  var traffic = Traffic(lines, some_errands(), 0)
+  traffic.run_until(150)
+  for step in edits {
+    match step {
+      :pass(minutes) => traffic.run_until(traffic.now + minutes)
+      :shift(livery, shift) => lines = lines.with_shift(livery, shift)
+      :close(livery) => lines.remove(livery)
+      :redraw(other) => lines = samples.random_network(other)
+    }
+
+    traffic.adopt(lines)
+    expect traffic.due.all(time => time > traffic.now)
+    for place in traffic.ledger.places {
+      :riding(leg) = place else continue
+      expect traffic.routes.hops.has(leg.hop)
+      expect traffic.ledger.tally(leg.train()).load()
+        == traffic.ledger.places.count(other => other.train() == leg.train())
+    }
+  }
+
+  expect_arrivals_as_planned(edit traffic)
+}
