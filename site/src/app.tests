@@ -1,0 +1,28 @@
+// Looks in the picture for each kind of thing that a viewer watches.
+import test_tabs { TestColor, css, open_tab }
+import ./viewing { color_at, open_map, watch }
+
+with test_tabs
+
+fn is_water(color: TestColor) -> Bool { color.b > 30 and color.b > 3 * color.r }
+
+test "the map has a sea, a lake, land and the towns' names" {
+  set_time_limit(3m)
+  tab = open_map()
+  expect is_water(color_at(tab, 10.0, 85.0)) and is_water(color_at(tab, 88.0, 68.0))
+  expect not is_water(color_at(tab, 50.0, 55.0)) and color_at(tab, 50.0, 55.0).g > 20
+  expect tab.count(css(".town")) == 25 and tab.is_visible("Galemouth")
+}
+
+test "zooming in moves the lake away from the middle" {
+  set_time_limit(3m)
+  tab = open_map()
+  tab.click("Zoom in")
+  watch(tab, 500ms)
+  expect is_water(color_at(tab, 102.5, 89.0)) and not is_water(color_at(tab, 88.0, 68.0))
+}
+
+test "a browser with no GPU is told so" {
+  tab = open_tab("/")
+  expect tab.is_visible("This map needs a browser that has WebGPU.")
+}

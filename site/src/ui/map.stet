@@ -1,0 +1,71 @@
+// The map: its canvas, the towns' names, and the loop that draws each frame.
+import browser
+import gpu
+import graphics
+import extra/gestures
+import extra/zoomable/buttons
+import ../rules/region { Town }
+import ../scene/lens { center_of }
+import ../scene/world { World }
+import ./viewport
+
+var screen: HTMLCanvasElement? = none
+var has_gpu: Bool? = none
+var pointers = gestures.Pointers()
+
+// A browser may take its GPU away, as after a long sleep, and then have none for a while.
+task find_gpu {
+  loop {
+    @has_gpu = await gpu.start()
+    if @has_gpu == true {
+      await gpu.lost()
+      @has_gpu = none
+    }
+
+    await sleep(2s)
+  }
+}
+
+task play {
+  run while @has_gpu == true and @screen is some(canvas)
+
+  var world = World()
+  loop {
+    _ = await Window.next_frame()
+    graphics.resize_to_display(canvas)
+    viewport.resize(canvas.client_width, canvas.client_height)
+    world.draw(canvas, viewport.camera)
+  }
+}
+
+pub view RegionMap() {
+  <div class="map" on.wheel.prevent={viewport.follow(gestures.wheel(event, always_zooms: true))}>
+    <canvas
+      role="img"
+      aria-label="A map of the region's railway, with its trains and its crowds"
+      on.mount={@screen = element}
+      on.pointerdown={if event.button == 0 { @pointers.press(event) }}
+      on.pointermove={if @pointers.move(event) is some(motion) { viewport.follow(motion) }}
+      on.pointerup={@pointers.lift(event)}
+      on.pointercancel={@pointers.cancel(event)}
+    ></canvas>
+    if @has_gpu == false {
+      <p class="alert no-gpu">"This map needs a browser that has WebGPU."</p>
+    } else {
+      for town in Town.all { <TownLabel town={town}/> }
+    }
+    <buttons.Buttons
+      can_zoom_in={viewport.placement.scale < viewport.most_zoom}
+      can_zoom_out={viewport.placement != gestures.Placement {}}
+      on.zoom={viewport.zoom_by(value)}
+    />
+  </div>
+}
+
+view TownLabel(town: Town) {
+  live at = viewport.to_screen(center_of(town))
+
+  <span class="town rank-{town.rank.name}" style.left="{@at.x}px" style.top="{@at.y}px">
+    {town.title}
+  </span>
+}

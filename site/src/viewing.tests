@@ -1,0 +1,33 @@
+// Helpers for the tests that look at the map. Places are in kilometers.
+import test_tabs { BrowserTab, TestColor, css, open_blank_tab, wait }
+
+const frame = 250ms
+
+pub fn open_map() -> BrowserTab {
+  tab = open_blank_tab()
+  tab.add_gpu()
+  tab.resize(1070, 490)
+  tab.set_frame_rate(4)
+  tab.visit("/")
+  watch(tab, 1s)
+  tab
+}
+
+// A test's GPU is slow, so only the last frame is drawn.
+pub fn watch(tab: BrowserTab, time: Duration) {
+  tab.set_gpu_drawing(false)
+  wait(time - frame)
+  tab.set_gpu_drawing(true)
+  wait(frame)
+}
+
+// In this window, a kilometer is five pixels, and the middle of the map is at (73.5, 47).
+pub fn on_screen(tab: BrowserTab, x: F64, y: F64) -> (F64, F64) {
+  map = tab.bounding_box(css("canvas"))
+  (map.width / 2.0 + (x - 73.5) * 5.0, map.height / 2.0 + (y - 47.0) * 5.0)
+}
+
+pub fn color_at(tab: BrowserTab, x: F64, y: F64) -> TestColor {
+  (left, top) = on_screen(tab, x, y)
+  tab.color_at(css("canvas"), left, top)
+}
