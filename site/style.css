@@ -10,7 +10,7 @@ main { position: fixed; inset: 0; display: grid; color: var(--ink); font-variant
 .map canvas { position: absolute; inset: 0; width: 100%; height: 100%; touch-action: none; }
 .no-gpu { position: absolute; inset: 45% 20% auto; }
 .town {
-  position: absolute; translate: -50% -50%; white-space: nowrap; text-align: center;
+  position: absolute; translate: -50% 0; white-space: nowrap; text-align: center;
   font-size: 11px; line-height: 1.2; color: #b9c3d6;
   text-shadow: 0 0 3px #000, 0 0 6px #000, 0 1px 2px #000;
 }

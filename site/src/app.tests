@@ -1,6 +1,6 @@
 // Looks in the picture for each kind of thing that a viewer watches.
 import test_tabs { TestColor, css, open_tab }
-import ./viewing { color_at, open_map, watch }
+import ./viewing { brightest_near, color_at, open_map, watch }
 
 with test_tabs
 
@@ -25,4 +25,14 @@ test "zooming in moves the lake away from the middle" {
 test "a browser with no GPU is told so" {
   tab = open_tab("/")
   expect tab.is_visible("This map needs a browser that has WebGPU.")
+}
+
+test "each line's track has its color, and each station has a clock" {
+  set_time_limit(3m)
+  tab = open_map()
+  (red, green) = (brightest_near(tab, 115.0, 45.0), brightest_near(tab, 36.5, 53.0))
+  expect red.r > 100 and red.r > 2 * red.g
+  expect green.g > 90 and green.g > green.r + 40
+  face = brightest_near(tab, 70.0, 48.0, reach: 4)
+  expect min(face.r, min(face.g, face.b)) > 200
 }

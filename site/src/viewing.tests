@@ -31,3 +31,15 @@ pub fn color_at(tab: BrowserTab, x: F64, y: F64) -> TestColor {
   (left, top) = on_screen(tab, x, y)
   tab.color_at(css("canvas"), left, top)
 }
+
+// The brightest of the pixels that are this many or fewer from a place, across or down.
+pub fn brightest_near(tab: BrowserTab, x: F64, y: F64, reach: Int = 2) -> TestColor {
+  (left, top) = on_screen(tab, x, y)
+  var colors = List<TestColor>()
+  for step in -reach..=reach {
+    colors.push(tab.color_at(css("canvas"), left + F64(step), top))
+    colors.push(tab.color_at(css("canvas"), left, top + F64(step)))
+  }
+
+  colors.max_by(color => color.r + color.g + color.b) else panic("no pixels")
+}

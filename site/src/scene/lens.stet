@@ -12,3 +12,10 @@ pub data Lens { camera: Camera2d, pixel: F32 }
 
 // How much of a pixel a shape covers, if the pixel is this far outside its edge.
 pub fn Lens.coverage(self, outside: F32) -> F32 { saturate(0.5 - outside / @pixel) }
+
+pub fn angle_of(vector: Vec2) -> F32 { vector.y.atan2(vector.x) }
+
+pub fn distance_to_segment(at: Vec2, from: Vec2, to: Vec2) -> F32 {
+  along = saturate((at - from).dot(to - from) / max((to - from).length_squared(), 1e-9))
+  (at - from.mix(to, along)).length()
+}

@@ -2,22 +2,34 @@
 import browser
 import graphics { Frame, Texture }
 import shading { Camera2d, black, transparent }
+import ../rules/network { Livery, Network }
 import ./land
 import ./lens { Lens }
+import ./stations
+import ./tracks { Tracks }
 
 // The land is slow to paint, so its picture is kept until the camera moves.
 data Backdrop { lens: Lens, picture: Texture }
 
-pub type World { backdrop: Backdrop? = none }
+// What the user is looking at.
+pub data Focus { camera: Camera2d, selected: Livery? }
 
-pub fn World.new() -> World { World {} }
+pub type World { lines: Network, time: F64, tracks: Tracks, backdrop: Backdrop? = none }
 
-pub fn World.draw(edit self, canvas: HTMLCanvasElement, camera: Camera2d) {
-  lens = Lens { camera, pixel: camera.size.y / F32(canvas.height) }
+pub fn World.new(lines: Network, time: F64) -> World {
+  World { lines, time, tracks: Tracks(lines) }
+}
+
+pub fn World.run_until(edit self, time: F64) { @time = time }
+
+pub fn World.draw(edit self, canvas: HTMLCanvasElement, focus: Focus) {
+  lens = Lens { camera: focus.camera, pixel: focus.camera.size.y / F32(canvas.height) }
   ground = @land_picture(lens, canvas.width, canvas.height)
   Frame(canvas).render_to_screen(black, (edit pass) => {
-    pass.camera = camera
+    pass.camera = lens.camera
     pass.fill(pixel => pixel.sample(ground, pixel.uv).rgb())
+    @tracks.draw(edit pass, lens, focus.selected)
+    stations.draw_clocks(edit pass, lens, @time)
   })
 }
 

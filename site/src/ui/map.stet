@@ -2,11 +2,15 @@
 import browser
 import gpu
 import graphics
+import shading { vec2 }
 import extra/gestures
 import extra/zoomable/buttons
 import ../rules/region { Town }
+import ../scene/circuit { station_radius }
 import ../scene/lens { center_of }
-import ../scene/world { World }
+import ../scene/world { Focus, World }
+import ./clock
+import ./editor
 import ./viewport
 
 var screen: HTMLCanvasElement? = none
@@ -29,12 +33,20 @@ task find_gpu {
 task play {
   run while @has_gpu == true and @screen is some(canvas)
 
-  var world = World()
+  var world = World(editor.lines, clock.time)
+  var last_frame = await Window.next_frame()
   loop {
-    _ = await Window.next_frame()
+    now = await Window.next_frame()
+
+    // A hidden tab gets no frames, so the gap is limited.
+    seconds = min((now - last_frame) / 1000.0, 0.25)
+    last_frame = now
+    clock.advance(seconds)
+    world.run_until(clock.time)
+
     graphics.resize_to_display(canvas)
     viewport.resize(canvas.client_width, canvas.client_height)
-    world.draw(canvas, viewport.camera)
+    world.draw(canvas, Focus { camera: viewport.camera, selected: editor.selected })
   }
 }
 
@@ -63,7 +75,7 @@ pub view RegionMap() {
 }
 
 view TownLabel(town: Town) {
-  live at = viewport.to_screen(center_of(town))
+  live at = viewport.to_screen(center_of(town) + vec2(0, station_radius(editor.lines, town) + 1))
 
   <span class="town rank-{town.rank.name}" style.left="{@at.x}px" style.top="{@at.y}px">
     {town.title}

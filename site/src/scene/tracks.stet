@@ -1,0 +1,54 @@
+// Every line's track, in one list of points. A place on the tracks is a position in that list.
+import gpu { Buffer }
+import graphics { RenderPass }
+import shading { Quad, Rgb, Vec2, srgb }
+import ../rules/network { Livery, Network }
+import ./circuit { Circuit }
+import ./lens { Lens, distance_to_segment }
+
+// Each circuit's ends are repeated for this many points, so that a train can stand across the join.
+const overlap = 16
+
+data Rail { from: Vec2, to: Vec2, color: Rgb, livery: Livery }
+
+// Each line's `berths` end with its first one again, at the far end of its points.
+pub type Tracks {
+  pub readonly points: Buffer<Vec2>,
+  pub readonly berths: Map<Livery, List<F32>>,
+  rails: Buffer<Rail>,
+}
+
+pub fn Tracks.new(lines: Network) -> Tracks {
+  var points = List<Vec2>(), berths = Map<Livery, List<F32>>(), rails = List<Rail>()
+  for line in lines.lines {
+    (shape, color) = (Circuit(lines, line), srgb(line.livery.color))
+    (start, count) = (points.size + overlap, shape.points.size)
+    for i in -overlap..count + shape.berths[0] + overlap {
+      points.push(shape.points[i.floor_mod(count)])
+    }
+
+    for i in start..start + count {
+      rails.push(Rail { from: points[i], to: points[i + 1], color, livery: line.livery })
+    }
+
+    berths[line.livery] =
+      (shape.berths + [shape.berths[0] + count]).map(berth => F32(start + berth))
+  }
+
+  Tracks { points: Buffer.of(points), berths, rails: Buffer.of(rails) }
+}
+
+pub fn Tracks.draw(self, edit pass: RenderPass, lens: Lens, selected: Livery?) {
+  radius = max(0.07, lens.pixel * 0.55)
+  pass.draw_quads(
+    @rails,
+    :max,
+    rail => Quad.stroke(rail.from, rail.to, radius * 1.5 + lens.pixel),
+    (pixel, rail) => {
+      emphasis: F32 = if selected == rail.livery { 1 } else { 0 }
+      outside =
+        distance_to_segment(pixel.position_2d(), rail.from, rail.to) - radius * (1 + emphasis * 0.5)
+      (rail.color * (lens.coverage(outside) * (0.3 + emphasis * 0.55))).opaque()
+    },
+  )
+}
