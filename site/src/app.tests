@@ -36,3 +36,14 @@ test "each line's track has its color, and each station has a clock" {
   face = brightest_near(tab, 70.0, 48.0, reach: 4)
   expect min(face.r, min(face.g, face.b)) > 200
 }
+
+test "a train stands at its platform until it's due to leave" {
+  set_time_limit(3m)
+
+  // Red is at the far side of the ring at Saltings from 7:59 to 8:01.
+  tab = open_map()
+  watch(tab, 5750ms)
+  expect brightest_near(tab, 9.1, 21.1).r > 220
+  watch(tab, 5s)
+  expect brightest_near(tab, 9.1, 21.1).r < 190
+}

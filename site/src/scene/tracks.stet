@@ -1,8 +1,9 @@
 // Every line's track, in one list of points. A place on the tracks is a position in that list.
 import gpu { Buffer }
 import graphics { RenderPass }
-import shading { Quad, Rgb, Vec2, srgb }
+import shading { Quad, Rgb, Vec2, floor, fract, srgb }
 import ../rules/network { Livery, Network }
+import ../rules/timetable { Service }
 import ./circuit { Circuit }
 import ./lens { Lens, distance_to_segment }
 
@@ -14,7 +15,7 @@ data Rail { from: Vec2, to: Vec2, color: Rgb, livery: Livery }
 // Each line's `berths` end with its first one again, at the far end of its points.
 pub type Tracks {
   pub readonly points: Buffer<Vec2>,
-  pub readonly berths: Map<Livery, List<F32>>,
+  berths: Map<Livery, List<F32>>,
   rails: Buffer<Rail>,
 }
 
@@ -36,6 +37,36 @@ pub fn Tracks.new(lines: Network) -> Tracks {
   }
 
   Tracks { points: Buffer.of(points), berths, rails: Buffer.of(rails) }
+}
+
+// Where a service's trains stand at each of its stops, in order.
+pub fn Tracks.berths_of(self, service: Service) -> List<F32> {
+  all = @berths.get(service.livery) else panic("the line has no track")
+  match service.direction {
+    :outward => all[..all.size / 2 + 1]
+    :back => all[all.size / 2..]
+  }
+}
+
+pub data Pose { at: Vec2, forward: Vec2 }
+
+pub fn pose_at(points: Buffer<Vec2>, place: F32) -> Pose {
+  forward = (point_at(points, place + 1) - point_at(points, place - 1)).normalize_or_zero()
+  Pose { at: point_at(points, place), forward }
+}
+
+fn point_at(points: Buffer<Vec2>, place: F32) -> Vec2 {
+  i = floor(place).to_int_clamped(0, 1_000_000)
+  points.items()[i].mix(points.items()[i + 1], fract(place))
+}
+
+// The point that's x kilometers ahead and y to the left, which at a station is away from the clock.
+pub fn Pose.beside(self, offset: Vec2) -> Vec2 {
+  @at + @forward * offset.x - @forward.perpendicular() * offset.y
+}
+
+pub fn Pose.quad(self, reach: Vec2) -> Quad {
+  Quad { center: @at, across: @forward * reach.x, down: @forward.perpendicular() * reach.y }
 }
 
 pub fn Tracks.draw(self, edit pass: RenderPass, lens: Lens, selected: Livery?) {

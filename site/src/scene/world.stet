@@ -7,6 +7,7 @@ import ./land
 import ./lens { Lens }
 import ./stations
 import ./tracks { Tracks }
+import ./trains { Fleet }
 
 // The land is slow to paint, so its picture is kept until the camera moves.
 data Backdrop { lens: Lens, picture: Texture }
@@ -14,10 +15,17 @@ data Backdrop { lens: Lens, picture: Texture }
 // What the user is looking at.
 pub data Focus { camera: Camera2d, selected: Livery? }
 
-pub type World { lines: Network, time: F64, tracks: Tracks, backdrop: Backdrop? = none }
+pub type World {
+  lines: Network,
+  time: F64,
+  tracks: Tracks,
+  fleet: Fleet,
+  backdrop: Backdrop? = none,
+}
 
 pub fn World.new(lines: Network, time: F64) -> World {
-  World { lines, time, tracks: Tracks(lines) }
+  laid = Tracks(lines)
+  World { lines, time, tracks: laid, fleet: Fleet(lines, laid) }
 }
 
 pub fn World.run_until(edit self, time: F64) { @time = time }
@@ -29,6 +37,7 @@ pub fn World.draw(edit self, canvas: HTMLCanvasElement, focus: Focus) {
     pass.camera = lens.camera
     pass.fill(pixel => pixel.sample(ground, pixel.uv).rgb())
     @tracks.draw(edit pass, lens, focus.selected)
+    trains.draw(edit pass, lens, @fleet.at(@time), @tracks.points)
     stations.draw_clocks(edit pass, lens, @time)
   })
 }

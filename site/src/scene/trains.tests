@@ -1,0 +1,26 @@
+import ../rules/samples
+import ../rules/timetable { Leg }
+import ./circuit
+import ./lens { center_of }
+
+test "a train is in the station whenever the timetable has it leave or arrive" (seed: u32) {
+  lines = samples.random_network(seed)
+  laid = Tracks(lines)
+  fleet = Fleet(lines, laid)
+  for hop in timetable.hops(lines) {
+    leg = Leg { hop, hour: 30 }
+    for (town, time) in [(hop.from, leg.departs()), (hop.to, leg.arrives())] {
+      seen = fleet.at(F64(time)).first_where(it => it.train == leg.train()) else panic("no train")
+      distance = (pose_at(laid.points, seen.place).at - center_of(town)).length()
+      expect distance < circuit.station_radius(lines, town) + 0.6
+    }
+  }
+}
+
+test "no train appears or vanishes as it turns around" (seed: u32) {
+  lines = samples.random_network(seed)
+  fleet = Fleet(lines, Tracks(lines))
+  counts =
+    List.filled_by(60, minute => fleet.at(F64(2000 + minute)).count(seen => seen.is_in_sight))
+  expect counts.min() == counts.max() and counts[0] >= lines.lines.size
+}
