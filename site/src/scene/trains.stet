@@ -50,7 +50,7 @@ fn Route.is_in_sight(self, minutes: F64) -> Bool {
 }
 
 // No line takes this many hours from end to end.
-const hours_tracked = 24
+pub const hours_tracked = 24
 
 pub data Sighting { train: Train, place: F32, is_in_sight: Bool }
 

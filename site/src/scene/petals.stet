@@ -1,0 +1,64 @@
+// A station blooms: it has a petal for each service that leaves it, where that service's crowd
+// waits.
+import math { tau }
+import shading { Vec2, cos, direction, modulo, sin, sqrt }
+import ../rules/network { Livery, Network }
+import ../rules/region { Town }
+import ../rules/timetable { Service }
+import ./circuit { station_radius }
+import ./lens { angle_of, center_of }
+import ./tracks { Tracks }
+
+pub const service_count = Livery.all.size * 2
+pub const petal_count = service_count * Town.all.size
+
+pub fn service_number(service: Service) -> Int { Int(service.livery) * 2 + Int(service.direction) }
+
+pub fn petal_number(town: Town, service: Service) -> Int {
+  Int(town) * service_count + service_number(service)
+}
+
+// A petal starts `stem` kilometers from its station's `center`. `berth` is the place on the tracks
+// where its crowd's train will stand.
+pub data Petal { center: Vec2, heading: Vec2 = Vec2.zero(), stem: F32 = 0, berth: F32 = 0 }
+
+// Every petal, by its number. Most of them belong to no service, and stay empty.
+pub fn arrange(lines: Network, laid: Tracks) -> List<Petal> {
+  var petals =
+    List.filled_by(petal_count, i => Petal { center: center_of(Town.all[i / service_count]) })
+  hops = timetable.hops(lines)
+  for town in Town.all {
+    leaving = hops.filter(hop => hop.from == town).sorted_by(hop => bearing(town, hop.to))
+    angles = spread(leaving.map(hop => bearing(town, hop.to)))
+    for i, hop in leaving {
+      stop =
+        hops.filter(other => other.service == hop.service).find(hop) else panic("a hop is missing")
+      edit petal = petals[petal_number(town, hop.service)]
+      petal.heading = direction(angles[i])
+      petal.stem = station_radius(lines, town) + 0.5
+      petal.berth = laid.berths_of(hop.service)[stop]
+    }
+  }
+
+  petals
+}
+
+fn bearing(from: Town, to: Town) -> F32 { modulo(angle_of(center_of(to) - center_of(from)), tau) }
+
+// Spaces sorted angles evenly around the circle, and keeps them as near as it can to where they
+// were. So a crowd leans toward where it's going, and isn't on top of another.
+fn spread(wanted: [F32]) -> List<F32> {
+  gap = tau / F32(wanted.size)
+  var pull = Vec2.zero()
+  for i, angle in wanted { pull += direction(angle - F32(i) * gap) }
+  List.filled_by(wanted.size, i => angle_of(pull) + F32(i) * gap)
+}
+
+// Each person stands on the outline of a petal that's just large enough for those before them, so
+// its area is in proportion to the crowd. `around` goes from 0.0 to 1.0 along that outline.
+pub fn Petal.standing_room(self, rank: F32, around: F32) -> Vec2 {
+  (length, angle) = (sqrt(rank) * 0.24, around * tau)
+  along = (1 - cos(angle)) / 2
+  across = sin(angle) * sin(angle / 2) * 0.33
+  @center + @heading * (@stem + along * length) + @heading.perpendicular() * (across * length)
+}

@@ -1,0 +1,61 @@
+// Turns each passenger's place in the ledger into a spot on the map. A spot is packed into one
+// word, since all of them are sent to the GPU every minute.
+import ../rules/ledger { Place }
+import ../rules/timetable { Train }
+import ./petals { petal_count, petal_number, service_count, service_number }
+import ./trains { hours_tracked }
+
+// People whose train leaves this soon stand by the track, and not in the petal.
+const last_call_minutes = 5
+
+pub type Area = town | petal | trackside | seat
+
+// `number` says which town, petal or train it is, and `rank` counts the people in a petal.
+pub data Spot { area: Area, number: u32, rank: u32 = 0 }
+
+pub const train_count = hours_tracked * service_count
+
+pub fn train_number(train: Train) -> Int {
+  train.hour.floor_mod(hours_tracked) * service_count + service_number(train.service)
+}
+
+fn pack(area: Area, number: Int, rank: Int = 0) -> u32 {
+  require 0 <= number < 1024 and 0 <= rank < 1 << 20
+
+  u32(rank * 4096 + number * 4 + Int(area))
+}
+
+pub fn unpack(word: u32) -> Spot {
+  Spot { area: area_numbered(word & 3), number: (word >> 2) & 1023, rank: word >> 12 }
+}
+
+table area_numbered(number: u32) -> Area {
+  0    => :town
+  1    => :petal
+  2    => :trackside
+  else => :seat
+}
+
+pub fn assign(places: [Place], now: Int) -> List<u32> {
+  var words = List.filled(places.size, u32(0)), crowds = List.filled(petal_count, 0)
+  for passenger, place in places { words[passenger] = spot_for(place, now, edit crowds) }
+  words
+}
+
+fn spot_for(place: Place, now: Int, edit crowds: [Int]) -> u32 {
+  match place {
+    :in_town(town) => pack(:town, Int(town))
+    :riding(leg) => pack(:seat, train_number(leg.train()))
+    :waiting(wait) => {
+      (minutes_left, petal) =
+        (wait.leg.departs() - now, petal_number(wait.leg.hop.from, wait.leg.hop.service))
+
+      // People walk to their seats during the last minute, so as to be in them when the train
+      // moves.
+      if minutes_left <= 1 { return pack(:seat, train_number(wait.leg.train())) }
+      if minutes_left <= last_call_minutes { return pack(:trackside, petal) }
+      crowds[petal] += 1
+      pack(:petal, petal, rank: crowds[petal])
+    }
+  }
+}
