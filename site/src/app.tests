@@ -47,3 +47,28 @@ test "a train stands at its platform until it's due to leave" {
   watch(tab, 5s)
   expect brightest_near(tab, 9.1, 21.1).r < 190
 }
+
+test "a crowd pools at Averne in its line's color, and leaves in its train" {
+  set_time_limit(3m)
+  tab = open_map()
+  expect is_pink(brightest_near(tab, 80.0, 49.5))
+
+  // By 7:56 they've all gone to the platform.
+  watch(tab, 3500ms)
+  expect brightest_near(tab, 80.0, 49.5).b < 150
+
+  // At 8:10 their train is on its way to Otterly, and those who just missed it have taken their
+  // place.
+  watch(tab, 9250ms)
+  expect is_pink(brightest_near(tab, 80.0, 49.5))
+  aboard = brightest_near(tab, 81.8, 55.0, reach: 4)
+  expect is_pink(aboard) and aboard.g > 140
+}
+
+fn is_pink(color: TestColor) -> Bool { color.r > 220 and color.b > 180 and color.g < color.b - 20 }
+
+test "the people in a town light its streets" {
+  set_time_limit(3m)
+  street = brightest_near(open_map(), 43.5, 77.0)
+  expect street.r > 80 and street.r > street.b
+}

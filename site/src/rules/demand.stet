@@ -25,5 +25,5 @@ pub fn errands(count: Size = errand_count) -> List<Errand> {
 
 // More people travel between towns that are large, and between towns that are near each other.
 fn attraction(home: Town, away: Town) -> F64 {
-  F64(home.population * away.population) / F64(40 + region.running_minutes(home, away))
+  F64(home.population * away.population) / F64(90 + region.running_minutes(home, away))
 }

@@ -10,9 +10,9 @@ pub fn lines() -> Network {
   )
   network.add([:galemouth, :kestle, :averne, :ivel, :dunmere, :upfell], 31)
   network.add([:thornby, :corvale, :averne, :fennick], 16)
-  network.add([:corvale, :larkfield, :brightling, :quill, :galemouth], 14)
-  network.add([:corvale, :marrow, :dunmere, :nettle, :eskby], 38)
-  network.add([:galemouth, :pellam, :fennick, :otterly, :eskby], 17)
-  network.add([:averne, :otterly, :yarrow, :zennet], 34)
+  network.add([:corvale, :larkfield, :brightling, :quill, :galemouth], 9)
+  network.add([:corvale, :marrow, :dunmere, :nettle, :eskby], 51)
+  network.add([:galemouth, :pellam, :fennick, :otterly, :eskby], 39)
+  network.add([:averne, :otterly, :yarrow, :zennet], 58)
   network
 }

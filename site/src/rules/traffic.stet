@@ -33,21 +33,17 @@ pub fn Traffic.new(lines: Network, errands: [Errand], now: Int) -> Traffic {
 
 fn next_time_at(minute: Minute, after: Int) -> Int { after + 60 - (after - minute).floor_mod(60) }
 
-// Returns the passengers who did something. Trains are never full, so passengers don't affect each
-// other, and each can be brought up to date alone.
-pub fn Traffic.run_until(edit self, time: Int) -> ignorable List<Size> {
+// Trains are never full, so passengers don't affect each other, and each can be brought up to date
+// alone.
+pub fn Traffic.run_until(edit self, time: Int) {
   require time >= @now
 
-  var active = List<Size>()
   for passenger in 0..@due.size {
-    if @due[passenger] > time { continue }
     while @due[passenger] <= time { @act(passenger) }
-    active.push(passenger)
   }
 
   @now = time
   @ledger.forget_before(time / 60 - 24)
-  active
 }
 
 fn Traffic.act(edit self, passenger: Size) {
@@ -71,7 +67,7 @@ fn Traffic.set_out(edit self, passenger: Size, at: Position) {
     return
   }
 
-  minutes_to_spare = passenger % 5
+  minutes_to_spare = passenger % 3
   leaves_town = choice.leg.departs() - entrance_minutes - minutes_to_spare
   if leaves_town > at.time {
     @due[passenger] = leaves_town
@@ -99,7 +95,7 @@ fn Traffic.wait_for(edit self, passenger: Size, leg: Leg, from: Position) {
 
 fn Traffic.finish(edit self, passenger: Size, time: Int) {
   Trip { origin, goal, sets_out } = @trips[passenger]
-  shortest_stay = 10 + passenger % 67
+  shortest_stay = 10 + passenger % 37
   @trips[passenger] = Trip {
     origin: goal,
     goal: origin,

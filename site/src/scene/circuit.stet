@@ -10,7 +10,7 @@ import ./lens { angle_of, center_of }
 pub const point_spacing: F32 = 0.3
 const lane_width: F32 = 0.62
 
-pub fn ring_radius(ring: Int) -> F32 { 2.1 + 0.9 * F32(ring) }
+pub fn ring_radius(ring: Int) -> F32 { 2.15 + 1.05 * F32(ring) }
 
 // The radius of a station's outermost ring.
 pub fn station_radius(lines: Network, town: Town) -> F32 { ring_radius(lines.ring_count(town) - 1) }

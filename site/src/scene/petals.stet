@@ -1,7 +1,7 @@
 // A station blooms: it has a petal for each service that leaves it, where that service's crowd
 // waits.
 import math { tau }
-import shading { Vec2, cos, direction, modulo, sin, sqrt }
+import shading { Vec2, cos, direction, modulo, sin }
 import ../rules/network { Livery, Network }
 import ../rules/region { Town }
 import ../rules/timetable { Service }
@@ -43,7 +43,10 @@ pub fn arrange(lines: Network, laid: Tracks) -> List<Petal> {
   petals
 }
 
-fn bearing(from: Town, to: Town) -> F32 { modulo(angle_of(center_of(to) - center_of(from)), tau) }
+// A little to the left of the track that leads there.
+fn bearing(from: Town, to: Town) -> F32 {
+  modulo(angle_of(center_of(to) - center_of(from)) - 0.55, tau)
+}
 
 // Spaces sorted angles evenly around the circle, and keeps them as near as it can to where they
 // were. So a crowd leans toward where it's going, and isn't on top of another.
@@ -55,10 +58,12 @@ fn spread(wanted: [F32]) -> List<F32> {
 }
 
 // Each person stands on the outline of a petal that's just large enough for those before them, so
-// its area is in proportion to the crowd. `around` goes from 0.0 to 1.0 along that outline.
+// its area is in proportion to the crowd. A large one is plumper, so as not to reach the next
+// town. `around` goes from 0.0 to 1.0 along the outline.
 pub fn Petal.standing_room(self, rank: F32, around: F32) -> Vec2 {
-  (length, angle) = (sqrt(rank) * 0.24, around * tau)
+  (length, angle) = (rank.pow(0.38) * 0.68, around * tau)
+  width = rank * 0.03 / length
   along = (1 - cos(angle)) / 2
-  across = sin(angle) * sin(angle / 2) * 0.33
-  @center + @heading * (@stem + along * length) + @heading.perpendicular() * (across * length)
+  across = sin(angle) * sin(angle / 2)
+  @center + @heading * (@stem + along * length) + @heading.perpendicular() * (across * width)
 }

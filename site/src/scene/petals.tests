@@ -6,12 +6,14 @@ test "a station's petals are evenly spaced, and lean the way that their trains g
   (east, west) =
     (Service { livery: :red, direction: :outward }, Service { livery: :red, direction: :back })
   south = Service { livery: :green, direction: :outward }
-  expect petals[petal_number(:brightling, east)].heading.x > 0.9
-  expect petals[petal_number(:brightling, west)].heading.x < -0.9
-  expect petals[petal_number(:brightling, south)].heading.y > 0.9
+  headings = [east, south, west].map(service => petals[petal_number(:brightling, service)].heading)
+  expect headings[0].x > 0.7 and headings[0].y < 0
+  expect (headings[1] - headings[0].perpendicular()).length() < 0.001
+  expect (headings[2] + headings[0]).length() < 0.001
 }
 
-test "four times the crowd makes a petal twice as long" {
+test "four times the crowd takes four times the area" {
   petal = Petal { center: Vec2.zero(), heading: direction(0) }
-  expect (petal.standing_room(400, 0.5).x / petal.standing_room(100, 0.5).x - 2).abs() < 0.001
+  (small, large) = (petal.standing_room(100, 0.3), petal.standing_room(400, 0.3))
+  expect (large.x * large.y / (small.x * small.y) - 4).abs() < 0.001
 }

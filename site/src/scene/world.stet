@@ -1,13 +1,21 @@
-// Puts the scene together.
+// Keeps the scene in step with the traffic, and draws it from the ground up.
 import browser
-import graphics { Frame, Texture }
+import graphics { Frame, Sampler, Texture }
 import shading { Camera2d, black, transparent }
+import ../rules/demand { Errand }
 import ../rules/network { Livery, Network }
+import ../rules/traffic { Traffic }
+import ./crowd { Crowd, Ground }
+import ./glow
 import ./land
 import ./lens { Lens }
+import ./spots
 import ./stations
 import ./tracks { Tracks }
 import ./trains { Fleet }
+
+// The railway has been running for this long when the viewer arrives, so it's already busy.
+const warm_up_minutes = 240
 
 // The land is slow to paint, so its picture is kept until the camera moves.
 data Backdrop { lens: Lens, picture: Texture }
@@ -15,40 +23,89 @@ data Backdrop { lens: Lens, picture: Texture }
 // What the user is looking at.
 pub data Focus { camera: Camera2d, selected: Livery? }
 
+// The parts of the scene that only change with the network.
+data Railway { lines: Network, tracks: Tracks, fleet: Fleet, ground: Ground }
+
+fn Railway.new(lines: Network) -> Railway {
+  laid = Tracks(lines)
+  Railway { lines, fleet: Fleet(lines, laid), ground: Ground(lines, laid), tracks: laid }
+}
+
 pub type World {
-  lines: Network,
+  pub readonly traffic: Traffic,
   time: F64,
-  tracks: Tracks,
-  fleet: Fleet,
+  railway: Railway,
+  crowd: Crowd,
   backdrop: Backdrop? = none,
 }
 
-pub fn World.new(lines: Network, time: F64) -> World {
-  laid = Tracks(lines)
-  World { lines, time, tracks: laid, fleet: Fleet(lines, laid) }
+pub fn World.new(lines: Network, errands: [Errand], time: F64) -> World {
+  minute = time.to_int_clamped()
+  var traffic = Traffic(lines, errands, minute - warm_up_minutes)
+  traffic.run_until(minute)
+  World {
+    crowd: Crowd(spots.assign(traffic.ledger.places, minute)),
+    traffic,
+    time,
+    railway: Railway(lines),
+  }
 }
 
-pub fn World.run_until(edit self, time: F64) { @time = time }
+// `seconds` is the real time since the last call. Returns whether the traffic changed.
+pub fn World.advance(edit self, lines: Network, time: F64, seconds: F64) -> ignorable Bool {
+  minute = time.to_int_clamped()
+  has_changed = minute != @traffic.now or lines != @railway.lines
+  if lines != @railway.lines {
+    @traffic.adopt(lines)
+    @railway = Railway(lines)
+  }
+
+  if has_changed {
+    @traffic.run_until(minute)
+    @crowd.send_to(spots.assign(@traffic.ledger.places, minute))
+  }
+
+  // While the clock is stopped, people still finish their walks.
+  walked = if time == @time { seconds } else { time - @time }
+  @crowd.walk(F32(walked), @railway.ground, @railway.fleet.at(time))
+  @time = time
+  has_changed
+}
 
 pub fn World.draw(edit self, canvas: HTMLCanvasElement, focus: Focus) {
   lens = Lens { camera: focus.camera, pixel: focus.camera.size.y / F32(canvas.height) }
   ground = @land_picture(lens, canvas.width, canvas.height)
-  Frame(canvas).render_to_screen(black, (edit pass) => {
+  var frame = Frame(canvas)
+  lights = frame.render_to_texture(
+    frame.width,
+    frame.height,
+    transparent,
+    sampler: glow.sampler,
+    (edit pass) => {
+      pass.camera = lens.camera
+      @crowd.draw(edit pass, lens)
+    },
+  )
+
+  haze = glow.blurred(edit frame, lights, lens)
+  frame.render_to_screen(black, (edit pass) => {
     pass.camera = lens.camera
-    pass.fill(pixel => pixel.sample(ground, pixel.uv).rgb())
-    @tracks.draw(edit pass, lens, focus.selected)
-    trains.draw(edit pass, lens, @fleet.at(@time), @tracks.points)
+    pass.fill(pixel => pixel.sample(ground, pixel.uv).rgb() + pixel.sample(haze, pixel.uv).rgb())
+    @railway.tracks.draw(edit pass, lens, focus.selected)
+    trains.draw(edit pass, lens, @railway.fleet.at(@time), @railway.tracks.points)
+    pass.fill_with_alpha(:screen, pixel => glow.exposed(lights.sample(pixel.uv).rgb()).opaque())
     stations.draw_clocks(edit pass, lens, @time)
   })
 }
 
 fn World.land_picture(edit self, lens: Lens, width: Int, height: Int) -> Texture {
   if @backdrop is some(kept) and kept.lens == lens { return kept.picture }
+  sampler = Sampler { mipmaps: false, repeats: false }
   picture = graphics.create_texture_by_drawing(
     width,
     height,
     transparent,
-    sampler: graphics.Sampler { mipmaps: false, repeats: false },
+    sampler: sampler,
     (edit pass) => {
       pass.camera = lens.camera
       pass.fill_with_alpha(:replace, pixel => land.color_at(pixel.position_2d(), lens))

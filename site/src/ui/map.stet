@@ -33,7 +33,7 @@ task find_gpu {
 task play {
   run while @has_gpu == true and @screen is some(canvas)
 
-  var world = World(editor.lines, clock.time)
+  var world = World(editor.lines, editor.errands, clock.time)
   var last_frame = await Window.next_frame()
   loop {
     now = await Window.next_frame()
@@ -42,7 +42,7 @@ task play {
     seconds = min((now - last_frame) / 1000.0, 0.25)
     last_frame = now
     clock.advance(seconds)
-    world.run_until(clock.time)
+    world.advance(editor.lines, clock.time, seconds)
 
     graphics.resize_to_display(canvas)
     viewport.resize(canvas.client_width, canvas.client_height)
