@@ -8,26 +8,26 @@ import ./timetable { Hop, Leg, Platform, Position, walking_minutes }
 
 part proofs/planner
 
-// The first leg of a journey, and when that journey ends.
-pub data Choice { leg: Leg, arrives: Int }
+// The first leg of a journey, when that journey ends, and how many more trains it means boarding.
+pub data Choice { leg: Leg, arrives: Int, boardings: Int }
 
-// `boards` has the positions of the hops that leave each town, and `arrivals` has a row for each
+// For someone who rides each hop in hour 0: when they can be at one goal, and after how many
+// changes.
+data Guide { arrivals: List<Int?>, changes: List<Int> }
+
+// `boards` has the positions of the hops that leave each town, and `guides` has one for each
 // goal.
-pub type Planner {
-  pub readonly hops: List<Hop>,
-  boards: List<List<Size>>,
-  arrivals: List<List<Int?>>,
-}
+pub type Planner { pub readonly hops: List<Hop>, boards: List<List<Size>>, guides: List<Guide> }
   claim are_boards(@hops, @boards)
-  claim @arrivals.size == Town.all.size
-  claim every goal: Town { is_settled(@hops, goal, @arrivals[Int(goal)]) }
+  claim @guides.size == Town.all.size
+  claim every goal: Town { is_settled(@hops, goal, @guides[Int(goal)].arrivals) }
 
 pub fn Planner.new(take hops: List<Hop>) -> Planner {
   claim result.hops == hops
 
   boards = List.filled_by(Town.all.size, i => board(hops, Town.all[i]))
-  arrivals = List.filled_by(Town.all.size, i => arrivals_at(hops, boards, Town.all[i]))
-  Planner { hops, boards, arrivals }
+  guides = List.filled_by(Town.all.size, i => guide_to(hops, boards, Town.all[i]))
+  Planner { hops, boards, guides }
 }
 
 fn board(hops: [Hop], town: Town) -> List<Size> {
@@ -45,11 +45,11 @@ fn board(hops: [Hop], town: Town) -> List<Size> {
 
 // Works out each hop's answer from the others', until none changes. Going backward carries an
 // answer along a whole line in one round.
-fn arrivals_at(hops: [Hop], boards: [List<Size>], goal: Town) -> List<Int?> {
+fn guide_to(hops: [Hop], boards: [List<Size>], goal: Town) -> Guide {
   proved require are_boards(hops, boards)
-  claim is_settled(hops, goal, result)
+  claim is_settled(hops, goal, result.arrivals)
 
-  var arrivals: List<Int?> = List.filled(hops.size, none)
+  var arrivals: List<Int?> = List.filled(hops.size, none), changes = List.filled(hops.size, 0)
   loop {
     var has_changed = false
     for i, hop in reverse hops {
@@ -57,29 +57,37 @@ fn arrivals_at(hops: [Hop], boards: [List<Size>], goal: Town) -> List<Int?> {
         or every j in i + 1..hops.size { is_settled_at(hops, goal, arrivals, j) }
 
       end = Leg { hop, hour: 0 }.end()
-      soonest = if hop.to == goal {
-        some(end.time)
+      onward = if hop.to == goal {
+        none
       } else {
-        best_choice(hops, boards[Int(hop.to)], arrivals, end)?.arrives
+        best_choice(hops, boards[Int(hop.to)], arrivals, changes, end)
       }
 
-      if soonest != arrivals[i] { (arrivals[i], has_changed) = (soonest, true) }
+      soonest = if hop.to == goal { some(end.time) } else { onward?.arrives }
+      fewest = onward?.boardings else 0
+      if soonest != arrivals[i] or fewest != changes[i] {
+        (arrivals[i], changes[i], has_changed) = (soonest, fewest, true)
+      }
     }
 
-    if not has_changed { return arrivals }
+    if not has_changed { return Guide { arrivals, changes } }
   }
 }
 
-// Of two trains that get someone there equally soon, they take the one that's the shorter walk. So
-// nobody leaves a train for nothing.
-fn best_choice(hops: [Hop], leaving: [Size], arrivals: [Int?], at: Position) -> Choice? {
+fn best_choice(
+  hops: [Hop],
+  leaving: [Size],
+  arrivals: [Int?],
+  changes: [Int],
+  at: Position,
+) -> Choice? {
   proved require is_board(hops, at.town, leaving) and arrivals.size == hops.size
   claim none_is_sooner(hops, arrivals, at.town, at.platform, at.time, result?.arrives)
   claim if result is some(choice) {
     any i in 0..hops.size { offers(hops[i], arrivals[i], at, choice) }
   }
 
-  var best: Choice? = none, shortest_walk = 0
+  var best: Choice? = none
   for seen, i in leaving {
     invariant every k in 0..seen {
       is_no_sooner(hops[leaving[k]], arrivals[leaving[k]], at.platform, at.time, best?.arrives)
@@ -90,14 +98,22 @@ fn best_choice(hops: [Hop], leaving: [Size], arrivals: [Int?], at: Position) -> 
     }
 
     in_hour_zero = arrivals[i] else continue
-    hour = hops[i].first_hour(at)
-    (arrives, walk) =
-      (in_hour_zero + hour * 60, walking_minutes(at.platform, hops[i].from_platform))
-    if best is some(other) and (other.arrives, shortest_walk) <= (arrives, walk) { continue }
-    (best, shortest_walk) = (Choice { leg: Leg { hop: hops[i], hour }, arrives }, walk)
+    leg = Leg { hop: hops[i], hour: hops[i].first_hour(at) }
+    boardings = changes[i] + (if at.platform == leg.hop.from_platform { 0 } else { 1 })
+    offer = Choice { leg, arrives: in_hour_zero + leg.hour * 60, boardings }
+    if best is some(other) and not offer.is_better_than(other) { continue }
+    best = offer
   }
 
   best
+}
+
+// Of two trains that get someone there equally soon, they take the one with fewer changes, and then
+// the later one. So nobody changes for nothing, or rides out and back to pass the time.
+fn Choice.is_better_than(self, other: Choice) -> Bool {
+  if @arrives != other.arrives { return @arrives < other.arrives }
+  if @boardings != other.boardings { return @boardings < other.boardings }
+  @leg.departs() > other.leg.departs()
 }
 
 // The train to take next. Passengers ask this when they set out, and again at every stop.
@@ -110,10 +126,11 @@ pub fn Planner.choose(self, at: Position, goal: Town) -> Choice? {
       result is some(choice) and choice.arrives <= final_arrival(other)
     }
   } by {
-    no_journey_is_sooner(@hops, goal, @arrivals[Int(goal)], at, other, result?.arrives)
+    no_journey_is_sooner(@hops, goal, @guides[Int(goal)].arrivals, at, other, result?.arrives)
   }
 
-  best_choice(@hops, @boards[Int(at.town)], @arrivals[Int(goal)], at)
+  guide = @guides[Int(goal)]
+  best_choice(@hops, @boards[Int(at.town)], guide.arrivals, guide.changes, at)
 }
 
 // The whole journey that comes of asking `choose` at every stop.
@@ -134,13 +151,13 @@ pub fn Planner.plan(self, start: Position, goal: Town) -> List<Leg>? {
   var legs: List<Leg> = [leg]
   while leg.hop.to != goal {
     invariant is_journey(@hops, start, legs, leg.hop.to) and legs[legs.size - 1] == leg
-    invariant leads_to(@hops, @arrivals[Int(goal)], leg, first.arrives)
+    invariant leads_to(@hops, @guides[Int(goal)].arrivals, leg, first.arrives)
 
     next = @choose(leg.end(), goal) else panic("a journey that was promised has no next leg")
     proof next_choice_keeps_promise(
       @hops,
       goal,
-      @arrivals[Int(goal)],
+      @guides[Int(goal)].arrivals,
       leg,
       first.arrives,
       leg.end(),

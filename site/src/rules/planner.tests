@@ -62,3 +62,12 @@ test "plans agree with a search of every train" (seed: u32, from: u8, to: u8, ti
   legs = Planner(hops).plan(start, goal) else []
   expect legs.last().map(leg => leg.arrives()) == slow_earliest_arrival(hops, start, goal)
 }
+
+test "nobody rides past a junction and back, in place of waiting there" {
+  var lines = Network()
+  lines.add([:hollin, :averne, :juniper], 58)
+  lines.add([:averne, :ivel], 55)
+  legs = Planner(timetable.hops(lines)).plan(Position { town: :hollin, time: 0 }, :ivel)
+    else panic("no plan")
+  expect legs.map(leg => leg.hop.to) == [:averne, :ivel]
+}
