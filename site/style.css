@@ -3,7 +3,7 @@
 
 :root { --font-size: 14px; --night: #0c121c; --ink: #e9edf5; --dim: #97a3b8; --rule: #243044; }
 html, body { height: 100%; overflow: hidden; background: var(--night); }
-main { position: fixed; inset: 0; display: grid; color: var(--ink); font-variant-numeric: tabular-nums; }
+main { position: fixed; inset: 0; display: grid; grid-template: minmax(0, 1fr) / minmax(0, 1fr) 340px; color: var(--ink); font-variant-numeric: tabular-nums; }
 
 /* The map */
 .map { position: relative; overflow: clip; min-height: 0; user-select: none; }
@@ -16,3 +16,44 @@ main { position: fixed; inset: 0; display: grid; color: var(--ink); font-variant
 }
 .rank-junction { font-size: 13px; color: var(--ink); }
 .rank-city { font-size: 13px; font-weight: 700; letter-spacing: 0.1em; text-transform: uppercase; color: white; }
+.clock { position: absolute; top: 12px; left: 16px; --gap: 8px; }
+.clock time { font-size: 24px; font-weight: 700; }
+
+/* The panel */
+.panel { display: flex; flex-direction: column; gap: 12px; padding: 14px 16px; overflow-y: auto; background: var(--night); border-left: 1px solid var(--rule); }
+.panel > * { flex: none; }
+h1 { font-size: 22px; letter-spacing: -0.02em; }
+h2 { font-size: 16px; }
+.panel p, dt { font-size: 12px; line-height: 1.4; color: var(--dim); }
+dd { margin: 0; font-weight: 700; }
+.tools { display: flex; gap: 6px; }
+.tools button { flex: auto; }
+.dials { display: grid; grid-template-columns: repeat(auto-fill, minmax(58px, 1fr)); gap: 2px; }
+.dials > div { display: grid; justify-items: center; padding: 5px 0 2px; border-radius: 8px; }
+.dials .selected { background: #1d283a; }
+.dials small { font-size: 10.5px; white-space: nowrap; }
+.line-card { display: grid; gap: 8px; padding-top: 12px; border-top: 1px solid var(--rule); }
+.setting { display: flex; align-items: center; gap: 12px; }
+.departures { display: block; }
+.departures dd { margin-bottom: 8px; font-size: 26px; line-height: 1.15; }
+
+/* Dials */
+.dial { flex: none; width: 42px; height: 42px; border-radius: 50%; cursor: grab; touch-action: none; user-select: none; }
+.dial.large { width: 196px; height: 196px; }
+.dial:active { cursor: grabbing; }
+.face { fill: #151d2b; stroke: currentColor; stroke-width: 5; }
+.mark { stroke: #66738a; }
+.mark.major { stroke: var(--ink); stroke-width: 3; }
+.hand { fill: currentColor; }
+.hand line { stroke: currentColor; stroke-width: 8; }
+.large .face { stroke-width: 1.5; }
+.large .hand line { stroke-width: 3; }
+.return-hand { stroke: var(--ink); stroke-width: 1.5; stroke-dasharray: 3 3; }
+
+@media (max-width: 720px) and (orientation: portrait) {
+  main { grid-template: 46% minmax(0, 1fr) / minmax(0, 1fr); }
+  .panel { border-left: 0; border-top: 1px solid var(--rule); }
+  .town { font-size: 8px; letter-spacing: 0; }
+  .clock { top: 4px; left: 10px; }
+  .clock time { font-size: 18px; }
+}

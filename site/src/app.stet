@@ -1,8 +1,10 @@
-// The page: a map of the region.
+// The page: a map of the region, and a panel for changing its timetable.
 import ./ui/map { RegionMap }
+import ./ui/panel { Panel }
 
 view Page() {
   <main class="dark">
     <RegionMap/>
+    <Panel/>
   </main>
 }

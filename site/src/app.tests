@@ -72,3 +72,14 @@ test "the people in a town light its streets" {
   street = brightest_near(open_map(), 43.5, 77.0)
   expect street.r > 80 and street.r > street.b
 }
+
+test "the clock can be stopped and hurried" {
+  set_time_limit(3m)
+  tab = open_map()
+  tab.click("Pause")
+  watch(tab, 1s)
+  expect tab.texts(css(".clock time")) == ["07:51"]
+  tab.click("Fast")
+  watch(tab, 1s)
+  expect tab.texts(css(".clock time")) == ["07:57"]
+}

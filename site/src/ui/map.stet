@@ -9,7 +9,7 @@ import ../rules/region { Town }
 import ../scene/circuit { station_radius }
 import ../scene/lens { center_of }
 import ../scene/world { Focus, World }
-import ./clock
+import ./clock { ClockControls }
 import ./editor
 import ./viewport
 
@@ -46,7 +46,7 @@ task play {
 
     graphics.resize_to_display(canvas)
     viewport.resize(canvas.client_width, canvas.client_height)
-    world.draw(canvas, Focus { camera: viewport.camera, selected: editor.selected })
+    world.draw(canvas, Focus { camera: viewport.camera, selected: editor.selected?.livery })
   }
 }
 
@@ -66,6 +66,7 @@ pub view RegionMap() {
     } else {
       for town in Town.all { <TownLabel town={town}/> }
     }
+    <ClockControls/>
     <buttons.Buttons
       can_zoom_in={viewport.placement.scale < viewport.most_zoom}
       can_zoom_out={viewport.placement != gestures.Placement {}}

@@ -1,0 +1,20 @@
+// The line that's selected, with its large dial.
+import ../rules/network { Line }
+import ../rules/timetable { first_departure }
+import ./dial { Dial }
+import ./format { minute_past, paint }
+
+pub view LineCard(line: Line) {
+  <section class="line-card">
+    <h2 style.color="{paint(line.livery)}">"{line.livery.title} line"</h2>
+    <div class="setting">
+      <Dial line={line} is_large={true}/>
+      <dl class="departures">
+        <dt>"Leaves {line.stops[0].title}"</dt>
+        <dd style.color="{paint(line.livery)}">{minute_past(line.shift)}</dd>
+        <dt>"Back from {line.stops[line.stops.size - 1].title}"</dt>
+        <dd>{minute_past(first_departure(line, :back))}</dd>
+      </dl>
+    </div>
+  </section>
+}

@@ -1,0 +1,34 @@
+// The panel beside the map, which has a dial for every line.
+import icons { Icon }
+import ./dial { Dial }
+import ./editor
+import ./format { minute_past }
+import ./line_card { LineCard }
+
+pub view Panel() {
+  <aside class="panel">
+    <hgroup>
+      <h1>"Change at the Clock"</h1>
+      <p>
+        "Each petal is a crowd that's waiting for its next train. Turn the dials until the trains meet."
+      </p>
+    </hgroup>
+    <div class="dials">
+      for line in editor.lines.lines {
+        <div class.selected={line.livery == editor.selected?.livery}>
+          <Dial line={line}/>
+          <small>"{line.livery.title} {minute_past(line.shift)}"</small>
+        </div>
+      }
+    </div>
+    <div class="tools">
+      <button class="small" on.click={editor.scramble()}>
+        <Icon name={icons.shuffle}/>"Scramble"
+      </button>
+      <button class="small" disabled={not editor.can_undo} on.click={editor.undo_last()}>
+        <Icon name={icons.undo_2}/>"Undo"
+      </button>
+    </div>
+    if editor.selected is some(line) { <LineCard line={line}/> }
+  </aside>
+}

@@ -1,0 +1,38 @@
+import test_tabs { BrowserTab, css, open_tab }
+
+with test_tabs
+
+fn shifts(tab: BrowserTab) -> Text { tab.texts(css(".dials small")).join(" ") }
+
+const opening_shifts = "Red :01 Blue :31 Gold :16 Green :09 Violet :51 Teal :39 Pink :58"
+
+test "a dial follows the pointer, and one Undo takes back the whole turn" {
+  tab = open_tab("/")
+  tab.point_at("Departure minute", 80.0, 0.0)
+  tab.pointer_down()
+  expect tab.is_visible("Pink :15")
+  tab.point_at("Departure minute", 0.0, 80.0)
+  tab.pointer_up()
+
+  // The line takes 55 minutes, so it reaches Zennet at :25, and leaves there 25 before the hour.
+  expect tab.texts(css(".departures dd")) == [":30", ":35"]
+  tab.click("Undo")
+  expect shifts(tab) == opening_shifts and tab.is_disabled("Undo")
+}
+
+test "a click selects a line, and the keys turn its dial past the top of the hour" {
+  tab = open_tab("/")
+  tab.click("Red line")
+  expect tab.is_visible("Leaves Saltings") and shifts(tab) == opening_shifts
+  tab.press("left")
+  tab.press("left")
+  expect tab.is_visible("Red :59")
+}
+
+test "Scramble turns the dials, and can be undone" {
+  tab = open_tab("/")
+  tab.click("Scramble")
+  expect shifts(tab) != opening_shifts
+  tab.click("Undo")
+  expect shifts(tab) == opening_shifts
+}
