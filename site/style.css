@@ -26,6 +26,11 @@ h1 { font-size: 22px; letter-spacing: -0.02em; }
 h2 { font-size: 16px; }
 .panel p, dt { font-size: 12px; line-height: 1.4; color: var(--dim); }
 dd { margin: 0; font-weight: 700; }
+.score dl { display: flex; justify-content: space-between; }
+.score dd { font-size: 24px; line-height: 1.25; }
+.score small { font-size: 12px; font-weight: 400; }
+.score .on-par { color: #7dffb0; }
+.score .stranded { color: #ff9a8a; }
 .tools { display: flex; gap: 6px; }
 .tools button { flex: auto; }
 .dials { display: grid; grid-template-columns: repeat(auto-fill, minmax(58px, 1fr)); gap: 2px; }

@@ -4,6 +4,7 @@ import ./dial { Dial }
 import ./editor
 import ./format { minute_past }
 import ./line_card { LineCard }
+import ./score { Score }
 
 pub view Panel() {
   <aside class="panel">
@@ -13,6 +14,7 @@ pub view Panel() {
         "Each petal is a crowd that's waiting for its next train. Turn the dials until the trains meet."
       </p>
     </hgroup>
+    <Score/>
     <div class="dials">
       for line in editor.lines.lines {
         <div class.selected={line.livery == editor.selected?.livery}>

@@ -1,0 +1,70 @@
+// Sums up everyone's plans: how long they take, and where they change trains.
+import ./demand { Errand, people_per_errand }
+import ./network { Network }
+import ./planner { Planner }
+import ./region { Town }
+import ./timetable { Leg, Position, Service }
+
+// A change counts as quick if the next train leaves within this long of the first one's arrival.
+pub const quick_minutes = 10
+
+pub data Change { town: Town, from: Service, to: Service, minutes: Int }
+
+// `changes` has the number of people who make each one. `stranded` counts those with no way to go.
+pub data Survey {
+  journeys: Int = 0,
+  total_minutes: Int = 0,
+  stranded: Int = 0,
+  changes: Map<Change, Int> = Map(),
+}
+
+pub fn Survey.new(lines: Network, errands: [Errand]) -> Survey {
+  routes = Planner(timetable.hops(lines))
+  var survey = Survey {}
+  for errand in errands {
+    there = routes.plan(Position { town: errand.home, time: errand.minute }, errand.away)
+    back = routes.plan(Position { town: errand.away, time: errand.minute }, errand.home)
+    if there is some(legs) {
+      survey.add(errand.minute, legs)
+    } else {
+      survey.stranded += people_per_errand
+    }
+
+    if back is some(legs) { survey.add(errand.minute, legs) }
+  }
+
+  survey
+}
+
+fn Survey.add(edit self, sets_out: Int, legs: [Leg]) {
+  @journeys += people_per_errand
+  @total_minutes += (legs[legs.size - 1].arrives() - sets_out) * people_per_errand
+  for i in 1..legs.size {
+    (leg, next) = (legs[i - 1], legs[i])
+    if leg.train() == next.train() { continue }
+    change = Change {
+      town: leg.hop.to,
+      from: leg.hop.service,
+      to: next.hop.service,
+      minutes: next.departs() - leg.arrives(),
+    }
+
+    @changes.get_or_insert(change, 0) += people_per_errand
+  }
+}
+
+pub fn Survey.average_journey(self) -> F64? { ratio(@total_minutes, @journeys) }
+
+pub fn Survey.average_change(self) -> F64? { @mean_of_changes(change => change.minutes) }
+
+pub fn Survey.percent_quick(self) -> F64? {
+  @mean_of_changes(change => if change.minutes <= quick_minutes { 100 } else { 0 })
+}
+
+fn Survey.mean_of_changes(self, score: fn(Change) -> Int) -> F64? {
+  ratio(@changes.map((change, people) => score(change) * people).sum(), @changes.values().sum())
+}
+
+fn ratio(total: Int, count: Int) -> F64? {
+  if count == 0 { none } else { F64(total) / F64(count) }
+}
