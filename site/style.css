@@ -5,6 +5,8 @@
 html, body { height: 100%; overflow: hidden; background: var(--night); }
 main { position: fixed; inset: 0; display: grid; grid-template: minmax(0, 1fr) / minmax(0, 1fr) 340px; color: var(--ink); font-variant-numeric: tabular-nums; }
 
+.toasts { --toasts-inset: 12px 352px auto auto; }
+
 /* The map */
 .map { position: relative; overflow: clip; min-height: 0; user-select: none; }
 .map canvas { position: absolute; inset: 0; width: 100%; height: 100%; touch-action: none; }
@@ -53,10 +55,13 @@ dd { margin: 0; font-weight: 700; }
 .hand line { stroke: currentColor; stroke-width: 8; }
 .large .face { stroke-width: 1.5; }
 .large .hand line { stroke-width: 3; }
+.rays line { stroke: currentColor; stroke-width: 4.6; }
+.rays .best { stroke: white; }
 .return-hand { stroke: var(--ink); stroke-width: 1.5; stroke-dasharray: 3 3; }
 
 @media (max-width: 720px) and (orientation: portrait) {
   main { grid-template: 46% minmax(0, 1fr) / minmax(0, 1fr); }
+  .toasts { --toasts-inset: 44px 8px auto auto; }
   .panel { border-left: 0; border-top: 1px solid var(--rule); }
   .town { font-size: 8px; letter-spacing: 0; }
   .clock { top: 4px; left: 10px; }

@@ -1,6 +1,7 @@
 // The line that's selected, with its large dial.
 import ../rules/network { Line }
 import ../rules/timetable { first_departure }
+import ./adviser { BestShiftButton, Rays }
 import ./dial { Dial }
 import ./format { minute_past, paint }
 
@@ -8,7 +9,7 @@ pub view LineCard(line: Line) {
   <section class="line-card">
     <h2 style.color="{paint(line.livery)}">"{line.livery.title} line"</h2>
     <div class="setting">
-      <Dial line={line} is_large={true}/>
+      <Dial line={line} is_large={true}><Rays livery={line.livery}/></Dial>
       <dl class="departures">
         <dt>"Leaves {line.stops[0].title}"</dt>
         <dd style.color="{paint(line.livery)}">{minute_past(line.shift)}</dd>
@@ -16,5 +17,9 @@ pub view LineCard(line: Line) {
         <dd>{minute_past(first_departure(line, :back))}</dd>
       </dl>
     </div>
+    <p>
+      "Longer rays mean shorter journeys. The way back mirrors the way out, so it shifts the opposite way."
+    </p>
+    <div class="tools"><BestShiftButton livery={line.livery}/></div>
   </section>
 }

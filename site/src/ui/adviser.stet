@@ -1,0 +1,75 @@
+// Help with a line's shift: the rays around its dial, and the button that finds its best minute.
+import icons { Icon }
+import worker
+import widgets/toasts
+import ../rules/advice { suggest, totals_by_shift }
+import ../rules/network { Livery }
+import ./editor
+import ./format { minute_past }
+
+action take_best_shift(livery: Livery) {
+  skip if running
+
+  (lines, errands) = (editor.lines, editor.errands)
+  answer =
+    await worker.run(() => suggest(lines, livery, errands)) else suggest(lines, livery, errands)
+
+  // Advice only holds for the network that it was worked out on.
+  if editor.lines != lines {
+    toasts.show("The timetable changed in the meantime, so ask again.")
+  } else if answer is some(best) {
+    editor.shift(livery, best.shift)
+    toasts.show(
+      "{livery.title} now leaves at {minute_past(best.shift)}, which saves passengers {amount_of_time(best.minutes_saved)} in all.",
+      kind: :success,
+    )
+  } else {
+    toasts.show("{livery.title} is already at its best, with the other lines as they are.")
+  }
+}
+
+fn amount_of_time(minutes: Int) -> Text {
+  if minutes < 120 { "{minutes} minutes" } else { "{(minutes / 60).with_commas()} hours" }
+}
+
+pub view BestShiftButton(livery: Livery) {
+  <button
+    class="small primary"
+    aria-busy={take_best_shift.running}
+    on.click={take_best_shift(livery)}
+  >
+    <Icon name={icons.sparkles}/>"Best shift"
+  </button>
+}
+
+// A ray for each minute of a dial. The longer it is, the shorter that shift makes people's
+// journeys.
+pub view Rays(livery: Livery) {
+  var totals: List<Int> = []
+
+  // The rays don't depend on the line's own shift, so they hold still while its dial turns.
+  live others = editor.lines.with_shift(livery, 0)
+
+  task measure {
+    restart on @others, livery
+
+    (lines, errands, line) = (@others, editor.errands, livery)
+    @totals = []
+    @totals = await worker.run(() => totals_by_shift(lines, line, errands))
+      else totals_by_shift(lines, line, errands)
+  }
+
+  <g class="rays">
+    (best, worst) = (@totals.min() else 0, @totals.max() else 0)
+    for minute, total in @totals key minute {
+      merit = F64(worst - total) / F64(max(worst - best, 1))
+      <line
+        class.best={total == best and best < worst}
+        y1="-66"
+        y2={-68.0 - merit * 31.0}
+        opacity={0.3 + merit * 0.7}
+        transform="rotate({minute * 6})"
+      />
+    }
+  </g>
+}

@@ -1,0 +1,35 @@
+import test_tabs { BrowserTab, css, open_tab, wait }
+
+with test_tabs
+
+fn average_journey(tab: BrowserTab) -> F64 {
+  tab.texts(css(".score dd"))[0].cut(' ').0.to_float() else panic("no figure")
+}
+
+test "the best shift is at the longest ray, and shortens the average journey" {
+  set_time_limit(3m)
+  tab = open_tab("/")
+  wait(1s)
+  before = average_journey(tab)
+  expect tab.count(css(".rays line")) == 60
+  expect tab.attribute(css(".rays .best"), "transform") == "rotate(6)"
+  expect tab.attribute(css(".rays .best"), "y2") == "-99"
+
+  tab.click("Best shift")
+  wait(1s)
+  expect tab.is_visible("Pink :01") and average_journey(tab) < before
+  expect tab.has_text(css(".toasts"), "Pink now leaves at :01, which saves passengers")
+
+  tab.click("Best shift")
+  wait(1s)
+  expect tab.is_visible("Pink :01") and tab.has_text(css(".toasts"), "Pink is already at its best")
+}
+
+test "advice is dropped if another dial turns while it's being worked out" {
+  set_time_limit(3m)
+  tab = open_tab("/")
+  tab.click("Best shift")
+  tab.press_in("Red line", "PageUp")
+  wait(1s)
+  expect tab.is_visible("Pink :58") and tab.has_text(css(".toasts"), "ask again")
+}
