@@ -10,12 +10,15 @@ main { position: fixed; inset: 0; display: grid; grid-template: minmax(0, 1fr) /
 /* The map */
 .map { position: relative; overflow: clip; min-height: 0; user-select: none; }
 .map canvas { position: absolute; inset: 0; width: 100%; height: 100%; touch-action: none; }
-.no-gpu { position: absolute; inset: 45% 20% auto; }
+.no-gpu { position: absolute; inset: 56px 16px auto; }
 .town {
-  position: absolute; translate: -50% 0; white-space: nowrap; text-align: center;
+  all: unset; cursor: pointer; position: absolute; translate: -50% 0; white-space: nowrap; text-align: center;
   font-size: 11px; line-height: 1.2; color: #b9c3d6;
   text-shadow: 0 0 3px #000, 0 0 6px #000, 0 1px 2px #000;
 }
+.town:focus-visible { outline: 2px solid white; }
+.town.origin { text-decoration: underline #fff0a8 2px; text-underline-offset: 3px; }
+.town b { display: table; margin: auto; padding: 0 4px; border-radius: 6px; background: #0c121cb0; font-size: 0.9em; letter-spacing: 0; text-transform: none; color: #fff0a8; }
 .rank-junction { font-size: 13px; color: var(--ink); }
 .rank-city { font-size: 13px; font-weight: 700; letter-spacing: 0.1em; text-transform: uppercase; color: white; }
 .clock { position: absolute; top: 12px; left: 16px; --gap: 8px; }

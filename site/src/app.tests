@@ -1,6 +1,6 @@
 // Looks in the picture for each kind of thing that a viewer watches.
 import test_tabs { TestColor, css, open_tab }
-import ./viewing { brightest_near, color_at, open_map, watch }
+import ./viewing { brightest_near, color_at, on_screen, open_map, watch }
 
 with test_tabs
 
@@ -82,4 +82,27 @@ test "the clock can be stopped and hurried" {
   tab.click("Fast")
   watch(tab, 1s)
   expect tab.texts(css(".clock time")) == ["07:57"]
+}
+
+test "contours spread from the town under the pointer, and go when it leaves" {
+  set_time_limit(3m)
+  tab = open_map()
+  tab.click("Pause")
+  (near, far) = (color_at(tab, 135.0, 89.0), color_at(tab, 20.0, 15.0))
+
+  // From Yarrow at 7:51, Zennet is 62 minutes away. So the 90-minute contour is 7 km beyond it.
+  (left, top) = on_screen(tab, 122.0, 66.0)
+  tab.point_at(css("canvas"), left, top)
+  watch(tab, 2s)
+  expect tab.texts(css("[aria-label=Zennet] b")) == ["62 min"]
+  line = brightest_near(tab, 135.0, 88.0, reach: 1)
+  expect line.g > 120 and line.b > 120 and line.r < 90
+
+  // The band outside that contour is blue, and land that's out of reach is dimmed.
+  (band, beyond) = (color_at(tab, 135.0, 89.0), color_at(tab, 20.0, 15.0))
+  expect band.b - band.r > near.b - near.r and beyond.g < far.g and beyond.b < far.b
+
+  tab.hover("Scramble")
+  watch(tab, 1s)
+  expect color_at(tab, 135.0, 89.0) == near
 }

@@ -5,6 +5,7 @@ import shading { Camera2d, black, transparent }
 import ../rules/demand { Errand }
 import ../rules/network { Livery, Network }
 import ../rules/traffic { Traffic }
+import ./contours { Contours }
 import ./crowd { Crowd, Ground }
 import ./glow
 import ./land
@@ -33,6 +34,7 @@ fn Railway.new(lines: Network) -> Railway {
 
 pub type World {
   pub readonly traffic: Traffic,
+  pub contours: Contours = Contours(),
   time: F64,
   railway: Railway,
   crowd: Crowd,
@@ -91,6 +93,7 @@ pub fn World.draw(edit self, canvas: HTMLCanvasElement, focus: Focus) {
   frame.render_to_screen(black, (edit pass) => {
     pass.camera = lens.camera
     pass.fill(pixel => pixel.sample(ground, pixel.uv).rgb() + pixel.sample(haze, pixel.uv).rgb())
+    @contours.draw(edit pass, lens, ground)
     @railway.tracks.draw(edit pass, lens, focus.selected)
     trains.draw(edit pass, lens, @railway.fleet.at(@time), @railway.tracks.points)
     pass.fill_with_alpha(:screen, pixel => glow.exposed(lights.sample(pixel.uv).rgb()).opaque())

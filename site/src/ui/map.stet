@@ -2,15 +2,14 @@
 import browser
 import gpu
 import graphics
-import shading { vec2 }
 import extra/gestures
 import extra/zoomable/buttons
 import ../rules/region { Town }
-import ../scene/circuit { station_radius }
-import ../scene/lens { center_of }
 import ../scene/world { Focus, World }
 import ./clock { ClockControls }
 import ./editor
+import ./labels { TownLabel }
+import ./pointing
 import ./viewport
 
 var screen: HTMLCanvasElement? = none
@@ -43,11 +42,21 @@ task play {
     last_frame = now
     clock.advance(seconds)
     world.advance(editor.lines, clock.time, seconds)
+    world.contours.follow(pointing.reach, F32(seconds))
 
     graphics.resize_to_display(canvas)
     viewport.resize(canvas.client_width, canvas.client_height)
     world.draw(canvas, Focus { camera: viewport.camera, selected: editor.selected?.livery })
   }
+}
+
+fn town_under(event: PointerEvent) -> Town? {
+  pointing.town_near(viewport.to_map(event.x, event.y))
+}
+
+fn move_pointer(event: PointerEvent) {
+  if @pointers.move(event) is some(motion) { viewport.follow(motion) }
+  pointing.hover(town_under(event))
 }
 
 pub view RegionMap() {
@@ -57,15 +66,15 @@ pub view RegionMap() {
       aria-label="A map of the region's railway, with its trains and its crowds"
       on.mount={@screen = element}
       on.pointerdown={if event.button == 0 { @pointers.press(event) }}
-      on.pointermove={if @pointers.move(event) is some(motion) { viewport.follow(motion) }}
-      on.pointerup={@pointers.lift(event)}
+      on.pointermove={move_pointer(event)}
+      on.pointerleave={pointing.hover(none)}
+      on.pointerup={if @pointers.lift(event) { pointing.pin(town_under(event)) }}
       on.pointercancel={@pointers.cancel(event)}
     ></canvas>
     if @has_gpu == false {
       <p class="alert no-gpu">"This map needs a browser that has WebGPU."</p>
-    } else {
-      for town in Town.all { <TownLabel town={town}/> }
     }
+    for town in Town.all { <TownLabel town={town} on.choose={pointing.pin(town)}/> }
     <ClockControls/>
     <buttons.Buttons
       can_zoom_in={viewport.placement.scale < viewport.most_zoom}
@@ -73,12 +82,4 @@ pub view RegionMap() {
       on.zoom={viewport.zoom_by(value)}
     />
   </div>
-}
-
-view TownLabel(town: Town) {
-  live at = viewport.to_screen(center_of(town) + vec2(0, station_radius(editor.lines, town) + 1))
-
-  <span class="town rank-{town.rank.name}" style.left="{@at.x}px" style.top="{@at.y}px">
-    {town.title}
-  </span>
 }

@@ -26,6 +26,10 @@ pub fn resize(width: Int, height: Int) {
 
 pub fn to_screen(at: Vec2) -> Vec2 { (at - @camera.top_left) * @pixels_per_kilometer }
 
+pub fn to_map(x: F64, y: F64) -> Vec2 {
+  @camera.top_left + vec2(F32(x), F32(y)) / @pixels_per_kilometer
+}
+
 // The region can't be dragged out of sight.
 pub fn follow(motion: Motion) {
   @placement.follow(motion, min_scale: 1.0, max_scale: most_zoom)

@@ -1,0 +1,39 @@
+// The town that the user is pointing at or has pinned, and how far one can get from it.
+import shading { Vec2 }
+import ../rules/advice { journey_minutes }
+import ../rules/planner { Planner }
+import ../rules/region { Town }
+import ../rules/timetable
+import ../scene/lens { center_of }
+import ./clock
+import ./editor
+
+const grab_kilometers: F32 = 7
+
+pub var hovered: Town? = none
+pub var pinned: Town? = none
+
+pub live origin: Town? = if @pinned is none { @hovered } else { @pinned }
+pub live routes = Planner(timetable.hops(editor.lines))
+
+// The minutes to each town, for someone who's ready to leave now.
+pub live reach: List<Int?>? = if @origin is some(from) {
+  minutes_from(@routes, from, clock.minute)
+} else {
+  none
+}
+
+fn minutes_from(planner: Planner, from: Town, time: Int) -> List<Int?> {
+  Town.all.map(to => if to == from { some(0) } else { journey_minutes(planner, from, to, time) })
+}
+
+pub fn town_near(at: Vec2) -> Town? {
+  Town.all.first_where(town => (center_of(town) - at).length() < grab_kilometers)
+}
+
+pub fn hover(town: Town?) { @hovered = town }
+
+// Choosing the pinned town again lets it go.
+pub fn pin(town: Town?) {
+  @pinned = if town == @pinned { none } else { town }
+}
