@@ -24,6 +24,14 @@ main { position: fixed; inset: 0; display: grid; grid-template: minmax(0, 1fr) /
 .clock { position: absolute; top: 12px; left: 16px; --gap: 8px; }
 .clock time { font-size: 24px; font-weight: 700; }
 
+.sketch { position: absolute; inset: 0; width: 100%; height: 100%; pointer-events: none; fill: currentColor; }
+.sketch line { stroke: currentColor; stroke-width: 4; stroke-linecap: round; }
+.sketch .next { stroke-dasharray: 1 9; }
+.overlay {
+  position: absolute; left: 12px; bottom: 12px; display: grid; gap: 6px; width: min(272px, 100% - 24px); padding: 10px 12px;
+  font-size: 12px; background: #0c121ce6; border: 1px solid var(--rule); border-radius: 10px;
+}
+
 /* The panel */
 .panel { display: flex; flex-direction: column; gap: 12px; padding: 14px 16px; overflow-y: auto; background: var(--night); border-left: 1px solid var(--rule); }
 .panel > * { flex: none; }

@@ -1,6 +1,6 @@
 // Looks in the picture for each kind of thing that a viewer watches.
 import test_tabs { TestColor, css, open_tab }
-import ./viewing { brightest_near, color_at, on_screen, open_map, watch }
+import ./viewing { brightest_near, color_at, open_map, point_at, watch }
 
 with test_tabs
 
@@ -91,8 +91,7 @@ test "contours spread from the town under the pointer, and go when it leaves" {
   (near, far) = (color_at(tab, 135.0, 89.0), color_at(tab, 20.0, 15.0))
 
   // From Yarrow at 7:51, Zennet is 62 minutes away. So the 90-minute contour is 7 km beyond it.
-  (left, top) = on_screen(tab, 122.0, 66.0)
-  tab.point_at(css("canvas"), left, top)
+  point_at(tab, 122.0, 66.0)
   watch(tab, 2s)
   expect tab.texts(css("[aria-label=Zennet] b")) == ["62 min"]
   line = brightest_near(tab, 135.0, 88.0, reach: 1)
@@ -105,4 +104,32 @@ test "contours spread from the town under the pointer, and go when it leaves" {
   tab.hover("Scramble")
   watch(tab, 1s)
   expect color_at(tab, 135.0, 89.0) == near
+}
+
+test "a line that's dragged through towns gets its track" {
+  set_time_limit(3m)
+  tab = open_map()
+  expect brightest_near(tab, 20.5, 16.0).r < 60
+  tab.click("Draw a line")
+  point_at(tab, 10.0, 23.0)
+  tab.pointer_down()
+  point_at(tab, 31.0, 11.0)
+  tab.pointer_up()
+  tab.click("Open the line")
+  watch(tab, 500ms)
+  orange = brightest_near(tab, 20.5, 16.0)
+  expect orange.r > 200 and 110 < orange.g < 160
+}
+
+test "the map goes on with no lines at all, and after the GPU is lost" {
+  set_time_limit(3m)
+  tab = open_map()
+  for _ in 0..7 { tab.click("Close the line") }
+  watch(tab, 5s)
+  expect brightest_near(tab, 115.0, 45.0).r < 80 and not is_pink(brightest_near(tab, 80.0, 49.5))
+
+  tab.lose_gpu(missing_for: 1s)
+  tab.click("Undo")
+  watch(tab, 4s)
+  expect brightest_near(tab, 115.0, 45.0).r > 200
 }

@@ -22,7 +22,7 @@ pub fn watch(tab: BrowserTab, time: Duration) {
 }
 
 // In this window, a kilometer is five pixels, and the middle of the map is at (73.5, 47).
-pub fn on_screen(tab: BrowserTab, x: F64, y: F64) -> (F64, F64) {
+fn on_screen(tab: BrowserTab, x: F64, y: F64) -> (F64, F64) {
   map = tab.bounding_box(css("canvas"))
   (map.width / 2.0 + (x - 73.5) * 5.0, map.height / 2.0 + (y - 47.0) * 5.0)
 }
@@ -42,4 +42,9 @@ pub fn brightest_near(tab: BrowserTab, x: F64, y: F64, reach: Int = 2) -> TestCo
   }
 
   colors.max_by(color => color.r + color.g + color.b) else panic("no pixels")
+}
+
+pub fn point_at(tab: BrowserTab, x: F64, y: F64) {
+  (left, top) = on_screen(tab, x, y)
+  tab.point_at(css("canvas"), left, top)
 }

@@ -1,7 +1,7 @@
 // The network that the user is working on, and the changes that they can make to it.
 import extra/undo { History }
 import ../rules/demand
-import ../rules/network { Livery, Minute, Network }
+import ../rules/network { Livery, Minute, Network, Stops }
 import ../rules/opening
 
 pub var errands = demand.errands()
@@ -22,6 +22,14 @@ pub fn shift(livery: Livery, minute: Minute) { change_to(@lines.with_shift(liver
 
 // Goes on with the last shift, so that a whole turn of a dial is undone at once.
 pub fn keep_shifting(livery: Livery, minute: Minute) { @lines = @lines.with_shift(livery, minute) }
+
+pub fn open_line(stops: Stops) {
+  var extended = @lines
+  select(extended.add(stops, 0) else return)
+  change_to(extended)
+}
+
+pub fn close_line(livery: Livery) { @history.change(edit @lines, it => it.remove(livery)) }
 
 pub fn scramble() {
   var scrambled = @lines

@@ -3,6 +3,7 @@ import ../rules/network { Line }
 import ../rules/timetable { first_departure }
 import ./adviser { BestShiftButton, Rays }
 import ./dial { Dial }
+import ./editor
 import ./format { minute_past, paint }
 
 pub view LineCard(line: Line) {
@@ -20,6 +21,9 @@ pub view LineCard(line: Line) {
     <p>
       "Longer rays mean shorter journeys. The way back mirrors the way out, so it shifts the opposite way."
     </p>
-    <div class="tools"><BestShiftButton livery={line.livery}/></div>
+    <div class="tools">
+      <BestShiftButton livery={line.livery}/>
+      <button class="small" on.click={editor.close_line(line.livery)}>"Close the line"</button>
+    </div>
   </section>
 }

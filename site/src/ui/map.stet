@@ -7,6 +7,7 @@ import extra/zoomable/buttons
 import ../rules/region { Town }
 import ../scene/world { Focus, World }
 import ./clock { ClockControls }
+import ./drawing { Sketch }
 import ./editor
 import ./labels { TownLabel }
 import ./pointing
@@ -50,13 +51,33 @@ task play {
   }
 }
 
-fn town_under(event: PointerEvent) -> Town? {
-  pointing.town_near(viewport.to_map(event.x, event.y))
+fn town_under(x: F64, y: F64, kilometers: F32 = 7) -> Town? {
+  pointing.town_near(viewport.to_map(x, y), kilometers)
 }
 
 fn move_pointer(event: PointerEvent) {
-  if @pointers.move(event) is some(motion) { viewport.follow(motion) }
-  pointing.hover(town_under(event))
+  pointing.hover(town_under(event.x, event.y))
+  motion = @pointers.move(event) else return
+  if drawing.is_drawing and motion.pointer_count == 1 {
+    draw_along(motion)
+  } else {
+    viewport.follow(motion)
+  }
+}
+
+// A stroke has to come close to a town, so that an express can be drawn past one.
+fn draw_along(motion: gestures.Motion) {
+  for (x, y) in [(motion.x - motion.dx, motion.y - motion.dy), (motion.x, motion.y)] {
+    if town_under(x, y, kilometers: 4) is some(town) { drawing.extend_to(town) }
+  }
+}
+
+fn choose(town: Town?) {
+  if not drawing.is_drawing {
+    pointing.pin(town)
+  } else if town is some(stop) {
+    drawing.choose(stop)
+  }
 }
 
 pub view RegionMap() {
@@ -68,13 +89,14 @@ pub view RegionMap() {
       on.pointerdown={if event.button == 0 { @pointers.press(event) }}
       on.pointermove={move_pointer(event)}
       on.pointerleave={pointing.hover(none)}
-      on.pointerup={if @pointers.lift(event) { pointing.pin(town_under(event)) }}
+      on.pointerup={if @pointers.lift(event) { choose(town_under(event.x, event.y)) }}
       on.pointercancel={@pointers.cancel(event)}
     ></canvas>
     if @has_gpu == false {
       <p class="alert no-gpu">"This map needs a browser that has WebGPU."</p>
     }
-    for town in Town.all { <TownLabel town={town} on.choose={pointing.pin(town)}/> }
+    for town in Town.all { <TownLabel town={town} on.choose={choose(town)}/> }
+    <Sketch/>
     <ClockControls/>
     <buttons.Buttons
       can_zoom_in={viewport.placement.scale < viewport.most_zoom}

@@ -1,6 +1,7 @@
 // The panel beside the map, which has a dial for every line.
 import icons { Icon }
 import ./dial { Dial }
+import ./drawing { DrawButton }
 import ./editor
 import ./format { minute_past }
 import ./line_card { LineCard }
@@ -24,6 +25,7 @@ pub view Panel() {
       }
     </div>
     <div class="tools">
+      <DrawButton/>
       <button class="small" on.click={editor.scramble()}>
         <Icon name={icons.shuffle}/>"Scramble"
       </button>

@@ -8,8 +8,6 @@ import ../scene/lens { center_of }
 import ./clock
 import ./editor
 
-const grab_kilometers: F32 = 7
-
 pub var hovered: Town? = none
 pub var pinned: Town? = none
 
@@ -27,8 +25,8 @@ fn minutes_from(planner: Planner, from: Town, time: Int) -> List<Int?> {
   Town.all.map(to => if to == from { some(0) } else { journey_minutes(planner, from, to, time) })
 }
 
-pub fn town_near(at: Vec2) -> Town? {
-  Town.all.first_where(town => (center_of(town) - at).length() < grab_kilometers)
+pub fn town_near(at: Vec2, kilometers: F32) -> Town? {
+  Town.all.first_where(town => (center_of(town) - at).length() < kilometers)
 }
 
 pub fn hover(town: Town?) { @hovered = town }
