@@ -28,9 +28,16 @@ main { position: fixed; inset: 0; display: grid; grid-template: minmax(0, 1fr) /
 .sketch line { stroke: currentColor; stroke-width: 4; stroke-linecap: round; }
 .sketch .next { stroke-dasharray: 1 9; }
 .overlay {
-  position: absolute; left: 12px; bottom: 12px; display: grid; gap: 6px; width: min(272px, 100% - 24px); padding: 10px 12px;
+  position: fixed; left: 12px; bottom: 12px; display: grid; gap: 6px; width: min(272px, 100% - 24px); padding: 10px 12px;
   font-size: 12px; background: #0c121ce6; border: 1px solid var(--rule); border-radius: 10px;
 }
+
+.town-card { pointer-events: none; }
+.town-card ul { display: grid; gap: 4px; margin: 0; padding: 0; }
+.town-card li { display: flex; justify-content: space-between; margin: 0; line-height: 1.3; }
+.town-card small { display: block; font-size: 11px; color: var(--dim); }
+.legend { display: grid; grid-auto-flow: column; grid-auto-columns: 1fr; text-align: right; }
+.legend span { border-top: 4px solid; }
 
 /* The panel */
 .panel { display: flex; flex-direction: column; gap: 12px; padding: 14px 16px; overflow-y: auto; background: var(--night); border-left: 1px solid var(--rule); }
@@ -42,8 +49,8 @@ dd { margin: 0; font-weight: 700; }
 .score dl { display: flex; justify-content: space-between; }
 .score dd { font-size: 24px; line-height: 1.25; }
 .score small { font-size: 12px; font-weight: 400; }
-.score .on-par { color: #7dffb0; }
-.score .stranded { color: #ff9a8a; }
+.score .on-par, .quick { color: #7dffb0; }
+.score .stranded, .slow { color: #ff9a8a; }
 .tools { display: flex; gap: 6px; }
 .tools button { flex: auto; }
 .dials { display: grid; grid-template-columns: repeat(auto-fill, minmax(58px, 1fr)); gap: 2px; }
@@ -69,6 +76,11 @@ dd { margin: 0; font-weight: 700; }
 .rays line { stroke: currentColor; stroke-width: 4.6; }
 .rays .best { stroke: white; }
 .return-hand { stroke: var(--ink); stroke-width: 1.5; stroke-dasharray: 3 3; }
+
+/* A small map has no room for the card, so it stays in the panel. */
+@media (max-width: 1150px) or (max-height: 560px) {
+  .town-card { position: static; width: auto; }
+}
 
 @media (max-width: 720px) and (orientation: portrait) {
   main { grid-template: 46% minmax(0, 1fr) / minmax(0, 1fr); }

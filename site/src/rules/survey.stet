@@ -10,6 +10,8 @@ pub const quick_minutes = 10
 
 pub data Change { town: Town, from: Service, to: Service, minutes: Int }
 
+pub fn Change.is_quick(self) -> Bool { @minutes <= quick_minutes }
+
 // `changes` has the number of people who make each one. `stranded` counts those with no way to go.
 pub data Survey {
   journeys: Int = 0,
@@ -58,7 +60,16 @@ pub fn Survey.average_journey(self) -> F64? { ratio(@total_minutes, @journeys) }
 pub fn Survey.average_change(self) -> F64? { @mean_of_changes(change => change.minutes) }
 
 pub fn Survey.percent_quick(self) -> F64? {
-  @mean_of_changes(change => if change.minutes <= quick_minutes { 100 } else { 0 })
+  @mean_of_changes(change => if change.is_quick() { 100 } else { 0 })
+}
+
+// The changes at a station that take the most of people's time, and how many people make each.
+pub fn Survey.costliest_changes(self, town: Town, most: Size) -> List<(Change, Int)> {
+  var found =
+    @changes.map((change, people) => (change, people)).filter(((change, _)) => change.town == town)
+  found.sort_by(((change, people)) => -change.minutes * people)
+  found.truncate(most)
+  found
 }
 
 fn Survey.mean_of_changes(self, score: fn(Change) -> Int) -> F64? {

@@ -98,6 +98,12 @@ pub fn service_hops(network: Network, line: Line, direction: Direction) -> List<
   found
 }
 
+// Where a line's trains start and finish.
+pub fn ends_of(line: Line, direction: Direction) -> (Town, Town) {
+  (first, last) = (line.stops[0], line.stops[line.stops.size - 1])
+  if direction == :outward { (first, last) } else { (last, first) }
+}
+
 // The way back mirrors the way out about the top of the hour, as in the Swiss timetable: if trains
 // leave for somewhere at :10, they arrive from there at :50. So a connection that works in one
 // direction works just as well in the other.

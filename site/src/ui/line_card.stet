@@ -1,20 +1,22 @@
 // The line that's selected, with its large dial.
 import ../rules/network { Line }
-import ../rules/timetable { first_departure }
+import ../rules/timetable { ends_of, first_departure }
 import ./adviser { BestShiftButton, Rays }
 import ./dial { Dial }
 import ./editor
 import ./format { minute_past, paint }
 
 pub view LineCard(line: Line) {
+  (start, end) = ends_of(line, :outward)
+
   <section class="line-card">
     <h2 style.color="{paint(line.livery)}">"{line.livery.title} line"</h2>
     <div class="setting">
       <Dial line={line} is_large={true}><Rays livery={line.livery}/></Dial>
       <dl class="departures">
-        <dt>"Leaves {line.stops[0].title}"</dt>
+        <dt>"Leaves {start.title}"</dt>
         <dd style.color="{paint(line.livery)}">{minute_past(line.shift)}</dd>
-        <dt>"Back from {line.stops[line.stops.size - 1].title}"</dt>
+        <dt>"Back from {end.title}"</dt>
         <dd>{minute_past(first_departure(line, :back))}</dd>
       </dl>
     </div>

@@ -6,6 +6,7 @@ import ./editor
 import ./format { minute_past }
 import ./line_card { LineCard }
 import ./score { Score }
+import ./town_card { TownCard }
 
 pub view Panel() {
   <aside class="panel">
@@ -34,5 +35,6 @@ pub view Panel() {
       </button>
     </div>
     if editor.selected is some(line) { <LineCard line={line}/> }
+    if not drawing.is_drawing { <TownCard/> }
   </aside>
 }
