@@ -23,7 +23,6 @@ main { position: fixed; inset: 0; display: grid; grid-template: minmax(0, 1fr) /
 .rank-city { font-size: 13px; font-weight: 700; letter-spacing: 0.1em; text-transform: uppercase; color: white; }
 .clock { position: absolute; top: 12px; left: 16px; --gap: 8px; }
 .clock time { font-size: 24px; font-weight: 700; }
-
 .sketch { position: absolute; inset: 0; width: 100%; height: 100%; pointer-events: none; fill: currentColor; }
 .sketch line { stroke: currentColor; stroke-width: 4; stroke-linecap: round; }
 .sketch .next { stroke-dasharray: 1 9; }
@@ -31,7 +30,6 @@ main { position: fixed; inset: 0; display: grid; grid-template: minmax(0, 1fr) /
   position: fixed; left: 12px; bottom: 12px; display: grid; gap: 6px; width: min(272px, 100% - 24px); padding: 10px 12px;
   font-size: 12px; background: #0c121ce6; border: 1px solid var(--rule); border-radius: 10px;
 }
-
 .town-card { pointer-events: none; }
 .town-card ul { display: grid; gap: 4px; margin: 0; padding: 0; }
 .town-card li { display: flex; justify-content: space-between; margin: 0; line-height: 1.3; }
@@ -57,10 +55,13 @@ dd { margin: 0; font-weight: 700; }
 .dials > div { display: grid; justify-items: center; padding: 5px 0 2px; border-radius: 8px; }
 .dials .selected { background: #1d283a; }
 .dials small { font-size: 10.5px; white-space: nowrap; }
-.line-card { display: grid; gap: 8px; padding-top: 12px; border-top: 1px solid var(--rule); }
+.line-card { display: grid; grid-template-columns: minmax(0, 1fr); gap: 8px; padding-top: 12px; border-top: 1px solid var(--rule); }
 .setting { display: flex; align-items: center; gap: 12px; }
 .departures { display: block; }
 .departures dd { margin-bottom: 8px; font-size: 26px; line-height: 1.15; }
+.loads { --border: var(--rule); }
+.loads :is(th, td) { height: auto; padding: 4px 0; font-size: 12px; background: none; }
+.loads tr { height: auto; --row-background: var(--night); }
 
 /* Dials */
 .dial { flex: none; width: 42px; height: 42px; border-radius: 50%; cursor: grab; touch-action: none; user-select: none; }

@@ -133,3 +133,17 @@ test "the map goes on with no lines at all, and after the GPU is lost" {
   watch(tab, 4s)
   expect brightest_near(tab, 115.0, 45.0).r > 200
 }
+
+test "the table counts the people on each of the selected line's trains" {
+  set_time_limit(3m)
+  tab = open_map()
+  cells = tab.texts(css(".loads tbody td, .loads tbody th"))
+  rows =
+    List.filled_by(cells.size / 4, i => cells[i * 4..i * 4 + 4].map(cell => cell.replace(",", "")))
+  expect rows.map(row => row[0]) == ["07:58 to Zennet", "06:58 to Zennet", "07:07 to Averne"]
+  expect rows[0][1..] == ["0", "0", "0"]
+  for row in rows[1..] {
+    [on, off, aboard] = row.filter_map(cell => cell.to_int()) else panic("a count is missing")
+    expect on > off > 0 and aboard == on - off
+  }
+}

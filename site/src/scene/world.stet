@@ -3,6 +3,8 @@ import browser
 import graphics { Frame, Sampler, Texture }
 import shading { Camera2d, black, transparent }
 import ../rules/demand { Errand }
+import ../rules/ledger { Tally }
+import ../rules/timetable { Train }
 import ../rules/network { Livery, Network }
 import ../rules/traffic { Traffic }
 import ./contours { Contours }
@@ -33,7 +35,7 @@ fn Railway.new(lines: Network) -> Railway {
 }
 
 pub type World {
-  pub readonly traffic: Traffic,
+  traffic: Traffic,
   pub contours: Contours = Contours(),
   time: F64,
   railway: Railway,
@@ -54,7 +56,7 @@ pub fn World.new(lines: Network, errands: [Errand], time: F64) -> World {
 }
 
 // `seconds` is the real time since the last call. Returns whether the traffic changed.
-pub fn World.advance(edit self, lines: Network, time: F64, seconds: F64) -> ignorable Bool {
+pub fn World.advance(edit self, lines: Network, time: F64, seconds: F64) -> Bool {
   minute = time.to_int_clamped()
   has_changed = minute != @traffic.now or lines != @railway.lines
   if lines != @railway.lines {
@@ -72,6 +74,12 @@ pub fn World.advance(edit self, lines: Network, time: F64, seconds: F64) -> igno
   @crowd.walk(F32(walked), @railway.ground, @railway.fleet.at(time))
   @time = time
   has_changed
+}
+
+// The counts for each train that's in sight.
+pub fn World.tallies(self) -> List<(Train, Tally)> {
+  in_sight = @railway.fleet.at(@time).filter(seen => seen.is_in_sight)
+  in_sight.map(seen => (seen.train, @traffic.ledger.tally(seen.train)))
 }
 
 pub fn World.draw(edit self, canvas: HTMLCanvasElement, focus: Focus) {

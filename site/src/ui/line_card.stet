@@ -5,6 +5,7 @@ import ./adviser { BestShiftButton, Rays }
 import ./dial { Dial }
 import ./editor
 import ./format { minute_past, paint }
+import ./loads { Loads }
 
 pub view LineCard(line: Line) {
   (start, end) = ends_of(line, :outward)
@@ -27,5 +28,6 @@ pub view LineCard(line: Line) {
       <BestShiftButton livery={line.livery}/>
       <button class="small" on.click={editor.close_line(line.livery)}>"Close the line"</button>
     </div>
+    <Loads line={line}/>
   </section>
 }

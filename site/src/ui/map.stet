@@ -10,6 +10,7 @@ import ./clock { ClockControls }
 import ./drawing { Sketch }
 import ./editor
 import ./labels { TownLabel }
+import ./loads
 import ./pointing
 import ./viewport
 
@@ -34,6 +35,7 @@ task play {
   run while @has_gpu == true and @screen is some(canvas)
 
   var world = World(editor.lines, editor.errands, clock.time)
+  loads.report(world.tallies())
   var last_frame = await Window.next_frame()
   loop {
     now = await Window.next_frame()
@@ -42,7 +44,7 @@ task play {
     seconds = min((now - last_frame) / 1000.0, 0.25)
     last_frame = now
     clock.advance(seconds)
-    world.advance(editor.lines, clock.time, seconds)
+    if world.advance(editor.lines, clock.time, seconds) { loads.report(world.tallies()) }
     world.contours.follow(pointing.reach, F32(seconds))
 
     graphics.resize_to_display(canvas)
