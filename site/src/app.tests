@@ -147,3 +147,15 @@ test "the table counts the people on each of the selected line's trains" {
     expect on > off > 0 and aboard == on - off
   }
 }
+
+test "turning a dial holds the train, and the crowd that would have pooled catches it" {
+  set_time_limit(3m)
+  tab = open_map()
+  tab.press_in("Pink line", "PageUp")
+
+  // At 8:15, Pink is where it would have been at 8:10.
+  watch(tab, 16s)
+  aboard = brightest_near(tab, 81.8, 55.0, reach: 4)
+  expect is_pink(aboard) and aboard.g > 140
+  expect brightest_near(tab, 80.0, 49.5).b < 150
+}

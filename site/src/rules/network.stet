@@ -51,6 +51,11 @@ pub fn Network.with_shift(self, livery: Livery, shift: Minute) -> Network {
   }
 }
 
+pub fn Network.has_same_tracks(self, other: Network) -> Bool {
+  @lines.map(line => (line.livery, line.stops))
+    == other.lines.map(line => (line.livery, line.stops))
+}
+
 // A station is a set of rings around a clock, with one for each line that calls there.
 pub fn Network.ring_count(self, town: Town) -> Size { @lines.count(line => line.stops.has(town)) }
 

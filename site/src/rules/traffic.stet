@@ -112,14 +112,16 @@ fn Traffic.strand(edit self, passenger: Size, town: Town, time: Int) {
 
 // ## Changing the timetable
 
-// Everyone who's on their way plans again from where they are.
+// Everyone who's on their way plans again from where they are. Riders do so at their next stop.
 pub fn Traffic.adopt(edit self, lines: Network) {
-  @routes = Planner(timetable.hops(lines))
+  hops = timetable.hops(lines)
+  altered = Set.of(@routes.hops.filter(hop => not hops.has(hop)).map(hop => hop.service.livery))
+  @routes = Planner(hops)
   for passenger in 0..@due.size {
     match copy @ledger.places[passenger] {
       :in_town(_) => @due[passenger] = max(@trips[passenger].sets_out, @now + 1)
       :waiting(wait) => @choose_again(passenger, wait)
-      :riding(leg) => @move_with_train(passenger, leg)
+      :riding(leg) => if altered.has(leg.hop.service.livery) { @move_with_train(passenger, leg) }
     }
   }
 }

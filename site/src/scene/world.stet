@@ -34,6 +34,15 @@ fn Railway.new(lines: Network) -> Railway {
   Railway { lines, fleet: Fleet(lines, laid), ground: Ground(lines, laid), tracks: laid }
 }
 
+// A dial may turn on every frame, and laying the tracks is too slow for that.
+fn Railway.adopt(edit self, lines: Network) {
+  if lines.has_same_tracks(@lines) {
+    (@lines, @fleet) = (lines, Fleet(lines, @tracks))
+  } else {
+    self = Railway(lines)
+  }
+}
+
 pub type World {
   traffic: Traffic,
   pub contours: Contours = Contours(),
@@ -61,7 +70,7 @@ pub fn World.advance(edit self, lines: Network, time: F64, seconds: F64) -> Bool
   has_changed = minute != @traffic.now or lines != @railway.lines
   if lines != @railway.lines {
     @traffic.adopt(lines)
-    @railway = Railway(lines)
+    @railway.adopt(lines)
   }
 
   if has_changed {
