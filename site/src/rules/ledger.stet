@@ -2,8 +2,8 @@
 import ./region { Town }
 import ./timetable { Leg, Train }
 
-// Someone who came into the station at `since`, and is at the leg's platform from `ready`.
-pub data Wait { leg: Leg, since: Int, ready: Int, is_changing: Bool }
+// Someone who's in a station, and is at the leg's platform from the time `ready`.
+pub data Wait { leg: Leg, ready: Int }
 
 pub type Place = in_town(Town) | waiting(Wait) | riding(Leg)
 

@@ -89,8 +89,7 @@ fn Traffic.reach_stop(edit self, passenger: Size, leg: Leg, time: Int) {
 
 fn Traffic.wait_for(edit self, passenger: Size, leg: Leg, from: Position) {
   ready = from.time + walking_minutes(from.platform, leg.hop.from_platform)
-  wait = Wait { leg, since: from.time, ready, is_changing: from.platform is not none }
-  @put(passenger, :waiting(wait), leg.departs())
+  @put(passenger, :waiting(Wait { leg, ready }), leg.departs())
 }
 
 fn Traffic.finish(edit self, passenger: Size, time: Int) {
@@ -131,8 +130,7 @@ fn Traffic.choose_again(edit self, passenger: Size, wait: Wait) {
   at = Position { town: hop.from, platform: hop.from_platform, time: max(wait.ready, @now + 1) }
   leg = @routes.choose(at, @trips[passenger].goal)?.leg
     else return @strand(passenger, at.town, @now)
-  ready = at.time + walking_minutes(at.platform, leg.hop.from_platform)
-  @put(passenger, :waiting(Wait { ..wait, leg, ready }), leg.departs())
+  @wait_for(passenger, leg, at)
 }
 
 // A shift slides a train along its line with its riders, but never carries them past their stop.

@@ -28,12 +28,12 @@ test "a passenger leaves home late, rides, waits, rides again and arrives" {
   traffic.run_until(56)
   expect traffic.ledger.places[0] == :in_town(:hollin)
   traffic.run_until(57)
-  expect traffic.ledger.places[0] is :waiting(Wait { is_changing: false, .. })
+  expect traffic.ledger.places[0] is :waiting(Wait { ready: 60, .. })
   traffic.run_until(60)
   expect traffic.ledger.places[0].train() == outward(:red, 1)
   expect traffic.ledger.tally(outward(:red, 1)) == Tally { boarded: 4, alighted: 0 }
   traffic.run_until(99)
-  expect traffic.ledger.places[0] is :waiting(Wait { since: 73, ready: 75, is_changing: true, .. })
+  expect traffic.ledger.places[0] is :waiting(Wait { ready: 75, .. })
   expect traffic.ledger.tally(outward(:red, 1)) == Tally { boarded: 4, alighted: 4 }
   traffic.run_until(112)
   expect traffic.ledger.places[0].train() == outward(:blue, 1)

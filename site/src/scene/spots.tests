@@ -4,7 +4,7 @@ import ../rules/timetable { Leg }
 
 test "a crowd fills a petal, then lines the track, and then takes its seats" {
   leg = Leg { hop: timetable.hops(opening.lines())[2], hour: 7 }
-  waiting = Place.waiting(Wait { leg, since: 0, ready: 2, is_changing: true })
+  waiting = Place.waiting(Wait { leg, ready: 2 })
   (petal, train) = (u32(petal_number(:brightling, leg.hop.service)), u32(train_number(leg.train())))
   expect assign([waiting, :in_town(:corvale), waiting, :riding(leg)], leg.departs() - 6).map(unpack)
     == [
