@@ -1,9 +1,9 @@
 // Where every passenger is, and how many have got on and off each train.
 import ./region { Town }
-import ./timetable { Leg, Train }
+import ./timetable { Leg, Position, Train }
 
-// Someone who's in a station, and is at the leg's platform from the time `ready`.
-pub data Wait { leg: Leg, ready: Int }
+// Someone who's in a station, and where and when they start walking to the leg's platform.
+pub data Wait { leg: Leg, from: Position }
 
 pub type Place = in_town(Town) | waiting(Wait) | riding(Leg)
 

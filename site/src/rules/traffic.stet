@@ -4,17 +4,17 @@ import ./ledger { Ledger, Place, Wait }
 import ./network { Minute, Network }
 import ./planner { Planner }
 import ./region { Town }
-import ./timetable { Leg, Position, entrance_minutes, walking_minutes }
+import ./timetable { Leg, Position, Train, entrance_minutes, walking_minutes }
 
 // The journey that a passenger is on, or will make next. They're ready to leave at `sets_out`.
-pub data Trip { origin: Town, goal: Town, sets_out: Int }
+data Trip { origin: Town, goal: Town, sets_out: Int }
 
 // `due` has the time at which each passenger next does something. Everything that was due by `now`
 // has happened.
 pub type Traffic {
-  pub readonly routes: Planner,
+  routes: Planner,
   pub readonly ledger: Ledger,
-  pub readonly trips: List<Trip>,
+  trips: List<Trip>,
   pub readonly now: Int,
   due: List<Int>,
 }
@@ -88,8 +88,7 @@ fn Traffic.reach_stop(edit self, passenger: Size, leg: Leg, time: Int) {
 }
 
 fn Traffic.wait_for(edit self, passenger: Size, leg: Leg, from: Position) {
-  ready = from.time + walking_minutes(from.platform, leg.hop.from_platform)
-  @put(passenger, :waiting(Wait { leg, ready }), leg.departs())
+  @put(passenger, :waiting(Wait { leg, from }), leg.departs())
 }
 
 fn Traffic.finish(edit self, passenger: Size, time: Int) {
@@ -119,25 +118,39 @@ pub fn Traffic.adopt(edit self, lines: Network) {
   for passenger in 0..@due.size {
     match copy @ledger.places[passenger] {
       :in_town(_) => @due[passenger] = max(@trips[passenger].sets_out, @now + 1)
-      :waiting(wait) => @choose_again(passenger, wait)
+      :waiting(wait) => @choose_again(passenger, next_turning_point(wait, @now))
       :riding(leg) => if altered.has(leg.hop.service.livery) { @move_with_train(passenger, leg) }
     }
   }
 }
 
-fn Traffic.choose_again(edit self, passenger: Size, wait: Wait) {
-  hop = wait.leg.hop
-  at = Position { town: hop.from, platform: hop.from_platform, time: max(wait.ready, @now + 1) }
+// Someone who has begun a walk finishes it before they can make for another platform.
+fn next_turning_point(wait: Wait, now: Int) -> Position {
+  if wait.from.time > now { return wait.from }
+  platform = wait.leg.hop.from_platform
+  ready = wait.from.time + walking_minutes(wait.from.platform, platform)
+  Position { town: wait.from.town, platform, time: max(ready, now + 1) }
+}
+
+fn Traffic.choose_again(edit self, passenger: Size, at: Position) {
   leg = @routes.choose(at, @trips[passenger].goal)?.leg
     else return @strand(passenger, at.town, @now)
   @wait_for(passenger, leg, at)
 }
 
 // A shift slides a train along its line with its riders, but never carries them past their stop.
-// If the line has gone, they're put back at the last one.
+// If the line has gone, or the train now has yet to start, they're put back at the last one.
 fn Traffic.move_with_train(edit self, passenger: Size, before: Leg) {
   goal = @trips[passenger].goal
   var leg = before.shifted_to(@routes.hops) else return @strand(passenger, before.hop.from, @now)
+  if not @has_started(leg.train()) {
+    return @choose_again(passenger, Position {
+      town: leg.hop.from,
+      platform: leg.hop.from_platform,
+      time: @now + 1,
+    })
+  }
+
   while leg.arrives() <= @now and leg.hop.to != goal {
     next = @routes.choose(leg.end(), goal)?.leg else break
     if next.train() != leg.train() { break }
@@ -145,4 +158,10 @@ fn Traffic.move_with_train(edit self, passenger: Size, before: Leg) {
   }
 
   @put(passenger, :riding(leg), max(leg.arrives(), @now + 1))
+}
+
+fn Traffic.has_started(self, train: Train) -> Bool {
+  @routes.hops.any(
+    hop => hop.service == train.service and Leg { hop, hour: train.hour }.departs() <= @now
+  )
 }

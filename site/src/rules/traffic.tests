@@ -28,12 +28,13 @@ test "a passenger leaves home late, rides, waits, rides again and arrives" {
   traffic.run_until(56)
   expect traffic.ledger.places[0] == :in_town(:hollin)
   traffic.run_until(57)
-  expect traffic.ledger.places[0] is :waiting(Wait { ready: 60, .. })
+  expect traffic.ledger.places[0] is :waiting(first)
+    and first.from == Position { town: :hollin, time: 57 }
   traffic.run_until(60)
   expect traffic.ledger.places[0].train() == outward(:red, 1)
   expect traffic.ledger.tally(outward(:red, 1)) == Tally { boarded: 4, alighted: 0 }
   traffic.run_until(99)
-  expect traffic.ledger.places[0] is :waiting(Wait { ready: 75, .. })
+  expect traffic.ledger.places[0] is :waiting(change) and change.from.time == 73
   expect traffic.ledger.tally(outward(:red, 1)) == Tally { boarded: 4, alighted: 4 }
   traffic.run_until(112)
   expect traffic.ledger.places[0].train() == outward(:blue, 1)
@@ -111,11 +112,32 @@ test "whatever the user does, trains stay counted and journeys go as planned" (
     expect traffic.due.all(time => time > traffic.now)
     for place in traffic.ledger.places {
       :riding(leg) = place else continue
-      expect traffic.routes.hops.has(leg.hop)
+      expect traffic.routes.hops.has(leg.hop) and traffic.has_started(leg.train())
       expect traffic.ledger.tally(leg.train()).load()
         == traffic.ledger.places.count(other => other.train() == leg.train())
     }
   }
 
   expect_arrivals_as_planned(edit traffic)
+}
+
+test "riders wait at their stop again if their train is put off until after now" {
+  var traffic = Traffic(two_lines(), across_averne, 0)
+  traffic.run_until(65)
+  traffic.adopt(two_lines().with_shift(:red, 20))
+  expect traffic.ledger.places[0] is :waiting(wait) and wait.leg.departs() == 80
+  expect traffic.ledger.tally(outward(:red, 1)).load() == 0
+}
+
+test "turning a dial back and forth in one minute doesn't add up anyone's walks" {
+  var lines = two_lines()
+  lines.add([:averne, :juniper], 41)
+  var traffic = Traffic(lines, across_averne, 0)
+  traffic.run_until(90)
+  for _ in 0..10 {
+    traffic.adopt(lines.with_shift(:blue, 42))
+    traffic.adopt(lines)
+  }
+
+  expect traffic.ledger.places[0] is :waiting(wait) and wait.leg.departs() == 100
 }

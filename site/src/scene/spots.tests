@@ -1,10 +1,10 @@
 import ../rules/ledger { Wait }
 import ../rules/opening
-import ../rules/timetable { Leg }
+import ../rules/timetable { Leg, Position }
 
 test "a crowd fills a petal, then lines the track, and then takes its seats" {
   leg = Leg { hop: timetable.hops(opening.lines())[2], hour: 7 }
-  waiting = Place.waiting(Wait { leg, ready: 2 })
+  waiting = Place.waiting(Wait { leg, from: Position { town: :brightling, time: 0 } })
   (petal, train) = (u32(petal_number(:brightling, leg.hop.service)), u32(train_number(leg.train())))
   expect assign([waiting, :in_town(:corvale), waiting, :riding(leg)], leg.departs() - 6).map(unpack)
     == [
