@@ -5,7 +5,7 @@
 html, body { height: 100%; overflow: hidden; background: var(--night); }
 main { position: fixed; inset: 0; display: grid; grid-template: minmax(0, 1fr) / minmax(0, 1fr) 340px; color: var(--ink); font-variant-numeric: tabular-nums; }
 
-.toasts { --toasts-inset: 12px 352px auto auto; }
+.toasts { --toasts-inset: 12px 352px auto auto; width: 300px; }
 
 /* The map */
 .map { position: relative; overflow: clip; min-height: 0; user-select: none; }
@@ -56,6 +56,7 @@ dd { margin: 0; font-weight: 700; }
 .dials .selected { background: #1d283a; }
 .dials small { font-size: 10.5px; white-space: nowrap; }
 .line-card { display: grid; grid-template-columns: minmax(0, 1fr); gap: 8px; padding-top: 12px; border-top: 1px solid var(--rule); }
+.line-card header { display: flex; align-items: center; justify-content: space-between; }
 .setting { display: flex; align-items: center; gap: 12px; }
 .departures { display: block; }
 .departures dd { margin-bottom: 8px; font-size: 26px; line-height: 1.15; }

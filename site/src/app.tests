@@ -124,7 +124,7 @@ test "a line that's dragged through towns gets its track" {
 test "the map goes on with no lines at all, and after the GPU is lost" {
   set_time_limit(3m)
   tab = open_map()
-  for _ in 0..7 { tab.click("Close the line") }
+  for _ in 0..7 { tab.click("Close line") }
   watch(tab, 5s)
   expect brightest_near(tab, 115.0, 45.0).r < 80 and not is_pink(brightest_near(tab, 80.0, 49.5))
 

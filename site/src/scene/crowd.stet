@@ -156,7 +156,7 @@ fn around_the_clock(from: Vec2, to: Vec2, progress: F32, habits: Habits) -> Vec2
 fn light_at(spot: Spot) -> Rgb {
   livery = livery_colors[spot.number % service_count / 2]
   match spot.area {
-    :town => lamplight * 0.045
+    :town => lamplight * 0.06
     :petal => livery * 1.5
     :trackside => livery * 0.9 + 0.05
     :seat => livery * 0.3 + 0.02

@@ -4,8 +4,8 @@ import graphics { Frame, Sampler, Texture }
 import shading { Camera2d, black, transparent }
 import ../rules/demand { Errand }
 import ../rules/ledger { Tally }
-import ../rules/timetable { Train }
 import ../rules/network { Livery, Network }
+import ../rules/timetable { Train }
 import ../rules/traffic { Traffic }
 import ./contours { Contours }
 import ./crowd { Crowd, Ground }

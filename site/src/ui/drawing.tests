@@ -30,7 +30,7 @@ test "Escape gives up a drawing" {
 test "closing the only line to a town strands its people, until that's undone" {
   set_time_limit(2m)
   tab = open_tab("/")
-  tab.click("Close the line")
+  tab.click("Close line")
   wait(1s)
   cut_off = [Town.yarrow, :zennet]
   stranded =

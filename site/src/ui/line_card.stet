@@ -11,7 +11,13 @@ pub view LineCard(line: Line) {
   (start, end) = ends_of(line, :outward)
 
   <section class="line-card">
-    <h2 style.color="{paint(line.livery)}">"{line.livery.title} line"</h2>
+    <header>
+      <h2 style.color="{paint(line.livery)}">"{line.livery.title} line"</h2>
+      <div class="tools">
+        <BestShiftButton livery={line.livery}/>
+        <button class="small" on.click={editor.close_line(line.livery)}>"Close line"</button>
+      </div>
+    </header>
     <div class="setting">
       <Dial line={line} is_large={true}><Rays livery={line.livery}/></Dial>
       <dl class="departures">
@@ -24,10 +30,6 @@ pub view LineCard(line: Line) {
     <p>
       "Longer rays mean shorter journeys. The way back mirrors the way out, so it shifts the opposite way."
     </p>
-    <div class="tools">
-      <BestShiftButton livery={line.livery}/>
-      <button class="small" on.click={editor.close_line(line.livery)}>"Close the line"</button>
-    </div>
     <Loads line={line}/>
   </section>
 }

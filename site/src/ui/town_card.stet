@@ -42,7 +42,11 @@ view Changes(town: Town) {
   live worst = score.latest.costliest_changes(town, 3)
 
   <h2>{town.title}</h2>
-  if @worst.is_empty() { <p>"Nobody changes trains here."</p> }
+  if @worst.is_empty() {
+    <p>"Nobody changes trains here."</p>
+  } else {
+    <p>"The changes that cost people the most time"</p>
+  }
   <ul>
     for i, (change, people) in @worst key i { <ChangeRow change={change} people={people}/> }
   </ul>
