@@ -41,7 +41,7 @@ main { position: fixed; inset: 0; display: grid; grid-template: minmax(0, 1fr) /
 .panel { display: flex; flex-direction: column; gap: 12px; padding: 14px 16px; overflow-y: auto; background: var(--night); border-left: 1px solid var(--rule); }
 .panel > * { flex: none; }
 h1 { font-size: 22px; letter-spacing: -0.02em; }
-h2 { font-size: 16px; }
+h2 { margin: 0; font-size: 16px; }
 .panel p, dt { font-size: 12px; line-height: 1.4; color: var(--dim); }
 dd { margin: 0; font-weight: 700; }
 .score dl { display: flex; justify-content: space-between; }

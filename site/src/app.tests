@@ -1,6 +1,6 @@
 // Looks in the picture for each kind of thing that a viewer watches.
 import test_tabs { TestColor, css, open_tab }
-import ./viewing { brightest_near, color_at, open_map, point_at, watch }
+import ./viewing { brightest_near, color_at, on_screen, open_map, point_at, watch }
 
 with test_tabs
 
@@ -158,4 +158,33 @@ test "turning a dial holds the train, and the crowd that would have pooled catch
   aboard = brightest_near(tab, 81.8, 55.0, reach: 4)
   expect is_pink(aboard) and aboard.g > 140
   expect brightest_near(tab, 80.0, 49.5).b < 150
+}
+
+test "close up, Averne's clock tells the time, and a crowd lines the track for its train" {
+  set_time_limit(3m)
+  tab = open_map()
+  for _ in 0..2 { tab.click("Zoom in") }
+  tab.click("Pause")
+  watch(tab, 500ms)
+
+  // The clock is now drawn at (59.5, 51), and at 7:51 its long hand points up and to the left.
+  expect color_at(tab, 57.15, 49.15).g < 80 and color_at(tab, 61.85, 49.15).g > 200
+  expect not is_pink(brightest_near(tab, 39.65, 38.6, reach: 1))
+  tab.click("Play")
+  watch(tab, 3500ms)
+  expect is_pink(brightest_near(tab, 39.65, 38.6, reach: 1))
+}
+
+test "a drag moves the picture, and a town's name stays under its station" {
+  set_time_limit(3m)
+  tab = open_map()
+  point_at(tab, 20.0, 80.0)
+  tab.pointer_down()
+  point_at(tab, 30.0, 75.0)
+  tab.pointer_up()
+  watch(tab, 500ms)
+  expect is_water(color_at(tab, 98.0, 63.0))
+
+  (name, (left, top)) = (tab.bounding_box("Quill"), on_screen(tab, 48.0, 57.0))
+  expect (name.x + name.width / 2.0 - left).abs() < 1.0 and 12.0 < name.y - top < 20.0
 }

@@ -22,7 +22,7 @@ pub fn watch(tab: BrowserTab, time: Duration) {
 }
 
 // In this window, a kilometer is five pixels, and the middle of the map is at (73.5, 47).
-fn on_screen(tab: BrowserTab, x: F64, y: F64) -> (F64, F64) {
+pub fn on_screen(tab: BrowserTab, x: F64, y: F64) -> (F64, F64) {
   map = tab.bounding_box(css("canvas"))
   (map.width / 2.0 + (x - 73.5) * 5.0, map.height / 2.0 + (y - 47.0) * 5.0)
 }
