@@ -188,3 +188,9 @@ test "a drag moves the picture, and a town's name stays under its station" {
   (name, (left, top)) = (tab.bounding_box("Quill"), on_screen(tab, 48.0, 57.0))
   expect (name.x + name.width / 2.0 - left).abs() < 1.0 and 12.0 < name.y - top < 20.0
 }
+
+test "an empty train shows as it waits at the end of its line" {
+  set_time_limit(3m)
+  car = brightest_near(open_map(), 29.0, 8.3)
+  expect car.r > 220 and car.g > 170 and car.b < 100
+}
