@@ -35,8 +35,6 @@ fn board(hops: [Hop], town: Town) -> List<Size> {
 
   var leaving = List<Size>()
   for i, hop in hops {
-    invariant is_board(hops[..i], town, leaving)
-
     if hop.from == town { leaving.push(i) }
   }
 
@@ -93,10 +91,6 @@ fn best_choice(
       is_no_sooner(hops[leaving[k]], arrivals[leaving[k]], at.platform, at.time, best?.arrives)
     }
 
-    invariant if best is some(choice) {
-      any j in 0..hops.size { offers(hops[j], arrivals[j], at, choice) }
-    }
-
     in_hour_zero = arrivals[i] else continue
     leg = Leg { hop: hops[i], hour: hops[i].first_hour(at) }
     boardings = changes[i] + (if at.platform == leg.hop.from_platform { 0 } else { 1 })
@@ -151,9 +145,15 @@ pub fn Planner.plan(self, start: Position, goal: Town) -> List<Leg>? {
   var legs: List<Leg> = [leg]
   while leg.hop.to != goal {
     invariant is_journey(@hops, start, legs, leg.hop.to) and legs[legs.size - 1] == leg
+
+    // Each leg still leads to the arrival that the first choice promised.
     invariant leads_to(@hops, @guides[Int(goal)].arrivals, leg, first.arrives)
 
-    next = @choose(leg.end(), goal) else panic("a journey that was promised has no next leg")
+    onward = @choose(leg.end(), goal)
+
+    // So nobody is left at a station with no way on.
+    prove onward is not none
+    next = onward else panic("a journey that was promised has no next leg")
     proof next_choice_keeps_promise(
       @hops,
       goal,

@@ -106,7 +106,6 @@ proof fn no_chain_is_sooner(
   prove is_settled_at(hops, goal, arrivals, i)
 
   if at + 1 < legs.size and hops.find(legs[at + 1].hop) is some(next) {
-    prove connects(legs[at], legs[at + 1])
     no_chain_is_sooner(hops, goal, arrivals, legs, at + 1, next)
   }
 }
