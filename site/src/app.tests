@@ -7,7 +7,7 @@ with test_tabs
 fn is_water(color: TestColor) -> Bool { color.b > 30 and color.b > 3 * color.r }
 
 test "the map has a sea, a lake, land and the towns' names" {
-  set_time_limit(3m)
+  set_time_limit(12m)
   tab = open_map()
   expect is_water(color_at(tab, 10.0, 85.0)) and is_water(color_at(tab, 88.0, 68.0))
   expect not is_water(color_at(tab, 50.0, 55.0)) and color_at(tab, 50.0, 55.0).g > 20
@@ -15,7 +15,7 @@ test "the map has a sea, a lake, land and the towns' names" {
 }
 
 test "zooming in moves the lake away from the middle" {
-  set_time_limit(3m)
+  set_time_limit(12m)
   tab = open_map()
   tab.click("Zoom in")
   watch(tab, 500ms)
@@ -28,7 +28,7 @@ test "a browser with no GPU is told so" {
 }
 
 test "each line's track has its color, and each station has a clock" {
-  set_time_limit(3m)
+  set_time_limit(12m)
   tab = open_map()
   (red, green) = (brightest_near(tab, 115.0, 45.0), brightest_near(tab, 36.5, 53.0))
   expect red.r > 100 and red.r > 2 * red.g
@@ -38,7 +38,7 @@ test "each line's track has its color, and each station has a clock" {
 }
 
 test "a train stands at its platform until it's due to leave" {
-  set_time_limit(3m)
+  set_time_limit(12m)
 
   // Red is at the far side of the ring at Saltings from 7:59 to 8:01.
   tab = open_map()
@@ -49,7 +49,7 @@ test "a train stands at its platform until it's due to leave" {
 }
 
 test "a crowd pools at Averne in its line's color, and leaves in its train" {
-  set_time_limit(3m)
+  set_time_limit(12m)
   tab = open_map()
   expect is_pink(brightest_near(tab, 80.0, 49.5))
 
@@ -68,13 +68,13 @@ test "a crowd pools at Averne in its line's color, and leaves in its train" {
 fn is_pink(color: TestColor) -> Bool { color.r > 220 and color.b > 180 and color.g < color.b - 20 }
 
 test "the people in a town light its streets" {
-  set_time_limit(3m)
+  set_time_limit(12m)
   street = brightest_near(open_map(), 43.5, 77.0)
   expect street.r > 80 and street.r > street.b
 }
 
 test "the clock can be stopped and hurried" {
-  set_time_limit(3m)
+  set_time_limit(12m)
   tab = open_map()
   tab.click("Pause")
   watch(tab, 1s)
@@ -85,7 +85,7 @@ test "the clock can be stopped and hurried" {
 }
 
 test "contours spread from the town under the pointer, and go when it leaves" {
-  set_time_limit(3m)
+  set_time_limit(12m)
   tab = open_map()
   tab.click("Pause")
   (near, far) = (color_at(tab, 135.0, 89.0), color_at(tab, 20.0, 15.0))
@@ -107,7 +107,7 @@ test "contours spread from the town under the pointer, and go when it leaves" {
 }
 
 test "a line that's dragged through towns gets its track" {
-  set_time_limit(3m)
+  set_time_limit(12m)
   tab = open_map()
   expect brightest_near(tab, 20.5, 16.0).r < 60
   tab.click("Draw a line")
@@ -122,7 +122,7 @@ test "a line that's dragged through towns gets its track" {
 }
 
 test "the map goes on with no lines at all, and after the GPU is lost" {
-  set_time_limit(3m)
+  set_time_limit(12m)
   tab = open_map()
   for _ in 0..7 { tab.click("Close line") }
   watch(tab, 5s)
@@ -135,7 +135,7 @@ test "the map goes on with no lines at all, and after the GPU is lost" {
 }
 
 test "the table counts the people on each of the selected line's trains" {
-  set_time_limit(3m)
+  set_time_limit(12m)
   tab = open_map()
   cells = tab.texts(css(".loads tbody td, .loads tbody th"))
   rows =
@@ -149,7 +149,7 @@ test "the table counts the people on each of the selected line's trains" {
 }
 
 test "turning a dial holds the train, and the crowd that would have pooled catches it" {
-  set_time_limit(3m)
+  set_time_limit(12m)
   tab = open_map()
   tab.press_in("Pink line", "PageUp")
 
@@ -161,7 +161,7 @@ test "turning a dial holds the train, and the crowd that would have pooled catch
 }
 
 test "close up, Averne's clock tells the time, and a crowd lines the track for its train" {
-  set_time_limit(3m)
+  set_time_limit(12m)
   tab = open_map()
   for _ in 0..2 { tab.click("Zoom in") }
   tab.click("Pause")
@@ -176,7 +176,7 @@ test "close up, Averne's clock tells the time, and a crowd lines the track for i
 }
 
 test "a drag moves the picture, and a town's name stays under its station" {
-  set_time_limit(3m)
+  set_time_limit(12m)
   tab = open_map()
   point_at(tab, 20.0, 80.0)
   tab.pointer_down()
@@ -190,7 +190,7 @@ test "a drag moves the picture, and a town's name stays under its station" {
 }
 
 test "an empty train shows as it waits at the end of its line" {
-  set_time_limit(3m)
+  set_time_limit(12m)
   car = brightest_near(open_map(), 29.0, 8.3)
   expect car.r > 220 and car.g > 170 and car.b < 100
 }

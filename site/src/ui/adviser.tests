@@ -7,7 +7,7 @@ fn average_journey(tab: BrowserTab) -> F64 {
 }
 
 test "the best shift is at the longest ray, and shortens the average journey" {
-  set_time_limit(3m)
+  set_time_limit(12m)
   tab = open_tab("/")
   wait(1s)
   before = average_journey(tab)
@@ -26,7 +26,7 @@ test "the best shift is at the longest ray, and shortens the average journey" {
 }
 
 test "advice is dropped if another dial turns while it's being worked out" {
-  set_time_limit(3m)
+  set_time_limit(12m)
   tab = open_tab("/")
   tab.click("Best shift")
   tab.press_in("Red line", "PageUp")

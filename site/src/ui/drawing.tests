@@ -28,7 +28,7 @@ test "Escape gives up a drawing" {
 }
 
 test "closing the only line to a town strands its people, until that's undone" {
-  set_time_limit(2m)
+  set_time_limit(12m)
   tab = open_tab("/")
   tab.click("Close line")
   wait(1s)

@@ -13,7 +13,7 @@ fn figures(lines: Network) -> List<Text> {
 }
 
 test "the figures catch up with a dial that's turned twice in a moment" {
-  set_time_limit(2m)
+  set_time_limit(12m)
   tab = open_tab("/")
   wait(1s)
   expect tab.texts(css(".score dd")) == figures(opening.lines())

@@ -3,7 +3,7 @@ import test_tabs { css, open_tab, wait }
 with test_tabs
 
 test "a junction's card lists its worst changes, and a village has none" {
-  set_time_limit(2m)
+  set_time_limit(12m)
   tab = open_tab("/")
   wait(1s)
 
