@@ -1,0 +1,120 @@
+// Reads the table under the dial, after each kind of change to the timetable.
+import test_tabs { BrowserTab, css, wait }
+import ../viewing { open_map }
+
+with test_tabs
+
+// The clock stands at 07:51. These tests don't look at the picture, so it isn't drawn.
+fn open_paused() -> BrowserTab {
+  tab = open_map()
+  tab.click("Pause")
+  tab.set_gpu_drawing(false)
+  tab
+}
+
+fn let_map_catch_up() { wait(500ms) }
+
+fn turn(tab: BrowserTab, dial: Str, key: Str) {
+  tab.press_in(dial, key)
+  let_map_catch_up()
+}
+
+fn rows(tab: BrowserTab) -> List<Text> {
+  cells = tab.texts(css(".loads tbody td, .loads tbody th")).map(cell => cell.replace(",", ""))
+  List.filled_by(cells.size / 4, i => "{cells[i * 4]}: {cells[i * 4 + 1..i * 4 + 4].join(", ")}")
+}
+
+fn counts_nobody(tab: BrowserTab) -> Bool {
+  not rows(tab).is_empty() and rows(tab).all(row => row.ends_with(": 0, 0, 0"))
+}
+
+fn draw_northern_line(tab: BrowserTab) {
+  tab.click("Draw a line")
+  for town in ["Saltings", "Thornby", "Upfell", "Wyndle"] { tab.click(css("[aria-label={town}]")) }
+  tab.click("Open the line")
+}
+
+const pink_at_first: List<Text> = [
+  "07:58 to Zennet: 0, 0, 0",
+  "06:58 to Zennet: 2598, 1516, 1082",
+  "07:07 to Averne: 2032, 657, 1375",
+]
+
+test "trains keep their counts through Best shift and Undo" {
+  set_time_limit(12m)
+  tab = open_paused()
+  expect rows(tab) == pink_at_first
+  tab.click("Best shift")
+  wait(1s)
+  expect rows(tab) == ["07:01 to Zennet: 2598, 1516, 1082", "07:04 to Averne: 2032, 657, 1375"]
+
+  tab.click("Undo")
+  let_map_catch_up()
+  expect rows(tab) == pink_at_first
+}
+
+test "turning a dial back and forth adds nothing to the counts" {
+  set_time_limit(12m)
+  tab = open_paused()
+  for _ in 0..5 {
+    turn(tab, "Pink line", "PageUp")
+    turn(tab, "Pink line", "PageDown")
+  }
+
+  expect rows(tab) == pink_at_first
+}
+
+test "a train on the way back keeps its counts when it's brought into the hour before" {
+  set_time_limit(12m)
+  tab = open_paused()
+  for _ in 0..2 { turn(tab, "Pink line", "PageUp") }
+  expect rows(tab) == [
+    "07:08 to Zennet: 2598, 1516, 1082",
+    "07:57 to Averne: 0, 0, 0",
+    "06:57 to Averne: 2032, 657, 1375",
+  ]
+}
+
+test "a train that's put off until after now starts its counts afresh" {
+  set_time_limit(12m)
+  tab = open_paused()
+  turn(tab, "Violet line", "PageUp")
+  expect rows(tab).has("07:56 to Eskby: 0, 0, 0")
+  expect rows(tab).has("07:08 to Corvale: 2822, 1183, 1639")
+
+  tab.click("Play")
+  wait(5250ms)
+  expect tab.texts(css(".clock time")) == ["07:59"]
+  expect rows(tab).has("07:56 to Eskby: 956, 0, 956")
+}
+
+test "a new line has none of the counts of the closed line whose color it takes" {
+  set_time_limit(12m)
+  tab = open_paused()
+  tab.click("Close line")
+  draw_northern_line(tab)
+  let_map_catch_up()
+  expect tab.is_visible("Pink :00") and counts_nobody(tab)
+}
+
+test "a closed line that's brought back by Undo starts its counts afresh" {
+  set_time_limit(12m)
+  tab = open_paused()
+  tab.click("Close line")
+  let_map_catch_up()
+  tab.click("Undo")
+  let_map_catch_up()
+  expect tab.is_visible("Leaves Averne") and counts_nobody(tab)
+}
+
+test "until the map catches up, no train is shown with another's counts" {
+  set_time_limit(12m)
+  tab = open_paused()
+  tab.lose_gpu(missing_for: 1m)
+  turn(tab, "Pink line", "PageUp")
+  expect tab.is_visible("Pink :03") and rows(tab) == pink_at_first
+
+  tab.click("Close line")
+  draw_northern_line(tab)
+  expect tab.is_visible("Pink :00") and rows(tab).is_empty()
+}
