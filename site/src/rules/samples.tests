@@ -1,5 +1,6 @@
-// Networks for tests to try. They keep to a few towns, so that their lines meet.
+// Networks and errands for tests to try. They keep to a few towns, so that their lines meet.
 import random
+import ./demand { Errand }
 import ./network { Network }
 import ./region { Town }
 
@@ -15,4 +16,12 @@ pub fn random_network(seed: u32) -> Network {
   }
 
   lines
+}
+
+pub fn errands() -> List<Errand> {
+  List.filled_by(30, i => Errand {
+    home: town(u8(i)),
+    away: town(u8(i + 1 + i % 7)),
+    minute: i * 7 % 60,
+  })
 }

@@ -15,14 +15,6 @@ fn outward(livery: network.Livery, hour: Int) -> Train {
   Train { service: Service { livery, direction: :outward }, hour }
 }
 
-fn some_errands() -> List<Errand> {
-  List.filled_by(30, i => Errand {
-    home: samples.town(u8(i)),
-    away: samples.town(u8(i + 1 + i % 7)),
-    minute: i * 7 % 60,
-  })
-}
-
 test "a passenger leaves home late, rides, waits, rides again and arrives" {
   var traffic = Traffic(two_lines(), across_averne, 0)
   traffic.run_until(56)
@@ -59,7 +51,7 @@ fn expect_arrivals_as_planned(edit traffic: Traffic) {
 }
 
 test "everyone arrives in the very minute that they planned" (seed: u32) {
-  var traffic = Traffic(samples.random_network(seed), some_errands(), 0)
+  var traffic = Traffic(samples.random_network(seed), samples.errands(), 0)
   expect_arrivals_as_planned(edit traffic)
 }
 
@@ -98,7 +90,7 @@ test "whatever the user does, trains stay counted and journeys go as planned" (
   edits: [Edit; 8],
 ) {
   var lines = samples.random_network(seed)
-  var traffic = Traffic(lines, some_errands(), 0)
+  var traffic = Traffic(lines, samples.errands(), 0)
   traffic.run_until(150)
   for step in edits {
     match step {
