@@ -17,6 +17,10 @@ The average journey starts at 90.9 minutes. Shifts alone can bring it under 80.
 - Passengers go back and forth on 10,000 fixed errands, ten to each. Trains are never full.
 - A journey's time runs from when someone is ready to leave, so it includes the wait for the first train. The total counts each passenger once in each direction, and leaves out those who have no way to go. The page says how many they are.
 - When the timetable changes, people who are waiting plan again at once, and riders do so at the stop that they were heading for. A shifted train slides along its line with its riders. If its line has closed, or it now has yet to start, they're put back at their last stop.
+- A shifted train goes the short way round the dial, or later if it's just half a turn. So one Undo of a drag of half an hour or more takes each train to its neighbor's time.
+- The table under the dial counts who got on and off each train. A shifted train keeps its own counts, even if it's empty. One that has yet to leave its first stop shows 0, 0, 0, so putting it off until after now starts them afresh.
+- Closing a line ends its counts. A line that's newly drawn, or brought back by Undo, starts from 0, 0, 0.
+- The map takes up changes once a frame, so one that's undone within a frame moves nobody and changes no count. If the browser takes the GPU away, the last four hours are run again, on the present timetable, when it's back.
 - Nothing is saved, so a reload starts over.
 
 ## Its rules
@@ -28,7 +32,9 @@ They're in site/src/rules, in whole minutes. The proofs cover calls that return,
 
 **Boardings minus alightings equal a train's load exactly.**
 - Proved (ledger.stet): for every train, at all times, the two counts differ by the number of passengers whose place is on that train. Moving one passenger moves nobody else, and loses nobody.
-- Only tested: that someone who stays aboard isn't counted as getting off and on again.
+- Proved (ledger.stet): moving a passenger only changes the counts of a train that they get on or off.
+- Proved (traffic.stet): when the timetable changes, each train that's still under way keeps both of its counts. A closed line's are cleared, a new line has none, and nor has an empty train that has yet to start.
+- Only tested, against a conductor on each train (conductors.tests): which hour's train a shifted one becomes, whether it has started, and that nobody is left aboard one that hasn't.
 
 **A suggested shift never increases the total planned journey time.**
 - Proved (advice.stet): a suggestion lowers the total by just what it says, and none of the line's 60 shifts would do better. There's no suggestion only if no shift would help.

@@ -1,6 +1,8 @@
 // Where every passenger is, and how many have got on and off each train.
 import ./region { Town }
-import ./timetable { Leg, Position, Train }
+import ./timetable { Leg, Position, Service, Train }
+
+part proofs/ledger
 
 // Someone who's in a station, and where and when they start walking to the leg's platform.
 pub data Wait { leg: Leg, from: Position }
@@ -40,6 +42,13 @@ pub fn Ledger.move(edit self, passenger: Size, place: Place) {
   require passenger < @places.size
   claim @places == (old @places).with_item_at(passenger, place)
 
+  // A train's counts only change if this passenger gets on it or off it.
+  claim every train: Train {
+    if ((old @places)[passenger].train() == train) == (place.train() == train) {
+      @tally(train) == (old self).tally(train)
+    }
+  }
+
   (left, entered) = (@places[passenger].train(), place.train())
   if left != entered {
     if left is some(train) { @tallies.get_or_insert(train, Tally {}).alighted += 1 }
@@ -49,9 +58,61 @@ pub fn Ledger.move(edit self, passenger: Size, place: Place) {
   @places[passenger] = place
 }
 
-// Drops the tallies of empty trains that started before this hour.
-pub fn Ledger.forget_before(edit self, hour: Int) {
-  claim @places == old @places
+pub spec fn is_renumbered(before: Train, after: Train, hours: Map<Service, Int>) -> Bool {
+  after.service == before.service and after.hour == before.hour + (hours.get(before.service) else 0)
+}
 
-  @tallies.retain((train, tally) => train.hour >= hour or tally.boarded != tally.alighted)
+// Adds some hours to the one that each of a service's trains is known by. They're still the same
+// trains, so their riders and their tallies go with them.
+pub fn Ledger.renumber(edit self, hours: Map<Service, Int>) {
+  claim @places.size == old @places.size
+  claim every before: Train {
+    every after: Train {
+      if is_renumbered(before, after, hours) { @tally(after) == (old self).tally(before) }
+    }
+  }
+
+  if hours.all((_, change) => change == 0) { return }
+  for i in 0..@places.size {
+    invariant @places.size == old @places.size
+    invariant every j in 0..i { stays_put((old @places)[j], @places[j], hours) }
+    invariant every j in i..@places.size { @places[j] == (old @places)[j] }
+
+    if edit @places[i] is :riding(leg) { leg.hour += hours.get(leg.hop.service) else 0 }
+  }
+
+  var moved = Map<Train, Tally>()
+  for train, tally in @tallies {
+    invariant every before: Train {
+      every after: Train {
+        if is_renumbered(before, after, hours) {
+          moved.get(after) == if _rest.has(before) { none } else { @tallies.get(before) }
+        }
+      }
+    }
+
+    invariant every after, _ in moved {
+      any before: Train { is_renumbered(before, after, hours) }
+    }
+
+    moved[Train { ..train, hour: train.hour + (hours.get(train.service) else 0) }] = tally
+  }
+
+  prove every train: Train { is_balanced(@places, moved, train) } by {
+    loads_follow(old @places, @places, hours, train)
+  }
+
+  @tallies = moved
+}
+
+// Drops the tallies of the chosen trains, unless someone is still aboard.
+pub fn Ledger.forget(edit self, is_chosen: fn(Train) -> Bool) {
+  claim @places == old @places
+  claim every train: Train {
+    before = (old self).tally(train)
+    is_dropped = is_chosen(train) and before.boarded == before.alighted
+    @tally(train) == if is_dropped { Tally {} } else { before }
+  }
+
+  @tallies.retain((train, tally) => not is_chosen(train) or tally.boarded != tally.alighted)
 }

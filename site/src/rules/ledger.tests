@@ -10,10 +10,10 @@ test "someone who stays aboard at a stop is counted once, and a full train isn't
   ledger.move(1, :riding(legs[0]))
   ledger.move(0, :in_town(:averne))
   ledger.move(1, :riding(legs[1]))
-  ledger.forget_before(8)
+  ledger.forget(train => train.hour < 8)
   expect ledger.tally(legs[0].train()) == Tally { boarded: 2, alighted: 1 }
 
   ledger.move(1, :in_town(:juniper))
-  ledger.forget_before(8)
+  ledger.forget(train => train.hour < 8)
   expect ledger.tallies.is_empty()
 }

@@ -32,6 +32,13 @@ pub fn Network.line(self, livery: Livery) -> Line? {
   @lines.first_where(line => line.livery == livery)
 }
 
+// A line of another network, with the shift that it has in this one, or none if it has closed. Its
+// color alone won't do, since that passes to the next line that's drawn.
+pub fn Network.version_of(self, line: Line) -> Line? {
+  same_color = try @line(line.livery)
+  if same_color.stops == line.stops { same_color } else { none }
+}
+
 pub fn Network.spare_livery(self) -> Livery? {
   Livery.all.first_where(livery => @line(livery) is none)
 }

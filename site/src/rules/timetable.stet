@@ -51,12 +51,16 @@ pub fn Leg.end(self) -> Position {
   Position { town: @hop.to, platform: @hop.to_platform, time: @arrives() }
 }
 
-// The same ride in another timetable, on the train that's nearest to it in time.
+// The same ride on the same train, at another timetable's times.
 pub fn Leg.shifted_to(self, others: [Hop]) -> Leg? {
   hop = try others.first_where(
     other => other.from == @hop.from and other.to == @hop.to and other.service == @hop.service
   )
-  Leg { hop, hour: (@departs() - hop.departs + 30).floor_div(60) }
+  Leg { hop, hour: @hour }
+}
+
+pub fn Train.has_started(self, hops: [Hop], now: Int) -> Bool {
+  hops.any(hop => hop.service == @service and Leg { hop, hour: @hour }.departs() <= now)
 }
 
 pub fn Position.can_catch(self, leg: Leg) -> Bool {
@@ -112,6 +116,23 @@ pub fn first_departure(line: Line, direction: Direction) -> Int {
     :outward => line.shift
     :back => (-line.shift - end_to_end_minutes(line)).floor_mod(60)
   }
+}
+
+// After a shift, each train is the one that starts nearest to when it did, which may be in the hour
+// before or after. This gives the change of hour for each service that runs in both networks.
+pub fn hours_moved(before: Network, after: Network) -> Map<Service, Int> {
+  claim every _, hours in result { -1 <= hours <= 1 }
+
+  var moved = Map<Service, Int>()
+  for line in before.lines {
+    shifted = after.version_of(line) else continue
+    for direction in Direction.all {
+      gap = first_departure(line, direction) - first_departure(shifted, direction)
+      moved[Service { livery: line.livery, direction }] = (gap + 30).floor_div(60)
+    }
+  }
+
+  moved
 }
 
 pub fn end_to_end_minutes(line: Line) -> Int {

@@ -1,7 +1,7 @@
 // The passengers, as they go back and forth through the timetable.
 import ./demand { Errand, people_per_errand }
-import ./ledger { Ledger, Place, Wait }
-import ./network { Minute, Network }
+import ./ledger { Ledger, Place, Tally, Wait, is_renumbered }
+import ./network { Livery, Minute, Network }
 import ./planner { Planner }
 import ./region { Town }
 import ./timetable { Leg, Position, Train, entrance_minutes, walking_minutes }
@@ -12,6 +12,7 @@ data Trip { origin: Town, goal: Town, sets_out: Int }
 // `due` has the time at which each passenger next does something. Everything that was due by `now`
 // has happened.
 pub type Traffic {
+  lines: Network,
   routes: Planner,
   pub readonly ledger: Ledger,
   trips: List<Trip>,
@@ -28,7 +29,7 @@ pub fn Traffic.new(lines: Network, errands: [Errand], now: Int) -> Traffic {
   })
 
   (homes, due) = (trips.map(trip => trip.origin), trips.map(trip => trip.sets_out))
-  Traffic { routes: Planner(timetable.hops(lines)), ledger: Ledger(homes), trips, now, due }
+  Traffic { lines, routes: Planner(timetable.hops(lines)), ledger: Ledger(homes), trips, now, due }
 }
 
 fn next_time_at(minute: Minute, after: Int) -> Int { after + 60 - (after - minute).floor_mod(60) }
@@ -43,7 +44,7 @@ pub fn Traffic.run_until(edit self, time: Int) {
   }
 
   @now = time
-  @ledger.forget_before(time / 60 - 24)
+  @ledger.forget(train => train.hour < time / 60 - 24)
 }
 
 fn Traffic.act(edit self, passenger: Size) {
@@ -110,18 +111,64 @@ fn Traffic.strand(edit self, passenger: Size, town: Town, time: Int) {
 
 // ## Changing the timetable
 
-// Everyone who's on their way plans again from where they are. Riders do so at their next stop.
+spec fn stays_open(livery: Livery, before: Network, after: Network) -> Bool {
+  any line in before.lines {
+    line.livery == livery and after.line(livery)?.stops == line.stops
+  }
+}
+
+// Everyone who's on their way plans again from where they are. Riders do so at their next stop, or
+// are put back at their last one if their line has closed.
 pub fn Traffic.adopt(edit self, lines: Network) {
+  // A train that's still under way keeps its own counts, and any other starts afresh.
+  claim every train: Train {
+    tally = @ledger.tally(train)
+    if not stays_open(train.service.livery, old @lines, lines) {
+      tally == Tally {}
+    } else if not train.has_started(@routes.hops, @now) {
+      if tally.boarded == tally.alighted { tally == Tally {} }
+    } else {
+      every before: Train {
+        if is_renumbered(before, train, timetable.hours_moved(old @lines, lines)) {
+          tally == (old @ledger).tally(before)
+        }
+      }
+    }
+  }
+
   hops = timetable.hops(lines)
   altered = Set.of(@routes.hops.filter(hop => not hops.has(hop)).map(hop => hop.service.livery))
-  @routes = Planner(hops)
-  for passenger in 0..@due.size {
+  kept = @lines.lines.filter(line => lines.version_of(line) is not none).map(line => line.livery)
+  @ledger.renumber(timetable.hours_moved(@lines, lines))
+  (@lines, @routes) = (lines, Planner(hops))
+  spec renumbered = @ledger
+  for passenger in 0..@ledger.places.size {
+    invariant @now == old @now and @routes.hops == hops
+    invariant @ledger.places.size == renumbered.places.size
+    invariant every train: Train {
+      if kept.has(train.service.livery) and train.has_started(hops, old @now) {
+        @ledger.tally(train) == renumbered.tally(train)
+      }
+    }
+
+    invariant every done in 0..passenger {
+      if @ledger.places[done] is :riding(leg) { kept.has(leg.hop.service.livery) }
+    }
+
     match copy @ledger.places[passenger] {
       :in_town(_) => @due[passenger] = max(@trips[passenger].sets_out, @now + 1)
       :waiting(wait) => @choose_again(passenger, next_turning_point(wait, @now))
+      :riding(leg) if not kept.has(leg.hop.service.livery) => @strand(passenger, leg.hop.from, @now)
       :riding(leg) => if altered.has(leg.hop.service.livery) { @move_with_train(passenger, leg) }
     }
   }
+
+  prove every livery: Livery { kept.has(livery) == stays_open(livery, old @lines, lines) }
+  prove every train: Train {
+    kept.has(train.service.livery) or @ledger.places.count(place => place.train() == train) == 0
+  }
+
+  @ledger.forget(train => not kept.has(train.service.livery) or not train.has_started(hops, @now))
 }
 
 // Someone who has begun a walk finishes it before they can make for another platform.
@@ -139,11 +186,19 @@ fn Traffic.choose_again(edit self, passenger: Size, at: Position) {
 }
 
 // A shift slides a train along its line with its riders, but never carries them past their stop.
-// If the line has gone, or the train now has yet to start, they're put back at the last one.
+// If the train now has yet to start, they're put back at the last one.
 fn Traffic.move_with_train(edit self, passenger: Size, before: Leg) {
+  proved require passenger < @ledger.places.size and @ledger.places[passenger] == :riding(before)
+  claim @now == old @now and @routes.hops == old @routes.hops
+  claim @ledger.places == (old @ledger.places).with_item_at(passenger, @ledger.places[passenger])
+  claim if @ledger.places[passenger] is :riding(leg) { leg.train() == before.train() }
+  claim every train: Train {
+    if train.has_started(@routes.hops, @now) { @ledger.tally(train) == (old @ledger).tally(train) }
+  }
+
   goal = @trips[passenger].goal
-  var leg = before.shifted_to(@routes.hops) else return @strand(passenger, before.hop.from, @now)
-  if not @has_started(leg.train()) {
+  var leg = before.shifted_to(@routes.hops) else panic("a shift changed the line's stops")
+  if not leg.train().has_started(@routes.hops, @now) {
     return @choose_again(passenger, Position {
       town: leg.hop.from,
       platform: leg.hop.from_platform,
@@ -152,16 +207,12 @@ fn Traffic.move_with_train(edit self, passenger: Size, before: Leg) {
   }
 
   while leg.arrives() <= @now and leg.hop.to != goal {
+    invariant leg.train() == before.train()
+
     next = @routes.choose(leg.end(), goal)?.leg else break
     if next.train() != leg.train() { break }
     leg = next
   }
 
   @put(passenger, :riding(leg), max(leg.arrives(), @now + 1))
-}
-
-fn Traffic.has_started(self, train: Train) -> Bool {
-  @routes.hops.any(
-    hop => hop.service == train.service and Leg { hop, hour: train.hour }.departs() <= @now
-  )
 }

@@ -104,7 +104,8 @@ test "whatever the user does, trains stay counted and journeys go as planned" (
     expect traffic.due.all(time => time > traffic.now)
     for place in traffic.ledger.places {
       :riding(leg) = place else continue
-      expect traffic.routes.hops.has(leg.hop) and traffic.has_started(leg.train())
+      expect traffic.routes.hops.has(leg.hop)
+        and leg.train().has_started(traffic.routes.hops, traffic.now)
       expect traffic.ledger.tally(leg.train()).load()
         == traffic.ledger.places.count(other => other.train() == leg.train())
     }
@@ -132,4 +133,30 @@ test "turning a dial back and forth in one minute doesn't add up anyone's walks"
   }
 
   expect traffic.ledger.places[0] is :waiting(wait) and wait.leg.departs() == 100
+}
+
+test "an empty train keeps its counts when it's shifted into another hour" {
+  var traffic = Traffic(two_lines(), across_averne, 0)
+  traffic.run_until(80)
+  traffic.adopt(two_lines().with_shift(:red, 58))
+  expect traffic.ledger.tally(outward(:red, 0)) == Tally { boarded: 4, alighted: 4 }
+  expect traffic.ledger.tally(outward(:red, 1)) == Tally {}
+}
+
+test "half a turn of the dial makes a train later, whichever minute it starts from" {
+  var traffic = Traffic(two_lines(), across_averne, 0)
+  traffic.run_until(125)
+  traffic.adopt(two_lines().with_shift(:red, 30))
+  expect traffic.ledger.tally(outward(:red, 1)) == Tally { boarded: 4, alighted: 4 }
+  traffic.adopt(two_lines())
+  expect traffic.ledger.tally(outward(:red, 2)) == Tally { boarded: 4, alighted: 4 }
+}
+
+test "a new line doesn't take over the riders of a closed one with the same color and track" {
+  var traffic = Traffic(two_lines(), across_averne, 0), redrawn = Network()
+  redrawn.add([:hollin, :averne, :juniper], 0)
+  traffic.run_until(65)
+  traffic.adopt(redrawn)
+  expect traffic.ledger.places[0] == :in_town(:hollin)
+  expect traffic.ledger.tally(outward(:red, 1)) == Tally {}
 }
