@@ -2,13 +2,18 @@
 import fields { Fields }
 import extra/data_table { column }
 import ../rules/ledger { Tally }
-import ../rules/network { Line }
+import ../rules/network { Line, Network }
 import ../rules/timetable { Train, ends_of, first_departure }
 import ./format { time_of_day }
 
 var tallies: List<(Train, Tally)> = []
 
-pub fn report(take latest: List<(Train, Tally)>) { @tallies = latest }
+// The network that those trains ran on. The editor's is ahead of it until the map catches up.
+var counted_lines = Network()
+
+pub fn report(lines: Network, take latest: List<(Train, Tally)>) {
+  (@counted_lines, @tallies) = (lines, latest)
+}
 
 data Row { train: Text, boarded: Int, alighted: Int, aboard: Int }
 Row is Fields
@@ -24,10 +29,15 @@ fn Row.new(line: Line, train: Train, tally: Tally) -> Row {
   }
 }
 
-pub view Loads(line: Line) {
-  live rows = @tallies
+fn rows_for(line: Line) -> List<Row> {
+  counted = @counted_lines.version_of(line) else return []
+  @tallies
     .filter(((train, _)) => train.service.livery == line.livery)
-    .map(((train, tally)) => Row(line, train, tally))
+    .map(((train, tally)) => Row(counted, train, tally))
+}
+
+pub view Loads(line: Line) {
+  live rows = rows_for(line)
   live columns = [
     column("train", "Train", sortable: false, width: 132),
     column("boarded", "On", sortable: false, width: 54, numeric: true),

@@ -35,7 +35,7 @@ task play {
   run while @has_gpu == true and @screen is some(canvas)
 
   var world = World(editor.lines, editor.errands, clock.time)
-  loads.report(world.tallies())
+  loads.report(editor.lines, world.tallies())
   var last_frame = await Window.next_frame()
   loop {
     now = await Window.next_frame()
@@ -44,7 +44,7 @@ task play {
     seconds = min((now - last_frame) / 1000.0, 0.25)
     last_frame = now
     clock.advance(seconds)
-    if world.advance(editor.lines, clock.time, seconds) { loads.report(world.tallies()) }
+    if world.advance(editor.lines, clock.time, seconds) { loads.report(editor.lines, world.tallies()) }
     world.contours.follow(pointing.reach, F32(seconds))
 
     graphics.resize_to_display(canvas)
