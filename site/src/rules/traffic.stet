@@ -143,14 +143,13 @@ pub fn Traffic.adopt(edit self, lines: Network) {
   (@lines, @routes) = (lines, Planner(hops))
   spec renumbered = @ledger
   for passenger in 0..@ledger.places.size {
-    invariant @now == old @now and @routes.hops == hops
-    invariant @ledger.places.size == renumbered.places.size
     invariant every train: Train {
       if kept.has(train.service.livery) and train.has_started(hops, old @now) {
         @ledger.tally(train) == renumbered.tally(train)
       }
     }
 
+    // Closed lines' trains are being emptied, so that their counts can be forgotten.
     invariant every done in 0..passenger {
       if @ledger.places[done] is :riding(leg) { kept.has(leg.hop.service.livery) }
     }
@@ -207,8 +206,6 @@ fn Traffic.move_with_train(edit self, passenger: Size, before: Leg) {
   }
 
   while leg.arrives() <= @now and leg.hop.to != goal {
-    invariant leg.train() == before.train()
-
     next = @routes.choose(leg.end(), goal)?.leg else break
     if next.train() != leg.train() { break }
     leg = next

@@ -44,7 +44,10 @@ task play {
     seconds = min((now - last_frame) / 1000.0, 0.25)
     last_frame = now
     clock.advance(seconds)
-    if world.advance(editor.lines, clock.time, seconds) { loads.report(editor.lines, world.tallies()) }
+    if world.advance(editor.lines, clock.time, seconds) {
+      loads.report(editor.lines, world.tallies())
+    }
+
     world.contours.follow(pointing.reach, F32(seconds))
 
     graphics.resize_to_display(canvas)
