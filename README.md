@@ -35,6 +35,7 @@ They're in site/src/rules, in whole minutes. The proofs cover calls that return,
 - Proved (ledger.stet): moving a passenger only changes the counts of a train that they get on or off.
 - Proved (traffic.stet): when the timetable changes, each train that's still under way keeps both of its counts. A closed line's are cleared, a new line has none, and nor has an empty train that has yet to start.
 - Only tested, against a conductor on each train (conductors.tests): which hour's train a shifted one becomes, whether it has started, and that nobody is left aboard one that hasn't.
+- Only tested: that someone who's riding through a stop keeps their place on the train.
 
 **A suggested shift never increases the total planned journey time.**
 - Proved (advice.stet): a suggestion lowers the total by just what it says, and none of the line's 60 shifts would do better. There's no suggestion only if no shift would help.
