@@ -32,7 +32,7 @@ They're in site/src/rules, in whole minutes. The proofs cover calls that return,
 
 **Boardings minus alightings equal a train's load exactly.**
 - Proved (ledger.stet): for every train, at all times, the two counts differ by the number of passengers whose place is on that train. Moving one passenger moves nobody else, and loses nobody.
-- Proved (ledger.stet): moving a passenger only changes the counts of a train that they get on or off.
+- Proved (ledger.stet): moving a passenger only changes the counts of a train that they get on or off. Getting on adds just one to its On, and getting off just one to its Off. Both start at 0, and are never below it.
 - Proved (traffic.stet): when the timetable changes, each train that's still under way keeps both of its counts. A closed line's are cleared, a new line has none, and nor has an empty train that has yet to start.
 - Only tested, against a conductor on each train (conductors.tests): which hour's train a shifted one becomes, whether it has started, and that nobody is left aboard one that hasn't.
 - Only tested: that someone who's riding through a stop keeps their place on the train.

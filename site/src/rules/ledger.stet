@@ -10,6 +10,11 @@ pub data Wait { leg: Leg, from: Position }
 pub type Place = in_town(Town) | waiting(Wait) | riding(Leg)
 
 pub fn Place.train(self) -> Train? {
+  claim match self {
+    :riding(leg) => result == Train { service: leg.hop.service, hour: leg.hour }
+    :in_town(_) | :waiting(_) => result is none
+  }
+
   if self is :riding(leg) { leg.train() } else { none }
 }
 
@@ -23,16 +28,20 @@ pub type Ledger { pub readonly places: List<Place>, tallies: Map<Train, Tally> }
     tally = @tallies.get(train) else Tally {}
     tally.boarded - tally.alighted == @places.count(place => place.train() == train)
   }
+  claim every _, tally in @tallies { tally.alighted >= 0 }
 
 pub fn Ledger.new(homes: [Town]) -> Ledger {
   claim result.places.size == homes.size
+  claim every passenger, home in homes { result.places[passenger] == :in_town(home) }
+  claim every train: Train { result.tally(train) == Tally {} }
 
   Ledger { places: homes.map(home => Place.in_town(home)), tallies: Map() }
 }
 
 pub fn Ledger.tally(self, train: Train) -> Tally {
   claim result.boarded - result.alighted == @places.count(place => place.train() == train)
-  claim result.alighted <= result.boarded
+  claim result.load() == @places.count(place => place.train() == train)
+  claim 0 <= result.alighted <= result.boarded
 
   @tallies.get(train) else Tally {}
 }
@@ -47,6 +56,14 @@ pub fn Ledger.move(edit self, passenger: Size, place: Place) {
     if ((old @places)[passenger].train() == train) == (place.train() == train) {
       @tally(train) == (old self).tally(train)
     }
+  }
+
+  // Getting on adds just one to On, and getting off adds just one to Off.
+  claim every train: Train {
+    (was_aboard, is_aboard) = ((old @places)[passenger].train() == train, place.train() == train)
+    (before, after) = ((old self).tally(train), @tally(train))
+    after.boarded == before.boarded + (if is_aboard and not was_aboard { 1 } else { 0 })
+      and after.alighted == before.alighted + (if was_aboard and not is_aboard { 1 } else { 0 })
   }
 
   (left, entered) = (@places[passenger].train(), place.train())

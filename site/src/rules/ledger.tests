@@ -17,3 +17,18 @@ test "someone who stays aboard at a stop is counted once, and a full train isn't
   ledger.forget(train => train.hour < 8)
   expect ledger.tallies.is_empty()
 }
+
+test "stepping from one train to the next hour's is one Off and one On, and waiting is neither" {
+  var lines = Network()
+  lines.add([:hollin, :averne], 0)
+  hop = timetable.hops(lines)[0]
+  (early, late) = (Leg { hop, hour: 7 }, Leg { hop, hour: 8 })
+  var ledger = Ledger([:hollin])
+  ledger.move(0, :waiting(Wait { leg: early, from: Position { town: :hollin, time: 400 } }))
+  expect ledger.tally(early.train()) == Tally {}
+
+  ledger.move(0, :riding(early))
+  ledger.move(0, :riding(late))
+  expect ledger.tally(early.train()) == Tally { boarded: 1, alighted: 1 }
+  expect ledger.tally(late.train()) == Tally { boarded: 1, alighted: 0 }
+}
