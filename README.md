@@ -24,7 +24,7 @@ The average journey starts at 90.9 minutes. Shifts alone can bring it under 80.
 - Nothing is saved, so a reload starts over.
 
 ## Its rules
-They're in site/src/rules, in whole minutes. The proofs cover calls that return, and don't show that a search ends or that nothing panics.
+They're in site/src/rules, in whole minutes. The proofs cover calls that return, and don't show that a search ends or that nothing panics. The tests' networks are drawn at four scales, up to ten lines of twelve stops among all 25 towns.
 
 **Each passenger plans the earliest arrival that the timetable allows, including time to change platforms.**
 - Proved, for any timetable (planner.stet): a plan uses only the timetable's trains, leaves time for every walk, and ends at its goal. No such journey arrives earlier, and there's a plan whenever there's a journey.

@@ -1,4 +1,4 @@
-import ./samples
+import ./samples { Scale }
 
 // Red reaches Averne at :13, and leaves there for Hollin at :47.
 fn two_lines(blue_leaves: Minute) -> Network {
@@ -28,7 +28,8 @@ test "nothing is suggested for a line that's at its best, is unused, or isn't th
 }
 
 test "no shift can lower the total by stranding someone" (seed: u32, shift: Minute) {
-  lines = samples.random_network(seed)
+  scale = each(Scale.all)
+  lines = samples.random_network(scale, seed)
   (before, after) =
     (Planner(timetable.hops(lines)), Planner(timetable.hops(lines.with_shift(:red, shift))))
   for from in Town.all {

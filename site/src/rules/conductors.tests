@@ -3,7 +3,7 @@
 import random
 import ./ledger { Place, Tally }
 import ./network { Line, Livery, Minute, Network }
-import ./samples
+import ./samples { Scale }
 import ./timetable { Direction, Service, Train, first_departure }
 import ./traffic { Traffic }
 
@@ -54,7 +54,7 @@ fn Watched.adopt(edit self, lines: Network) {
 fn Watched.expect_same_counts(self) {
   for livery in Livery.all {
     for direction in Direction.all {
-      for hour in -12..@traffic.now / 60 + 3 {
+      for hour in -24..@traffic.now / 60 + 3 {
         train = Train { service: Service { livery, direction }, hour }
         counted = if run_of(@lines, train) is some(run) { @counts.get(run) } else { none }
         expect (train, @traffic.ledger.tally(train)) == (train, counted else Tally {})
@@ -71,7 +71,7 @@ type Change = shift(Minute) | scramble(seed: u32) | close | draw(seed: u32) | re
 data Step { change: Change, line: u8, minutes: Minute? }
 
 // The last network in `history` is the one that the user sees.
-fn Step.apply(self, edit history: List<Network>) {
+fn Step.apply(self, edit history: List<Network>, scale: Scale) {
   var lines = history[history.size - 1]
   chosen = copy lines.lines.get(@line % max(lines.lines.size, 1))
   match @change {
@@ -81,7 +81,7 @@ fn Step.apply(self, edit history: List<Network>) {
       for livery in Livery.all { lines = lines.with_shift(livery, rng.below(60)) }
     }
     :close => lines.remove(chosen?.livery else return)
-    :draw(seed) => lines.add(samples.random_network(seed).lines[0].stops, 0)
+    :draw(seed) => lines.add(samples.random_network(scale, seed).lines[0].stops, 0)
     :replace => {
       line = chosen else return
       lines.remove(line.livery)
@@ -98,12 +98,17 @@ test "whatever the user does, each train's counts are those of its own conductor
   steps: [Step; 12],
 ) {
   set_time_limit(120s)
-  var history: List<Network> = [samples.random_network(seed)]
-  var watched = Watched { traffic: Traffic(history[0], samples.errands(), 0), lines: history[0] }
+  scale = each(Scale.all)
+  var history: List<Network> = [samples.random_network(scale, seed)]
+  var watched = Watched {
+    traffic: Traffic(history[0], samples.errands(scale), 0),
+    lines: history[0],
+  }
+
   for _ in 0..150 { watched.pass_minute() }
   watched.expect_same_counts()
   for step in steps {
-    step.apply(edit history)
+    step.apply(edit history, scale)
     minutes = step.minutes else continue
     watched.adopt(history[history.size - 1])
     watched.expect_same_counts()

@@ -1,5 +1,5 @@
 import ./network { Minute, Network }
-import ./samples
+import ./samples { Scale }
 
 // Red reaches Averne at :13, and it's a walk of two minutes from there to Blue.
 fn change_at_averne(blue_leaves: Minute) -> Planner {
@@ -39,26 +39,32 @@ test "nobody changes to a train that gets them there no sooner" {
   expect legs.map(leg => leg.hop.service.livery) == [:blue, :blue]
 }
 
-// Goes through a day a minute at a time, and takes every train that can be caught.
+// Goes on a minute at a time and takes every train that can be caught, until a whole hour's trains
+// have left since the longest walk from the last arrival.
 fn slow_earliest_arrival(hops: [Hop], start: Position, goal: Town) -> Int? {
   var reached: List<Position> = [start], is_ridden = List.filled(hops.size, false)
-  for time in start.time..start.time + 24 * 60 {
+  var time = start.time, last_arrival = start.time
+  while time < last_arrival + 70 {
     for i, hop in hops {
       if is_ridden[i] or (time - hop.departs) % 60 != 0 { continue }
       leg = Leg { hop, hour: (time - hop.departs) / 60 }
       if reached.any(position => position.can_catch(leg)) {
         is_ridden[i] = true
         reached.push(leg.end())
+        last_arrival = max(last_arrival, leg.arrives())
       }
     }
+
+    time += 1
   }
 
   reached[1..].filter(position => position.town == goal).map(position => position.time).min()
 }
 
 test "plans agree with a search of every train" (seed: u32, from: u8, to: u8, time: i16) {
-  hops = timetable.hops(samples.random_network(seed))
-  (start, goal) = (Position { town: samples.town(from), time }, samples.town(to))
+  scale = each(Scale.all)
+  hops = timetable.hops(samples.random_network(scale, seed))
+  (start, goal) = (Position { town: samples.town(scale, from), time }, samples.town(scale, to))
   legs = Planner(hops).plan(start, goal) else []
   expect legs.last().map(leg => leg.arrives()) == slow_earliest_arrival(hops, start, goal)
 }

@@ -1,27 +1,40 @@
-// Networks and errands for tests to try. They keep to a few towns, so that their lines meet.
+// Networks and errands for tests to try, up to the largest that a user can draw.
 import random
 import ./demand { Errand }
-import ./network { Network }
+import ./network { Livery, Network }
 import ./region { Town }
 
-const town_count = 11
+// A small network keeps to a few towns, so that its lines meet. In a dense one, every station has
+// all ten rings.
+pub table Scale | towns: Size | lines: (Int, Int) | stops: (Int, Int) {
+  small         | 11          | (1, 7)            | (2, 5)
+  mixed         | 25          | (1, 10)           | (2, 12)
+  full          | 25          | (10, 10)          | (12, 12)
+  dense         | 12          | (10, 10)          | (12, 12)
+}
 
-pub fn town(number: u8) -> Town { Town.all[number % town_count] }
+pub fn town(scale: Scale, number: u8) -> Town { Town.all[number % scale.towns] }
 
-pub fn random_network(seed: u32) -> Network {
+pub fn random_network(scale: Scale, seed: u32) -> Network {
   var rng = random.new(seed), lines = Network()
-  for _ in 0..rng.between(1, 7) {
-    stop_count = rng.between(2, 5)
-    lines.add(rng.sample(Town.all[..town_count], stop_count), rng.below(60))
+  for _ in 0..rng.between(scale.lines.0, scale.lines.1) {
+    stop_count = rng.between(scale.stops.0, scale.stops.1)
+    lines.add(rng.sample(Town.all[..scale.towns], stop_count), rng.below(60))
   }
 
   lines
 }
 
-pub fn errands() -> List<Errand> {
+pub fn errands(scale: Scale) -> List<Errand> {
   List.filled_by(30, i => Errand {
-    home: town(u8(i)),
-    away: town(u8(i + 1 + i % 7)),
+    home: town(scale, u8(i)),
+    away: town(scale, u8(i + 1 + i % 7)),
     minute: i * 7 % 60,
   })
+}
+
+test "a full network is at each of the limits" {
+  lines = random_network(:full, 0).lines
+  expect lines.size == Livery.all.size and lines.all(line => line.stops.size == network.most_stops)
+  expect Set.of(lines.flat_map(line => line.stops)).size == Town.all.size
 }

@@ -1,6 +1,6 @@
 import ./advice
 import ./opening
-import ./samples
+import ./samples { Scale }
 
 test "a survey counts journeys, changes and the people who can't travel" {
   var lines = Network()
@@ -26,7 +26,8 @@ test "with no lines, there's nothing to average" {
 }
 
 test "the total that's shown is the one that advice lowers" (seed: u32) {
-  (lines, errands) = (samples.random_network(seed), demand.errands(count: 100))
+  scale = each(Scale.all)
+  (lines, errands) = (samples.random_network(scale, seed), demand.errands(count: 100))
   expect Survey(lines, errands).total_minutes == advice.total_minutes(lines, errands)
 }
 

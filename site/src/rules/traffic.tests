@@ -1,5 +1,5 @@
 import ./ledger { Tally }
-import ./samples
+import ./samples { Scale }
 import ./timetable { Service, Train }
 
 const across_averne = [Errand { home: :hollin, away: :juniper, minute: 27 }]
@@ -51,7 +51,8 @@ fn expect_arrivals_as_planned(edit traffic: Traffic) {
 }
 
 test "everyone arrives in the very minute that they planned" (seed: u32) {
-  var traffic = Traffic(samples.random_network(seed), samples.errands(), 0)
+  scale = each(Scale.all)
+  var traffic = Traffic(samples.random_network(scale, seed), samples.errands(scale), 0)
   expect_arrivals_as_planned(edit traffic)
 }
 
@@ -89,15 +90,16 @@ test "whatever the user does, trains stay counted and journeys go as planned" (
   seed: u32,
   edits: [Edit; 8],
 ) {
-  var lines = samples.random_network(seed)
-  var traffic = Traffic(lines, samples.errands(), 0)
+  scale = each(Scale.all)
+  var lines = samples.random_network(scale, seed)
+  var traffic = Traffic(lines, samples.errands(scale), 0)
   traffic.run_until(150)
   for step in edits {
     match step {
       :pass(minutes) => traffic.run_until(traffic.now + minutes)
       :shift(livery, shift) => lines = lines.with_shift(livery, shift)
       :close(livery) => lines.remove(livery)
-      :redraw(other) => lines = samples.random_network(other)
+      :redraw(other) => lines = samples.random_network(scale, other)
     }
 
     traffic.adopt(lines)

@@ -1,7 +1,8 @@
-import ../rules/samples
+import ../rules/samples { Scale }
 
 test "a circuit has no gaps, and its trains stand on their own ring" (seed: u32) {
-  lines = samples.random_network(seed)
+  scale = each(Scale.all)
+  lines = samples.random_network(scale, seed)
   for line in lines.lines {
     Circuit { points, berths } = Circuit(lines, line)
     for i, point in points {

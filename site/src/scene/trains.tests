@@ -1,10 +1,11 @@
-import ../rules/samples
+import ../rules/samples { Scale }
 import ../rules/timetable { Leg }
 import ./circuit
 import ./lens { center_of }
 
 test "a train is in the station whenever the timetable has it leave or arrive" (seed: u32) {
-  lines = samples.random_network(seed)
+  scale = each(Scale.all)
+  lines = samples.random_network(scale, seed)
   laid = Tracks(lines)
   fleet = Fleet(lines, laid)
   for hop in timetable.hops(lines) {
@@ -18,7 +19,8 @@ test "a train is in the station whenever the timetable has it leave or arrive" (
 }
 
 test "no train appears or vanishes as it turns around" (seed: u32) {
-  lines = samples.random_network(seed)
+  scale = each(Scale.all)
+  lines = samples.random_network(scale, seed)
   fleet = Fleet(lines, Tracks(lines))
   counts =
     List.filled_by(60, minute => fleet.at(F64(2000 + minute)).count(seen => seen.is_in_sight))
