@@ -25,10 +25,17 @@ pub type Stops = List<Town> where 2 <= it.size <= most_stops and Set.of(it).size
 pub data Line { key livery: Livery, stops: Stops, shift: Minute }
 
 pub type Network { pub readonly lines: List<Line> }
+  // No two lines have the same color.
+  claim every later in 0..@lines.size {
+    every earlier in 0..later { @lines[earlier].livery != @lines[later].livery }
+  }
 
 pub fn Network.new() -> Network { Network { lines: [] } }
 
 pub fn Network.line(self, livery: Livery) -> Line? {
+  claim every line in @lines { (result == line) == (line.livery == livery) }
+  claim if result is some(line) { @lines.has(line) }
+
   @lines.first_where(line => line.livery == livery)
 }
 
@@ -45,20 +52,44 @@ pub fn Network.spare_livery(self) -> Livery? {
 
 // Returns the new line's livery, or none if they're all in use.
 pub fn Network.add(edit self, stops: Stops, shift: Minute) -> ignorable Livery? {
+  claim if result is some(livery) {
+    @lines == old @lines + [Line { livery, stops, shift }]
+  } else {
+    @lines == old @lines and every livery: Livery { @line(livery) is not none }
+  }
+
   livery = try @spare_livery()
   @lines.push(Line { livery, stops, shift })
   livery
 }
 
-pub fn Network.remove(edit self, livery: Livery) { @lines.retain(line => line.livery != livery) }
+pub fn Network.remove(edit self, livery: Livery) {
+  claim @lines == (old @lines).filter(line => line.livery != livery)
+
+  @lines.retain(line => line.livery != livery)
+}
+
+pub spec fn differ_only_in_shifts(a: Network, b: Network) -> Bool {
+  a.lines.size == b.lines.size and every i in 0..a.lines.size {
+    a.lines[i].livery == b.lines[i].livery and a.lines[i].stops == b.lines[i].stops
+  }
+}
 
 pub fn Network.with_shift(self, livery: Livery, shift: Minute) -> Network {
+  // That line gets that shift, and nothing else changes.
+  claim differ_only_in_shifts(self, result)
+  claim every i, line in @lines {
+    result.lines[i].shift == if line.livery == livery { shift } else { line.shift }
+  }
+
   Network {
     lines: @lines.map(line => if line.livery == livery { Line { ..line, shift } } else { line }),
   }
 }
 
 pub fn Network.has_same_tracks(self, other: Network) -> Bool {
+  claim result == differ_only_in_shifts(self, other)
+
   @lines.map(line => (line.livery, line.stops))
     == other.lines.map(line => (line.livery, line.stops))
 }
@@ -67,7 +98,31 @@ pub fn Network.has_same_tracks(self, other: Network) -> Bool {
 pub fn Network.ring_count(self, town: Town) -> Size { @lines.count(line => line.stops.has(town)) }
 
 // Rings count outward from 0, and older lines have the inner ones.
+pub spec fn ring_of(lines: [Line], index: Int, town: Town) -> Int {
+  require 0 <= index < lines.size
+
+  lines[..index].count(line => line.stops.has(town))
+}
+
 pub fn Network.ring(self, livery: Livery, town: Town) -> Size {
+  claim every i, line in @lines {
+    if line.livery == livery { result == ring_of(@lines, i, town) }
+  } by {
+    ring_is_rank(@lines, town, i)
+  }
+
+  claim result < @ring_count(town)
+
   calling = @lines.filter(line => line.stops.has(town))
   calling.find_where(line => line.livery == livery) else panic("the line doesn't call there")
+}
+
+// A line's ring is its position among the lines that call at the town.
+proof fn ring_is_rank(lines: [Line], town: Town, index: Int) {
+  require 0 <= index < lines.size
+
+  spec calling = lines.filter(line => line.stops.has(town))
+  claim if lines[index].stops.has(town) { calling.get(ring_of(lines, index, town)) == lines[index] }
+
+  if index > 0 { ring_is_rank(lines[1..], town, index - 1) }
 }
