@@ -28,7 +28,8 @@ They're in site/src/rules, in whole minutes. The proofs cover calls that return,
 
 **Each passenger plans the earliest arrival that the timetable allows, including time to change platforms.**
 - Proved, for any timetable (planner.stet): a plan uses only the timetable's trains, leaves time for every walk, and ends at its goal. No such journey arrives earlier, and there's a plan whenever there's a journey.
-- Only tested: turning lines into a timetable, how long each walk takes beyond its two minutes, and that the simulated passengers arrive in the very minute that they planned.
+- Proved (timetable.stet, schedule.stet): the timetable has every ride of every line, in both directions, and no others. A train leaves at its dial's minute, runs and stands for the times that region.stet gives, and stops at its own line's ring. The way back mirrors the way out. Each walk takes as long as is said above, and no change of line or direction takes under two minutes.
+- Only tested: working out a running time from a distance, and that the simulated passengers arrive in the very minute that they planned.
 
 **Boardings minus alightings equal a train's load exactly.**
 - Proved (ledger.stet): for every train, at all times, the two counts differ by the number of passengers whose place is on that train. Moving one passenger moves nobody else, and loses nobody.

@@ -38,9 +38,15 @@ pub table Town | title: Str   | x: Int | y: Int | rank: Rank | population: Int {
 
 // Trains run at 100 km/h, and lose two minutes in starting and stopping.
 pub fn running_minutes(from: Town, to: Town) -> Int {
+  claim result >= 2
+
   (east, south) = (to.x - from.x, to.y - from.y)
   kilometers = (east * east + south * south).isqrt()
   2 + (kilometers * 60).ceil_div(100)
+}
+
+pub proof fn both_ways_are_as_quick(a: Town, b: Town) {
+  claim running_minutes(a, b) == running_minutes(b, a)
 }
 
 expect running_minutes(:averne, :juniper) == 13

@@ -1,6 +1,10 @@
 // The hourly timetable that a network's lines make. Times are whole minutes.
 import ./network { Line, Livery, Network }
 import ./region { Town }
+import ./schedule {
+  has_line, is_ride, is_scheduled, is_timetable, minutes_to_last_stop, minutes_to_leave,
+  starting_minute,
+}
 
 pub type Direction = outward | back
 
@@ -21,6 +25,11 @@ pub const entrance_minutes = 3
 // Staying on a train takes no time, and a change takes longer the more rings there are to cross.
 pub fn walking_minutes(from: Platform?, to: Platform) -> Int {
   claim if from == to { result == 0 } else { result >= 2 }
+  claim if from is none { result == 3 }
+  claim if from is some(start) and start != to {
+    rings_crossed = max(start.ring, to.ring) - min(start.ring, to.ring)
+    result == 2 + rings_crossed / 2
+  }
 
   start = from else return entrance_minutes
   if start == to { 0 } else { 2 + (start.ring - to.ring).abs() / 2 }
@@ -75,15 +84,42 @@ pub fn Hop.first_hour(self, at: Position) -> Int {
 
 // Each service's hops come together, in the order that its trains make them.
 pub fn hops(network: Network) -> List<Hop> {
-  network.lines.flat_map(
-    line => service_hops(network, line, :outward) + service_hops(network, line, :back)
-  )
+  claim is_timetable(network.lines, result)
+
+  network.lines.flat_map(line => line_hops(network, line))
+}
+
+fn line_hops(network: Network, line: Line) -> List<Hop> {
+  claim every index in 0..network.lines.size {
+    if network.lines[index] == line {
+      has_line(result, network.lines, index)
+        and every hop in result { is_scheduled(network.lines, hop) }
+    }
+  }
+
+  service_hops(network, line, :outward) + service_hops(network, line, :back)
 }
 
 pub fn service_hops(network: Network, line: Line, direction: Direction) -> List<Hop> {
+  claim result.size == line.stops.size - 1
+  claim every index in 0..network.lines.size {
+    if network.lines[index] == line {
+      every stop, hop in result { is_ride(network.lines, index, direction, stop, hop) }
+    }
+  }
+
   stops = if direction == :outward { line.stops } else { line.stops.reversed() }
   var found = List<Hop>(), departs = first_departure(line, direction)
   for stop in 1..stops.size {
+    invariant found.size == stop - 1
+    invariant departs
+      == starting_minute(line, direction) + minutes_to_leave(line, direction, stop - 1)
+    invariant every index in 0..network.lines.size {
+      if network.lines[index] == line {
+        every done, hop in found { is_ride(network.lines, index, direction, done, hop) }
+      }
+    }
+
     (from, to) = (stops[stop - 1], stops[stop])
     minutes = region.running_minutes(from, to)
     found.push(Hop {
@@ -112,6 +148,8 @@ pub fn ends_of(line: Line, direction: Direction) -> (Town, Town) {
 // leave for somewhere at :10, they arrive from there at :50. So a connection that works in one
 // direction works just as well in the other.
 pub fn first_departure(line: Line, direction: Direction) -> Int {
+  claim result == starting_minute(line, direction)
+
   match direction {
     :outward => line.shift
     :back => (-line.shift - end_to_end_minutes(line)).floor_mod(60)
@@ -136,8 +174,14 @@ pub fn hours_moved(before: Network, after: Network) -> Map<Service, Int> {
 }
 
 pub fn end_to_end_minutes(line: Line) -> Int {
+  claim result == minutes_to_last_stop(line)
+
   var minutes = line.stops[1..line.stops.size - 1].sum(town => town.rank.dwell_minutes)
   for stop in 1..line.stops.size {
+    invariant minutes + line.stops[line.stops.size - 1].rank.dwell_minutes
+      == minutes_to_leave(line, :outward, stop - 1)
+        + line.stops[stop..].sum(town => town.rank.dwell_minutes)
+
     minutes += region.running_minutes(line.stops[stop - 1], line.stops[stop])
   }
 

@@ -1,4 +1,5 @@
 import ./network { Minute }
+import ./samples { Scale }
 
 fn through_averne(shift: Minute) -> List<Hop> {
   var lines = Network()
@@ -13,6 +14,53 @@ test "trains run, stand at each stop, and come back" {
     (:juniper, 20, :averne, 13),
     (:averne, 37, :hollin, 13),
   ]
+}
+
+test "a long line runs on past the hour, and a later one takes the outer ring where they meet" {
+  var lines = Network()
+  lines.add([:rushey, :brightling, :averne, :kestle, :zennet], 50)
+  lines.add([:kestle, :averne, :eskby], 5)
+  rides = hops(lines).map(
+    hop => (
+      hop.from,
+      hop.from_platform.ring,
+      hop.departs,
+      hop.to,
+      hop.to_platform.ring,
+      hop.minutes,
+    )
+  )
+  expect rides == [
+    (:rushey, 0, 50, :brightling, 0, 13),
+    (:brightling, 0, 66, :averne, 0, 23),
+    (:averne, 0, 93, :kestle, 0, 13),
+    (:kestle, 0, 107, :zennet, 0, 47),
+    (:zennet, 0, 26, :kestle, 0, 47),
+    (:kestle, 0, 74, :averne, 0, 13),
+    (:averne, 0, 91, :brightling, 0, 23),
+    (:brightling, 0, 117, :rushey, 0, 13),
+    (:kestle, 1, 5, :averne, 1, 13),
+    (:averne, 1, 22, :eskby, 0, 24),
+    (:eskby, 0, 14, :averne, 1, 24),
+    (:averne, 1, 42, :kestle, 1, 13),
+  ]
+}
+
+test "on any network, each line calls at all its stops in order, and mirrors that on the way back" (
+  seed: u32,
+) {
+  lines = samples.random_network(each(Scale.all), seed)
+  all = hops(lines)
+  for line in lines.lines {
+    rides = all.filter(hop => hop.service.livery == line.livery)
+    expect [rides[0].from] + rides.map(hop => hop.to) == line.stops + line.stops.reversed()[1..]
+    expect rides[0].departs == line.shift and 0 <= rides[rides.size / 2].departs < 60
+    for i, hop in rides {
+      mirror = rides[rides.size - 1 - i]
+      expect (mirror.from, mirror.to) == (hop.to, hop.from)
+      expect (hop.departs + mirror.departs + mirror.minutes) % 60 == 0
+    }
+  }
 }
 
 test "each departure is mirrored by an arrival from the same place" {

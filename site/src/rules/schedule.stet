@@ -1,0 +1,117 @@
+// What trains a network's lines should run. The timetable's claims are stated in these terms.
+import ./network { Line, Network, ring_of }
+import ./region { Town, running_minutes }
+import ./timetable { Direction, Hop, walking_minutes }
+
+// Stops count from 0, in the order that a train reaches them.
+pub spec fn town_at(line: Line, direction: Direction, stop: Int) -> Town {
+  require 0 <= stop < line.stops.size
+
+  line.stops[if direction == :outward { stop } else { line.stops.size - 1 - stop }]
+}
+
+// How long a train takes from leaving its first stop to leaving this one.
+pub spec fn minutes_to_leave(line: Line, direction: Direction, stop: Int) -> Int {
+  require 0 <= stop < line.stops.size
+
+  if stop == 0 { return 0 }
+  (from, to) = (town_at(line, direction, stop - 1), town_at(line, direction, stop))
+  minutes_to_leave(line, direction, stop - 1) + running_minutes(from, to) + to.rank.dwell_minutes
+}
+
+pub spec fn minutes_to_last_stop(line: Line) -> Int {
+  last = line.stops.size - 1
+  minutes_to_leave(line, :outward, last) - line.stops[last].rank.dwell_minutes
+}
+
+// A train starts back as many minutes before the hour as the outward one arrives after it.
+pub spec fn starting_minute(line: Line, direction: Direction) -> Int {
+  if direction == :outward { return line.shift }
+  (0 - (line.shift + minutes_to_last_stop(line))).floor_mod(60)
+}
+
+// Whether this is the ride that one of the lines makes from one of its stops to the next.
+pub spec fn is_ride(lines: [Line], index: Int, direction: Direction, stop: Int, hop: Hop) -> Bool {
+  require 0 <= index < lines.size and 0 <= stop < lines[index].stops.size - 1
+
+  line = lines[index]
+  hop.service.livery == line.livery
+    and hop.service.direction == direction
+    and hop.from == town_at(line, direction, stop)
+    and hop.to == town_at(line, direction, stop + 1)
+    and hop.from_platform.ring == ring_of(lines, index, hop.from)
+    and hop.from_platform.direction == direction
+    and hop.to_platform.ring == ring_of(lines, index, hop.to)
+    and hop.to_platform.direction == direction
+    and hop.departs == starting_minute(line, direction) + minutes_to_leave(line, direction, stop)
+    and hop.minutes == running_minutes(hop.from, hop.to)
+}
+
+pub spec fn is_scheduled(lines: [Line], hop: Hop) -> Bool {
+  any index in 0..lines.size {
+    any stop in 0..lines[index].stops.size - 1 {
+      is_ride(lines, index, hop.service.direction, stop, hop)
+    }
+  }
+}
+
+pub spec fn has_line(hops: [Hop], lines: [Line], index: Int) -> Bool {
+  require 0 <= index < lines.size
+
+  every direction: Direction {
+    every stop in 0..lines[index].stops.size - 1 {
+      any hop in hops { is_ride(lines, index, direction, stop, hop) }
+    }
+  }
+}
+
+// Whether the hops are every ride of every line, in both directions, and nothing else.
+pub spec fn is_timetable(lines: [Line], hops: [Hop]) -> Bool {
+  (every hop in hops { is_scheduled(lines, hop) })
+    and (every index in 0..lines.size { has_line(hops, lines, index) })
+}
+
+// Only a train's own service stops at its platform, so nobody changes to another without a walk.
+pub proof fn every_change_takes_time(network: Network, arriving: Hop, leaving: Hop) {
+  require is_scheduled(network.lines, arriving) and is_scheduled(network.lines, leaving)
+  require arriving.to == leaving.from
+
+  spec walk = walking_minutes(arriving.to_platform, leaving.from_platform)
+  claim if arriving.service == leaving.service { walk == 0 } else { walk >= 2 }
+
+  rings_are_apart(network.lines, leaving.from)
+}
+
+proof fn rings_are_apart(lines: [Line], town: Town) {
+  claim every later in 0..lines.size {
+    every earlier in 0..later {
+      if lines[earlier].stops.has(town) {
+        ring_of(lines, earlier, town) < ring_of(lines, later, town)
+      }
+    }
+  }
+}
+
+// If trains leave for somewhere at :10, they arrive from there at :50.
+pub proof fn way_back_is_mirrored(lines: [Line], index: Int, stop: Int, out: Hop, back: Hop) {
+  require 0 <= index < lines.size and 0 <= stop < lines[index].stops.size - 1
+  require is_ride(lines, index, :outward, stop, out)
+  require is_ride(lines, index, :back, lines[index].stops.size - 2 - stop, back)
+  claim back.from == out.to and back.to == out.from and back.minutes == out.minutes
+  claim (out.departs + back.departs + back.minutes).floor_mod(60) == 0
+
+  both_ways_take_as_long(lines[index], stop)
+}
+
+proof fn both_ways_take_as_long(line: Line, stop: Int) {
+  require 0 <= stop < line.stops.size
+  decreases line.stops.size - stop
+  claim minutes_to_leave(line, :outward, stop)
+      + minutes_to_leave(line, :back, line.stops.size - 1 - stop)
+    == minutes_to_last_stop(line) + line.stops[stop].rank.dwell_minutes
+
+  if stop + 1 < line.stops.size {
+    both_ways_take_as_long(line, stop + 1)
+    region.both_ways_are_as_quick(line.stops[stop], line.stops[stop + 1])
+  }
+}
