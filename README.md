@@ -24,10 +24,10 @@ The average journey starts at 90.9 minutes. Shifts alone can bring it under 80.
 - Nothing is saved, so a reload starts over.
 
 ## Its rules
-They're in site/src/rules, in whole minutes. The proofs cover calls that return, and don't show that a search ends or that nothing panics. The tests' networks are drawn at four scales, up to ten lines of twelve stops among all 25 towns.
+They're in site/src/rules, in whole minutes. The proofs cover calls that return, and don't show that nothing panics. The tests' networks are drawn at four scales, up to ten lines of twelve stops among all 25 towns.
 
 **Each passenger plans the earliest arrival that the timetable allows, including time to change platforms.**
-- Proved, for any timetable (planner.stet): a plan uses only the timetable's trains, leaves time for every walk, and ends at its goal. No such journey arrives earlier, and there's a plan whenever there's a journey.
+- Proved, for any timetable (planner.stet): a plan uses only the timetable's trains, leaves time for every walk, and ends at its goal. No such journey arrives earlier, and there's a plan whenever there's a journey. The search always ends, and so does reading a plan from it.
 - Proved (timetable.stet, schedule.stet): the timetable has every ride of every line, in both directions, and no others. A train leaves at its dial's minute, runs and stands for the times that region.stet gives, and stops at its own line's ring. The way back mirrors the way out. Each walk takes as long as is said above, and no change of line or direction takes under two minutes.
 - Only tested: working out a running time from a distance, and that the simulated passengers arrive in the very minute that they planned.
 

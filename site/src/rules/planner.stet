@@ -7,6 +7,7 @@ import ./region { Town }
 import ./timetable { Hop, Leg, Platform, Position, walking_minutes }
 
 part proofs/planner
+part proofs/search_ends
 
 // The first leg of a journey, when that journey ends, and how many more trains it means boarding.
 pub data Choice { leg: Leg, arrives: Int, boardings: Int }
@@ -21,9 +22,11 @@ pub type Planner { pub readonly hops: List<Hop>, boards: List<List<Size>>, guide
   claim are_boards(@hops, @boards)
   claim @guides.size == Town.all.size
   claim every goal: Town { is_settled(@hops, goal, @guides[Int(goal)].arrivals) }
+  claim every goal: Town { looks_ahead(@hops, @guides[Int(goal)]) }
 
 pub fn Planner.new(take hops: List<Hop>) -> Planner {
   claim result.hops == hops
+  claim terminates
 
   boards = List.filled_by(Town.all.size, i => board(hops, Town.all[i]))
   guides = List.filled_by(Town.all.size, i => guide_to(hops, boards, Town.all[i]))
@@ -45,14 +48,26 @@ fn board(hops: [Hop], town: Town) -> List<Size> {
 // answer along a whole line in one round.
 fn guide_to(hops: [Hop], boards: [List<Size>], goal: Town) -> Guide {
   proved require are_boards(hops, boards)
-  claim is_settled(hops, goal, result.arrivals)
+  claim is_settled(hops, goal, result.arrivals) and looks_ahead(hops, result)
+  claim terminates
 
   var arrivals: List<Int?> = List.filled(hops.size, none), changes = List.filled(hops.size, 0)
   loop {
+    invariant is_backed(hops, goal, arrivals, changes)
+    decreases (unanswered(arrivals), minutes_to_go(hops, arrivals), changes.sum())
+
+    spec earlier_arrivals = arrivals
+    spec earlier_changes = changes
     var has_changed = false
     for i, hop in reverse hops {
       invariant has_changed
         or every j in i + 1..hops.size { is_settled_at(hops, goal, arrivals, j) }
+      invariant is_backed(hops, goal, arrivals, changes)
+      invariant if has_changed {
+        has_improved(hops, earlier_arrivals, earlier_changes, arrivals, changes)
+      } else {
+        arrivals == earlier_arrivals and changes == earlier_changes
+      }
 
       end = Leg { hop, hour: 0 }.end()
       onward = if hop.to == goal {
@@ -64,6 +79,7 @@ fn guide_to(hops: [Hop], boards: [List<Size>], goal: Town) -> Guide {
       soonest = if hop.to == goal { some(end.time) } else { onward?.arrives }
       fewest = onward?.boardings else 0
       if soonest != arrivals[i] or fewest != changes[i] {
+        proof an_answer_only_improves(hops, goal, arrivals, changes, i, soonest, fewest)
         (arrivals[i], changes[i], has_changed) = (soonest, fewest, true)
       }
     }
@@ -79,16 +95,30 @@ fn best_choice(
   changes: [Int],
   at: Position,
 ) -> Choice? {
-  proved require is_board(hops, at.town, leaving) and arrivals.size == hops.size
+  proved require is_board(hops, at.town, leaving) and arrivals.size == changes.size == hops.size
   claim none_is_sooner(hops, arrivals, at.town, at.platform, at.time, result?.arrives)
   claim if result is some(choice) {
     any i in 0..hops.size { offers(hops[i], arrivals[i], at, choice) }
+  }
+
+  claim if result is some(choice) {
+    any i in 0..hops.size { is_offer_of(hops[i], arrivals[i], changes[i], at, choice) }
+  }
+
+  claim if result is some(choice) {
+    every i in leaving { is_no_worse(choice, hops[i], arrivals[i], changes[i], at) }
   }
 
   var best: Choice? = none
   for seen, i in leaving {
     invariant every k in 0..seen {
       is_no_sooner(hops[leaving[k]], arrivals[leaving[k]], at.platform, at.time, best?.arrives)
+    }
+
+    invariant if best is some(choice) {
+      every k in 0..seen {
+        is_no_worse(choice, hops[leaving[k]], arrivals[leaving[k]], changes[leaving[k]], at)
+      }
     }
 
     in_hour_zero = arrivals[i] else continue
@@ -113,6 +143,8 @@ fn Choice.is_better_than(self, other: Choice) -> Bool {
 // The train to take next. Passengers ask this when they set out, and again at every stop.
 pub fn Planner.choose(self, at: Position, goal: Town) -> Choice? {
   claim if result is some(choice) { @hops.has(choice.leg.hop) and starts_with(at, choice.leg) }
+  claim if result is some(choice) { arrival(choice.leg) <= choice.arrives }
+  claim terminates
 
   // No journey arrives sooner, and none is overlooked.
   claim every other: List<Leg> {
@@ -140,6 +172,8 @@ pub fn Planner.plan(self, start: Position, goal: Town) -> List<Leg>? {
     }
   }
 
+  claim terminates
+
   first = try @choose(start, goal)
   var leg = first.leg
   var legs: List<Leg> = [leg]
@@ -148,6 +182,8 @@ pub fn Planner.plan(self, start: Position, goal: Town) -> List<Leg>? {
 
     // Each leg still leads to the arrival that the first choice promised.
     invariant leads_to(@hops, @guides[Int(goal)].arrivals, leg, first.arrives)
+    invariant arrival(leg) <= first.arrives
+    decreases first.arrives - arrival(leg)
 
     onward = @choose(leg.end(), goal)
 
