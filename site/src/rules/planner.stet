@@ -28,8 +28,8 @@ pub fn Planner.new(take hops: List<Hop>) -> Planner {
   claim result.hops == hops
   claim terminates
 
-  boards = List.filled_by(Town.all.size, i => board(hops, Town.all[i]))
-  guides = List.filled_by(Town.all.size, i => guide_to(hops, boards, Town.all[i]))
+  boards = Town.all.map(town => board(hops, town))
+  guides = Town.all.map(goal => guide_to(hops, boards, goal))
   Planner { hops, boards, guides }
 }
 
@@ -140,8 +140,17 @@ fn Choice.is_better_than(self, other: Choice) -> Bool {
   @leg.departs() > other.leg.departs()
 }
 
+// When someone who's at a station can be at a goal. `choose` and `plan` claim to give this time, so
+// it's met by a journey, and beaten by none.
+pub spec fn Planner.earliest(self, town: Town, platform: Platform?, time: Int, goal: Town) -> Int? {
+  opaque
+
+  soonest_of(@hops, @guides[Int(goal)].arrivals, town, platform, time, @hops.size)
+}
+
 // The train to take next. Passengers ask this when they set out, and again at every stop.
 pub fn Planner.choose(self, at: Position, goal: Town) -> Choice? {
+  claim result?.arrives == @earliest(at.town, at.platform, at.time, goal)
   claim if result is some(choice) { @hops.has(choice.leg.hop) and starts_with(at, choice.leg) }
   claim if result is some(choice) { arrival(choice.leg) <= choice.arrives }
   claim terminates
@@ -162,6 +171,11 @@ pub fn Planner.choose(self, at: Position, goal: Town) -> Choice? {
 // The whole journey that comes of asking `choose` at every stop.
 pub fn Planner.plan(self, start: Position, goal: Town) -> List<Leg>? {
   claim (result is none) == (@choose(start, goal) is none)
+  claim match @earliest(start.town, start.platform, start.time, goal) {
+    some(arrives) => result is some(legs) and legs.size > 0 and final_arrival(legs) == arrives
+    none => result is none
+  }
+
   claim if result is some(legs) {
     is_journey(@hops, start, legs, goal) and @choose(start, goal)?.arrives == final_arrival(legs)
   }

@@ -1,5 +1,7 @@
 // Sums up everyone's plans: how long they take, and where they change trains.
+import ./advice { errand_minutes }
 import ./demand { Errand, people_per_errand }
+import ./journey { final_arrival }
 import ./network { Network }
 import ./planner { Planner }
 import ./region { Town }
@@ -21,9 +23,15 @@ pub data Survey {
 }
 
 pub fn Survey.new(lines: Network, errands: [Errand]) -> Survey {
+  // The total that's shown is the one that advice lowers.
+  claim result.total_minutes == advice.total_minutes(lines, errands)
+
   routes = Planner(timetable.hops(lines))
   var survey = Survey {}
-  for errand in errands {
+  for done, errand in errands {
+    invariant survey.total_minutes
+      == errands[..done].sum(it => errand_minutes(routes, it)) * people_per_errand
+
     there = routes.plan(Position { town: errand.home, time: errand.minute }, errand.away)
     back = routes.plan(Position { town: errand.away, time: errand.minute }, errand.home)
     if there is some(legs) {
@@ -39,6 +47,9 @@ pub fn Survey.new(lines: Network, errands: [Errand]) -> Survey {
 }
 
 fn Survey.add(edit self, sets_out: Int, legs: [Leg]) {
+  proved require legs.size > 0
+  claim @total_minutes == old @total_minutes + (final_arrival(legs) - sets_out) * people_per_errand
+
   @journeys += people_per_errand
   @total_minutes += (legs[legs.size - 1].arrives() - sets_out) * people_per_errand
   for i in 1..legs.size {

@@ -58,6 +58,30 @@ spec fn one_is_as_soon(
   }
 }
 
+// The soonest arrival by any of the first `count` hops.
+spec fn soonest_of(
+  hops: [Hop],
+  arrivals: [Int?],
+  town: Town,
+  platform: Platform?,
+  time: Int,
+  count: Int,
+) -> Int? {
+  require 0 <= count <= hops.size == arrivals.size
+  claim every i in 0..count {
+    if hops[i].from == town { is_no_sooner(hops[i], arrivals[i], platform, time, result) }
+  }
+
+  claim one_is_as_soon(hops, arrivals, town, platform, time, result)
+
+  if count == 0 { return none }
+  (hop, others) = (hops[count - 1], soonest_of(hops, arrivals, town, platform, time, count - 1))
+  if hop.from != town { return others }
+  in_hour_zero = arrivals[count - 1] else return others
+  offered = in_hour_zero + hour_caught(hop, platform, time) * 60
+  min(offered, others else offered)
+}
+
 // Whether the choice is to take the next train on this hop.
 spec fn offers(hop: Hop, in_hour_zero: Int?, at: Position, choice: Choice) -> Bool {
   hop.from == at.town
