@@ -42,7 +42,8 @@ They're in site/src/rules, in whole minutes. The proofs cover calls that return,
 - Proved (advice.stet): a suggestion lowers the total by just what it says, and none of the line's 60 shifts would do better. There's no suggestion only if no shift would help.
 - Proved (network.stet): a shift sets that line's minute, and changes nothing else. No two lines have the same color.
 - Proved (advice.stet, survey.stet): the total adds up each passenger's earliest journey there and back, and it's the same total that the average journey is worked out from.
-- Only tested: that no shift strands anyone, and that the page drops a suggestion if the timetable changed while it was being worked out.
+- Proved (advice.stet): no shift changes who has a way to go, so none lowers the total by stranding someone.
+- Only tested: that the page drops a suggestion if the timetable changed while it was being worked out.
 
 All that's shown is only tested. site/src/app.tests opens the page with a GPU, and looks in the picture for the land, tracks, clocks, trains, crowds and contours. That GPU is drawn in software, so the frame rate on a real one hasn't been measured.
 

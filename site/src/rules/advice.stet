@@ -1,8 +1,9 @@
 // Judges a timetable by its passengers' journeys, and finds the best shift of one line.
 import ./demand { Errand, people_per_errand }
-import ./network { Livery, Minute, Network }
-import ./planner { Planner }
+import ./network { Livery, Minute, Network, differ_only_in_shifts }
+import ./planner { Planner, times_strand_nobody }
 import ./region { Town }
+import ./schedule { is_timetable }
 import ./timetable { Position }
 
 // A journey's time runs from when someone is ready to leave until they arrive.
@@ -24,7 +25,7 @@ pub spec fn errand_minutes(routes: Planner, errand: Errand) -> Int {
 }
 
 // The total planned journey time of every passenger, there and back. Someone who has no way to get
-// there plans no journey. No shift changes who they are, since another train always comes.
+// there plans no journey.
 pub fn total_minutes(lines: Network, errands: [Errand]) -> Int {
   claim if Planner(timetable.hops(lines)) returns planner {
     result == errands.sum(errand => errand_minutes(planner, errand)) * people_per_errand
@@ -40,6 +41,27 @@ pub fn total_minutes(lines: Network, errands: [Errand]) -> Int {
   }
 
   total * people_per_errand
+}
+
+// No shift can lower the total by leaving someone out of it, since another train always comes.
+pub proof fn no_shift_strands_anyone(
+  lines: Network,
+  shifted: Network,
+  before: Planner,
+  after: Planner,
+  from: Town,
+  to: Town,
+  time: Int,
+) {
+  require differ_only_in_shifts(lines, shifted)
+  require is_timetable(lines.lines, before.hops) and is_timetable(shifted.lines, after.hops)
+  claim (before.earliest(from, none, time, to) is none)
+    == (after.earliest(from, none, time, to) is none)
+
+  schedule.shifts_keep_tracks(lines, shifted, before.hops, after.hops)
+  schedule.shifts_keep_tracks(shifted, lines, after.hops, before.hops)
+  times_strand_nobody(before, after, from, time, to)
+  times_strand_nobody(after, before, from, time, to)
 }
 
 // What each of a line's 60 shifts would do to a network, with the other lines as they are.

@@ -4,9 +4,11 @@
 // that hop in hour 0 can be at the goal. Any journey is then read off a station's departure board.
 import ./journey { arrival, connects, final_arrival, is_chain, is_journey, starts_with }
 import ./region { Town }
+import ./schedule { has_tracks_of, is_same_track }
 import ./timetable { Hop, Leg, Platform, Position, walking_minutes }
 
 part proofs/planner
+part proofs/reach
 part proofs/search_ends
 
 // The first leg of a journey, when that journey ends, and how many more trains it means boarding.

@@ -1,5 +1,5 @@
 // What trains a network's lines should run. The timetable's claims are stated in these terms.
-import ./network { Line, Network, ring_of }
+import ./network { Line, Network, differ_only_in_shifts, ring_of }
 import ./region { Town, running_minutes }
 import ./timetable { Direction, Hop, walking_minutes }
 
@@ -69,6 +69,20 @@ pub spec fn has_line(hops: [Hop], lines: [Line], index: Int) -> Bool {
 pub spec fn is_timetable(lines: [Line], hops: [Hop]) -> Bool {
   (every hop in hops { is_scheduled(lines, hop) })
     and (every index in 0..lines.size { has_line(hops, lines, index) })
+}
+
+pub spec fn is_same_track(a: Hop, b: Hop) -> Bool { a.from == b.from and a.to == b.to }
+
+pub spec fn has_tracks_of(hops: [Hop], others: [Hop]) -> Bool {
+  every other in others {
+    any hop in hops { is_same_track(hop, other) }
+  }
+}
+
+pub proof fn shifts_keep_tracks(before: Network, after: Network, hops: [Hop], shifted: [Hop]) {
+  require differ_only_in_shifts(before, after)
+  require is_timetable(before.lines, hops) and is_timetable(after.lines, shifted)
+  claim has_tracks_of(shifted, hops)
 }
 
 // Only a train's own service stops at its platform, so nobody changes to another without a walk.
