@@ -35,25 +35,59 @@ test "a passenger leaves home late, rides, waits, rides again and arrives" {
   expect traffic.trips[0] == Trip { origin: :juniper, goal: :hollin, sets_out: 147 }
 }
 
-// Checks each journey that begins from now on against its plan, for five hours.
-fn expect_arrivals_as_planned(edit traffic: Traffic) {
-  start = traffic.now
-  for time in start + 1..start + 300 {
-    before = copy traffic.trips
-    traffic.run_until(time)
-    for passenger, trip in before {
-      if trip.sets_out <= start { continue }
-      planned =
-        traffic.routes.choose(Position { town: trip.origin, time: trip.sets_out }, trip.goal)
-      expect (traffic.trips[passenger] != trip) == (planned?.arrives == time)
+// The trains that someone should take, from where they next have a choice. Until then they stay in
+// their `first_place`. There are no legs if that ride ends at their goal, or if there's no way on.
+data Itinerary { trip: Trip, first_place: Place, start: Position, legs: List<Leg> }
+
+fn Itinerary.new(traffic: Traffic, passenger: Size, routes: Planner) -> Itinerary {
+  (trip, place) = (traffic.trips[passenger], traffic.ledger.places[passenger])
+  start = match place {
+    :in_town(town) => Position { town, time: max(trip.sets_out, traffic.now + 1) }
+    :waiting(wait) => wait.from
+    :riding(leg) => Position { ..leg.end(), time: max(leg.arrives(), traffic.now + 1) }
+  }
+
+  legs = if start.town == trip.goal { none } else { routes.plan(start, trip.goal) }
+  Itinerary { trip, first_place: place, start, legs: legs else [] }
+}
+
+fn Itinerary.arrives(self) -> Int? {
+  if @start.town == @trip.goal { @start.time } else { @legs.last().map(leg => leg.arrives()) }
+}
+
+fn Itinerary.allows(self, place: Place, time: Int) -> Bool {
+  if time < @start.time { return place == @first_place }
+  next = @legs.find_where(leg => time < leg.arrives())
+    else return place == :in_town(@legs.last()?.hop.to else @start.town)
+  leg = @legs[next]
+  last_train = if next == 0 { @first_place.train() } else { some(@legs[next - 1].train()) }
+  if leg.departs() <= time or leg.train() == last_train { return place == :riding(leg) }
+  if place is :waiting(wait) { return wait.leg == leg }
+  is_yet_to_leave = next == 0 and time + entrance_minutes < leg.departs()
+  is_yet_to_leave and place == @first_place == :in_town(@start.town)
+}
+
+// Follows everyone a minute at a time, including those who are already on their way. The plans come
+// from these lines, and not from the timetable that the traffic holds.
+fn expect_journeys_as_planned(edit traffic: Traffic, lines: Network, minutes: Int) {
+  routes = Planner(timetable.hops(lines))
+  var plans = List.filled_by(traffic.trips.size, passenger => Itinerary(traffic, passenger, routes))
+  for _ in 0..minutes {
+    traffic.run_until(traffic.now + 1)
+    for passenger, edit plan in plans {
+      has_arrived = traffic.trips[passenger] != plan.trip
+      expect has_arrived == (plan.arrives() == traffic.now)
+      expect plan.allows(traffic.ledger.places[passenger], traffic.now)
+      if has_arrived { plan = Itinerary(traffic, passenger, routes) }
     }
   }
 }
 
-test "everyone arrives in the very minute that they planned" (seed: u32) {
+test "everyone takes the trains that they planned, and arrives in the very minute" (seed: u32) {
   scale = each(Scale.all)
-  var traffic = Traffic(samples.random_network(scale, seed), samples.errands(scale), 0)
-  expect_arrivals_as_planned(edit traffic)
+  lines = samples.random_network(scale, seed)
+  var traffic = Traffic(lines, samples.errands(scale), 0)
+  expect_journeys_as_planned(edit traffic, lines, 300)
 }
 
 test "a crowd that's waiting catches a train that's brought forward" {
@@ -96,7 +130,7 @@ test "whatever the user does, trains stay counted and journeys go as planned" (
   traffic.run_until(150)
   for step in edits {
     match step {
-      :pass(minutes) => traffic.run_until(traffic.now + minutes)
+      :pass(minutes) => expect_journeys_as_planned(edit traffic, lines, minutes)
       :shift(livery, shift) => lines = lines.with_shift(livery, shift)
       :close(livery) => lines.remove(livery)
       :redraw(other) => lines = samples.random_network(scale, other)
@@ -113,7 +147,7 @@ test "whatever the user does, trains stay counted and journeys go as planned" (
     }
   }
 
-  expect_arrivals_as_planned(edit traffic)
+  expect_journeys_as_planned(edit traffic, lines, 300)
 }
 
 test "riders wait at their stop again if their train is put off until after now" {
@@ -161,4 +195,35 @@ test "a new line doesn't take over the riders of a closed one with the same colo
   traffic.adopt(redrawn)
   expect traffic.ledger.places[0] == :in_town(:hollin)
   expect traffic.ledger.tally(outward(:red, 1)) == Tally {}
+}
+
+// At 1:05 they're on their way to Averne, where Red is due at 1:13 and goes on at 1:17.
+fn brought_forward(goal: Town) -> Traffic {
+  var lines = Network()
+  lines.add([:hollin, :averne, :juniper], 0)
+  lines.add([:averne, :ivel], 30)
+  var traffic = Traffic(lines, [Errand { home: :hollin, away: goal, minute: 27 }], 0)
+  traffic.run_until(65)
+  traffic.adopt(lines.with_shift(:red, 45))
+  traffic.run_until(66)
+  traffic
+}
+
+test "if a train slides past a stop, its riders stay on, or get off there in the next minute" {
+  expect brought_forward(:juniper).ledger.places[0] is :riding(leg) and leg.arrives() == 75
+  expect brought_forward(:averne).ledger.places[0] == :in_town(:averne)
+  expect brought_forward(:ivel).ledger.places[0] is :waiting(wait)
+    and (wait.from.town, wait.from.time, wait.leg.departs()) == (:averne, 66, 90)
+}
+
+test "someone who's stranded on the way goes on from there once there's a line" {
+  var traffic = Traffic(two_lines(), across_averne, 0), one_line = two_lines()
+  one_line.remove(:blue)
+  traffic.run_until(65)
+  traffic.adopt(one_line)
+  traffic.run_until(156)
+  expect traffic.ledger.places[0] == :in_town(:averne)
+  traffic.adopt(two_lines())
+  traffic.run_until(173)
+  expect traffic.ledger.places[0] == :in_town(:juniper)
 }
