@@ -1,6 +1,8 @@
-import ./ledger { Tally }
+import ./ledger { Place, Tally }
+import ./network { Minute }
+import ./region { Town }
 import ./samples { Scale }
-import ./timetable { Service, Train }
+import ./timetable { Leg, Position, Service, Train, entrance_minutes }
 
 const across_averne = [Errand { home: :hollin, away: :juniper, minute: 27 }]
 

@@ -1,0 +1,98 @@
+// What one passenger does next, as time passes or when the timetable changes.
+import ./ledger { Place, Wait }
+import ./network { Minute }
+import ./planner { Planner }
+import ./region { Town }
+import ./timetable { Leg, Position, entrance_minutes, walking_minutes }
+
+// The journey that a passenger is on, or will make next. They're ready to leave at `sets_out`.
+pub data Trip { origin: Town, goal: Town, sets_out: Int }
+
+// Where a passenger is, and when they next do something.
+pub data Stay { place: Place, until: Int }
+
+pub fn next_time_at(minute: Minute, after: Int) -> Int {
+  after + 60 - (after - minute).floor_mod(60)
+}
+
+// What someone does when their time in this place is up. If they've arrived, their trip turns
+// round.
+pub fn move_on(routes: Planner, passenger: Size, edit trip: Trip, place: Place, time: Int) -> Stay {
+  match place {
+    :in_town(town) => set_out(routes, passenger, trip.goal, Position { town, time })
+    :waiting(wait) => ride(wait.leg)
+    :riding(leg) if leg.hop.to == trip.goal => finish(passenger, edit trip, time)
+    :riding(leg) => reach_stop(routes, trip.goal, leg, time)
+  }
+}
+
+// People stay in town until their train is nearly due, so a station's crowd is mostly changing.
+fn set_out(routes: Planner, passenger: Size, goal: Town, at: Position) -> Stay {
+  leg = routes.choose(at, goal)?.leg else return in_town(at.town, at.time + 60)
+  minutes_to_spare = passenger % 3
+  leaves_town = leg.departs() - entrance_minutes - minutes_to_spare
+  if leaves_town > at.time { in_town(at.town, leaves_town) } else { wait_for(leg, at) }
+}
+
+fn reach_stop(routes: Planner, goal: Town, leg: Leg, time: Int) -> Stay {
+  at = Position { ..leg.end(), time }
+  next = routes.choose(at, goal)?.leg else return strand(at.town, time)
+  if next.train() == leg.train() { ride(next) } else { wait_for(next, at) }
+}
+
+fn finish(passenger: Size, edit trip: Trip, time: Int) -> Stay {
+  shortest_stay = 10 + passenger % 37
+  sets_out = next_time_at(trip.sets_out.floor_mod(60), time + shortest_stay)
+  trip = Trip { origin: trip.goal, goal: trip.origin, sets_out }
+  in_town(trip.origin, sets_out)
+}
+
+fn in_town(town: Town, until: Int) -> Stay { Stay { place: :in_town(town), until } }
+
+fn wait_for(leg: Leg, from: Position) -> Stay {
+  Stay { place: :waiting(Wait { leg, from }), until: leg.departs() }
+}
+
+fn ride(leg: Leg) -> Stay { Stay { place: :riding(leg), until: leg.arrives() } }
+
+// Someone who has no way on goes into town until there is one.
+pub fn strand(town: Town, now: Int) -> Stay { in_town(town, now + 1) }
+
+// ## When the timetable changes
+
+// Someone who has begun a walk finishes it before they can make for another platform.
+pub fn next_turning_point(wait: Wait, now: Int) -> Position {
+  if wait.from.time > now { return wait.from }
+  platform = wait.leg.hop.from_platform
+  ready = wait.from.time + walking_minutes(wait.from.platform, platform)
+  Position { town: wait.from.town, platform, time: max(ready, now + 1) }
+}
+
+pub fn choose_again(routes: Planner, goal: Town, at: Position, now: Int) -> Stay {
+  leg = routes.choose(at, goal)?.leg else return strand(at.town, now)
+  wait_for(leg, at)
+}
+
+// A shift slides a train along its line with its riders, but never carries them past their stop.
+// If the train now has yet to start, they're put back at the last one.
+pub fn move_with_train(routes: Planner, goal: Town, before: Leg, now: Int) -> Stay {
+  claim if before.train().has_started(routes.hops, now) {
+    result.place.train() == before.train()
+  } else {
+    result.place is not :riding(_)
+  }
+
+  var leg = before.shifted_to(routes.hops) else panic("a shift changed the line's stops")
+  if not leg.train().has_started(routes.hops, now) {
+    at = Position { town: leg.hop.from, platform: leg.hop.from_platform, time: now + 1 }
+    return choose_again(routes, goal, at, now)
+  }
+
+  while leg.arrives() <= now and leg.hop.to != goal {
+    next = routes.choose(leg.end(), goal)?.leg else break
+    if next.train() != leg.train() { break }
+    leg = next
+  }
+
+  Stay { place: :riding(leg), until: max(leg.arrives(), now + 1) }
+}
