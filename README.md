@@ -35,7 +35,8 @@ They're in site/src/rules, in whole minutes. The proofs cover calls that return,
 - Proved (ledger.stet): for every train, at all times, the two counts differ by the number of passengers whose place is on that train. Moving one passenger moves nobody else, and loses nobody.
 - Proved (ledger.stet): moving a passenger only changes the counts of a train that they get on or off. Getting on adds just one to its On, and getting off just one to its Off. Both start at 0, and are never below it.
 - Proved (traffic.stet): when the timetable changes, each train that's still under way keeps both of its counts. A closed line's are cleared, a new line has none, and nor has an empty train that has yet to start.
-- Only tested, against a conductor on each train (conductors.tests): which hour's train a shifted one becomes, whether it has started, and that nobody is left aboard one that hasn't.
+- Proved (timetable.stet, schedule.stet): a shifted train goes the short way round the dial, and a train is under way from the minute that it leaves its first stop.
+- Only tested, against a conductor on each train (conductors.tests): that nobody is left aboard a train that hasn't started.
 - Only tested: that someone who's riding through a stop keeps their place on the train.
 
 **A suggested shift never increases the total planned journey time.**

@@ -1,7 +1,7 @@
 // What trains a network's lines should run. The timetable's claims are stated in these terms.
 import ./network { Line, Network, differ_only_in_shifts, ring_of }
 import ./region { Town, running_minutes }
-import ./timetable { Direction, Hop, walking_minutes }
+import ./timetable { Direction, Hop, Service, walking_minutes }
 
 // Stops count from 0, in the order that a train reaches them.
 pub spec fn town_at(line: Line, direction: Direction, stop: Int) -> Town {
@@ -13,6 +13,7 @@ pub spec fn town_at(line: Line, direction: Direction, stop: Int) -> Town {
 // How long a train takes from leaving its first stop to leaving this one.
 pub spec fn minutes_to_leave(line: Line, direction: Direction, stop: Int) -> Int {
   require 0 <= stop < line.stops.size
+  claim result >= 0
 
   if stop == 0 { return 0 }
   (from, to) = (town_at(line, direction, stop - 1), town_at(line, direction, stop))
@@ -127,5 +128,46 @@ proof fn both_ways_take_as_long(line: Line, stop: Int) {
   if stop + 1 < line.stops.size {
     both_ways_take_as_long(line, stop + 1)
     region.both_ways_are_as_quick(line.stops[stop], line.stops[stop + 1])
+  }
+}
+
+// ## Which train is which
+
+pub spec fn is_under_way(hops: [Hop], service: Service, hour: Int, now: Int) -> Bool {
+  any hop in hops { hop.service == service and hour * 60 + hop.departs <= now }
+}
+
+// A train is under way from the very minute that its dial gives.
+pub proof fn starts_on_time(
+  network: Network,
+  hops: [Hop],
+  index: Int,
+  service: Service,
+  hour: Int,
+  now: Int,
+) {
+  require is_timetable(network.lines, hops)
+  require 0 <= index < network.lines.size and network.lines[index].livery == service.livery
+  claim is_under_way(hops, service, hour, now)
+    == (hour * 60 + starting_minute(network.lines[index], service.direction) <= now)
+
+  prove any hop in hops { is_ride(network.lines, index, service.direction, 0, hop) }
+}
+
+// Whether, with these changes of hour, each of a line's trains starts less than half an hour sooner
+// than it did, or at most half an hour later.
+pub spec fn goes_short_way_round(
+  line: Line,
+  direction: Direction,
+  after: [Line],
+  hours: Map<Service, Int>,
+) -> Bool {
+  change = hours.get(Service { livery: line.livery, direction }) else 0
+  every shifted in after {
+    if shifted.livery == line.livery and shifted.stops == line.stops {
+      -30
+        < change * 60 + starting_minute(shifted, direction) - starting_minute(line, direction)
+        <= 30
+    }
   }
 }

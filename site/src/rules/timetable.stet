@@ -2,8 +2,8 @@
 import ./network { Line, Livery, Network }
 import ./region { Town }
 import ./schedule {
-  has_line, is_ride, is_scheduled, is_timetable, minutes_to_last_stop, minutes_to_leave,
-  starting_minute,
+  goes_short_way_round, has_line, is_ride, is_scheduled, is_timetable, is_under_way,
+  minutes_to_last_stop, minutes_to_leave, starting_minute,
 }
 
 pub type Direction = outward | back
@@ -69,6 +69,8 @@ pub fn Leg.shifted_to(self, others: [Hop]) -> Leg? {
 }
 
 pub fn Train.has_started(self, hops: [Hop], now: Int) -> Bool {
+  claim result == is_under_way(hops, @service, @hour, now)
+
   hops.any(hop => hop.service == @service and Leg { hop, hour: @hour }.departs() <= now)
 }
 
@@ -160,11 +162,30 @@ pub fn first_departure(line: Line, direction: Direction) -> Int {
 // before or after. This gives the change of hour for each service that runs in both networks.
 pub fn hours_moved(before: Network, after: Network) -> Map<Service, Int> {
   claim every _, hours in result { -1 <= hours <= 1 }
+  claim every line in before.lines {
+    every way: Direction { goes_short_way_round(line, way, after.lines, result) }
+  }
 
   var moved = Map<Service, Int>()
-  for line in before.lines {
+  for done, line in before.lines {
+    invariant every i in 0..done {
+      every way: Direction {
+        goes_short_way_round(before.lines[i], way, after.lines, moved)
+      }
+    }
+
     shifted = after.version_of(line) else continue
-    for direction in Direction.all {
+    for turned, direction in Direction.all {
+      invariant every i in 0..done {
+        every way: Direction {
+          goes_short_way_round(before.lines[i], way, after.lines, moved)
+        }
+      }
+
+      invariant every k in 0..turned {
+        goes_short_way_round(line, Direction.all[k], after.lines, moved)
+      }
+
       gap = first_departure(line, direction) - first_departure(shifted, direction)
       moved[Service { livery: line.livery, direction }] = (gap + 30).floor_div(60)
     }
