@@ -29,6 +29,7 @@ They're in site/src/rules, in whole minutes. The proofs cover calls that return,
 **Each passenger plans the earliest arrival that the timetable allows, including time to change platforms.**
 - Proved, for any timetable (planner.stet): a plan uses only the timetable's trains, leaves time for every walk, and ends at its goal. No such journey arrives earlier, and there's a plan whenever there's a journey. The search always ends, and so does reading a plan from it.
 - Proved (timetable.stet, schedule.stet): the timetable has every ride of every line, in both directions, and no others. A train leaves at its dial's minute, runs and stands for the times that region.stet gives, and stops at its own line's ring. The way back mirrors the way out. Each walk takes as long as is said above, and no change of line or direction takes under two minutes.
+- Proved (traffic.stet, plans.stet): at all times, everyone in a station is waiting for a train of the present timetable that they can catch, and that gets them to their goal soonest. Every rider is on one of its trains.
 - Only tested: working out a running time from a distance, and that the simulated passengers arrive in the very minute that they planned.
 
 **Boardings minus alightings equal a train's load exactly.**
@@ -36,8 +37,7 @@ They're in site/src/rules, in whole minutes. The proofs cover calls that return,
 - Proved (ledger.stet): moving a passenger only changes the counts of a train that they get on or off. Getting on adds just one to its On, and getting off just one to its Off. Both start at 0, and are never below it.
 - Proved (traffic.stet): when the timetable changes, each train that's still under way keeps both of its counts. A closed line's are cleared, a new line has none, and nor has an empty train that has yet to start.
 - Proved (timetable.stet, schedule.stet): a shifted train goes the short way round the dial, and a train is under way from the minute that it leaves its first stop.
-- Only tested, against a conductor on each train (conductors.tests): that nobody is left aboard a train that hasn't started.
-- Only tested: that someone who's riding through a stop keeps their place on the train.
+- Proved (traffic.stet, passengers.stet): nobody is aboard a train that hasn't started, and someone who's riding through a stop keeps their place on the train.
 
 **A suggested shift never increases the total planned journey time.**
 - Proved (advice.stet): a suggestion lowers the total by just what it says, and none of the line's 60 shifts would do better. There's no suggestion only if no shift would help.

@@ -79,10 +79,18 @@ pub spec fn is_renumbered(before: Train, after: Train, hours: Map<Service, Int>)
   after.service == before.service and after.hour == before.hour + (hours.get(before.service) else 0)
 }
 
+pub spec fn stays_put(before: Place, after: Place, hours: Map<Service, Int>) -> Bool {
+  :riding(leg) = before else return after == before
+  after is :riding(other)
+    and other.hop == leg.hop
+    and is_renumbered(leg.train(), other.train(), hours)
+}
+
 // Adds some hours to the one that each of a service's trains is known by. They're still the same
 // trains, so their riders and their tallies go with them.
 pub fn Ledger.renumber(edit self, hours: Map<Service, Int>) {
   claim @places.size == old @places.size
+  claim every i, place in old @places { stays_put(place, @places[i], hours) }
   claim every before: Train {
     every after: Train {
       if is_renumbered(before, after, hours) { @tally(after) == (old self).tally(before) }

@@ -2,22 +2,50 @@
 import ./ledger { Place, Wait }
 import ./network { Minute }
 import ./planner { Planner }
+import ./plans { arrives_after_leaving, follows_plan, is_one_move, planned_arrival }
 import ./region { Town }
 import ./timetable { Leg, Position, entrance_minutes, walking_minutes }
 
 // The journey that a passenger is on, or will make next. They're ready to leave at `sets_out`.
-pub data Trip { origin: Town, goal: Town, sets_out: Int }
+pub data Trip { origin: Town, goal: Town, sets_out: Int } where origin != goal
+
+pub spec fn is_way_back(out: Trip, back: Trip, arrived: Int) -> Bool {
+  back.origin == out.goal
+    and back.goal == out.origin
+    and back.sets_out > arrived
+    and back.sets_out.floor_mod(60) == out.sets_out.floor_mod(60)
+}
 
 // Where a passenger is, and when they next do something.
 pub data Stay { place: Place, until: Int }
 
 pub fn next_time_at(minute: Minute, after: Int) -> Int {
+  claim after < result <= after + 60 and result.floor_mod(60) == minute
+
   after + 60 - (after - minute).floor_mod(60)
 }
 
 // What someone does when their time in this place is up. If they've arrived, their trip turns
 // round.
 pub fn move_on(routes: Planner, passenger: Size, edit trip: Trip, place: Place, time: Int) -> Stay {
+  proved require follows_plan(routes, trip.goal, place, time, time)
+  claim follows_plan(routes, trip.goal, result.place, result.until, time)
+  claim is_one_move(place, time, result.place)
+
+  // They arrive in the very minute that they planned, and until then that plan doesn't change.
+  spec planned = planned_arrival(routes, old trip.goal, place, time)
+  claim if planned == time {
+    result.place == :in_town(old trip.goal)
+      and is_way_back(old trip, trip, time)
+      and result.until == trip.sets_out
+  } else {
+    trip == old trip and planned_arrival(routes, trip.goal, result.place, result.until) == planned
+  }
+
+  claim result.until > time
+    or (result.until == time and place is :riding(_) and result.place is :waiting(_))
+
+  proof arrives_after_leaving(routes, trip.goal, place, time)
   match place {
     :in_town(town) => set_out(routes, passenger, trip.goal, Position { town, time })
     :waiting(wait) => ride(wait.leg)
@@ -26,15 +54,33 @@ pub fn move_on(routes: Planner, passenger: Size, edit trip: Trip, place: Place, 
   }
 }
 
+spec fn keeps_plan(routes: Planner, goal: Town, place: Place, time: Int, next: Stay) -> Bool {
+  is_one_move(place, time, next.place)
+    and follows_plan(routes, goal, next.place, next.until, time)
+    and planned_arrival(routes, goal, next.place, next.until)
+      == planned_arrival(routes, goal, place, time)
+}
+
 // People stay in town until their train is nearly due, so a station's crowd is mostly changing.
 fn set_out(routes: Planner, passenger: Size, goal: Town, at: Position) -> Stay {
+  proved require at.town != goal and at.platform is none
+  claim keeps_plan(routes, goal, :in_town(at.town), at.time, result) and result.until > at.time
+
+  proof planner.waiting_opens_no_way(routes, at.town, none, goal, at.time, at.time + 60)
   leg = routes.choose(at, goal)?.leg else return in_town(at.town, at.time + 60)
   minutes_to_spare = passenger % 3
   leaves_town = leg.departs() - entrance_minutes - minutes_to_spare
-  if leaves_town > at.time { in_town(at.town, leaves_town) } else { wait_for(leg, at) }
+  if leaves_town <= at.time { return wait_for(leg, at) }
+  proof planner.leaving_later_loses_nothing(routes, goal, leg, at.time, leaves_town)
+  in_town(at.town, leaves_town)
 }
 
 fn reach_stop(routes: Planner, goal: Town, leg: Leg, time: Int) -> Stay {
+  proved require leg.hop.to != goal and follows_plan(routes, goal, :riding(leg), time, time)
+  claim keeps_plan(routes, goal, :riding(leg), time, result)
+  claim result.until > time or (result.until == time and result.place is :waiting(_))
+
+  proof planner.waiting_opens_no_way(routes, leg.hop.to, leg.hop.to_platform, goal, time, time + 1)
   at = Position { ..leg.end(), time }
   next = routes.choose(at, goal)?.leg else return strand(at.town, time)
   if next.train() == leg.train() { ride(next) } else { wait_for(next, at) }
@@ -62,6 +108,8 @@ pub fn strand(town: Town, now: Int) -> Stay { in_town(town, now + 1) }
 
 // Someone who has begun a walk finishes it before they can make for another platform.
 pub fn next_turning_point(wait: Wait, now: Int) -> Position {
+  claim result.town == wait.from.town and result.time > now
+
   if wait.from.time > now { return wait.from }
   platform = wait.leg.hop.from_platform
   ready = wait.from.time + walking_minutes(wait.from.platform, platform)
@@ -69,6 +117,9 @@ pub fn next_turning_point(wait: Wait, now: Int) -> Position {
 }
 
 pub fn choose_again(routes: Planner, goal: Town, at: Position, now: Int) -> Stay {
+  proved require at.town != goal and at.time > now
+  claim follows_plan(routes, goal, result.place, result.until, now) and result.until > now
+
   leg = routes.choose(at, goal)?.leg else return strand(at.town, now)
   wait_for(leg, at)
 }
@@ -76,6 +127,8 @@ pub fn choose_again(routes: Planner, goal: Town, at: Position, now: Int) -> Stay
 // A shift slides a train along its line with its riders, but never carries them past their stop.
 // If the train now has yet to start, they're put back at the last one.
 pub fn move_with_train(routes: Planner, goal: Town, before: Leg, now: Int) -> Stay {
+  proved require before.hop.from != goal
+  claim follows_plan(routes, goal, result.place, result.until, now) and result.until > now
   claim if before.train().has_started(routes.hops, now) {
     result.place.train() == before.train()
   } else {

@@ -2,7 +2,7 @@
 //
 // The timetable repeats, so it's enough to know, for each goal and each hop, when someone who rides
 // that hop in hour 0 can be at the goal. Any journey is then read off a station's departure board.
-import ./journey { arrival, connects, final_arrival, is_chain, is_journey, starts_with }
+import ./journey { arrival, connects, departure, final_arrival, is_chain, is_journey, starts_with }
 import ./region { Town }
 import ./schedule { has_tracks_of, is_same_track }
 import ./timetable { Hop, Leg, Platform, Position, walking_minutes }
@@ -147,7 +147,15 @@ fn Choice.is_better_than(self, other: Choice) -> Bool {
 pub spec fn Planner.earliest(self, town: Town, platform: Platform?, time: Int, goal: Town) -> Int? {
   opaque
 
+  claim if result is some(arrives) { arrives > time }
+
   soonest_of(@hops, @guides[Int(goal)].arrivals, town, platform, time, @hops.size)
+}
+
+// The same, for someone who rides this leg.
+pub spec fn Planner.earliest_by(self, leg: Leg, goal: Town) -> Int? {
+  if leg.hop.to == goal { return arrival(leg) }
+  @earliest(leg.hop.to, leg.hop.to_platform, arrival(leg), goal)
 }
 
 // The train to take next. Passengers ask this when they set out, and again at every stop.
@@ -155,6 +163,10 @@ pub fn Planner.choose(self, at: Position, goal: Town) -> Choice? {
   claim result?.arrives == @earliest(at.town, at.platform, at.time, goal)
   claim if result is some(choice) { @hops.has(choice.leg.hop) and starts_with(at, choice.leg) }
   claim if result is some(choice) { arrival(choice.leg) <= choice.arrives }
+  claim if result is some(choice) { @earliest_by(choice.leg, goal) == choice.arrives } by {
+    if result is some(chosen) { table_gives_earliest(self, goal, chosen.leg) }
+  }
+
   claim terminates
 
   // No journey arrives sooner, and none is overlooked.

@@ -171,3 +171,34 @@ pub spec fn goes_short_way_round(
     }
   }
 }
+
+// If a line is kept, and one of its rides leaves when it did, that train hasn't changed its hour.
+pub proof fn unmoved_hop_keeps_its_hour(
+  before: Network,
+  after: Network,
+  hours: Map<Service, Int>,
+  hop: Hop,
+) {
+  require is_scheduled(before.lines, hop) and is_scheduled(after.lines, hop)
+  require every line in before.lines {
+    goes_short_way_round(line, hop.service.direction, after.lines, hours)
+  }
+
+  require any line in before.lines {
+    line.livery == hop.service.livery and after.version_of(line) is not none
+  }
+
+  claim (hours.get(hop.service) else 0) == 0
+
+  line = before.lines.first_where(it => it.livery == hop.service.livery) else return
+  shifted = after.lines.first_where(it => it.livery == hop.service.livery) else return
+  prove line.stops == shifted.stops
+  prove line.stops.all_distinct(town => town)
+  prove every stop in 0..line.stops.size {
+    minutes_to_leave(line, hop.service.direction, stop)
+      == minutes_to_leave(shifted, hop.service.direction, stop)
+  }
+
+  prove starting_minute(line, hop.service.direction)
+    == starting_minute(shifted, hop.service.direction)
+}

@@ -1,12 +1,16 @@
 // The passengers, as they go back and forth through the timetable.
 import ./demand { Errand, people_per_errand }
-import ./ledger { Ledger, Tally, is_renumbered }
+import ./ledger { Ledger, Place, Tally, is_renumbered }
 import ./network { Livery, Network }
 import ./passengers {
   Trip, choose_again, move_on, move_with_train, next_time_at, next_turning_point, strand,
 }
 import ./planner { Planner }
-import ./timetable { Train }
+import ./plans { follows_plan }
+import ./schedule { is_timetable }
+import ./timetable { Direction, Service, Train }
+
+part proofs/traffic
 
 // `due` has the time at which each passenger next does something. Everything that was due by `now`
 // has happened.
@@ -18,6 +22,13 @@ pub type Traffic {
   pub readonly now: Int,
   due: List<Int>,
 }
+  // Everyone follows a plan that's made by the present lines' timetable, and nobody is overdue.
+  claim is_timetable(@lines.lines, @routes.hops)
+  claim @ledger.places.size == @trips.size == @due.size
+  claim every i in 0..@due.size {
+    follows_plan(@routes, @trips[i].goal, @ledger.places[i], @due[i], @now)
+  }
+  claim every time in @due { time > @now }
 
 // Everyone begins at home, and sets out within three hours.
 pub fn Traffic.new(lines: Network, errands: [Errand], now: Int) -> Traffic {
@@ -37,7 +48,21 @@ pub fn Traffic.run_until(edit self, time: Int) {
   require time >= @now
 
   for passenger in 0..@due.size {
+    invariant @ledger.places.size == @trips.size == @due.size == old @due.size
+    invariant every i in 0..@due.size {
+      follows_plan(@routes, @trips[i].goal, @ledger.places[i], @due[i], time)
+    }
+
+    invariant every done in 0..passenger { @due[done] > time }
+
     while @due[passenger] <= time {
+      invariant @ledger.places.size == @trips.size == @due.size == old @due.size
+      invariant every i in 0..@due.size {
+        follows_plan(@routes, @trips[i].goal, @ledger.places[i], @due[i], time)
+      }
+
+      invariant every done in 0..passenger { @due[done] > time }
+
       stay = move_on(
         @routes,
         passenger,
@@ -84,9 +109,22 @@ pub fn Traffic.adopt(edit self, lines: Network) {
   hops = timetable.hops(lines)
   altered = Set.of(@routes.hops.filter(hop => not hops.has(hop)).map(hop => hop.service.livery))
   kept = @lines.lines.filter(line => lines.version_of(line) is not none).map(line => line.livery)
-  @ledger.renumber(timetable.hours_moved(@lines, lines))
+  prove every livery: Livery { kept.has(livery) == stays_open(livery, old @lines, lines) }
+  prove every hop in @routes.hops { altered.has(hop.service.livery) or hops.has(hop) }
+  hours = timetable.hours_moved(@lines, lines)
+  @ledger.renumber(hours)
   (@lines, @routes) = (lines, Planner(hops))
   spec renumbered = @ledger
+  prove every i, place in renumbered.places {
+    if place is :riding(leg)
+        and kept.has(leg.hop.service.livery)
+        and not altered.has(leg.hop.service.livery) {
+      follows_plan(@routes, @trips[i].goal, place, @due[i], @now)
+    }
+  } by {
+    ride_is_undisturbed(old self, lines, @routes, hours, i, place)
+  }
+
   for passenger in 0..@ledger.places.size {
     invariant every train: Train {
       if kept.has(train.service.livery) and train.has_started(hops, old @now) {
@@ -97,6 +135,16 @@ pub fn Traffic.adopt(edit self, lines: Network) {
     // Closed lines' trains are being emptied, so that their counts can be forgotten.
     invariant every done in 0..passenger {
       if @ledger.places[done] is :riding(leg) { kept.has(leg.hop.service.livery) }
+    }
+
+    invariant @ledger.places.size == @due.size == @trips.size
+    invariant every done in 0..passenger {
+      @due[done] > @now
+        and follows_plan(@routes, @trips[done].goal, @ledger.places[done], @due[done], @now)
+    }
+
+    invariant every i in passenger..@due.size {
+      @ledger.places[i] == renumbered.places[i] and @due[i] == (old @due)[i]
     }
 
     trip = @trips[passenger]
@@ -115,7 +163,6 @@ pub fn Traffic.adopt(edit self, lines: Network) {
     @due[passenger] = stay.until
   }
 
-  prove every livery: Livery { kept.has(livery) == stays_open(livery, old @lines, lines) }
   prove every train: Train {
     kept.has(train.service.livery) or @ledger.places.count(place => place.train() == train) == 0
   }

@@ -1,14 +1,6 @@
 // Why renumbering trains leaves their tallies equal to their loads.
 part of ledger
 
-spec fn stays_put(before: Place, after: Place, hours: Map<Service, Int>) -> Bool {
-  if before.train() is some(train) {
-    after.train() is some(other) and is_renumbered(train, other, hours)
-  } else {
-    after == before
-  }
-}
-
 spec fn is_balanced(places: [Place], tallies: Map<Train, Tally>, train: Train) -> Bool {
   tally = tallies.get(train) else Tally {}
   tally.boarded - tally.alighted == places.count(place => place.train() == train)

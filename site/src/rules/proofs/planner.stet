@@ -168,3 +168,45 @@ proof fn next_choice_keeps_promise(
   require any i in 0..hops.size { offers(hops[i], arrivals[i], end, next) }
   claim next.arrives == promised
 }
+
+proof fn table_gives_earliest(routes: Planner, goal: Town, leg: Leg) {
+  spec arrivals = routes.guides[Int(goal)].arrivals
+  claim every i in 0..routes.hops.size {
+    if routes.hops[i] == leg.hop {
+      match arrivals[i] {
+        some(in_hour_zero) => routes.earliest_by(leg, goal) == in_hour_zero + leg.hour * 60
+        none => routes.earliest_by(leg, goal) is none
+      }
+    }
+  } by {
+    prove is_settled_at(routes.hops, goal, arrivals, i)
+  }
+}
+
+// Someone can stay in town for as long as they'll still catch their train.
+pub proof fn leaving_later_loses_nothing(
+  routes: Planner,
+  goal: Town,
+  leg: Leg,
+  time: Int,
+  later: Int,
+) {
+  require routes.hops.has(leg.hop) and time <= later <= departure(leg) - timetable.entrance_minutes
+  require routes.earliest_by(leg, goal) == routes.earliest(leg.hop.from, none, time, goal)
+  claim routes.earliest(leg.hop.from, none, later, goal)
+    == routes.earliest(leg.hop.from, none, time, goal)
+
+  table_gives_earliest(routes, goal, leg)
+}
+
+pub proof fn waiting_opens_no_way(
+  routes: Planner,
+  town: Town,
+  platform: Platform?,
+  goal: Town,
+  time: Int,
+  later: Int,
+) {
+  claim (routes.earliest(town, none, later, goal) is none)
+    == (routes.earliest(town, platform, time, goal) is none)
+}
