@@ -30,7 +30,8 @@ They're in site/src/rules, in whole minutes. The proofs cover calls that return,
 - Proved, for any timetable (planner.stet): a plan uses only the timetable's trains, leaves time for every walk, and ends at its goal. No such journey arrives earlier, and there's a plan whenever there's a journey. The search always ends, and so does reading a plan from it.
 - Proved (timetable.stet, schedule.stet): the timetable has every ride of every line, in both directions, and no others. A train leaves at its dial's minute, runs and stands for the times that region.stet gives, and stops at its own line's ring. The way back mirrors the way out. Each walk takes as long as is said above, and no change of line or direction takes under two minutes.
 - Proved (traffic.stet, plans.stet): at all times, everyone in a station is waiting for a train of the present timetable that they can catch, and that gets them to their goal soonest. Every rider is on one of its trains.
-- Only tested: working out a running time from a distance, and that the simulated passengers arrive in the very minute that they planned.
+- Proved (traffic.stet, passengers.stet): everyone arrives in the very minute that they planned, counting from when they were ready or from the last change of timetable. Nobody skips a walk, or boards a train that they weren't waiting for. Running the clock on always ends.
+- Only tested: working out a running time from a distance.
 
 **Boardings minus alightings equal a train's load exactly.**
 - Proved (ledger.stet): for every train, at all times, the two counts differ by the number of passengers whose place is on that train. Moving one passenger moves nobody else, and loses nobody.

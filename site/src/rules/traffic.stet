@@ -3,10 +3,11 @@ import ./demand { Errand, people_per_errand }
 import ./ledger { Ledger, Place, Tally, is_renumbered }
 import ./network { Livery, Network }
 import ./passengers {
-  Trip, choose_again, move_on, move_with_train, next_time_at, next_turning_point, strand,
+  Trip, choose_again, is_way_back, move_on, move_with_train, next_time_at, next_turning_point,
+  strand,
 }
 import ./planner { Planner }
-import ./plans { follows_plan }
+import ./plans { arrives_after_leaving, follows_plan, planned_arrival }
 import ./schedule { is_timetable }
 import ./timetable { Direction, Service, Train }
 
@@ -30,8 +31,25 @@ pub type Traffic {
   }
   claim every time in @due { time > @now }
 
+spec fn Traffic.planned(self, passenger: Int) -> Int? {
+  require 0 <= passenger < @due.size
+
+  planned_arrival(@routes, @trips[passenger].goal, @ledger.places[passenger], @due[passenger])
+}
+
 // Everyone begins at home, and sets out within three hours.
 pub fn Traffic.new(lines: Network, errands: [Errand], now: Int) -> Traffic {
+  claim result.lines == lines and result.now == now
+  claim result.trips.size == errands.size * people_per_errand
+  claim every i, trip in result.trips {
+    errand = errands[i / people_per_errand]
+    result.ledger.places[i] == :in_town(errand.home)
+      and trip.origin == errand.home
+      and trip.goal == errand.away
+      and trip.sets_out.floor_mod(60) == errand.minute
+      and result.due[i] == trip.sets_out <= now + 3 * 60
+  }
+
   trips = List.filled_by(errands.size * people_per_errand, passenger => {
     errand = errands[passenger / people_per_errand]
     sets_out = next_time_at(errand.minute, now + passenger % 3 * 60)
@@ -42,10 +60,38 @@ pub fn Traffic.new(lines: Network, errands: [Errand], now: Int) -> Traffic {
   Traffic { lines, routes: Planner(timetable.hops(lines)), ledger: Ledger(homes), trips, now, due }
 }
 
+// Whether, at this time, someone is as far on with a trip as they had planned to be.
+spec fn is_on_time(
+  routes: Planner,
+  trip: Trip,
+  planned: Int?,
+  time: Int,
+  latest: Trip,
+  place: Place,
+  until: Int,
+) -> Bool {
+  if planned is some(arrives) and arrives <= time {
+    latest.sets_out > arrives
+      and (arrives < time
+        or (place == :in_town(trip.goal)
+          and is_way_back(trip, latest, time)
+          and until == latest.sets_out))
+  } else {
+    latest == trip and planned_arrival(routes, trip.goal, place, until) == planned
+  }
+}
+
 // Trains are never full, so passengers don't affect each other, and each can be brought up to date
 // alone.
 pub fn Traffic.run_until(edit self, time: Int) {
   require time >= @now
+  claim @now == time and @lines == old @lines and @due.size == old @due.size
+  claim terminates
+
+  // Everyone arrives in the very minute that they planned, and until then that plan doesn't change.
+  claim every i, trip in old @trips {
+    is_on_time(@routes, trip, (old self).planned(i), time, @trips[i], @ledger.places[i], @due[i])
+  }
 
   for passenger in 0..@due.size {
     invariant @ledger.places.size == @trips.size == @due.size == old @due.size
@@ -53,30 +99,77 @@ pub fn Traffic.run_until(edit self, time: Int) {
       follows_plan(@routes, @trips[i].goal, @ledger.places[i], @due[i], time)
     }
 
+    invariant every i in 0..passenger {
+      is_on_time(
+        @routes,
+        (old @trips)[i],
+        (old self).planned(i),
+        time,
+        @trips[i],
+        @ledger.places[i],
+        @due[i],
+      )
+    }
+
+    invariant every i in passenger..@due.size {
+      @trips[i] == (old @trips)[i]
+        and @ledger.places[i] == (old @ledger.places)[i]
+        and @due[i] == (old @due)[i]
+    }
+
     invariant every done in 0..passenger { @due[done] > time }
 
-    while @due[passenger] <= time {
-      invariant @ledger.places.size == @trips.size == @due.size == old @due.size
-      invariant every i in 0..@due.size {
-        follows_plan(@routes, @trips[i].goal, @ledger.places[i], @due[i], time)
-      }
-
-      invariant every done in 0..passenger { @due[done] > time }
-
-      stay = move_on(
-        @routes,
-        passenger,
-        edit @trips[passenger],
-        @ledger.places[passenger],
-        @due[passenger],
-      )
-      @ledger.move(passenger, stay.place)
-      @due[passenger] = stay.until
+    due = @due[passenger]
+    if due <= time {
+      @due[passenger] =
+        catch_up(@routes, edit @ledger, passenger, edit @trips[passenger], due, time)
+    } else {
+      proof arrives_after_leaving(@routes, @trips[passenger].goal, @ledger.places[passenger], due)
     }
   }
 
   @now = time
   @ledger.forget(train => train.hour < time / 60 - 24)
+}
+
+// Makes all of someone's moves from `due` up to `time`, and returns when their next one is due.
+fn catch_up(
+  routes: Planner,
+  edit book: Ledger,
+  passenger: Size,
+  edit trip: Trip,
+  due: Int,
+  time: Int,
+) -> Int {
+  proved require passenger < book.places.size
+  proved require follows_plan(routes, trip.goal, book.places[passenger], due, time)
+
+  spec planned = planned_arrival(routes, old trip.goal, (old book.places)[passenger], due)
+  claim book.places == (old book.places).with_item_at(passenger, book.places[passenger])
+  claim result > time and follows_plan(routes, trip.goal, book.places[passenger], result, time)
+  claim is_on_time(routes, old trip, planned, time, trip, book.places[passenger], result)
+  claim terminates
+
+  var until = due
+  while until <= time {
+    invariant book.places.size == old book.places.size
+    invariant book.places == (old book.places).with_item_at(passenger, book.places[passenger])
+    invariant follows_plan(routes, trip.goal, book.places[passenger], until, time)
+    invariant (trip == old trip
+        and planned_arrival(routes, trip.goal, book.places[passenger], until) == planned)
+      or (planned is some(arrives)
+        and arrives <= time
+        and arrives < until
+        and is_on_time(routes, old trip, planned, time, trip, book.places[passenger], until))
+    decreases (time - until, if book.places[passenger] is :riding(_) { 1 } else { 0 })
+
+    stay = move_on(routes, passenger, edit trip, book.places[passenger], until)
+    book.move(passenger, stay.place)
+    until = stay.until
+  }
+
+  proof arrives_after_leaving(routes, trip.goal, book.places[passenger], until)
+  until
 }
 
 // ## Changing the timetable
