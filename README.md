@@ -31,6 +31,7 @@ They're in site/src/rules, in whole minutes. The proofs cover calls that return,
 - Proved (timetable.stet, schedule.stet): the timetable has every ride of every line, in both directions, and no others. A train leaves at its dial's minute, runs and stands for the times that region.stet gives, and stops at its own line's ring. The way back mirrors the way out. Each walk takes as long as is said above, and no change of line or direction takes under two minutes.
 - Proved (traffic.stet, plans.stet): at all times, everyone in a station is waiting for a train of the present timetable that they can catch, and that gets them to their goal soonest. Every rider is on one of its trains.
 - Proved (traffic.stet, passengers.stet): everyone arrives in the very minute that they planned, counting from when they were ready or from the last change of timetable. Nobody skips a walk, or boards a train that they weren't waiting for. Running the clock on always ends.
+- Proved (traffic.stet, plans.stet): a change of timetable changes nobody's goal, and each passenger plans again from where they are, as is said above. Someone who has begun a walk finishes it first.
 - Only tested: working out a running time from a distance.
 
 **Boardings minus alightings equal a train's load exactly.**

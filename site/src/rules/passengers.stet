@@ -1,8 +1,12 @@
 // What one passenger does next, as time passes or when the timetable changes.
+import ./journey { arrival }
 import ./ledger { Place, Wait }
 import ./network { Minute }
 import ./planner { Planner }
-import ./plans { arrives_after_leaving, follows_plan, is_one_move, planned_arrival }
+import ./plans {
+  arrives_after_leaving, follows_plan, is_one_move, planned_arrival, plans_after_walk, plans_from,
+  slides_with_train,
+}
 import ./region { Town }
 import ./timetable { Leg, Position, entrance_minutes, walking_minutes }
 
@@ -106,19 +110,32 @@ pub fn strand(town: Town, now: Int) -> Stay { in_town(town, now + 1) }
 
 // ## When the timetable changes
 
-// Someone who has begun a walk finishes it before they can make for another platform.
-pub fn next_turning_point(wait: Wait, now: Int) -> Position {
-  claim result.town == wait.from.town and result.time > now
+// Someone who's sent into town looks for a train again in the next minute.
+spec fn is_up_to_date(routes: Planner, goal: Town, stay: Stay, now: Int) -> Bool {
+  follows_plan(routes, goal, stay.place, stay.until, now)
+    and if stay.place is :in_town(_) { stay.until == now + 1 } else { stay.until > now }
+}
 
+pub fn wait_again(routes: Planner, goal: Town, wait: Wait, now: Int) -> Stay {
+  proved require wait.from.town != goal
+  claim plans_after_walk(routes, goal, wait, now, result.place)
+  claim is_up_to_date(routes, goal, result, now)
+
+  choose_again(routes, goal, next_turning_point(wait, now), now)
+}
+
+// Someone who has begun a walk finishes it before they can make for another platform.
+fn next_turning_point(wait: Wait, now: Int) -> Position {
   if wait.from.time > now { return wait.from }
   platform = wait.leg.hop.from_platform
   ready = wait.from.time + walking_minutes(wait.from.platform, platform)
   Position { town: wait.from.town, platform, time: max(ready, now + 1) }
 }
 
-pub fn choose_again(routes: Planner, goal: Town, at: Position, now: Int) -> Stay {
+fn choose_again(routes: Planner, goal: Town, at: Position, now: Int) -> Stay {
   proved require at.town != goal and at.time > now
-  claim follows_plan(routes, goal, result.place, result.until, now) and result.until > now
+  claim plans_from(routes, goal, at.town, at.platform, at.time, result.place)
+  claim is_up_to_date(routes, goal, result, now)
 
   leg = routes.choose(at, goal)?.leg else return strand(at.town, now)
   wait_for(leg, at)
@@ -128,7 +145,9 @@ pub fn choose_again(routes: Planner, goal: Town, at: Position, now: Int) -> Stay
 // If the train now has yet to start, they're put back at the last one.
 pub fn move_with_train(routes: Planner, goal: Town, before: Leg, now: Int) -> Stay {
   proved require before.hop.from != goal
-  claim follows_plan(routes, goal, result.place, result.until, now) and result.until > now
+  claim slides_with_train(routes, goal, before, now, result.place)
+  claim terminates
+  claim is_up_to_date(routes, goal, result, now)
   claim if before.train().has_started(routes.hops, now) {
     result.place.train() == before.train()
   } else {
@@ -141,7 +160,12 @@ pub fn move_with_train(routes: Planner, goal: Town, before: Leg, now: Int) -> St
     return choose_again(routes, goal, at, now)
   }
 
+  spec shifted = leg
   while leg.arrives() <= now and leg.hop.to != goal {
+    invariant routes.earliest_by(leg, goal) == routes.earliest_by(shifted, goal)
+    invariant leg == shifted or (arrival(shifted) <= now and shifted.hop.to != goal)
+    decreases now - arrival(leg)
+
     next = routes.choose(leg.end(), goal)?.leg else break
     if next.train() != leg.train() { break }
     leg = next

@@ -1,10 +1,10 @@
 // What it is to follow a plan. The claims about passengers are stated in these terms.
 import ./journey { arrival, departure, starts_with }
-import ./ledger { Place }
+import ./ledger { Place, Wait }
 import ./planner { Planner }
 import ./region { Town }
-import ./schedule { is_under_way }
-import ./timetable { Position }
+import ./schedule { is_same_track, is_under_way }
+import ./timetable { Leg, Platform, Position, walking_minutes }
 
 // When someone who's in a place until some time can be at their goal, if there's a way.
 pub spec fn planned_arrival(routes: Planner, goal: Town, place: Place, until: Int) -> Int? {
@@ -36,20 +36,21 @@ pub spec fn follows_plan(routes: Planner, goal: Town, place: Place, until: Int, 
   }
 }
 
+spec fn is_at(position: Position, town: Town, platform: Platform?, time: Int) -> Bool {
+  position.town == town and position.platform == platform and position.time == time
+}
+
 // Whether someone can go from one place to the next at this time. Nobody skips a walk, boards a
 // train that they weren't waiting for, or gets off one only to wait for it again.
 pub spec fn is_one_move(before: Place, time: Int, after: Place) -> Bool {
   match (before, after) {
     (:in_town(town), :in_town(next)) => next == town
-    (:in_town(town), :waiting(wait)) =>
-      wait.from.town == town and wait.from.platform is none and wait.from.time == time
+    (:in_town(town), :waiting(wait)) => is_at(wait.from, town, none, time)
     (:waiting(wait), :riding(leg)) => leg == wait.leg
     (:riding(leg), :riding(next)) =>
       next.train() == leg.train() and next.hop.from == leg.hop.to and time <= departure(next)
-    (:riding(leg), :waiting(wait)) => wait.leg.train() != leg.train()
-      and wait.from.town == leg.hop.to
-      and wait.from.platform == leg.hop.to_platform
-      and wait.from.time == time
+    (:riding(leg), :waiting(wait)) =>
+      wait.leg.train() != leg.train() and is_at(wait.from, leg.hop.to, leg.hop.to_platform, time)
     (:riding(leg), :in_town(town)) => town == leg.hop.to
     else => false
   }
@@ -59,5 +60,62 @@ pub proof fn arrives_after_leaving(routes: Planner, goal: Town, place: Place, un
   require follows_plan(routes, goal, place, until, until)
   claim if planned_arrival(routes, goal, place, until) is some(arrives) {
     if place is :riding(leg) and leg.hop.to == goal { arrives == until } else { arrives > until }
+  }
+}
+
+// ## When the timetable changes
+
+// Whether someone plans again from this spot in a station, or goes into town if there's no way on.
+pub spec fn plans_from(
+  routes: Planner,
+  goal: Town,
+  town: Town,
+  platform: Platform?,
+  time: Int,
+  after: Place,
+) -> Bool {
+  if routes.earliest(town, platform, time, goal) is none { return after == :in_town(town) }
+  after is :waiting(wait) and is_at(wait.from, town, platform, time)
+}
+
+// Someone who has begun a walk finishes it before they can make for another platform.
+pub spec fn plans_after_walk(
+  routes: Planner,
+  goal: Town,
+  wait: Wait,
+  now: Int,
+  after: Place,
+) -> Bool {
+  (from, platform) = (wait.from, wait.leg.hop.from_platform)
+  if from.time > now {
+    return plans_from(routes, goal, from.town, from.platform, from.time, after)
+  }
+
+  ready = from.time + walking_minutes(from.platform, platform)
+  plans_from(routes, goal, from.town, platform, max(ready, now + 1), after)
+}
+
+// A rider is still heading for the same stop. If their train has slid past it, they only ride on if
+// that's as quick as getting off would have been. If it has yet to start, they're put back.
+pub spec fn slides_with_train(
+  routes: Planner,
+  goal: Town,
+  leg: Leg,
+  now: Int,
+  after: Place,
+) -> Bool {
+  any hop in routes.hops {
+    shifted = Leg { hop, hour: leg.hour }
+    hop.service == leg.hop.service
+      and is_same_track(hop, leg.hop)
+      and if not is_under_way(routes.hops, hop.service, leg.hour, now) {
+        plans_from(routes, goal, hop.from, hop.from_platform, now + 1, after)
+      } else if arrival(shifted) > now or hop.to == goal {
+        after == :riding(shifted)
+      } else {
+        after is :riding(later)
+          and later.train() == leg.train()
+          and routes.earliest_by(later, goal) == routes.earliest_by(shifted, goal)
+      }
   }
 }

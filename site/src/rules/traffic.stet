@@ -1,13 +1,14 @@
 // The passengers, as they go back and forth through the timetable.
 import ./demand { Errand, people_per_errand }
-import ./ledger { Ledger, Place, Tally, is_renumbered }
+import ./ledger { Ledger, Place, Tally, is_renumbered, stays_put }
 import ./network { Livery, Network }
 import ./passengers {
-  Trip, choose_again, is_way_back, move_on, move_with_train, next_time_at, next_turning_point,
-  strand,
+  Trip, is_way_back, move_on, move_with_train, next_time_at, strand, wait_again,
 }
 import ./planner { Planner }
-import ./plans { arrives_after_leaving, follows_plan, planned_arrival }
+import ./plans {
+  arrives_after_leaving, follows_plan, planned_arrival, plans_after_walk, slides_with_train,
+}
 import ./schedule { is_timetable }
 import ./timetable { Direction, Service, Train }
 
@@ -180,9 +181,47 @@ spec fn stays_open(livery: Livery, before: Network, after: Network) -> Bool {
   }
 }
 
+// What becomes of someone who was in a place, once its train is known by its new hour.
+spec fn plans_again(
+  routes: Planner,
+  trip: Trip,
+  now: Int,
+  was: Network,
+  lines: Network,
+  place: Place,
+  after: Place,
+  until: Int,
+) -> Bool {
+  match place {
+    :in_town(_) => after == place and until == max(trip.sets_out, now + 1)
+    :waiting(wait) => plans_after_walk(routes, trip.goal, wait, now, after)
+    :riding(leg) if stays_open(leg.hop.service.livery, was, lines) =>
+      slides_with_train(routes, trip.goal, leg, now, after)
+    :riding(leg) => after == :in_town(leg.hop.from) and until == now + 1
+  }
+}
+
 // Everyone who's on their way plans again from where they are. Riders do so at their next stop, or
 // are put back at their last one if their line has closed.
 pub fn Traffic.adopt(edit self, lines: Network) {
+  claim @lines == lines and @now == old @now and @trips == old @trips
+  claim terminates
+  claim every i, before in old @ledger.places {
+    any place: Place {
+      stays_put(before, place, timetable.hours_moved(old @lines, lines))
+        and plans_again(
+          @routes,
+          @trips[i],
+          @now,
+          old @lines,
+          lines,
+          place,
+          @ledger.places[i],
+          @due[i],
+        )
+    }
+  }
+
   // A train that's still under way keeps its own counts, and any other starts afresh.
   claim every train: Train {
     tally = @ledger.tally(train)
@@ -213,6 +252,7 @@ pub fn Traffic.adopt(edit self, lines: Network) {
         and kept.has(leg.hop.service.livery)
         and not altered.has(leg.hop.service.livery) {
       follows_plan(@routes, @trips[i].goal, place, @due[i], @now)
+        and slides_with_train(@routes, @trips[i].goal, leg, @now, place)
     }
   } by {
     ride_is_undisturbed(old self, lines, @routes, hours, i, place)
@@ -236,6 +276,19 @@ pub fn Traffic.adopt(edit self, lines: Network) {
         and follows_plan(@routes, @trips[done].goal, @ledger.places[done], @due[done], @now)
     }
 
+    invariant every i in 0..passenger {
+      plans_again(
+        @routes,
+        @trips[i],
+        @now,
+        old @lines,
+        lines,
+        renumbered.places[i],
+        @ledger.places[i],
+        @due[i],
+      )
+    }
+
     invariant every i in passenger..@due.size {
       @ledger.places[i] == renumbered.places[i] and @due[i] == (old @due)[i]
     }
@@ -246,7 +299,7 @@ pub fn Traffic.adopt(edit self, lines: Network) {
         @due[passenger] = max(trip.sets_out, @now + 1)
         continue
       }
-      :waiting(wait) => choose_again(@routes, trip.goal, next_turning_point(wait, @now), @now)
+      :waiting(wait) => wait_again(@routes, trip.goal, wait, @now)
       :riding(leg) if not kept.has(leg.hop.service.livery) => strand(leg.hop.from, @now)
       :riding(leg) if not altered.has(leg.hop.service.livery) => continue
       :riding(leg) => move_with_train(@routes, trip.goal, leg, @now)
