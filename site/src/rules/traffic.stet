@@ -17,7 +17,7 @@ part proofs/traffic
 // `due` has the time at which each passenger next does something. Everything that was due by `now`
 // has happened.
 pub type Traffic {
-  lines: Network,
+  pub readonly lines: Network,
   routes: Planner,
   pub readonly ledger: Ledger,
   trips: List<Trip>,

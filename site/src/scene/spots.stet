@@ -1,5 +1,6 @@
 // Turns each passenger's place in the ledger into a spot on the map. A spot is packed into one
 // word, since all of them are sent to the GPU every minute.
+import ../rules/journey { departure }
 import ../rules/ledger { Place }
 import ../rules/timetable { Train }
 import ./petals { petal_count, petal_number, service_count, service_number }
@@ -21,6 +22,9 @@ pub fn train_number(train: Train) -> Int {
 
 fn pack(area: Area, number: Int, rank: Int = 0) -> u32 {
   require 0 <= number < 1024 and 0 <= rank < 1 << 20
+  claim unpack(result).area == area
+    and unpack(result).number == number
+    and unpack(result).rank == rank
 
   u32(rank * 4096 + number * 4 + Int(area))
 }
@@ -36,7 +40,23 @@ table area_numbered(number: u32) -> Area {
   else => :seat
 }
 
+// Whether a spot is in someone's own town, on their own train, or in the crowd that's waiting for
+// it.
+spec fn shows(spot: Spot, place: Place, now: Int) -> Bool {
+  match place {
+    :in_town(town) => spot.area == :town and spot.number == Int(town)
+    :riding(leg) => spot.area == :seat and spot.number == train_number(leg.train())
+    :waiting(wait) if departure(wait.leg) <= now + 1 =>
+      spot.area == :seat and spot.number == train_number(wait.leg.train())
+    :waiting(wait) => spot.area is :petal | :trackside
+      and spot.number == petal_number(wait.leg.hop.from, wait.leg.hop.service)
+  }
+}
+
 pub fn assign(places: [Place], now: Int) -> List<u32> {
+  claim result.size == places.size
+  claim every passenger, place in places { shows(unpack(result[passenger]), place, now) }
+
   var words = List.filled(places.size, u32(0)), crowds = List.filled(petal_count, 0)
   for passenger, place in places { words[passenger] = spot_for(place, now, edit crowds) }
   words

@@ -30,12 +30,16 @@ pub data Focus { camera: Camera2d, selected: Livery? }
 data Railway { lines: Network, tracks: Tracks, fleet: Fleet, ground: Ground }
 
 fn Railway.new(lines: Network) -> Railway {
+  claim result.lines == lines
+
   laid = Tracks(lines)
   Railway { lines, fleet: Fleet(lines, laid), ground: Ground(lines, laid), tracks: laid }
 }
 
 // A dial may turn on every frame, and laying the tracks is too slow for that.
 fn Railway.adopt(edit self, lines: Network) {
+  claim @lines == lines
+
   if lines.has_same_tracks(@lines) {
     (@lines, @fleet) = (lines, Fleet(lines, @tracks))
   } else {
@@ -51,8 +55,12 @@ pub type World {
   crowd: Crowd,
   backdrop: Backdrop? = none,
 }
+  // The passengers plan by the lines that are drawn.
+  claim @traffic.lines == @railway.lines
 
 pub fn World.new(lines: Network, errands: [Errand], time: F64) -> World {
+  claim result.traffic.lines == lines and result.traffic.now == time.to_int_clamped()
+
   minute = time.to_int_clamped()
   var traffic = Traffic(lines, errands, minute - warm_up_minutes)
   traffic.run_until(minute)
@@ -66,6 +74,8 @@ pub fn World.new(lines: Network, errands: [Errand], time: F64) -> World {
 
 // `seconds` is the real time since the last call. Returns whether the traffic changed.
 pub fn World.advance(edit self, lines: Network, time: F64, seconds: F64) -> Bool {
+  claim @traffic.lines == lines and @traffic.now == time.to_int_clamped()
+
   minute = time.to_int_clamped()
   has_changed = minute != @traffic.now or lines != @railway.lines
   if lines != @railway.lines {
