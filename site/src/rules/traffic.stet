@@ -82,6 +82,10 @@ spec fn is_on_time(
   }
 }
 
+spec fn has_grown(before: Tally, after: Tally) -> Bool {
+  after.boarded >= before.boarded and after.alighted >= before.alighted
+}
+
 // Trains are never full, so passengers don't affect each other, and each can be brought up to date
 // alone.
 pub fn Traffic.run_until(edit self, time: Int) {
@@ -94,7 +98,13 @@ pub fn Traffic.run_until(edit self, time: Int) {
     is_on_time(@routes, trip, (old self).planned(i), time, @trips[i], @ledger.places[i], @due[i])
   }
 
+  // No count goes down until its train started a day ago, which is longer than any line takes.
+  claim every train: Train {
+    if train.hour >= time / 60 - 24 { has_grown((old @ledger).tally(train), @ledger.tally(train)) }
+  }
+
   for passenger in 0..@due.size {
+    invariant every train: Train { has_grown((old @ledger).tally(train), @ledger.tally(train)) }
     invariant @ledger.places.size == @trips.size == @due.size == old @due.size
     invariant every i in 0..@due.size {
       follows_plan(@routes, @trips[i].goal, @ledger.places[i], @due[i], time)
@@ -149,10 +159,12 @@ fn catch_up(
   claim book.places == (old book.places).with_item_at(passenger, book.places[passenger])
   claim result > time and follows_plan(routes, trip.goal, book.places[passenger], result, time)
   claim is_on_time(routes, old trip, planned, time, trip, book.places[passenger], result)
+  claim every train: Train { has_grown((old book).tally(train), book.tally(train)) }
   claim terminates
 
   var until = due
   while until <= time {
+    invariant every train: Train { has_grown((old book).tally(train), book.tally(train)) }
     invariant book.places.size == old book.places.size
     invariant book.places == (old book.places).with_item_at(passenger, book.places[passenger])
     invariant follows_plan(routes, trip.goal, book.places[passenger], until, time)

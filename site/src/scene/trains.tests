@@ -1,3 +1,4 @@
+import ../rules/region { Town }
 import ../rules/samples { Scale }
 import ../rules/timetable { Leg }
 import ./circuit
@@ -25,4 +26,16 @@ test "no train appears or vanishes as it turns around" (seed: u32) {
   counts =
     List.filled_by(60, minute => fleet.at(F64(2000 + minute)).count(seen => seen.is_in_sight))
   expect counts.min() == counts.max() and counts[0] >= lines.lines.size
+}
+
+test "even the longest line's trains finish while they're tracked and counted" {
+  longest_ride = Town.all
+      .flat_map(
+        from => Town.all.map(to => region.running_minutes(from, to) + to.rank.dwell_minutes)
+      )
+      .max()
+    else panic("no towns")
+
+  // One tracked hour is yet to come, and a train may start at the very end of its own.
+  expect longest_ride * (network.most_stops - 1) <= (min(hours_tracked, 24) - 2) * 60
 }
