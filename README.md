@@ -38,7 +38,7 @@ They're in site/src/rules, in whole minutes. The proofs cover calls that return,
 **Boardings minus alightings equal a train's load exactly.**
 - Proved (ledger.stet): for every train, at all times, the two counts differ by the number of passengers whose place is on that train. Moving one passenger moves nobody else, and loses nobody.
 - Proved (ledger.stet): moving a passenger only changes the counts of a train that they get on or off. Getting on adds just one to its On, and getting off just one to its Off. Both start at 0, and are never below it.
-- Proved (traffic.stet): when the timetable changes, each train that's still under way keeps both of its counts. A closed line's are cleared, a new line has none, and nor has an empty train that has yet to start.
+- Proved (traffic.stet): when the timetable changes, each train that's still under way keeps both of its counts. A closed line's are cleared, a new line has none, and nor has a train that has yet to start.
 - Proved (traffic.stet): as the clock runs, no count goes down until its train is a day old.
 - Proved (timetable.stet, schedule.stet): a shifted train goes the short way round the dial, and a train is under way from the minute that it leaves its first stop.
 - Proved (traffic.stet, passengers.stet): nobody is aboard a train that hasn't started, and someone who's riding through a stop keeps their place on the train.

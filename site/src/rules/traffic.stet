@@ -9,7 +9,7 @@ import ./planner { Planner }
 import ./plans {
   arrives_after_leaving, follows_plan, planned_arrival, plans_after_walk, slides_with_train,
 }
-import ./schedule { is_timetable }
+import ./schedule { is_timetable, is_under_way }
 import ./timetable { Direction, Service, Train }
 
 part proofs/traffic
@@ -250,6 +250,12 @@ pub fn Traffic.adopt(edit self, lines: Network) {
     }
   }
 
+  // One that has yet to start is always empty, so it does start afresh.
+  claim every train: Train {
+    tally = @ledger.tally(train)
+    is_under_way(@routes.hops, train.service, train.hour, @now) or tally.boarded == tally.alighted
+  }
+
   hops = timetable.hops(lines)
   altered = Set.of(@routes.hops.filter(hop => not hops.has(hop)).map(hop => hop.service.livery))
   kept = @lines.lines.filter(line => lines.version_of(line) is not none).map(line => line.livery)
@@ -322,7 +328,8 @@ pub fn Traffic.adopt(edit self, lines: Network) {
   }
 
   prove every train: Train {
-    kept.has(train.service.livery) or @ledger.places.count(place => place.train() == train) == 0
+    (kept.has(train.service.livery) and is_under_way(hops, train.service, train.hour, @now))
+      or @ledger.places.count(place => place.train() == train) == 0
   }
 
   @ledger.forget(train => not kept.has(train.service.livery) or not train.has_started(hops, @now))
