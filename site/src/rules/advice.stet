@@ -58,10 +58,12 @@ pub proof fn no_shift_strands_anyone(
   claim (before.earliest(from, none, time, to) is none)
     == (after.earliest(from, none, time, to) is none)
 
+  // Whoever had a way still has one.
   schedule.shifts_keep_tracks(lines, shifted, before.hops, after.hops)
-  schedule.shifts_keep_tracks(shifted, lines, after.hops, before.hops)
   times_strand_nobody(before, after, from, time, to)
-  times_strand_nobody(after, before, from, time, to)
+
+  schedule.shifts_keep_tracks(shifted, lines, after.hops, before.hops)
+  times_strand_nobody(after, before, from, time, to)  // The same goes for shifting back.
 }
 
 // What each of a line's 60 shifts would do to a network, with the other lines as they are.
@@ -97,8 +99,6 @@ pub fn suggest(lines: Network, livery: Livery, errands: [Errand]) -> Suggestion?
   (now, totals) = (total_minutes(lines, errands), totals_by_shift(lines, livery, errands))
   var best: Minute = 0
   for shift in 0..60 {
-    invariant every earlier in 0..shift { totals[best] <= totals[earlier] }
-
     if totals[shift] < totals[best] { best = shift }
   }
 

@@ -4,8 +4,7 @@ import ./ledger { Place, Wait }
 import ./network { Minute }
 import ./planner { Planner }
 import ./plans {
-  arrives_after_leaving, follows_plan, is_one_move, planned_arrival, plans_after_walk, plans_from,
-  slides_with_train,
+  follows_plan, is_one_move, planned_arrival, plans_after_walk, plans_from, slides_with_train,
 }
 import ./region { Town }
 import ./timetable { Leg, Position, entrance_minutes, walking_minutes }
@@ -49,7 +48,6 @@ pub fn move_on(routes: Planner, passenger: Size, edit trip: Trip, place: Place, 
   claim result.until > time
     or (result.until == time and place is :riding(_) and result.place is :waiting(_))
 
-  proof arrives_after_leaving(routes, trip.goal, place, time)
   match place {
     :in_town(town) => set_out(routes, passenger, trip.goal, Position { town, time })
     :waiting(wait) => ride(wait.leg)
@@ -70,7 +68,6 @@ fn set_out(routes: Planner, passenger: Size, goal: Town, at: Position) -> Stay {
   proved require at.town != goal and at.platform is none
   claim keeps_plan(routes, goal, :in_town(at.town), at.time, result) and result.until > at.time
 
-  proof planner.waiting_opens_no_way(routes, at.town, none, goal, at.time, at.time + 60)
   leg = routes.choose(at, goal)?.leg else return in_town(at.town, at.time + 60)
   minutes_to_spare = passenger % 3
   leaves_town = leg.departs() - entrance_minutes - minutes_to_spare
@@ -160,10 +157,7 @@ pub fn move_with_train(routes: Planner, goal: Town, before: Leg, now: Int) -> St
     return choose_again(routes, goal, at, now)
   }
 
-  spec shifted = leg
   while leg.arrives() <= now and leg.hop.to != goal {
-    invariant routes.earliest_by(leg, goal) == routes.earliest_by(shifted, goal)
-    invariant leg == shifted or (arrival(shifted) <= now and shifted.hop.to != goal)
     decreases now - arrival(leg)
 
     next = routes.choose(leg.end(), goal)?.leg else break

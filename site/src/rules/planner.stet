@@ -80,6 +80,9 @@ fn guide_to(hops: [Hop], boards: [List<Size>], goal: Town) -> Guide {
 
       soonest = if hop.to == goal { some(end.time) } else { onward?.arrives }
       fewest = onward?.boardings else 0
+
+      // A hop is settled if working it out again gives the same answer.
+      prove if soonest == arrivals[i] { is_settled_at(hops, goal, arrivals, i) }
       if soonest != arrivals[i] or fewest != changes[i] {
         proof an_answer_only_improves(hops, goal, arrivals, changes, i, soonest, fewest)
         (arrivals[i], changes[i], has_changed) = (soonest, fewest, true)
@@ -210,7 +213,6 @@ pub fn Planner.plan(self, start: Position, goal: Town) -> List<Leg>? {
 
     // Each leg still leads to the arrival that the first choice promised.
     invariant leads_to(@hops, @guides[Int(goal)].arrivals, leg, first.arrives)
-    invariant arrival(leg) <= first.arrives
     decreases first.arrives - arrival(leg)
 
     onward = @choose(leg.end(), goal)

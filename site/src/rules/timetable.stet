@@ -116,11 +116,6 @@ pub fn service_hops(network: Network, line: Line, direction: Direction) -> List<
     invariant found.size == stop - 1
     invariant departs
       == starting_minute(line, direction) + minutes_to_leave(line, direction, stop - 1)
-    invariant every index in 0..network.lines.size {
-      if network.lines[index] == line {
-        every done, hop in found { is_ride(network.lines, index, direction, done, hop) }
-      }
-    }
 
     (from, to) = (stops[stop - 1], stops[stop])
     minutes = region.running_minutes(from, to)
@@ -168,6 +163,7 @@ pub fn hours_moved(before: Network, after: Network) -> Map<Service, Int> {
 
   var moved = Map<Service, Int>()
   for done, line in before.lines {
+    // No two lines have the same color, so a later one never replaces an earlier one's entry.
     invariant every i in 0..done {
       every way: Direction {
         goes_short_way_round(before.lines[i], way, after.lines, moved)

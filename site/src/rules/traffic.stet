@@ -164,10 +164,6 @@ fn catch_up(
 
   var until = due
   while until <= time {
-    invariant every train: Train { has_grown((old book).tally(train), book.tally(train)) }
-    invariant book.places.size == old book.places.size
-    invariant book.places == (old book.places).with_item_at(passenger, book.places[passenger])
-    invariant follows_plan(routes, trip.goal, book.places[passenger], until, time)
     invariant (trip == old trip
         and planned_arrival(routes, trip.goal, book.places[passenger], until) == planned)
       or (planned is some(arrives)
@@ -181,7 +177,6 @@ fn catch_up(
     until = stay.until
   }
 
-  proof arrives_after_leaving(routes, trip.goal, book.places[passenger], until)
   until
 }
 

@@ -20,7 +20,6 @@ proof fn answered_in_both(
   claim arrivals[j] is not none
 
   (hop, time) = (hops[i], hops[i].departs + hops[i].minutes)
-  prove is_settled_at(hops, goal, guide.arrivals, i) and is_settled_at(others, goal, arrivals, j)
   prove every next in 0..hops.size {
     if hops[next].from == hop.to
         and guide.arrivals[next] is some(arrives)
