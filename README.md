@@ -33,7 +33,7 @@ They're in site/src/rules, in whole minutes. The proofs cover calls that return,
 - Proved (traffic.stet, passengers.stet): everyone arrives in the very minute that they planned, counting from when they were ready or from the last change of timetable. Nobody skips a walk, or boards a train that they weren't waiting for. Running the clock on always ends.
 - Proved (traffic.stet, plans.stet): a change of timetable changes nobody's goal, and each passenger plans again from where they are, as is said above. Someone who has begun a walk finishes it first.
 - Proved (scene/world.stet, scene/spots.stet): after each frame, the map's passengers are on the lines and at the minute that the map was given. Each one's spot is in their own town, on their own train, or in the crowd for it.
-- Only tested: working out a running time from a distance, that the page gives the map its lines and its clock, and that the GPU is sent those spots and walks people to them.
+- Only tested: that the page gives the map its lines and its clock, and that the GPU is sent those spots and walks people to them.
 
 **Boardings minus alightings equal a train's load exactly.**
 - Proved (ledger.stet): for every train, at all times, the two counts differ by the number of passengers whose place is on that train. Moving one passenger moves nobody else, and loses nobody.

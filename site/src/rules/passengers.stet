@@ -45,6 +45,12 @@ pub fn move_on(routes: Planner, passenger: Size, edit trip: Trip, place: Place, 
     trip == old trip and planned_arrival(routes, trip.goal, result.place, result.until) == planned
   }
 
+  // A rider only goes into town if they've arrived, or have no way on.
+  claim if place is :riding(_) and result.place is :in_town(_) {
+    planned == time or planned is none
+  }
+
+  // Time passes within two moves, so nobody can hold up the clock.
   claim result.until > time
     or (result.until == time and place is :riding(_) and result.place is :waiting(_))
 

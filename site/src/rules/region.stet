@@ -38,6 +38,13 @@ pub table Town | title: Str   | x: Int | y: Int | rank: Rank | population: Int {
 
 // Trains run at 100 km/h, and lose two minutes in starting and stopping.
 pub fn running_minutes(from: Town, to: Town) -> Int {
+  // The distance is rounded down to a kilometer, and the time up to a minute.
+  spec squared = (to.x - from.x) * (to.x - from.x) + (to.y - from.y) * (to.y - from.y)
+  claim any distance: Size {
+    distance * distance <= squared < (distance + 1) * (distance + 1)
+      and (result - 3) * 100 < distance * 60 <= (result - 2) * 100
+  }
+
   claim result >= 2
 
   (east, south) = (to.x - from.x, to.y - from.y)

@@ -2,6 +2,7 @@
 // word, since all of them are sent to the GPU every minute.
 import ../rules/journey { departure }
 import ../rules/ledger { Place }
+import ../rules/region { Town }
 import ../rules/timetable { Train }
 import ./petals { petal_count, petal_number, service_count, service_number }
 import ./trains { hours_tracked }
@@ -18,6 +19,14 @@ pub const train_count = hours_tracked * service_count
 
 pub fn train_number(train: Train) -> Int {
   train.hour.floor_mod(hours_tracked) * service_count + service_number(train.service)
+}
+
+// No two crowds share a petal, and no two trains of the same day share their seats.
+pub proof fn numbers_are_distinct(a: Train, b: Train, here: Town, there: Town) {
+  claim if train_number(a) == train_number(b) { a == b or (a.hour - b.hour).abs() >= 24 }
+  claim if petal_number(here, a.service) == petal_number(there, b.service) {
+    here == there and a.service == b.service
+  }
 }
 
 fn pack(area: Area, number: Int, rank: Int = 0) -> u32 {
