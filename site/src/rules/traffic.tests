@@ -132,7 +132,13 @@ test "whatever the user does, trains stay counted and journeys go as planned" (
   traffic.run_until(150)
   for step in edits {
     match step {
-      :pass(minutes) => expect_journeys_as_planned(edit traffic, lines, minutes)
+      :pass(minutes) => {
+        // A slow frame skips minutes, which mustn't change what anyone does.
+        var at_once = copy traffic
+        at_once.run_until(traffic.now + minutes)
+        expect_journeys_as_planned(edit traffic, lines, minutes)
+        expect at_once == traffic
+      }
       :shift(livery, shift) => lines = lines.with_shift(livery, shift)
       :close(livery) => lines.remove(livery)
       :redraw(other) => lines = samples.random_network(scale, other)
