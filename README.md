@@ -24,32 +24,32 @@ The average journey starts at 90.9 minutes. Shifts alone can bring it under 80.
 - Nothing is saved, so a reload starts over.
 
 ## Its rules
-They're in site/src/rules, in whole minutes. The proofs cover calls that return, and don't show that nothing panics. The tests' networks are drawn at four scales, up to ten lines of twelve stops among all 25 towns.
+They're in site/src/rules, in whole minutes. The claims are stated in the terms of three files: journey.stet says what a journey is, schedule.stet what trains the lines should run, and plans.stet what it is to follow a plan.
+
+The proofs don't show that nothing panics, or how long anything takes. Overflows, a line's limit on stops, and that the clock never runs backward are checked at run time, wherever the compiler can't rule them out. The generated tests try networks at four scales, up to ten lines of twelve stops among all 25 towns.
 
 **Each passenger plans the earliest arrival that the timetable allows, including time to change platforms.**
+- Proved (timetable.stet): the timetable has every ride of every line, in both directions, and no others. A train leaves at its dial's minute, runs and stands for the times that region.stet gives, and stops at its own line's ring. The way back mirrors the way out. Each walk takes as long as is said above, so no change of line or direction takes under two minutes.
 - Proved, for any timetable (planner.stet): a plan uses only the timetable's trains, leaves time for every walk, and ends at its goal. No such journey arrives earlier, and there's a plan whenever there's a journey. The search always ends, and so does reading a plan from it.
-- Proved (timetable.stet, schedule.stet): the timetable has every ride of every line, in both directions, and no others. A train leaves at its dial's minute, runs and stands for the times that region.stet gives, and stops at its own line's ring. The way back mirrors the way out. Each walk takes as long as is said above, and no change of line or direction takes under two minutes.
-- Proved (traffic.stet, plans.stet): at all times, everyone in a station is waiting for a train of the present timetable that they can catch, and that gets them to their goal soonest. Every rider is on one of its trains.
-- Proved (traffic.stet, passengers.stet): everyone arrives in the very minute that they planned, counting from when they were ready or from the last change of timetable. Nobody skips a walk, or boards a train that they weren't waiting for. Running the clock on always ends.
-- Proved (traffic.stet, plans.stet): a change of timetable changes nobody's goal, and each passenger plans again from where they are, as is said above. Someone who has begun a walk finishes it first.
-- Proved (scene/world.stet, scene/spots.stet): after each frame, the map's passengers are on the lines and at the minute that the map was given. Each one's spot is in their own town, on their own train, or in the crowd for it.
-- Only tested: that the page gives the map its lines and its clock, and that the GPU is sent those spots and walks people to them.
+- Proved (traffic.stet): everyone in a station is waiting for a train of the present timetable that they can catch, and that gets them to their goal soonest from where they last chose. Every rider is on one of its trains.
+- Proved (traffic.stet, passengers.stet): everyone arrives in the very minute that they planned, when they were ready to leave or at the last change of timetable. Nobody skips a walk, or boards a train that they weren't waiting for. Bringing everyone up to date always ends.
+- Proved (traffic.stet): a change of timetable changes nobody's goal, and each passenger plans again from where they are, as is said above. Someone who has begun a walk finishes it first. If a train slides past a rider's stop, it only carries them on if that's as quick. Otherwise they plan from that stop in the next minute.
+- Proved (scene/world.stet, scene/spots.stet): after each frame, the passengers are on the lines and at the minute that the map was given. The spot that's worked out for each one is in their own town, on their own train, or in the crowd for it.
+- Only tested: that the page gives the map its lines and its clock, that a frame which skips minutes leaves everyone just where single minutes would, and that the GPU is sent the spots and walks people to them.
 
 **Boardings minus alightings equal a train's load exactly.**
 - Proved (ledger.stet): for every train, at all times, the two counts differ by the number of passengers whose place is on that train. Moving one passenger moves nobody else, and loses nobody.
 - Proved (ledger.stet): moving a passenger only changes the counts of a train that they get on or off. Getting on adds just one to its On, and getting off just one to its Off. Both start at 0, and are never below it.
-- Proved (traffic.stet): when the timetable changes, each train that's still under way keeps both of its counts. A closed line's are cleared, a new line has none, and nor has a train that has yet to start.
-- Proved (traffic.stet): as the clock runs, no count goes down until its train is a day old.
-- Proved (timetable.stet, schedule.stet): a shifted train goes the short way round the dial, and a train is under way from the minute that it leaves its first stop.
-- Proved (traffic.stet, passengers.stet): nobody is aboard a train that hasn't started, and someone who's riding through a stop keeps their place on the train.
-- Only tested: that no line takes as long as a day, that the table shows each train's own counts, and, against a conductor on each train (conductors.tests), that the counts have nothing in them but the moves that people made.
+- Proved (traffic.stet, passengers.stet): nobody is aboard a train that has yet to leave its first stop, and someone who's riding through a stop keeps their place. As the clock runs, no count goes down until its train is a day old.
+- Proved (traffic.stet, timetable.stet): when the timetable changes, a shifted train goes the short way round the dial, and each one that's still under way keeps both of its counts. A closed line's are cleared, a new line has none, and nor has a train that has yet to start.
+- Only tested: that no line takes as long as a day, that the table shows each train's own counts, and, against a conductor on each train (conductors.tests), that the ledger is told of no moves but those that people make.
 
 **A suggested shift never increases the total planned journey time.**
 - Proved (advice.stet): a suggestion lowers the total by just what it says, and none of the line's 60 shifts would do better. There's no suggestion only if no shift would help.
 - Proved (network.stet): a shift sets that line's minute, and changes nothing else. No two lines have the same color.
-- Proved (advice.stet, survey.stet): the total adds up each passenger's earliest journey there and back, and it's the same total that the average journey is worked out from.
+- Proved (advice.stet, survey.stet): the total adds up each passenger's earliest journey there and back, and the score's survey comes to the same total.
 - Proved (advice.stet): no shift changes who has a way to go, so none lowers the total by stranding someone.
-- Only tested: that the page drops a suggestion if the timetable changed while it was being worked out.
+- Only tested: the rest of the score, such as its averages and its count of those with no way to go, and that the page takes a suggestion, or drops it if the timetable changed while it was being worked out.
 
 All that's shown is only tested. site/src/app.tests opens the page with a GPU, and looks in the picture for the land, tracks, clocks, trains, crowds and contours. That GPU is drawn in software, so the frame rate on a real one hasn't been measured.
 
