@@ -235,3 +235,38 @@ test "someone who's stranded on the way goes on from there once there's a line" 
   traffic.run_until(173)
   expect traffic.ledger.places[0] == :in_town(:juniper)
 }
+
+// At Averne, Red has the inner ring, Blue the next and Gold the outer one. Blue leaves for Juniper
+// at :40, and Gold at :41.
+fn three_rings() -> Network {
+  var lines = Network()
+  lines.add([:hollin, :averne], 0)
+  lines.add([:averne, :juniper], 40)
+  lines.add([:averne, :juniper], 41)
+  lines
+}
+
+fn without(lines: Network, livery: network.Livery) -> Network {
+  var fewer = lines
+  fewer.remove(livery)
+  fewer
+}
+
+test "a crowd catches its train, though another line closes or comes back at the last minute" {
+  var traffic = Traffic(three_rings(), across_averne, 0)
+  traffic.run_until(99)
+  for lines in [without(three_rings(), :red), three_rings(), without(three_rings(), :red)] {
+    traffic.adopt(lines)
+    expect traffic.ledger.places[0] is :waiting(wait) and wait.leg.train() == outward(:blue, 1)
+  }
+
+  traffic.run_until(100)
+  expect traffic.ledger.tally(outward(:blue, 1)).load() == 4
+}
+
+test "a crowd whose line closes has to walk to the line that takes over its ring" {
+  var traffic = Traffic(three_rings(), across_averne, 0)
+  traffic.run_until(99)
+  traffic.adopt(without(three_rings(), :blue))
+  expect traffic.ledger.places[0] is :waiting(wait) and wait.leg.departs() == 161
+}
