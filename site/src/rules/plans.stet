@@ -1,9 +1,10 @@
 // What it is to follow a plan. The claims about passengers are stated in these terms.
 import ./journey { arrival, departure, starts_with }
 import ./ledger { Place, Wait }
+import ./network { Network }
 import ./planner { Planner }
 import ./region { Town }
-import ./schedule { is_same_track, is_under_way }
+import ./schedule { is_same_track, is_timetable, is_under_way }
 import ./timetable { Leg, Platform, Position, walking_minutes }
 
 // When someone who's in a place until some time can be at their goal, if there's a way.
@@ -93,6 +94,25 @@ pub spec fn plans_after_walk(
 
   ready = from.time + walking_minutes(from.platform, platform)
   plans_from(routes, goal, from.town, platform, max(ready, now + 1), after)
+}
+
+// Whatever happens to the other lines, someone who has set off for a train can still catch it, as
+// long as it leaves when it did.
+pub proof fn nobody_is_left_behind(
+  lines: Network,
+  routes: Planner,
+  goal: Town,
+  wait: Wait,
+  now: Int,
+  after: Place,
+  same: Leg,
+) {
+  require is_timetable(lines.lines, routes.hops) and routes.hops.has(same.hop)
+  require starts_with(wait.from, wait.leg) and wait.from.time <= now < departure(wait.leg)
+  require same.hop.service == wait.leg.hop.service and same.hop.from == wait.leg.hop.from
+  require departure(same) == departure(wait.leg)
+  require plans_after_walk(routes, goal, wait, now, after)
+  claim if after is :waiting(again) { starts_with(again.from, same) }
 }
 
 // A rider is still heading for the same stop. If their train has slid past it, they only ride on if

@@ -270,3 +270,26 @@ test "a crowd whose line closes has to walk to the line that takes over its ring
   traffic.adopt(without(three_rings(), :blue))
   expect traffic.ledger.places[0] is :waiting(wait) and wait.leg.departs() == 161
 }
+
+test "whichever line closes or comes back, nobody is moved to another line's platform" (
+  seed: u32,
+  line: u8,
+  minute: Minute,
+) {
+  scale = each(Scale.all)
+  all = samples.random_network(scale, seed)
+  fewer = without(all, all.lines[line % all.lines.size].livery)
+  (before, after) = each((all, fewer), (fewer, all))
+  var traffic = Traffic(before, samples.errands(scale), 0)
+  traffic.run_until(180 + minute)
+  places = copy traffic.ledger.places
+  traffic.adopt(after)
+  for passenger, place in places {
+    :waiting(wait) = place else continue
+    :waiting(again) = traffic.ledger.places[passenger] else continue
+    if wait.leg.shifted_to(traffic.routes.hops) is some(same) { expect again.from.can_catch(same) }
+    if again.leg.hop.service != wait.leg.hop.service {
+      expect again.leg.departs() >= again.from.time + 2
+    }
+  }
+}
