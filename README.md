@@ -13,7 +13,7 @@ The average journey starts at 90.9 minutes. Shifts alone can bring it under 80.
 
 ## How the railway works
 - A dial sets the minute at which trains leave a line's first stop. The way back mirrors the way out about the top of the hour, as in Switzerland, so it shifts the opposite way.
-- Each line has a ring of its own at a station. A change takes two minutes, and one more for every two rings that it crosses. Coming in from the street takes three.
+- Each line has a ring of its own at a station. A change takes two minutes, and one more for every two rings that it crosses. Coming in from the street takes three. When a line closes, the rings outside it move in, and the people on their platforms go with them.
 - Passengers go back and forth on 10,000 fixed errands, ten to each. Trains are never full.
 - A journey's time runs from when someone is ready to leave, so it includes the wait for the first train. The total counts each passenger once in each direction, and leaves out those who have no way to go. The page says how many they are.
 - When the timetable changes, people who are waiting plan again at once, and riders do so at the stop that they were heading for. A shifted train slides along its line with its riders. If its line has closed, or it now has yet to start, they're put back at their last stop.
@@ -34,6 +34,7 @@ The proofs don't show that nothing panics, or how long anything takes. Overflows
 - Proved (traffic.stet): everyone in a station is waiting for a train of the present timetable that they can catch, and that gets them to their goal soonest from where they last chose. Every rider is on one of its trains.
 - Proved (traffic.stet, passengers.stet): everyone arrives in the very minute that they planned, when they were ready to leave or at the last change of timetable. Nobody skips a walk, or boards a train that they weren't waiting for. Bringing everyone up to date always ends.
 - Proved (traffic.stet): a change of timetable changes nobody's goal, and each passenger plans again from where they are, as is said above. Someone who has begun a walk finishes it first. If a train slides past a rider's stop, it only carries them on if that's as quick. Otherwise they plan from that stop in the next minute.
+- Proved (plans.stet): whatever happens to the other lines, someone who has set off for a platform can still catch their train, if it leaves when it did.
 - Proved (scene/world.stet, scene/spots.stet): after each frame, the passengers are on the lines and at the minute that the map was given. The spot that's worked out for each one is in their own town, on their own train, or in the crowd for it.
 - Only tested: that the page gives the map its lines and its clock, that a frame which skips minutes leaves everyone just where single minutes would, and that the GPU is sent the spots and walks people to them.
 

@@ -124,7 +124,9 @@ pub fn wait_again(routes: Planner, goal: Town, wait: Wait, now: Int) -> Stay {
   claim plans_after_walk(routes, goal, wait, now, result.place)
   claim is_up_to_date(routes, goal, result, now)
 
-  choose_again(routes, goal, next_turning_point(wait, now), now)
+  at = next_turning_point(wait, now)
+  platform = at.platform.map(it => routes.find_platform(at.town, it))
+  choose_again(routes, goal, Position { ..at, platform }, now)
 }
 
 // Someone who has begun a walk finishes it before they can make for another platform.

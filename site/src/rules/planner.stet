@@ -161,6 +161,25 @@ pub spec fn Planner.earliest_by(self, leg: Leg, goal: Town) -> Int? {
   @earliest(leg.hop.to, leg.hop.to_platform, arrival(leg), goal)
 }
 
+// Where an earlier timetable's platform is in this one. If no train leaves from it any more, it's
+// where it was.
+pub fn Planner.find_platform(self, town: Town, earlier: Platform) -> Platform {
+  spec is_in_use = any hop in @hops { hop.from == town and hop.service == earlier.service }
+  claim if is_in_use {
+    any hop in @hops {
+      hop.from == town and hop.service == earlier.service and hop.from_platform == result
+    }
+  } else {
+    result == earlier
+  }
+
+  for i in @boards[Int(town)] {
+    if @hops[i].service == earlier.service { return @hops[i].from_platform }
+  }
+
+  earlier
+}
+
 // The train to take next. Passengers ask this when they set out, and again at every stop.
 pub fn Planner.choose(self, at: Position, goal: Town) -> Choice? {
   claim result?.arrives == @earliest(at.town, at.platform, at.time, goal)

@@ -79,7 +79,8 @@ pub spec fn plans_from(
   after is :waiting(wait) and is_at(wait.from, town, platform, time)
 }
 
-// Someone who has begun a walk finishes it before they can make for another platform.
+// Someone who has begun a walk finishes it before they can make for another platform. They stay on
+// the same line's platform, wherever its ring now is.
 pub spec fn plans_after_walk(
   routes: Planner,
   goal: Town,
@@ -89,11 +90,13 @@ pub spec fn plans_after_walk(
 ) -> Bool {
   (from, platform) = (wait.from, wait.leg.hop.from_platform)
   if from.time > now {
-    return plans_from(routes, goal, from.town, from.platform, from.time, after)
+    start = from.platform.map(it => routes.find_platform(from.town, it))
+    return plans_from(routes, goal, from.town, start, from.time, after)
   }
 
   ready = from.time + walking_minutes(from.platform, platform)
-  plans_from(routes, goal, from.town, platform, max(ready, now + 1), after)
+  end = routes.find_platform(from.town, platform)
+  plans_from(routes, goal, from.town, end, max(ready, now + 1), after)
 }
 
 // Whatever happens to the other lines, someone who has set off for a train can still catch it, as
@@ -109,10 +112,19 @@ pub proof fn nobody_is_left_behind(
 ) {
   require is_timetable(lines.lines, routes.hops) and routes.hops.has(same.hop)
   require starts_with(wait.from, wait.leg) and wait.from.time <= now < departure(wait.leg)
+  require wait.leg.hop.from_platform.service == wait.leg.hop.service
   require same.hop.service == wait.leg.hop.service and same.hop.from == wait.leg.hop.from
   require departure(same) == departure(wait.leg)
   require plans_after_walk(routes, goal, wait, now, after)
   claim if after is :waiting(again) { starts_with(again.from, same) }
+
+  prove every hop in routes.hops {
+    if hop.service == same.hop.service and hop.from == same.hop.from {
+      hop.from_platform == same.hop.from_platform
+    }
+  } by {
+    schedule.has_one_platform(lines, hop, same.hop)
+  }
 }
 
 // A rider is still heading for the same stop. If their train has slid past it, they only ride on if

@@ -41,9 +41,9 @@ pub spec fn is_ride(lines: [Line], index: Int, direction: Direction, stop: Int, 
     and hop.from == town_at(line, direction, stop)
     and hop.to == town_at(line, direction, stop + 1)
     and hop.from_platform.ring == ring_of(lines, index, hop.from)
-    and hop.from_platform.direction == direction
+    and hop.from_platform.service == hop.service
     and hop.to_platform.ring == ring_of(lines, index, hop.to)
-    and hop.to_platform.direction == direction
+    and hop.to_platform.service == hop.service
     and hop.departs == starting_minute(line, direction) + minutes_to_leave(line, direction, stop)
     and hop.minutes == running_minutes(hop.from, hop.to)
 }
@@ -95,6 +95,12 @@ pub proof fn every_change_takes_time(network: Network, arriving: Hop, leaving: H
   claim if arriving.service == leaving.service { walk == 0 } else { walk >= 2 }
 
   rings_are_apart(network.lines, leaving.from)
+}
+
+// All of a service's trains leave a town from the same platform.
+pub proof fn has_one_platform(network: Network, a: Hop, b: Hop) {
+  require is_scheduled(network.lines, a) and is_scheduled(network.lines, b)
+  claim if a.service == b.service and a.from == b.from { a.from_platform == b.from_platform }
 }
 
 proof fn rings_are_apart(lines: [Line], town: Town) {

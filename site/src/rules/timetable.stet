@@ -14,8 +14,9 @@ pub data Service { livery: Livery, direction: Direction }
 // One run of a service, from end to end. It's known by the hour in which it starts.
 pub data Train { service: Service, hour: Int }
 
-// Each ring of a station has a platform for each direction.
-pub data Platform { ring: Size, direction: Direction }
+// A line has a ring of its own at a station, with a platform for each direction. The ring's number
+// only holds for one timetable, since it changes when an older line closes or comes back.
+pub data Platform { service: Service, ring: Size }
 
 // Where someone is at some time. With no platform, they're out in the street.
 pub data Position { town: Town, platform: Platform? = none, time: Int }
@@ -111,6 +112,7 @@ pub fn service_hops(network: Network, line: Line, direction: Direction) -> List<
   }
 
   stops = if direction == :outward { line.stops } else { line.stops.reversed() }
+  service = Service { livery: line.livery, direction }
   var found = List<Hop>(), departs = first_departure(line, direction)
   for stop in 1..stops.size {
     invariant found.size == stop - 1
@@ -120,11 +122,11 @@ pub fn service_hops(network: Network, line: Line, direction: Direction) -> List<
     (from, to) = (stops[stop - 1], stops[stop])
     minutes = region.running_minutes(from, to)
     found.push(Hop {
-      service: Service { livery: line.livery, direction },
+      service,
       from,
       to,
-      from_platform: Platform { ring: network.ring(line.livery, from), direction },
-      to_platform: Platform { ring: network.ring(line.livery, to), direction },
+      from_platform: Platform { service, ring: network.ring(line.livery, from) },
+      to_platform: Platform { service, ring: network.ring(line.livery, to) },
       departs,
       minutes,
     })

@@ -73,8 +73,9 @@ test "each departure is mirrored by an arrival from the same place" {
 }
 
 test "a walk takes longer the more rings it crosses" {
-  inner = Platform { ring: 0, direction: :outward }
-  walks = [0, 1, 2, 3, 4].map(ring => walking_minutes(inner, Platform { ring, direction: :back }))
+  inner = Platform { service: Service { livery: :red, direction: :outward }, ring: 0 }
+  service = Service { livery: :blue, direction: :back }
+  walks = [0, 1, 2, 3, 4].map(ring => walking_minutes(inner, Platform { service, ring }))
   expect walks == [2, 2, 3, 3, 4]
   expect walking_minutes(none, inner) == 3
 }
