@@ -118,3 +118,19 @@ test "until the map catches up, no train is shown with another's counts" {
   draw_northern_line(tab)
   expect tab.is_visible("Pink :00") and rows(tab).is_empty()
 }
+
+test "trains keep their counts when a drag of more than half an hour is undone" {
+  set_time_limit(12m)
+  tab = open_paused()
+  tab.point_at("Departure minute", 80.0, 0.0)
+  tab.pointer_down()
+  let_map_catch_up()
+  tab.point_at("Departure minute", 0.0, 80.0)
+  tab.pointer_up()
+  let_map_catch_up()
+  expect rows(tab).has("07:30 to Zennet: 2598, 1516, 1082")
+
+  tab.click("Undo")
+  let_map_catch_up()
+  expect rows(tab) == pink_at_first
+}
