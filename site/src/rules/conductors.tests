@@ -2,7 +2,7 @@
 // know their trains by line and starting time, and only count while the clock runs.
 import random
 import ./ledger { Place, Tally }
-import ./network { Line, Livery, Minute, Network }
+import ./network { Line, Livery, Minute, Network, Stops }
 import ./samples { Scale }
 import ./timetable { Direction, Service, Train, first_departure }
 import ./traffic { Traffic }
@@ -14,41 +14,62 @@ fn run_of(lines: Network, train: Train) -> Run? {
   Run { line, direction, starts: train.hour * 60 + first_departure(line, direction) }
 }
 
-// A train moves the short way round the dial, or later if both ways are as long.
-fn Run.after_change(self, lines: Network) -> Run? {
-  line = try lines.lines.first_where(other => Line { ..other, shift: @line.shift } == @line)
-  var starts = @starts + 30
-  while starts.floor_mod(60) != first_departure(line, @direction) { starts -= 1 }
+// The lines that the user sees, and how many minutes each dial's hand has gone round from :00.
+data Panel { lines: Network, hands: Map<Livery, Int> }
+
+fn Panel.drag(edit self, livery: Livery, minutes: Int) {
+  for _ in 0..minutes.abs() {
+    edit hand = @hands.get_or_insert(livery, 0)
+    hand += if minutes > 0 { 1 } else { -1 }
+    @lines = @lines.with_shift(livery, hand.floor_mod(60))
+  }
+}
+
+// A hand that's sent straight to a minute goes the short way, or forward if both ways are as long.
+fn Panel.shift(edit self, livery: Livery, minute: Minute) {
+  var hand = (@hands.get(livery) else 0) + 30
+  while hand.floor_mod(60) != minute { hand -= 1 }
+  (@hands[livery], @lines) = (hand, @lines.with_shift(livery, minute))
+}
+
+fn Panel.draw(edit self, stops: Stops) { @hands[@lines.add(stops, 0) else return] = 0 }
+
+// A train moves just as far as its dial's hand does, and the opposite way if it's coming back.
+fn Run.after_change(self, before: Panel, after: Panel) -> Run? {
+  line =
+    try after.lines.lines.first_where(it => it.livery == @line.livery and it.stops == @line.stops)
+  turned = try after.hands.get(line.livery) - try before.hands.get(line.livery)
+  starts = if @direction == :outward { @starts + turned } else { @starts - turned }
   Run { line, direction: @direction, starts }
 }
 
-type Watched { traffic: Traffic, lines: Network, counts: Map<Run, Tally> = Map() }
+type Watched { traffic: Traffic, panel: Panel, counts: Map<Run, Tally> = Map() }
 
 fn Watched.pass_minute(edit self) {
   before = copy @traffic.ledger.places
   @traffic.run_until(@traffic.now + 1)
   for passenger, place in @traffic.ledger.places {
     if place.train() == before[passenger].train() { continue }
-    if before[passenger].train() is some(train) and run_of(@lines, train) is some(run) {
+    if before[passenger].train() is some(train) and run_of(@panel.lines, train) is some(run) {
       @counts.get_or_insert(run, Tally {}).alighted += 1
     }
 
-    if place.train() is some(train) and run_of(@lines, train) is some(run) {
+    if place.train() is some(train) and run_of(@panel.lines, train) is some(run) {
       @counts.get_or_insert(run, Tally {}).boarded += 1
     }
   }
 }
 
-fn Watched.adopt(edit self, lines: Network) {
-  @traffic.adopt(lines)
+fn Watched.adopt(edit self, panel: Panel) {
+  @traffic.adopt(panel.lines)
   var kept = Map<Run, Tally>()
   for run, tally in @counts {
-    if run.after_change(lines) is some(moved) and moved.starts <= @traffic.now {
+    if run.after_change(@panel, panel) is some(moved) and moved.starts <= @traffic.now {
       kept[moved] = tally
     }
   }
 
-  (@lines, @counts) = (lines, kept)
+  (@panel, @counts) = (panel, kept)
 }
 
 fn Watched.expect_same_counts(self) {
@@ -56,7 +77,7 @@ fn Watched.expect_same_counts(self) {
     for direction in Direction.all {
       for hour in -24..@traffic.now / 60 + 3 {
         train = Train { service: Service { livery, direction }, hour }
-        counted = if run_of(@lines, train) is some(run) { @counts.get(run) } else { none }
+        counted = if run_of(@panel.lines, train) is some(run) { @counts.get(run) } else { none }
         expect (train, @traffic.ledger.tally(train)) == (train, counted else Tally {})
       }
     }
@@ -64,33 +85,41 @@ fn Watched.expect_same_counts(self) {
 }
 
 // `replace` closes a line, and draws another along its first stretch.
-type Change = shift(Minute) | scramble(seed: u32) | close | draw(seed: u32) | replace | undo
+type Change =
+  | shift(Minute)
+  | drag(minutes: i8)
+  | scramble(seed: u32)
+  | close
+  | draw(seed: u32)
+  | replace
+  | undo
 
 // A change is made to one of the lines, and then some minutes pass. If there are none, the next
 // change follows before the traffic hears of this one.
 data Step { change: Change, line: u8, minutes: Minute? }
 
-// The last network in `history` is the one that the user sees.
-fn Step.apply(self, edit history: List<Network>, scale: Scale) {
-  var lines = history[history.size - 1]
-  chosen = copy lines.lines.get(@line % max(lines.lines.size, 1))
+// The last panel in `history` is the one that the user sees.
+fn Step.apply(self, edit history: List<Panel>, scale: Scale) {
+  var panel = history[history.size - 1]
+  chosen = copy panel.lines.lines.get(@line % max(panel.lines.lines.size, 1))
   match @change {
-    :shift(minute) => lines = lines.with_shift(chosen?.livery else return, minute)
+    :shift(minute) => panel.shift(chosen?.livery else return, minute)
+    :drag(minutes) => panel.drag(chosen?.livery else return, minutes)
     :scramble(seed) => {
       var rng = random.new(seed)
-      for livery in Livery.all { lines = lines.with_shift(livery, rng.below(60)) }
+      for livery in Livery.all { panel.shift(livery, rng.below(60)) }
     }
-    :close => lines.remove(chosen?.livery else return)
-    :draw(seed) => lines.add(samples.random_network(scale, seed).lines[0].stops, 0)
+    :close => panel.lines.remove(chosen?.livery else return)
+    :draw(seed) => panel.draw(samples.random_network(scale, seed).lines[0].stops)
     :replace => {
       line = chosen else return
-      lines.remove(line.livery)
-      lines.add(line.stops[..2], 0)
+      panel.lines.remove(line.livery)
+      panel.draw(line.stops[..2])
     }
     :undo => return history.truncate(max(history.size - 1, 1))
   }
 
-  history.push(lines)
+  history.push(panel)
 }
 
 test "whatever the user does, each train's counts are those of its own conductor" (
@@ -99,11 +128,10 @@ test "whatever the user does, each train's counts are those of its own conductor
 ) {
   set_time_limit(120s)
   scale = each(Scale.all)
-  var history: List<Network> = [samples.random_network(scale, seed)]
-  var watched = Watched {
-    traffic: Traffic(history[0], samples.errands(scale), 0),
-    lines: history[0],
-  }
+  lines = samples.random_network(scale, seed)
+  panel = Panel { lines, hands: Map.of(lines.lines, line => (line.livery, Int(line.shift))) }
+  var history: List<Panel> = [panel]
+  var watched = Watched { traffic: Traffic(lines, samples.errands(scale), 0), panel }
 
   for _ in 0..150 { watched.pass_minute() }
   watched.expect_same_counts()
