@@ -17,7 +17,7 @@ The average journey starts at 90.9 minutes. Shifts alone can bring it under 80.
 - Passengers go back and forth on 10,000 fixed errands, ten to each. Trains are never full.
 - A journey's time runs from when someone is ready to leave, so it includes the wait for the first train. The total counts each passenger once in each direction, and leaves out those who have no way to go. The page says how many they are.
 - When the timetable changes, people who are waiting plan again at once, and riders do so at the stop that they were heading for. A shifted train slides along its line with its riders. If its line has closed, or it now has yet to start, they're put back at their last stop.
-- A shifted train goes the short way round the dial, or later if it's just half a turn. So one Undo of a drag of half an hour or more takes each train to its neighbor's time.
+- A train moves just as far as its dial's hand does, so Undo takes it back to its own time, however long the drag was. A hand that jumps to a minute goes the short way round, or forward if it's just half a turn.
 - The table under the dial counts who got on and off each train. A shifted train keeps its own counts, even if it's empty. One that has yet to leave its first stop shows 0, 0, 0, so putting it off until after now starts them afresh.
 - Closing a line ends its counts. A line that's newly drawn, or brought back by Undo, starts from 0, 0, 0.
 - The map takes up changes once a frame, so one that's undone within a frame moves nobody and changes no count. If the browser takes the GPU away, the last four hours are run again, on the present timetable, when it's back.
@@ -42,12 +42,12 @@ The proofs don't show that nothing panics, or how long anything takes. Overflows
 - Proved (ledger.stet): for every train, at all times, the two counts differ by the number of passengers whose place is on that train. Moving one passenger moves nobody else, and loses nobody.
 - Proved (ledger.stet): moving a passenger only changes the counts of a train that they get on or off. Getting on adds just one to its On, and getting off just one to its Off. Both start at 0, and are never below it.
 - Proved (traffic.stet, passengers.stet): nobody is aboard a train that has yet to leave its first stop, and someone who's riding through a stop keeps their place. As the clock runs, no count goes down until its train is a day old.
-- Proved (traffic.stet, timetable.stet): when the timetable changes, a shifted train goes the short way round the dial, and each one that's still under way keeps both of its counts. A closed line's are cleared, a new line has none, and nor has a train that has yet to start.
+- Proved (traffic.stet, timetable.stet): when the timetable changes, a shifted train moves just as far as its dial's hand has, and each one that's still under way keeps both of its counts. A closed line's are cleared, a new line has none, and nor has a train that has yet to start.
 - Only tested: that no line takes as long as a day, that the table shows each train's own counts, and, against a conductor on each train (conductors.tests), that the ledger is told of no moves but those that people make.
 
 **A suggested shift never increases the total planned journey time.**
 - Proved (advice.stet): a suggestion lowers the total by just what it says, and none of the line's 60 shifts would do better. There's no suggestion only if no shift would help.
-- Proved (network.stet): a shift sets that line's minute, and changes nothing else. No two lines have the same color.
+- Proved (network.stet): a shift sets that line's minute, moves its hand there the short way, and changes nothing else. No two lines have the same color.
 - Proved (advice.stet, survey.stet): the total adds up each passenger's earliest journey there and back, and the score's survey comes to the same total.
 - Proved (advice.stet): no shift changes who has a way to go, so none lowers the total by stranding someone.
 - Only tested: the rest of the score, such as its averages and its count of those with no way to go, and that the page takes a suggestion, or drops it if the timetable changed while it was being worked out.

@@ -21,8 +21,18 @@ pub table Livery | title: Str | color: u32 {
 
 pub type Stops = List<Town> where 2 <= it.size <= most_stops and Set.of(it).size == it.size
 
-// `shift` is the minute of each hour at which a train leaves the first stop.
-pub data Line { key livery: Livery, stops: Stops, shift: Minute }
+// `shift` is the minute of each hour at which a train leaves the first stop. `turns` counts the
+// times that the dial's hand has gone forward past the top of the hour, less the times it has gone
+// back. That makes no difference to the timetable, but it says which train is which.
+pub data Line { key livery: Livery, stops: Stops, shift: Minute, turns: Int = 0 }
+
+// How many minutes a dial's hand has gone round.
+pub spec fn hand(line: Line) -> Int { line.turns * 60 + line.shift }
+
+// The hand goes the short way round, or forward if it's just half a turn.
+fn Line.with_shift(self, shift: Minute) -> Line {
+  Line { ..self, shift, turns: @turns + (@shift - shift + 30).floor_div(60) }
+}
 
 pub type Network { pub readonly lines: List<Line> }
   // No two lines have the same color.
@@ -82,8 +92,11 @@ pub fn Network.with_shift(self, livery: Livery, shift: Minute) -> Network {
     result.lines[i].shift == if line.livery == livery { shift } else { line.shift }
   }
 
+  // Its hand goes the short way round, and no other hand moves.
+  claim every i, line in @lines { -30 < hand(result.lines[i]) - hand(line) <= 30 }
+
   Network {
-    lines: @lines.map(line => if line.livery == livery { Line { ..line, shift } } else { line }),
+    lines: @lines.map(line => if line.livery == livery { line.with_shift(shift) } else { line }),
   }
 }
 

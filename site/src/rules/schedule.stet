@@ -1,5 +1,5 @@
 // What trains a network's lines should run. The timetable's claims are stated in these terms.
-import ./network { Line, Network, differ_only_in_shifts, ring_of }
+import ./network { Line, Network, differ_only_in_shifts, hand, ring_of }
 import ./region { Town, running_minutes }
 import ./timetable { Direction, Hop, Service, walking_minutes }
 
@@ -160,9 +160,9 @@ pub proof fn starts_on_time(
   prove any hop in hops { is_ride(network.lines, index, service.direction, 0, hop) }
 }
 
-// Whether, with these changes of hour, each of a line's trains starts less than half an hour sooner
-// than it did, or at most half an hour later.
-pub spec fn goes_short_way_round(
+// Whether, with these changes of hour, each of a line's trains has moved just as far as its dial's
+// hand has, and the opposite way if it's coming back.
+pub spec fn follows_hand(
   line: Line,
   direction: Direction,
   after: [Line],
@@ -171,40 +171,17 @@ pub spec fn goes_short_way_round(
   change = hours.get(Service { livery: line.livery, direction }) else 0
   every shifted in after {
     if shifted.livery == line.livery and shifted.stops == line.stops {
-      -30
-        < change * 60 + starting_minute(shifted, direction) - starting_minute(line, direction)
-        <= 30
+      turned = hand(shifted) - hand(line)
+      change * 60 + starting_minute(shifted, direction) - starting_minute(line, direction)
+        == if direction == :outward { turned } else { -turned }
     }
   }
 }
 
-// If a line is kept, and one of its rides leaves when it did, that train hasn't changed its hour.
-pub proof fn unmoved_hop_keeps_its_hour(
-  before: Network,
-  after: Network,
-  hours: Map<Service, Int>,
-  hop: Hop,
-) {
-  require is_scheduled(before.lines, hop) and is_scheduled(after.lines, hop)
-  require every line in before.lines {
-    goes_short_way_round(line, hop.service.direction, after.lines, hours)
-  }
+// How long a train takes doesn't depend on its dial.
+pub proof fn stops_set_the_pace(line: Line, shifted: Line, stop: Int) {
+  require line.stops == shifted.stops and 0 <= stop < line.stops.size
+  claim minutes_to_leave(line, :outward, stop) == minutes_to_leave(shifted, :outward, stop)
 
-  require any line in before.lines {
-    line.livery == hop.service.livery and after.version_of(line) is not none
-  }
-
-  claim (hours.get(hop.service) else 0) == 0
-
-  line = before.lines.first_where(it => it.livery == hop.service.livery) else return
-  shifted = after.lines.first_where(it => it.livery == hop.service.livery) else return
-  prove line.stops == shifted.stops
-  prove line.stops.all_distinct(town => town)
-  prove every stop in 0..line.stops.size {
-    minutes_to_leave(line, hop.service.direction, stop)
-      == minutes_to_leave(shifted, hop.service.direction, stop)
-  }
-
-  prove starting_minute(line, hop.service.direction)
-    == starting_minute(shifted, hop.service.direction)
+  if stop > 0 { stops_set_the_pace(line, shifted, stop - 1) }
 }

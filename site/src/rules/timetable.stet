@@ -2,8 +2,8 @@
 import ./network { Line, Livery, Network }
 import ./region { Town }
 import ./schedule {
-  goes_short_way_round, has_line, is_ride, is_scheduled, is_timetable, is_under_way,
-  minutes_to_last_stop, minutes_to_leave, starting_minute,
+  follows_hand, has_line, is_ride, is_scheduled, is_timetable, is_under_way, minutes_to_last_stop,
+  minutes_to_leave, starting_minute,
 }
 
 pub type Direction = outward | back
@@ -155,37 +155,36 @@ pub fn first_departure(line: Line, direction: Direction) -> Int {
   }
 }
 
-// After a shift, each train is the one that starts nearest to when it did, which may be in the hour
-// before or after. This gives the change of hour for each service that runs in both networks.
+// A train moves as far as its dial's hand does, so it may now start in another hour. This gives the
+// change of hour for each service that runs in both networks.
 pub fn hours_moved(before: Network, after: Network) -> Map<Service, Int> {
-  claim every _, hours in result { -1 <= hours <= 1 }
   claim every line in before.lines {
-    every way: Direction { goes_short_way_round(line, way, after.lines, result) }
+    every way: Direction { follows_hand(line, way, after.lines, result) }
   }
 
   var moved = Map<Service, Int>()
   for done, line in before.lines {
     // No two lines have the same color, so a later one never replaces an earlier one's entry.
     invariant every i in 0..done {
-      every way: Direction {
-        goes_short_way_round(before.lines[i], way, after.lines, moved)
-      }
+      every way: Direction { follows_hand(before.lines[i], way, after.lines, moved) }
     }
 
     shifted = after.version_of(line) else continue
-    for turned, direction in Direction.all {
+    turned = (shifted.turns - line.turns) * 60 + shifted.shift - line.shift
+    for ways_done, direction in Direction.all {
       invariant every i in 0..done {
-        every way: Direction {
-          goes_short_way_round(before.lines[i], way, after.lines, moved)
-        }
+        every way: Direction { follows_hand(before.lines[i], way, after.lines, moved) }
       }
 
-      invariant every k in 0..turned {
-        goes_short_way_round(line, Direction.all[k], after.lines, moved)
+      invariant every k in 0..ways_done { follows_hand(line, Direction.all[k], after.lines, moved) }
+
+      starts =
+        first_departure(line, direction) + (if direction == :outward { turned } else { -turned })
+      prove starts.floor_mod(60) == starting_minute(shifted, direction) by {
+        schedule.stops_set_the_pace(line, shifted, line.stops.size - 1)
       }
 
-      gap = first_departure(line, direction) - first_departure(shifted, direction)
-      moved[Service { livery: line.livery, direction }] = (gap + 30).floor_div(60)
+      moved[Service { livery: line.livery, direction }] = starts.floor_div(60)
     }
   }
 

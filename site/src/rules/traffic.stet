@@ -252,11 +252,17 @@ pub fn Traffic.adopt(edit self, lines: Network) {
   }
 
   hops = timetable.hops(lines)
-  altered = Set.of(@routes.hops.filter(hop => not hops.has(hop)).map(hop => hop.service.livery))
+  hours = timetable.hours_moved(@lines, lines)
+
+  // A whole turn of a dial moves its trains, though the timetable is as it was.
+  moved = @routes.hops.filter(hop => not hops.has(hop) or (hours.get(hop.service) else 0) != 0)
+  altered = Set.of(moved.map(hop => hop.service.livery))
   kept = @lines.lines.filter(line => lines.version_of(line) is not none).map(line => line.livery)
   prove every livery: Livery { kept.has(livery) == stays_open(livery, old @lines, lines) }
-  prove every hop in @routes.hops { altered.has(hop.service.livery) or hops.has(hop) }
-  hours = timetable.hours_moved(@lines, lines)
+  prove every hop in @routes.hops {
+    altered.has(hop.service.livery) or (hops.has(hop) and (hours.get(hop.service) else 0) == 0)
+  }
+
   @ledger.renumber(hours)
   (@lines, @routes) = (lines, Planner(hops))
   spec renumbered = @ledger
@@ -268,7 +274,7 @@ pub fn Traffic.adopt(edit self, lines: Network) {
         and slides_with_train(@routes, @trips[i].goal, leg, @now, place)
     }
   } by {
-    ride_is_undisturbed(old self, lines, @routes, hours, i, place)
+    ride_is_undisturbed(old self, @routes, hours, i, place)
   }
 
   for passenger in 0..@ledger.places.size {

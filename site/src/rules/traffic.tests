@@ -192,8 +192,19 @@ test "half a turn of the dial makes a train later, whichever minute it starts fr
   traffic.run_until(125)
   traffic.adopt(two_lines().with_shift(:red, 30))
   expect traffic.ledger.tally(outward(:red, 1)) == Tally { boarded: 4, alighted: 4 }
-  traffic.adopt(two_lines())
+  traffic.adopt(traffic.lines.with_shift(:red, 0))
   expect traffic.ledger.tally(outward(:red, 2)) == Tally { boarded: 4, alighted: 4 }
+}
+
+test "a whole turn of the dial moves riders by an hour with their train, and Undo moves them back" {
+  var traffic = Traffic(two_lines(), across_averne, 0), turned = two_lines()
+  traffic.run_until(65)
+  for minute in [40, 20, 0] { turned = turned.with_shift(:red, minute) }
+  traffic.adopt(turned)
+  expect traffic.ledger.places[0] is :riding(leg) and leg.arrives() == 13 and traffic.due[0] == 66
+  traffic.adopt(two_lines())
+  expect traffic.ledger.places[0] is :riding(leg) and leg.arrives() == 73 and traffic.due[0] == 73
+  expect traffic.ledger.tally(outward(:red, 1)) == Tally { boarded: 4, alighted: 0 }
 }
 
 test "a new line doesn't take over the riders of a closed one with the same color and track" {

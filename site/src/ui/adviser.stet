@@ -48,12 +48,14 @@ pub view Rays(livery: Livery) {
   var totals: List<Int> = []
 
   // The rays don't depend on the line's own shift, so they hold still while its dial turns.
-  live others = editor.lines.with_shift(livery, 0)
+  live others = editor.lines.lines.map(
+    line => (line.stops, if line.livery == livery { none } else { some(line.shift) })
+  )
 
   task measure {
     restart on @others, livery
 
-    (lines, errands, line) = (@others, editor.errands, livery)
+    (lines, errands, line) = (editor.lines, editor.errands, livery)
     @totals = []
     @totals = await worker.run(() => totals_by_shift(lines, line, errands))
       else totals_by_shift(lines, line, errands)

@@ -33,3 +33,16 @@ test "advice is dropped if another dial turns while it's being worked out" {
   wait(1s)
   expect tab.is_visible("Pink :58") and tab.has_text(css(".toasts"), "ask again")
 }
+
+test "the rays hold still while their own dial goes all the way round" {
+  set_time_limit(12m)
+  tab = open_tab("/")
+  wait(1s)
+  always(
+    () => tab.count(css(".rays line")) == 60,
+    () => for _ in 0..12 { tab.press_in("Departure minute", "PageUp") },
+  )
+
+  tab.press_in("Red line", "PageUp")
+  expect tab.count(css(".rays line")) == 0
+}
