@@ -134,3 +134,18 @@ test "trains keep their counts when a drag of more than half an hour is undone" 
   let_map_catch_up()
   expect rows(tab) == pink_at_first
 }
+
+fn lose_gpu_for_a_moment(tab: BrowserTab) {
+  tab.lose_gpu(missing_for: 1s)
+  wait(3s)
+}
+
+test "a new line has still carried nobody after the GPU is lost" {
+  set_time_limit(12m)
+  tab = open_paused()
+  draw_northern_line(tab)
+  let_map_catch_up()
+  expect tab.is_visible("Orange :00") and counts_nobody(tab)
+  lose_gpu_for_a_moment(tab)
+  expect counts_nobody(tab)
+}
