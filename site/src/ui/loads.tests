@@ -149,3 +149,33 @@ test "a new line has still carried nobody after the GPU is lost" {
   lose_gpu_for_a_moment(tab)
   expect counts_nobody(tab)
 }
+
+fn every_table(tab: BrowserTab) -> List<List<Text>> {
+  tab.texts(css(".dials small")).map(dial => {
+    tab.click("{dial.cut(' ').0} line")
+    rows(tab)
+  })
+}
+
+test "whatever has gone before, a lost GPU changes no train's counts, even in a hidden tab" {
+  set_time_limit(12m)
+  tab = open_paused()
+  for change in ["Scramble", "Close line", "Undo"] {
+    tab.click(change)
+    tab.click("Fast")
+    wait(2s)
+    tab.click("Pause")
+    before = every_table(tab)
+    if change == "Undo" { tab.hide() }
+    lose_gpu_for_a_moment(tab)
+    tab.show()
+    let_map_catch_up()
+    expect every_table(tab) == before
+
+    // The map is running again.
+    tab.click("Fast")
+    wait(2s)
+    tab.click("Pause")
+    expect every_table(tab) != before
+  }
+}
