@@ -20,7 +20,7 @@ The average journey starts at 90.9 minutes. Shifts alone can bring it under 80.
 - A train moves just as far as its dial's hand does, so Undo takes it back to its own time, however long the drag was. A hand that jumps to a minute goes the short way round, or forward if it's just half a turn.
 - The table under the dial counts who got on and off each train. A shifted train keeps its own counts, even if it's empty. One that has yet to leave its first stop shows 0, 0, 0, so putting it off until after now starts them afresh.
 - Closing a line ends its counts. A line that's newly drawn, or brought back by Undo, starts from 0, 0, 0.
-- The map takes up changes once a frame, so one that's undone within a frame moves nobody and changes no count. If the browser takes the GPU away, the last four hours are run again, on the present timetable, when it's back.
+- The map takes up changes once a frame, so one that's undone within a frame moves nobody and changes no count. If the browser takes the GPU away, the clock and the passengers stand still until it's back.
 - Nothing is saved, so a reload starts over.
 
 ## Its rules

@@ -72,6 +72,15 @@ pub fn World.new(lines: Network, errands: [Errand], time: F64) -> World {
   }
 }
 
+// Makes again all that was on a GPU that's been lost.
+pub fn World.rebuild(edit self) {
+  claim identical(@traffic, old @traffic)
+
+  @railway = Railway(@traffic.lines)
+  @crowd = Crowd(spots.assign(@traffic.ledger.places, @traffic.now))
+  @backdrop = none
+}
+
 // `seconds` is the real time since the last call. Returns whether the traffic changed.
 pub fn World.advance(edit self, lines: Network, time: F64, seconds: F64) -> Bool {
   claim @traffic.lines == lines and @traffic.now == time.to_int_clamped()

@@ -16,6 +16,7 @@ import ./viewport
 
 var screen: HTMLCanvasElement? = none
 var has_gpu: Bool? = none
+var gpus_found = 0
 var pointers = gestures.Pointers()
 
 // A browser may take its GPU away, as after a long sleep, and then have none for a while.
@@ -23,6 +24,7 @@ task find_gpu {
   loop {
     @has_gpu = await gpu.start()
     if @has_gpu == true {
+      @gpus_found += 1
       await gpu.lost()
       @has_gpu = none
     }
@@ -31,10 +33,11 @@ task find_gpu {
   }
 }
 
+// The passengers outlast a GPU, and stand still until there's another.
 task play {
-  run while @has_gpu == true and @screen is some(canvas)
+  run while @gpus_found > 0 and @screen is some(canvas)
 
-  var world = World(editor.lines, editor.errands, clock.time)
+  var world = World(editor.lines, editor.errands, clock.time), built_on_gpu = @gpus_found
   loads.report(editor.lines, world.tallies())
   var last_frame = await Window.next_frame()
   loop {
@@ -43,6 +46,12 @@ task play {
     // A hidden tab gets no frames, so the gap is limited.
     seconds = min((now - last_frame) / 1000.0, 0.25)
     last_frame = now
+    if @has_gpu != true { continue }
+    if built_on_gpu != @gpus_found {
+      world.rebuild()
+      built_on_gpu = @gpus_found
+    }
+
     clock.advance(seconds)
     if world.advance(editor.lines, clock.time, seconds) {
       loads.report(editor.lines, world.tallies())
