@@ -36,3 +36,21 @@ test "Scramble turns the dials, and can be undone" {
   tab.click("Undo")
   expect shifts(tab) == opening_shifts
 }
+
+fn tab_to(tab: BrowserTab, target: Str) {
+  for _ in 0..60 {
+    if tab.is_focused(target) { return }
+    tab.press("tab")
+  }
+
+  panic("Tab never reaches {target}")
+}
+
+test "the keyboard can close a line that isn't the last" {
+  tab = open_tab("/")
+  tab_to(tab, "Gold line")
+  tab.press("enter")
+  tab_to(tab, "Close line")
+  tab.press("enter")
+  expect shifts(tab) == "Red :01 Blue :31 Green :09 Violet :51 Teal :39 Pink :58"
+}
