@@ -1,4 +1,5 @@
 import test_tabs { BrowserTab, css, open_tab }
+import ../rules/opening
 
 with test_tabs
 
@@ -47,10 +48,27 @@ fn tab_to(tab: BrowserTab, target: Str) {
 }
 
 test "the keyboard can close a line that isn't the last" {
+  set_time_limit(12m)
   tab = open_tab("/")
   tab_to(tab, "Gold line")
   tab.press("enter")
   tab_to(tab, "Close line")
   tab.press("enter")
   expect shifts(tab) == "Red :01 Blue :31 Green :09 Violet :51 Teal :39 Pink :58"
+}
+
+test "whichever line is chosen, by whichever key, Tab alone never chooses another" {
+  set_time_limit(12m)
+  tab = open_tab("/")
+  for i, line in opening.lines().lines {
+    title = "{line.livery.title} line"
+    tab.press_in(title, ["enter", "space", "right"][i % 3])
+    always(
+      () => tab.texts(css(".line-card h2")) == [title],
+      () => {
+        tab_to(tab, "Departure minute")
+        if i == 3 { tab_to(tab, title) }  // This goes all the way round the page.
+      },
+    )
+  }
 }
