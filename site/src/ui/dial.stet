@@ -21,7 +21,8 @@ table key_step(key: Str) -> Int? {
   else                       => none
 }
 
-// A tap on a small dial only selects its line. The children are drawn behind the face.
+// A tap on a small dial only selects its line. The focus doesn't, since Tab passes the other dials on
+// its way to that line's card. The children are drawn behind the face.
 pub view Dial(line: Line, is_large: Bool = false, children: view()) {
   var pointers = gestures.Pointers()
   var is_turning = false
@@ -49,6 +50,7 @@ pub view Dial(line: Line, is_large: Bool = false, children: view()) {
   fn nudge(event: KeyEvent) {
     step = key_step(event.key) else return
     event.prevent_default()
+    editor.select(line.livery)
     editor.shift(line.livery, (line.shift + step).floor_mod(60))
   }
 
@@ -63,7 +65,8 @@ pub view Dial(line: Line, is_large: Bool = false, children: view()) {
     aria-valuemin="0"
     aria-valuemax="59"
     aria-valuenow={line.shift}
-    on.focus={editor.select(line.livery)}
+    on.keydown.enter={editor.select(line.livery)}
+    on.keydown.space.prevent={editor.select(line.livery)}
     on.keydown={nudge(event)}
     on.pointerdown={press(event)}
     on.pointermove={if @pointers.move(event) is not none { turn_to(event) }}
