@@ -86,6 +86,12 @@ fn draw_along(motion: gestures.Motion) {
   }
 }
 
+fn press_key(event: KeyEvent) {
+  motion = gestures.key(event, F64(viewport.size.x), F64(viewport.size.y)) else return
+  event.prevent_default()
+  viewport.follow(motion)
+}
+
 fn choose(town: Town?) {
   if not drawing.is_drawing {
     pointing.pin(town)
@@ -98,8 +104,10 @@ pub view RegionMap() {
   <div class="map" on.wheel.prevent={viewport.follow(gestures.wheel(event, always_zooms: true))}>
     <canvas
       role="img"
+      tabindex="0"
       aria-label="A map of the region's railway, with its trains and its crowds"
       on.mount={@screen = element}
+      on.keydown={press_key(event)}
       on.pointerdown={if event.button == 0 { @pointers.press(event) }}
       on.pointermove={move_pointer(event)}
       on.pointerleave={pointing.hover(none)}
