@@ -1,4 +1,5 @@
 import test_tabs { BrowserTab, css, open_tab }
+import ../scene/lens { center_of, region_middle, region_size }
 
 with test_tabs
 
@@ -23,4 +24,26 @@ test "the arrow keys bring the far corners into view, close up" {
   expect is_in_view(tab, :saltings) and not is_in_view(tab, :zennet)
   for key in List.filled(32, "right") + List.filled(22, "down") { tab.press(key) }
   expect is_in_view(tab, :zennet) and not is_in_view(tab, :saltings)
+}
+
+// Drags in a straight line, in this many moves of the pointer, and gives the stops that are drawn.
+fn stroke(tab: BrowserTab, from: Town, to: Town, moves: Int) -> Text {
+  tab.click("Draw a line")
+  for done in 0..=moves {
+    at = center_of(from).mix(center_of(to), F32(done) / F32(moves))
+    pixel = (at - region_middle) * (600 / region_size.y)
+    tab.point_at(css("canvas"), 480.0 + F64(pixel.x), 300.0 + F64(pixel.y))
+    if done == 0 { tab.pointer_down() }
+  }
+
+  tab.pointer_up()
+  stops = tab.texts(css(".drawing-bar p"))[0]
+  tab.click("Cancel")
+  stops
+}
+
+test "a quick stroke calls at the towns that it goes through" {
+  set_time_limit(12m)
+  expect stroke(open_plain_map(), :eskby, :brightling, 1)
+    == "Eskby – Juniper – Averne – Hollin – Brightling"
 }
