@@ -1,3 +1,4 @@
+import random
 import test_tabs { BrowserTab, css, open_tab }
 import ../scene/lens { center_of, region_middle, region_size }
 
@@ -46,4 +47,14 @@ test "a quick stroke calls at the towns that it goes through" {
   set_time_limit(12m)
   expect stroke(open_plain_map(), :eskby, :brightling, 1)
     == "Eskby – Juniper – Averne – Hollin – Brightling"
+}
+
+test "a stroke draws the same line, however many moves it comes in" {
+  set_time_limit(12m)
+  tab = open_plain_map()
+  var rng = random.new(1)
+  for _ in 0..8 {
+    [from, to] = rng.sample(Town.all, 2) else panic("there aren't two towns")
+    expect stroke(tab, from, to, rng.between(1, 3)) == stroke(tab, from, to, 30)
+  }
 }
