@@ -65,9 +65,7 @@ task play {
   }
 }
 
-fn town_under(x: F64, y: F64, kilometers: F32 = 7) -> Town? {
-  pointing.town_near(viewport.to_map(x, y), kilometers)
-}
+fn town_under(x: F64, y: F64) -> Town? { pointing.town_near(viewport.to_map(x, y)) }
 
 fn move_pointer(event: PointerEvent) {
   pointing.hover(town_under(event.x, event.y))
@@ -79,10 +77,10 @@ fn move_pointer(event: PointerEvent) {
   }
 }
 
-// A stroke has to come close to a town, so that an express can be drawn past one.
 fn draw_along(motion: gestures.Motion) {
-  for (x, y) in [(motion.x - motion.dx, motion.y - motion.dy), (motion.x, motion.y)] {
-    if town_under(x, y, kilometers: 4) is some(town) { drawing.extend_to(town) }
+  from = viewport.to_map(motion.x - motion.dx, motion.y - motion.dy)
+  for town in pointing.towns_along(from, viewport.to_map(motion.x, motion.y)) {
+    drawing.extend_to(town)
   }
 }
 

@@ -1,24 +1,26 @@
 import random
-import test_tabs { BrowserTab, css, open_tab }
-import ../scene/lens { center_of, region_middle, region_size }
+import test_tabs { BrowserTab, css }
+import ../scene/lens { center_of }
+import ../viewing { open_map, point_at }
 
 with test_tabs
 
-// With no GPU, the map stays 960 by 600, which is what this window leaves for it.
-fn open_plain_map() -> BrowserTab {
-  tab = open_tab("/")
-  tab.resize(1300, 600)
+// These tests don't look at the picture.
+fn open_undrawn() -> BrowserTab {
+  tab = open_map()
+  tab.set_gpu_drawing(false)
   tab
 }
 
 fn is_in_view(tab: BrowserTab, town: Town) -> Bool {
-  name = tab.bounding_box(css("[aria-label={town.title}]"))
-  0.0 < name.x < 960.0 - name.width and 0.0 < name.y < 600.0 - name.height
+  (name, map) =
+    (tab.bounding_box(css("[aria-label={town.title}]")), tab.bounding_box(css("canvas")))
+  0.0 < name.x < map.width - name.width and 0.0 < name.y < map.height - name.height
 }
 
 test "the arrow keys bring the far corners into view, close up" {
   set_time_limit(12m)
-  tab = open_plain_map()
+  tab = open_undrawn()
   for _ in 0..2 { tab.click("Zoom in") }
   expect not is_in_view(tab, :saltings)
   for key in List.filled(16, "left") + List.filled(8, "up") { tab.press_in(css("canvas"), key) }
@@ -32,8 +34,7 @@ fn stroke(tab: BrowserTab, from: Town, to: Town, moves: Int) -> Text {
   tab.click("Draw a line")
   for done in 0..=moves {
     at = center_of(from).mix(center_of(to), F32(done) / F32(moves))
-    pixel = (at - region_middle) * (600 / region_size.y)
-    tab.point_at(css("canvas"), 480.0 + F64(pixel.x), 300.0 + F64(pixel.y))
+    point_at(tab, F64(at.x), F64(at.y))
     if done == 0 { tab.pointer_down() }
   }
 
@@ -45,13 +46,13 @@ fn stroke(tab: BrowserTab, from: Town, to: Town, moves: Int) -> Text {
 
 test "a quick stroke calls at the towns that it goes through" {
   set_time_limit(12m)
-  expect stroke(open_plain_map(), :eskby, :brightling, 1)
+  expect stroke(open_undrawn(), :eskby, :brightling, 1)
     == "Eskby – Juniper – Averne – Hollin – Brightling"
 }
 
 test "a stroke draws the same line, however many moves it comes in" {
   set_time_limit(12m)
-  tab = open_plain_map()
+  tab = open_undrawn()
   var rng = random.new(1)
   for _ in 0..8 {
     [from, to] = rng.sample(Town.all, 2) else panic("there aren't two towns")

@@ -4,7 +4,7 @@ import ../rules/advice { journey_minutes }
 import ../rules/planner { Planner }
 import ../rules/region { Town }
 import ../rules/timetable
-import ../scene/lens { center_of }
+import ../scene/lens { center_of, distance_to_segment }
 import ./clock
 import ./editor
 
@@ -25,8 +25,16 @@ fn minutes_from(planner: Planner, from: Town, time: Int) -> List<Int?> {
   Town.all.map(to => if to == from { some(0) } else { journey_minutes(planner, from, to, time) })
 }
 
-pub fn town_near(at: Vec2, kilometers: F32) -> Town? {
-  Town.all.first_where(town => (center_of(town) - at).length() < kilometers)
+pub fn town_near(at: Vec2) -> Town? {
+  Town.all.first_where(town => (center_of(town) - at).length() < 7)
+}
+
+// The towns that a stroke goes through, in order. It has to come closer than a click does, so that
+// an express can be drawn past one.
+pub fn towns_along(from: Vec2, to: Vec2) -> List<Town> {
+  Town.all
+    .filter(town => distance_to_segment(center_of(town), from, to) < 4)
+    .sorted_by(town => center_of(town).dot(to - from))
 }
 
 pub fn hover(town: Town?) { @hovered = town }
