@@ -44,3 +44,44 @@ test "a key that's held down is one step, so it can't push a closed line out of 
   for _ in 0..2 { tab.click("Undo") }
   expect dials(tab) == before
 }
+
+// Each line's minute and ends.
+fn network_shown(tab: BrowserTab) -> List<Text> {
+  tab.texts(css(".dials small")).map(dial => {
+    tab.click("{dial.cut(' ').0} line")
+    "{dial}, {tab.texts(css(".departures dt")).join(", ")}"
+  })
+}
+
+fn network_saved() -> List<Text> {
+  tab = open_tab("/")
+  found = network_shown(tab)
+  tab.close()
+  found
+}
+
+type Edit = draw | turn | close | scramble
+
+fn Edit.make(self, tab: BrowserTab) {
+  match self {
+    :draw => draw_line(tab)
+    :turn => tab.press_in("Departure minute", "PageUp")
+    :close => tab.click("Close line")
+    :scramble => tab.click("Scramble")
+  }
+}
+
+test "any edit can be undone and made again, and a new tab opens on the latest version" {
+  set_time_limit(12m)
+  tab = open_tab("/")
+  for change in Edit.all {
+    before = network_shown(tab)
+    change.make(tab)
+    after = network_shown(tab)
+    expect after != before and network_saved() == after
+    tab.click("Undo")
+    expect network_shown(tab) == before and network_saved() == before
+    tab.click("Redo")
+    expect network_shown(tab) == after and network_saved() == after
+  }
+}
