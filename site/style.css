@@ -51,6 +51,7 @@ dd { margin: 0; font-weight: 700; }
 .score .on-par, .quick { color: #7dffb0; }
 .score .stranded, .slow { color: #ff9a8a; }
 .tools { display: flex; gap: 6px; }
+.panel > .tools + .tools { margin-top: -6px; }
 .tools button { flex: auto; }
 .dials { display: grid; grid-template-columns: repeat(auto-fill, minmax(58px, 1fr)); gap: 2px; }
 .dials > div { display: grid; justify-items: center; padding: 5px 0 2px; border-radius: 8px; }

@@ -27,8 +27,8 @@ pub view Dial(line: Line, is_large: Bool = false, children: view()) {
   var pointers = gestures.Pointers()
   var is_turning = false
 
-  fn turn_to(event: PointerEvent) {
-    minute = minute_under(event) else return
+  // All that's done in one press of a button or a key is one step for Undo.
+  fn turn_to(minute: Minute) {
     if minute == editor.lines.line(line.livery)?.shift { return }
     if @is_turning {
       editor.keep_shifting(line.livery, minute)
@@ -39,19 +39,22 @@ pub view Dial(line: Line, is_large: Bool = false, children: view()) {
     @is_turning = true
   }
 
+  fn follow(event: PointerEvent) { turn_to(minute_under(event) else return) }
+
   fn press(event: PointerEvent) {
     if event.button != 0 { return }
     @pointers.press(event)
     @is_turning = false
     editor.select(line.livery)
-    if is_large { turn_to(event) }
+    if is_large { follow(event) }
   }
 
   fn nudge(event: KeyEvent) {
     step = key_step(event.key) else return
     event.prevent_default()
     editor.select(line.livery)
-    editor.shift(line.livery, (line.shift + step).floor_mod(60))
+    if not event.repeat { @is_turning = false }
+    turn_to((line.shift + step).floor_mod(60))
   }
 
   <svg
@@ -69,7 +72,7 @@ pub view Dial(line: Line, is_large: Bool = false, children: view()) {
     on.keydown.space.prevent={editor.select(line.livery)}
     on.keydown={nudge(event)}
     on.pointerdown={press(event)}
-    on.pointermove={if @pointers.move(event) is not none { turn_to(event) }}
+    on.pointermove={if @pointers.move(event) is not none { follow(event) }}
     on.pointerup={@pointers.lift(event)}
     on.pointercancel={@pointers.cancel(event)}
   >

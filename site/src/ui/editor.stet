@@ -11,6 +11,7 @@ var last_selected = Livery.pink
 
 pub live selected = @lines.line(@last_selected) else @lines.lines.last()
 pub live can_undo = @history.can_undo()
+pub live can_redo = @history.can_redo()
 
 pub fn select(livery: Livery) { @last_selected = livery }
 
@@ -41,3 +42,5 @@ pub fn scramble() {
 }
 
 pub fn undo_last() { @history.undo(edit @lines) }
+
+pub fn redo_last() { @history.redo(edit @lines) }

@@ -30,8 +30,13 @@ pub view Panel() {
       <button class="small" on.click={editor.scramble()}>
         <Icon name={icons.shuffle}/>"Scramble"
       </button>
+    </div>
+    <div class="tools">
       <button class="small" disabled={not editor.can_undo} on.click={editor.undo_last()}>
         <Icon name={icons.undo_2}/>"Undo"
+      </button>
+      <button class="small" disabled={not editor.can_redo} on.click={editor.redo_last()}>
+        <Icon name={icons.redo_2}/>"Redo"
       </button>
     </div>
     if editor.selected is some(line) { <LineCard line={line}/> }
