@@ -6,6 +6,7 @@ A made-up region at dusk, drawn by WebGPU. Its trains repeat every hour, and eac
 
 - **Turn a line's dial,** by dragging or with the arrow keys, to shift its departures. A click, Enter or Space chooses the line without turning it. The rays around the large dial show how good each minute would be, and **Best shift** takes the best one.
 - **Draw a line** by clicking towns or dragging through them, or close one. There's room for ten lines, of up to twelve stops each.
+- **Undo and Redo** take a drag or a held key as one step. **Start over** brings back the opening lines, and can be undone too.
 - **Point at a town** for contours of how far you can get from it, leaving now, and for its worst changes. Click to pin it, and point at another for the trains to take.
 - **Drag and zoom** the map to watch people change, and slow the clock or hurry it. When the map has the focus, the arrow keys move it, and + and - zoom.
 
@@ -21,7 +22,7 @@ The average journey starts at 90.9 minutes. Shifts alone can bring it under 80.
 - The table under the dial counts who got on and off each train. A shifted train keeps its own counts, even if it's empty. One that has yet to leave its first stop shows 0, 0, 0, so putting it off until after now starts them afresh.
 - Closing a line ends its counts. A line that's newly drawn, or brought back by Undo, starts from 0, 0, 0.
 - The map takes up changes once a frame, so one that's undone within a frame moves nobody and changes no count. If the browser takes the GPU away, the clock and the passengers stand still until it's back.
-- Nothing is saved, so a reload starts over.
+- The lines and their dials are saved in the browser, and are the same in every tab. A reload starts the clock and the passengers afresh, and empties Undo. So as not to erase another tab's work, a change there empties Undo too.
 
 ## Its rules
 They're in site/src/rules, in whole minutes. The claims are stated in the terms of three files: journey.stet says what a journey is, schedule.stet what trains the lines should run, and plans.stet what it is to follow a plan.

@@ -1,4 +1,5 @@
 // The lines that the user draws and shifts.
+import json { Json }
 import ./region { Town }
 
 pub const most_stops = 12
@@ -39,6 +40,8 @@ pub type Network { pub readonly lines: List<Line> }
   claim every later in 0..@lines.size {
     every earlier in 0..later { @lines[earlier].livery != @lines[later].livery }
   }
+
+pub Network is Json
 
 pub fn Network.new() -> Network { Network { lines: [] } }
 

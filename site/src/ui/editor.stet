@@ -1,36 +1,48 @@
 // The network that the user is working on, and the changes that they can make to it.
+import storage
 import extra/undo { History }
 import ../rules/demand
 import ../rules/network { Livery, Minute, Network, Stops }
 import ../rules/opening
 
 pub var errands = demand.errands()
-pub var lines = opening.lines()
 var history = History<Network>.new()
 var last_selected = Livery.pink
 
+// Every tab has the same lines, so Undo in one mustn't erase what's been done in another.
+live saved = storage.slot("lines", opening.lines(), on.outside_change: @history.clear())
+
+pub live lines = @saved.value
 pub live selected = @lines.line(@last_selected) else @lines.lines.last()
 pub live can_undo = @history.can_undo()
 pub live can_redo = @history.can_redo()
 
 pub fn select(livery: Livery) { @last_selected = livery }
 
-fn change_to(take changed: Network) {
-  if changed != @lines { @history.record(replace(edit @lines, changed)) }
+fn change_to(changed: Network) {
+  if changed == @lines { return }
+  @history.record(@lines)
+  @saved.set(changed)
 }
 
 pub fn shift(livery: Livery, minute: Minute) { change_to(@lines.with_shift(livery, minute)) }
 
 // Goes on with the last shift, so that a whole turn of a dial is undone at once.
-pub fn keep_shifting(livery: Livery, minute: Minute) { @lines = @lines.with_shift(livery, minute) }
+pub fn keep_shifting(livery: Livery, minute: Minute) {
+  @saved.set(@lines.with_shift(livery, minute))
+}
 
 pub fn open_line(stops: Stops) {
-  var extended = @lines
+  var extended = copy @lines
   select(extended.add(stops, 0) else return)
   change_to(extended)
 }
 
-pub fn close_line(livery: Livery) { @history.change(edit @lines, it => it.remove(livery)) }
+pub fn close_line(livery: Livery) {
+  var reduced = copy @lines
+  reduced.remove(livery)
+  change_to(reduced)
+}
 
 pub fn scramble() {
   var scrambled = @lines
@@ -41,6 +53,14 @@ pub fn scramble() {
   change_to(scrambled)
 }
 
-pub fn undo_last() { @history.undo(edit @lines) }
+pub fn start_over() { change_to(opening.lines()) }
 
-pub fn redo_last() { @history.redo(edit @lines) }
+pub fn undo_last() {
+  var version = copy @lines
+  if @history.undo(edit version) { @saved.set(version) }
+}
+
+pub fn redo_last() {
+  var version = copy @lines
+  if @history.redo(edit version) { @saved.set(version) }
+}

@@ -1,4 +1,4 @@
-import test_tabs { BrowserTab, css, open_tab }
+import test_tabs { BrowserTab, css, open_tab, wait }
 
 with test_tabs
 
@@ -45,12 +45,10 @@ test "a key that's held down is one step, so it can't push a closed line out of 
   expect dials(tab) == before
 }
 
-// Each line's minute and ends.
+// The score depends on every line's stops.
 fn network_shown(tab: BrowserTab) -> List<Text> {
-  tab.texts(css(".dials small")).map(dial => {
-    tab.click("{dial.cut(' ').0} line")
-    "{dial}, {tab.texts(css(".departures dt")).join(", ")}"
-  })
+  wait(1s)
+  tab.texts(css(".dials small, .score dd"))
 }
 
 fn network_saved() -> List<Text> {
@@ -60,7 +58,7 @@ fn network_saved() -> List<Text> {
   found
 }
 
-type Edit = draw | turn | close | scramble
+type Edit = draw | turn | close | scramble | start_over
 
 fn Edit.make(self, tab: BrowserTab) {
   match self {
@@ -68,6 +66,7 @@ fn Edit.make(self, tab: BrowserTab) {
     :turn => tab.press_in("Departure minute", "PageUp")
     :close => tab.click("Close line")
     :scramble => tab.click("Scramble")
+    :start_over => tab.click("Start over")
   }
 }
 
@@ -83,5 +82,42 @@ test "any edit can be undone and made again, and a new tab opens on the latest v
     expect network_shown(tab) == before and network_saved() == before
     tab.click("Redo")
     expect network_shown(tab) == after and network_saved() == after
+  }
+}
+
+test "two tabs keep each other's work, and neither can undo it" {
+  set_time_limit(12m)
+  (first, second) = (open_tab("/"), open_tab("/"))
+  first.press_in("Red line", "PageUp")
+  draw_line(second)
+  expect first.is_disabled("Undo")
+  first.press_in("Blue line", "PageUp")
+  expect dials(first)
+    == "Red :06 Blue :36 Gold :16 Green :09 Violet :51 Teal :39 Pink :58 Orange :00"
+  expect dials(second) == dials(first)
+}
+
+test "the dials still turn if nothing can be saved" {
+  set_time_limit(12m)
+  tab = open_tab("/")
+  tab.set_storage_full(true)
+  for _ in 0..2 { tab.press_in("Red line", "PageUp") }
+  expect tab.is_visible("Red :11")
+  tab.click("Undo")
+  expect tab.is_visible("Red :06")
+}
+
+test "saved lines that break a rule give way to the opening ones" {
+  set_time_limit(12m)
+  tab = open_tab("/")
+  at_first = dials(tab)
+  red = `{"livery":"red","stops":["averne","ivel"],"shift":7}`
+  tab.store(:local, "lines", "\{\"lines\":[{red}]}")
+  tab.reload()
+  expect dials(tab) == "Red :07"
+  for broken in ["{red},{red}", red.replace("ivel", "averne"), red.replace("7", "60")] {
+    tab.store(:local, "lines", "\{\"lines\":[{broken}]}")
+    tab.reload()
+    expect dials(tab) == at_first
   }
 }

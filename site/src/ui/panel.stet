@@ -38,6 +38,9 @@ pub view Panel() {
       <button class="small" disabled={not editor.can_redo} on.click={editor.redo_last()}>
         <Icon name={icons.redo_2}/>"Redo"
       </button>
+      <button class="small" on.click={editor.start_over()}>
+        <Icon name={icons.rotate_ccw}/>"Start over"
+      </button>
     </div>
     if editor.selected is some(line) { <LineCard line={line}/> }
     if not drawing.is_drawing { <TownCard/> }
