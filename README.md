@@ -12,6 +12,10 @@ A made-up region at dusk, drawn by WebGPU. Its trains repeat every hour, and eac
 
 The average journey starts at 90.9 minutes. Shifts alone can bring it under 80.
 
+## Open questions
+- **Should a rider be able to get off at a stop that their train has slid back to?** When the timetable changes, riders plan again at the stop that they were heading for, even if their train is standing at an earlier one, or now has yet to reach it. So they can sit through a quicker connection, and the claims allow that. At 07:51, putting Gold off by 20 minutes does it to 404 people, for up to 53 minutes. They could plan again at their train's next stop, but then some would get off at a station further back than where they got on. The score and Best shift are the same either way.
+- **Should a change ever take longer than coming in from the street?** Across four rings or more, it takes four to six minutes, while leaving a station takes none and coming in takes three. Nobody plans to go out and back in. A change could be limited to three minutes, or the way in could lengthen with the rings. The opening lines have no such station.
+
 ## How the railway works
 - A dial sets the minute at which trains leave a line's first stop. The way back mirrors the way out about the top of the hour, as in Switzerland, so it shifts the opposite way.
 - Each line has a ring of its own at a station. A change takes two minutes, and one more for every two rings that it crosses. Coming in from the street takes three. When a line closes, the rings outside it move in, and the people on their platforms go with them.
@@ -35,7 +39,7 @@ The proofs don't show that nothing panics, or how long anything takes. Overflows
 - Proved (traffic.stet): everyone in a station is waiting for a train of the present timetable that they can catch, and that gets them to their goal soonest from where they last chose. Every rider is on one of its trains.
 - Proved (traffic.stet, passengers.stet): everyone arrives in the very minute that they planned, when they were ready to leave or at the last change of timetable. Nobody skips a walk, or boards a train that they weren't waiting for. Bringing everyone up to date always ends.
 - Proved (traffic.stet): a change of timetable changes nobody's goal, and each passenger plans again from where they are, as is said above. Someone who has begun a walk finishes it first. If a train slides past a rider's stop, it only carries them on if that's as quick. Otherwise they plan from that stop in the next minute.
-- Proved (plans.stet): whatever happens to the other lines, someone who has set off for a platform can still catch their train, if it leaves when it did.
+- Proved (plans.stet): whatever happens to the other lines, someone who has set off for a platform can still catch their train, if it leaves when it did and they still have a way to their goal.
 - Proved (scene/world.stet, scene/spots.stet): after each frame, the passengers are on the lines and at the minute that the map was given. The spot that's worked out for each one is in their own town, on their own train, or in the crowd for it.
 - Only tested: that the page gives the map its lines and its clock, that a frame which skips minutes leaves everyone just where single minutes would, and that the GPU is sent the spots and walks people to them.
 
@@ -44,7 +48,8 @@ The proofs don't show that nothing panics, or how long anything takes. Overflows
 - Proved (ledger.stet): moving a passenger only changes the counts of a train that they get on or off. Getting on adds just one to its On, and getting off just one to its Off. Both start at 0, and are never below it.
 - Proved (traffic.stet, passengers.stet): nobody is aboard a train that has yet to leave its first stop, and someone who's riding through a stop keeps their place. As the clock runs, no count goes down until its train is a day old.
 - Proved (traffic.stet, timetable.stet): when the timetable changes, a shifted train moves just as far as its dial's hand has, and each one that's still under way keeps both of its counts. A closed line's are cleared, a new line has none, and nor has a train that has yet to start.
-- Only tested: that no line takes as long as a day, that the table shows each train's own counts, and, against a conductor on each train (conductors.tests), that the ledger is told of no moves but those that people make.
+- Proved (scene/world.stet): rebuilding the scene after a lost GPU changes no passenger and no count.
+- Only tested: that the page does rebuild it, that Undo takes each hand back, that no line takes as long as a day, that the table shows each train's own counts, and, against a conductor on each train (conductors.tests), that the ledger is told of no moves but those that people make.
 
 **A suggested shift never increases the total planned journey time.**
 - Proved (advice.stet): a suggestion lowers the total by just what it says, and none of the line's 60 shifts would do better. There's no suggestion only if no shift would help.
@@ -53,7 +58,7 @@ The proofs don't show that nothing panics, or how long anything takes. Overflows
 - Proved (advice.stet): no shift changes who has a way to go, so none lowers the total by stranding someone.
 - Only tested: the rest of the score, such as its averages and its count of those with no way to go, and that the page takes a suggestion, or drops it if the timetable changed while it was being worked out.
 
-All that's shown is only tested. site/src/app.tests opens the page with a GPU, and looks in the picture for the land, tracks, clocks, trains, crowds and contours. That GPU is drawn in software, so the frame rate on a real one hasn't been measured.
+All that's shown is only tested, as are the controls and saving. site/src/app.tests opens the page with a GPU, and looks in the picture for the land, tracks, clocks, trains, crowds and contours. That GPU is drawn in software, so the frame rate on a real one hasn't been measured.
 
 ## The code
 site/src/scene draws the map, starting from world.stet. Once a minute the CPU says which spot each passenger belongs in, and the GPU walks them there. site/src/ui has the page's state and controls.
