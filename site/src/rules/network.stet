@@ -37,6 +37,7 @@ fn Line.with_shift(self, shift: Minute) -> Line {
 
 pub type Network { pub readonly lines: List<Line> }
   // No two lines have the same color.
+  // allow(slow-guard): there are only ten colors, so an eleventh line fails at once.
   claim every later in 0..@lines.size {
     every earlier in 0..later { @lines[earlier].livery != @lines[later].livery }
   }

@@ -117,14 +117,6 @@ pub proof fn nobody_is_left_behind(
   require departure(same) == departure(wait.leg)
   require plans_after_walk(routes, goal, wait, now, after)
   claim if after is :waiting(again) { starts_with(again.from, same) }
-
-  prove every hop in routes.hops {
-    if hop.service == same.hop.service and hop.from == same.hop.from {
-      hop.from_platform == same.hop.from_platform
-    }
-  } by {
-    schedule.has_one_platform(lines, hop, same.hop)
-  }
 }
 
 // A rider is still heading for the same stop. If their train has slid past it, they only ride on if

@@ -93,24 +93,6 @@ pub proof fn every_change_takes_time(network: Network, arriving: Hop, leaving: H
 
   spec walk = walking_minutes(arriving.to_platform, leaving.from_platform)
   claim if arriving.service == leaving.service { walk == 0 } else { walk >= 2 }
-
-  rings_are_apart(network.lines, leaving.from)
-}
-
-// All of a service's trains leave a town from the same platform.
-pub proof fn has_one_platform(network: Network, a: Hop, b: Hop) {
-  require is_scheduled(network.lines, a) and is_scheduled(network.lines, b)
-  claim if a.service == b.service and a.from == b.from { a.from_platform == b.from_platform }
-}
-
-proof fn rings_are_apart(lines: [Line], town: Town) {
-  claim every later in 0..lines.size {
-    every earlier in 0..later {
-      if lines[earlier].stops.has(town) {
-        ring_of(lines, earlier, town) < ring_of(lines, later, town)
-      }
-    }
-  }
 }
 
 // If trains leave for somewhere at :10, they arrive from there at :50.

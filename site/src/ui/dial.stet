@@ -21,8 +21,8 @@ table key_step(key: Str) -> Int? {
   else                       => none
 }
 
-// A tap on a small dial only selects its line. The focus doesn't, since Tab passes the other dials on
-// its way to that line's card. The children are drawn behind the face.
+// A tap on a small dial only selects its line. The focus doesn't, since Tab passes the other dials
+// on its way to that line's card. The children are drawn behind the face.
 pub view Dial(line: Line, is_large: Bool = false, children: view()) {
   var pointers = gestures.Pointers()
   var is_turning = false
