@@ -1,16 +1,9 @@
 import random
-import test_tabs { BrowserTab, css }
-import ../scene/lens { center_of }
-import ../viewing { open_map, point_at }
+import test_tabs { BrowserTab, css, open_tab }
+import ../scene/lens { center_of, region_middle, region_size }
+import ../viewing { open_map }
 
 with test_tabs
-
-// These tests don't look at the picture.
-fn open_undrawn() -> BrowserTab {
-  tab = open_map()
-  tab.set_gpu_drawing(false)
-  tab
-}
 
 fn is_in_view(tab: BrowserTab, town: Town) -> Bool {
   (name, map) =
@@ -20,7 +13,8 @@ fn is_in_view(tab: BrowserTab, town: Town) -> Bool {
 
 test "the arrow keys bring the far corners into view, close up" {
   set_time_limit(12m)
-  tab = open_undrawn()
+  tab = open_map()
+  tab.set_gpu_drawing(false)
   for _ in 0..2 { tab.click("Zoom in") }
   expect not is_in_view(tab, :saltings)
   for key in List.filled(16, "left") + List.filled(8, "up") { tab.press_in(css("canvas"), key) }
@@ -29,12 +23,25 @@ test "the arrow keys bring the far corners into view, close up" {
   expect is_in_view(tab, :zennet) and not is_in_view(tab, :saltings)
 }
 
+// With no GPU, steps are much quicker, and the region is fitted to 960 by 600 pixels. It's dragged
+// down, from under the notice that says so.
+fn open_without_gpu() -> BrowserTab {
+  tab = open_tab("/")
+  tab.resize(1300, 900)
+  tab.point_at(css("canvas"), 20.0, 400.0)
+  tab.pointer_down()
+  tab.point_at(css("canvas"), 20.0, 500.0)
+  tab.pointer_up()
+  tab
+}
+
 // Drags in a straight line, in this many moves of the pointer, and gives the stops that are drawn.
 fn stroke(tab: BrowserTab, from: Town, to: Town, moves: Int) -> Text {
   tab.click("Draw a line")
   for done in 0..=moves {
     at = center_of(from).mix(center_of(to), F32(done) / F32(moves))
-    point_at(tab, F64(at.x), F64(at.y))
+    pixel = (at - region_middle) * (600 / region_size.y)
+    tab.point_at(css("canvas"), 480.0 + F64(pixel.x), 400.0 + F64(pixel.y))
     if done == 0 { tab.pointer_down() }
   }
 
@@ -46,13 +53,13 @@ fn stroke(tab: BrowserTab, from: Town, to: Town, moves: Int) -> Text {
 
 test "a quick stroke calls at the towns that it goes through" {
   set_time_limit(12m)
-  expect stroke(open_undrawn(), :eskby, :brightling, 1)
+  expect stroke(open_without_gpu(), :eskby, :brightling, 1)
     == "Eskby – Juniper – Averne – Hollin – Brightling"
 }
 
 test "a stroke draws the same line, however many moves it comes in" {
   set_time_limit(12m)
-  tab = open_undrawn()
+  tab = open_without_gpu()
   var rng = random.new(1)
   for _ in 0..8 {
     [from, to] = rng.sample(Town.all, 2) else panic("there aren't two towns")
