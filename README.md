@@ -24,6 +24,7 @@ The average journey starts at 90.9 minutes. Shifts alone can bring it under 80.
 - When the timetable changes, people who are waiting plan again at once, and riders do so at the stop that they were heading for. A shifted train slides along its line with its riders. If its line has closed, or it now has yet to start, they're put back at their last stop.
 - A train moves just as far as its dial's hand does, so Undo takes it back to its own time, however long the drag was, and Start over unwinds every turn. Any other hand that jumps to a minute goes the short way round, or forward if it's just half a turn.
 - The table under the dial counts who got on and off each train. A shifted train keeps its own counts, even if it's empty. One that has yet to leave its first stop shows 0, 0, 0, so putting it off until after now starts them afresh.
+- A train's counts are forgotten once it's empty and a day old, even if it's many turns of a dial that made it so. Undo then brings it back with 0, 0, 0.
 - Closing a line ends its counts. A line that's newly drawn, or brought back by Undo, starts from 0, 0, 0.
 - The map takes up changes once a frame, so one that's undone within a frame moves nobody and changes no count. If the browser takes the GPU away, the clock and the passengers stand still until it's back.
 - The lines and their dials are saved in the browser, and are the same in every tab. A reload starts the clock and the passengers afresh, and empties Undo. So as not to erase another tab's work, a change there empties Undo too.

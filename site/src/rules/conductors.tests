@@ -58,6 +58,11 @@ fn Watched.pass_minute(edit self) {
       @counts.get_or_insert(run, Tally {}).boarded += 1
     }
   }
+
+  // An empty train's counts go once it's a day old, which it can also become by many turns of a
+  // dial.
+  yesterday = (@traffic.now / 60 - 24) * 60
+  @counts.retain((run, tally) => run.starts >= yesterday or tally.load() > 0)
 }
 
 fn Watched.adopt(edit self, panel: Panel) {
@@ -122,12 +127,7 @@ fn Step.apply(self, edit history: List<Panel>, scale: Scale) {
   history.push(panel)
 }
 
-test "whatever the user does, each train's counts are those of its own conductor" (
-  seed: u32,
-  steps: [Step; 12],
-) {
-  set_time_limit(120s)
-  scale = each(Scale.all)
+fn expect_conductors_agree(scale: Scale, seed: u32, steps: [Step]) {
   lines = samples.random_network(scale, seed)
   panel = Panel { lines, hands: Map.of(lines.lines, line => (line.livery, Int(line.shift))) }
   var history: List<Panel> = [panel]
@@ -143,4 +143,20 @@ test "whatever the user does, each train's counts are those of its own conductor
     for _ in 0..minutes { watched.pass_minute() }
     watched.expect_same_counts()
   }
+}
+
+test "whatever the user does, each train's counts are those of its own conductor" (
+  seed: u32,
+  steps: [Step; 12],
+) {
+  set_time_limit(120s)
+  expect_conductors_agree(each(Scale.all), seed, steps)
+}
+
+test "a train that's wound back until it's a day old is forgotten" {
+  expect_conductors_agree(:full, 0, List.filled(10, Step {
+    change: :drag(85),
+    line: 1,
+    minutes: 18,
+  }))
 }
