@@ -1,5 +1,8 @@
+import ../ui/format { time_of_day }
+import ./demand
 import ./ledger { Place, Tally }
 import ./network { Minute }
+import ./opening
 import ./region { Town }
 import ./samples { Scale }
 import ./timetable { Leg, Position, Service, Train, entrance_minutes }
@@ -303,4 +306,106 @@ test "whichever line closes or comes back, nobody is moved to another line's pla
       expect again.leg.departs() >= again.from.time + 2
     }
   }
+}
+
+// ## Riders on the opening lines
+
+// The page's clock starts at 07:50, when the trains have been running for four hours.
+fn opening_traffic(hour: Int, minute: Minute) -> Traffic {
+  var traffic = Traffic(opening.lines(), demand.errands(), 3 * 60 + 50)
+  traffic.run_until(hour * 60 + minute)
+  traffic
+}
+
+fn riders(traffic: Traffic, train: Train, goal: Town) -> List<Int> {
+  List
+    .filled_by(traffic.trips.size, passenger => passenger)
+    .filter(i => traffic.ledger.places[i].train() == train and traffic.trips[i].goal == goal)
+}
+
+fn back(livery: network.Livery, hour: Int) -> Train {
+  Train { service: Service { livery, direction: :back }, hour }
+}
+
+// Each time that some people get on or off a train, until they arrive. They must keep together.
+fn diary(start: Traffic, party: [Int]) -> List<Text> {
+  var traffic = start, entries = List<Text>()
+  (first, trip) = (party[0], start.trips[party[0]])
+  while traffic.trips[first] == trip {
+    before = copy traffic.ledger.places[first]
+    traffic.run_until(traffic.now + 1)
+    (after, time) = (traffic.ledger.places[first], time_of_day(traffic.now))
+    expect party.all(other => traffic.ledger.places[other] == after)
+    if before.train() == after.train() { continue }
+    entries.push(match after {
+      :riding(leg) => "{time} on {leg.hop.service.livery.title}"
+      :waiting(wait) => "{time} off at {wait.from.town.title}"
+      :in_town(town) => "{time} in {town.title}"
+    })
+  }
+
+  entries
+}
+
+test "riders step across from a train that's standing, when another line is shifted" {
+  var traffic = opening_traffic(8, 0)
+  party = riders(traffic, back(:blue, 7), :pellam)
+  traffic.adopt(traffic.lines.with_shift(:teal, 59))
+  expect party.size == 127 and riders(traffic, back(:blue, 7), :pellam) == party
+  expect diary(traffic, party) == [
+    "08:01 off at Averne",
+    "08:03 on Gold",
+    "08:26 off at Fennick",
+    "08:33 on Teal",
+    "08:46 in Pellam",
+  ]
+}
+
+test "riders get off at a stop that their train has slid back to" {
+  var traffic = opening_traffic(7, 51)
+  traffic.adopt(traffic.lines.with_shift(:gold, 36))
+  party = riders(traffic, outward(:gold, 7), :brightling)
+  expect party.size == 175
+  expect diary(traffic, party) == ["07:53 off at Corvale", "08:09 on Green", "08:36 in Brightling"]
+
+  others = riders(traffic, outward(:gold, 7), :galemouth)
+  expect others.size == 203 and diary(traffic, others).last() == "09:06 in Galemouth"
+}
+
+test "riders get off a standing train for one that's been put off" {
+  var traffic = opening_traffic(7, 51)
+  traffic.adopt(traffic.lines.with_shift(:gold, 36))
+  party = riders(traffic, back(:teal, 7), :larkfield)
+  expect party.size == 26
+  expect diary(traffic, party) == [
+    "07:52 off at Fennick",
+    "08:14 on Gold",
+    "09:04 off at Corvale",
+    "09:09 on Green",
+    "09:22 in Larkfield",
+  ]
+}
+
+test "riders go back the other way from a stop that their train has slid back to" {
+  var traffic = opening_traffic(7, 51)
+  traffic.adopt(traffic.lines.with_shift(:red, 46))
+  party = riders(traffic, back(:red, 7), :fennick)
+  expect party.size == 214
+  expect diary(traffic, party) == [
+    "07:59 off at Juniper",
+    "08:01 on Red",
+    "08:14 off at Eskby",
+    "08:20 on Teal",
+    "08:50 in Fennick",
+  ]
+}
+
+test "riders who were slid past their change still make it, once the turn is undone" {
+  var traffic = opening_traffic(7, 51)
+  party = riders(traffic, back(:red, 6), :larkfield)
+  with_no_turn = diary(traffic, party)
+  expect party.size == 72 and with_no_turn.last() == "09:22 in Larkfield"
+  traffic.adopt(traffic.lines.with_shift(:red, 21))
+  traffic.adopt(opening.lines())
+  expect diary(traffic, party) == with_no_turn
 }
