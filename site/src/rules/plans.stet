@@ -5,7 +5,7 @@ import ./network { Network }
 import ./planner { Planner }
 import ./region { Town }
 import ./schedule { is_same_track, is_timetable, is_under_way }
-import ./timetable { Leg, Platform, Position, walking_minutes }
+import ./timetable { Hop, Leg, Platform, Position, Train, walking_minutes }
 
 // When someone who's in a place until some time can be at their goal, if there's a way.
 pub spec fn planned_arrival(routes: Planner, goal: Town, place: Place, until: Int) -> Int? {
@@ -141,5 +141,40 @@ pub spec fn slides_with_train(
           and later.train() == leg.train()
           and routes.earliest_by(later, goal) == routes.earliest_by(shifted, goal)
       }
+  }
+}
+
+// Whether the train has yet to reach the end of this leg, or stands there and leaves after this
+// minute.
+pub spec fn can_get_off(hops: [Hop], leg: Leg, now: Int) -> Bool {
+  arrival(leg) > now or any next in hops {
+    next.service == leg.hop.service and next.from == leg.hop.to and leg.hour * 60 + next.departs > now
+  }
+}
+
+// When someone who's free to get off at the end of this leg can be at their goal. That's no sooner
+// than the next minute.
+pub spec fn arrival_from_stop(routes: Planner, goal: Town, leg: Leg, now: Int) -> Int? {
+  time = max(arrival(leg), now + 1)
+  if leg.hop.to == goal { return time }
+  routes.earliest(leg.hop.to, leg.hop.to_platform, time, goal)
+}
+
+// Whether no stop where a train is standing, or has yet to call, gets its riders to their goal
+// before this.
+pub spec fn no_stop_is_quicker(
+  routes: Planner,
+  goal: Town,
+  train: Train,
+  now: Int,
+  planned: Int?,
+) -> Bool {
+  every hop in routes.hops {
+    leg = Leg { hop, hour: train.hour }
+    if hop.service == train.service
+        and can_get_off(routes.hops, leg, now)
+        and arrival_from_stop(routes, goal, leg, now) is some(could) {
+      planned is some(arrives) and arrives <= could
+    }
   }
 }

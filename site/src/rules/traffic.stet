@@ -7,7 +7,8 @@ import ./passengers {
 }
 import ./planner { Planner }
 import ./plans {
-  arrives_after_leaving, follows_plan, planned_arrival, plans_after_walk, slides_with_train,
+  arrives_after_leaving, follows_plan, no_stop_is_quicker, planned_arrival, plans_after_walk,
+  slides_with_train,
 }
 import ./schedule { is_timetable, is_under_way }
 import ./timetable { Direction, Service, Train }
@@ -226,6 +227,13 @@ pub fn Traffic.adopt(edit self, lines: Network) {
           @ledger.places[i],
           @due[i],
         )
+    }
+  }
+
+  // No rider will arrive later than they could by getting off where their train is, or on its way.
+  claim every i, place in @ledger.places {
+    if place.train() is some(train) {
+      no_stop_is_quicker(@routes, @trips[i].goal, train, @now, @planned(i))
     }
   }
 

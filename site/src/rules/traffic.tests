@@ -308,6 +308,56 @@ test "whichever line closes or comes back, nobody is moved to another line's pla
   }
 }
 
+// ## Where riders get off
+
+// The soonest that a rider can arrive, by trying each stop where their train is standing or has yet
+// to call.
+fn best_by_any_stop(traffic: Traffic, routes: Planner, passenger: Int) -> Int? {
+  (train, goal) = (try traffic.ledger.places[passenger].train(), traffic.trips[passenger].goal)
+  legs = routes.hops
+    .filter(hop => hop.service == train.service)
+    .map(hop => Leg { hop, hour: train.hour })
+  var arrivals = List<Int>()
+  for i, leg in legs {
+    last_chance = legs.get(i + 1)?.departs() else leg.arrives()
+    if last_chance <= traffic.now { continue }
+    off = Position { ..leg.end(), time: max(leg.arrives(), traffic.now + 1) }
+    arrivals.push(
+      if off.town == goal { off.time } else { routes.choose(off, goal)?.arrives else continue }
+    )
+  }
+
+  arrivals.min()
+}
+
+// Some minutes pass, or none, and then one of the dials is turned.
+data Turn { minutes: Minute?, line: u8, shift: Minute }
+
+test "whichever dials turn, no rider arrives later than they could by getting off on the way" (
+  seed: u32,
+  turns: [Turn; 3],
+) {
+  scale = each(Scale.all)
+  var lines = samples.random_network(scale, seed)
+  var traffic = Traffic(lines, samples.errands(scale), 0)
+  traffic.run_until(180)
+  for turn in turns {
+    traffic.run_until(traffic.now + (turn.minutes else 0))
+    lines = lines.with_shift(lines.lines[turn.line % lines.lines.size].livery, turn.shift)
+    traffic.adopt(lines)
+  }
+
+  routes = Planner(timetable.hops(lines))
+  deadlines = List.filled_by(traffic.trips.size, i => best_by_any_stop(traffic, routes, i))
+  trips = copy traffic.trips
+  for time in Set.of(deadlines.filter_map(it => it).sorted()) {
+    traffic.run_until(time)
+    for i, deadline in deadlines {
+      if deadline == time { expect traffic.trips[i].sets_out > trips[i].sets_out }
+    }
+  }
+}
+
 // ## Riders on the opening lines
 
 // The page's clock starts at 07:50, when the trains have been running for four hours.
