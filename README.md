@@ -12,16 +12,17 @@ A made-up region at dusk, drawn by WebGPU. Its trains repeat every hour, and eac
 
 The average journey starts at 90.9 minutes. Shifts alone can bring it under 80.
 
-## Open questions
-- **Should a rider be able to get off at a stop that their train has slid back to?** When the timetable changes, riders plan again at the stop that they were heading for, even if their train is standing at an earlier one, or now has yet to reach it. So they can sit through a quicker connection, and the claims allow that. At 07:51, putting Gold off by 20 minutes does it to 404 people, for up to 53 minutes. They could plan again at their train's next stop, but then some would get off at a station further back than where they got on. The score and Best shift are the same either way.
-- **Should a change ever take longer than coming in from the street?** Across four rings or more, it takes four to six minutes, while leaving a station takes none and coming in takes three. Nobody plans to go out and back in. A change could be limited to three minutes, or the way in could lengthen with the rings. The opening lines have no such station.
-
 ## How the railway works
 - A dial sets the minute at which trains leave a line's first stop. The way back mirrors the way out about the top of the hour, as in Switzerland, so it shifts the opposite way.
-- Each line has a ring of its own at a station. A change takes two minutes, and one more for every two rings that it crosses. Coming in from the street takes three. When a line closes, the rings outside it move in, and the people on their platforms go with them.
+- Each line has a ring of its own at a station. A change takes two minutes, and one more for every two rings that it crosses. Coming in from the street takes three, so a change across four rings or more takes longer than that. It's the price of piling lines into one station, and nobody leaves a station in order to change. When a line closes, the rings outside it move in, and the people on their platforms go with them.
 - Passengers go back and forth on 10,000 fixed errands, ten to each. Trains are never full.
 - A journey's time runs from when someone is ready to leave, so it includes the wait for the first train. The total counts each passenger once in each direction, and leaves out those who have no way to go. The page says how many they are.
-- When the timetable changes, people who are waiting plan again at once, and riders do so at the stop that they were heading for. A shifted train slides along its line with its riders. If its line has closed, or it now has yet to start, they're put back at their last stop.
+- When the timetable changes, people who are waiting plan again at once. A shifted train slides along its line with its riders, and riders on every line plan again from where their train now is:
+  - If it's standing at a stop, and leaves after this minute, they can get off there in the next minute.
+  - They can get off at any stop that it has yet to reach, even the one where they got on, or an earlier one.
+  - If it has slid past their stop, they're set down there in the next minute, unless staying aboard is as quick. Their stop is the one in their latest plan, even if the clock hasn't moved since they made it.
+  - Getting off takes the usual walk and adds one to Off. Nobody gets off in these ways while the clock is paused.
+  - If their line has closed, or their train now has yet to start, they're put back at their last stop. Sliding back doesn't change which that is, until they ride through another.
 - A train moves just as far as its dial's hand does, so Undo takes it back to its own time, however long the drag was, and Start over unwinds every turn. Any other hand that jumps to a minute goes the short way round, or forward if it's just half a turn.
 - The table under the dial counts who got on and off each train. A shifted train keeps its own counts, even if it's empty. One that has yet to leave its first stop shows 0, 0, 0, so putting it off until after now starts them afresh.
 - A train's counts are forgotten once it's empty and a day old, even if it's many turns of a dial that made it so. Undo then brings it back with 0, 0, 0.
@@ -39,7 +40,8 @@ The proofs don't show that nothing panics, or how long anything takes. Overflows
 - Proved, for any timetable (planner.stet): a plan uses only the timetable's trains, leaves time for every walk, and ends at its goal. No such journey arrives earlier, and there's a plan whenever there's a journey. The search always ends, and so does reading a plan from it.
 - Proved (traffic.stet): everyone in a station is waiting for a train of the present timetable that they can catch, and that gets them to their goal soonest from where they last chose. Every rider is on one of its trains.
 - Proved (traffic.stet, passengers.stet): everyone arrives in the very minute that they planned, when they were ready to leave or at the last change of timetable. Nobody skips a walk, or boards a train that they weren't waiting for. Bringing everyone up to date always ends.
-- Proved (traffic.stet): a change of timetable changes nobody's goal, and each passenger plans again from where they are, as is said above. Someone who has begun a walk finishes it first. If a train slides past a rider's stop, it only carries them on if that's as quick. Otherwise they plan from that stop in the next minute.
+- Proved (traffic.stet): a change of timetable changes nobody's goal, and each passenger plans again from where they are, as is said above. Someone who has begun a walk finishes it first.
+- Proved (traffic.stet, exits.stet): after any change of timetable, no rider arrives later than they could by getting off at a stop where their train is standing, or has yet to call. The change itself takes nobody off a train that's still under way. If a train slides past a rider's stop, they're only set down there if that's quicker than staying aboard.
 - Proved (plans.stet): whatever happens to the other lines, someone who has set off for a platform can still catch their train, if it leaves when it did and they still have a way to their goal.
 - Proved (scene/world.stet, scene/spots.stet): after each frame, the passengers are on the lines and at the minute that the map was given. The spot that's worked out for each one is in their own town, on their own train, or in the crowd for it.
 - Only tested: that the page gives the map its lines and its clock, that a frame which skips minutes leaves everyone just where single minutes would, and that the GPU is sent the spots and walks people to them.

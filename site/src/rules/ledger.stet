@@ -7,15 +7,17 @@ part proofs/ledger
 // Someone who's in a station, and where and when they start walking to the leg's platform.
 pub data Wait { leg: Leg, from: Position }
 
-pub type Place = in_town(Town) | waiting(Wait) | riding(Leg)
+// A rider's last stop is where they'd be put back. That's where their leg starts, unless their
+// train has slid back from there.
+pub type Place = in_town(Town) | waiting(Wait) | riding(leg: Leg, last_stop: Town)
 
 pub fn Place.train(self) -> Train? {
   claim match self {
-    :riding(leg) => result == Train { service: leg.hop.service, hour: leg.hour }
+    :riding(leg, _) => result == Train { service: leg.hop.service, hour: leg.hour }
     :in_town(_) | :waiting(_) => result is none
   }
 
-  if self is :riding(leg) { leg.train() } else { none }
+  if self is :riding(leg, _) { leg.train() } else { none }
 }
 
 pub data Tally { boarded: Int = 0, alighted: Int = 0 }
@@ -80,9 +82,10 @@ pub spec fn is_renumbered(before: Train, after: Train, hours: Map<Service, Int>)
 }
 
 pub spec fn stays_put(before: Place, after: Place, hours: Map<Service, Int>) -> Bool {
-  :riding(leg) = before else return after == before
-  after is :riding(other)
+  :riding(leg, last_stop) = before else return after == before
+  after is :riding(other, stop)
     and other.hop == leg.hop
+    and stop == last_stop
     and is_renumbered(leg.train(), other.train(), hours)
 }
 
@@ -103,7 +106,7 @@ pub fn Ledger.renumber(edit self, hours: Map<Service, Int>) {
     invariant every j in 0..i { stays_put((old @places)[j], @places[j], hours) }
     invariant every j in i..@places.size { @places[j] == (old @places)[j] }
 
-    if edit @places[i] is :riding(leg) { leg.hour += hours.get(leg.hop.service) else 0 }
+    if edit @places[i] is :riding(leg, _) { leg.hour += hours.get(leg.hop.service) else 0 }
   }
 
   var moved = Map<Train, Tally>()

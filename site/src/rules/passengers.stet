@@ -1,12 +1,15 @@
 // What one passenger does next, as time passes or when the timetable changes.
+import ./exits { Exits, are_best }
 import ./journey { arrival }
 import ./ledger { Place, Wait }
 import ./network { Minute }
 import ./planner { Planner }
 import ./plans {
-  follows_plan, is_one_move, planned_arrival, plans_after_walk, plans_from, slides_with_train,
+  follows_plan, is_one_move, is_own_stop, last_stop_on, misses_no_stop, picks_stop, planned_arrival,
+  plans_after_walk, plans_from, slides_with_train,
 }
 import ./region { Town }
+import ./schedule { is_under_way }
 import ./timetable { Leg, Position, entrance_minutes, walking_minutes }
 
 // The journey that a passenger is on, or will make next. They're ready to leave at `sets_out`.
@@ -46,19 +49,19 @@ pub fn move_on(routes: Planner, passenger: Size, edit trip: Trip, place: Place, 
   }
 
   // A rider only goes into town if they've arrived, or have no way on.
-  claim if place is :riding(_) and result.place is :in_town(_) {
+  claim if place is :riding(_, _) and result.place is :in_town(_) {
     planned == time or planned is none
   }
 
   // Time passes within two moves, so nobody can hold up the clock.
   claim result.until > time
-    or (result.until == time and place is :riding(_) and result.place is :waiting(_))
+    or (result.until == time and place is :riding(_, _) and result.place is :waiting(_))
 
   match place {
     :in_town(town) => set_out(routes, passenger, trip.goal, Position { town, time })
     :waiting(wait) => ride(wait.leg)
-    :riding(leg) if leg.hop.to == trip.goal => finish(passenger, edit trip, time)
-    :riding(leg) => reach_stop(routes, trip.goal, leg, time)
+    :riding(leg, _) if leg.hop.to == trip.goal => finish(passenger, edit trip, time)
+    :riding(leg, last_stop) => reach_stop(routes, trip.goal, leg, last_stop, time)
   }
 }
 
@@ -82,9 +85,10 @@ fn set_out(routes: Planner, passenger: Size, goal: Town, at: Position) -> Stay {
   in_town(at.town, leaves_town)
 }
 
-fn reach_stop(routes: Planner, goal: Town, leg: Leg, time: Int) -> Stay {
-  proved require leg.hop.to != goal and follows_plan(routes, goal, :riding(leg), time, time)
-  claim keeps_plan(routes, goal, :riding(leg), time, result)
+fn reach_stop(routes: Planner, goal: Town, leg: Leg, last_stop: Town, time: Int) -> Stay {
+  proved require leg.hop.to != goal
+    and follows_plan(routes, goal, :riding(leg, last_stop), time, time)
+  claim keeps_plan(routes, goal, :riding(leg, last_stop), time, result)
   claim result.until > time or (result.until == time and result.place is :waiting(_))
 
   proof planner.waiting_opens_no_way(routes, leg.hop.to, leg.hop.to_platform, goal, time, time + 1)
@@ -106,7 +110,9 @@ fn wait_for(leg: Leg, from: Position) -> Stay {
   Stay { place: :waiting(Wait { leg, from }), until: leg.departs() }
 }
 
-fn ride(leg: Leg) -> Stay { Stay { place: :riding(leg), until: leg.arrives() } }
+fn ride(leg: Leg) -> Stay {
+  Stay { place: :riding(leg, leg.hop.from), until: leg.arrives() }
+}
 
 // Someone who has no way on goes into town until there is one.
 pub fn strand(town: Town, now: Int) -> Stay { in_town(town, now + 1) }
@@ -116,6 +122,7 @@ pub fn strand(town: Town, now: Int) -> Stay { in_town(town, now + 1) }
 // Someone who's sent into town looks for a train again in the next minute.
 spec fn is_up_to_date(routes: Planner, goal: Town, stay: Stay, now: Int) -> Bool {
   follows_plan(routes, goal, stay.place, stay.until, now)
+    and misses_no_stop(routes, goal, stay.place, stay.until, now)
     and if stay.place is :in_town(_) { stay.until == now + 1 } else { stay.until > now }
 }
 
@@ -146,26 +153,36 @@ fn choose_again(routes: Planner, goal: Town, at: Position, now: Int) -> Stay {
   wait_for(leg, at)
 }
 
-// A shift slides a train along its line with its riders, but never carries them past their stop.
-// If the train now has yet to start, they're put back at the last one.
-pub fn move_with_train(routes: Planner, goal: Town, before: Leg, now: Int) -> Stay {
-  proved require before.hop.from != goal
-  claim slides_with_train(routes, goal, before, now, result.place)
+// A shift slides a train along its line with its riders. If the train now has yet to start, they're
+// put back at their last stop.
+pub fn move_with_train(
+  routes: Planner,
+  edit known: Exits,
+  goal: Town,
+  before: Leg,
+  last_stop: Town,
+  now: Int,
+) -> Stay {
+  proved require last_stop != goal and are_best(routes, now, known)
+  claim slides_with_train(routes, goal, before, last_stop, now, result.place)
   claim terminates
-  claim is_up_to_date(routes, goal, result, now)
+  claim is_up_to_date(routes, goal, result, now) and are_best(routes, now, known)
   claim if before.train().has_started(routes.hops, now) {
     result.place.train() == before.train()
   } else {
-    result.place is not :riding(_)
+    result.place is not :riding(_, _)
   }
 
-  var leg = before.shifted_to(routes.hops) else panic("a shift changed the line's stops")
+  shifted = before.shifted_to(routes.hops) else panic("a shift changed the line's stops")
+  var leg = shifted
   if not leg.train().has_started(routes.hops, now) {
-    at = Position { town: leg.hop.from, platform: leg.hop.from_platform, time: now + 1 }
-    return choose_again(routes, goal, at, now)
+    platform = routes.find_platform(last_stop, leg.hop.from_platform)
+    return choose_again(routes, goal, Position { town: last_stop, platform, time: now + 1 }, now)
   }
 
+  // It carries them past the stops that they'd have sat through.
   while leg.arrives() <= now and leg.hop.to != goal {
+    invariant is_own_stop(routes, goal, shifted, now, leg)
     decreases now - arrival(leg)
 
     next = routes.choose(leg.end(), goal)?.leg else break
@@ -173,5 +190,30 @@ pub fn move_with_train(routes: Planner, goal: Town, before: Leg, now: Int) -> St
     leg = next
   }
 
-  Stay { place: :riding(leg), until: max(leg.arrives(), now + 1) }
+  ride_again(routes, edit known, goal, leg, last_stop, now)
+}
+
+// A rider plans again from where their train is. They stay on it at least until the next minute.
+pub fn ride_again(
+  routes: Planner,
+  edit known: Exits,
+  goal: Town,
+  own: Leg,
+  last_stop: Town,
+  now: Int,
+) -> Stay {
+  proved require last_stop != goal and are_best(routes, now, known)
+  proved require routes.hops.has(own.hop)
+    and is_under_way(routes.hops, own.hop.service, own.hour, now)
+  claim result.place is :riding(leg, stop)
+    and picks_stop(routes, goal, own, now, leg)
+    and stop == last_stop_on(routes.hops, goal, leg, last_stop)
+  claim is_up_to_date(routes, goal, result, now) and are_best(routes, now, known)
+
+  leg = exits.pick(routes, edit known, goal, own, now)
+  keeps_last_stop = leg.hop.from == last_stop
+    or leg.hop.from == goal
+    or routes.leaves_after(leg.train(), last_stop, leg.departs())
+  place = Place.riding(leg, if keeps_last_stop { last_stop } else { leg.hop.from })
+  Stay { place, until: max(leg.arrives(), now + 1) }
 }

@@ -4,8 +4,8 @@
 // that hop in hour 0 can be at the goal. Any journey is then read off a station's departure board.
 import ./journey { arrival, connects, departure, final_arrival, is_chain, is_journey, starts_with }
 import ./region { Town }
-import ./schedule { has_tracks_of, is_same_track }
-import ./timetable { Hop, Leg, Platform, Position, walking_minutes }
+import ./schedule { has_tracks_of, is_same_track, is_yet_to_leave }
+import ./timetable { Hop, Leg, Platform, Position, Train, walking_minutes }
 
 part proofs/planner
 part proofs/reach
@@ -178,6 +178,16 @@ pub fn Planner.find_platform(self, town: Town, earlier: Platform) -> Platform {
   }
 
   earlier
+}
+
+// Whether a train leaves this town after some time.
+pub fn Planner.leaves_after(self, train: Train, town: Town, time: Int) -> Bool {
+  claim result == is_yet_to_leave(@hops, train, town, time)
+
+  @boards[Int(town)].any(
+    i => @hops[i].service == train.service
+      and Leg { hop: @hops[i], hour: train.hour }.departs() > time
+  )
 }
 
 // The train to take next. Passengers ask this when they set out, and again at every stop.

@@ -4,7 +4,7 @@ import ./ledger { Place, Wait }
 import ./network { Network }
 import ./planner { Planner }
 import ./region { Town }
-import ./schedule { is_same_track, is_timetable, is_under_way }
+import ./schedule { is_same_track, is_timetable, is_under_way, is_yet_to_leave }
 import ./timetable { Hop, Leg, Platform, Position, Train, walking_minutes }
 
 // When someone who's in a place until some time can be at their goal, if there's a way.
@@ -12,8 +12,8 @@ pub spec fn planned_arrival(routes: Planner, goal: Town, place: Place, until: In
   match place {
     :in_town(town) => routes.earliest(town, none, until, goal)
     :waiting(wait) => routes.earliest(wait.from.town, wait.from.platform, wait.from.time, goal)
-    :riding(leg) if leg.hop.to == goal => until
-    :riding(leg) => routes.earliest(leg.hop.to, leg.hop.to_platform, until, goal)
+    :riding(leg, _) if leg.hop.to == goal => until
+    :riding(leg, _) => routes.earliest(leg.hop.to, leg.hop.to_platform, until, goal)
   }
 }
 
@@ -29,8 +29,9 @@ pub spec fn follows_plan(routes: Planner, goal: Town, place: Place, until: Int, 
       and routes.earliest_by(wait.leg, goal) is some(arrives)
       and planned_arrival(routes, goal, place, until) == arrives
 
-    // A ride ends on time, or in the next minute if a shift has slid the train past its stop.
-    :riding(leg) => leg.hop.from != goal
+    // A ride ends on time, or in the next minute if the timetable changed with the train at its
+    // stop or past it.
+    :riding(leg, last_stop) => last_stop != goal
       and routes.hops.has(leg.hop)
       and is_under_way(routes.hops, leg.hop.service, leg.hour, now)
       and arrival(leg) <= until <= max(arrival(leg), now + 1)
@@ -47,12 +48,13 @@ pub spec fn is_one_move(before: Place, time: Int, after: Place) -> Bool {
   match (before, after) {
     (:in_town(town), :in_town(next)) => next == town
     (:in_town(town), :waiting(wait)) => is_at(wait.from, town, none, time)
-    (:waiting(wait), :riding(leg)) => leg == wait.leg
-    (:riding(leg), :riding(next)) =>
-      next.train() == leg.train() and next.hop.from == leg.hop.to and time <= departure(next)
-    (:riding(leg), :waiting(wait)) =>
+    (:waiting(wait), :riding(leg, last_stop)) => leg == wait.leg and last_stop == leg.hop.from
+    (:riding(leg, _), :riding(next, last_stop)) => next.train() == leg.train()
+      and next.hop.from == leg.hop.to == last_stop
+      and time <= departure(next)
+    (:riding(leg, _), :waiting(wait)) =>
       wait.leg.train() != leg.train() and is_at(wait.from, leg.hop.to, leg.hop.to_platform, time)
-    (:riding(leg), :in_town(town)) => town == leg.hop.to
+    (:riding(leg, _), :in_town(town)) => town == leg.hop.to
     else => false
   }
 }
@@ -60,7 +62,7 @@ pub spec fn is_one_move(before: Place, time: Int, after: Place) -> Bool {
 pub proof fn arrives_after_leaving(routes: Planner, goal: Town, place: Place, until: Int) {
   require follows_plan(routes, goal, place, until, until)
   claim if planned_arrival(routes, goal, place, until) is some(arrives) {
-    if place is :riding(leg) and leg.hop.to == goal { arrives == until } else { arrives > until }
+    if place is :riding(leg, _) and leg.hop.to == goal { arrives == until } else { arrives > until }
   }
 }
 
@@ -119,37 +121,10 @@ pub proof fn nobody_is_left_behind(
   claim if after is :waiting(again) { starts_with(again.from, same) }
 }
 
-// A rider is still heading for the same stop. If their train has slid past it, they only ride on if
-// that's as quick as getting off would have been. If it has yet to start, they're put back.
-pub spec fn slides_with_train(
-  routes: Planner,
-  goal: Town,
-  leg: Leg,
-  now: Int,
-  after: Place,
-) -> Bool {
-  any hop in routes.hops {
-    shifted = Leg { hop, hour: leg.hour }
-    hop.service == leg.hop.service
-      and is_same_track(hop, leg.hop)
-      and if not is_under_way(routes.hops, hop.service, leg.hour, now) {
-        plans_from(routes, goal, hop.from, hop.from_platform, now + 1, after)
-      } else if arrival(shifted) > now or hop.to == goal {
-        after == :riding(shifted)
-      } else {
-        after is :riding(later)
-          and later.train() == leg.train()
-          and routes.earliest_by(later, goal) == routes.earliest_by(shifted, goal)
-      }
-  }
-}
-
 // Whether the train has yet to reach the end of this leg, or stands there and leaves after this
 // minute.
 pub spec fn can_get_off(hops: [Hop], leg: Leg, now: Int) -> Bool {
-  arrival(leg) > now or any next in hops {
-    next.service == leg.hop.service and next.from == leg.hop.to and leg.hour * 60 + next.departs > now
-  }
+  arrival(leg) > now or is_yet_to_leave(hops, leg.train(), leg.hop.to, now)
 }
 
 // When someone who's free to get off at the end of this leg can be at their goal. That's no sooner
@@ -176,5 +151,75 @@ pub spec fn no_stop_is_quicker(
         and arrival_from_stop(routes, goal, leg, now) is some(could) {
       planned is some(arrives) and arrives <= could
     }
+  }
+}
+
+pub spec fn misses_no_stop(
+  routes: Planner,
+  goal: Town,
+  place: Place,
+  until: Int,
+  now: Int,
+) -> Bool {
+  train = place.train() else return true
+  no_stop_is_quicker(routes, goal, train, now, planned_arrival(routes, goal, place, until))
+}
+
+// Whether a rider who was heading for the end of `own` now plans well. They only head for another
+// stop if they can get off there, and it's quicker. But if their train has gone past their own,
+// they stay aboard unless being set down there is quicker.
+pub spec fn picks_stop(routes: Planner, goal: Town, own: Leg, now: Int, leg: Leg) -> Bool {
+  (before, after) =
+    (arrival_from_stop(routes, goal, own, now), arrival_from_stop(routes, goal, leg, now))
+  is_passed = not can_get_off(routes.hops, own, now)
+  if leg == own {
+    return if is_passed and before is some(arrives) {
+      no_stop_is_quicker(routes, goal, own.train(), now, arrives + 1)
+    }
+  }
+
+  leg.train() == own.train()
+    and can_get_off(routes.hops, leg, now)
+    and after is some(sooner)
+    and if before is some(arrives) { sooner < arrives or (is_passed and sooner == arrives) }
+}
+
+// A rider's last stop moves on with them, but not back. Nobody is put back at their goal.
+pub spec fn last_stop_on(hops: [Hop], goal: Town, leg: Leg, last_stop: Town) -> Town {
+  is_behind = is_yet_to_leave(hops, leg.train(), last_stop, departure(leg))
+  if is_behind or leg.hop.from == goal { last_stop } else { leg.hop.from }
+}
+
+// A rider's own stop is the one that they were heading for. If their train has slid past it, it's
+// only a later one if riding on was as quick as getting off would have been.
+pub spec fn is_own_stop(routes: Planner, goal: Town, shifted: Leg, now: Int, own: Leg) -> Bool {
+  if arrival(shifted) > now or shifted.hop.to == goal { return own == shifted }
+  own.train() == shifted.train()
+    and routes.earliest_by(own, goal) == routes.earliest_by(shifted, goal)
+}
+
+// A rider stays on their train, and picks a stop again. If it has yet to start, they're put back.
+pub spec fn slides_with_train(
+  routes: Planner,
+  goal: Town,
+  leg: Leg,
+  last_stop: Town,
+  now: Int,
+  after: Place,
+) -> Bool {
+  any hop in routes.hops {
+    hop.service == leg.hop.service
+      and is_same_track(hop, leg.hop)
+      and if not is_under_way(routes.hops, hop.service, leg.hour, now) {
+        platform = routes.find_platform(last_stop, hop.from_platform)
+        plans_from(routes, goal, last_stop, platform, now + 1, after)
+      } else {
+        after is :riding(picked, stop)
+          and stop == last_stop_on(routes.hops, goal, picked, last_stop)
+          and any own: Leg {
+            is_own_stop(routes, goal, Leg { hop, hour: leg.hour }, now, own)
+              and picks_stop(routes, goal, own, now, picked)
+          }
+      }
   }
 }

@@ -1,7 +1,7 @@
 // What trains a network's lines should run. The timetable's claims are stated in these terms.
 import ./network { Line, Network, differ_only_in_shifts, hand, ring_of }
 import ./region { Town, running_minutes }
-import ./timetable { Direction, Hop, Service, walking_minutes }
+import ./timetable { Direction, Hop, Service, Train, walking_minutes }
 
 // Stops count from 0, in the order that a train reaches them.
 pub spec fn town_at(line: Line, direction: Direction, stop: Int) -> Town {
@@ -123,6 +123,12 @@ proof fn both_ways_take_as_long(line: Line, stop: Int) {
 
 pub spec fn is_under_way(hops: [Hop], service: Service, hour: Int, now: Int) -> Bool {
   any hop in hops { hop.service == service and hour * 60 + hop.departs <= now }
+}
+
+pub spec fn is_yet_to_leave(hops: [Hop], train: Train, town: Town, time: Int) -> Bool {
+  any hop in hops {
+    hop.service == train.service and hop.from == town and train.hour * 60 + hop.departs > time
+  }
 }
 
 // A train is under way from the very minute that its dial gives.

@@ -1,19 +1,18 @@
 // The passengers, as they go back and forth through the timetable.
 import ./demand { Errand, people_per_errand }
+import ./exits { Exits, are_best }
 import ./ledger { Ledger, Place, Tally, is_renumbered, stays_put }
 import ./network { Livery, Network }
 import ./passengers {
-  Trip, is_way_back, move_on, move_with_train, next_time_at, strand, wait_again,
+  Trip, is_way_back, move_on, move_with_train, next_time_at, ride_again, strand, wait_again,
 }
 import ./planner { Planner }
 import ./plans {
-  arrives_after_leaving, follows_plan, no_stop_is_quicker, planned_arrival, plans_after_walk,
+  arrives_after_leaving, follows_plan, misses_no_stop, planned_arrival, plans_after_walk,
   slides_with_train,
 }
 import ./schedule { is_timetable, is_under_way }
 import ./timetable { Direction, Service, Train }
-
-part proofs/traffic
 
 // `due` has the time at which each passenger next does something. Everything that was due by `now`
 // has happened.
@@ -171,7 +170,7 @@ fn catch_up(
         and arrives <= time
         and arrives < until
         and is_on_time(routes, old trip, planned, time, trip, book.places[passenger], until))
-    decreases (time - until, if book.places[passenger] is :riding(_) { 1 } else { 0 })
+    decreases (time - until, if book.places[passenger] is :riding(_, _) { 1 } else { 0 })
 
     stay = move_on(routes, passenger, edit trip, book.places[passenger], until)
     book.move(passenger, stay.place)
@@ -203,14 +202,14 @@ spec fn plans_again(
   match place {
     :in_town(_) => after == place and until == max(trip.sets_out, now + 1)
     :waiting(wait) => plans_after_walk(routes, trip.goal, wait, now, after)
-    :riding(leg) if stays_open(leg.hop.service.livery, was, lines) =>
-      slides_with_train(routes, trip.goal, leg, now, after)
-    :riding(leg) => after == :in_town(leg.hop.from) and until == now + 1
+    :riding(leg, last_stop) if stays_open(leg.hop.service.livery, was, lines) =>
+      slides_with_train(routes, trip.goal, leg, last_stop, now, after)
+    :riding(_, last_stop) => after == :in_town(last_stop) and until == now + 1
   }
 }
 
-// Everyone who's on their way plans again from where they are. Riders do so at their next stop, or
-// are put back at their last one if their line has closed.
+// Everyone who's on their way plans again from where they are. Riders do so from where their train
+// now is, or are put back at their last stop if their line has closed.
 pub fn Traffic.adopt(edit self, lines: Network) {
   claim @lines == lines and @now == old @now and @trips == old @trips
   claim terminates
@@ -232,9 +231,7 @@ pub fn Traffic.adopt(edit self, lines: Network) {
 
   // No rider will arrive later than they could by getting off where their train is, or on its way.
   claim every i, place in @ledger.places {
-    if place.train() is some(train) {
-      no_stop_is_quicker(@routes, @trips[i].goal, train, @now, @planned(i))
-    }
+    misses_no_stop(@routes, @trips[i].goal, place, @due[i], @now)
   }
 
   // A train that's still under way keeps its own counts, and any other starts afresh.
@@ -274,17 +271,7 @@ pub fn Traffic.adopt(edit self, lines: Network) {
   @ledger.renumber(hours)
   (@lines, @routes) = (lines, Planner(hops))
   spec renumbered = @ledger
-  prove every i, place in renumbered.places {
-    if place is :riding(leg)
-        and kept.has(leg.hop.service.livery)
-        and not altered.has(leg.hop.service.livery) {
-      follows_plan(@routes, @trips[i].goal, place, @due[i], @now)
-        and slides_with_train(@routes, @trips[i].goal, leg, @now, place)
-    }
-  } by {
-    ride_is_undisturbed(old self, @routes, hours, i, place)
-  }
-
+  var known: Exits = Map()
   for passenger in 0..@ledger.places.size {
     invariant every train: Train {
       if kept.has(train.service.livery) and train.has_started(hops, old @now) {
@@ -294,13 +281,14 @@ pub fn Traffic.adopt(edit self, lines: Network) {
 
     // Closed lines' trains are being emptied, so that their counts can be forgotten.
     invariant every done in 0..passenger {
-      if @ledger.places[done] is :riding(leg) { kept.has(leg.hop.service.livery) }
+      if @ledger.places[done] is :riding(leg, _) { kept.has(leg.hop.service.livery) }
     }
 
-    invariant @ledger.places.size == @due.size == @trips.size
+    invariant @ledger.places.size == @due.size == @trips.size and are_best(@routes, @now, known)
     invariant every done in 0..passenger {
       @due[done] > @now
         and follows_plan(@routes, @trips[done].goal, @ledger.places[done], @due[done], @now)
+        and misses_no_stop(@routes, @trips[done].goal, @ledger.places[done], @due[done], @now)
     }
 
     invariant every i in 0..passenger {
@@ -327,9 +315,11 @@ pub fn Traffic.adopt(edit self, lines: Network) {
         continue
       }
       :waiting(wait) => wait_again(@routes, trip.goal, wait, @now)
-      :riding(leg) if not kept.has(leg.hop.service.livery) => strand(leg.hop.from, @now)
-      :riding(leg) if not altered.has(leg.hop.service.livery) => continue
-      :riding(leg) => move_with_train(@routes, trip.goal, leg, @now)
+      :riding(leg, last_stop) if not kept.has(leg.hop.service.livery) => strand(last_stop, @now)
+      :riding(leg, last_stop) if not altered.has(leg.hop.service.livery) =>
+        ride_again(@routes, edit known, trip.goal, leg, last_stop, @now)
+      :riding(leg, last_stop) =>
+        move_with_train(@routes, edit known, trip.goal, leg, last_stop, @now)
     }
 
     @ledger.move(passenger, stay.place)

@@ -49,7 +49,7 @@ fn Itinerary.new(traffic: Traffic, passenger: Size, routes: Planner) -> Itinerar
   start = match place {
     :in_town(town) => Position { town, time: max(trip.sets_out, traffic.now + 1) }
     :waiting(wait) => wait.from
-    :riding(leg) => Position { ..leg.end(), time: max(leg.arrives(), traffic.now + 1) }
+    :riding(leg, _) => Position { ..leg.end(), time: max(leg.arrives(), traffic.now + 1) }
   }
 
   legs = if start.town == trip.goal { none } else { routes.plan(start, trip.goal) }
@@ -66,7 +66,10 @@ fn Itinerary.allows(self, place: Place, time: Int) -> Bool {
     else return place == :in_town(@legs.last()?.hop.to else @start.town)
   leg = @legs[next]
   last_train = if next == 0 { @first_place.train() } else { some(@legs[next - 1].train()) }
-  if leg.departs() <= time or leg.train() == last_train { return place == :riding(leg) }
+  if leg.departs() <= time or leg.train() == last_train {
+    return place is :riding(ridden, _) and ridden == leg
+  }
+
   if place is :waiting(wait) { return wait.leg == leg }
   is_yet_to_leave = next == 0 and time + entrance_minutes < leg.departs()
   is_yet_to_leave and place == @first_place == :in_town(@start.town)
@@ -114,7 +117,7 @@ test "riders stay with a train that's shifted, and are put back if its line clos
   var traffic = Traffic(two_lines(), across_averne, 0)
   traffic.run_until(65)
   traffic.adopt(two_lines().with_shift(:red, 58))
-  expect traffic.ledger.places[0] is :riding(leg) and leg.arrives() == 71
+  expect traffic.ledger.places[0] is :riding(leg, _) and leg.arrives() == 71
   traffic.adopt(Network())
   expect traffic.ledger.places.all(place => place == :in_town(:hollin))
 }
@@ -150,7 +153,7 @@ test "whatever the user does, trains stay counted and journeys go as planned" (
     traffic.adopt(lines)
     expect traffic.due.all(time => time > traffic.now)
     for place in traffic.ledger.places {
-      :riding(leg) = place else continue
+      :riding(leg, _) = place else continue
       expect traffic.routes.hops.has(leg.hop)
         and leg.train().has_started(traffic.routes.hops, traffic.now)
       expect traffic.ledger.tally(leg.train()).load()
@@ -204,9 +207,13 @@ test "a whole turn of the dial moves riders by an hour with their train, and Und
   traffic.run_until(65)
   for minute in [40, 20, 0] { turned = turned.with_shift(:red, minute) }
   traffic.adopt(turned)
-  expect traffic.ledger.places[0] is :riding(leg) and leg.arrives() == 13 and traffic.due[0] == 66
+  expect traffic.ledger.places[0] is :riding(leg, _)
+    and leg.arrives() == 13
+    and traffic.due[0] == 66
   traffic.adopt(two_lines())
-  expect traffic.ledger.places[0] is :riding(leg) and leg.arrives() == 73 and traffic.due[0] == 73
+  expect traffic.ledger.places[0] is :riding(leg, _)
+    and leg.arrives() == 73
+    and traffic.due[0] == 73
   expect traffic.ledger.tally(outward(:red, 1)) == Tally { boarded: 4, alighted: 0 }
 }
 
@@ -232,7 +239,7 @@ fn brought_forward(goal: Town) -> Traffic {
 }
 
 test "if a train slides past a stop, its riders stay on, or get off there in the next minute" {
-  expect brought_forward(:juniper).ledger.places[0] is :riding(leg) and leg.arrives() == 75
+  expect brought_forward(:juniper).ledger.places[0] is :riding(leg, _) and leg.arrives() == 75
   expect brought_forward(:averne).ledger.places[0] == :in_town(:averne)
   expect brought_forward(:ivel).ledger.places[0] is :waiting(wait)
     and (wait.from.town, wait.from.time, wait.leg.departs()) == (:averne, 66, 90)
@@ -358,6 +365,92 @@ test "whichever dials turn, no rider arrives later than they could by getting of
   }
 }
 
+// Red leaves Hollin at :00, stands at Averne from :13 to :17 and at Juniper from :30 to :31, and
+// reaches Eskby at :44. Blue and Gold both go on to Nettle, in 24 and 12 minutes.
+fn two_ways_to_nettle(blue: Minute, gold: Minute) -> Network {
+  var lines = Network()
+  lines.add([:hollin, :averne, :juniper, :eskby], 0)
+  lines.add([:averne, :nettle], blue)
+  lines.add([:eskby, :nettle], gold)
+  lines
+}
+
+// Four people take the 01:00 from Hollin.
+fn bound_for_nettle(lines: Network, time: Int) -> Traffic {
+  var traffic = Traffic(lines, [Errand { home: :hollin, away: :nettle, minute: 27 }], 0)
+  traffic.run_until(time)
+  traffic
+}
+
+test "riders can get off a train that leaves in the next minute, but not one that leaves in this" {
+  (time, first_move) = each((76, "01:17 off at Averne"), (77, "01:44 off at Eskby"))
+  var traffic = bound_for_nettle(two_ways_to_nettle(50, 50), time)
+  traffic.adopt(two_ways_to_nettle(19, 50))
+  expect diary(traffic, [0])[0] == first_move
+}
+
+test "getting off a standing train takes the usual walk" {
+  (blue, boards) = each((17, "01:17 on Blue"), (16, "01:50 on Gold"))
+  var traffic = bound_for_nettle(two_ways_to_nettle(50, 50), 74)
+  traffic.adopt(two_ways_to_nettle(blue, 50))
+  expect diary(traffic, [0])[1] == boards
+}
+
+test "riders are only counted off once the clock moves on, and not if they think better of it" {
+  (last_turn, alighted) = each((20, 4), (50, 0))
+  var traffic = bound_for_nettle(two_ways_to_nettle(50, 50), 74)
+  for blue in [20, last_turn] {
+    traffic.adopt(two_ways_to_nettle(blue, 50))
+    expect traffic.ledger.tally(outward(:red, 1)) == Tally { boarded: 4, alighted: 0 }
+  }
+
+  traffic.run_until(75)
+  expect traffic.ledger.tally(outward(:red, 1)) == Tally { boarded: 4, alighted }
+}
+
+// Red has slid past Averne, where it called at 01:08. Staying aboard gets them there at 02:02, as
+// the 01:38 on Blue would. The 01:16 would have been quicker, but it has gone.
+test "riders whose train slides past their change stay aboard if that's now as quick" {
+  (blue, first_move) =
+    each((16, "01:39 off at Eskby"), (38, "01:39 off at Eskby"), (37, "01:21 off at Averne"))
+  var traffic = bound_for_nettle(two_ways_to_nettle(blue, 50).with_shift(:red, 10), 80)
+  traffic.adopt(traffic.lines.with_shift(:red, 55))
+  expect diary(traffic, [0])[0] == first_move
+}
+
+// They got on at Juniper at 01:31, and Red has now slid back to just before Averne.
+fn slid_back_from_juniper() -> Traffic {
+  errand = Errand { home: :juniper, away: :nettle, minute: 27 }
+  var traffic = Traffic(two_ways_to_nettle(40, 50), [errand], 60)
+  traffic.run_until(92)
+  traffic.adopt(traffic.lines.with_shift(:red, 25))
+  traffic
+}
+
+test "riders can get off before the stop where they got on" {
+  expect diary(slid_back_from_juniper(), [0])
+    == ["01:38 off at Averne", "01:40 on Blue", "02:04 in Nettle"]
+}
+
+test "riders who meant to get off at an earlier stop are set down there if they're slid past it" {
+  var traffic = slid_back_from_juniper()
+  traffic.adopt(traffic.lines.with_shift(:red, 10))
+  expect diary(traffic, [0])[0] == "01:33 off at Averne"
+}
+
+test "riders who meant to get off at an earlier stop are still put back at their last one" {
+  var closed = slid_back_from_juniper(), put_off = slid_back_from_juniper()
+  closed.adopt(without(closed.lines, :red))
+  expect closed.ledger.places[0] == :in_town(:juniper)
+  put_off.adopt(put_off.lines.with_shift(:red, 40))
+  expect put_off.ledger.places[0] is :waiting(wait) and wait.from.town == :juniper
+
+  var standing = bound_for_nettle(two_ways_to_nettle(50, 50), 74)
+  standing.adopt(two_ways_to_nettle(20, 50))
+  standing.adopt(without(standing.lines, :red))
+  expect standing.ledger.places[0] == :in_town(:averne)
+}
+
 // ## Riders on the opening lines
 
 // The page's clock starts at 07:50, when the trains have been running for four hours.
@@ -388,7 +481,7 @@ fn diary(start: Traffic, party: [Int]) -> List<Text> {
     expect party.all(other => traffic.ledger.places[other] == after)
     if before.train() == after.train() { continue }
     entries.push(match after {
-      :riding(leg) => "{time} on {leg.hop.service.livery.title}"
+      :riding(leg, _) => "{time} on {leg.hop.service.livery.title}"
       :waiting(wait) => "{time} off at {wait.from.town.title}"
       :in_town(town) => "{time} in {town.title}"
     })

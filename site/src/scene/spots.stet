@@ -54,7 +54,7 @@ table area_numbered(number: u32) -> Area {
 spec fn shows(spot: Spot, place: Place, now: Int) -> Bool {
   match place {
     :in_town(town) => spot.area == :town and spot.number == Int(town)
-    :riding(leg) => spot.area == :seat and spot.number == train_number(leg.train())
+    :riding(leg, _) => spot.area == :seat and spot.number == train_number(leg.train())
     :waiting(wait) if departure(wait.leg) <= now + 1 =>
       spot.area == :seat and spot.number == train_number(wait.leg.train())
     :waiting(wait) => spot.area is :petal | :trackside
@@ -74,7 +74,7 @@ pub fn assign(places: [Place], now: Int) -> List<u32> {
 fn spot_for(place: Place, now: Int, edit crowds: [Int]) -> u32 {
   match place {
     :in_town(town) => pack(:town, Int(town))
-    :riding(leg) => pack(:seat, train_number(leg.train()))
+    :riding(leg, _) => pack(:seat, train_number(leg.train()))
     :waiting(wait) => {
       (minutes_left, petal) =
         (wait.leg.departs() - now, petal_number(wait.leg.hop.from, wait.leg.hop.service))

@@ -6,7 +6,10 @@ test "a crowd fills a petal, then lines the track, and then takes its seats" {
   leg = Leg { hop: timetable.hops(opening.lines())[2], hour: 7 }
   waiting = Place.waiting(Wait { leg, from: Position { town: :brightling, time: 0 } })
   (petal, train) = (u32(petal_number(:brightling, leg.hop.service)), u32(train_number(leg.train())))
-  expect assign([waiting, :in_town(:corvale), waiting, :riding(leg)], leg.departs() - 6).map(unpack)
+  expect assign(
+    [waiting, :in_town(:corvale), waiting, :riding(leg, leg.hop.from)],
+    leg.departs() - 6,
+  ).map(unpack)
     == [
       Spot { area: :petal, number: petal, rank: 1 },
       Spot { area: :town, number: 2 },
