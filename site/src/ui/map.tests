@@ -1,4 +1,5 @@
 import random
+import shading { Vec2 }
 import test_tabs { BrowserTab, css, open_tab }
 import ../scene/lens { center_of, region_middle, region_size }
 import ../viewing { open_map }
@@ -6,9 +7,8 @@ import ../viewing { open_map }
 with test_tabs
 
 fn is_in_view(tab: BrowserTab, town: Town) -> Bool {
-  (name, map) =
-    (tab.bounding_box(css("[aria-label={town.title}]")), tab.bounding_box(css("canvas")))
-  0.0 < name.x < map.width - name.width and 0.0 < name.y < map.height - name.height
+  (box, map) = (tab.bounding_box(name(town)), tab.bounding_box(css("canvas")))
+  0.0 < box.x < map.width - box.width and 0.0 < box.y < map.height - box.height
 }
 
 test "the arrow keys bring the far corners into view, close up" {
@@ -35,18 +35,31 @@ fn open_without_gpu() -> BrowserTab {
   tab
 }
 
+// Where a place on that map is, in pixels.
+fn pixel_at(at: Vec2) -> (F64, F64) {
+  pixel = (at - region_middle) * (600 / region_size.y)
+  (480.0 + F64(pixel.x), 400.0 + F64(pixel.y))
+}
+
+fn point_at(tab: BrowserTab, at: Vec2) {
+  (x, y) = pixel_at(at)
+  tab.point_at(css("canvas"), x, y)
+}
+
+fn name(town: Town) -> Text { css("[aria-label={town.title}]") }
+
+fn stops_drawn(tab: BrowserTab) -> Text { tab.texts(css(".drawing-bar p"))[0] }
+
 // Drags in a straight line, in this many moves of the pointer, and gives the stops that are drawn.
 fn stroke(tab: BrowserTab, from: Town, to: Town, moves: Int) -> Text {
   tab.click("Draw a line")
   for done in 0..=moves {
-    at = center_of(from).mix(center_of(to), F32(done) / F32(moves))
-    pixel = (at - region_middle) * (600 / region_size.y)
-    tab.point_at(css("canvas"), 480.0 + F64(pixel.x), 400.0 + F64(pixel.y))
+    point_at(tab, center_of(from).mix(center_of(to), F32(done) / F32(moves)))
     if done == 0 { tab.pointer_down() }
   }
 
   tab.pointer_up()
-  stops = tab.texts(css(".drawing-bar p"))[0]
+  stops = stops_drawn(tab)
   tab.click("Cancel")
   stops
 }
@@ -65,4 +78,15 @@ test "a stroke draws the same line, however many moves it comes in" {
     [from, to] = rng.sample(Town.all, 2) else panic("there aren't two towns")
     expect stroke(tab, from, to, rng.between(1, 3)) == stroke(tab, from, to, 30)
   }
+}
+
+test "a stroke that starts on a town's name starts at that town" {
+  set_time_limit(12m)
+  tab = open_without_gpu()
+  tab.click("Draw a line")
+  tab.hover(name(:eskby))
+  tab.pointer_down()
+  for town in [Town.juniper, :averne] { point_at(tab, center_of(town)) }
+  tab.pointer_up()
+  expect stops_drawn(tab) == "Eskby – Juniper – Averne"
 }
