@@ -90,3 +90,50 @@ test "a stroke that starts on a town's name starts at that town" {
   tab.pointer_up()
   expect stops_drawn(tab) == "Eskby – Juniper – Averne"
 }
+
+type Hand = mouse | finger
+
+// Presses a town's name near its top left corner, and drags through some points.
+fn drag_from_name(tab: BrowserTab, hand: Hand, town: Town, points: [(F64, F64)]) {
+  if hand == :finger {
+    tab.finger_down(name(town), 8.0, 8.0)
+    for (x, y) in points { tab.finger_move(css("canvas"), x, y) }
+    tab.finger_up()
+  } else {
+    tab.point_at(name(town), 8.0, 8.0)
+    tab.pointer_down()
+    for (x, y) in points { tab.point_at(css("canvas"), x, y) }
+    tab.pointer_up()
+  }
+}
+
+test "by mouse or finger, a stroke from a name draws what one from its station does" {
+  set_time_limit(12m)
+  tab = open_without_gpu()
+  var rng = random.new(2)
+  for hand in [Hand.mouse, :finger, :mouse, :finger, :mouse, :finger] {
+    [from, to] = rng.sample(Town.all, 2) else panic("there aren't two towns")
+    from_station = stroke(tab, from, to, 1)
+    tab.click("Draw a line")
+    drag_from_name(tab, hand, from, [from, to].map(town => pixel_at(center_of(town))))
+    expect stops_drawn(tab) == from_station
+    tab.click("Cancel")
+  }
+}
+
+// A browser sends a click at the end of a drag too, and a click would take the last stop back.
+test "a stroke that stays by a name keeps its town, and a click or a key then takes it back" {
+  set_time_limit(12m)
+  tab = open_without_gpu()
+  tab.click("Draw a line")
+  for hand in Hand.all {
+    box = tab.bounding_box(name(:galemouth))
+    drag_from_name(tab, hand, :galemouth, [(box.x + box.width - 8.0, box.y + 8.0)])
+    expect stops_drawn(tab) == "Galemouth"
+    if hand == :finger { tab.tap(name(:galemouth)) } else { tab.click(name(:galemouth)) }
+    expect tab.count(css(".sketch circle")) == 0
+    drag_from_name(tab, hand, :galemouth, [(box.x + box.width - 8.0, box.y + 8.0)])
+    tab.press_in(name(:galemouth), "enter")
+    expect tab.count(css(".sketch circle")) == 0
+  }
+}
