@@ -5,7 +5,7 @@ A made-up region at dusk, drawn by WebGPU. Its trains repeat every hour, and eac
     stet run    # serves it at http://127.0.0.1:8080
 
 - **Turn a line's dial,** by dragging or with the arrow keys, to shift its departures. A click, Enter or Space chooses the line without turning it. The rays around the large dial show how good each minute would be, and **Best shift** takes the best one.
-- **Draw a line** by clicking towns or dragging through them, or close one. There's room for ten lines, of up to twelve stops each.
+- **Draw a line** by clicking towns or dragging through them, starting on a station or its name, or close one. There's room for ten lines, of up to twelve stops each.
 - **Undo and Redo** take a drag or a held key as one step. **Start over** brings back the opening lines, and can be undone too.
 - **Point at a town** for contours of how far you can get from it, leaving now, and for its worst changes. Click to pin it, and point at another for the trains to take.
 - **Drag and zoom** the map to watch people change, and slow the clock or hurry it. When the map has the focus, the arrow keys move it, and + and - zoom.

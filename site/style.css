@@ -20,6 +20,8 @@ main { position: fixed; inset: 0; display: grid; grid-template: minmax(0, 1fr) /
 .town:focus-visible { outline: 2px solid white; }
 .town.origin { text-decoration: underline #fff0a8 2px; text-underline-offset: 3px; }
 .town b { display: table; margin: auto; padding: 0 4px; border-radius: 6px; background: #0c121cb0; font-size: 0.9em; letter-spacing: 0; text-transform: none; color: #fff0a8; }
+.grip { position: absolute; inset: 0; touch-action: none; }
+.grip:not(.active) { pointer-events: none; }
 .rank-junction { font-size: 13px; color: var(--ink); }
 .rank-city { font-size: 13px; font-weight: 700; letter-spacing: 0.1em; text-transform: uppercase; color: white; }
 .clock { position: absolute; top: 12px; left: 16px; --gap: 8px; }

@@ -7,7 +7,7 @@ import ./editor
 import ./pointing
 import ./viewport
 
-pub view TownLabel(town: Town, on.choose) {
+pub view TownLabel(town: Town, on.choose, children: view()) {
   live at = viewport.to_screen(center_of(town) + vec2(0, station_radius(editor.lines, town) + 1))
 
   <button
@@ -26,5 +26,6 @@ pub view TownLabel(town: Town, on.choose) {
     if pointing.reach is some(reach) and reach[Int(town)] is some(minutes) and minutes > 0 {
       <b>"{minutes} min"</b>
     }
+    children()
   </button>
 }

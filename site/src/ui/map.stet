@@ -67,10 +67,11 @@ task play {
 
 fn town_under(x: F64, y: F64) -> Town? { pointing.town_near(viewport.to_map(x, y)) }
 
-fn move_pointer(event: PointerEvent) {
+fn move_pointer(event: PointerEvent, pressed_name: Town? = none) {
   pointing.hover(town_under(event.x, event.y))
   motion = @pointers.move(event) else return
   if drawing.is_drawing and motion.pointer_count == 1 {
+    if pressed_name is some(town) { drawing.extend_to(town) }
     draw_along(motion)
   } else {
     viewport.follow(motion)
@@ -98,6 +99,28 @@ fn choose(town: Town?) {
   }
 }
 
+// The canvas is at the top left corner of the window.
+fn on_canvas(event: PointerEvent) -> PointerEvent {
+  PointerEvent { ..event, x: event.client_x, y: event.client_y }
+}
+
+// While a line is being drawn, this covers a town's name, so that a stroke can start there. The
+// click that a browser sends at the end of one is kept from the name.
+view Grip(town: Town) {
+  var was_tap = true
+
+  <span
+    class="grip"
+    role="presentation"
+    class.active={drawing.is_drawing}
+    on.pointerdown={if event.button == 0 { @pointers.press(on_canvas(event)) }}
+    on.pointermove={if @pointers.count() > 0 { move_pointer(on_canvas(event), pressed_name: town) }}
+    on.pointerup={@was_tap = @pointers.lift(on_canvas(event))}
+    on.pointercancel={@pointers.cancel(event)}
+    on.click={if not @was_tap { event.stop_propagation() }}
+  ></span>
+}
+
 pub view RegionMap() {
   <div class="map" on.wheel.prevent={viewport.follow(gestures.wheel(event, always_zooms: true))}>
     <canvas
@@ -115,7 +138,9 @@ pub view RegionMap() {
     if @has_gpu == false {
       <p class="alert no-gpu">"This map needs a browser that has WebGPU."</p>
     }
-    for town in Town.all { <TownLabel town={town} on.choose={choose(town)}/> }
+    for town in Town.all {
+      <TownLabel town={town} on.choose={choose(town)}><Grip town={town}/></TownLabel>
+    }
     <Sketch/>
     <ClockControls/>
     <buttons.Buttons
