@@ -46,3 +46,37 @@ test "the rays hold still while their own dial goes all the way round" {
   tab.press_in("Red line", "PageUp")
   expect tab.count(css(".rays line")) == 0
 }
+
+fn ask_about(tab: BrowserTab, line: Str) {
+  tab.click("{line} line")
+  tab.click("Best shift")
+}
+
+fn messages(tab: BrowserTab) -> List<Text> {
+  tab.texts(css(".toasts [data-kind]")).map(text => text.replace(" ×", ""))
+}
+
+test "a second line waits its turn, and each shift has its own message and its own Undo" {
+  set_time_limit(12m)
+  tab = open_tab("/")
+  for line in ["Pink", "Green"] { ask_about(tab, line) }
+  expect tab.is_visible("Pink :58")
+  wait(1s)
+  expect tab.is_visible("Pink :01") and tab.is_visible("Green :01") and average_journey(tab) == 83.4
+  expect messages(tab).map(text => text.cut(',').0)
+    == ["Pink now leaves at :01", "Green now leaves at :01"]
+
+  tab.click("Undo")
+  wait(1s)
+  expect tab.is_visible("Pink :01") and tab.is_visible("Green :09") and average_journey(tab) == 85.4
+}
+
+test "turning a dial drops all that's unfinished, with one message" {
+  set_time_limit(12m)
+  tab = open_tab("/")
+  for line in ["Pink", "Green"] { ask_about(tab, line) }
+  tab.press_in("Red line", "PageUp")
+  wait(1s)
+  expect ["Red :06", "Pink :58", "Green :09"].all(dial => tab.is_visible(dial))
+  expect messages(tab) == ["The timetable changed in the meantime, so ask again."]
+}
