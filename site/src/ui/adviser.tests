@@ -1,4 +1,8 @@
-import test_tabs { BrowserTab, css, open_tab, wait }
+import random
+import test_tabs { BrowserTab, becomes_true, css, open_tab, wait }
+import ../rules/demand
+import ../rules/network { Network }
+import ../rules/opening
 
 with test_tabs
 
@@ -79,4 +83,79 @@ test "turning a dial drops all that's unfinished, with one message" {
   wait(1s)
   expect ["Red :06", "Pink :58", "Green :09"].all(dial => tab.is_visible(dial))
   expect messages(tab) == ["The timetable changed in the meantime, so ask again."]
+}
+
+// No time passes in a step, except in `answer`, which waits for the next one.
+type Step = ask(Livery) | turn(Livery) | undo | answer
+
+// What the page should do. The last of `versions` is the timetable that's shown.
+data Model { versions: List<Network>, asked: List<Livery> = [] }
+
+fn Model.lines(self) -> Network { @versions[@versions.size - 1] }
+
+// Takes a step on the page too, and gives the start of the message that it should bring, if any.
+fn Model.take_step(edit self, tab: BrowserTab, step: Step) -> Text? {
+  match step {
+    :ask(livery) => {
+      ask_about(tab, livery.title)
+      if not @asked.has(livery) { @asked.push(livery) }
+      return none
+    }
+    :turn(livery) => {
+      tab.press_in("{livery.title} line", "PageUp")
+      @versions.push(@lines().with_shift(livery, (try @lines().line(livery)?.shift + 5) % 60))
+    }
+    :undo => {
+      if @versions.size == 1 { return none }
+      tab.click("Undo")
+      _ = @versions.pop()
+    }
+    :answer => {
+      if @asked.is_empty() {
+        wait(1s)
+        return none
+      }
+
+      livery = @asked.remove(0)
+      expect becomes_true(1s, () => not messages(tab).is_empty())
+      best = suggest(@lines(), livery, demand.errands())
+        else return "{livery.title} is already at its best"
+      @versions.push(@lines().with_shift(livery, best.shift))
+      return "{livery.title} now leaves at {minute_past(best.shift)}"
+    }
+  }
+
+  if replace(edit @asked, []).is_empty() { none } else { "The timetable changed in the meantime" }
+}
+
+fn expect_page_follows_model(steps: [Step]) {
+  tab = open_tab("/")
+  var model = Model { versions: [opening.lines()] }
+  for step in steps {
+    message = model.take_step(tab, step)
+    expect (step, messages(tab).map(text => Text(text.cut(',').0)))
+      == (step, [message].filter_map(it => it))
+    if message is not none { tab.click("Dismiss") }
+    expect tab.texts(css(".dials small"))
+      == model.lines().lines.map(line => "{line.livery.title} {minute_past(line.shift)}")
+  }
+}
+
+test "however presses, answers and edits are mixed, each answer is for the timetable as it is" {
+  set_time_limit(12m)
+  var rng = random.new(each(1, 2))
+  steps = List.filled_by(20, _ => {
+    livery = [Livery.pink, :green, :gold][rng.below(3)]
+    [Step.ask(livery), :answer, :turn(livery), :undo][rng.weighted([5.0, 3.0, 1.0, 1.0]) else 0]
+  })
+
+  expect_page_follows_model(steps + List.filled(4, Step.answer))
+}
+
+test "a press after a change is answered, even if the change is undone or the line was dropped" {
+  set_time_limit(12m)
+  expect_page_follows_model([
+    :ask(:pink), :ask(:green), :turn(:red), :undo, :ask(:green), :ask(:pink), :ask(:green), :answer,
+    :ask(:green), :answer, :answer, :answer,
+  ])
 }
