@@ -5,6 +5,7 @@ A made-up region at dusk, drawn by WebGPU. Its trains repeat every hour, and eac
     stet run    # serves it at http://127.0.0.1:8080
 
 - **Turn a line's dial,** by dragging or with the arrow keys, to shift its departures. A click, Enter or Space chooses the line without turning it. The rays around the large dial show how good each minute would be, and **Best shift** takes the best one.
+- **Press Best shift on several lines,** and each waits its turn. It's worked out on the timetable as the earlier ones left it, and has its own message and its own step for Undo. Pressing it again for a line that's unfinished adds nothing. Any other change of timetable, even from another tab, drops all that's unfinished, and you're told once.
 - **Draw a line** by clicking towns or dragging through them, starting on a station or its name, or close one. There's room for ten lines, of up to twelve stops each.
 - **Undo and Redo** take a drag or a held key as one step. **Start over** brings back the opening lines, and can be undone too.
 - **Point at a town** for contours of how far you can get from it, leaving now, and for its worst changes. Click to pin it, and point at another for the trains to take.
@@ -59,7 +60,7 @@ The proofs don't show that nothing panics, or how long anything takes. Overflows
 - Proved (network.stet): a shift sets that line's minute, moves its hand there the short way, and changes nothing else. No two lines have the same color.
 - Proved (advice.stet, survey.stet): the total adds up each passenger's earliest journey there and back, and the score's survey comes to the same total.
 - Proved (advice.stet): no shift changes who has a way to go, so none lowers the total by stranding someone.
-- Only tested: the rest of the score, such as its averages and its count of those with no way to go, and that the page takes a suggestion, or drops it if the timetable changed while it was being worked out.
+- Only tested: the rest of the score, such as its averages and its count of those with no way to go, and, against a model (adviser.tests), that the page takes suggestions in turn, each on the timetable that it was worked out for. It checks that timetable again before it takes each one.
 
 All that's shown is only tested, as are the controls and saving. site/src/app.tests opens the page with a GPU, and looks in the picture for the land, tracks, clocks, trains, crowds and contours. That GPU is drawn in software, so the frame rate on a real one hasn't been measured.
 

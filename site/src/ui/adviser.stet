@@ -2,22 +2,44 @@
 import icons { Icon }
 import worker
 import widgets/toasts
-import ../rules/advice { suggest, totals_by_shift }
-import ../rules/network { Livery }
+import ../rules/advice { Suggestion, suggest, totals_by_shift }
+import ../rules/network { Livery, Network }
 import ./editor
 import ./format { minute_past }
 
-action take_best_shift(livery: Livery) {
-  skip if running
+// The lines that are waiting for their best shift, in turn. The first is being worked out.
+var asked: List<Livery> = []
 
-  (lines, errands) = (editor.lines, editor.errands)
+// The timetable that they were asked about, with the shifts that have been taken since.
+var basis = Network()
+
+fn ask(livery: Livery) {
+  if @asked.is_empty() { @basis = editor.lines }
+  if not @asked.has(livery) { @asked.push(livery) }
+}
+
+task drop_if_changed {
+  run while not @asked.is_empty() and editor.lines != @basis
+
+  @asked = []
+  toasts.show("The timetable changed in the meantime, so ask again.")
+}
+
+task answer_in_turn {
+  run while @asked.first() is some(livery)
+
+  (lines, errands) = (@basis, editor.errands)
   answer =
     await worker.run(() => suggest(lines, livery, errands)) else suggest(lines, livery, errands)
 
   // Advice only holds for the network that it was worked out on.
-  if editor.lines != lines {
-    toasts.show("The timetable changed in the meantime, so ask again.")
-  } else if answer is some(best) {
+  if editor.lines != lines { return }
+  take_advice(livery, answer)
+  (@asked, @basis) = (@asked[1..], editor.lines)
+}
+
+fn take_advice(livery: Livery, answer: Suggestion?) {
+  if answer is some(best) {
     editor.shift(livery, best.shift)
     toasts.show(
       "{livery.title} now leaves at {minute_past(best.shift)}, which saves passengers {amount_of_time(best.minutes_saved)} in all.",
@@ -33,11 +55,7 @@ fn amount_of_time(minutes: Int) -> Text {
 }
 
 pub view BestShiftButton(livery: Livery) {
-  <button
-    class="small primary"
-    aria-busy={take_best_shift.running}
-    on.click={take_best_shift(livery)}
-  >
+  <button class="small primary" aria-busy={@asked.has(livery)} on.click={ask(livery)}>
     <Icon name={icons.sparkles}/>"Best shift"
   </button>
 }

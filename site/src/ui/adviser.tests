@@ -56,8 +56,9 @@ fn ask_about(tab: BrowserTab, line: Str) {
   tab.click("Best shift")
 }
 
+// The page has the newest first, and this has the oldest.
 fn messages(tab: BrowserTab) -> List<Text> {
-  tab.texts(css(".toasts [data-kind]")).map(text => text.replace(" ×", ""))
+  tab.texts(css(".toasts [data-kind]")).reversed().map(text => text.replace(" ×", ""))
 }
 
 test "a second line waits its turn, and each shift has its own message and its own Undo" {
