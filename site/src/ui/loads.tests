@@ -179,3 +179,18 @@ test "whatever has gone before, a lost GPU changes no train's counts, even in a 
     expect every_table(tab) != before
   }
 }
+
+test "riders of a train that has slid back are counted off at that stop, and not while paused" {
+  set_time_limit(12m)
+  tab = open_paused()
+  tab.click("Gold line")
+  expect rows(tab).has("07:16 to Fennick: 2719, 327, 2392")
+  for _ in 0..4 { turn(tab, "Gold line", "PageUp") }
+  expect rows(tab).has("07:36 to Fennick: 2719, 327, 2392")
+
+  // At Corvale, 175 get off for Brightling and 203 for Galemouth.
+  tab.click("Play")
+  wait(1250ms)
+  expect tab.texts(css(".clock time")) == ["07:53"]
+  expect rows(tab).has("07:36 to Fennick: 2719, 705, 2014")
+}
