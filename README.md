@@ -42,7 +42,7 @@ The proofs don't show that nothing panics, or how long anything takes. Overflows
 - Proved (traffic.stet): everyone in a station is waiting for a train of the present timetable that they can catch, and that gets them to their goal soonest from where they last chose. Every rider is on one of its trains.
 - Proved (traffic.stet, passengers.stet): everyone arrives in the very minute that they planned, when they were ready to leave or at the last change of timetable. Nobody skips a walk, or boards a train that they weren't waiting for. Bringing everyone up to date always ends.
 - Proved (traffic.stet): a change of timetable changes nobody's goal, and each passenger plans again from where they are, as is said above. Someone who has begun a walk finishes it first.
-- Proved (traffic.stet, exits.stet): after any change of timetable, no rider arrives later than they could by getting off at a stop where their train is standing, or has yet to call. The change itself takes nobody off a train that's still under way. If a train slides past a rider's stop, they're only set down there if that's quicker than staying aboard.
+- Proved (traffic.stet, exits.stet): after any change of timetable, no rider arrives later than they could by getting off at a stop where their train is standing, or has yet to call. The change itself takes nobody off a train that's still under way. Someone who has a way to go is only set down at a stop that their train has passed if that's quicker than staying aboard. The choice of that stop is only tested.
 - Proved (plans.stet): whatever happens to the other lines, someone who has set off for a platform can still catch their train, if it leaves when it did and they still have a way to their goal.
 - Proved (scene/world.stet, scene/spots.stet): after each frame, the passengers are on the lines and at the minute that the map was given. The spot that's worked out for each one is in their own town, on their own train, or in the crowd for it.
 - Only tested: that the page gives the map its lines and its clock, that a frame which skips minutes leaves everyone just where single minutes would, and that the GPU is sent the spots and walks people to them.
