@@ -1,20 +1,23 @@
 # Change at the Clock
 
-A made-up region at dusk, drawn by WebGPU. Its trains repeat every hour, and each of its 100,000 passengers is a point of light. When trains meet, people sweep around the station clock from one to the next. When they don't, the station blooms: each petal is a crowd that's waiting, in the color of the line that it wants.
+A made-up region at dusk, drawn by WebGPU. Its trains repeat every hour or half hour, and each of its 100,000 passengers is a point of light. When trains meet, people sweep around the station clock from one to the next. When they don't, the station blooms: each petal is a crowd that's waiting, in the color of the line that it wants.
 
     stet run    # serves it at http://127.0.0.1:8080
 
-- **Turn a line's dial,** by dragging or with the arrow keys, to shift its departures. A click, Enter or Space chooses the line without turning it. The rays around the large dial show how good each minute would be, and **Best shift** takes the best one.
+- **Turn a line's dial,** by dragging or with the arrow keys, to shift its departures. A click, Enter or Space chooses the line without turning it. The rays around the large dial show how good each minute would be, and beside them is the average journey at the best minute and at the worst. **Best shift** takes the best one, by journey time alone, and says so if the line then needs more trains or fewer. Of equally good minutes, a half-hourly line takes the nearest to its hand, or the one ahead on a tie.
+- **Make a line half-hourly,** or hourly again, on its card. The card also says how many trains the line needs and how long they stand at each end, and has tabs for its counts and its timetable.
 - **Press Best shift on several lines,** and each waits its turn. It's worked out on the timetable as the earlier ones left it, and has its own message and its own step for Undo. Pressing it again for a line that's unfinished adds nothing. Any other change of timetable, even from another tab, drops all that's unfinished, and you're told once.
 - **Draw a line** by clicking towns or dragging through them, starting on a station or its name, or close one. There's room for ten lines, of up to twelve stops each.
 - **Undo and Redo** take a drag or a held key as one step. **Start over** brings back the opening lines, and can be undone too.
 - **Point at a town** for contours of how far you can get from it, leaving now, and for its worst changes. Click to pin it, and point at another for the trains to take.
 - **Drag and zoom** the map to watch people change, and slow the clock or hurry it. When the map has the focus, the arrow keys move it, and + and - zoom.
 
-The average journey starts at 90.9 minutes. Shifts alone can bring it under 80.
+The average journey starts at 90.9 minutes, with 25 of the fleet's 30 trains. Shifts alone can bring it under 80, and then the page asks for under 74. You may use more than 30 trains, and are told how many too many. Neither goal is met while you do, or while anyone has no way to go.
 
 ## How the railway works
 - A dial sets the minute at which trains leave a line's first stop. The way back mirrors the way out about the top of the hour, as in Switzerland, so it shifts the opposite way.
+- A half-hourly line adds a train in each direction 30 minutes after each hourly one, with the same stops, platforms and petals. Its minutes are always given with the hand's first. Nobody gets off a train just to wait for the one behind it. New lines are hourly, as are the opening ones and any that were saved without a frequency.
+- A train works one line only, and never runs empty to the other end. At either end it stands for at least four minutes, and then takes the next departure back. The map only draws the last train to have come in there, and only until the next departure.
 - Each line has a ring of its own at a station. A change takes two minutes, and one more for every two rings that it crosses. Coming in from the street takes three, so a change across four rings or more takes longer than that. It's the price of piling lines into one station, and nobody leaves a station in order to change. When a line closes, the rings outside it move in, and the people on their platforms go with them.
 - Passengers go back and forth on 10,000 fixed errands, ten to each. Trains are never full.
 - A journey's time runs from when someone is ready to leave, so it includes the wait for the first train. The total counts each passenger once in each direction, and leaves out those who have no way to go. The page says how many they are.
@@ -24,12 +27,14 @@ The average journey starts at 90.9 minutes. Shifts alone can bring it under 80.
   - If it has slid past their stop, they're set down there in the next minute, unless staying aboard is as quick. Their stop is the one in their latest plan, even if the clock hasn't moved since they made it.
   - Getting off takes the usual walk and adds one to Off. Nobody gets off in these ways while the clock is paused.
   - If their line has closed, or their train now has yet to start, they're put back at their last stop. Sliding back doesn't change which that is, until they ride through another.
+- Switching between hourly and half-hourly is a change of timetable too. The trains at the hand's minute, and their mirror images, keep their riders and counts. The added ones appear empty, wherever the timetable has them, and on switching back they go as a closed line's do. Undo brings them back empty.
 - A train moves just as far as its dial's hand does, so Undo takes it back to its own time, however long the drag was, and Start over unwinds every turn. Any other hand that jumps to a minute goes the short way round, or forward if it's just half a turn.
 - The table under the dial counts who got on and off each train. A shifted train keeps its own counts, even if it's empty. One that has yet to leave its first stop shows 0, 0, 0, so putting it off until after now starts them afresh.
 - A train's counts are forgotten once it's empty and a day old, even if it's many turns of a dial that made it so. Undo then brings it back with 0, 0, 0.
 - Closing a line ends its counts. A line that's newly drawn, or brought back by Undo, starts from 0, 0, 0.
 - The map takes up changes once a frame, so one that's undone within a frame moves nobody and changes no count. If the browser takes the GPU away, the clock and the passengers stand still until it's back.
-- The lines and their dials are saved in the browser, and are the same in every tab. A reload starts the clock and the passengers afresh, and empties Undo. So as not to erase another tab's work, a change there empties Undo too.
+- A petal points at its trains' next stop, as nearly as its neighbors allow. A town's name goes under its station, unless lines meet there and a petal is in the way. Then it goes in the widest gap between the petals.
+- The lines, their dials and their frequencies are saved in the browser, and are the same in every tab. A reload starts the clock and the passengers afresh, and empties Undo. So as not to erase another tab's work, a change there empties Undo too.
 
 ## Its rules
 They're in site/src/rules, in whole minutes. The claims are stated in the terms of three files: journey.stet says what a journey is, schedule.stet what trains the lines should run, and plans.stet what it is to follow a plan.
