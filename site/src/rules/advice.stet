@@ -1,6 +1,6 @@
 // Judges a timetable by its passengers' journeys, and finds the best shift of one line.
 import ./demand { Errand, people_per_errand }
-import ./network { Livery, Minute, Network, differ_only_in_shifts }
+import ./network { Livery, Minute, Network, differ_only_in_times }
 import ./planner { Planner, times_strand_nobody }
 import ./region { Town }
 import ./schedule { is_timetable }
@@ -44,6 +44,7 @@ pub fn total_minutes(lines: Network, errands: [Errand]) -> Int {
 }
 
 // No shift can lower the total by leaving someone out of it, since another train always comes.
+// Nor can a change of frequency.
 pub proof fn no_shift_strands_anyone(
   lines: Network,
   shifted: Network,
@@ -53,7 +54,7 @@ pub proof fn no_shift_strands_anyone(
   to: Town,
   time: Int,
 ) {
-  require differ_only_in_shifts(lines, shifted)
+  require differ_only_in_times(lines, shifted)
   require is_timetable(lines.lines, before.hops) and is_timetable(shifted.lines, after.hops)
   claim (before.earliest(from, none, time, to) is none)
     == (after.earliest(from, none, time, to) is none)

@@ -22,10 +22,22 @@ pub table Livery | title: Str | color: u32 {
 
 pub type Stops = List<Town> where 2 <= it.size <= most_stops and Set.of(it).size == it.size
 
+// `headway` is the number of minutes from one train to the next.
+pub table Frequency | title: Str    | headway: Int {
+  hourly            | "Hourly"      | 60
+  half_hourly       | "Half-hourly" | 30
+}
+
 // `shift` is the minute of each hour at which a train leaves the first stop. `turns` counts the
 // times that the dial's hand has gone forward past the top of the hour, less the times it has gone
 // back. That makes no difference to the timetable, but it says which train is which.
-pub data Line { key livery: Livery, stops: Stops, shift: Minute, turns: Int = 0 }
+pub data Line {
+  key livery: Livery,
+  stops: Stops,
+  shift: Minute,
+  turns: Int = 0,
+  frequency: Frequency = :hourly,
+}
 
 // How many minutes a dial's hand has gone round.
 pub spec fn hand(line: Line) -> Int { line.turns * 60 + line.shift }
@@ -83,7 +95,8 @@ pub fn Network.remove(edit self, livery: Livery) {
   @lines.retain(line => line.livery != livery)
 }
 
-pub spec fn differ_only_in_shifts(a: Network, b: Network) -> Bool {
+// Whether the same lines call at the same stops, whatever their shifts and frequencies.
+pub spec fn differ_only_in_times(a: Network, b: Network) -> Bool {
   a.lines.size == b.lines.size and every i in 0..a.lines.size {
     a.lines[i].livery == b.lines[i].livery and a.lines[i].stops == b.lines[i].stops
   }
@@ -91,9 +104,10 @@ pub spec fn differ_only_in_shifts(a: Network, b: Network) -> Bool {
 
 pub fn Network.with_shift(self, livery: Livery, shift: Minute) -> Network {
   // That line gets that shift, and nothing else changes.
-  claim differ_only_in_shifts(self, result)
+  claim differ_only_in_times(self, result)
   claim every i, line in @lines {
-    result.lines[i].shift == if line.livery == livery { shift } else { line.shift }
+    result.lines[i].frequency == line.frequency
+      and result.lines[i].shift == if line.livery == livery { shift } else { line.shift }
   }
 
   // Its hand goes the short way round, and no other hand moves.
@@ -104,8 +118,26 @@ pub fn Network.with_shift(self, livery: Livery, shift: Minute) -> Network {
   }
 }
 
+pub fn Network.with_frequency(self, livery: Livery, frequency: Frequency) -> Network {
+  // That line gets that frequency, and nothing else changes.
+  claim differ_only_in_times(self, result)
+  claim every i, line in @lines {
+    hand(result.lines[i]) == hand(line)
+      and result.lines[i].frequency
+        == if line.livery == livery { frequency } else { line.frequency }
+  }
+
+  Network {
+    lines: @lines.map(line => if line.livery == livery {
+      Line { ..line, frequency }
+    } else {
+      line
+    }),
+  }
+}
+
 pub fn Network.has_same_tracks(self, other: Network) -> Bool {
-  claim result == differ_only_in_shifts(self, other)
+  claim result == differ_only_in_times(self, other)
 
   @lines.map(line => (line.livery, line.stops))
     == other.lines.map(line => (line.livery, line.stops))

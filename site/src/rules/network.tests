@@ -20,6 +20,14 @@ test "a shift moves only its own line" {
   expect network.with_shift(:blue, 59).lines.map(line => line.shift) == [5, 59]
 }
 
+test "a new line is hourly, and keeps its frequency when it's shifted" {
+  var network = Network()
+  network.add([:averne, :ivel], 5)
+  network.add([:averne, :hollin], 10)
+  changed = network.with_frequency(:blue, :half_hourly).with_shift(:blue, 59)
+  expect changed.lines.map(line => line.frequency) == [:hourly, :half_hourly]
+}
+
 test "each line that calls at a station has its own ring there" {
   var network = Network()
   network.add([:averne, :ivel], 0)

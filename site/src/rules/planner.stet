@@ -5,7 +5,7 @@
 import ./journey { arrival, connects, departure, final_arrival, is_chain, is_journey, starts_with }
 import ./region { Town }
 import ./schedule { has_tracks_of, is_same_track, is_yet_to_leave }
-import ./timetable { Hop, Leg, Platform, Position, Train, walking_minutes }
+import ./timetable { Hop, Leg, Platform, Position, Service, Train, walking_minutes }
 
 part proofs/planner
 part proofs/reach
@@ -128,13 +128,18 @@ fn best_choice(
 
     in_hour_zero = arrivals[i] else continue
     leg = Leg { hop: hops[i], hour: hops[i].first_hour(at) }
-    boardings = changes[i] + (if at.platform == leg.hop.from_platform { 0 } else { 1 })
+    boardings = changes[i] + (if is_change(at.platform, at.aboard, leg.hop) { 1 } else { 0 })
     offer = Choice { leg, arrives: in_hour_zero + leg.hour * 60, boardings }
     if best is some(other) and not offer.is_better_than(other) { continue }
     best = offer
   }
 
   best
+}
+
+// Getting off to wait for the train behind is a change too, though it's at the same platform.
+fn is_change(platform: Platform?, aboard: Service?, next: Hop) -> Bool {
+  platform != next.from_platform or (aboard is some(service) and service != next.service)
 }
 
 // Of two trains that get someone there equally soon, they take the one with fewer changes, and then
@@ -164,17 +169,17 @@ pub spec fn Planner.earliest_by(self, leg: Leg, goal: Town) -> Int? {
 // Where an earlier timetable's platform is in this one. If no train leaves from it any more, it's
 // where it was.
 pub fn Planner.find_platform(self, town: Town, earlier: Platform) -> Platform {
-  spec is_in_use = any hop in @hops { hop.from == town and hop.service == earlier.service }
+  spec is_in_use = any hop in @hops { hop.from == town and hop.service.way() == earlier.way }
   claim if is_in_use {
     any hop in @hops {
-      hop.from == town and hop.service == earlier.service and hop.from_platform == result
+      hop.from == town and hop.service.way() == earlier.way and hop.from_platform == result
     }
   } else {
     result == earlier
   }
 
   for i in @boards[Int(town)] {
-    if @hops[i].service == earlier.service { return @hops[i].from_platform }
+    if @hops[i].service.way() == earlier.way { return @hops[i].from_platform }
   }
 
   earlier

@@ -39,6 +39,20 @@ test "nobody changes to a train that gets them there no sooner" {
   expect legs.map(leg => leg.hop.service.livery) == [:blue, :blue]
 }
 
+test "someone takes a half-hourly line's added train, and doesn't get off theirs to wait for it" {
+  var lines = Network()
+  lines.add([:hollin, :averne, :juniper], 0)
+  lines.add([:juniper, :eskby], 10)
+  routes = Planner(timetable.hops(lines.with_frequency(:red, :half_hourly)))
+  expect routes.choose(Position { town: :hollin, time: 0 }, :juniper)?.arrives == 60
+
+  // The 00:00 and the 00:30 both make the 01:10 from Juniper.
+  first = Leg { hop: routes.hops[0], hour: 0 }
+  expect routes.choose(first.end(), :eskby) is some(choice)
+    and choice.arrives == 83
+    and choice.leg.train() == first.train()
+}
+
 // Goes on a minute at a time and takes every train that can be caught, until a whole hour's trains
 // have left since the longest walk from the last arrival.
 fn slow_earliest_arrival(hops: [Hop], start: Position, goal: Town) -> Int? {

@@ -114,8 +114,9 @@ pub proof fn nobody_is_left_behind(
 ) {
   require is_timetable(lines.lines, routes.hops) and routes.hops.has(same.hop)
   require starts_with(wait.from, wait.leg) and wait.from.time <= now < departure(wait.leg)
-  require wait.leg.hop.from_platform.service == wait.leg.hop.service
-  require same.hop.service == wait.leg.hop.service and same.hop.from == wait.leg.hop.from
+  require wait.leg.hop.from_platform.way == wait.leg.hop.service.way()
+  require same.hop.service.way() == wait.leg.hop.service.way()
+    and same.hop.from == wait.leg.hop.from
   require departure(same) == departure(wait.leg)
   require plans_after_walk(routes, goal, wait, now, after)
   claim if after is :waiting(again) { starts_with(again.from, same) }

@@ -5,12 +5,12 @@ import ./journey { final_arrival }
 import ./network { Network }
 import ./planner { Planner }
 import ./region { Town }
-import ./timetable { Leg, Position, Service }
+import ./timetable { Leg, Position, Way }
 
 // A change counts as quick if the next train leaves within this long of the first one's arrival.
 pub const quick_minutes = 10
 
-pub data Change { town: Town, from: Service, to: Service, minutes: Int }
+pub data Change { town: Town, from: Way, to: Way, minutes: Int }
 
 pub fn Change.is_quick(self) -> Bool { @minutes <= quick_minutes }
 
@@ -57,8 +57,8 @@ fn Survey.add(edit self, sets_out: Int, legs: [Leg]) {
     if leg.train() == next.train() { continue }
     change = Change {
       town: leg.hop.to,
-      from: leg.hop.service,
-      to: next.hop.service,
+      from: leg.hop.service.way(),
+      to: next.hop.service.way(),
       minutes: next.departs() - leg.arrives(),
     }
 

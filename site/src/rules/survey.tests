@@ -39,8 +39,8 @@ test "the opening lines can reach the par that the page sets" {
 }
 
 test "a short change that many make can cost more than a long one that few do" {
-  service = Service { livery: :red, direction: :back }
-  short = Change { town: :averne, from: service, to: service, minutes: 10 }
+  way = Way { livery: :red, direction: :back }
+  short = Change { town: :averne, from: way, to: way, minutes: 10 }
   (long, middling) = (Change { ..short, minutes: 50 }, Change { ..short, minutes: 11 })
   counts = [(long, 10), (middling, 20), (short, 100), (Change { ..long, town: :eskby }, 70)]
   survey = Survey { changes: Map.of(counts, pair => pair) }

@@ -1,25 +1,37 @@
-// The hourly timetable that a network's lines make. Times are whole minutes.
+// The timetable that a network's lines make, which repeats every hour. Times are whole minutes.
 import ./network { Line, Livery, Network }
 import ./region { Town }
 import ./schedule {
   follows_hand, has_line, is_ride, is_scheduled, is_timetable, is_under_way, minutes_to_last_stop,
-  minutes_to_leave, starting_minute,
+  minutes_to_leave, moves_with_hand, runs, starting_minute,
 }
 
 pub type Direction = outward | back
 
 // One direction of a line.
-pub data Service { livery: Livery, direction: Direction }
+pub data Way { livery: Livery, direction: Direction }
+
+// Every line has the hourly trains that its dial sets. A half-hourly one adds another after each.
+pub table Series | minutes_later: Int {
+  hourly         | 0
+  added          | 30
+}
+
+// The trains that go one way along a line, at one minute of each hour.
+pub data Service { livery: Livery, direction: Direction, series: Series = :hourly }
+
+pub fn Service.way(self) -> Way { Way { livery: @livery, direction: @direction } }
 
 // One run of a service, from end to end. It's known by the hour in which it starts.
 pub data Train { service: Service, hour: Int }
 
 // A line has a ring of its own at a station, with a platform for each direction. The ring's number
 // only holds for one timetable, since it changes when an older line closes or comes back.
-pub data Platform { service: Service, ring: Size }
+pub data Platform { way: Way, ring: Size }
 
-// Where someone is at some time. With no platform, they're out in the street.
-pub data Position { town: Town, platform: Platform? = none, time: Int }
+// Where someone is at some time. With no platform, they're out in the street. If they've just
+// come in on a train, `aboard` is its service.
+pub data Position { town: Town, platform: Platform? = none, time: Int, aboard: Service? = none }
 
 pub const entrance_minutes = 3
 
@@ -58,7 +70,7 @@ pub fn Leg.arrives(self) -> Int { @departs() + @hop.minutes }
 pub fn Leg.train(self) -> Train { Train { service: @hop.service, hour: @hour } }
 
 pub fn Leg.end(self) -> Position {
-  Position { town: @hop.to, platform: @hop.to_platform, time: @arrives() }
+  Position { town: @hop.to, platform: @hop.to_platform, time: @arrives(), aboard: @hop.service }
 }
 
 // The same ride on the same train, at another timetable's times.
@@ -100,24 +112,43 @@ fn line_hops(network: Network, line: Line) -> List<Hop> {
     }
   }
 
-  service_hops(network, line, :outward) + service_hops(network, line, :back)
+  services(line).flat_map(service => service_hops(network, line, service))
 }
 
-pub fn service_hops(network: Network, line: Line, direction: Direction) -> List<Hop> {
+pub fn services(line: Line) -> List<Service> {
+  claim every service: Service { result.has(service) == runs(line, service) }
+
+  (out, back) = (
+    Service { livery: line.livery, direction: :outward },
+    Service { livery: line.livery, direction: :back },
+  )
+  match line.frequency {
+    :hourly => [out, back]
+    :half_hourly => [
+      out,
+      Service { ..out, series: :added },
+      back,
+      Service { ..back, series: :added },
+    ]
+  }
+}
+
+pub fn service_hops(network: Network, line: Line, service: Service) -> List<Hop> {
   claim result.size == line.stops.size - 1
   claim every index in 0..network.lines.size {
-    if network.lines[index] == line {
-      every stop, hop in result { is_ride(network.lines, index, direction, stop, hop) }
+    if network.lines[index] == line and runs(line, service) {
+      every stop, hop in result { is_ride(network.lines, index, service, stop, hop) }
     }
   }
 
+  (way, direction) = (service.way(), service.direction)
   stops = if direction == :outward { line.stops } else { line.stops.reversed() }
-  service = Service { livery: line.livery, direction }
-  var found = List<Hop>(), departs = first_departure(line, direction)
+  var found = List<Hop>(), departs = first_departure(line, direction, series: service.series)
   for stop in 1..stops.size {
     invariant found.size == stop - 1
     invariant departs
-      == starting_minute(line, direction) + minutes_to_leave(line, direction, stop - 1)
+      == starting_minute(line, direction, service.series)
+        + minutes_to_leave(line, direction, stop - 1)
 
     (from, to) = (stops[stop - 1], stops[stop])
     minutes = region.running_minutes(from, to)
@@ -125,8 +156,8 @@ pub fn service_hops(network: Network, line: Line, direction: Direction) -> List<
       service,
       from,
       to,
-      from_platform: Platform { service, ring: network.ring(line.livery, from) },
-      to_platform: Platform { service, ring: network.ring(line.livery, to) },
+      from_platform: Platform { way, ring: network.ring(line.livery, from) },
+      to_platform: Platform { way, ring: network.ring(line.livery, to) },
       departs,
       minutes,
     })
@@ -146,45 +177,41 @@ pub fn ends_of(line: Line, direction: Direction) -> (Town, Town) {
 // The way back mirrors the way out about the top of the hour, as in the Swiss timetable: if trains
 // leave for somewhere at :10, they arrive from there at :50. So a connection that works in one
 // direction works just as well in the other.
-pub fn first_departure(line: Line, direction: Direction) -> Int {
-  claim result == starting_minute(line, direction)
+pub fn first_departure(line: Line, direction: Direction, series: Series = :hourly) -> Int {
+  claim result == starting_minute(line, direction, series)
 
-  match direction {
+  hourly = match direction {
     :outward => line.shift
-    :back => (-line.shift - end_to_end_minutes(line)).floor_mod(60)
+    :back => -line.shift - end_to_end_minutes(line)
   }
+
+  (hourly + series.minutes_later).floor_mod(60)
 }
 
 // A train moves as far as its dial's hand does, so it may now start in another hour. This gives the
-// change of hour for each service that runs in both networks.
+// change of hour for each service whose line is in both networks.
 pub fn hours_moved(before: Network, after: Network) -> Map<Service, Int> {
-  claim every line in before.lines {
-    every way: Direction { follows_hand(line, way, after.lines, result) }
-  }
+  claim every line in before.lines { follows_hand(line, after.lines, result) }
 
   var moved = Map<Service, Int>()
   for done, line in before.lines {
     // No two lines have the same color, so a later one never replaces an earlier one's entry.
-    invariant every i in 0..done {
-      every way: Direction { follows_hand(before.lines[i], way, after.lines, moved) }
-    }
+    invariant every i in 0..done { follows_hand(before.lines[i], after.lines, moved) }
 
     shifted = after.version_of(line) else continue
     turned = (shifted.turns - line.turns) * 60 + shifted.shift - line.shift
-    for ways_done, direction in Direction.all {
-      invariant every i in 0..done {
-        every way: Direction { follows_hand(before.lines[i], way, after.lines, moved) }
-      }
+    running = services(line)
+    for services_done, service in running {
+      invariant every i in 0..done { follows_hand(before.lines[i], after.lines, moved) }
+      invariant every k in 0..services_done { moves_with_hand(line, shifted, running[k], moved) }
 
-      invariant every k in 0..ways_done { follows_hand(line, Direction.all[k], after.lines, moved) }
-
-      starts =
-        first_departure(line, direction) + (if direction == :outward { turned } else { -turned })
-      prove starts.floor_mod(60) == starting_minute(shifted, direction) by {
+      starts = first_departure(line, service.direction, series: service.series)
+        + (if service.direction == :outward { turned } else { -turned })
+      prove starts.floor_mod(60) == starting_minute(shifted, service.direction, service.series) by {
         schedule.stops_set_the_pace(line, shifted, line.stops.size - 1)
       }
 
-      moved[Service { livery: line.livery, direction }] = starts.floor_div(60)
+      moved[service] = starts.floor_div(60)
     }
   }
 

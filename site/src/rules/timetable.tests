@@ -73,9 +73,9 @@ test "each departure is mirrored by an arrival from the same place" {
 }
 
 test "a walk takes longer the more rings it crosses" {
-  inner = Platform { service: Service { livery: :red, direction: :outward }, ring: 0 }
-  service = Service { livery: :blue, direction: :back }
-  walks = [0, 1, 2, 3, 4].map(ring => walking_minutes(inner, Platform { service, ring }))
+  inner = Platform { way: Way { livery: :red, direction: :outward }, ring: 0 }
+  way = Way { livery: :blue, direction: :back }
+  walks = [0, 1, 2, 3, 4].map(ring => walking_minutes(inner, Platform { way, ring }))
   expect walks == [2, 2, 3, 3, 4]
   expect walking_minutes(none, inner) == 3
 }
@@ -87,4 +87,19 @@ test "a train can be caught with no time to spare, and a minute later it's an ho
   expect Position { town: :hollin, time: 127 }.can_catch(Leg { hop, hour: 2 })
   expect not Position { town: :hollin, time: 128 }.can_catch(Leg { hop, hour: 2 })
   expect not Position { town: :averne, time: 0 }.can_catch(Leg { hop, hour: 2 })
+}
+
+test "a half-hourly line adds a train 30 minutes after each one, at the same platforms" {
+  var lines = Network()
+  lines.add([:hollin, :averne, :juniper], 40)
+  all = hops(lines.with_frequency(:red, :half_hourly))
+  (hourly, added) = (
+    all.filter(hop => hop.service.series == :hourly),
+    all.filter(hop => hop.service.series == :added),
+  )
+  expect hourly == hops(lines) and hourly.map(hop => hop.departs) == [40, 57, 50, 67]
+  expect added.map(hop => hop.departs) == [10, 27, 20, 37]
+  for i, hop in added {
+    expect Hop { ..hop, service: hourly[i].service, departs: hourly[i].departs } == hourly[i]
+  }
 }

@@ -30,7 +30,7 @@ fn Route.new(lines: Network, line: Line, direction: Direction, laid: Tracks) -> 
   service = Service { livery: line.livery, direction }
   Route {
     service,
-    hops: timetable.service_hops(lines, line, direction),
+    hops: timetable.service_hops(lines, line, service),
     berths: laid.berths_of(service),
   }
 }

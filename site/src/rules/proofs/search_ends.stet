@@ -5,8 +5,8 @@ spec fn is_as_good(arrives: Int, boardings: Int, other_arrives: Int, other_board
   arrives < other_arrives or (arrives == other_arrives and boardings <= other_boardings)
 }
 
-spec fn boardings_by(hop: Hop, changes: Int, platform: Platform?) -> Int {
-  changes + (if platform == hop.from_platform { 0 } else { 1 })
+spec fn boardings_by(hop: Hop, changes: Int, platform: Platform?, aboard: Service?) -> Int {
+  changes + (if is_change(platform, aboard, hop) { 1 } else { 0 })
 }
 
 spec fn is_offer_of(
@@ -17,7 +17,7 @@ spec fn is_offer_of(
   choice: Choice,
 ) -> Bool {
   offers(hop, in_hour_zero, at, choice)
-    and choice.boardings == boardings_by(hop, changes, at.platform)
+    and choice.boardings == boardings_by(hop, changes, at.platform, at.aboard)
 }
 
 // Whether a choice is as good as taking the next train on this hop.
@@ -30,7 +30,12 @@ spec fn is_no_worse(
 ) -> Bool {
   arrives = in_hour_zero else return true
   offered = arrives + hour_caught(hop, at.platform, at.time) * 60
-  is_as_good(choice.arrives, choice.boardings, offered, boardings_by(hop, changes, at.platform))
+  is_as_good(
+    choice.arrives,
+    choice.boardings,
+    offered,
+    boardings_by(hop, changes, at.platform, at.aboard),
+  )
 }
 
 // Whether going on from one hop by the next is as good as this answer.
@@ -45,7 +50,12 @@ spec fn backs(
   onward = in_hour_zero else return false
   offered = onward + hour_caught(next, hop.to_platform, hop.departs + hop.minutes) * 60
   next.from == hop.to
-    and is_as_good(offered, boardings_by(next, changes, hop.to_platform), arrives, boardings)
+    and is_as_good(
+      offered,
+      boardings_by(next, changes, hop.to_platform, hop.service),
+      arrives,
+      boardings,
+    )
 }
 
 spec fn can_answer(
