@@ -2,16 +2,17 @@
 // know their trains by line and starting time, and only count while the clock runs.
 import random
 import ./ledger { Place, Tally }
-import ./network { Line, Livery, Minute, Network, Stops }
+import ./network { Frequency, Line, Livery, Minute, Network, Stops }
 import ./samples { Scale }
-import ./timetable { Direction, Service, Train, first_departure }
+import ./timetable { Direction, Series, Service, Train, first_departure }
 import ./traffic { Traffic }
 
 data Run { line: Line, direction: Direction, starts: Int }
 
 fn run_of(lines: Network, train: Train) -> Run? {
   (line, direction) = (try lines.line(train.service.livery), train.service.direction)
-  Run { line, direction, starts: train.hour * 60 + first_departure(line, direction) }
+  minute = first_departure(line, direction) + (if train.service.series == :added { 30 } else { 0 })
+  Run { line, direction, starts: train.hour * 60 + minute % 60 }
 }
 
 // The lines that the user sees, and how many minutes each dial's hand has gone round from :00.
@@ -34,12 +35,17 @@ fn Panel.shift(edit self, livery: Livery, minute: Minute) {
 
 fn Panel.draw(edit self, stops: Stops) { @hands[@lines.add(stops, 0) else return] = 0 }
 
-// A train moves just as far as its dial's hand does, and the opposite way if it's coming back.
+// A train moves just as far as its dial's hand does, and the opposite way if it's coming back. On
+// an hourly line, only those at the hand's minute are left, and their mirror images.
 fn Run.after_change(self, before: Panel, after: Panel) -> Run? {
   line =
     try after.lines.lines.first_where(it => it.livery == @line.livery and it.stops == @line.stops)
   turned = try after.hands.get(line.livery) - try before.hands.get(line.livery)
   starts = if @direction == :outward { @starts + turned } else { @starts - turned }
+  if line.frequency == :hourly and starts.floor_mod(60) != first_departure(line, @direction) {
+    return none
+  }
+
   Run { line, direction: @direction, starts }
 }
 
@@ -81,9 +87,11 @@ fn Watched.expect_same_counts(self) {
   for livery in Livery.all {
     for direction in Direction.all {
       for hour in -24..@traffic.now / 60 + 3 {
-        train = Train { service: Service { livery, direction }, hour }
-        counted = if run_of(@panel.lines, train) is some(run) { @counts.get(run) } else { none }
-        expect (train, @traffic.ledger.tally(train)) == (train, counted else Tally {})
+        for series in Series.all {
+          train = Train { service: Service { livery, direction, series }, hour }
+          counted = if run_of(@panel.lines, train) is some(run) { @counts.get(run) } else { none }
+          expect (train, @traffic.ledger.tally(train)) == (train, counted else Tally {})
+        }
       }
     }
   }
@@ -94,6 +102,7 @@ type Change =
   | shift(Minute)
   | drag(minutes: i8)
   | scramble(seed: u32)
+  | switch
   | close
   | draw(seed: u32)
   | replace
@@ -113,6 +122,11 @@ fn Step.apply(self, edit history: List<Panel>, scale: Scale) {
     :scramble(seed) => {
       var rng = random.new(seed)
       for livery in Livery.all { panel.shift(livery, rng.below(60)) }
+    }
+    :switch => {
+      line = chosen else return
+      other: Frequency = if line.frequency == :hourly { :half_hourly } else { :hourly }
+      panel.lines = panel.lines.with_frequency(line.livery, other)
     }
     :close => panel.lines.remove(chosen?.livery else return)
     :draw(seed) => panel.draw(samples.random_network(scale, seed).lines[0].stops)
@@ -149,7 +163,7 @@ test "whatever the user does, each train's counts are those of its own conductor
   seed: u32,
   steps: [Step; 12],
 ) {
-  set_time_limit(120s)
+  set_time_limit(5m)
   expect_conductors_agree(each(Scale.all), seed, steps)
 }
 

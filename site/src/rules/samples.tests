@@ -22,6 +22,12 @@ pub fn random_network(scale: Scale, seed: u32) -> Network {
     lines.add(rng.sample(Town.all[..scale.towns], stop_count), rng.below(60))
   }
 
+  // A third of the networks are all hourly, a third are mixed, and the rest are all half-hourly.
+  share = rng.below(3)
+  for livery in Livery.all {
+    if rng.below(2) < share { lines = lines.with_frequency(livery, :half_hourly) }
+  }
+
   lines
 }
 

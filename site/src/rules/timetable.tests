@@ -52,13 +52,19 @@ test "on any network, each line calls at all its stops in order, and mirrors tha
   lines = samples.random_network(each(Scale.all), seed)
   all = hops(lines)
   for line in lines.lines {
-    rides = all.filter(hop => hop.service.livery == line.livery)
-    expect [rides[0].from] + rides.map(hop => hop.to) == line.stops + line.stops.reversed()[1..]
-    expect rides[0].departs == line.shift and 0 <= rides[rides.size / 2].departs < 60
-    for i, hop in rides {
-      mirror = rides[rides.size - 1 - i]
-      expect (mirror.from, mirror.to) == (hop.to, hop.from)
-      expect (hop.departs + mirror.departs + mirror.minutes) % 60 == 0
+    for series in Series.all {
+      rides = all.filter(hop => hop.service.livery == line.livery and hop.service.series == series)
+      expect rides.is_empty() == (series == :added and line.frequency == :hourly)
+      if rides.is_empty() { continue }
+      expect [rides[0].from] + rides.map(hop => hop.to) == line.stops + line.stops.reversed()[1..]
+      expect rides[0].departs
+        == (if series == :added { (line.shift + 30) % 60 } else { line.shift })
+      expect 0 <= rides[rides.size / 2].departs < 60
+      for i, hop in rides {
+        mirror = rides[rides.size - 1 - i]
+        expect (mirror.from, mirror.to) == (hop.to, hop.from)
+        expect (hop.departs + mirror.departs + mirror.minutes) % 60 == 0
+      }
     }
   }
 }

@@ -2,7 +2,7 @@
 import ./demand { Errand, people_per_errand }
 import ./exits { Exits, are_best }
 import ./ledger { Ledger, Place, Tally, is_renumbered, stays_put }
-import ./network { Livery, Network }
+import ./network { Network }
 import ./passengers {
   Trip, is_way_back, move_on, move_with_train, next_time_at, ride_again, strand, wait_again,
 }
@@ -11,8 +11,8 @@ import ./plans {
   arrives_after_leaving, follows_plan, misses_no_stop, planned_arrival, plans_after_walk,
   slides_with_train,
 }
-import ./schedule { is_timetable, is_under_way }
-import ./timetable { Direction, Service, Train }
+import ./schedule { is_timetable, is_under_way, runs }
+import ./timetable { Service, Train }
 
 // `due` has the time at which each passenger next does something. Everything that was due by `now`
 // has happened.
@@ -182,10 +182,27 @@ fn catch_up(
 
 // ## Changing the timetable
 
-spec fn stays_open(livery: Livery, before: Network, after: Network) -> Bool {
+// Whether the same line runs this service both before and after.
+spec fn keeps_running(service: Service, before: Network, after: Network) -> Bool {
   any line in before.lines {
-    line.livery == livery and after.line(livery)?.stops == line.stops
+    runs(line, service)
+      and after.line(service.livery) is some(latest)
+      and latest.stops == line.stops
+      and runs(latest, service)
   }
+}
+
+fn kept_services(before: Network, after: Network) -> List<Service> {
+  claim every service: Service { result.has(service) == keeps_running(service, before, after) }
+
+  var kept = List<Service>()
+  for line in before.lines {
+    latest = after.version_of(line) else continue
+    running = timetable.services(latest)
+    kept.append(timetable.services(line).filter(service => running.has(service)))
+  }
+
+  kept
 }
 
 // What becomes of someone who was in a place, once its train is known by its new hour.
@@ -202,14 +219,14 @@ spec fn plans_again(
   match place {
     :in_town(_) => after == place and until == max(trip.sets_out, now + 1)
     :waiting(wait) => plans_after_walk(routes, trip.goal, wait, now, after)
-    :riding(leg, last_stop) if stays_open(leg.hop.service.livery, was, lines) =>
+    :riding(leg, last_stop) if keeps_running(leg.hop.service, was, lines) =>
       slides_with_train(routes, trip.goal, leg, last_stop, now, after)
     :riding(_, last_stop) => after == :in_town(last_stop) and until == now + 1
   }
 }
 
 // Everyone who's on their way plans again from where they are. Riders do so from where their train
-// now is, or are put back at their last stop if their line has closed.
+// now is, or are put back at their last stop if it has been withdrawn, as a closed line's are.
 pub fn Traffic.adopt(edit self, lines: Network) {
   claim @lines == lines and @now == old @now and @trips == old @trips
   claim terminates
@@ -237,7 +254,7 @@ pub fn Traffic.adopt(edit self, lines: Network) {
   // A train that's still under way keeps its own counts, and any other starts afresh.
   claim every train: Train {
     tally = @ledger.tally(train)
-    if not stays_open(train.service.livery, old @lines, lines) {
+    if not keeps_running(train.service, old @lines, lines) {
       tally == Tally {}
     } else if not train.has_started(@routes.hops, @now) {
       if tally.boarded == tally.alighted { tally == Tally {} }
@@ -261,11 +278,10 @@ pub fn Traffic.adopt(edit self, lines: Network) {
 
   // A whole turn of a dial moves its trains, though the timetable is as it was.
   moved = @routes.hops.filter(hop => not hops.has(hop) or (hours.get(hop.service) else 0) != 0)
-  altered = Set.of(moved.map(hop => hop.service.livery))
-  kept = @lines.lines.filter(line => lines.version_of(line) is not none).map(line => line.livery)
-  prove every livery: Livery { kept.has(livery) == stays_open(livery, old @lines, lines) }
+  altered = Set.of(moved.map(hop => hop.service))
+  kept = kept_services(@lines, lines)
   prove every hop in @routes.hops {
-    altered.has(hop.service.livery) or (hops.has(hop) and (hours.get(hop.service) else 0) == 0)
+    altered.has(hop.service) or (hops.has(hop) and (hours.get(hop.service) else 0) == 0)
   }
 
   @ledger.renumber(hours)
@@ -274,14 +290,14 @@ pub fn Traffic.adopt(edit self, lines: Network) {
   var known: Exits = Map()
   for passenger in 0..@ledger.places.size {
     invariant every train: Train {
-      if kept.has(train.service.livery) and train.has_started(hops, old @now) {
+      if kept.has(train.service) and train.has_started(hops, old @now) {
         @ledger.tally(train) == renumbered.tally(train)
       }
     }
 
-    // Closed lines' trains are being emptied, so that their counts can be forgotten.
+    // Withdrawn trains are being emptied, so that their counts can be forgotten.
     invariant every done in 0..passenger {
-      if @ledger.places[done] is :riding(leg, _) { kept.has(leg.hop.service.livery) }
+      if @ledger.places[done] is :riding(leg, _) { kept.has(leg.hop.service) }
     }
 
     invariant @ledger.places.size == @due.size == @trips.size and are_best(@routes, @now, known)
@@ -315,8 +331,8 @@ pub fn Traffic.adopt(edit self, lines: Network) {
         continue
       }
       :waiting(wait) => wait_again(@routes, trip.goal, wait, @now)
-      :riding(leg, last_stop) if not kept.has(leg.hop.service.livery) => strand(last_stop, @now)
-      :riding(leg, last_stop) if not altered.has(leg.hop.service.livery) =>
+      :riding(leg, last_stop) if not kept.has(leg.hop.service) => strand(last_stop, @now)
+      :riding(leg, last_stop) if not altered.has(leg.hop.service) =>
         ride_again(@routes, edit known, trip.goal, leg, last_stop, @now)
       :riding(leg, last_stop) =>
         move_with_train(@routes, edit known, trip.goal, leg, last_stop, @now)
@@ -327,9 +343,9 @@ pub fn Traffic.adopt(edit self, lines: Network) {
   }
 
   prove every train: Train {
-    (kept.has(train.service.livery) and is_under_way(hops, train.service, train.hour, @now))
+    (kept.has(train.service) and is_under_way(hops, train.service, train.hour, @now))
       or @ledger.places.count(place => place.train() == train) == 0
   }
 
-  @ledger.forget(train => not kept.has(train.service.livery) or not train.has_started(hops, @now))
+  @ledger.forget(train => not kept.has(train.service) or not train.has_started(hops, @now))
 }

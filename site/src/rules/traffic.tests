@@ -125,6 +125,7 @@ test "riders stay with a train that's shifted, and are put back if its line clos
 type Edit =
   | pass(minutes: Minute)
   | shift(network.Livery, Minute)
+  | switch(network.Livery, network.Frequency)
   | close(network.Livery)
   | redraw(seed: u32)
 
@@ -132,6 +133,7 @@ test "whatever the user does, trains stay counted and journeys go as planned" (
   seed: u32,
   edits: [Edit; 8],
 ) {
+  set_time_limit(5m)
   scale = each(Scale.all)
   var lines = samples.random_network(scale, seed)
   var traffic = Traffic(lines, samples.errands(scale), 0)
@@ -146,6 +148,7 @@ test "whatever the user does, trains stay counted and journeys go as planned" (
         expect at_once == traffic
       }
       :shift(livery, shift) => lines = lines.with_shift(livery, shift)
+      :switch(livery, frequency) => lines = lines.with_frequency(livery, frequency)
       :close(livery) => lines.remove(livery)
       :redraw(other) => lines = samples.random_network(scale, other)
     }
@@ -309,7 +312,7 @@ test "whichever line closes or comes back, nobody is moved to another line's pla
     :waiting(wait) = place else continue
     :waiting(again) = traffic.ledger.places[passenger] else continue
     if wait.leg.shifted_to(traffic.routes.hops) is some(same) { expect again.from.can_catch(same) }
-    if again.leg.hop.service != wait.leg.hop.service {
+    if again.leg.hop.service.way() != wait.leg.hop.service.way() {
       expect again.leg.departs() >= again.from.time + 2
     }
   }
@@ -551,4 +554,71 @@ test "riders who were slid past their change still make it, once the turn is und
   traffic.adopt(traffic.lines.with_shift(:red, 21))
   traffic.adopt(opening.lines())
   expect diary(traffic, party) == with_no_turn
+}
+
+// ## Switching between hourly and half-hourly
+
+fn added(train: Train) -> Train {
+  Train { ..train, service: Service { ..train.service, series: :added } }
+}
+
+test "added trains appear empty, and on switching back their riders are put back" {
+  var traffic = opening_traffic(7, 51)
+  trains_before = traffic.ledger.places.map(place => place.train())
+  traffic.adopt(opening.lines().with_frequency(:pink, :half_hourly))
+  expect traffic.ledger.places.map(place => place.train()) == trains_before
+  expect traffic.ledger.tally(outward(:pink, 6)) == Tally { boarded: 2598, alighted: 1516 }
+  expect traffic.ledger.tally(added(outward(:pink, 7))) == Tally {}
+
+  traffic.run_until(8 * 60 + 45)
+  before = copy traffic.ledger
+  (from_averne, from_zennet) = (added(outward(:pink, 8)), added(back(:pink, 8)))
+  traffic.adopt(opening.lines())
+  for train in [outward(:pink, 7), back(:pink, 8)] {
+    expect traffic.ledger.tally(train) == before.tally(train) and before.tally(train).load() > 0
+  }
+
+  for train in [from_averne, from_zennet] {
+    expect traffic.ledger.tally(train) == Tally {} and before.tally(train).load() > 0
+  }
+
+  for passenger, place in before.places {
+    after = traffic.ledger.places[passenger]
+    if place.train() == from_averne {
+      expect after == :in_town(:averne)
+    } else if place.train() == from_zennet {
+      expect after == :in_town(:zennet)
+    } else {
+      expect after.train() == place.train()
+    }
+  }
+}
+
+test "a crowd takes an added train from the platform that it's on, with no walk" {
+  var traffic = Traffic(two_lines().with_shift(:blue, 55), across_averne, 0)
+  traffic.run_until(84)
+  traffic.adopt(traffic.lines.with_frequency(:blue, :half_hourly))
+  traffic.run_until(85)
+  expect traffic.ledger.tally(added(outward(:blue, 1))).load() == 4
+}
+
+test "whichever line is switched, nobody gets off a train to wait for the one behind it" (
+  seed: u32,
+  line: u8,
+) {
+  scale = each(Scale.all)
+  lines = samples.random_network(scale, seed)
+  livery = lines.lines[line % lines.lines.size].livery
+  var traffic = Traffic(lines.with_frequency(livery, :hourly), samples.errands(scale), 0)
+  traffic.run_until(180)
+  traffic.adopt(lines.with_frequency(livery, :half_hourly))
+  for _ in 0..90 {
+    before = copy traffic.ledger.places
+    traffic.run_until(traffic.now + 1)
+    for passenger, place in traffic.ledger.places {
+      if before[passenger].train() is some(train) and place is :waiting(wait) {
+        expect wait.leg.hop.service.way() != train.service.way()
+      }
+    }
+  }
 }

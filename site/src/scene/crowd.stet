@@ -10,7 +10,7 @@ import ../rules/network { Livery, Network }
 import ../rules/region { Town }
 import ./circuit { station_radius }
 import ./lens { Lens, center_of }
-import ./petals { Petal, service_count }
+import ./petals { Petal, way_count }
 import ./spots { Area, Spot }
 import ./tracks { Tracks, pose_at }
 import ./trains { Sighting, car_count, car_place, car_reach }
@@ -154,7 +154,7 @@ fn around_the_clock(from: Vec2, to: Vec2, progress: F32, habits: Habits) -> Vec2
 
 // Travelers wear the color of the line that they're on or are waiting for.
 fn light_at(spot: Spot) -> Rgb {
-  livery = livery_colors[spot.number % service_count / 2]
+  livery = livery_colors[spot.number % way_count / 2]
   match spot.area {
     :town => lamplight * 0.06
     :petal => livery * 1.5

@@ -1,42 +1,39 @@
-// A station blooms: it has a petal for each service that leaves it, where that service's crowd
-// waits.
+// A station blooms: it has a petal for each way that trains leave it, where their crowd waits.
 import math { tau }
 import shading { Vec2, cos, direction, modulo, sin }
 import ../rules/network { Livery, Network }
 import ../rules/region { Town }
-import ../rules/timetable { Service }
+import ../rules/timetable { Way }
 import ./circuit { station_radius }
 import ./lens { angle_of, center_of }
 import ./tracks { Tracks }
 
-pub const service_count = Livery.all.size * 2
-pub const petal_count = service_count * Town.all.size
+pub const way_count = Livery.all.size * 2
+pub const petal_count = way_count * Town.all.size
 
-pub fn service_number(service: Service) -> Int { Int(service.livery) * 2 + Int(service.direction) }
+pub fn way_number(way: Way) -> Int { Int(way.livery) * 2 + Int(way.direction) }
 
-pub fn petal_number(town: Town, service: Service) -> Int {
-  Int(town) * service_count + service_number(service)
-}
+pub fn petal_number(town: Town, way: Way) -> Int { Int(town) * way_count + way_number(way) }
 
 // A petal starts `stem` kilometers from its station's `center`. `berth` is the place on the tracks
 // where its crowd's train will stand.
 pub data Petal { center: Vec2, heading: Vec2 = Vec2.zero(), stem: F32 = 0, berth: F32 = 0 }
 
-// Every petal, by its number. Most of them belong to no service, and stay empty.
+// Every petal, by its number. Most of them belong to no line, and stay empty.
 pub fn arrange(lines: Network, laid: Tracks) -> List<Petal> {
   var petals =
-    List.filled_by(petal_count, i => Petal { center: center_of(Town.all[i / service_count]) })
-  hops = timetable.hops(lines)
+    List.filled_by(petal_count, i => Petal { center: center_of(Town.all[i / way_count]) })
+  hops = timetable.hops(lines).filter(hop => hop.service.series == :hourly)
   for town in Town.all {
     leaving = hops.filter(hop => hop.from == town).sorted_by(hop => bearing(town, hop.to))
     angles = spread(leaving.map(hop => bearing(town, hop.to)))
     for i, hop in leaving {
       stop =
         hops.filter(other => other.service == hop.service).find(hop) else panic("a hop is missing")
-      edit petal = petals[petal_number(town, hop.service)]
+      edit petal = petals[petal_number(town, hop.service.way())]
       petal.heading = direction(angles[i])
       petal.stem = station_radius(lines, town) + 0.5
-      petal.berth = laid.berths_of(hop.service)[stop]
+      petal.berth = laid.berths_of(hop.service.way())[stop]
     }
   }
 

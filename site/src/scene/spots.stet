@@ -3,8 +3,8 @@
 import ../rules/journey { departure }
 import ../rules/ledger { Place }
 import ../rules/region { Town }
-import ../rules/timetable { Train }
-import ./petals { petal_count, petal_number, service_count, service_number }
+import ../rules/timetable { Series, Train }
+import ./petals { petal_count, petal_number, way_count, way_number }
 import ./trains { hours_tracked }
 
 // People whose train leaves this soon stand by the track, and not in the petal.
@@ -15,17 +15,18 @@ pub type Area = town | petal | trackside | seat
 // `number` says which town, petal or train it is, and `rank` counts the people in a petal.
 pub data Spot { area: Area, number: u32, rank: u32 = 0 }
 
-pub const train_count = hours_tracked * service_count
+pub const train_count = hours_tracked * Series.all.size * way_count
 
 pub fn train_number(train: Train) -> Int {
-  train.hour.floor_mod(hours_tracked) * service_count + service_number(train.service)
+  slot = train.hour.floor_mod(hours_tracked) * Series.all.size + Int(train.service.series)
+  slot * way_count + way_number(train.service.way())
 }
 
-// No two crowds share a petal, and no two trains of the same day share their seats.
+// No two lines or directions share a petal, and no two trains of the same day share their seats.
 pub proof fn numbers_are_distinct(a: Train, b: Train, here: Town, there: Town) {
   claim if train_number(a) == train_number(b) { a == b or (a.hour - b.hour).abs() >= 24 }
-  claim if petal_number(here, a.service) == petal_number(there, b.service) {
-    here == there and a.service == b.service
+  claim if petal_number(here, a.service.way()) == petal_number(there, b.service.way()) {
+    here == there and a.service.way() == b.service.way()
   }
 }
 
@@ -58,7 +59,7 @@ spec fn shows(spot: Spot, place: Place, now: Int) -> Bool {
     :waiting(wait) if departure(wait.leg) <= now + 1 =>
       spot.area == :seat and spot.number == train_number(wait.leg.train())
     :waiting(wait) => spot.area is :petal | :trackside
-      and spot.number == petal_number(wait.leg.hop.from, wait.leg.hop.service)
+      and spot.number == petal_number(wait.leg.hop.from, wait.leg.hop.service.way())
   }
 }
 
@@ -77,7 +78,7 @@ fn spot_for(place: Place, now: Int, edit crowds: [Int]) -> u32 {
     :riding(leg, _) => pack(:seat, train_number(leg.train()))
     :waiting(wait) => {
       (minutes_left, petal) =
-        (wait.leg.departs() - now, petal_number(wait.leg.hop.from, wait.leg.hop.service))
+        (wait.leg.departs() - now, petal_number(wait.leg.hop.from, wait.leg.hop.service.way()))
 
       // People walk to their seats during the last minute, so as to be in them when the train
       // moves.

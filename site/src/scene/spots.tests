@@ -5,7 +5,8 @@ import ../rules/timetable { Leg, Position }
 test "a crowd fills a petal, then lines the track, and then takes its seats" {
   leg = Leg { hop: timetable.hops(opening.lines())[2], hour: 7 }
   waiting = Place.waiting(Wait { leg, from: Position { town: :brightling, time: 0 } })
-  (petal, train) = (u32(petal_number(:brightling, leg.hop.service)), u32(train_number(leg.train())))
+  (petal, train) =
+    (u32(petal_number(:brightling, leg.hop.service.way())), u32(train_number(leg.train())))
   expect assign(
     [waiting, :in_town(:corvale), waiting, :riding(leg, leg.hop.from)],
     leg.departs() - 6,

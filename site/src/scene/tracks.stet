@@ -3,7 +3,7 @@ import gpu { Buffer }
 import graphics { RenderPass }
 import shading { Quad, Rgb, Vec2, floor, fract, srgb }
 import ../rules/network { Livery, Network }
-import ../rules/timetable { Service }
+import ../rules/timetable { Way }
 import ./circuit { Circuit }
 import ./lens { Lens, distance_to_segment }
 
@@ -39,10 +39,10 @@ pub fn Tracks.new(lines: Network) -> Tracks {
   Tracks { points: Buffer.of(points), berths, rails: Buffer.of(rails) }
 }
 
-// Where a service's trains stand at each of its stops, in order.
-pub fn Tracks.berths_of(self, service: Service) -> List<F32> {
-  all = @berths.get(service.livery) else panic("the line has no track")
-  match service.direction {
+// Where the trains that go one way stand at each of their stops, in order.
+pub fn Tracks.berths_of(self, way: Way) -> List<F32> {
+  all = @berths.get(way.livery) else panic("the line has no track")
+  match way.direction {
     :outward => all[..all.size / 2 + 1]
     :back => all[all.size / 2..]
   }

@@ -3,7 +3,7 @@ import gpu { Buffer }
 import graphics { RenderPass }
 import shading { Quad, Rgb, Rgba, Vec2, mix, smoothstep, srgb, vec2 }
 import ../rules/network { Line, Livery, Network }
-import ../rules/timetable { Direction, Hop, Service, Train }
+import ../rules/timetable { Hop, Service, Train }
 import ./lens { Lens }
 import ./tracks { Pose, Tracks, pose_at }
 
@@ -15,23 +15,26 @@ pub const car_reach = vec2(0.56, 0.36)
 // The cars are this many of the track's points apart.
 const car_pitch: F32 = 4
 
-// A service's hops, and the places on the tracks where they start and end.
-data Route { service: Service, hops: List<Hop>, berths: List<F32> }
+// A service's hops, and the places on the tracks where they start and end. `headway` is its
+// line's.
+data Route { service: Service, headway: Int, hops: List<Hop>, berths: List<F32> }
 
 pub type Fleet { routes: List<Route> }
 
 pub fn Fleet.new(lines: Network, laid: Tracks) -> Fleet {
   Fleet {
-    routes: lines.lines.flat_map(line => Direction.all.map(way => Route(lines, line, way, laid))),
+    routes: lines.lines.flat_map(
+      line => timetable.services(line).map(service => Route(lines, line, service, laid))
+    ),
   }
 }
 
-fn Route.new(lines: Network, line: Line, direction: Direction, laid: Tracks) -> Route {
-  service = Service { livery: line.livery, direction }
+fn Route.new(lines: Network, line: Line, service: Service, laid: Tracks) -> Route {
   Route {
     service,
+    headway: line.frequency.headway,
     hops: timetable.service_hops(lines, line, service),
-    berths: laid.berths_of(service),
+    berths: laid.berths_of(service.way()),
   }
 }
 
@@ -42,11 +45,12 @@ fn Route.place_at(self, minutes: F64) -> F32 {
   mix(@berths[i], @berths[i + 1], mix(progress, smoothstep(0, 1, progress), 0.75))
 }
 
-// A train is in sight from when its cars come in as another train, which mirrors its own departure,
-// until it reaches its last stop.
+// A train is in sight from the last arrival before it leaves, since arrivals mirror departures,
+// until it reaches its last stop. So only one is drawn at each end, however many are standing
+// there.
 fn Route.is_in_sight(self, minutes: F64) -> Bool {
   (first, last) = (@hops[0], @hops[@hops.size - 1])
-  F64(first.departs - 2 * first.departs % 60) <= minutes < F64(last.departs + last.minutes)
+  F64(first.departs - 2 * first.departs % @headway) <= minutes < F64(last.departs + last.minutes)
 }
 
 // No line takes this many hours from end to end.

@@ -1,8 +1,10 @@
+import ../rules/network { Minute }
 import ../rules/region { Town }
 import ../rules/samples { Scale }
 import ../rules/timetable { Leg }
 import ./circuit
 import ./lens { center_of }
+import ./spots
 
 test "a train is in the station whenever the timetable has it leave or arrive" (seed: u32) {
   scale = each(Scale.all)
@@ -26,6 +28,17 @@ test "no train appears or vanishes as it turns around" (seed: u32) {
   counts =
     List.filled_by(60, minute => fleet.at(F64(2000 + minute)).count(seen => seen.is_in_sight))
   expect counts.min() == counts.max() and counts[0] >= lines.lines.size
+}
+
+test "no two of a line's trains are drawn in one place, or share their seats" (
+  seed: u32,
+  minute: Minute,
+) {
+  lines = samples.random_network(each(Scale.all), seed)
+  all = Fleet(lines, Tracks(lines)).at(F64(2000 + minute))
+  places = all.filter(seen => seen.is_in_sight).map(seen => seen.place).sorted_by(place => place)
+  for i in 1..places.size { expect places[i - 1] < places[i] }
+  expect Set.of(all.map(seen => spots.train_number(seen.train))).size == all.size
 }
 
 test "even the longest line's trains finish while they're tracked and counted" {
