@@ -78,7 +78,8 @@ dd { margin: 0; font-weight: 700; }
 .hand { fill: currentColor; }
 .hand line { stroke: currentColor; stroke-width: 8; }
 .large .face { stroke-width: 1.5; }
-.large .hand line { stroke-width: 3; }
+.added-hand { stroke: currentColor; stroke-width: 8; opacity: 0.5; }
+.large .hand line, .large .added-hand { stroke-width: 3; }
 .rays line { stroke: currentColor; stroke-width: 4.6; }
 .rays .best { stroke: white; }
 .return-hand { stroke: var(--ink); stroke-width: 1.5; stroke-dasharray: 3 3; }

@@ -67,7 +67,11 @@ pub view Rays(livery: Livery) {
 
   // The rays don't depend on the line's own shift, so they hold still while its dial turns.
   live others = editor.lines.lines.map(
-    line => (line.stops, if line.livery == livery { none } else { some(line.shift) })
+    line => (
+      line.stops,
+      line.frequency,
+      if line.livery == livery { none } else { some(line.shift) },
+    )
   )
 
   task measure {

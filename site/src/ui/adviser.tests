@@ -51,6 +51,17 @@ test "the rays hold still while their own dial goes all the way round" {
   expect tab.count(css(".rays line")) == 0
 }
 
+test "a change of frequency drops unfinished advice, and the rays are measured again" {
+  set_time_limit(12m)
+  tab = open_tab("/")
+  wait(1s)
+  tab.click("Best shift")
+  tab.click("Half-hourly")
+  wait(1s)
+  expect tab.is_visible("Pink :58 :28") and tab.has_text(css(".toasts"), "ask again")
+  expect tab.count(css(".rays .best")) == 2
+}
+
 fn ask_about(tab: BrowserTab, line: Str) {
   tab.click("{line} line")
   tab.click("Best shift")

@@ -90,6 +90,13 @@ pub view Dial(line: Line, is_large: Bool = false, children: view()) {
     if is_large {
       <line class="return-hand" y2="-44" transform="rotate({first_departure(line, :back) * 6})"/>
     }
+    if line.frequency == :half_hourly {
+      <line
+        class="added-hand"
+        y2="-58"
+        transform="rotate({first_departure(line, :outward, series: :added) * 6})"
+      />
+    }
     <g class="hand" transform="rotate({line.shift * 6})">
       <line y1="12" y2="-58"/>
       <circle cy="-38" r={if is_large { 8 } else { 13 }}/>

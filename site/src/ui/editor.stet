@@ -2,7 +2,7 @@
 import storage
 import extra/undo { History }
 import ../rules/demand
-import ../rules/network { Livery, Minute, Network, Stops }
+import ../rules/network { Frequency, Livery, Minute, Network, Stops }
 import ../rules/opening
 
 pub var errands = demand.errands()
@@ -30,6 +30,10 @@ pub fn shift(livery: Livery, minute: Minute) { change_to(@lines.with_shift(liver
 // Goes on with the last shift, so that a whole turn of a dial is undone at once.
 pub fn keep_shifting(livery: Livery, minute: Minute) {
   @saved.set(@lines.with_shift(livery, minute))
+}
+
+pub fn set_frequency(livery: Livery, frequency: Frequency) {
+  change_to(@lines.with_frequency(livery, frequency))
 }
 
 pub fn open_line(stops: Stops) {

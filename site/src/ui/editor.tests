@@ -58,12 +58,13 @@ fn network_saved() -> List<Text> {
   found
 }
 
-type Edit = draw | turn | close | scramble | start_over
+type Edit = draw | turn | switch | close | scramble | start_over
 
 fn Edit.make(self, tab: BrowserTab) {
   match self {
     :draw => draw_line(tab)
     :turn => tab.press_in("Departure minute", "PageUp")
+    :switch => tab.click("Half-hourly")
     :close => tab.click("Close line")
     :scramble => tab.click("Scramble")
     :start_over => tab.click("Start over")

@@ -1,10 +1,10 @@
 // The line that's selected, with its large dial.
-import ../rules/network { Line }
+import ../rules/network { Frequency, Line }
 import ../rules/timetable { ends_of, first_departure }
 import ./adviser { BestShiftButton, Rays }
 import ./dial { Dial }
 import ./editor
-import ./format { minute_past, paint }
+import ./format { minutes_past, paint }
 import ./loads { Loads }
 
 pub view LineCard(line: Line) {
@@ -18,13 +18,24 @@ pub view LineCard(line: Line) {
         <button class="small" on.click={editor.close_line(line.livery)}>"Close line"</button>
       </div>
     </header>
+    <div class="segmented" role="group" aria-label="Frequency">
+      for choice in Frequency.all {
+        <button
+          class="small"
+          aria-pressed={line.frequency == choice}
+          on.click={editor.set_frequency(line.livery, choice)}
+        >
+          {choice.title}
+        </button>
+      }
+    </div>
     <div class="setting">
       <Dial line={line} is_large={true}><Rays livery={line.livery}/></Dial>
       <dl class="departures">
         <dt>"Leaves {start.title}"</dt>
-        <dd style.color="{paint(line.livery)}">{minute_past(line.shift)}</dd>
+        <dd style.color="{paint(line.livery)}">{minutes_past(line.shift, line.frequency)}</dd>
         <dt>"Back from {end.title}"</dt>
-        <dd>{minute_past(first_departure(line, :back))}</dd>
+        <dd>{minutes_past(first_departure(line, :back), line.frequency)}</dd>
       </dl>
     </div>
     <p>

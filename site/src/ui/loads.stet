@@ -18,11 +18,14 @@ pub fn report(lines: Network, take latest: List<(Train, Tally)>) {
 data Row { train: Text, boarded: Int, alighted: Int, aboard: Int }
 Row is Fields
 
+fn starting_time(line: Line, train: Train) -> Int {
+  train.hour * 60 + first_departure(line, train.service.direction, series: train.service.series)
+}
+
 fn Row.new(line: Line, train: Train, tally: Tally) -> Row {
-  starts = train.hour * 60 + first_departure(line, train.service.direction)
   (_, end) = ends_of(line, train.service.direction)
   Row {
-    train: "{time_of_day(starts)} to {end.title}",
+    train: "{time_of_day(starting_time(line, train))} to {end.title}",
     boarded: tally.boarded,
     alighted: tally.alighted,
     aboard: tally.load(),
@@ -33,6 +36,7 @@ fn rows_for(line: Line) -> List<Row> {
   counted = @counted_lines.version_of(line) else return []
   @tallies
     .filter(((train, _)) => train.service.livery == line.livery)
+    .sorted_by(((train, _)) => (Int(train.service.direction), -starting_time(counted, train)))
     .map(((train, tally)) => Row(counted, train, tally))
 }
 

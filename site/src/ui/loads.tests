@@ -194,3 +194,41 @@ test "riders of a train that has slid back are counted off at that stop, and not
   expect tab.texts(css(".clock time")) == ["07:53"]
   expect rows(tab).has("07:36 to Fennick: 2719, 705, 2014")
 }
+
+fn choose_frequency(tab: BrowserTab, frequency: Str) {
+  tab.click(frequency)
+  let_map_catch_up()
+}
+
+test "a line's added trains appear empty, and its old ones keep their counts" {
+  set_time_limit(12m)
+  tab = open_paused()
+  choose_frequency(tab, "Half-hourly")
+  expect tab.is_visible("Pink :58 :28")
+  expect rows(tab) == [
+    "07:58 to Zennet: 0, 0, 0",
+    "07:28 to Zennet: 0, 0, 0",
+    "06:58 to Zennet: 2598, 1516, 1082",
+    "07:37 to Averne: 0, 0, 0",
+    "07:07 to Averne: 2032, 657, 1375",
+  ]
+
+  choose_frequency(tab, "Hourly")
+  expect rows(tab) == pink_at_first
+}
+
+test "on switching to hourly, the added trains' rows go, and the others stay as they are" {
+  set_time_limit(12m)
+  tab = open_paused()
+  choose_frequency(tab, "Half-hourly")
+  tab.click("Fast")
+  wait(9s)
+  tab.click("Pause")
+  expect tab.texts(css(".clock time")) == ["08:45"]
+  running = rows(tab).filter(row => not row.ends_with(", 0"))
+  expect running.map(row => row.cut_text(": ").0)
+    == ["08:28 to Zennet", "07:58 to Zennet", "08:37 to Averne", "08:07 to Averne"]
+
+  choose_frequency(tab, "Hourly")
+  expect rows(tab) == ["08:58 to Zennet: 0, 0, 0", running[1], running[3]]
+}

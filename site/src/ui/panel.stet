@@ -3,7 +3,7 @@ import icons { Icon }
 import ./dial { Dial }
 import ./drawing { DrawButton }
 import ./editor
-import ./format { minute_past }
+import ./format { minutes_past }
 import ./line_card { LineCard }
 import ./score { Score }
 import ./town_card { TownCard }
@@ -21,7 +21,9 @@ pub view Panel() {
       for line in editor.lines.lines {
         <div class.selected={line.livery == editor.selected?.livery}>
           <Dial line={line}/>
-          <small>"{line.livery.title} {minute_past(line.shift)}"</small>
+          <small>
+            "{line.livery.title} " <span>{minutes_past(line.shift, line.frequency)}</span>
+          </small>
         </div>
       }
     </div>

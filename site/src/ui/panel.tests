@@ -30,6 +30,17 @@ test "a click selects a line, and the keys turn its dial past the top of the hou
   expect tab.is_visible("Red :59")
 }
 
+test "a half-hourly line gives both minutes, and its hand still goes all the way round" {
+  tab = open_tab("/")
+  tab.click("Hourly")
+  expect tab.is_disabled("Undo")
+  tab.click("Half-hourly")
+  expect tab.attribute("Half-hourly", "aria-pressed") == "true"
+  expect tab.texts(css(".departures dd")) == [":58 :28", ":07 :37"]
+  for _ in 0..6 { tab.press_in("Pink line", "PageUp") }
+  expect tab.is_visible("Pink :28 :58")
+}
+
 test "Scramble turns the dials, and can be undone" {
   tab = open_tab("/")
   tab.click("Scramble")
