@@ -1,6 +1,6 @@
 // Judges a timetable by its passengers' journeys, and finds the best shift of one line.
 import ./demand { Errand, people_per_errand }
-import ./network { Livery, Minute, Network, differ_only_in_times }
+import ./network { Line, Livery, Minute, Network, differ_only_in_times }
 import ./planner { Planner, times_strand_nobody }
 import ./region { Town }
 import ./schedule { is_timetable }
@@ -79,6 +79,24 @@ pub fn totals_by_shift(lines: Network, livery: Livery, errands: [Errand]) -> Lis
 
 pub data Suggestion { shift: Minute, minutes_saved: Int }
 
+// Where a minute comes among those that are equally good. A half-hourly line's come in pairs, so it
+// takes the nearest to its hand, or the one ahead on a tie. An hourly line takes the first.
+fn preference(line: Line?, shift: Minute) -> Int {
+  if line is some(chosen) and chosen.frequency == :half_hourly {
+    ahead = (shift - chosen.shift).floor_mod(60)
+    return min(2 * ahead, 2 * (60 - ahead) + 1)
+  }
+
+  shift
+}
+
+// Whether a hand is nearer to one minute than to another, or as near and has that one ahead of it.
+spec fn is_nearer(hand: Int, minute: Int, other: Int) -> Bool {
+  (turn, other_turn) =
+    (30 - (hand - minute + 30).floor_mod(60), 30 - (hand - other + 30).floor_mod(60))
+  turn.abs() < other_turn.abs() or (turn > 0 and other_turn == -turn)
+}
+
 // Returns none if the line is at its best already.
 pub fn suggest(lines: Network, livery: Livery, errands: [Errand]) -> Suggestion? {
   spec advised = if result is some(suggestion) {
@@ -97,10 +115,29 @@ pub fn suggest(lines: Network, livery: Livery, errands: [Errand]) -> Suggestion?
     0 < suggestion.minutes_saved == total_minutes(lines, errands) - total_minutes(advised, errands)
   }
 
+  // Of equally good minutes, a half-hourly line gets the nearest, and an hourly one the first.
+  claim if result is some(suggestion) and lines.line(livery) is some(line) {
+    every shift: Minute {
+      if shift != suggestion.shift
+          and total_minutes(lines.with_shift(livery, shift), errands)
+            == total_minutes(advised, errands) {
+        if line.frequency == :half_hourly {
+          is_nearer(line.shift, suggestion.shift, shift)
+        } else {
+          suggestion.shift < shift
+        }
+      }
+    }
+  }
+
   (now, totals) = (total_minutes(lines, errands), totals_by_shift(lines, livery, errands))
+  line = lines.line(livery)
   var best: Minute = 0
   for shift in 0..60 {
-    if totals[shift] < totals[best] { best = shift }
+    is_preferred = preference(line, shift) < preference(line, best)
+    if totals[shift] < totals[best] or (totals[shift] == totals[best] and is_preferred) {
+      best = shift
+    }
   }
 
   if totals[best] < now {

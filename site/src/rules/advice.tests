@@ -1,3 +1,5 @@
+import ./demand
+import ./opening
 import ./samples { Scale }
 
 // Red reaches Averne at :13, and leaves there for Hollin at :47.
@@ -25,6 +27,17 @@ test "nothing is suggested for a line that's at its best, is unused, or isn't th
   expect suggest(two_lines(15), :blue, across_averne) is none
   expect suggest(two_lines(40), :blue, []) is none
   expect suggest(two_lines(40), :lime, across_averne) is none
+}
+
+test "of a half-hourly line's best minutes, the nearest is suggested, or the one ahead on a tie" {
+  (hand, best) = each((58, 1), (40, 31), (15, 1), (16, 31), (17, 31), (45, 31), (46, 1))
+  lines = opening.lines().with_frequency(:pink, :half_hourly).with_shift(:pink, hand)
+  expect suggest(lines, :pink, demand.errands(count: 1000))?.shift == best
+}
+
+test "nothing is suggested for a half-hourly line that's at either of its best minutes" {
+  lines = two_lines(each(15, 45)).with_frequency(:blue, :half_hourly)
+  expect suggest(lines, :blue, across_averne) is none
 }
 
 test "no shift can lower the total by stranding someone" (seed: u32, shift: Minute) {
