@@ -49,9 +49,11 @@ h2 { margin: 0; font-size: 16px; }
 dd { margin: 0; font-weight: 700; }
 .score dl { display: flex; justify-content: space-between; }
 .score dd { font-size: 24px; line-height: 1.25; }
+.fleet { display: flex; gap: 8px; }
+.panel p b { color: var(--ink); }
 .score small { font-size: 12px; font-weight: 400; }
 .score .on-par, .quick { color: #7dffb0; }
-.score .stranded, .slow { color: #ff9a8a; }
+.score .stranded, .too-many, .slow { color: #ff9a8a; }
 .tools { display: flex; gap: 6px; }
 .panel > .tools + .tools { margin-top: -6px; }
 .tools button { flex: auto; }

@@ -48,3 +48,18 @@ pub fn point_at(tab: BrowserTab, x: F64, y: F64) {
   (left, top) = on_screen(tab, x, y)
   tab.point_at(css("canvas"), left, top)
 }
+
+// Turns a line's small dial with the keys, by the short way.
+pub fn turn_to(tab: BrowserTab, line: Str, minute: Int) {
+  dial = "{line} line"
+  now = tab.attribute(dial, "aria-valuenow")?.to_int() else panic("the dial has no minute")
+  turn = (minute - now + 30).floor_mod(60) - 30
+  tab.click(dial)
+  for _ in 0..turn.abs() / 5 {
+    tab.press(if turn > 0 { "PageUp" } else { "PageDown" })
+  }
+
+  for _ in 0..turn.abs() % 5 {
+    tab.press(if turn > 0 { "right" } else { "left" })
+  }
+}

@@ -3,9 +3,10 @@ import icons { Icon }
 import worker
 import widgets/toasts
 import ../rules/advice { Suggestion, suggest, totals_by_shift }
+import ../rules/fleet { trains_needed }
 import ../rules/network { Livery, Network }
 import ./editor
-import ./format { minute_past }
+import ./format { how_many, minute_past }
 
 // The lines that are waiting for their best shift, in turn. The first is being worked out.
 var asked: List<Livery> = []
@@ -40,14 +41,25 @@ task answer_in_turn {
 
 fn take_advice(livery: Livery, answer: Suggestion?) {
   if answer is some(best) {
+    before = trains_on(livery)
     editor.shift(livery, best.shift)
     toasts.show(
-      "{livery.title} now leaves at {minute_past(best.shift)}, which saves passengers {amount_of_time(best.minutes_saved)} in all.",
+      "{livery.title} now leaves at {minute_past(best.shift)}, which saves passengers {amount_of_time(best.minutes_saved)} in all.{change_in_trains(before, trains_on(livery))}",
       kind: :success,
     )
   } else {
     toasts.show("{livery.title} is already at its best, with the other lines as they are.")
   }
+}
+
+fn trains_on(livery: Livery) -> Int {
+  trains_needed(editor.lines.line(livery) else panic("advice was taken for a closed line"))
+}
+
+fn change_in_trains(before: Int, after: Int) -> Text {
+  if after == before { return "" }
+  difference = "{how_many((after - before).abs())} {if after > before { "more" } else { "fewer" }}"
+  " It now needs {after.with_noun("train", "trains")}, which is {difference}."
 }
 
 fn amount_of_time(minutes: Int) -> Text {

@@ -3,6 +3,7 @@ import test_tabs { BrowserTab, becomes_true, css, open_tab, wait }
 import ../rules/demand
 import ../rules/network { Network }
 import ../rules/opening
+import ../viewing { turn_to }
 
 with test_tabs
 
@@ -96,6 +97,36 @@ test "turning a dial drops all that's unfinished, with one message" {
   expect ["Red :06", "Pink :58", "Green :09"].all(dial => tab.is_visible(dial))
   expect messages(tab) == ["The timetable changed in the meantime, so ask again."]
 }
+
+// Gives the message, and dismisses it.
+fn take_best_shift(tab: BrowserTab) -> Text {
+  tab.click("Best shift")
+  wait(1s)
+  message = messages(tab)[0]
+  tab.click("Dismiss")
+  message
+}
+
+test "a half-hourly line goes to its nearest best minute, and any change in its trains is told" {
+  set_time_limit(12m)
+  tab = open_tab("/")
+  tab.click("Half-hourly")
+  wait(1s)
+  expect average_journey(tab) == 87.2 and tab.is_visible("27 of 30 trains")
+  expect take_best_shift(tab).ends_with("in all.")
+  expect tab.is_visible("Pink :01 :31") and average_journey(tab) == 84.6
+  for minute in [40, 16, 17] {
+    turn_to(tab, "Pink", minute)
+    if minute == 17 { expect tab.has_text(css(".needs"), "It needs 4 trains") }
+    message = take_best_shift(tab)
+    expect tab.is_visible("Pink :31 :01")
+    expect message.ends_with(
+      if minute == 17 { "It now needs 5 trains, which is one more." } else { "in all." }
+    )
+  }
+}
+
+expect change_in_trains(2, 1) == " It now needs 1 train, which is one fewer."
 
 // No time passes in a step, except in `answer`, which waits for the next one.
 type Step = ask(Livery) | turn(Livery) | undo | answer

@@ -1,4 +1,4 @@
-// How times and colors are written on the page.
+// How times, numbers and colors are written on the page.
 import colors { Color }
 import ../rules/network { Frequency, Livery }
 
@@ -10,6 +10,14 @@ pub fn minutes_past(time: Int, frequency: Frequency) -> Text {
 }
 
 pub fn time_of_day(time: Int) -> Text { "{(time / 60 % 24).zero_pad(2)}{minute_past(time)}" }
+
+pub fn figure(value: F64?, digits: Int) -> Text {
+  value.map(number => number.to_fixed(digits)) else "–"
+}
+
+pub fn how_many(count: Int) -> Text {
+  if count == 1 { "one" } else { "{count}" }
+}
 
 pub fn css_color(hex: u32) -> Color {
   colors.rgb(u8.wrap(hex >> 16), u8.wrap(hex >> 8), u8.wrap(hex))

@@ -1,4 +1,5 @@
 // The line that's selected, with its large dial.
+import ../rules/fleet { standing_minutes, trains_needed }
 import ../rules/network { Frequency, Line }
 import ../rules/timetable { ends_of, first_departure }
 import ./adviser { BestShiftButton, Rays }
@@ -38,6 +39,10 @@ pub view LineCard(line: Line) {
         <dd>{minutes_past(first_departure(line, :back), line.frequency)}</dd>
       </dl>
     </div>
+    <p class="needs">
+      "It needs " <b>{trains_needed(line).with_noun("train", "trains")}</b>
+      ", standing {standing_minutes(line, :outward)} minutes at {start.title} and {standing_minutes(line, :back)} at {end.title}."
+    </p>
     <p>
       "Longer rays mean shorter journeys. The way back mirrors the way out, so it shifts the opposite way."
     </p>

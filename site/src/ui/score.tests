@@ -1,5 +1,6 @@
-import test_tabs { css, open_tab, wait }
+import test_tabs { BrowserTab, css, open_tab, wait }
 import ../rules/demand
+import ../viewing { turn_to }
 
 with test_tabs
 
@@ -22,4 +23,96 @@ test "the figures catch up with a dial that's turned twice in a moment" {
   wait(1s)
   expect tab.texts(css(".score dd")) == figures(opening.lines().with_shift(:pink, 2))
   expect tab.is_visible("Can you bring the average journey under 80 minutes?")
+}
+
+fn score(tab: BrowserTab) -> Text {
+  wait(1s)
+  "{tab.texts(css(".score dd"))[0]}, {tab.texts(css(".fleet b"))[0]}"
+}
+
+fn needs(tab: BrowserTab, line: Str) -> Text {
+  tab.click("{line} line")
+  tab.texts(css(".needs"))[0]
+}
+
+test "each card says how many trains its line needs, and the sum keeps up as a dial turns" {
+  set_time_limit(12m)
+  tab = open_tab("/")
+  expect score(tab) == "90.9 min, 25 of 30 trains"
+  expect needs(tab, "Red") == "It needs 6 trains, standing 62 minutes at Saltings and 58 at Wyndle."
+  expect needs(tab, "Blue").starts_with("It needs 4 trains")
+  for line in ["Gold", "Green", "Violet", "Teal", "Pink"] {
+    expect needs(tab, line).starts_with("It needs 3 trains")
+  }
+
+  turn_to(tab, "Red", 2)
+  expect tab.is_visible("24 of 30 trains")
+  expect needs(tab, "Red") == "It needs 5 trains, standing 4 minutes at Saltings and 56 at Wyndle."
+  expect score(tab) == "91.7 min, 24 of 30 trains"
+}
+
+test "a half-hourly line costs trains, is one step for Undo, and is saved" {
+  set_time_limit(12m)
+  tab = open_tab("/")
+  tab.click("Red line")
+  tab.click("Half-hourly")
+  expect tab.is_visible("Red :01 :31") and score(tab) == "85.7 min, 29 of 30 trains"
+  expect needs(tab, "Red")
+    == "It needs 10 trains, standing 32 minutes at Saltings and 28 at Wyndle."
+  tab.click("Undo")
+  expect score(tab) == "90.9 min, 25 of 30 trains"
+  tab.click("Redo")
+  expect score(tab) == "85.7 min, 29 of 30 trains"
+  tab.reload()
+  expect score(tab) == "85.7 min, 29 of 30 trains"
+  tab.click("Start over")
+  expect score(tab) == "90.9 min, 25 of 30 trains"
+}
+
+test "the goals come one after the other, and neither is met with too many trains" {
+  set_time_limit(12m)
+  tab = open_tab("/")
+  for (line, minute) in [
+    ("Gold", 15), ("Green", 2), ("Violet", 2), ("Teal", 5), ("Red", 2), ("Blue", 2), ("Pink", 2),
+  ] {
+    turn_to(tab, line, minute)
+    if line is "Red" | "Blue" { tab.click("Half-hourly") }
+  }
+
+  wait(1s)
+  expect tab.texts(css(".on-par")) == ["Under 80 minutes. Now can you bring it under 74?"]
+  tab.click("Half-hourly")
+  expect score(tab) == "72.5 min, 30 of 30 trains" and tab.count(css(".too-many")) == 0
+  expect tab.texts(css(".on-par")) == ["Under 74 minutes. It runs like clockwork!"]
+
+  turn_to(tab, "Red", 1)
+  expect tab.count(css(".on-par")) == 0
+  expect score(tab) == "72.5 min, 31 of 30 trains" and tab.count(css(".on-par")) == 0
+  expect tab.texts(css(".too-many")) == ["That's one too many to meet a goal."]
+
+  // Nobody can now get to Yarrow or Zennet, so the quicker journeys of the rest meet no goal.
+  tab.click("Pink line")
+  tab.click("Close line")
+  wait(1s)
+  expect tab.texts(css(".score dd"))[0] < "80"
+  expect tab.count(css(".stranded")) == 1 and tab.count(css(".on-par, .too-many")) == 0
+}
+
+test "lines that were saved before they had a frequency open as they were, all hourly" {
+  set_time_limit(12m)
+  tab = open_tab("/")
+  saved = [
+    `{"livery":"red","stops":["saltings","rushey","brightling","hollin","averne","juniper","eskby","vesper","wyndle"],"shift":1,"turns":0}`,
+    `{"livery":"blue","stops":["galemouth","kestle","averne","ivel","dunmere","upfell"],"shift":31,"turns":0}`,
+    `{"livery":"gold","stops":["thornby","corvale","averne","fennick"],"shift":16,"turns":0}`,
+    `{"livery":"green","stops":["corvale","larkfield","brightling","quill","galemouth"],"shift":9,"turns":0}`,
+    `{"livery":"violet","stops":["corvale","marrow","dunmere","nettle","eskby"],"shift":51,"turns":0}`,
+    `{"livery":"teal","stops":["galemouth","pellam","fennick","otterly","eskby"],"shift":39,"turns":0}`,
+    `{"livery":"pink","stops":["averne","otterly","yarrow","zennet"],"shift":1,"turns":1}`,
+  ]
+  tab.store(:local, "lines", "\{\"lines\":[{saved.join(",")}]}")
+  tab.reload()
+  expect tab.texts(css(".dials small")).join(" ")
+    == "Red :01 Blue :31 Gold :16 Green :09 Violet :51 Teal :39 Pink :01"
+  expect score(tab) == "85.4 min, 25 of 30 trains"
 }
