@@ -66,9 +66,9 @@ dd { margin: 0; font-weight: 700; }
 .setting { display: flex; align-items: center; gap: 12px; }
 .departures { display: block; }
 .departures dd { margin-bottom: 8px; font-size: 26px; line-height: 1.15; }
-.loads { --border: var(--rule); }
-.loads :is(th, td) { height: auto; padding: 4px 0; font-size: 12px; background: none; }
-.loads tr { height: auto; --row-background: var(--night); }
+.loads, .times { --border: var(--rule); }
+:is(.loads, .times) :is(th, td) { height: auto; padding: 4px 0; font-size: 12px; background: none; }
+:is(.loads, .times) tr { height: auto; --row-background: var(--night); }
 
 /* Dials */
 .dial { flex: none; width: 42px; height: 42px; border-radius: 50%; cursor: grab; touch-action: none; user-select: none; }

@@ -1,4 +1,5 @@
 // The line that's selected, with its large dial.
+import widgets/tabs
 import ../rules/fleet { standing_minutes, trains_needed }
 import ../rules/network { Frequency, Line }
 import ../rules/timetable { ends_of, first_departure }
@@ -7,6 +8,14 @@ import ./dial { Dial }
 import ./editor
 import ./format { minutes_past, paint }
 import ./loads { Loads }
+import ./times { Times }
+
+table Sheet | title: Str {
+  counts    | "Counts"
+  times     | "Timetable"
+}
+
+var sheet = Sheet.counts
 
 pub view LineCard(line: Line) {
   (start, end) = ends_of(line, :outward)
@@ -46,6 +55,20 @@ pub view LineCard(line: Line) {
     <p>
       "Longer rays mean shorter journeys. The way back mirrors the way out, so it shifts the opposite way."
     </p>
-    <Loads line={line}/>
+    <tabs.Tabs
+      id="sheets"
+      aria-label="Tables"
+      items={Sheet.all}
+      selected={@sheet}
+      on.select={@sheet = value}
+    >
+      view label(choice) { {choice.title} }
+    </tabs.Tabs>
+    <tabs.Panel id="sheets">
+      match @sheet {
+        :counts => <Loads line={line}/>
+        :times => <Times line={line}/>
+      }
+    </tabs.Panel>
   </section>
 }
