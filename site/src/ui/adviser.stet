@@ -3,10 +3,13 @@ import icons { Icon }
 import worker
 import widgets/toasts
 import ../rules/advice { Suggestion, suggest, totals_by_shift }
+import ../rules/demand { Errand }
 import ../rules/fleet { trains_needed }
-import ../rules/network { Livery, Network }
+import ../rules/network { Line, Livery, Network }
+import ../rules/survey { Survey }
+import ./dial { Dial }
 import ./editor
-import ./format { how_many, minute_past }
+import ./format { figure, how_many, minute_past }
 
 // The lines that are waiting for their best shift, in turn. The first is being worked out.
 var asked: List<Livery> = []
@@ -72,32 +75,60 @@ pub view BestShiftButton(livery: Livery) {
   </button>
 }
 
-// A ray for each minute of a dial. The longer it is, the shorter that shift makes people's
-// journeys.
-pub view Rays(livery: Livery) {
-  var totals: List<Int> = []
+// The total journey time at each of a line's minutes, and the number of journeys, which no shift
+// changes.
+data Outlook { totals: List<Int> = [], journeys: Int = 0 }
+
+fn Outlook.new(lines: Network, livery: Livery, errands: [Errand]) -> Outlook {
+  Outlook {
+    totals: totals_by_shift(lines, livery, errands),
+    journeys: Survey(lines, errands).journeys,
+  }
+}
+
+fn Outlook.average(self, total: Int?) -> F64? {
+  Survey { journeys: @journeys, total_minutes: try total }.average_journey()
+}
+
+// A line's large dial with its rays, and what the longest and the shortest of them stand for.
+pub view DialWithRays(line: Line) {
+  var outlook = Outlook {}
+  live livery = line.livery
 
   // The rays don't depend on the line's own shift, so they hold still while its dial turns.
   live others = editor.lines.lines.map(
-    line => (
-      line.stops,
-      line.frequency,
-      if line.livery == livery { none } else { some(line.shift) },
+    other => (
+      other.stops,
+      other.frequency,
+      if other.livery == @livery { none } else { some(other.shift) },
     )
   )
 
   task measure {
-    restart on @others, livery
+    restart on @others, @livery
 
-    (lines, errands, line) = (editor.lines, editor.errands, livery)
-    @totals = []
-    @totals = await worker.run(() => totals_by_shift(lines, line, errands))
-      else totals_by_shift(lines, line, errands)
+    (lines, errands, chosen) = (editor.lines, editor.errands, @livery)
+    @outlook = Outlook {}
+    @outlook =
+      await worker.run(() => Outlook(lines, chosen, errands)) else Outlook(lines, chosen, errands)
   }
 
+  <Dial line={line} is_large={true}><Rays totals={@outlook.totals}/></Dial>
+  <p class="outlook">
+    "The average journey would be "
+    <b>{figure(@outlook.average(@outlook.totals.min()), 1)}</b>
+    " at the best minute, and "
+    <b>{figure(@outlook.average(@outlook.totals.max()), 1)}</b>
+    " at the worst."
+  </p>
+}
+
+// A ray for each minute of a dial. The longer it is, the shorter that shift makes people's
+// journeys.
+view Rays(totals: [Int]) {
   <g class="rays">
-    (best, worst) = (@totals.min() else 0, @totals.max() else 0)
-    for minute, total in @totals key minute {
+    (best, worst) = (totals.min() else 0, totals.max() else 0)
+    for minute, total in totals key minute {
       merit = F64(worst - total) / F64(max(worst - best, 1))
       <line
         class.best={total == best and best < worst}

@@ -30,6 +30,23 @@ test "the best shift is at the longest ray, and shortens the average journey" {
   expect tab.is_visible("Pink :01") and tab.has_text(css(".toasts"), "Pink is already at its best")
 }
 
+test "beside the rays are the average journeys that the best minute and the worst would give" {
+  set_time_limit(12m)
+  tab = open_tab("/")
+  wait(1s)
+  averages = List.filled_by(
+    60,
+    shift => Survey(opening.lines().with_shift(:pink, shift), demand.errands()).average_journey()
+      else 0.0,
+  )
+  worst = figure(averages.max_by(minutes => minutes), 1)
+  expect tab.texts(css(".outlook b")) == ["85.4", worst]
+
+  // One line's figures are never shown on another's card.
+  tab.click("Red line")
+  expect tab.texts(css(".outlook b")) == ["–", "–"]
+}
+
 test "advice is dropped if another dial turns while it's being worked out" {
   set_time_limit(12m)
   tab = open_tab("/")

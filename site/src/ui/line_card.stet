@@ -3,8 +3,7 @@ import widgets/tabs
 import ../rules/fleet { standing_minutes, trains_needed }
 import ../rules/network { Frequency, Line }
 import ../rules/timetable { ends_of, first_departure }
-import ./adviser { BestShiftButton, Rays }
-import ./dial { Dial }
+import ./adviser { BestShiftButton, DialWithRays }
 import ./editor
 import ./format { minutes_past, paint }
 import ./loads { Loads }
@@ -40,7 +39,7 @@ pub view LineCard(line: Line) {
       }
     </div>
     <div class="setting">
-      <Dial line={line} is_large={true}><Rays livery={line.livery}/></Dial>
+      <DialWithRays line={line}/>
       <dl class="departures">
         <dt>"Leaves {start.title}"</dt>
         <dd style.color="{paint(line.livery)}">{minutes_past(line.shift, line.frequency)}</dd>
