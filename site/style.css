@@ -1,11 +1,11 @@
 @import "stet/look";
 @palette { color: #ffc93c; gray: cool }
 
-:root { --font-size: 14px; --night: #0c121c; --ink: #e9edf5; --dim: #97a3b8; --rule: #243044; }
+:root { --font-size: 14px; --night: #0c121c; --ink: #e9edf5; --dim: #97a3b8; --rule: #243044; --panel-width: 340px; }
 html, body { height: 100%; overflow: hidden; background: var(--night); }
-main { position: fixed; inset: 0; display: grid; grid-template: minmax(0, 1fr) / minmax(0, 1fr) 340px; color: var(--ink); font-variant-numeric: tabular-nums; }
+main { position: fixed; inset: 0; display: grid; grid-template: minmax(0, 1fr) / minmax(0, 1fr) var(--panel-width); color: var(--ink); font-variant-numeric: tabular-nums; }
 
-.toasts { --toasts-inset: 12px 352px auto auto; width: 300px; }
+.toasts { --toasts-inset: 12px calc(var(--panel-width) + 12px) auto auto; width: 300px; }
 
 /* The map */
 .map { position: relative; overflow: clip; min-height: 0; user-select: none; }
@@ -40,39 +40,50 @@ main { position: fixed; inset: 0; display: grid; grid-template: minmax(0, 1fr) /
 .legend { display: grid; grid-auto-flow: column; grid-auto-columns: 1fr; text-align: right; }
 .legend span { border-top: 4px solid; }
 
-/* The panel */
-.panel { display: flex; flex-direction: column; gap: 12px; padding: 14px 16px; overflow-y: auto; background: var(--night); border-left: 1px solid var(--rule); }
+/* The panel. At 1280 by 720, it has room for Red's nine stops or its nine half-hourly trains. */
+.panel { display: flex; flex-direction: column; gap: 7px; padding: 10px 14px; overflow-y: auto; scrollbar-width: thin; background: var(--night); border-left: 1px solid var(--rule); }
 .panel > * { flex: none; }
-h1 { font-size: 22px; letter-spacing: -0.02em; }
+.panel :is(p, dl) { margin: 0; }
+.panel button.small { padding-inline: 6px; gap: 4px; font-size: 12px; }
+h1 { font-size: 20px; line-height: 1.2; letter-spacing: -0.02em; }
 h2 { margin: 0; font-size: 16px; }
-.panel p, dt { font-size: 12px; line-height: 1.4; color: var(--dim); }
+.panel p, dt { font-size: 12px; line-height: 16px; color: var(--dim); }
 dd { margin: 0; font-weight: 700; }
 .score dl { display: flex; justify-content: space-between; }
-.score dd { font-size: 24px; line-height: 1.25; }
+.score dd { font-size: 22px; line-height: 26px; }
 .fleet { display: flex; gap: 8px; }
 .panel p b { color: var(--ink); }
 .score small { font-size: 12px; font-weight: 400; }
 .score .on-par, .quick { color: #7dffb0; }
 .score .stranded, .too-many, .slow { color: #ff9a8a; }
 .tools { display: flex; gap: 6px; }
-.panel > .tools + .tools { margin-top: -6px; }
+.panel > .tools { flex-wrap: wrap; gap: 4px; }
 .tools button { flex: auto; }
-.dials { display: grid; grid-template-columns: repeat(auto-fill, minmax(58px, 1fr)); gap: 2px; }
-.dials > div { display: grid; justify-items: center; padding: 5px 0 2px; border-radius: 8px; }
+.dials { display: grid; grid-template-columns: repeat(auto-fill, minmax(46px, 1fr)); gap: 2px; }
+.dials > div { display: grid; justify-items: center; padding: 3px 0 2px; border-radius: 8px; }
 .dials .selected { background: #1d283a; }
-.dials small { font-size: 10.5px; white-space: nowrap; }
-.line-card { display: grid; grid-template-columns: minmax(0, 1fr); gap: 8px; padding-top: 12px; border-top: 1px solid var(--rule); }
+.dials small { margin-top: 2px; width: min-content; font-size: 10.5px; line-height: 12px; text-align: center; }
+.dials span { display: inline-block; min-width: 40px; white-space: nowrap; }
+.line-card { display: grid; grid-template-columns: minmax(0, 1fr); gap: 4px; padding-top: 7px; border-top: 1px solid var(--rule); }
 .line-card header { display: flex; align-items: center; justify-content: space-between; }
-.setting { display: flex; align-items: center; gap: 12px; }
+.setting { display: grid; grid-template: auto auto auto / auto minmax(0, 1fr); align-items: center; column-gap: 10px; }
+.setting .dial { grid-row: 1 / -1; }
+.setting .segmented { justify-self: start; }
+.outlook { grid-area: 3 / 2; }
 .departures { display: block; }
-.departures dd { margin-bottom: 8px; font-size: 26px; line-height: 1.15; }
+.departures dd { font-size: 18px; line-height: 20px; }
+.line-card [role=tablist] { margin: 0; }
+.line-card [role=tab] { min-height: 26px; padding-block: 0; font-size: 12px; }
+.line-card [role=tabpanel] { position: relative; margin: 0; padding: 0; }
+.ways { position: absolute; top: -25px; right: 0; }
 .loads, .times { --border: var(--rule); }
-:is(.loads, .times) :is(th, td) { height: auto; padding: 4px 0; font-size: 12px; background: none; }
+:is(.loads, .times) :is(th, td) { height: auto; padding: 0; font-size: 12px; line-height: 16px; background: none; }
+:is(.loads, .times) table { min-width: 0; }
 :is(.loads, .times) tr { height: auto; --row-background: var(--night); }
 
 /* Dials */
-.dial { flex: none; width: 42px; height: 42px; border-radius: 50%; cursor: grab; touch-action: none; user-select: none; }
-.dial.large { width: 196px; height: 196px; }
+.dial { flex: none; width: 40px; height: 40px; border-radius: 50%; cursor: grab; touch-action: none; user-select: none; }
+.dial.large { width: 160px; height: 160px; }
 .dial:active { cursor: grabbing; }
 .face { fill: #151d2b; stroke: currentColor; stroke-width: 5; }
 .mark { stroke: #66738a; }
@@ -85,6 +96,12 @@ dd { margin: 0; font-weight: 700; }
 .rays line { stroke: currentColor; stroke-width: 4.6; }
 .rays .best { stroke: white; }
 .return-hand { stroke: var(--ink); stroke-width: 1.5; stroke-dasharray: 3 3; }
+
+@media (min-width: 1200px) {
+  :root { --panel-width: 392px; }
+  .panel button.small { min-height: 26px; padding-block: 0; }
+  .panel > .tools { flex-wrap: nowrap; }
+}
 
 /* A small map has no room for the card, so it stays in the panel. */
 @media (max-width: 1150px) or (max-height: 560px) {

@@ -27,19 +27,19 @@ pub view LineCard(line: Line) {
         <button class="small" on.click={editor.close_line(line.livery)}>"Close line"</button>
       </div>
     </header>
-    <div class="segmented" role="group" aria-label="Frequency">
-      for choice in Frequency.all {
-        <button
-          class="small"
-          aria-pressed={line.frequency == choice}
-          on.click={editor.set_frequency(line.livery, choice)}
-        >
-          {choice.title}
-        </button>
-      }
-    </div>
     <div class="setting">
       <DialWithRays line={line}/>
+      <div class="segmented" role="group" aria-label="Frequency">
+        for choice in Frequency.all {
+          <button
+            class="small"
+            aria-pressed={line.frequency == choice}
+            on.click={editor.set_frequency(line.livery, choice)}
+          >
+            {choice.title}
+          </button>
+        }
+      </div>
       <dl class="departures">
         <dt>"Leaves {start.title}"</dt>
         <dd style.color="{paint(line.livery)}">{minutes_past(line.shift, line.frequency)}</dd>
@@ -49,10 +49,7 @@ pub view LineCard(line: Line) {
     </div>
     <p class="needs">
       "It needs " <b>{trains_needed(line).with_noun("train", "trains")}</b>
-      ", standing {standing_minutes(line, :outward)} minutes at {start.title} and {standing_minutes(line, :back)} at {end.title}."
-    </p>
-    <p>
-      "Longer rays mean shorter journeys. The way back mirrors the way out, so it shifts the opposite way."
+      ", standing {standing_minutes(line, :outward)} min at {start.title} and {standing_minutes(line, :back)} at {end.title}."
     </p>
     <tabs.Tabs
       id="sheets"
@@ -69,5 +66,8 @@ pub view LineCard(line: Line) {
         :times => <Times line={line}/>
       }
     </tabs.Panel>
+    <p>
+      "Longer rays mean shorter journeys. The way back mirrors the way out, so it shifts the opposite way."
+    </p>
   </section>
 }

@@ -43,10 +43,10 @@ fn rows_for(line: Line) -> List<Row> {
 pub view Loads(line: Line) {
   live rows = rows_for(line)
   live columns = [
-    column("train", "Train", sortable: false, width: 132),
-    column("boarded", "On", sortable: false, width: 54, numeric: true),
-    column("alighted", "Off", sortable: false, width: 54, numeric: true),
-    column("aboard", "Aboard", sortable: false, width: 54, numeric: true),
+    column("train", "Train", sortable: false),
+    column("boarded", "On", sortable: false, width: 60, numeric: true),
+    column("alighted", "Off", sortable: false, width: 60, numeric: true),
+    column("aboard", "Aboard", sortable: false, width: 60, numeric: true),
   ]
   live trains = data_table.table(@rows, row => row.train, @columns, is_paged: false)
 

@@ -32,13 +32,23 @@ pub view Panel() {
       <button class="small" on.click={editor.scramble()}>
         <Icon name={icons.shuffle}/>"Scramble"
       </button>
-    </div>
-    <div class="tools">
-      <button class="small" disabled={not editor.can_undo} on.click={editor.undo_last()}>
-        <Icon name={icons.undo_2}/>"Undo"
+      <button
+        class="small"
+        aria-label="Undo"
+        title="Undo"
+        disabled={not editor.can_undo}
+        on.click={editor.undo_last()}
+      >
+        <Icon name={icons.undo_2}/>
       </button>
-      <button class="small" disabled={not editor.can_redo} on.click={editor.redo_last()}>
-        <Icon name={icons.redo_2}/>"Redo"
+      <button
+        class="small"
+        aria-label="Redo"
+        title="Redo"
+        disabled={not editor.can_redo}
+        on.click={editor.redo_last()}
+      >
+        <Icon name={icons.redo_2}/>
       </button>
       <button class="small" on.click={editor.start_over()}>
         <Icon name={icons.rotate_ccw}/>"Start over"

@@ -1,5 +1,6 @@
-import test_tabs { BrowserTab, css, open_tab }
+import test_tabs { BrowserTab, css, open_tab, wait }
 import ../rules/opening
+import ../viewing
 
 with test_tabs
 
@@ -82,4 +83,36 @@ test "whichever line is chosen, by whichever key, Tab alone never chooses anothe
       },
     )
   }
+}
+
+fn expect_table_in_view(tab: BrowserTab, sheet: Str) -> Int {
+  tab.click(sheet)
+  rows = tab.bounding_boxes(css(".line-card tbody tr"))
+  expect tab.bounding_box(css("h1")).y > 0.0 and rows.all(row => row.y + row.height <= 720.0)
+  for box in [css(".panel"), css(".data-table")] { expect not tab.overflows_horizontally(box) }
+  rows.size
+}
+
+test "at 1280 by 720, each opening line's counts and timetable show without scrolling" {
+  set_time_limit(12m)
+  tab = viewing.open_map()
+  tab.set_gpu_drawing(false)
+  tab.click("Pause")
+  tab.resize(1280, 720)
+
+  // Half-hourly lines have the most rows, and bring a warning too. Red, the longest, comes last.
+  for line in opening.lines().lines.reversed() {
+    tab.click("{line.livery.title} line")
+    tab.click("Half-hourly")
+    wait(500ms)
+    expect expect_table_in_view(tab, "Timetable") == line.stops.size
+    expect expect_table_in_view(tab, "Counts") >= 5
+  }
+
+  expect tab.count(css(".too-many")) == 1 and expect_table_in_view(tab, "Counts") == 9
+
+  // A narrower panel scrolls down, but not across.
+  tab.resize(1070, 490)
+  tab.click("Timetable")
+  expect not tab.overflows_horizontally(css(".data-table"))
 }

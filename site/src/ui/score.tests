@@ -39,7 +39,7 @@ test "each card says how many trains its line needs, and the sum keeps up as a d
   set_time_limit(12m)
   tab = open_tab("/")
   expect score(tab) == "90.9 min, 25 of 30 trains"
-  expect needs(tab, "Red") == "It needs 6 trains, standing 62 minutes at Saltings and 58 at Wyndle."
+  expect needs(tab, "Red") == "It needs 6 trains, standing 62 min at Saltings and 58 at Wyndle."
   expect needs(tab, "Blue").starts_with("It needs 4 trains")
   for line in ["Gold", "Green", "Violet", "Teal", "Pink"] {
     expect needs(tab, line).starts_with("It needs 3 trains")
@@ -47,7 +47,7 @@ test "each card says how many trains its line needs, and the sum keeps up as a d
 
   turn_to(tab, "Red", 2)
   expect tab.is_visible("24 of 30 trains")
-  expect needs(tab, "Red") == "It needs 5 trains, standing 4 minutes at Saltings and 56 at Wyndle."
+  expect needs(tab, "Red") == "It needs 5 trains, standing 4 min at Saltings and 56 at Wyndle."
   expect score(tab) == "91.7 min, 24 of 30 trains"
 }
 
@@ -57,8 +57,7 @@ test "a half-hourly line costs trains, is one step for Undo, and is saved" {
   tab.click("Red line")
   tab.click("Half-hourly")
   expect tab.is_visible("Red :01 :31") and score(tab) == "85.7 min, 29 of 30 trains"
-  expect needs(tab, "Red")
-    == "It needs 10 trains, standing 32 minutes at Saltings and 28 at Wyndle."
+  expect needs(tab, "Red") == "It needs 10 trains, standing 32 min at Saltings and 28 at Wyndle."
   tab.click("Undo")
   expect score(tab) == "90.9 min, 25 of 30 trains"
   tab.click("Redo")

@@ -31,11 +31,11 @@ fn rows_for(lines: Network, line: Line) -> List<Row> {
 pub view Times(line: Line) {
   live rows = rows_for(editor.lines, line)
   live columns = [
-    column("stop", "Stop", sortable: false, width: 68),
-    column("out_arrives", "↓ Arrives", sortable: false, width: 56, numeric: true),
-    column("out_leaves", "↓ Leaves", sortable: false, width: 56, numeric: true),
-    column("back_arrives", "↑ Arrives", sortable: false, width: 64, numeric: true),
-    column("back_leaves", "↑ Leaves", sortable: false, width: 56, numeric: true),
+    column("stop", "Stop", sortable: false),
+    column("out_arrives", "↓ Arrives", sortable: false, width: 62, numeric: true),
+    column("out_leaves", "↓ Leaves", sortable: false, width: 62, numeric: true),
+    column("back_arrives", "↑ Arrives", sortable: false, width: 62, numeric: true),
+    column("back_leaves", "↑ Leaves", sortable: false, width: 62, numeric: true),
   ]
   live stops = data_table.table(@rows, row => row.stop, @columns, is_paged: false)
   (start, end) = ends_of(line, :outward)
