@@ -1,5 +1,5 @@
 // Looks in the picture for each kind of thing that a viewer watches.
-import test_tabs { TestColor, css, open_tab }
+import test_tabs { BrowserTab, TestColor, css, open_tab }
 import ./viewing { brightest_near, color_at, on_screen, open_map, point_at, watch }
 
 with test_tabs
@@ -30,7 +30,7 @@ test "a browser with no GPU is told so" {
 test "each line's track has its color, and each station has a clock" {
   set_time_limit(12m)
   tab = open_map()
-  (red, green) = (brightest_near(tab, 115.0, 45.0), brightest_near(tab, 36.5, 53.0))
+  (red, green) = (brightest_near(tab, 23.0, 40.5), brightest_near(tab, 36.5, 53.0))
   expect red.r > 100 and red.r > 2 * red.g
   expect green.g > 90 and green.g > green.r + 40
   face = brightest_near(tab, 70.0, 48.0, reach: 4)
@@ -48,20 +48,23 @@ test "a train stands at its platform until it's due to leave" {
   expect brightest_near(tab, 9.1, 21.1).r < 190
 }
 
+// Pink's petal at Averne points at Otterly. This is in it, and just clear of the track.
+fn pink_petal(tab: BrowserTab) -> TestColor { brightest_near(tab, 80.1, 52.7) }
+
 test "a crowd pools at Averne in its line's color, and leaves in its train" {
   set_time_limit(12m)
   tab = open_map()
-  expect is_pink(brightest_near(tab, 80.0, 49.5))
+  expect is_pink(pink_petal(tab))
 
   // By 7:56 they've all gone to the platform.
   watch(tab, 3500ms)
-  expect brightest_near(tab, 80.0, 49.5).b < 150
+  expect pink_petal(tab).b < 150
 
-  // At 8:10 their train is on its way to Otterly, and those who just missed it have taken their
+  // At 8:15 their train is on its way to Otterly, and those who just missed it have taken their
   // place.
-  watch(tab, 9250ms)
-  expect is_pink(brightest_near(tab, 80.0, 49.5))
-  aboard = brightest_near(tab, 81.8, 55.0, reach: 4)
+  watch(tab, 12500ms)
+  expect is_pink(pink_petal(tab)) and not is_pink(brightest_near(tab, 80.0, 49.5))
+  aboard = brightest_near(tab, 92.7, 61.6, reach: 4)
   expect is_pink(aboard) and aboard.g > 140
 }
 
@@ -126,12 +129,12 @@ test "the map goes on with no lines at all, and after the GPU is lost" {
   tab = open_map()
   for _ in 0..7 { tab.click("Close line") }
   watch(tab, 5s)
-  expect brightest_near(tab, 115.0, 45.0).r < 80 and not is_pink(brightest_near(tab, 80.0, 49.5))
+  expect brightest_near(tab, 23.0, 40.5).r < 80 and not is_pink(pink_petal(tab))
 
   tab.lose_gpu(missing_for: 1s)
   tab.click("Undo")
   watch(tab, 4s)
-  expect brightest_near(tab, 115.0, 45.0).r > 200
+  expect brightest_near(tab, 23.0, 40.5).r > 200
 }
 
 test "the table counts the people on each of the selected line's trains" {
@@ -157,7 +160,7 @@ test "turning a dial holds the train, and the crowd that would have pooled catch
   watch(tab, 16s)
   aboard = brightest_near(tab, 81.8, 55.0, reach: 4)
   expect is_pink(aboard) and aboard.g > 140
-  expect brightest_near(tab, 80.0, 49.5).b < 150
+  expect pink_petal(tab).b < 150
 }
 
 test "close up, Averne's clock tells the time, and a crowd lines the track for its train" {

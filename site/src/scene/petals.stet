@@ -1,9 +1,9 @@
 // A station blooms: it has a petal for each way that trains leave it, where their crowd waits.
 import math { tau }
-import shading { Vec2, cos, direction, modulo, sin }
+import shading { Vec2, cos, direction, sin }
 import ../rules/network { Livery, Network }
 import ../rules/region { Town }
-import ../rules/timetable { Way }
+import ../rules/timetable { Direction, Way }
 import ./circuit { station_radius }
 import ./lens { angle_of, center_of }
 import ./tracks { Tracks }
@@ -23,35 +23,60 @@ pub data Petal { center: Vec2, heading: Vec2 = Vec2.zero(), stem: F32 = 0, berth
 pub fn arrange(lines: Network, laid: Tracks) -> List<Petal> {
   var petals =
     List.filled_by(petal_count, i => Petal { center: center_of(Town.all[i / way_count]) })
-  hops = timetable.hops(lines).filter(hop => hop.service.series == :hourly)
   for town in Town.all {
-    leaving = hops.filter(hop => hop.from == town).sorted_by(hop => bearing(town, hop.to))
-    angles = spread(leaving.map(hop => bearing(town, hop.to)))
-    for i, hop in leaving {
-      stop =
-        hops.filter(other => other.service == hop.service).find(hop) else panic("a hop is missing")
-      edit petal = petals[petal_number(town, hop.service.way())]
-      petal.heading = direction(angles[i])
+    for Exit { way, stop, angle } in exits(lines, town) {
+      edit petal = petals[petal_number(town, way)]
+      petal.heading = direction(angle)
       petal.stem = station_radius(lines, town) + 0.5
-      petal.berth = laid.berths_of(hop.service.way())[stop]
+      petal.berth = laid.berths_of(way)[stop]
     }
   }
 
   petals
 }
 
-// A little to the left of the track that leads there.
-fn bearing(from: Town, to: Town) -> F32 {
-  modulo(angle_of(center_of(to) - center_of(from)) - 0.55, tau)
+// A way out of a station, which of its stops that station is, and the angle of its petal.
+data Exit { way: Way, stop: Size, angle: F32 }
+
+// They're in order, clockwise. Each petal points at its next stop, as nearly as its neighbors
+// allow.
+fn exits(lines: Network, town: Town) -> List<Exit> {
+  var found = List<Exit>()
+  for line in lines.lines {
+    for heading in Direction.all {
+      stops = if heading == :outward { line.stops } else { line.stops.reversed() }
+      stop = stops.find(town) else continue
+      next = stops.get(stop + 1) else continue
+      angle = angle_of(center_of(next) - center_of(town))
+      found.push(Exit { way: Way { livery: line.livery, direction: heading }, stop, angle })
+    }
+  }
+
+  found.sort_by(exit => exit.angle)
+  spread(edit found)
+  found
 }
 
-// Spaces sorted angles evenly around the circle, and keeps them as near as it can to where they
-// were. So a crowd leans toward where it's going, and isn't on top of another.
-fn spread(wanted: [F32]) -> List<F32> {
-  gap = tau / F32(wanted.size)
-  var pull = Vec2.zero()
-  for i, angle in wanted { pull += direction(angle - F32(i) * gap) }
-  List.filled_by(wanted.size, i => angle_of(pull) + F32(i) * gap)
+// Petals that are this many radians apart only touch if their crowds are very large.
+const petal_gap: F32 = 0.5
+
+// Neighbors that are too close give way equally, until none are. If there are too many for the
+// usual gap, they share the circle.
+fn spread(edit exits: [Exit]) {
+  gap = min(petal_gap, tau / F32(max(exits.size, 1)))
+  var is_crowded = true
+  while is_crowded {
+    is_crowded = false
+    for i in 0..exits.size {
+      next = (i + 1) % exits.size
+      overlap = exits[i].angle + gap - exits[next].angle - (if next == 0 { tau } else { 0 })
+      if overlap > 0.001 {
+        exits[i].angle -= overlap / 2
+        exits[next].angle += overlap / 2
+        is_crowded = true
+      }
+    }
+  }
 }
 
 // Each person stands on the outline of a petal that's just large enough for those before them, so

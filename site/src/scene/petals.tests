@@ -1,14 +1,53 @@
 import ../rules/opening
+import ../rules/samples { Scale }
 
-test "a station's petals are evenly spaced, and lean the way that their trains go" {
+// How far each of a station's petals is turned clockwise from its next stop.
+fn errors_at(lines: Network, town: Town) -> List<F32> {
+  hops = timetable.hops(lines)
+  exits(lines, town).map(exit => {
+    hop = hops.first_where(it => it.from == town and it.service.way() == exit.way)
+      else panic("no train leaves")
+    exit.angle - angle_of(center_of(hop.to) - center_of(town))
+  })
+}
+
+test "on the opening lines, every petal points at its own next stop" {
   lines = opening.lines()
   petals = arrange(lines, Tracks(lines))
-  (east, west) = (Way { livery: :red, direction: :outward }, Way { livery: :red, direction: :back })
-  south = Way { livery: :green, direction: :outward }
-  headings = [east, south, west].map(way => petals[petal_number(:brightling, way)].heading)
-  expect headings[0].x > 0.7 and headings[0].y < 0
-  expect (headings[1] - headings[0].perpendicular()).length() < 0.001
-  expect (headings[2] + headings[0]).length() < 0.001
+  for hop in timetable.hops(lines) {
+    toward = (center_of(hop.to) - center_of(hop.from)).normalize_or_zero()
+    expect (petals[petal_number(hop.from, hop.service.way())].heading - toward).length() < 0.01
+  }
+}
+
+test "two lines to the same stop have their petals on either side of the track" {
+  var lines = Network()
+  for _ in 0..2 { lines.add([:averne, :juniper], 0) }
+  expect errors_at(lines, :averne) is [left, right]
+    and (left + 0.25).abs() < 0.001
+    and (right - 0.25).abs() < 0.001
+}
+
+test "half-hourly trains have the same petals as hourly ones" {
+  (lines, laid) = (opening.lines(), Tracks(opening.lines()))
+  expect arrange(lines.with_frequency(:red, :half_hourly), laid) == arrange(lines, laid)
+}
+
+test "petals keep apart, and one is only turned from its stop if a neighbor is in its way" (
+  seed: u32,
+) {
+  lines = samples.random_network(each(Scale.all), seed)
+  for town in Town.all {
+    (angles, errors) = (exits(lines, town).map(exit => exit.angle), errors_at(lines, town))
+    count = angles.size
+    gaps = List.filled_by(count, i => (angles.get(i + 1) else angles[0] + tau) - angles[i])
+    for i, error in errors {
+      least = min(0.5, tau / F32(count))
+      expect gaps[i] > least - 0.002
+      if error < -0.001 { expect gaps[i] < least + 0.002 }
+      if error > 0.001 { expect gaps[(i + count - 1) % count] < least + 0.002 }
+    }
+  }
 }
 
 test "four times the crowd takes four times the area" {
