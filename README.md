@@ -33,7 +33,7 @@ The average journey starts at 90.9 minutes, with 25 of the fleet's 30 trains. Sh
 - A train's counts are forgotten once it's empty and a day old, even if it's many turns of a dial that made it so. Undo then brings it back with 0, 0, 0.
 - Closing a line ends its counts. A line that's newly drawn, or brought back by Undo, starts from 0, 0, 0.
 - The map takes up changes once a frame, so one that's undone within a frame moves nobody and changes no count. If the browser takes the GPU away, the clock and the passengers stand still until it's back.
-- A petal points at its trains' next stop, as nearly as its neighbors allow. A town's name goes under its station, unless lines meet there and a petal is in the way. Then it goes in the widest gap between the petals.
+- A petal points at its trains' next stop, as nearly as its neighbors allow. A town's name goes under its station, unless a petal points that way. Then it goes above, or else in the widest gap between the petals, so long as that's on the map. Names have a dark ground, for stations that have no room.
 - The lines, their dials and their frequencies are saved in the browser, and are the same in every tab. A reload starts the clock and the passengers afresh, and empties Undo. So as not to erase another tab's work, a change there empties Undo too.
 
 ## Its rules

@@ -13,13 +13,14 @@ main { position: fixed; inset: 0; display: grid; grid-template: minmax(0, 1fr) /
 .map canvas:focus-visible { outline: 2px solid white; outline-offset: -2px; }
 .no-gpu { position: absolute; inset: 56px 16px auto; }
 .town {
-  all: unset; cursor: pointer; position: absolute; translate: -50% 0; white-space: nowrap; text-align: center;
+  all: unset; cursor: pointer; position: absolute; white-space: nowrap; text-align: center;
   font-size: 11px; line-height: 1.2; color: #b9c3d6;
-  text-shadow: 0 0 3px #000, 0 0 6px #000, 0 1px 2px #000;
+  padding: 0 3px; border-radius: 4px; background: #0c121cd9;
 }
 .town:focus-visible { outline: 2px solid white; }
 .town.origin { text-decoration: underline #fff0a8 2px; text-underline-offset: 3px; }
-.town b { display: table; margin: auto; padding: 0 4px; border-radius: 6px; background: #0c121cb0; font-size: 0.9em; letter-spacing: 0; text-transform: none; color: #fff0a8; }
+.town.above b { top: auto; bottom: 100%; }
+.town b { position: absolute; top: 100%; left: 50%; translate: -50% 0; padding: 0 4px; border-radius: 6px; background: #0c121cb0; font-size: 0.9em; letter-spacing: 0; text-transform: none; color: #fff0a8; }
 .grip { position: absolute; inset: 0; touch-action: none; }
 .grip:not(.active) { pointer-events: none; }
 .rank-junction { font-size: 13px; color: var(--ink); }

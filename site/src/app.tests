@@ -188,7 +188,7 @@ test "a drag moves the picture, and a town's name stays under its station" {
   watch(tab, 500ms)
   expect is_water(color_at(tab, 98.0, 63.0))
 
-  (name, (left, top)) = (tab.bounding_box("Quill"), on_screen(tab, 48.0, 57.0))
+  (name, (left, top)) = (tab.bounding_box("Hollin"), on_screen(tab, 62.0, 37.0))
   expect (name.x + name.width / 2.0 - left).abs() < 1.0 and 12.0 < name.y - top < 20.0
 }
 
@@ -196,4 +196,11 @@ test "an empty train shows as it waits at the end of its line" {
   set_time_limit(12m)
   car = brightest_near(open_map(), 29.0, 8.3)
   expect car.r > 220 and car.g > 170 and car.b < 100
+}
+
+test "Corvale's name goes above its station, clear of its petals" {
+  set_time_limit(12m)
+  tab = open_map()
+  (name, (left, top)) = (tab.bounding_box("Corvale"), on_screen(tab, 54.0, 17.0))
+  expect (name.x + name.width / 2.0 - left).abs() < 1.0 and 22.0 < top - name.y - name.height < 30.0
 }

@@ -1,11 +1,11 @@
 // A station blooms: it has a petal for each way that trains leave it, where their crowd waits.
 import math { tau }
-import shading { Vec2, cos, direction, sin }
+import shading { Vec2, cos, direction, sin, vec2 }
 import ../rules/network { Livery, Network }
 import ../rules/region { Town }
 import ../rules/timetable { Direction, Way }
 import ./circuit { station_radius }
-import ./lens { angle_of, center_of }
+import ./lens { angle_of, center_of, region_middle, region_size }
 import ./tracks { Tracks }
 
 pub const way_count = Livery.all.size * 2
@@ -77,6 +77,29 @@ fn spread(edit exits: [Exit]) {
       }
     }
   }
+}
+
+// A name needs this many radians between its middle and a petal, and reaches about this many
+// kilometers across or up from its station's outer ring.
+const name_gap: F32 = 0.87
+const name_reach = vec2(13, 4)
+
+// Which way a town's name is from its station: below if the petals leave room, or else above, or
+// else in the widest gap between them. It stays below if it would be off the map.
+pub fn name_heading(lines: Network, town: Town) -> Vec2 {
+  (angles, below) = (exits(lines, town).map(exit => exit.angle), vec2(0, 1))
+  side =
+    [below, -below].first_where(it => angles.all(angle => direction(angle).dot(it) < cos(name_gap)))
+  heading = side else widest_gap(angles)
+  far_end = center_of(town) + heading * (name_reach + station_radius(lines, town))
+  spare = region_size / 2 - (far_end - region_middle).abs()
+  if spare.x > 0 and spare.y > 0 { heading } else { below }
+}
+
+fn widest_gap(angles: [F32]) -> Vec2 {
+  gaps = List.filled_by(angles.size, i => (angles[i], angles.get(i + 1) else angles[0] + tau))
+  (from, to) = gaps.max_by(((start, end)) => end - start) else panic("there are no petals")
+  direction((from + to) / 2)
 }
 
 // Each person stands on the outline of a petal that's just large enough for those before them, so

@@ -50,6 +50,24 @@ test "petals keep apart, and one is only turned from its stop if a neighbor is i
   }
 }
 
+test "on the opening lines, every name is at least 30 degrees from each of its station's petals" {
+  lines = opening.lines()
+  for hop in timetable.hops(lines) {
+    toward = (center_of(hop.to) - center_of(hop.from)).normalize_or_zero()
+    expect toward.dot(name_heading(lines, hop.from)) < cos(tau / 12)
+  }
+
+  expect name_heading(lines, :otterly) == vec2(0, 1)
+    and name_heading(lines, :corvale) == vec2(0, -1)
+  expect name_heading(Network(), :corvale) == vec2(0, 1)
+}
+
+test "a crowded station at the edge of the map keeps its name on the map" {
+  var lines = Network()
+  for town in Town.all[..7] { lines.add([:saltings, town], 0) }
+  expect name_heading(lines, :saltings) == vec2(0, 1)
+}
+
 test "four times the crowd takes four times the area" {
   petal = Petal { center: Vec2.zero(), heading: direction(0) }
   (small, large) = (petal.standing_room(100, 0.3), petal.standing_room(400, 0.3))

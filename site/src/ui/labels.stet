@@ -1,20 +1,27 @@
 // The towns' names. They're buttons, so that the keyboard can do what the pointer can.
-import shading { vec2 }
 import ../rules/region { Town }
 import ../scene/circuit { station_radius }
 import ../scene/lens { center_of }
+import ../scene/petals { name_heading }
 import ./editor
 import ./pointing
 import ./viewport
 
 pub view TownLabel(town: Town, on.choose, children: view()) {
-  live at = viewport.to_screen(center_of(town) + vec2(0, station_radius(editor.lines, town) + 1))
+  live heading = name_heading(editor.lines, town)
+  live at =
+    viewport.to_screen(center_of(town) + @heading * (station_radius(editor.lines, town) + 1))
+
+  // The edge or the corner of the name that faces the station is put at that point.
+  live percent = (@heading * 1.5).map(part => part.clamp(-1, 1) * 50 - 50)
 
   <button
     class="town rank-{town.rank.name}"
     class.origin={pointing.origin == town}
+    class.above={@heading.y < 0}
     style.left="{@at.x}px"
     style.top="{@at.y}px"
+    style.translate="{@percent.x}% {@percent.y}%"
     aria-label={town.title}
     on.pointerenter={pointing.hover(town)}
     on.pointerleave={pointing.hover(none)}
