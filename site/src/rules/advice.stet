@@ -134,6 +134,11 @@ pub fn suggest(lines: Network, livery: Livery, errands: [Errand]) -> Suggestion?
   line = lines.line(livery)
   var best: Minute = 0
   for shift in 0..60 {
+    invariant every other in 0..shift {
+      totals[best] < totals[other]
+        or (totals[best] == totals[other] and preference(line, best) <= preference(line, other))
+    }
+
     is_preferred = preference(line, shift) < preference(line, best)
     if totals[shift] < totals[best] or (totals[shift] == totals[best] and is_preferred) {
       best = shift

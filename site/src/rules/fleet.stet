@@ -1,7 +1,9 @@
 // How many trains the lines need. A train works one line only, and goes back and forth along it.
-import ./network { Line, Network }
+import ./network { Frequency, Line, Network }
 import ./schedule { minutes_to_last_stop, starting_minute }
 import ./timetable { Direction, end_to_end_minutes, first_departure }
+
+part proofs/fleet
 
 pub const fleet_size = 30
 const shortest_stand = 4
@@ -34,6 +36,9 @@ pub fn standing_minutes(line: Line, direction: Direction) -> Int {
         if is_departure(line, direction, time) and is_ready(line, started, time) { time >= leaves }
       }
     }
+  } by {
+    stand_joins_departures(line, direction, result, started)
+    departures_keep_apart(line, direction, started + minutes_to_last_stop(line) + result)
   }
 
   // Every departure is taken by one of those trains.
@@ -41,6 +46,8 @@ pub fn standing_minutes(line: Line, direction: Direction) -> Int {
     if is_departure(line, direction, time) {
       is_departure(line, opposite(direction), time - result - minutes_to_last_stop(line))
     }
+  } by {
+    stand_joins_departures(line, direction, result, time - result - minutes_to_last_stop(line))
   }
 
   // Trains come in as long before the hour as they leave after it.
@@ -77,8 +84,4 @@ pub fn trains_needed(line: Line) -> Int {
   (2 * end_to_end_minutes(line) + standing) / line.frequency.headway
 }
 
-pub fn trains_in_all(network: Network) -> Int {
-  claim result == network.lines.sum(line => trains_needed(line))
-
-  network.lines.sum(line => trains_needed(line))
-}
+pub fn trains_in_all(network: Network) -> Int { network.lines.sum(line => trains_needed(line)) }

@@ -66,15 +66,19 @@ pub spec fn is_scheduled(lines: [Line], hop: Hop) -> Bool {
   }
 }
 
+pub spec fn has_service(hops: [Hop], lines: [Line], index: Int, service: Service) -> Bool {
+  require 0 <= index < lines.size
+
+  every stop in 0..lines[index].stops.size - 1 {
+    any hop in hops { is_ride(lines, index, service, stop, hop) }
+  }
+}
+
 pub spec fn has_line(hops: [Hop], lines: [Line], index: Int) -> Bool {
   require 0 <= index < lines.size
 
   every service: Service {
-    if runs(lines[index], service) {
-      every stop in 0..lines[index].stops.size - 1 {
-        any hop in hops { is_ride(lines, index, service, stop, hop) }
-      }
-    }
+    if runs(lines[index], service) { has_service(hops, lines, index, service) }
   }
 }
 
@@ -96,6 +100,15 @@ pub proof fn shifts_keep_tracks(before: Network, after: Network, hops: [Hop], sh
   require differ_only_in_times(before, after)
   require is_timetable(before.lines, hops) and is_timetable(after.lines, shifted)
   claim has_tracks_of(shifted, hops)
+
+  // An added train may have gone, but the hourly one before it takes the same tracks.
+  prove every other in hops {
+    every index in 0..before.lines.size {
+      if before.lines[index].livery == other.service.livery {
+        has_service(shifted, after.lines, index, Service { ..other.service, series: :hourly })
+      }
+    }
+  }
 }
 
 // All the trains that go one way along a line share a platform, and no others stop there. So nobody

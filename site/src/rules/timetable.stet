@@ -2,8 +2,8 @@
 import ./network { Line, Livery, Network }
 import ./region { Town }
 import ./schedule {
-  follows_hand, has_line, is_ride, is_scheduled, is_timetable, is_under_way, minutes_to_last_stop,
-  minutes_to_leave, moves_with_hand, runs, starting_minute,
+  follows_hand, has_line, has_service, is_ride, is_scheduled, is_timetable, is_under_way,
+  minutes_to_last_stop, minutes_to_leave, moves_with_hand, runs, starting_minute,
 }
 
 pub type Direction = outward | back
@@ -112,7 +112,20 @@ fn line_hops(network: Network, line: Line) -> List<Hop> {
     }
   }
 
-  services(line).flat_map(service => service_hops(network, line, service))
+  var found = List<Hop>()
+  running = services(line)
+  for done, service in running {
+    invariant every index in 0..network.lines.size {
+      if network.lines[index] == line {
+        (every k in 0..done { has_service(found, network.lines, index, running[k]) })
+          and every hop in found { is_scheduled(network.lines, hop) }
+      }
+    }
+
+    found.append(service_hops(network, line, service))
+  }
+
+  found
 }
 
 pub fn services(line: Line) -> List<Service> {

@@ -2,7 +2,7 @@
 import ./demand { Errand, people_per_errand }
 import ./exits { Exits, are_best }
 import ./ledger { Ledger, Place, Tally, is_renumbered, stays_put }
-import ./network { Network }
+import ./network { Line, Network }
 import ./passengers {
   Trip, is_way_back, move_on, move_with_train, next_time_at, ride_again, strand, wait_again,
 }
@@ -182,21 +182,25 @@ fn catch_up(
 
 // ## Changing the timetable
 
+spec fn still_runs(line: Line, service: Service, after: Network) -> Bool {
+  latest = after.line(line.livery) else return false
+  latest.stops == line.stops and runs(line, service) and runs(latest, service)
+}
+
 // Whether the same line runs this service both before and after.
 spec fn keeps_running(service: Service, before: Network, after: Network) -> Bool {
-  any line in before.lines {
-    runs(line, service)
-      and after.line(service.livery) is some(latest)
-      and latest.stops == line.stops
-      and runs(latest, service)
-  }
+  any line in before.lines { still_runs(line, service, after) }
 }
 
 fn kept_services(before: Network, after: Network) -> List<Service> {
   claim every service: Service { result.has(service) == keeps_running(service, before, after) }
 
   var kept = List<Service>()
-  for line in before.lines {
+  for done, line in before.lines {
+    invariant every service: Service {
+      kept.has(service) == any i in 0..done { still_runs(before.lines[i], service, after) }
+    }
+
     latest = after.version_of(line) else continue
     running = timetable.services(latest)
     kept.append(timetable.services(line).filter(service => running.has(service)))
