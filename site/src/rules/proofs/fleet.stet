@@ -15,11 +15,6 @@ proof fn departures_are_even(line: Line, direction: Direction, time: Int) {
     == is_whole_headways(line.frequency, time - one_departure(line, direction))
 }
 
-proof fn headways_add_up(frequency: Frequency, first: Int, second: Int) {
-  require is_whole_headways(frequency, first)
-  claim is_whole_headways(frequency, first + second) == is_whole_headways(frequency, second)
-}
-
 proof fn stand_joins_departures(line: Line, direction: Direction, stand: Int, started: Int) {
   require is_whole_headways(line.frequency, stand - 2 * one_departure(line, direction))
 
@@ -28,11 +23,6 @@ proof fn stand_joins_departures(line: Line, direction: Direction, stand: Int, st
 
   departures_are_even(line, opposite(direction), started)
   departures_are_even(line, direction, leaves)
-  headways_add_up(
-    line.frequency,
-    stand - 2 * one_departure(line, direction),
-    started - one_departure(line, opposite(direction)),
-  )
 }
 
 proof fn departures_keep_apart(line: Line, direction: Direction, leaves: Int) {
