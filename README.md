@@ -4,7 +4,7 @@ A made-up region at dusk, drawn by WebGPU. Its trains repeat every hour or half 
 
     stet run    # serves it at http://127.0.0.1:8080
 
-- **Turn a line's dial,** by dragging or with the arrow keys, to shift its departures. A click, Enter or Space chooses the line without turning it. The rays around the large dial show how good each minute would be, and beside them is the average journey at the best minute and at the worst. **Best shift** takes the best one, by journey time alone, and says so if the line then needs more trains or fewer. Of equally good minutes, a half-hourly line takes the nearest to its hand, or the one ahead on a tie.
+- **Turn a line's dial,** by dragging or with the arrow keys, to shift its departures. A click, Enter or Space chooses the line without turning it. The rays around the large dial show how good each minute would be, and beside them is the average journey at the best minute and at the worst. **Best shift** takes the best one, by journey time alone, and says so if the line then needs more trains or fewer. Of equally good minutes, a half-hourly line takes the nearest to its hand, or the one ahead on a tie, and an hourly line takes the first in the hour.
 - **Make a line half-hourly,** or hourly again, on its card. The card also says how many trains the line needs and how long they stand at each end, and has tabs for its counts and its timetable.
 - **Press Best shift on several lines,** and each waits its turn. It's worked out on the timetable as the earlier ones left it, and has its own message and its own step for Undo. Pressing it again for a line that's unfinished adds nothing. Any other change of timetable, even from another tab, drops all that's unfinished, and you're told once.
 - **Draw a line** by clicking towns or dragging through them, starting on a station or its name, or close one. There's room for ten lines, of up to twelve stops each.
@@ -17,7 +17,7 @@ The average journey starts at 90.9 minutes, with 25 of the fleet's 30 trains. Sh
 ## How the railway works
 - A dial sets the minute at which trains leave a line's first stop. The way back mirrors the way out about the top of the hour, as in Switzerland, so it shifts the opposite way.
 - A half-hourly line adds a train in each direction 30 minutes after each hourly one, with the same stops, platforms and petals. Its minutes are always given with the hand's first. Nobody gets off a train just to wait for the one behind it. New lines are hourly, as are the opening ones and any that were saved without a frequency.
-- A train works one line only, and never runs empty to the other end. At either end it stands for at least four minutes, and then takes the next departure back. The map only draws the last train to have come in there, and only until the next departure.
+- A train works one line only, and never runs empty to the other end. At either end it stands for at least four minutes, and then takes the next departure back. The map draws at most one standing train at each end, from an arrival until the next departure, and the counts only list the trains that are drawn.
 - Each line has a ring of its own at a station. A change takes two minutes, and one more for every two rings that it crosses. Coming in from the street takes three, so a change across four rings or more takes longer than that. It's the price of piling lines into one station, and nobody leaves a station in order to change. When a line closes, the rings outside it move in, and the people on their platforms go with them.
 - Passengers go back and forth on 10,000 fixed errands, ten to each. Trains are never full.
 - A journey's time runs from when someone is ready to leave, so it includes the wait for the first train. The total counts each passenger once in each direction, and leaves out those who have no way to go. The page says how many they are.
@@ -29,7 +29,7 @@ The average journey starts at 90.9 minutes, with 25 of the fleet's 30 trains. Sh
   - If their line has closed, or their train now has yet to start, they're put back at their last stop. Sliding back doesn't change which that is, until they ride through another.
 - Switching between hourly and half-hourly is a change of timetable too. The trains at the hand's minute, and their mirror images, keep their riders and counts. The added ones appear empty, wherever the timetable has them, and on switching back they go as a closed line's do. Undo brings them back empty.
 - A train moves just as far as its dial's hand does, so Undo takes it back to its own time, however long the drag was, and Start over unwinds every turn. Any other hand that jumps to a minute goes the short way round, or forward if it's just half a turn.
-- The table under the dial counts who got on and off each train. A shifted train keeps its own counts, even if it's empty. One that has yet to leave its first stop shows 0, 0, 0, so putting it off until after now starts them afresh.
+- The Counts tab, under the dial, shows who got on and off each train. A shifted train keeps its own counts, even if it's empty. One that has yet to leave its first stop shows 0, 0, 0, so putting it off until after now starts them afresh.
 - A train's counts are forgotten once it's empty and a day old, even if it's many turns of a dial that made it so. Undo then brings it back with 0, 0, 0.
 - Closing a line ends its counts. A line that's newly drawn, or brought back by Undo, starts from 0, 0, 0.
 - The map takes up changes once a frame, so one that's undone within a frame moves nobody and changes no count. If the browser takes the GPU away, the clock and the passengers stand still until it's back.
@@ -39,10 +39,10 @@ The average journey starts at 90.9 minutes, with 25 of the fleet's 30 trains. Sh
 ## Its rules
 They're in site/src/rules, in whole minutes. The claims are stated in the terms of three files: journey.stet says what a journey is, schedule.stet what trains the lines should run, and plans.stet what it is to follow a plan.
 
-The proofs don't show that nothing panics, or how long anything takes. Overflows, a line's limit on stops, and that the clock never runs backward are checked at run time, wherever the compiler can't rule them out. The generated tests try networks at four scales, up to ten lines of twelve stops among all 25 towns.
+The proofs don't show that nothing panics, or how long anything takes. Overflows, a line's limit on stops, and that the clock never runs backward are checked at run time, wherever the compiler can't rule them out. The generated tests try networks at four scales, up to ten lines of twelve stops among all 25 towns, with none, some or all of them half-hourly.
 
 **Each passenger plans the earliest arrival that the timetable allows, including time to change platforms.**
-- Proved (timetable.stet): the timetable has every ride of every line, in both directions, and no others. A train leaves at its dial's minute, runs and stands for the times that region.stet gives, and stops at its own line's ring. The way back mirrors the way out. Each walk takes as long as is said above, so no change of line or direction takes under two minutes.
+- Proved (timetable.stet): the timetable has every ride of every line, in both directions, and no others. A train leaves at its dial's minute, and on a half-hourly line another leaves 30 minutes later from the same platforms. Each runs and stands for the times that region.stet gives, and stops at its own line's ring. The way back mirrors the way out. Each walk takes as long as is said above, so no change of line or direction takes under two minutes.
 - Proved, for any timetable (planner.stet): a plan uses only the timetable's trains, leaves time for every walk, and ends at its goal. No such journey arrives earlier, and there's a plan whenever there's a journey. The search always ends, and so does reading a plan from it.
 - Proved (traffic.stet): everyone in a station is waiting for a train of the present timetable that they can catch, and that gets them to their goal soonest from where they last chose. Every rider is on one of its trains.
 - Proved (traffic.stet, passengers.stet): everyone arrives in the very minute that they planned, when they were ready to leave or at the last change of timetable. Nobody skips a walk, or boards a train that they weren't waiting for. Bringing everyone up to date always ends.
@@ -50,26 +50,33 @@ The proofs don't show that nothing panics, or how long anything takes. Overflows
 - Proved (traffic.stet, exits.stet): after any change of timetable, no rider arrives later than they could by getting off at a stop where their train is standing, or has yet to call. The change itself takes nobody off a train that's still under way. Someone who has a way to go is only set down at a stop that their train has passed if that's quicker than staying aboard. The choice of that stop is only tested.
 - Proved (plans.stet): whatever happens to the other lines, someone who has set off for a platform can still catch their train, if it leaves when it did and they still have a way to their goal.
 - Proved (scene/world.stet, scene/spots.stet): after each frame, the passengers are on the lines and at the minute that the map was given. The spot that's worked out for each one is in their own town, on their own train, or in the crowd for it.
-- Only tested: that the page gives the map its lines and its clock, that a frame which skips minutes leaves everyone just where single minutes would, and that the GPU is sent the spots and walks people to them.
+- Only tested: that nobody gets off a train to wait for the one behind it, that the page gives the map its lines and its clock, that a frame which skips minutes leaves everyone just where single minutes would, and that the GPU is sent the spots and walks people to them.
 
 **Boardings minus alightings equal a train's load exactly.**
 - Proved (ledger.stet): for every train, at all times, the two counts differ by the number of passengers whose place is on that train. Moving one passenger moves nobody else, and loses nobody.
 - Proved (ledger.stet): moving a passenger only changes the counts of a train that they get on or off. Getting on adds just one to its On, and getting off just one to its Off. Both start at 0, and are never below it.
 - Proved (traffic.stet, passengers.stet): nobody is aboard a train that has yet to leave its first stop, and someone who's riding through a stop keeps their place. As the clock runs, no count goes down until its train is a day old.
 - Proved (traffic.stet, timetable.stet): when the timetable changes, a shifted train moves just as far as its dial's hand has, and each one that's still under way keeps both of its counts. A closed line's are cleared, a new line has none, and nor has a train that has yet to start.
+- Proved (network.stet, traffic.stet): switching a line's frequency moves no hand, changes no other line and loses nobody. The hourly trains that are under way keep their riders and counts. Added trains start from 0, 0, 0, and when they go, their counts are cleared and their riders put back at their last stop.
 - Proved (scene/world.stet): rebuilding the scene after a lost GPU changes no passenger and no count.
 - Only tested: that the page does rebuild it, that Undo takes each hand back, that no line takes as long as a day, that the table shows each train's own counts, and, against a conductor on each train (conductors.tests), that the ledger is told of no moves but those that people make.
 
 **A suggested shift never increases the total planned journey time.**
-- Proved (advice.stet): a suggestion lowers the total by just what it says, and none of the line's 60 shifts would do better. There's no suggestion only if no shift would help.
+- Proved (advice.stet): a suggestion lowers the total by just what it says, and none of the line's 60 shifts would do better. There's no suggestion only if no shift would help. Of equally good minutes, it takes the one that's said above.
 - Proved (network.stet): a shift sets that line's minute, moves its hand there the short way, and changes nothing else. No two lines have the same color.
 - Proved (advice.stet, survey.stet): the total adds up each passenger's earliest journey there and back, and the score's survey comes to the same total.
-- Proved (advice.stet): no shift changes who has a way to go, so none lowers the total by stranding someone.
-- Only tested: the rest of the score, such as its averages and its count of those with no way to go, and, against a model (adviser.tests), that the page takes suggestions in turn, each on the timetable that it was worked out for. It checks that timetable again before it takes each one.
+- Proved (advice.stet): no shift or change of frequency changes who has a way to go, so none lowers the total by stranding someone.
+- Only tested: the rest of the score, such as its averages and its count of those with no way to go, the averages beside the rays, and, against a model (adviser.tests), that the page takes suggestions in turn, each on the timetable that it was worked out for. It checks that timetable again before it takes each one.
+
+**The trains shown for a line are enough to run every departure with those stands, and no fewer would do.**
+- Proved (fleet.stet): each stand is at least four minutes, and ends at the first departure that the train is ready for. Every departure is taken by a train that has stood for just that long.
+- Proved (fleet.stet): a round trip with those stands takes just as long as it takes for that many trains to leave the first stop, so the first is back for the next departure. However they're worked, no train could take two of that many departures in a row.
+- Proved (goals.stet): no goal is met with over 30 trains, or with a survey in which anyone has no way to go.
+- Only tested: that a depot which sent out a train whenever none was ready would need just as many (fleet.tests), the sum for all the lines, the goals' times, and that the page passes on the right figures.
 
 All that's shown is only tested, as are the controls and saving. site/src/app.tests opens the page with a GPU, and looks in the picture for the land, tracks, clocks, trains, crowds and contours. That GPU is drawn in software, so the frame rate on a real one hasn't been measured.
 
 ## The code
 site/src/scene draws the map, starting from world.stet. Once a minute the CPU says which spot each passenger belongs in, and the GPU walks them there. site/src/ui has the page's state and controls.
 
-The page uses Stet's look, icons, toasts, data_table, gestures, undo and zoomable's buttons. It leaves out zoomable's frame, which enlarges a finished picture where this map is drawn afresh at each zoom. It leaves out tooltips, since a card beside a town would hide its contours, panes, since the panel has one width, and shortcuts, since Escape is the only one.
+The page uses Stet's look, icons, toasts, tabs, data_table, gestures, undo and zoomable's buttons. It leaves out zoomable's frame, which enlarges a finished picture where this map is drawn afresh at each zoom. It leaves out tooltips, since a card beside a town would hide its contours, panes, since the panel's width only depends on the window's, and shortcuts, since Escape is the only one.

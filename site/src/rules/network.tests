@@ -1,3 +1,5 @@
+import ./opening
+
 test "a line has from two to twelve stops, and none of them twice" {
   expect Stops.of([:averne]) is none
   expect Stops.of([:averne, :ivel, :averne]) is none
@@ -35,4 +37,8 @@ test "each line that calls at a station has its own ring there" {
   expect (network.ring(:red, :averne), network.ring(:blue, :averne)) == (0, 1)
   expect network.ring(:blue, :hollin) == 0
   expect (network.ring_count(:averne), network.ring_count(:quill)) == (2, 0)
+}
+
+test "a half-hourly line adds no ring" {
+  expect opening.lines().with_frequency(:red, :half_hourly).ring_count(:averne) == 4
 }
