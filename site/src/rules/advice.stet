@@ -1,5 +1,7 @@
-// Judges a timetable by its passengers' journeys, and finds the best shift of one line.
+// Judges a timetable by its passengers' journeys, and finds the best shift of one line that the
+// fleet allows.
 import ./demand { Errand, people_per_errand }
+import ./fleet { fleet_size, trains_in_all }
 import ./network { Line, Livery, Minute, Network, differ_only_in_times }
 import ./planner { Planner, times_strand_nobody }
 import ./region { Town }
@@ -77,6 +79,16 @@ pub fn totals_by_shift(lines: Network, livery: Livery, errands: [Errand]) -> Lis
   List.filled_by(60, shift => total_minutes(lines.with_shift(livery, shift), errands))
 }
 
+// How many trains the whole network would need at each of a line's 60 shifts.
+pub fn trains_by_shift(lines: Network, livery: Livery) -> List<Int> {
+  claim result.size == 60
+  claim every shift: Minute {
+    result[shift] == trains_in_all(lines.with_shift(livery, shift))
+  }
+
+  List.filled_by(60, shift => trains_in_all(lines.with_shift(livery, shift)))
+}
+
 pub data Suggestion { shift: Minute, minutes_saved: Int }
 
 // Where a minute comes among those that are equally good. A half-hourly line's come in pairs, so it
@@ -97,7 +109,46 @@ spec fn is_nearer(hand: Int, minute: Int, other: Int) -> Bool {
   turn.abs() < other_turn.abs() or (turn > 0 and other_turn == -turn)
 }
 
-// Returns none if the line is at its best already.
+// The quickest of some of a line's minutes, or none if there are none to choose from.
+fn quickest(line: Line?, totals: [Int], is_candidate: fn(Minute) -> Bool) -> Minute? {
+  var best: Minute? = none
+  for shift in 0..60 {
+    if not is_candidate(shift) { continue }
+    if best is some(leader)
+        and (totals[leader], preference(line, leader)) < (totals[shift], preference(line, shift)) {
+      continue
+    }
+
+    best = shift
+  }
+
+  best
+}
+
+// Whether the network needs 30 trains or fewer, with a line's hand at this minute.
+spec fn fits(lines: Network, livery: Livery, shift: Minute) -> Bool {
+  trains_in_all(lines.with_shift(livery, shift)) <= 30
+}
+
+// Best shift may take a minute that fits or, if none does, one that adds no train.
+spec fn may_take(lines: Network, livery: Livery, shift: Minute) -> Bool {
+  if any minute: Minute { fits(lines, livery, minute) } {
+    fits(lines, livery, shift)
+  } else {
+    trains_in_all(lines.with_shift(livery, shift)) <= trains_in_all(lines)
+  }
+}
+
+spec fn total_at(lines: Network, livery: Livery, errands: [Errand], shift: Minute) -> Int {
+  total_minutes(lines.with_shift(livery, shift), errands)
+}
+
+// Of equally good minutes, a half-hourly line gets the nearest, and an hourly one the first.
+spec fn wins_tie(line: Line, minute: Minute, other: Minute) -> Bool {
+  if line.frequency == :half_hourly { is_nearer(line.shift, minute, other) } else { minute < other }
+}
+
+// Returns none if the line should stay where it is.
 pub fn suggest(lines: Network, livery: Livery, errands: [Errand]) -> Suggestion? {
   spec advised = if result is some(suggestion) {
     lines.with_shift(livery, suggestion.shift)
@@ -105,47 +156,57 @@ pub fn suggest(lines: Network, livery: Livery, errands: [Errand]) -> Suggestion?
     lines
   }
 
-  // Taking the advice never increases the total, and no other shift of the line would do better.
+  // Taking the advice never increases the total, or adds a train that the fleet doesn't have.
   claim total_minutes(advised, errands) <= total_minutes(lines, errands)
+  claim trains_in_all(advised) <= max(30, trains_in_all(lines))
+
+  // The line only goes to a minute that it may take, and no other of those would do better.
+  claim if result is some(suggestion) { may_take(lines, livery, suggestion.shift) }
   claim every shift: Minute {
-    total_minutes(advised, errands) <= total_minutes(lines.with_shift(livery, shift), errands)
+    if may_take(lines, livery, shift) {
+      total_minutes(advised, errands) <= total_at(lines, livery, errands, shift)
+    }
   }
 
+  // It saves what it says, and only moves for no saving if that brings it within the fleet.
   claim if result is some(suggestion) {
-    0 < suggestion.minutes_saved == total_minutes(lines, errands) - total_minutes(advised, errands)
+    suggestion.minutes_saved == total_minutes(lines, errands) - total_minutes(advised, errands)
+      and (suggestion.minutes_saved > 0 or trains_in_all(advised) <= 30 < trains_in_all(lines))
   }
 
-  // Of equally good minutes, a half-hourly line gets the nearest, and an hourly one the first.
+  // A network is only left over the fleet if every minute that fits would increase the total.
+  claim every shift: Minute {
+    if trains_in_all(advised) > 30 and fits(lines, livery, shift) {
+      total_at(lines, livery, errands, shift) > total_minutes(lines, errands)
+    }
+  }
+
   claim if result is some(suggestion) and lines.line(livery) is some(line) {
     every shift: Minute {
       if shift != suggestion.shift
-          and total_minutes(lines.with_shift(livery, shift), errands)
-            == total_minutes(advised, errands) {
-        if line.frequency == :half_hourly {
-          is_nearer(line.shift, suggestion.shift, shift)
-        } else {
-          suggestion.shift < shift
-        }
+          and may_take(lines, livery, shift)
+          and total_at(lines, livery, errands, shift) == total_minutes(advised, errands) {
+        wins_tie(line, suggestion.shift, shift)
       }
     }
   }
 
-  (now, totals) = (total_minutes(lines, errands), totals_by_shift(lines, livery, errands))
-  line = lines.line(livery)
-  var best: Minute = 0
-  for shift in 0..60 {
-    invariant every other in 0..shift {
-      totals[best] < totals[other]
-        or (totals[best] == totals[other] and preference(line, best) <= preference(line, other))
-    }
-
-    is_preferred = preference(line, shift) < preference(line, best)
-    if totals[shift] < totals[best] or (totals[shift] == totals[best] and is_preferred) {
-      best = shift
-    }
+  // Where all the minutes fit, the fleet makes no difference: the line gets the best of all 60, and
+  // only moves if that saves time.
+  claim if every shift: Minute { fits(lines, livery, shift) } {
+    (result is none or total_minutes(advised, errands) < total_minutes(lines, errands))
+      and every shift: Minute {
+        total_minutes(advised, errands) <= total_at(lines, livery, errands, shift)
+      }
   }
 
-  if totals[best] < now {
+  (now, totals) = (total_minutes(lines, errands), totals_by_shift(lines, livery, errands))
+  (trains_now, trains) = (trains_in_all(lines), trains_by_shift(lines, livery))
+  most_trains = if trains.any(needed => needed <= fleet_size) { fleet_size } else { trains_now }
+  best = try quickest(lines.line(livery), totals, shift => trains[shift] <= most_trains)
+
+  // Getting back within the fleet is worth a shift that saves nothing, but not one that costs time.
+  if totals[best] < now or (totals[best] == now and trains_now > most_trains) {
     Suggestion { shift: best, minutes_saved: now - totals[best] }
   } else {
     none

@@ -1,3 +1,4 @@
+import random
 import ./demand
 import ./opening
 import ./samples { Scale }
@@ -38,6 +39,73 @@ test "of a half-hourly line's best minutes, the nearest is suggested, or the one
 test "nothing is suggested for a half-hourly line that's at either of its best minutes" {
   lines = two_lines(each(15, 45)).with_frequency(:blue, :half_hourly)
   expect suggest(lines, :blue, across_averne) is none
+}
+
+test "a line isn't moved to a quicker minute that needs a 31st train" {
+  expect suggest(samples.tight_network(), :blue, demand.errands()) is none
+}
+
+test "a line that's a train over goes to the nearest minute that fits, even if that saves nothing" {
+  // Blue needs its extra train from :12 to :16.
+  (hand, best) = each((13, 11), (14, 17), (15, 17))
+  lines = samples.tight_network().with_shift(:blue, hand)
+  expect suggest(lines, :blue, []) == Suggestion { shift: best, minutes_saved: 0 }
+  expect suggest(lines.with_shift(:blue, best), :blue, []) is none
+}
+
+test "a line that's a train over stays if every minute that fits would make journeys longer" {
+  // Nor does Violet go from :00 to :01, which is quicker and adds no train, but doesn't fit.
+  (livery, hand) = each((Livery.blue, 0), (Livery.violet, 0), (Livery.violet, 1))
+  lines = samples.tight_network().with_shift(livery, hand)
+  expect trains_in_all(lines) == 31 and suggest(lines, livery, demand.errands()) is none
+}
+
+// A slow model. It lists the minutes in the order that breaks ties, and sorts them by their totals.
+fn modeled_suggestion(lines: Network, line: Line, errands: [Errand]) -> Suggestion? {
+  minutes = List.filled_by(60, turn => match line.frequency {
+    :hourly => turn
+    :half_hourly => (line.shift + if turn % 2 == 1 { (turn + 1) / 2 } else { 60 - turn / 2 }) % 60
+  })
+
+  ranked = minutes
+    .map(shift => {
+      shifted = lines.with_shift(line.livery, shift)
+      Outcome { shift, total: total_minutes(shifted, errands), trains: trains_in_all(shifted) }
+    })
+    .sorted_by(outcome => outcome.total)
+
+  now = ranked.first_where(outcome => outcome.shift == line.shift) else panic("it has no minute")
+  var allowed = ranked.filter(outcome => outcome.trains <= 30)
+  if allowed.is_empty() {
+    allowed = ranked.filter(outcome => outcome.trains <= now.trains)
+  }
+
+  best = allowed[0]
+  if best.total > now.total or (best.total == now.total and allowed.has(now)) { return none }
+  Suggestion { shift: best.shift, minutes_saved: now.total - best.total }
+}
+
+data Outcome { shift: Minute, total: Int, trains: Int }
+
+// With few errands, many minutes are equally good.
+fn expect_advice_follows_model(lines: Network, errand_count: Size) {
+  errands = demand.errands(count: errand_count)
+  for line in lines.lines {
+    expect suggest(lines, line.livery, errands) == modeled_suggestion(lines, line, errands)
+  }
+}
+
+test "near the fleet's limit, each line's advice is the same as a slow model's" {
+  set_time_limit(4m)
+  seed = each(0..12)
+  var rng = random.new(seed), lines = samples.tight_network()
+  for line in rng.sample(lines.lines, 3) { lines = lines.with_shift(line.livery, rng.below(60)) }
+  expect_advice_follows_model(lines, [1, 5, 200][seed % 3])
+}
+
+test "well within the fleet and far over it, advice is the same as a slow model's" {
+  set_time_limit(4m)
+  expect_advice_follows_model(samples.random_network(each(Scale.small, :mixed), each(1, 2)), 20)
 }
 
 test "no shift can lower the total by stranding someone" (seed: u32, shift: Minute) {

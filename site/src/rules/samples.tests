@@ -2,6 +2,7 @@
 import random
 import ./demand { Errand }
 import ./network { Livery, Network }
+import ./opening
 import ./region { Town }
 
 // A small network keeps to a few towns, so that its lines meet. In a dense one, every station has
@@ -26,6 +27,17 @@ pub fn random_network(scale: Scale, seed: u32) -> Network {
   share = rng.below(3)
   for livery in Livery.all {
     if rng.below(2) < share { lines = lines.with_frequency(livery, :half_hourly) }
+  }
+
+  lines
+}
+
+// The opening lines, timed to meet the second goal with all 30 trains.
+pub fn tight_network() -> Network {
+  var lines = opening.lines().with_shift(:gold, 15).with_shift(:teal, 5)
+  for livery in [Livery.green, :violet] { lines = lines.with_shift(livery, 2) }
+  for livery in [Livery.red, :blue, :pink] {
+    lines = lines.with_shift(livery, 2).with_frequency(livery, :half_hourly)
   }
 
   lines

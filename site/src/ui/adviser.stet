@@ -47,7 +47,7 @@ fn take_advice(livery: Livery, answer: Suggestion?) {
     before = trains_on(livery)
     editor.shift(livery, best.shift)
     toasts.show(
-      "{livery.title} now leaves at {minute_past(best.shift)}, which saves passengers {amount_of_time(best.minutes_saved)} in all.{change_in_trains(before, trains_on(livery))}",
+      "{livery.title} now leaves at {minute_past(best.shift)}, which {saving(best.minutes_saved)} in all.{change_in_trains(before, trains_on(livery))}",
       kind: :success,
     )
   } else {
@@ -63,6 +63,14 @@ fn change_in_trains(before: Int, after: Int) -> Text {
   if after == before { return "" }
   difference = "{how_many((after - before).abs())} {if after > before { "more" } else { "fewer" }}"
   " It now needs {after.with_noun("train", "trains")}, which is {difference}."
+}
+
+fn saving(minutes: Int) -> Text {
+  if minutes == 0 {
+    "costs passengers no time"
+  } else {
+    "saves passengers {amount_of_time(minutes)}"
+  }
 }
 
 fn amount_of_time(minutes: Int) -> Text {
