@@ -91,6 +91,15 @@ pub fn trains_by_shift(lines: Network, livery: Livery) -> List<Int> {
 
 pub data Suggestion { shift: Minute, minutes_saved: Int }
 
+// A minute that Best shift may not take, and the trains that the network would need there.
+pub data BarredMinute { shift: Minute, trains: Int }
+
+pub data Advice {
+  suggestion: Suggestion? = none,   // There's none if the line should stay where it is.
+  quicker: BarredMinute? = none,    // The quickest that would beat where the line ends up.
+  is_fitting_slower: Bool = false,  // It stays a train over, since the minutes that fit are slower.
+}
+
 // Where a minute comes among those that are equally good. A half-hourly line's come in pairs, so it
 // takes the nearest to its hand, or the one ahead on a tie. An hourly line takes the first.
 fn preference(line: Line?, shift: Minute) -> Int {
@@ -148,9 +157,8 @@ spec fn wins_tie(line: Line, minute: Minute, other: Minute) -> Bool {
   if line.frequency == :half_hourly { is_nearer(line.shift, minute, other) } else { minute < other }
 }
 
-// Returns none if the line should stay where it is.
-pub fn suggest(lines: Network, livery: Livery, errands: [Errand]) -> Suggestion? {
-  spec advised = if result is some(suggestion) {
+pub fn advise(lines: Network, livery: Livery, errands: [Errand]) -> Advice {
+  spec advised = if result.suggestion is some(suggestion) {
     lines.with_shift(livery, suggestion.shift)
   } else {
     lines
@@ -161,7 +169,7 @@ pub fn suggest(lines: Network, livery: Livery, errands: [Errand]) -> Suggestion?
   claim trains_in_all(advised) <= max(30, trains_in_all(lines))
 
   // The line only goes to a minute that it may take, and no other of those would do better.
-  claim if result is some(suggestion) { may_take(lines, livery, suggestion.shift) }
+  claim if result.suggestion is some(suggestion) { may_take(lines, livery, suggestion.shift) }
   claim every shift: Minute {
     if may_take(lines, livery, shift) {
       total_minutes(advised, errands) <= total_at(lines, livery, errands, shift)
@@ -169,19 +177,21 @@ pub fn suggest(lines: Network, livery: Livery, errands: [Errand]) -> Suggestion?
   }
 
   // It saves what it says, and only moves for no saving if that brings it within the fleet.
-  claim if result is some(suggestion) {
+  claim if result.suggestion is some(suggestion) {
     suggestion.minutes_saved == total_minutes(lines, errands) - total_minutes(advised, errands)
       and (suggestion.minutes_saved > 0 or trains_in_all(advised) <= 30 < trains_in_all(lines))
   }
 
   // A network is only left over the fleet if every minute that fits would increase the total.
+  claim result.is_fitting_slower
+    == (trains_in_all(advised) > 30 and any shift: Minute { fits(lines, livery, shift) })
   claim every shift: Minute {
     if trains_in_all(advised) > 30 and fits(lines, livery, shift) {
       total_at(lines, livery, errands, shift) > total_minutes(lines, errands)
     }
   }
 
-  claim if result is some(suggestion) and lines.line(livery) is some(line) {
+  claim if result.suggestion is some(suggestion) and lines.line(livery) is some(line) {
     every shift: Minute {
       if shift != suggestion.shift
           and may_take(lines, livery, shift)
@@ -191,10 +201,41 @@ pub fn suggest(lines: Network, livery: Livery, errands: [Errand]) -> Suggestion?
     }
   }
 
+  // A minute is named just if one that it may not take is quicker than where the line ends up. It's
+  // the quickest of those, with ties broken in the same way.
+  claim if result.quicker is some(barred) {
+    not may_take(lines, livery, barred.shift)
+      and total_at(lines, livery, errands, barred.shift) < total_minutes(advised, errands)
+      and barred.trains == trains_in_all(lines.with_shift(livery, barred.shift))
+  }
+
+  claim every shift: Minute {
+    if not may_take(lines, livery, shift)
+        and total_at(lines, livery, errands, shift) < total_minutes(advised, errands) {
+      result.quicker is some(barred)
+        and total_at(lines, livery, errands, barred.shift)
+          <= total_at(lines, livery, errands, shift)
+    }
+  }
+
+  claim if result.quicker is some(barred) and lines.line(livery) is some(line) {
+    every shift: Minute {
+      if shift != barred.shift
+          and not may_take(lines, livery, shift)
+          and total_at(lines, livery, errands, shift)
+            == total_at(lines, livery, errands, barred.shift) {
+        wins_tie(line, barred.shift, shift)
+      }
+    }
+  }
+
   // Where all the minutes fit, the fleet makes no difference: the line gets the best of all 60, and
   // only moves if that saves time.
   claim if every shift: Minute { fits(lines, livery, shift) } {
-    (result is none or total_minutes(advised, errands) < total_minutes(lines, errands))
+    result.quicker is none
+      and not result.is_fitting_slower
+      and (result.suggestion is none
+        or total_minutes(advised, errands) < total_minutes(lines, errands))
       and every shift: Minute {
         total_minutes(advised, errands) <= total_at(lines, livery, errands, shift)
       }
@@ -203,12 +244,22 @@ pub fn suggest(lines: Network, livery: Livery, errands: [Errand]) -> Suggestion?
   (now, totals) = (total_minutes(lines, errands), totals_by_shift(lines, livery, errands))
   (trains_now, trains) = (trains_in_all(lines), trains_by_shift(lines, livery))
   most_trains = if trains.any(needed => needed <= fleet_size) { fleet_size } else { trains_now }
-  best = try quickest(lines.line(livery), totals, shift => trains[shift] <= most_trains)
+  (line, could_fit) = (lines.line(livery), trains_now > most_trains)
 
   // Getting back within the fleet is worth a shift that saves nothing, but not one that costs time.
-  if totals[best] < now or (totals[best] == now and trains_now > most_trains) {
-    Suggestion { shift: best, minutes_saved: now - totals[best] }
+  var advice = Advice {}, final_total = now
+  if quickest(line, totals, shift => trains[shift] <= most_trains) is some(best)
+      and (totals[best] < now or (totals[best] == now and could_fit)) {
+    advice.suggestion = Suggestion { shift: best, minutes_saved: now - totals[best] }
+    final_total = totals[best]
   } else {
-    none
+    advice.is_fitting_slower = could_fit
   }
+
+  if quickest(line, totals, shift => trains[shift] > most_trains) is some(barred)
+      and totals[barred] < final_total {
+    advice.quicker = BarredMinute { shift: barred, trains: trains[barred] }
+  }
+
+  advice
 }

@@ -20,48 +20,59 @@ test "the total counts ten people's journeys there and back" {
 
 test "the best shift makes the connection as tight as the walk allows" {
   // They now arrive at 1:28, and are back at 1:00.
-  expect suggest(two_lines(40), :blue, across_averne)
+  expect advise(two_lines(40), :blue, across_averne).suggestion
     == Suggestion { shift: 15, minutes_saved: (25 + 60) * 10 }
 }
 
 test "nothing is suggested for a line that's at its best, is unused, or isn't there" {
-  expect suggest(two_lines(15), :blue, across_averne) is none
-  expect suggest(two_lines(40), :blue, []) is none
-  expect suggest(two_lines(40), :lime, across_averne) is none
+  expect advise(two_lines(15), :blue, across_averne).suggestion is none
+  expect advise(two_lines(40), :blue, []).suggestion is none
+  expect advise(two_lines(40), :lime, across_averne).suggestion is none
 }
 
 test "of a half-hourly line's best minutes, the nearest is suggested, or the one ahead on a tie" {
   (hand, best) = each((58, 1), (40, 31), (15, 1), (16, 31), (17, 31), (45, 31), (46, 1))
   lines = opening.lines().with_frequency(:pink, :half_hourly).with_shift(:pink, hand)
-  expect suggest(lines, :pink, demand.errands(count: 1000))?.shift == best
+  expect advise(lines, :pink, demand.errands(count: 1000)).suggestion?.shift == best
 }
 
 test "nothing is suggested for a half-hourly line that's at either of its best minutes" {
   lines = two_lines(each(15, 45)).with_frequency(:blue, :half_hourly)
-  expect suggest(lines, :blue, across_averne) is none
+  expect advise(lines, :blue, across_averne).suggestion is none
 }
 
 test "a line isn't moved to a quicker minute that needs a 31st train" {
-  expect suggest(samples.tight_network(), :blue, demand.errands()) is none
+  expect advise(samples.tight_network(), :blue, demand.errands())
+    == Advice { quicker: BarredMinute { shift: 0, trains: 31 } }
+}
+
+test "of two quicker minutes, the one that's named is the nearer to where the hand was" {
+  // From :16 the line goes back to :02, though :30 is nearer than :00.
+  (hand, best, named) = each((16, 2, 30), (15, 2, 30), (14, 2, 0), (45, 32, 0))
+  advice = advise(samples.tight_network().with_shift(:blue, hand), :blue, demand.errands())
+  expect (advice.suggestion?.shift, advice.quicker?.shift) == (some(best), some(named))
 }
 
 test "a line that's a train over goes to the nearest minute that fits, even if that saves nothing" {
   // Blue needs its extra train from :12 to :16.
   (hand, best) = each((13, 11), (14, 17), (15, 17))
   lines = samples.tight_network().with_shift(:blue, hand)
-  expect suggest(lines, :blue, []) == Suggestion { shift: best, minutes_saved: 0 }
-  expect suggest(lines.with_shift(:blue, best), :blue, []) is none
+  expect advise(lines, :blue, []).suggestion == Suggestion { shift: best, minutes_saved: 0 }
+  expect advise(lines.with_shift(:blue, best), :blue, []).suggestion is none
 }
 
 test "a line that's a train over stays if every minute that fits would make journeys longer" {
   // Nor does Violet go from :00 to :01, which is quicker and adds no train, but doesn't fit.
-  (livery, hand) = each((Livery.blue, 0), (Livery.violet, 0), (Livery.violet, 1))
-  lines = samples.tight_network().with_shift(livery, hand)
-  expect trains_in_all(lines) == 31 and suggest(lines, livery, demand.errands()) is none
+  (hand, quicker) = each((0, some(BarredMinute { shift: 1, trains: 31 })), (1, none))
+  lines = samples.tight_network().with_shift(:violet, hand)
+  expect trains_in_all(lines) == 31
+  expect advise(lines, :violet, demand.errands()) == Advice { quicker, is_fitting_slower: true }
+  expect advise(samples.tight_network().with_shift(:blue, 0), :blue, demand.errands())
+    == Advice { is_fitting_slower: true }
 }
 
 // A slow model. It lists the minutes in the order that breaks ties, and sorts them by their totals.
-fn modeled_suggestion(lines: Network, line: Line, errands: [Errand]) -> Suggestion? {
+fn modeled_advice(lines: Network, line: Line, errands: [Errand]) -> Advice {
   minutes = List.filled_by(60, turn => match line.frequency {
     :hourly => turn
     :half_hourly => (line.shift + if turn % 2 == 1 { (turn + 1) / 2 } else { 60 - turn / 2 }) % 60
@@ -81,8 +92,19 @@ fn modeled_suggestion(lines: Network, line: Line, errands: [Errand]) -> Suggesti
   }
 
   best = allowed[0]
-  if best.total > now.total or (best.total == now.total and allowed.has(now)) { return none }
-  Suggestion { shift: best.shift, minutes_saved: now.total - best.total }
+  stays = best.total > now.total or (best.total == now.total and allowed.has(now))
+  end = if stays { now } else { best }
+  Advice {
+    suggestion: if stays {
+      none
+    } else {
+      Suggestion { shift: end.shift, minutes_saved: now.total - end.total }
+    },
+    quicker: ranked
+      .first_where(outcome => outcome.total < end.total and not allowed.has(outcome))
+      .map(outcome => BarredMinute { shift: outcome.shift, trains: outcome.trains }),
+    is_fitting_slower: not allowed.has(end),
+  }
 }
 
 data Outcome { shift: Minute, total: Int, trains: Int }
@@ -91,7 +113,7 @@ data Outcome { shift: Minute, total: Int, trains: Int }
 fn expect_advice_follows_model(lines: Network, errand_count: Size) {
   errands = demand.errands(count: errand_count)
   for line in lines.lines {
-    expect suggest(lines, line.livery, errands) == modeled_suggestion(lines, line, errands)
+    expect advise(lines, line.livery, errands) == modeled_advice(lines, line, errands)
   }
 }
 

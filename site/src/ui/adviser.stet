@@ -2,7 +2,7 @@
 import icons { Icon }
 import worker
 import widgets/toasts
-import ../rules/advice { Suggestion, suggest, totals_by_shift }
+import ../rules/advice { Advice, BarredMinute, advise, totals_by_shift }
 import ../rules/demand { Errand }
 import ../rules/fleet { trains_needed }
 import ../rules/network { Line, Livery, Network }
@@ -34,7 +34,7 @@ task answer_in_turn {
 
   (lines, errands) = (@basis, editor.errands)
   answer =
-    await worker.run(() => suggest(lines, livery, errands)) else suggest(lines, livery, errands)
+    await worker.run(() => advise(lines, livery, errands)) else advise(lines, livery, errands)
 
   // Advice only holds for the network that it was worked out on.
   if editor.lines != lines { return }
@@ -42,21 +42,38 @@ task answer_in_turn {
   (@asked, @basis) = (@asked[1..], editor.lines)
 }
 
-fn take_advice(livery: Livery, answer: Suggestion?) {
-  if answer is some(best) {
-    before = trains_on(livery)
+fn take_advice(livery: Livery, answer: Advice) {
+  before = line_of(livery)
+  if answer.suggestion is some(best) {
     editor.shift(livery, best.shift)
+    trains = change_in_trains(trains_needed(before), trains_needed(line_of(livery)))
     toasts.show(
-      "{livery.title} now leaves at {minute_past(best.shift)}, which {saving(best.minutes_saved)} in all.{change_in_trains(before, trains_on(livery))}",
+      "{livery.title} now leaves at {minute_past(best.shift)}, which {saving(best.minutes_saved)} in all.{trains}{passed_over(answer.quicker)}",
       kind: :success,
     )
   } else {
-    toasts.show("{livery.title} is already at its best, with the other lines as they are.")
+    toasts.show("{staying(before, answer)}{passed_over(answer.quicker)}")
   }
 }
 
-fn trains_on(livery: Livery) -> Int {
-  trains_needed(editor.lines.line(livery) else panic("advice was taken for a closed line"))
+fn line_of(livery: Livery) -> Line {
+  editor.lines.line(livery) else panic("advice was taken for a closed line")
+}
+
+fn staying(line: Line, answer: Advice) -> Text {
+  verdict = if answer.quicker is none {
+    "{line.livery.title} is already at its best, with the other lines as they are."
+  } else {
+    "{line.livery.title} stays at {minute_past(line.shift)}."
+  }
+
+  if not answer.is_fitting_slower { return verdict }
+  "{verdict} Every minute that fits the fleet would make journeys longer."
+}
+
+fn passed_over(quicker: BarredMinute?) -> Text {
+  barred = quicker else return ""
+  " Leaving at {minute_past(barred.shift)} would be quicker, but the network would need {barred.trains} trains."
 }
 
 fn change_in_trains(before: Int, after: Int) -> Text {

@@ -1,8 +1,10 @@
+import json
 import random
 import test_tabs { BrowserTab, becomes_true, css, open_tab, wait }
 import ../rules/demand
 import ../rules/network { Network }
 import ../rules/opening
+import ../rules/samples { tight_network }
 import ../viewing { turn_to }
 
 with test_tabs
@@ -144,6 +146,139 @@ test "a half-hourly line goes to its nearest best minute, and any change in its 
 }
 
 expect change_in_trains(2, 1) == " It now needs 1 train, which is one fewer."
+expect saving(0) == "costs passengers no time"
+
+// A fresh page, with nothing to undo, that shows this line's card.
+fn open_with(lines: Network, line: Str) -> BrowserTab {
+  tab = open_tab("/")
+  tab.store(:local, "lines", json.encode(lines))
+  tab.reload()
+  tab.click("{line} line")
+  tab
+}
+
+fn red_and_pink_half_hourly() -> Network {
+  opening.lines().with_frequency(:red, :half_hourly).with_frequency(:pink, :half_hourly)
+}
+
+// The average journey, and the trains that all the lines need.
+fn score(tab: BrowserTab) -> (F64, Text) {
+  wait(1s)
+  (average_journey(tab), tab.texts(css(".fleet b"))[0])
+}
+
+test "where every minute fits, the message names no other" {
+  set_time_limit(12m)
+  tab = open_tab("/")
+  expect take_best_shift(tab)
+    == "Pink now leaves at :01, which saves passengers 18,461 hours in all."
+  expect tab.is_visible("Pink :01") and score(tab) == (85.4, "25 of 30 trains")
+}
+
+test "Best shift keeps the goal rather than take a 31st train, and says what it passed over" {
+  set_time_limit(12m)
+  tab = open_with(tight_network(), "Blue")
+  expect take_best_shift(tab)
+    == "Blue stays at :02. Leaving at :00 would be quicker, but the network would need 31 trains."
+  expect tab.is_visible("Blue :02 :32") and tab.is_disabled("Undo")
+  expect score(tab) == (72.5, "30 of 30 trains")
+  expect tab.texts(css(".on-par")) == ["Under 74 minutes. It runs like clockwork!"]
+
+  tab.click("Gold line")
+  expect take_best_shift(tab) == "Gold now leaves at :42, which saves passengers 218 hours in all."
+  expect tab.is_visible("Gold :42") and score(tab) == (72.4, "30 of 30 trains")
+}
+
+test "a line goes to the nearest of the best minutes that fit, in one step for Undo" {
+  set_time_limit(12m)
+  tab = open_with(tight_network(), "Blue")
+  turn_to(tab, "Blue", 40)
+  expect score(tab) == (75.4, "30 of 30 trains")
+  expect take_best_shift(tab)
+    == "Blue now leaves at :32, which saves passengers 9,677 hours in all. Leaving at :30 would be quicker, but the network would need 31 trains."
+  expect tab.is_visible("Blue :32 :02") and score(tab) == (72.5, "30 of 30 trains")
+  tab.click("Undo")
+  expect tab.is_visible("Blue :40 :10")
+}
+
+test "a line that only has two minutes that fit goes to the better" {
+  set_time_limit(12m)
+  tab = open_with(tight_network().with_shift(:violet, 32), "Violet")
+  expect score(tab) == (72.9, "30 of 30 trains")
+  expect take_best_shift(tab)
+    == "Violet now leaves at :02, which saves passengers 1,342 hours in all. Leaving at :01 would be quicker, but the network would need 31 trains."
+  expect tab.is_visible("Violet :02")
+}
+
+test "a network that's a train over is brought back within the fleet" {
+  set_time_limit(12m)
+  tab = open_with(red_and_pink_half_hourly(), "Violet")
+  expect score(tab) == (82.4, "31 of 30 trains")
+  expect take_best_shift(tab)
+    == "Violet now leaves at :02, which saves passengers 7,198 hours in all. It now needs 2 trains, which is one fewer. Leaving at :01 would be quicker, but the network would need 31 trains."
+  expect tab.is_visible("Violet :02") and score(tab) == (80.3, "30 of 30 trains")
+}
+
+test "a press that waits its turn can use the train that an earlier one freed" {
+  set_time_limit(12m)
+  tab = open_with(red_and_pink_half_hourly(), "Pink")
+  for line in ["Pink", "Violet"] { ask_about(tab, line) }
+  expect tab.is_visible("Pink :58 :28")
+  expect score(tab) == (77.4, "30 of 30 trains")
+  expect tab.is_visible("Pink :02 :32") and tab.is_visible("Violet :01")
+  expect tab.texts(css(".on-par")) == ["Under 80 minutes. Now can you bring it under 74?"]
+  tab.click("Undo")
+  expect tab.is_visible("Violet :51") and tab.is_visible("30 of 30 trains")
+}
+
+test "two presses that wait their turn don't both take the last train" {
+  set_time_limit(12m)
+  tab = open_with(red_and_pink_half_hourly().with_shift(:pink, 2).with_shift(:violet, 2), "Violet")
+  for line in ["Violet", "Teal"] { ask_about(tab, line) }
+  expect tab.is_visible("29 of 30 trains")
+  wait(1s)
+  expect tab.is_visible("Violet :01") and tab.is_visible("30 of 30 trains")
+  expect messages(tab)[1]
+    .ends_with("Leaving at :59 would be quicker, but the network would need 31 trains.")
+}
+
+test "where no minute fits, a line takes the best that adds no train" {
+  set_time_limit(12m)
+  tab = open_with(red_and_pink_half_hourly(), "Green")
+  expect take_best_shift(tab)
+    == "Green now leaves at :31, which saves passengers 8,706 hours in all."
+  expect tab.is_visible("Green :31") and score(tab) == (79.8, "31 of 30 trains")
+}
+
+test "where no minute fits, a quicker one that adds a train is only named" {
+  set_time_limit(12m)
+  tab = open_with(tight_network().with_shift(:red, 1).with_shift(:blue, 10), "Blue")
+  expect tab.is_visible("31 of 30 trains")
+  message = take_best_shift(tab)
+  expect message.starts_with("Blue now leaves at :02, which saves passengers")
+  expect message.ends_with(
+    "in all. Leaving at :00 would be quicker, but the network would need 32 trains."
+  )
+  expect tab.is_visible("Blue :02 :32") and score(tab) == (72.5, "31 of 30 trains")
+}
+
+test "a line isn't brought within the fleet by making journeys longer, and the message says so" {
+  set_time_limit(12m)
+  (hand, message) = each(
+    (
+      1,
+      "Violet is already at its best, with the other lines as they are. Every minute that fits the fleet would make journeys longer.",
+    ),
+    (
+      0,
+      "Violet stays at :00. Every minute that fits the fleet would make journeys longer. Leaving at :01 would be quicker, but the network would need 31 trains.",
+    ),
+  )
+  tab = open_with(tight_network().with_shift(:violet, hand), "Violet")
+  expect take_best_shift(tab) == message
+  expect tab.is_visible("Violet {minute_past(hand)}") and tab.is_visible("31 of 30 trains")
+  expect tab.is_disabled("Undo")
+}
 
 // No time passes in a step, except in `answer`, which waits for the next one.
 type Step = ask(Livery) | turn(Livery) | undo | answer
@@ -178,7 +313,7 @@ fn Model.take_step(edit self, tab: BrowserTab, step: Step) -> Text? {
 
       livery = @asked.remove(0)
       expect becomes_true(1s, () => not messages(tab).is_empty())
-      best = suggest(@lines(), livery, demand.errands())
+      best = advise(@lines(), livery, demand.errands()).suggestion
         else return "{livery.title} is already at its best"
       @versions.push(@lines().with_shift(livery, best.shift))
       return "{livery.title} now leaves at {minute_past(best.shift)}"
