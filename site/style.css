@@ -96,6 +96,9 @@ dd { margin: 0; font-weight: 700; }
 .large .hand line, .large .added-hand { stroke-width: 3; }
 .rays line { stroke: currentColor; stroke-width: 4.6; }
 .rays .best { stroke: white; }
+/* A faint Silver ray looks gray too. So these are also thin, and the others don't fade beside them. */
+.rays .over-fleet { stroke: #5c5c5c; stroke-width: 1.8; opacity: 1; }
+.rays:has(.over-fleet) line:not(.over-fleet, .best) { opacity: 0.85; }
 .return-hand { stroke: var(--ink); stroke-width: 1.5; stroke-dasharray: 3 3; }
 
 @media (min-width: 1200px) {

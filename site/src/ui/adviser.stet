@@ -2,9 +2,9 @@
 import icons { Icon }
 import worker
 import widgets/toasts
-import ../rules/advice { Advice, BarredMinute, advise, totals_by_shift }
+import ../rules/advice { Advice, BarredMinute, advise, totals_by_shift, trains_by_shift }
 import ../rules/demand { Errand }
-import ../rules/fleet { trains_needed }
+import ../rules/fleet { fleet_size, trains_needed }
 import ../rules/network { Line, Livery, Network }
 import ../rules/survey { Survey }
 import ./dial { Dial }
@@ -100,13 +100,14 @@ pub view BestShiftButton(livery: Livery) {
   </button>
 }
 
-// The total journey time at each of a line's minutes, and the number of journeys, which no shift
-// changes.
-data Outlook { totals: List<Int> = [], journeys: Int = 0 }
+// The total journey time and the network's trains at each of a line's minutes, and the number of
+// journeys, which no shift changes.
+data Outlook { totals: List<Int> = [], trains: List<Int> = [], journeys: Int = 0 }
 
 fn Outlook.new(lines: Network, livery: Livery, errands: [Errand]) -> Outlook {
   Outlook {
     totals: totals_by_shift(lines, livery, errands),
+    trains: trains_by_shift(lines, livery),
     journeys: Survey(lines, errands).journeys,
   }
 }
@@ -138,7 +139,7 @@ pub view DialWithRays(line: Line) {
       await worker.run(() => Outlook(lines, chosen, errands)) else Outlook(lines, chosen, errands)
   }
 
-  <Dial line={line} is_large={true}><Rays totals={@outlook.totals}/></Dial>
+  <Dial line={line} is_large={true}><Rays totals={@outlook.totals} trains={@outlook.trains}/></Dial>
   <p class="outlook">
     "The average journey would be "
     <b>{figure(@outlook.average(@outlook.totals.min()), 1)}</b>
@@ -149,14 +150,15 @@ pub view DialWithRays(line: Line) {
 }
 
 // A ray for each minute of a dial. The longer it is, the shorter that shift makes people's
-// journeys.
-view Rays(totals: [Int]) {
+// journeys. It's grayed out if the network would need more trains there than the fleet has.
+view Rays(totals: [Int], trains: [Int]) {
   <g class="rays">
     (best, worst) = (totals.min() else 0, totals.max() else 0)
     for minute, total in totals key minute {
       merit = F64(worst - total) / F64(max(worst - best, 1))
       <line
         class.best={total == best and best < worst}
+        class.over-fleet={trains[minute] > fleet_size}
         y1="-66"
         y2={-68.0 - merit * 31.0}
         opacity={0.3 + merit * 0.7}

@@ -167,12 +167,40 @@ fn score(tab: BrowserTab) -> (F64, Text) {
   (average_journey(tab), tab.texts(css(".fleet b"))[0])
 }
 
-test "where every minute fits, the message names no other" {
+// The minutes whose rays are grayed out.
+fn gray_rays(tab: BrowserTab) -> List<Int> {
+  wait(1s)
+  expect tab.count(css(".rays line")) == 60
+  every_minute()
+    .filter(minute => tab.count(css(".over-fleet[transform='rotate({minute * 6})']")) == 1)
+}
+
+fn every_minute() -> List<Int> { List.filled_by(60, minute => minute) }
+
+test "the rays that don't fit are grayed out, but their lengths and the averages still count" {
+  set_time_limit(12m)
+  tab = open_with(tight_network(), "Blue")
+  expect gray_rays(tab)
+    == every_minute().filter(minute => minute is 0..=1 | 12..=16 | 27..=31 | 42..=46 | 57..=59)
+  expect tab.texts(css(".outlook b")) == ["72.3", "75.5"]
+  expect tab.attribute(css(".over-fleet[transform='rotate(0)']"), "y2") == "-99"
+
+  // They follow the trains that the other lines leave, whichever minute this one is at.
+  tab.press_in("Red line", "left")
+  tab.click("Blue line")
+  expect gray_rays(tab) == every_minute()
+  tab.click("Undo")
+  tab.press_in("Blue line", "left")
+  expect gray_rays(tab).size == 20 and tab.is_visible("31 of 30 trains")
+}
+
+test "where every minute fits, no ray is grayed out and the message names no other minute" {
   set_time_limit(12m)
   tab = open_tab("/")
   expect take_best_shift(tab)
     == "Pink now leaves at :01, which saves passengers 18,461 hours in all."
   expect tab.is_visible("Pink :01") and score(tab) == (85.4, "25 of 30 trains")
+  expect gray_rays(tab).is_empty()
 }
 
 test "Best shift keeps the goal rather than take a 31st train, and says what it passed over" {
@@ -205,6 +233,7 @@ test "a line that only has two minutes that fit goes to the better" {
   set_time_limit(12m)
   tab = open_with(tight_network().with_shift(:violet, 32), "Violet")
   expect score(tab) == (72.9, "30 of 30 trains")
+  expect gray_rays(tab) == every_minute().filter(minute => minute is not 2 | 32)
   expect take_best_shift(tab)
     == "Violet now leaves at :02, which saves passengers 1,342 hours in all. Leaving at :01 would be quicker, but the network would need 31 trains."
   expect tab.is_visible("Violet :02")
@@ -245,6 +274,7 @@ test "two presses that wait their turn don't both take the last train" {
 test "where no minute fits, a line takes the best that adds no train" {
   set_time_limit(12m)
   tab = open_with(red_and_pink_half_hourly(), "Green")
+  expect gray_rays(tab) == every_minute()
   expect take_best_shift(tab)
     == "Green now leaves at :31, which saves passengers 8,706 hours in all."
   expect tab.is_visible("Green :31") and score(tab) == (79.8, "31 of 30 trains")

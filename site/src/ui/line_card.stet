@@ -67,7 +67,7 @@ pub view LineCard(line: Line) {
       }
     </tabs.Panel>
     <p>
-      "Longer rays mean shorter journeys. The way back mirrors the way out, so it shifts the opposite way."
+      "Longer rays mean shorter journeys, and thin gray ones need more trains than the fleet has. The way back mirrors the way out, so it shifts the opposite way."
     </p>
   </section>
 }
