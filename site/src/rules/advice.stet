@@ -120,8 +120,31 @@ spec fn is_nearer(hand: Int, minute: Int, other: Int) -> Bool {
 
 // The quickest of some of a line's minutes, or none if there are none to choose from.
 fn quickest(line: Line?, totals: [Int], is_candidate: fn(Minute) -> Bool) -> Minute? {
+  require totals.size == 60
+
+  claim if result is some(minute) { is_candidate(minute) }
+  claim every other: Minute {
+    if is_candidate(other) {
+      result is some(minute)
+        and totals[minute] <= totals[other]
+        and if line is some(chosen) and other != minute and totals[other] == totals[minute] {
+          wins_tie(chosen, minute, other)
+        }
+    }
+  }
+
   var best: Minute? = none
   for shift in 0..60 {
+    invariant if best is some(leader) { is_candidate(leader) }
+    invariant every other in 0..shift {
+      if is_candidate(other) {
+        best is some(leader)
+          and (totals[leader] < totals[other]
+            or (totals[leader] == totals[other]
+              and preference(line, leader) <= preference(line, other)))
+      }
+    }
+
     if not is_candidate(shift) { continue }
     if best is some(leader)
         and (totals[leader], preference(line, leader)) < (totals[shift], preference(line, shift)) {
@@ -155,6 +178,14 @@ spec fn total_at(lines: Network, livery: Livery, errands: [Errand], shift: Minut
 // Of equally good minutes, a half-hourly line gets the nearest, and an hourly one the first.
 spec fn wins_tie(line: Line, minute: Minute, other: Minute) -> Bool {
   if line.frequency == :half_hourly { is_nearer(line.shift, minute, other) } else { minute < other }
+}
+
+// One of a line's minutes is the one that it's at, so the network can't be over if they all fit.
+proof fn own_minute_adds_no_train(lines: Network, livery: Livery) {
+  spec own = lines.line(livery)?.shift else 0
+  claim trains_in_all(lines.with_shift(livery, own)) == trains_in_all(lines)
+
+  prove lines.with_shift(livery, own).lines == lines.lines
 }
 
 pub fn advise(lines: Network, livery: Livery, errands: [Errand]) -> Advice {
@@ -241,6 +272,7 @@ pub fn advise(lines: Network, livery: Livery, errands: [Errand]) -> Advice {
       }
   }
 
+  proof own_minute_adds_no_train(lines, livery)
   (now, totals) = (total_minutes(lines, errands), totals_by_shift(lines, livery, errands))
   (trains_now, trains) = (trains_in_all(lines), trains_by_shift(lines, livery))
   most_trains = if trains.any(needed => needed <= fleet_size) { fleet_size } else { trains_now }
