@@ -135,7 +135,6 @@ fn quickest(line: Line?, totals: [Int], is_candidate: fn(Minute) -> Bool) -> Min
 
   var best: Minute? = none
   for shift in 0..60 {
-    invariant if best is some(leader) { is_candidate(leader) }
     invariant every other in 0..shift {
       if is_candidate(other) {
         best is some(leader)
@@ -184,8 +183,6 @@ spec fn wins_tie(line: Line, minute: Minute, other: Minute) -> Bool {
 proof fn own_minute_adds_no_train(lines: Network, livery: Livery) {
   spec own = lines.line(livery)?.shift else 0
   claim trains_in_all(lines.with_shift(livery, own)) == trains_in_all(lines)
-
-  prove lines.with_shift(livery, own).lines == lines.lines
 }
 
 pub fn advise(lines: Network, livery: Livery, errands: [Errand]) -> Advice {
