@@ -4,7 +4,7 @@ A made-up region at dusk, drawn by WebGPU. Its trains repeat every hour or half 
 
     stet run    # serves it at http://127.0.0.1:8080
 
-- **Turn a line's dial,** by dragging or with the arrow keys, to shift its departures. A click, Enter or Space chooses the line without turning it. The rays around the large dial show how good each minute would be, and beside them is the average journey at the best of all 60 minutes and at the worst. A minute *fits* if, with the hand there, all the lines together need 30 trains or fewer. The rays of those that don't are thin and gray, even the best one, which is otherwise white.
+- **Turn a line's dial,** by dragging or with the arrow keys, to shift its departures. A click, Enter or Space chooses the line without turning it. The rays around the large dial show how good each minute would be, and beside them is the average journey at the best of all 60 minutes and at the worst. A minute *fits* if, with the hand there, all the lines together need 30 trains or fewer. The rays of those that don't are thin and gray, even the best one, which is otherwise white. While any are gray, the poorer of the rest don't fade, so that Silver's can't be mistaken for them.
 - **Press Best shift** to take the quickest minute that fits. If none fits, it takes the quickest that adds no train. Of equally good minutes, a half-hourly line takes the nearest to its hand, or the one ahead on a tie, and an hourly line takes the first in the hour.
   - A line that's at one of the best of them already stays, with no step for Undo. One whose minute doesn't fit moves even if that saves no time, but never if it costs any.
   - The message says so if the line then needs more trains or fewer. If a minute that it may not take would be quicker than where it ends up, the message names the quickest, and the trains that the network would need there. Ties are broken in the same way, from where the hand was before the shift.
@@ -68,11 +68,17 @@ The proofs don't show that nothing panics, or how long anything takes. Overflows
 - Only tested: that the page does rebuild it, that Undo takes each hand back, that no line takes as long as a day, that the table shows each train's own counts, and, against a conductor on each train (conductors.tests), that the ledger is told of no moves but those that people make.
 
 **A suggested shift never increases the total planned journey time.**
-- Proved (advice.stet): a suggestion lowers the total by just what it says, and none of the line's 60 shifts would do better. There's no suggestion only if no shift would help. Of equally good minutes, it takes the one that's said above.
+- Proved (advice.stet): a suggestion never increases the total, and lowers it by just what it says. It only saves nothing if it brings the network back within the fleet. None of the minutes that it may take would do better than where the line ends up. Of equally good ones, it takes the one that's said above.
 - Proved (network.stet): a shift sets that line's minute, moves its hand there the short way, and changes nothing else. No two lines have the same color.
 - Proved (advice.stet, survey.stet): the total adds up each passenger's earliest journey there and back, and the score's survey comes to the same total.
 - Proved (advice.stet): no shift or change of frequency changes who has a way to go, so none lowers the total by stranding someone.
 - Only tested: the rest of the score, such as its averages and its count of those with no way to go, the averages beside the rays, and, against a model (adviser.tests), that the page takes suggestions in turn, each on the timetable that it was worked out for. It checks that timetable again before it takes each one.
+
+**Best shift never adds a train that the fleet doesn't have. Where all of a line's minutes fit, the fleet makes no difference to it.**
+- Proved (advice.stet): after a suggestion, the network needs no more than 30 trains, or than it did before. A line only goes to a minute that fits or, if none does, to one that adds no train. A network is only left over 30 if no minute fits, or if all that do would increase the total.
+- Proved (advice.stet): where all 60 minutes fit, the line ends up at the best of them, only moves if that saves time, and has no other minute named.
+- Proved (advice.stet): the advice names another minute just when one that it may not take is quicker than where the line ends up. It's the quickest of those, with ties broken as is said above, and comes with the trains that the network would need there.
+- Only tested: adding up the lines' trains, which these claims share with the code, the wording of the messages, which rays are grayed out, and that a press which waits its turn counts the trains that the earlier ones left. The advice is also tested against a slow model (advice.tests). How plain the gray is was judged from pictures.
 
 **The trains shown for a line are enough to run every departure with those stands, and no fewer would do.**
 - Proved (fleet.stet): each stand is at least four minutes, and ends at the first departure that the train is ready for. Every departure is taken by a train that has stood for just that long.
