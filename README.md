@@ -45,48 +45,49 @@ Should Best shift make journeys longer in order to get back within the fleet? Wh
 ## Its rules
 They're in site/src/rules, in whole minutes. The claims are stated in the terms of three files: journey.stet says what a journey is, schedule.stet what trains the lines should run, and plans.stet what it is to follow a plan.
 
-The proofs don't show that nothing panics, or how long anything takes. Overflows, a line's limit on stops, and that the clock never runs backward are checked at run time, wherever the compiler can't rule them out. The generated tests try networks at four scales, up to ten lines of twelve stops among all 25 towns, with none, some or all of them half-hourly.
+The proofs cover the rules, and not the page around them. The controls, saving, what the page hands to the rules, and all that it shows are only tested. Nor do the proofs show that nothing panics, or how long anything takes. Overflows, a line's limit on stops, and that the clock never runs backward are checked at run time, wherever the compiler can't rule them out. REVIEWS.md lists the known bugs.
 
 **Each passenger plans the earliest arrival that the timetable allows, including time to change platforms.**
 - Proved (timetable.stet): the timetable has every ride of every line, in both directions, and no others. A train leaves at its dial's minute, and on a half-hourly line another leaves 30 minutes later from the same platforms. Each runs and stands for the times that region.stet gives, and stops at its own line's ring. The way back mirrors the way out. Each walk takes as long as is said above, so no change of line or direction takes under two minutes.
-- Proved, for any timetable (planner.stet): a plan uses only the timetable's trains, leaves time for every walk, and ends at its goal. No such journey arrives earlier, and there's a plan whenever there's a journey. The search always ends, and so does reading a plan from it.
-- Proved (traffic.stet): everyone in a station is waiting for a train of the present timetable that they can catch, and that gets them to their goal soonest from where they last chose. Every rider is on one of its trains.
-- Proved (traffic.stet, passengers.stet): everyone arrives in the very minute that they planned, when they were ready to leave or at the last change of timetable. Nobody skips a walk, or boards a train that they weren't waiting for. Bringing everyone up to date always ends.
-- Proved (traffic.stet): a change of timetable changes nobody's goal, and each passenger plans again from where they are, as is said above. Someone who has begun a walk finishes it first.
-- Proved (traffic.stet, exits.stet): after any change of timetable, no rider arrives later than they could by getting off at a stop where their train is standing, or has yet to call. The change itself takes nobody off a train that's still under way. Someone who has a way to go is only set down at a stop that their train has passed if that's quicker than staying aboard. The choice of that stop is only tested.
+- Proved, for any timetable (planner.stet): a plan uses only the timetable's trains, leaves time for every walk, and ends at its goal. No such journey arrives earlier, and there's a plan whenever there's a journey. Planning always ends.
+- Proved (traffic.stet): everyone in a station is waiting for a train that's in the present timetable, that they can catch, and that gets them to their goal soonest from where they last chose. Every rider is on a train of that timetable.
+- Proved (traffic.stet, passengers.stet): unless the timetable changes again, everyone arrives in the very minute that they planned. Nobody skips a walk, or boards a train that they weren't waiting for. Bringing everyone up to date always ends.
+- Proved (traffic.stet): when the timetable changes, everyone keeps their goal and plans again. Someone who has begun a walk finishes it first. Riders stay on their train at that moment, unless it has been withdrawn or now has yet to start.
+- Proved (traffic.stet, exits.stet): after a change of timetable, no rider arrives later than they could by getting off where their train is standing, or has yet to call. A rider who has a way to go is only set down at a stop that their train has passed if that's quicker than staying aboard.
 - Proved (plans.stet): whatever happens to the other lines, someone who has set off for a platform can still catch their train, if it leaves when it did and they still have a way to their goal.
-- Proved (scene/world.stet, scene/spots.stet): after each frame, the passengers are on the lines and at the minute that the map was given. The spot that's worked out for each one is in their own town, on their own train, or in the crowd for it.
-- Only tested: that nobody gets off a train to wait for the one behind it, that the page gives the map its lines and its clock, that a frame which skips minutes leaves everyone just where single minutes would, and that the GPU is sent the spots and walks people to them.
+- Proved (scene/world.stet, scene/spots.stet): after each frame, the passengers are using the lines that the map was given, at the minute that it was given. Each is assigned a spot in the town that they're in, on their own train, or in the crowd that's waiting for it.
+- Only tested: that a frame which skips minutes leaves everyone just where single minutes would.
+- Not proved, and known to fail when a train slides forward past a stop: that riders are set down at the stop in their latest plan, and that nobody gets off a train to wait for the one behind it. Some then arrive later than they should.
 
 **Boardings minus alightings equal a train's load exactly.**
-- Proved (ledger.stet): for every train, at all times, the two counts differ by the number of passengers whose place is on that train. Moving one passenger moves nobody else, and loses nobody.
-- Proved (ledger.stet): moving a passenger only changes the counts of a train that they get on or off. Getting on adds just one to its On, and getting off just one to its Off. Both start at 0, and are never below it.
-- Proved (traffic.stet, passengers.stet): nobody is aboard a train that has yet to leave its first stop, and someone who's riding through a stop keeps their place. As the clock runs, no count goes down until its train is a day old.
-- Proved (traffic.stet, timetable.stet): when the timetable changes, a shifted train moves just as far as its dial's hand has, and each one that's still under way keeps both of its counts. A closed line's are cleared, a new line has none, and nor has a train that has yet to start.
+- Proved (ledger.stet): for every train, at all times, On minus Off is the number of passengers aboard. Moving one passenger moves nobody else, and loses nobody.
+- Proved (ledger.stet): getting on adds just one to that train's On, getting off adds just one to its Off, and no other train's counts change. Both start at 0, and are never below it.
+- Proved (traffic.stet, passengers.stet): nobody is aboard a train that has yet to leave its first stop, and someone who rides through a stop stays aboard. As the clock runs, no count goes down until its train is a day old.
+- Proved (traffic.stet, timetable.stet): when the timetable changes, a shifted train moves just as far as its dial's hand has, and keeps its counts if it's still under way. The trains of a closed line or a new one are at 0, 0, 0, as is any that has yet to start.
 - Proved (network.stet, traffic.stet): switching a line's frequency moves no hand, changes no other line and loses nobody. The hourly trains that are under way keep their riders and counts. Added trains start from 0, 0, 0, and when they go, their counts are cleared and their riders put back at their last stop.
 - Proved (scene/world.stet): rebuilding the scene after a lost GPU changes no passenger and no count.
-- Only tested: that the page does rebuild it, that Undo takes each hand back, that no line takes as long as a day, that the table shows each train's own counts, and, against a conductor on each train (conductors.tests), that the ledger is told of no moves but those that people make.
+- Only tested: that no line takes as long as a day, and that On and Off count only the people who really got on and off, as a conductor on each train would (conductors.tests).
 
 **A suggested shift never increases the total planned journey time.**
-- Proved (advice.stet): a suggestion never increases the total, and lowers it by just what it says. It only saves nothing if it brings the network back within the fleet. None of the minutes that it may take would do better than where the line ends up. Of equally good ones, it takes the one that's said above.
+- Proved (advice.stet): a suggestion never increases the total, and lowers it by just what it says. It always saves time, unless it brings the network back within the fleet. None of the minutes that it may take would do better than where the line ends up, and ties are broken as is said above.
 - Proved (network.stet): a shift sets that line's minute, moves its hand there the short way, and changes nothing else. No two lines have the same color.
-- Proved (advice.stet, survey.stet): the total adds up each passenger's earliest journey there and back, and the score's survey comes to the same total.
+- Proved (advice.stet, survey.stet): the total adds up each passenger's earliest journey there and back, and the score is worked out from that same total.
 - Proved (advice.stet): no shift or change of frequency changes who has a way to go, so none lowers the total by stranding someone.
-- Only tested: the rest of the score, such as its averages and its count of those with no way to go, the averages beside the rays, and, against a model (adviser.tests), that the page takes suggestions in turn, each on the timetable that it was worked out for. It checks that timetable again before it takes each one.
+- Only tested: the averages in the score and beside the rays, the count of those with no way to go, and, against a model (adviser.tests), that presses are answered in turn, each on the timetable and the trains that the earlier ones left. Before it takes a suggestion, the page checks that the timetable is still the one that it was worked out for.
 
 **Best shift never adds a train that the fleet doesn't have. Where all of a line's minutes fit, the fleet makes no difference to it.**
-- Proved (advice.stet): after a suggestion, the network needs no more than 30 trains, or than it did before. A line only goes to a minute that fits or, if none does, to one that adds no train. A network is only left over 30 if no minute fits, or if all that do would increase the total.
+- Proved (advice.stet): a suggestion never takes a network over 30 trains, or adds a train to one that's over already. A line only goes to a minute that fits or, if none does, to one that adds no train. A network is only left over 30 if no minute fits, or if all that do would increase the total.
 - Proved (advice.stet): where all 60 minutes fit, the line ends up at the best of them, only moves if that saves time, and has no other minute named.
-- Proved (advice.stet): the advice names another minute just when one that it may not take is quicker than where the line ends up. It's the quickest of those, with ties broken as is said above, and comes with the trains that the network would need there.
-- Only tested: adding up the lines' trains, which these claims share with the code, the wording of the messages, which rays are grayed out, and that a press which waits its turn counts the trains that the earlier ones left. The advice is also tested against a slow model (advice.tests). How plain the gray is was judged from pictures.
+- Proved (advice.stet): another minute is named if, and only if, one that Best shift may not take is quicker than where the line ends up. It's the quickest of those, with ties broken as is said above, and comes with the trains that the network would need there.
+- Only tested: adding up the lines' trains, which these claims and the goals rely on. The advice is also tested against a slow model (advice.tests).
 
-**The trains shown for a line are enough to run every departure with those stands, and no fewer would do.**
-- Proved (fleet.stet): each stand is at least four minutes, and ends at the first departure that the train is ready for. Every departure is taken by a train that has stood for just that long.
-- Proved (fleet.stet): a round trip with those stands takes just as long as it takes for that many trains to leave the first stop, so the first is back for the next departure. However they're worked, no train could take two of that many departures in a row.
-- Proved (goals.stet): no goal is met with over 30 trains, or with a survey in which anyone has no way to go.
-- Only tested: that a depot which sent out a train whenever none was ready would need just as many (fleet.tests), the sum for all the lines, the goals' times, and that the page passes on the right figures.
+**The trains shown for a line are enough to run every departure, and no fewer would do.**
+- Proved (fleet.stet): at each end, a train stands for at least four minutes, and takes the first departure that it's ready for. Every departure has such a train.
+- Proved (fleet.stet): when each of a line's trains has left the first stop in turn, the first is back just in time for the next departure. No other way of working them could bring it back for an earlier one.
+- Proved (goals.stet): no goal is met if the score counts over 30 trains, or anyone with no way to go.
+- Only tested: that a depot which sent out a train whenever none was ready would need just as many (fleet.tests), and that each goal is met under its own time.
 
-All that's shown is only tested, as are the controls and saving. site/src/app.tests opens the page with a GPU, and looks in the picture for the land, tracks, clocks, trains, crowds and contours. That GPU is drawn in software, so the frame rate on a real one hasn't been measured.
+The generated tests try networks at four scales, up to ten lines of twelve stops among all 25 towns, with none, some or all of them half-hourly. site/src/app.tests opens the page with a GPU, and looks in the picture for the land, tracks, clocks, trains, crowds and contours. That GPU is drawn in software, so the frame rate on a real one hasn't been measured. How plain the gray rays are was judged from pictures.
 
 ## The code
 site/src/scene draws the map, starting from world.stet. Once a minute the CPU says which spot each passenger belongs in, and the GPU walks them there. site/src/ui has the page's state and controls.
