@@ -29,3 +29,34 @@ I followed these riders through the rules' own `Traffic`, and the page gave the 
 - **Only three messages show at once.** After seven quick presses of Best shift, the first four were gone within two seconds, and didn't come back.
 - **A double click on Close line closes two lines,** Pink and then Teal on a fresh page. Undo brings back one at a time, until the page is reloaded.
 - **On a phone that's on its side, the drawing bar covers towns.** At 844 by 390 it hides the names Galemouth and Pellam.
+
+## 2027-01-08, a second review, at 14b1f58
+Three more bugs. The code hasn't changed, so those above still stand.
+
+### What I tried
+- A forward search of my own against the page in Chromium, on 19 networks of one to ten lines. They agreed on the minutes under the towns' names and the trains to take, for 2,280 pairs of towns, and on the Timetable tab and the standing times of 142 lines.
+- Closing a line after its trains had slid back. Also 84 turns that were undone while paused, which delayed nobody, leaving aside riders who were put back.
+- Leaving the page and coming Back, or freezing it, while another tab changed the lines. No work was lost.
+- A crash of Chromium's GPU process, windows from 200 by 200 to 5120 by 1440, and 50 hours of the clock, over which the heap didn't grow.
+- Taps on all 25 stations on a phone, turning a phone while zoomed in, and strokes from stations, rings and names.
+- Twenty quick choices of a line, and twenty Scrambles, on ten half-hourly lines of twelve stops. The rays and Best shift still came within five seconds.
+
+### Bugs
+They're numbered on from the first review's.
+
+**4. After a train slides back, closing its line can put riders at a stop that's ahead of it, and strand them.** On a fresh page, pause at 07:51 and click :31 on Red's large dial. Its train to Wyndle, which had left Hollin, slides back and calls at Brightling at 07:58. Play until 08:05, when it's between Brightling and Hollin, and press Close line.
+
+README.md says that riders are put back at their last stop, and that "sliding back doesn't change which that is, until they ride through another". They've just ridden through Brightling, so all 4,687 should be put there. Only 781 are. The other 3,906 are put at Hollin, which the train wasn't due at until 08:14, and which now has no line. So they stay there with no way to go, though 3,511 of them would have had one from Brightling, by Green. On the train ahead, 975 riders who have just ridden through Eskby are put at Vesper in the same way.
+
+I followed these riders through the rules' own `Traffic`, and the page gave the same counts at 08:45 for Green's 08:09 to Galemouth: 3,584 on and 857 off.
+
+**5. A stroke that starts on a station's outer ring leaves that town out.** On a fresh page, press Draw a line. Press on Averne's pink ring, on the side that faces Juniper, and drag through the stations of Juniper and Eskby. The bar should read "Averne – Juniper – Eskby", since README.md says that a stroke may start "on a station or its name". It reads "Juniper – Eskby". Pointing at that same spot underlines Averne, and a click there adds it.
+
+Larger stations have more of this. With ten lines at Averne, pointing at its sixth to ninth rings picks no town, and pointing at the tenth, on that same side, picks Juniper.
+
+**6. At 1280 by 720, the town's card hides a digit of the minutes to Galemouth.** On a fresh page, point at Averne at 07:50. Galemouth is 39 minutes away, but the card covers the 3 and the start of the name, so the map reads "EMOUTH, 9 min". The figure is clear of the card at 1366 by 768 and at 1440 by 800.
+
+### For the owner to decide
+- **Should a stroke add a town whose name it reaches?** A name only counts where the stroke starts. Dragging from the name Eskby to the name Juniper gives just "Eskby", though clicking those two names gives both.
+- **Turning a dial slows the map, whatever the GPU.** README.md says that the frame rate hasn't been measured. With the drawing left out, a frame that takes up a turn took about 50 ms here on the opening lines, and 150 ms on the largest network.
+- **Alt+Left, the browser's key for Back, turns the dial that has the focus,** and the new minute is saved.
