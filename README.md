@@ -6,7 +6,8 @@ A made-up region at dusk, drawn by WebGPU. Its trains repeat every hour or half 
 
 - **Turn a line's dial,** by dragging or with the arrow keys, to shift its departures. A click, Enter or Space chooses the line without turning it. The rays around the large dial show how good each minute would be, and beside them is the average journey at the best of all 60 minutes and at the worst. A minute *fits* if, with the hand there, all the lines together need 30 trains or fewer. The rays of those that don't are thin and gray, even the best one, which is otherwise white. While any are gray, the poorer of the rest don't fade, so that Silver's can't be mistaken for them.
 - **Press Best shift** to take the quickest minute that fits. If none fits, it takes the quickest that adds no train. Of equally good minutes, a half-hourly line takes the nearest to its hand, or the one ahead on a tie, and an hourly line takes the first in the hour.
-  - A line that's at one of the best of them already stays, with no step for Undo. One whose minute doesn't fit moves even if that saves no time, but never if it costs any.
+  - A line that's at one of the best of them already stays, with no step for Undo. One whose minute doesn't fit moves even if that saves no time.
+  - Best shift never makes journeys longer, even to get back within the fleet. If every minute that fits is slower, the line stays and the message says why. The rays that aren't gray show where to turn it by hand.
   - The message says so if the line then needs more trains or fewer. If a minute that it may not take would be quicker than where it ends up, the message names the quickest, and the trains that the network would need there. Ties are broken in the same way, from where the hand was before the shift.
 - **Make a line half-hourly,** or hourly again, on its card. The card also says how many trains the line needs and how long they stand at each end, and has tabs for its counts and its timetable.
 - **Press Best shift on several lines,** and each waits its turn. It's worked out on the timetable and the trains as the earlier ones left them, and has its own message and its own step for Undo. Pressing it again for a line that's unfinished adds nothing. Any other change of timetable, even from another tab, drops all that's unfinished, and you're told once.
@@ -16,9 +17,6 @@ A made-up region at dusk, drawn by WebGPU. Its trains repeat every hour or half 
 - **Drag and zoom** the map to watch people change, and slow the clock or hurry it. When the map has the focus, the arrow keys move it, and + and - zoom.
 
 The average journey starts at 90.9 minutes, with 25 of the fleet's 30 trains. Shifts alone can bring it under 80, and then the page asks for under 74. Best shift never adds a train that the fleet doesn't have, but your other changes may, and you're told how many too many. Neither goal is met with over 30, or while anyone has no way to go.
-
-## An open question
-Should Best shift make journeys longer in order to get back within the fleet? When the network is a train over, every minute that fits may be slower than the one that the line is at. The ticket would take the best of them, but SPEC.md says that a suggested shift never increases the total, and the ticket doesn't lift that rule. So the line stays, and the message says why. The rays that aren't gray show where to turn it by hand.
 
 ## How the railway works
 - A dial sets the minute at which trains leave a line's first stop. The way back mirrors the way out about the top of the hour, as in Switzerland, so it shifts the opposite way.
