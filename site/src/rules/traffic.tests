@@ -457,8 +457,8 @@ test "riders who meant to get off at an earlier stop are still put back at their
 // ## Riders on the opening lines
 
 // The page's clock starts at 07:50, when the trains have been running for four hours.
-fn opening_traffic(hour: Int, minute: Minute) -> Traffic {
-  var traffic = Traffic(opening.lines(), demand.errands(), 3 * 60 + 50)
+fn opening_traffic(hour: Int, minute: Minute, lines: Network = opening.lines()) -> Traffic {
+  var traffic = Traffic(lines, demand.errands(), 3 * 60 + 50)
   traffic.run_until(hour * 60 + minute)
   traffic
 }
@@ -554,6 +554,25 @@ test "riders who were slid past their change still make it, once the turn is und
   traffic.adopt(traffic.lines.with_shift(:red, 21))
   traffic.adopt(opening.lines())
   expect diary(traffic, party) == with_no_turn
+}
+
+test "riders who are slid past two stops are each set down at their own" {
+  var traffic = opening_traffic(8, 30, lines: samples.tight_network())
+  train = back(:pink, 8)
+  (for_eskby, for_galemouth) = (riders(traffic, train, :eskby), riders(traffic, train, :galemouth))
+  traffic.adopt(traffic.lines.with_shift(:pink, 32))
+  expect for_eskby.size == 77 and for_galemouth.size == 71
+  expect diary(traffic, for_eskby) == ["08:31 off at Otterly", "08:51 on Teal", "09:06 in Eskby"]
+  expect diary(traffic, for_galemouth)
+    == ["08:31 off at Averne", "09:01 on Blue", "09:28 in Galemouth"]
+}
+
+test "riders aren't set down at a passed stop that they'd have sat through" {
+  var traffic = opening_traffic(8, 20)
+  party = riders(traffic, outward(:red, 8), :corvale)
+  traffic.adopt(traffic.lines.with_shift(:red, 41))
+  expect party.size == 151
+  expect diary(traffic, party) == ["08:38 off at Averne", "09:01 on Gold", "09:24 in Corvale"]
 }
 
 // ## Switching between hourly and half-hourly
