@@ -320,21 +320,27 @@ test "whichever line closes or comes back, nobody is moved to another line's pla
 
 // ## Where riders get off
 
-// The soonest that a rider can arrive, by trying each stop where their train is standing or has yet
-// to call.
+fn legs_of(routes: Planner, train: Train) -> List<Leg> {
+  routes.hops.filter(hop => hop.service == train.service).map(hop => Leg { hop, hour: train.hour })
+}
+
+// When a train leaves the end of one of its legs, or gets there if that's the last.
+fn last_chance(legs: [Leg], i: Int) -> Int { legs.get(i + 1)?.departs() else legs[i].arrives() }
+
+// The soonest that a rider can arrive from the end of this leg.
+fn arrival_by(traffic: Traffic, routes: Planner, passenger: Int, leg: Leg) -> Int? {
+  goal = traffic.trips[passenger].goal
+  off = Position { ..leg.end(), time: max(leg.arrives(), traffic.now + 1) }
+  if off.town == goal { off.time } else { routes.choose(off, goal)?.arrives }
+}
+
+// The same, by trying each stop where their train is standing or has yet to call.
 fn best_by_any_stop(traffic: Traffic, routes: Planner, passenger: Int) -> Int? {
-  (train, goal) = (try traffic.ledger.places[passenger].train(), traffic.trips[passenger].goal)
-  legs = routes.hops
-    .filter(hop => hop.service == train.service)
-    .map(hop => Leg { hop, hour: train.hour })
+  legs = legs_of(routes, try traffic.ledger.places[passenger].train())
   var arrivals = List<Int>()
   for i, leg in legs {
-    last_chance = legs.get(i + 1)?.departs() else leg.arrives()
-    if last_chance <= traffic.now { continue }
-    off = Position { ..leg.end(), time: max(leg.arrives(), traffic.now + 1) }
-    arrivals.push(
-      if off.town == goal { off.time } else { routes.choose(off, goal)?.arrives else continue }
-    )
+    if last_chance(legs, i) <= traffic.now { continue }
+    arrivals.push(arrival_by(traffic, routes, passenger, leg) else continue)
   }
 
   arrivals.min()
@@ -342,6 +348,10 @@ fn best_by_any_stop(traffic: Traffic, routes: Planner, passenger: Int) -> Int? {
 
 // Some minutes pass, or none, and then one of the dials is turned.
 data Turn { minutes: Minute?, line: u8, shift: Minute }
+
+fn Turn.applied_to(self, lines: Network) -> Network {
+  lines.with_shift(lines.lines[@line % lines.lines.size].livery, @shift)
+}
 
 test "whichever dials turn, no rider arrives later than they could by getting off on the way" (
   seed: u32,
@@ -353,7 +363,7 @@ test "whichever dials turn, no rider arrives later than they could by getting of
   traffic.run_until(180)
   for turn in turns {
     traffic.run_until(traffic.now + (turn.minutes else 0))
-    lines = lines.with_shift(lines.lines[turn.line % lines.lines.size].livery, turn.shift)
+    lines = turn.applied_to(lines)
     traffic.adopt(lines)
   }
 
@@ -365,6 +375,72 @@ test "whichever dials turn, no rider arrives later than they could by getting of
     for i, deadline in deadlines {
       if deadline == time { expect traffic.trips[i].sets_out > trips[i].sets_out }
     }
+  }
+}
+
+// Where and when each rider leaves their train, if nothing changes. It's found by watching them.
+fn watch_riders_leave(start: Traffic) -> Map<Int, Position> {
+  var traffic = start, left = Map<Int, Position>()
+  trains = start.ledger.places.map(place => place.train())
+  while left.size < trains.count(train => train is not none) {
+    traffic.run_until(traffic.now + 1)
+    for i, place in traffic.ledger.places {
+      if trains[i] is none or place.train() == trains[i] or left.has(i) { continue }
+      left[i] = Position { town: town_of(place), time: traffic.now }
+    }
+  }
+
+  left
+}
+
+fn town_of(place: Place) -> Town {
+  match place {
+    :in_town(town) => town
+    :waiting(wait) => wait.from.town
+    :riding(leg, _) => leg.hop.from
+  }
+}
+
+// The leg on which a rider's train comes to a town, if it has now passed it.
+fn passed_leg(traffic: Traffic, passenger: Int, town: Town) -> Leg? {
+  legs = legs_of(traffic.routes, try traffic.ledger.places[passenger].train())
+  i = try legs.find_where(leg => leg.hop.to == town)
+  if last_chance(legs, i) <= traffic.now { legs[i] } else { none }
+}
+
+// A dial may turn in the same frame as another line closes.
+data Upset { turn: Turn, closes: u8? }
+
+test "a rider is set down at a passed stop just if it was their own, and that's quicker" (
+  seed: u32,
+  upsets: [Upset; 3],
+) {
+  set_time_limit(5m)
+  scale = each(Scale.all)
+  var traffic = Traffic(samples.random_network(scale, seed), samples.errands(scale), 0)
+  traffic.run_until(180)
+  var planned = watch_riders_leave(traffic)
+  for Upset { turn, closes } in upsets {
+    if turn.minutes is some(minutes) {
+      traffic.run_until(traffic.now + minutes)
+      planned = watch_riders_leave(traffic)
+    }
+
+    var lines = turn.applied_to(traffic.lines)
+    if closes is some(i) and i < lines.lines.size - 1 { lines.remove(lines.lines[i].livery) }
+    traffic.adopt(lines)
+    left = watch_riders_leave(traffic)
+    for i, off in left {
+      own = planned[i].town
+      is_set_down = passed_leg(traffic, i, off.town) is not none
+      if is_set_down { expect (off.town, off.time) == (own, traffic.now + 1) }
+      leg = passed_leg(traffic, i, own) else continue
+      by_own_stop = arrival_by(traffic, traffic.routes, i, leg) else continue
+      by_staying = best_by_any_stop(traffic, traffic.routes, i)
+      expect is_set_down == (by_own_stop < (by_staying else Int.max_value()))
+    }
+
+    planned = left
   }
 }
 
