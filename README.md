@@ -20,7 +20,7 @@ The average journey starts at 90.9 minutes, with 25 of the fleet's 30 trains. Sh
 
 ## How the railway works
 - A dial sets the minute at which trains leave a line's first stop. The way back mirrors the way out about the top of the hour, as in Switzerland, so it shifts the opposite way.
-- A half-hourly line adds a train in each direction 30 minutes after each hourly one, with the same stops, platforms and petals. Its minutes are always given with the hand's first. Nobody gets off a train just to wait for the one behind it. New lines are hourly, as are the opening ones and any that were saved without a frequency.
+- A half-hourly line adds a train in each direction 30 minutes after each hourly one, with the same stops, platforms and petals. Its minutes are always given with the hand's first. Nobody plans to get off a train just to wait for the one behind it. New lines are hourly, as are the opening ones and any that were saved without a frequency.
 - A train works one line only, and never runs empty to the other end. At either end it stands for at least four minutes, and then takes the next departure back. The map draws at most one standing train at each end, from an arrival until the next departure, and the counts only list the trains that are drawn.
 - Each line has a ring of its own at a station. A change takes two minutes, and one more for every two rings that it crosses. Coming in from the street takes three, so a change across four rings or more takes longer than that. It's the price of piling lines into one station, and nobody leaves a station in order to change. When a line closes, the rings outside it move in, and the people on their platforms go with them.
 - Passengers go back and forth on 10,000 fixed errands, ten to each. Trains are never full.
@@ -28,7 +28,7 @@ The average journey starts at 90.9 minutes, with 25 of the fleet's 30 trains. Sh
 - When the timetable changes, people who are waiting plan again at once. A shifted train slides along its line with its riders, and riders on every line plan again from where their train now is:
   - If it's standing at a stop, and leaves after this minute, they can get off there in the next minute.
   - They can get off at any stop that it has yet to reach, even the one where they got on, or an earlier one.
-  - If it has slid past their stop, they're set down there in the next minute, unless staying aboard is as quick. Their stop is the one in their latest plan, even if the clock hasn't moved since they made it.
+  - If it has slid past their stop, they're set down there in the next minute, unless staying aboard is as quick. Their stop is where their latest plan had them leave the train, even if the clock hasn't moved since they made it, and they're set down at no other passed stop. From there they take the best way, even if it's the train behind.
   - Getting off takes the usual walk and adds one to Off. Nobody gets off in these ways while the clock is paused.
   - If their line has closed, or their train now has yet to start, they're put back at their last stop. Sliding back doesn't change which that is, until they ride through another.
 - Switching between hourly and half-hourly is a change of timetable too. The trains at the hand's minute, and their mirror images, keep their riders and counts. The added ones appear empty, wherever the timetable has them, and on switching back they go as a closed line's do. Undo brings them back empty.
@@ -55,7 +55,6 @@ The proofs cover the rules, and not the page around them. The controls, saving, 
 - Proved (plans.stet): whatever happens to the other lines, someone who has set off for a platform can still catch their train, if it leaves when it did and they still have a way to their goal.
 - Proved (scene/world.stet, scene/spots.stet): after each frame, the passengers are using the lines that the map was given, at the minute that it was given. Each is assigned a spot in the town that they're in, on their own train, or in the crowd that's waiting for it.
 - Only tested: that a frame which skips minutes leaves everyone just where single minutes would.
-- Not proved, and known to fail when a train slides forward past a stop: that riders are set down at the stop in their latest plan, and that nobody gets off a train to wait for the one behind it. Some then arrive later than they should.
 
 **Boardings minus alightings equal a train's load exactly.**
 - Proved (ledger.stet): for every train, at all times, On minus Off is the number of passengers aboard. Moving one passenger moves nobody else, and loses nobody.

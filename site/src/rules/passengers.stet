@@ -5,12 +5,12 @@ import ./ledger { Place, Wait }
 import ./network { Minute }
 import ./planner { Planner }
 import ./plans {
-  follows_plan, is_one_move, is_own_stop, last_stop_on, misses_no_stop, picks_stop, planned_arrival,
-  plans_after_walk, plans_from, slides_with_train,
+  follows_plan, is_carried_to, is_one_move, last_stop_on, misses_no_stop, picks_stop,
+  planned_arrival, plans_after_walk, plans_from, slides_with_train,
 }
 import ./region { Town }
 import ./schedule { is_under_way }
-import ./timetable { Leg, Position, entrance_minutes, walking_minutes }
+import ./timetable { Hop, Leg, Position, entrance_minutes, walking_minutes }
 
 // The journey that a passenger is on, or will make next. They're ready to leave at `sets_out`.
 pub data Trip { origin: Town, goal: Town, sets_out: Int } where origin != goal
@@ -51,6 +51,14 @@ pub fn move_on(routes: Planner, passenger: Size, edit trip: Trip, place: Place, 
   // A rider only goes into town if they've arrived, or have no way on.
   claim if place is :riding(_, _) and result.place is :in_town(_) {
     planned == time or planned is none
+  }
+
+  // They stay aboard for just the legs that `planned_stop` supposes.
+  claim if place is :riding(leg, _) {
+    match onward_leg(routes, old trip.goal, leg, time) {
+      some(next) => result.place is :riding(ridden, _) and ridden == next
+      none => result.place is not :riding(_, _)
+    }
   }
 
   // Time passes within two moves, so nobody can hold up the clock.
@@ -117,6 +125,48 @@ fn ride(leg: Leg) -> Stay {
 // Someone who has no way on goes into town until there is one.
 pub fn strand(town: Town, now: Int) -> Stay { in_town(town, now + 1) }
 
+// ## Where a rider means to get off
+
+// The leg that a rider's plan has them stay aboard for, if they're at the end of this one.
+pub fn onward_leg(routes: Planner, goal: Town, leg: Leg, time: Int) -> Leg? {
+  if leg.hop.to == goal { return none }
+  next = try routes.choose(Position { ..leg.end(), time }, goal)?.leg
+  if next.train() == leg.train() { next } else { none }
+}
+
+// Whether these are all the legs that a rider has left on their train, if they next choose at
+// `until`.
+spec fn is_rest_of_ride(routes: Planner, goal: Town, legs: [Leg], until: Int) -> Bool {
+  legs.size > 0
+    and onward_leg(routes, goal, legs[0], until) == legs.get(1)
+    and every i in 1..legs.size {
+      onward_leg(routes, goal, legs[i], legs[i].arrives()) == legs.get(i + 1)
+    }
+}
+
+// Where a rider's plan has them leave their train.
+pub fn planned_stop(routes: Planner, goal: Town, leg: Leg, until: Int) -> Town {
+  proved require until >= arrival(leg)
+  claim any legs: List<Leg> {
+    legs.first() == leg
+      and is_rest_of_ride(routes, goal, legs, until)
+      and legs.last()?.hop.to == result
+  }
+
+  claim terminates
+
+  var last = leg, time = until
+  spec var legs: List<Leg> = [leg]
+  while onward_leg(routes, goal, last, time) is some(next) {
+    decreases (planned_arrival(routes, goal, :riding(leg, goal), until) else 0) - time
+
+    (last, time) = (next, next.arrives())
+    spec legs = legs + [next]
+  }
+
+  last.hop.to
+}
+
 // ## When the timetable changes
 
 // Someone who's sent into town looks for a train again in the next minute.
@@ -160,11 +210,12 @@ pub fn move_with_train(
   edit known: Exits,
   goal: Town,
   before: Leg,
+  own_stop: Town,
   last_stop: Town,
   now: Int,
 ) -> Stay {
   proved require last_stop != goal and are_best(routes, now, known)
-  claim slides_with_train(routes, goal, before, last_stop, now, result.place)
+  claim slides_with_train(routes, goal, before, own_stop, last_stop, now, result.place)
   claim terminates
   claim is_up_to_date(routes, goal, result, now) and are_best(routes, now, known)
   claim if before.train().has_started(routes.hops, now) {
@@ -174,23 +225,24 @@ pub fn move_with_train(
   }
 
   shifted = before.shifted_to(routes.hops) else panic("a shift changed the line's stops")
-  var leg = shifted
-  if not leg.train().has_started(routes.hops, now) {
-    platform = routes.find_platform(last_stop, leg.hop.from_platform)
+  if not shifted.train().has_started(routes.hops, now) {
+    platform = routes.find_platform(last_stop, shifted.hop.from_platform)
     return choose_again(routes, goal, Position { town: last_stop, platform, time: now + 1 }, now)
   }
 
-  // It carries them past the stops that they'd have sat through.
-  while leg.arrives() <= now and leg.hop.to != goal {
-    invariant is_own_stop(routes, goal, shifted, now, leg)
-    decreases now - arrival(leg)
-
-    next = routes.choose(leg.end(), goal)?.leg else break
-    if next.train() != leg.train() { break }
-    leg = next
-  }
-
+  leg = carry_on(routes.hops, shifted, own_stop, now)
   ride_again(routes, edit known, goal, leg, last_stop, now)
+}
+
+// A train that slides forward carries its riders past the stops that they'd have sat through.
+fn carry_on(hops: [Hop], shifted: Leg, own_stop: Town, now: Int) -> Leg {
+  proved require hops.has(shifted.hop)
+  claim hops.has(result.hop) and is_carried_to(hops, shifted, own_stop, now, result)
+
+  if shifted.arrives() > now { return shifted }
+  last = shifted.train().leg_to(hops, own_stop) else panic("a shift changed the line's stops")
+  if last.arrives() <= now { return last }
+  shifted.train().leg_at(hops, now) else panic("a train finished before one of its stops")
 }
 
 // A rider plans again from where their train is. They stay on it at least until the next minute.

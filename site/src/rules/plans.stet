@@ -191,12 +191,18 @@ pub spec fn last_stop_on(hops: [Hop], goal: Town, leg: Leg, last_stop: Town) -> 
   if is_behind or leg.hop.from == goal { last_stop } else { leg.hop.from }
 }
 
-// A rider's own stop is the one that they were heading for. If their train has slid past it, it's
-// only a later one if riding on was as quick as getting off would have been.
-pub spec fn is_own_stop(routes: Planner, goal: Town, shifted: Leg, now: Int, own: Leg) -> Bool {
-  if arrival(shifted) > now or shifted.hop.to == goal { return own == shifted }
-  own.train() == shifted.train()
-    and routes.earliest_by(own, goal) == routes.earliest_by(shifted, goal)
+// Whether a rider who was on the `shifted` leg, and meant to get off at `own_stop`, is now heading
+// for the end of `leg`. Their train carries them as far as it has got, but not beyond that stop.
+pub spec fn is_carried_to(hops: [Hop], shifted: Leg, own_stop: Town, now: Int, leg: Leg) -> Bool {
+  if leg == shifted and can_get_off(hops, leg, now) { return true }
+  arrival(shifted) <= now
+    and leg.train() == shifted.train()
+    and (leg.hop.to == own_stop
+      or (arrival(leg) > now and any hop in hops {
+        hop.service == leg.hop.service
+          and hop.to == own_stop
+          and arrival(Leg { hop, hour: leg.hour }) >= arrival(leg)
+      }))
 }
 
 // A rider stays on their train, and picks a stop again. If it has yet to start, they're put back.
@@ -204,6 +210,7 @@ pub spec fn slides_with_train(
   routes: Planner,
   goal: Town,
   leg: Leg,
+  own_stop: Town,
   last_stop: Town,
   now: Int,
   after: Place,
@@ -218,7 +225,7 @@ pub spec fn slides_with_train(
         after is :riding(picked, stop)
           and stop == last_stop_on(routes.hops, goal, picked, last_stop)
           and any own: Leg {
-            is_own_stop(routes, goal, Leg { hop, hour: leg.hour }, now, own)
+            is_carried_to(routes.hops, Leg { hop, hour: leg.hour }, own_stop, now, own)
               and picks_stop(routes, goal, own, now, picked)
           }
       }

@@ -1,4 +1,5 @@
 // The timetable that a network's lines make, which repeats every hour. Times are whole minutes.
+import ./journey { arrival }
 import ./network { Line, Livery, Network }
 import ./region { Town }
 import ./schedule {
@@ -85,6 +86,37 @@ pub fn Train.has_started(self, hops: [Hop], now: Int) -> Bool {
   claim result == is_under_way(hops, @service, @hour, now)
 
   hops.any(hop => hop.service == @service and Leg { hop, hour: @hour }.departs() <= now)
+}
+
+// The leg that a train is on at some time, or is about to begin. There's none once it has finished.
+pub fn Train.leg_at(self, hops: [Hop], time: Int) -> Leg? {
+  claim if result is some(leg) {
+    hops.has(leg.hop) and leg.train() == self and arrival(leg) > time
+  }
+
+  claim every hop in hops {
+    other = Leg { hop, hour: @hour }
+    if hop.service == @service and arrival(other) > time {
+      result is some(leg) and arrival(leg) <= arrival(other)
+    }
+  }
+
+  var next: Leg? = none
+  for hop in hops {
+    if hop.service != @service { continue }
+    leg = Leg { hop, hour: @hour }
+    if leg.arrives() <= time or (next is some(other) and other.arrives() <= leg.arrives()) {
+      continue
+    }
+
+    next = leg
+  }
+
+  next
+}
+
+pub fn Train.leg_to(self, hops: [Hop], town: Town) -> Leg? {
+  Leg { hop: try hops.first_where(hop => hop.to == town and hop.service == @service), hour: @hour }
 }
 
 pub fn Position.can_catch(self, leg: Leg) -> Bool {

@@ -4,15 +4,17 @@ import ./exits { Exits, are_best }
 import ./ledger { Ledger, Place, Tally, is_renumbered, stays_put }
 import ./network { Line, Network }
 import ./passengers {
-  Trip, is_way_back, move_on, move_with_train, next_time_at, ride_again, strand, wait_again,
+  Trip, is_way_back, move_on, move_with_train, next_time_at, planned_stop, ride_again, strand,
+  wait_again,
 }
 import ./planner { Planner }
 import ./plans {
-  arrives_after_leaving, follows_plan, misses_no_stop, planned_arrival, plans_after_walk,
-  slides_with_train,
+  arrives_after_leaving, can_get_off, follows_plan, misses_no_stop, planned_arrival,
+  plans_after_walk, slides_with_train,
 }
+import ./region { Town }
 import ./schedule { is_timetable, is_under_way, runs }
-import ./timetable { Service, Train }
+import ./timetable { Leg, Service, Train }
 
 // `due` has the time at which each passenger next does something. Everything that was due by `now`
 // has happened.
@@ -209,22 +211,34 @@ fn kept_services(before: Network, after: Network) -> List<Service> {
   kept
 }
 
+// Where a rider's latest plan has them leave their train.
+spec fn Traffic.own_stop(self, passenger: Int) -> Town? {
+  require 0 <= passenger < @due.size
+
+  :riding(leg, _) = @ledger.places[passenger] else return none
+  planned_stop(@routes, @trips[passenger].goal, leg, @due[passenger])
+}
+
 // What becomes of someone who was in a place, once its train is known by its new hour.
 spec fn plans_again(
-  routes: Planner,
-  trip: Trip,
-  now: Int,
-  was: Network,
+  was: Traffic,
+  passenger: Int,
   lines: Network,
+  routes: Planner,
   place: Place,
   after: Place,
   until: Int,
 ) -> Bool {
+  require 0 <= passenger < was.due.size
+
+  (trip, now) = (was.trips[passenger], was.now)
   match place {
     :in_town(_) => after == place and until == max(trip.sets_out, now + 1)
     :waiting(wait) => plans_after_walk(routes, trip.goal, wait, now, after)
-    :riding(leg, last_stop) if keeps_running(leg.hop.service, was, lines) =>
-      slides_with_train(routes, trip.goal, leg, last_stop, now, after)
+    :riding(leg, last_stop) if keeps_running(leg.hop.service, was.lines, lines) => was.own_stop(
+      passenger
+    ) is some(own_stop)
+      and slides_with_train(routes, trip.goal, leg, own_stop, last_stop, now, after)
     :riding(_, last_stop) => after == :in_town(last_stop) and until == now + 1
   }
 }
@@ -237,16 +251,14 @@ pub fn Traffic.adopt(edit self, lines: Network) {
   claim every i, before in old @ledger.places {
     any place: Place {
       stays_put(before, place, timetable.hours_moved(old @lines, lines))
-        and plans_again(
-          @routes,
-          @trips[i],
-          @now,
-          old @lines,
-          lines,
-          place,
-          @ledger.places[i],
-          @due[i],
-        )
+        and plans_again(old self, i, lines, @routes, place, @ledger.places[i], @due[i])
+    }
+  }
+
+  // A rider is only set down at a stop that their train has passed if they meant to get off there.
+  claim every i, place in @ledger.places {
+    if place is :riding(leg, _) and not can_get_off(@routes.hops, leg, @now) {
+      (old self).own_stop(i) == leg.hop.to
     }
   }
 
@@ -289,7 +301,8 @@ pub fn Traffic.adopt(edit self, lines: Network) {
   }
 
   @ledger.renumber(hours)
-  (@lines, @routes) = (lines, Planner(hops))
+  earlier = replace(edit @routes, Planner(hops))
+  @lines = lines
   spec renumbered = @ledger
   var known: Exits = Map()
   for passenger in 0..@ledger.places.size {
@@ -312,16 +325,7 @@ pub fn Traffic.adopt(edit self, lines: Network) {
     }
 
     invariant every i in 0..passenger {
-      plans_again(
-        @routes,
-        @trips[i],
-        @now,
-        old @lines,
-        lines,
-        renumbered.places[i],
-        @ledger.places[i],
-        @due[i],
-      )
+      plans_again(old self, i, lines, @routes, renumbered.places[i], @ledger.places[i], @due[i])
     }
 
     invariant every i in passenger..@due.size {
@@ -338,8 +342,11 @@ pub fn Traffic.adopt(edit self, lines: Network) {
       :riding(leg, last_stop) if not kept.has(leg.hop.service) => strand(last_stop, @now)
       :riding(leg, last_stop) if not altered.has(leg.hop.service) =>
         ride_again(@routes, edit known, trip.goal, leg, last_stop, @now)
-      :riding(leg, last_stop) =>
-        move_with_train(@routes, edit known, trip.goal, leg, last_stop, @now)
+      :riding(leg, last_stop) => {
+        as_planned = Leg { ..leg, hour: leg.hour - (hours.get(leg.hop.service) else 0) }
+        own_stop = planned_stop(earlier, trip.goal, as_planned, @due[passenger])
+        move_with_train(@routes, edit known, trip.goal, leg, own_stop, last_stop, @now)
+      }
     }
 
     @ledger.move(passenger, stay.place)
