@@ -651,6 +651,55 @@ test "riders aren't set down at a passed stop that they'd have sat through" {
   expect diary(traffic, party) == ["08:38 off at Averne", "09:01 on Gold", "09:24 in Corvale"]
 }
 
+// Red's 07:01 to Wyndle had left Hollin, and as the 07:31 it stands at Brightling from 07:58.
+fn red_slid_back(hour: Int, minute: Minute) -> Traffic {
+  var traffic = opening_traffic(7, 51)
+  traffic.adopt(traffic.lines.with_shift(:red, 31))
+  traffic.run_until(hour * 60 + minute)
+  traffic
+}
+
+fn all_riders(traffic: Traffic, train: Train) -> List<Int> {
+  Town.all.flat_map(goal => riders(traffic, train, goal))
+}
+
+fn are_put_at(traffic: Traffic, party: [Int], town: Town) -> Bool {
+  party.all(
+    i => traffic.ledger.places[i].train() is none and town_of(traffic.ledger.places[i]) == town
+  )
+}
+
+test "closing a line puts riders at the stop that their train has come through again" {
+  var traffic = red_slid_back(8, 5)
+  (party, ahead) = (all_riders(traffic, outward(:red, 7)), all_riders(traffic, outward(:red, 6)))
+  for_averne = riders(traffic, outward(:red, 7), :averne)
+  traffic.adopt(without(traffic.lines, :red))
+  expect party.size == 4687 and are_put_at(traffic, party, :brightling)
+  expect ahead.size == 1287 and are_put_at(traffic, ahead, :eskby)
+
+  start = Position { town: :brightling, time: traffic.now + 1 }
+  expect party.count(i => traffic.routes.choose(start, traffic.trips[i].goal) is not none) == 4119
+
+  // They leave town at different times, but for the same train.
+  traffic.run_until(8 * 60 + 9)
+  expect for_averne.size == 1562 and diary(traffic, for_averne).last() == "09:58 in Averne"
+}
+
+test "a train that slid back keeps its riders' last stop until it arrives at another" {
+  (minute, aboard, town) = each((57, 4227, Town.hollin), (59, 3906, Town.brightling))
+  var traffic = red_slid_back(7, minute)
+  party = all_riders(traffic, outward(:red, 7))
+  traffic.adopt(without(traffic.lines, :red))
+  expect party.size == aboard and are_put_at(traffic, party, town)
+}
+
+test "putting a train off puts riders back at the stop that it has come through again" {
+  var traffic = red_slid_back(8, 5)
+  party = all_riders(traffic, outward(:red, 7))
+  for minute in [50, 10] { traffic.adopt(traffic.lines.with_shift(:red, minute)) }
+  expect party.size == 4687 and are_put_at(traffic, party, :brightling)
+}
+
 // ## Switching between hourly and half-hourly
 
 fn added(train: Train) -> Train {
