@@ -530,6 +530,92 @@ test "riders who meant to get off at an earlier stop are still put back at their
   expect standing.ledger.places[0] == :in_town(:averne)
 }
 
+// ## Where riders are put back
+
+// The stop where a train is in this minute, counting the minutes when it arrives and leaves.
+fn stop_now(traffic: Traffic, train: Train) -> Town? {
+  legs = legs_of(traffic.routes, train)
+  for i, leg in legs {
+    arrived = if i == 0 { leg.departs() } else { legs[i - 1].arrives() }
+    if arrived <= traffic.now <= leg.departs() { return leg.hop.from }
+  }
+
+  none
+}
+
+// Each rider remembers the last station that they saw from their train while the clock ran.
+type Onlookers { traffic: Traffic, last_seen: Map<Int, Town> = Map() }
+
+fn Onlookers.pass(edit self, minutes: Int) {
+  for _ in 0..minutes {
+    @traffic.run_until(@traffic.now + 1)
+    for i, place in @traffic.ledger.places {
+      @last_seen[i] = stop_now(@traffic, place.train() else continue) else continue
+    }
+  }
+}
+
+// A slide may take someone's last stop on, but only to a later one that their train has come to.
+fn Onlookers.adopt(edit self, lines: Network) {
+  @traffic.adopt(lines)
+  var closed = copy @traffic
+  closed.adopt(Network())
+  for i, place in @traffic.ledger.places {
+    train = place.train() else continue
+    (legs, put_at) = (legs_of(@traffic.routes, train), town_of(closed.ledger.places[i]))
+    if put_at == @last_seen[i] { continue }
+    expect legs.find_where(it => it.hop.from == @last_seen[i]) is some(from)
+      and legs[from..].any(it => it.hop.to == put_at and it.arrives() <= @traffic.now)
+    @last_seen[i] = put_at
+  }
+}
+
+type Withdrawal = close | make_hourly | put_off_outward | put_off_back
+
+fn Withdrawal.applied_to(self, start: Network) -> Network {
+  var lines = start
+  for line in start.lines {
+    match self {
+      :close => lines.remove(line.livery)
+      :make_hourly => lines = lines.with_frequency(line.livery, :hourly)
+      :put_off_outward | :put_off_back => for step in 1..=6 {
+        turned = step * (if self == :put_off_outward { 20 } else { -20 })
+        lines = lines.with_shift(line.livery, (line.shift + turned).floor_mod(60))
+      }
+    }
+  }
+
+  lines
+}
+
+test "however riders come to be put back, it's at the stop where their train last called" (
+  seed: u32,
+  turns: [Turn; 3],
+  minutes: Minute,
+  withdrawal: Withdrawal,
+) {
+  set_time_limit(5m)
+  scale = each(Scale.all)
+  var seen = Onlookers {
+    traffic: Traffic(samples.random_network(scale, seed), samples.errands(scale), 0),
+  }
+
+  seen.pass(120)
+  for turn in turns {
+    seen.pass(turn.minutes else 0)
+    seen.adopt(turn.applied_to(seen.traffic.lines))
+  }
+
+  seen.pass(minutes)
+  before = copy seen.traffic.ledger.places
+  seen.traffic.adopt(withdrawal.applied_to(seen.traffic.lines))
+  for i, place in seen.traffic.ledger.places {
+    if before[i].train() is not none and place.train() is none {
+      expect town_of(place) == seen.last_seen[i]
+    }
+  }
+}
+
 // ## Riders on the opening lines
 
 // The page's clock starts at 07:50, when the trains have been running for four hours.
