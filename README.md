@@ -30,7 +30,8 @@ The average journey starts at 90.9 minutes, with 25 of the fleet's 30 trains. Sh
   - They can get off at any stop that it has yet to reach, even the one where they got on, or an earlier one.
   - If it has slid past their stop, they're set down there in the next minute, unless staying aboard is as quick. Their stop is where their latest plan had them leave the train, even if the clock hasn't moved since they made it, and they're set down at no other passed stop. From there they take the best way, even if it's the train behind.
   - Getting off takes the usual walk and adds one to Off. Nobody gets off in these ways while the clock is paused.
-  - If their line has closed, or their train now has yet to start, they're put back at their last stop. Sliding back doesn't change which that is, until they ride through another.
+  - If their line has closed, or their train now has yet to start, they're put back at their last stop. That's where their train last called, unless it has slid since. A slide forward takes it on to a later stop that the train has come to, and a slide back leaves it as it was.
+  - Once a train that slid arrives at a stop, that's the last stop of everyone who stays aboard. So is a stop that it slid to and is standing at, once the clock moves on.
 - Switching between hourly and half-hourly is a change of timetable too. The trains at the hand's minute, and their mirror images, keep their riders and counts. The added ones appear empty, wherever the timetable has them, and on switching back they go as a closed line's do. Undo brings them back empty.
 - A train moves just as far as its dial's hand does, so Undo takes it back to its own time, however long the drag was, and Start over unwinds every turn. Any other hand that jumps to a minute goes the short way round, or forward if it's just half a turn.
 - The Counts tab, under the dial, shows who got on and off each train. A shifted train keeps its own counts, even if it's empty. One that has yet to leave its first stop shows 0, 0, 0, so putting it off until after now starts them afresh.

@@ -7,8 +7,9 @@ part proofs/ledger
 // Someone who's in a station, and where and when they start walking to the leg's platform.
 pub data Wait { leg: Leg, from: Position }
 
-// A rider's last stop is where they'd be put back. That's where their leg starts, unless their
-// train has slid back from there.
+// A rider next chooses at the end of their leg, which may be some stops ahead of a train that slid
+// back. `last_stop` is as of their last choice or slide, so ask `passengers.last_stop_now` where
+// they'd be put back.
 pub type Place = in_town(Town) | waiting(Wait) | riding(leg: Leg, last_stop: Town)
 
 pub fn Place.train(self) -> Train? {

@@ -10,7 +10,7 @@ import ./plans {
 }
 import ./region { Town }
 import ./schedule { is_under_way }
-import ./timetable { Hop, Leg, Position, entrance_minutes, walking_minutes }
+import ./timetable { Hop, Leg, Position, Train, entrance_minutes, walking_minutes }
 
 // The journey that a passenger is on, or will make next. They're ready to leave at `sets_out`.
 pub data Trip { origin: Town, goal: Town, sets_out: Int } where origin != goal
@@ -259,13 +259,38 @@ pub fn ride_again(
     and is_under_way(routes.hops, own.hop.service, own.hour, now)
   claim result.place is :riding(leg, stop)
     and picks_stop(routes, goal, own, now, leg)
-    and stop == last_stop_on(routes.hops, goal, leg, last_stop)
+    and stop == last_stop_on(routes.hops, goal, leg, last_stop, now)
   claim is_up_to_date(routes, goal, result, now) and are_best(routes, now, known)
 
   leg = exits.pick(routes, edit known, goal, own, now)
-  keeps_last_stop = leg.hop.from == last_stop
-    or leg.hop.from == goal
-    or routes.leaves_after(leg.train(), last_stop, leg.departs())
-  place = Place.riding(leg, if keeps_last_stop { last_stop } else { leg.hop.from })
+  place = Place.riding(leg, move_last_stop(routes, goal, leg, last_stop, now))
   Stay { place, until: max(leg.arrives(), now + 1) }
+}
+
+fn move_last_stop(routes: Planner, goal: Town, leg: Leg, last_stop: Town, now: Int) -> Town {
+  claim result == last_stop_on(routes.hops, goal, leg, last_stop, now)
+
+  if leg.hop.from == last_stop { return last_stop }
+  reached = if leg.departs() <= now { leg } else { leg.train().leg_at(routes.hops, now) else leg }
+  is_behind = routes.leaves_after(leg.train(), last_stop, reached.departs())
+  if is_behind or reached.hop.from == goal { last_stop } else { reached.hop.from }
+}
+
+// Where a rider would be put back. That's where their train last called, whether or not they chose
+// there. If it has slid since, it's the last stop that was noted for them then.
+pub fn last_stop_now(
+  hops: [Hop],
+  goal: Town,
+  train: Train,
+  noted: Town,
+  slid_at: Int?,
+  now: Int,
+) -> Town {
+  proved require noted != goal
+  claim result != goal
+
+  if slid_at is some(time) and time >= now { return noted }
+  leg = train.leg_at(hops, now) else return noted
+  has_slid = slid_at is some(time) and time >= leg.departs()
+  if has_slid or leg.hop.from == goal { noted } else { leg.hop.from }
 }

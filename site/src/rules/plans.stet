@@ -185,10 +185,19 @@ pub spec fn picks_stop(routes: Planner, goal: Town, own: Leg, now: Int, leg: Leg
     and if before is some(arrives) { sooner < arrives or (is_passed and sooner == arrives) }
 }
 
-// A rider's last stop moves on with them, but not back. Nobody is put back at their goal.
-pub spec fn last_stop_on(hops: [Hop], goal: Town, leg: Leg, last_stop: Town) -> Town {
-  is_behind = is_yet_to_leave(hops, leg.train(), last_stop, departure(leg))
-  if is_behind or leg.hop.from == goal { last_stop } else { leg.hop.from }
+// When a rider plans again, their last stop moves on to the start of their leg, or as near to it as
+// their train has come. It never moves back, and nobody is put back at their goal.
+pub spec fn last_stop_on(hops: [Hop], goal: Town, leg: Leg, last_stop: Town, now: Int) -> Town {
+  if leg.hop.from == last_stop { return last_stop }
+  reached = if departure(leg) <= now { leg } else { leg.train().leg_at(hops, now) else leg }
+  is_behind = is_yet_to_leave(hops, leg.train(), last_stop, departure(reached))
+  if is_behind or reached.hop.from == goal { last_stop } else { reached.hop.from }
+}
+
+// Whether a train that's on this leg, or about to begin it, has been at its start in some minute
+// since it last slid.
+pub spec fn has_called_since(leg: Leg, slid_at: Int?, now: Int) -> Bool {
+  if slid_at is some(time) { time < now and time < departure(leg) }
 }
 
 // Whether a rider who was on the `shifted` leg, and meant to get off at `own_stop`, is now heading
@@ -223,7 +232,7 @@ pub spec fn slides_with_train(
         plans_from(routes, goal, last_stop, platform, now + 1, after)
       } else {
         after is :riding(picked, stop)
-          and stop == last_stop_on(routes.hops, goal, picked, last_stop)
+          and stop == last_stop_on(routes.hops, goal, picked, last_stop, now)
           and any own: Leg {
             is_carried_to(routes.hops, Leg { hop, hour: leg.hour }, own_stop, now, own)
               and picks_stop(routes, goal, own, now, picked)

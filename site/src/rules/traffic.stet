@@ -2,22 +2,22 @@
 import ./demand { Errand, people_per_errand }
 import ./exits { Exits, are_best }
 import ./ledger { Ledger, Place, Tally, is_renumbered, stays_put }
-import ./network { Line, Network }
+import ./network { Line, Livery, Network, hand }
 import ./passengers {
-  Trip, is_way_back, move_on, move_with_train, next_time_at, planned_stop, ride_again, strand,
-  wait_again,
+  Trip, is_way_back, last_stop_now, move_on, move_with_train, next_time_at, planned_stop,
+  ride_again, strand, wait_again,
 }
 import ./planner { Planner }
 import ./plans {
-  arrives_after_leaving, can_get_off, follows_plan, misses_no_stop, planned_arrival,
-  plans_after_walk, slides_with_train,
+  arrives_after_leaving, can_get_off, follows_plan, has_called_since, misses_no_stop,
+  planned_arrival, plans_after_walk, slides_with_train,
 }
 import ./region { Town }
 import ./schedule { is_timetable, is_under_way, runs }
 import ./timetable { Leg, Service, Train }
 
 // `due` has the time at which each passenger next does something. Everything that was due by `now`
-// has happened.
+// has happened. `slid_at` has the time when each dial last turned, for those that have.
 pub type Traffic {
   pub readonly lines: Network,
   routes: Planner,
@@ -25,6 +25,7 @@ pub type Traffic {
   trips: List<Trip>,
   pub readonly now: Int,
   due: List<Int>,
+  slid_at: Map<Livery, Int> = Map(),
 }
   // Everyone follows a plan that's made by the present lines' timetable, and nobody is overdue.
   claim is_timetable(@lines.lines, @routes.hops)
@@ -42,7 +43,7 @@ spec fn Traffic.planned(self, passenger: Int) -> Int? {
 
 // Everyone begins at home, and sets out within three hours.
 pub fn Traffic.new(lines: Network, errands: [Errand], now: Int) -> Traffic {
-  claim result.lines == lines and result.now == now
+  claim result.lines == lines and result.now == now and result.slid_at.is_empty()
   claim result.trips.size == errands.size * people_per_errand
   claim every i, trip in result.trips {
     errand = errands[i / people_per_errand]
@@ -93,6 +94,7 @@ spec fn has_grown(before: Tally, after: Tally) -> Bool {
 pub fn Traffic.run_until(edit self, time: Int) {
   require time >= @now
   claim @now == time and @lines == old @lines and @due.size == old @due.size
+  claim @slid_at == old @slid_at
   claim terminates
 
   // Everyone arrives in the very minute that they planned, and until then that plan doesn't change.
@@ -219,6 +221,42 @@ spec fn Traffic.own_stop(self, passenger: Int) -> Town? {
   planned_stop(@routes, @trips[passenger].goal, leg, @due[passenger])
 }
 
+// Where a rider would be put back.
+spec fn Traffic.last_stop(self, passenger: Int) -> Town? {
+  require 0 <= passenger < @due.size
+
+  :riding(leg, noted) = @ledger.places[passenger] else return none
+  slid_at = @slid_at.get(leg.hop.service.livery)
+  last_stop_now(@routes.hops, @trips[passenger].goal, leg.train(), noted, slid_at, @now)
+}
+
+// The stop where a rider's train last called, unless it has slid since.
+spec fn Traffic.last_call(self, passenger: Int) -> Town? {
+  require 0 <= passenger < @due.size
+
+  train = try @ledger.places[passenger].train()
+  leg = try train.leg_at(@routes.hops, @now)
+  if has_called_since(leg, @slid_at.get(train.service.livery), @now) { leg.hop.from } else { none }
+}
+
+spec fn is_turned(livery: Livery, before: Network, after: Network) -> Bool {
+  before.line(livery) is some(line)
+    and after.line(livery) is some(latest)
+    and hand(latest) != hand(line)
+}
+
+fn note_turns(edit slid_at: Map<Livery, Int>, before: Network, after: Network, now: Int) {
+  claim every livery: Livery {
+    slid_at.get(livery)
+      == if is_turned(livery, before, after) { some(now) } else { (old slid_at).get(livery) }
+  }
+
+  for line in before.lines {
+    latest = after.line(line.livery) else continue
+    if (latest.turns, latest.shift) != (line.turns, line.shift) { slid_at[line.livery] = now }
+  }
+}
+
 // What becomes of someone who was in a place, once its train is known by its new hour.
 spec fn plans_again(
   was: Traffic,
@@ -235,11 +273,20 @@ spec fn plans_again(
   match place {
     :in_town(_) => after == place and until == max(trip.sets_out, now + 1)
     :waiting(wait) => plans_after_walk(routes, trip.goal, wait, now, after)
-    :riding(leg, last_stop) if keeps_running(leg.hop.service, was.lines, lines) => was.own_stop(
-      passenger
-    ) is some(own_stop)
-      and slides_with_train(routes, trip.goal, leg, own_stop, last_stop, now, after)
-    :riding(_, last_stop) => after == :in_town(last_stop) and until == now + 1
+    :riding(leg, noted) => {
+      (some(own_stop), some(last_stop)) =
+        (was.own_stop(passenger), was.last_stop(passenger)) else return false
+      if not keeps_running(leg.hop.service, was.lines, lines) {
+        return after == :in_town(last_stop) and until == now + 1
+      }
+
+      // Someone's last stop only has to be brought up to date if their train has changed.
+      is_unchanged = place == was.ledger.places[passenger] and routes.hops.has(leg.hop)
+      slides_with_train(routes, trip.goal, leg, own_stop, last_stop, now, after)
+        or (is_unchanged
+          and after is :riding(_, _)
+          and slides_with_train(routes, trip.goal, leg, own_stop, noted, now, after))
+    }
   }
 }
 
@@ -260,6 +307,23 @@ pub fn Traffic.adopt(edit self, lines: Network) {
     if place is :riding(leg, _) and not can_get_off(@routes.hops, leg, @now) {
       (old self).own_stop(i) == leg.hop.to
     }
+  }
+
+  // A rider is put back at the stop where their train last called, unless it has slid since. A
+  // train only counts as having slid when its own dial turns.
+  claim every i, place in @ledger.places {
+    if (old self).last_call(i) is some(town) and town != @trips[i].goal {
+      match place {
+        :in_town(put_at) => put_at == town
+        :waiting(wait) => wait.from.town == town
+        :riding(_, _) => true
+      }
+    }
+  }
+
+  claim every livery: Livery {
+    @slid_at.get(livery)
+      == if is_turned(livery, old @lines, lines) { some(@now) } else { (old @slid_at).get(livery) }
   }
 
   // No rider will arrive later than they could by getting off where their train is, or on its way.
@@ -302,7 +366,7 @@ pub fn Traffic.adopt(edit self, lines: Network) {
 
   @ledger.renumber(hours)
   earlier = replace(edit @routes, Planner(hops))
-  @lines = lines
+  earlier_lines = replace(edit @lines, lines)
   spec renumbered = @ledger
   var known: Exits = Map()
   for passenger in 0..@ledger.places.size {
@@ -339,13 +403,19 @@ pub fn Traffic.adopt(edit self, lines: Network) {
         continue
       }
       :waiting(wait) => wait_again(@routes, trip.goal, wait, @now)
-      :riding(leg, last_stop) if not kept.has(leg.hop.service) => strand(last_stop, @now)
-      :riding(leg, last_stop) if not altered.has(leg.hop.service) =>
-        ride_again(@routes, edit known, trip.goal, leg, last_stop, @now)
-      :riding(leg, last_stop) => {
-        as_planned = Leg { ..leg, hour: leg.hour - (hours.get(leg.hop.service) else 0) }
-        own_stop = planned_stop(earlier, trip.goal, as_planned, @due[passenger])
-        move_with_train(@routes, edit known, trip.goal, leg, own_stop, last_stop, @now)
+      :riding(leg, noted) if kept.has(leg.hop.service) and not altered.has(leg.hop.service) =>
+        ride_again(@routes, edit known, trip.goal, leg, noted, @now)
+      :riding(leg, noted) => {
+        service = leg.hop.service
+        was = Leg { ..leg, hour: leg.hour - (hours.get(service) else 0) }
+        slid_at = @slid_at.get(service.livery)
+        last_stop = last_stop_now(earlier.hops, trip.goal, was.train(), noted, slid_at, @now)
+        if kept.has(service) {
+          own_stop = planned_stop(earlier, trip.goal, was, @due[passenger])
+          move_with_train(@routes, edit known, trip.goal, leg, own_stop, last_stop, @now)
+        } else {
+          strand(last_stop, @now)
+        }
       }
     }
 
@@ -358,5 +428,6 @@ pub fn Traffic.adopt(edit self, lines: Network) {
       or @ledger.places.count(place => place.train() == train) == 0
   }
 
+  note_turns(edit @slid_at, earlier_lines, lines, @now)
   @ledger.forget(train => not kept.has(train.service) or not train.has_started(hops, @now))
 }

@@ -766,9 +766,10 @@ test "closing a line puts riders at the stop that their train has come through a
   start = Position { town: :brightling, time: traffic.now + 1 }
   expect party.count(i => traffic.routes.choose(start, traffic.trips[i].goal) is not none) == 4119
 
-  // They leave town at different times, but for the same train.
-  traffic.run_until(8 * 60 + 9)
-  expect for_averne.size == 1562 and diary(traffic, for_averne).last() == "09:58 in Averne"
+  traffic.run_until(9 * 60 + 57)
+  expect for_averne.size == 1562 and for_averne.all(i => traffic.trips[i].goal == :averne)
+  traffic.run_until(9 * 60 + 58)
+  expect for_averne.all(i => traffic.ledger.places[i] == :in_town(:averne))
 }
 
 test "a train that slid back keeps its riders' last stop until it arrives at another" {
