@@ -52,17 +52,19 @@ The proofs cover the rules, and not the page around them. The controls, saving, 
 - Proved (traffic.stet): everyone in a station is waiting for a train that's in the present timetable, that they can catch, and that gets them to their goal soonest from where they last chose. Every rider is on a train of that timetable.
 - Proved (traffic.stet, passengers.stet): unless the timetable changes again, everyone arrives in the very minute that they planned. Nobody skips a walk, or boards a train that they weren't waiting for. Bringing everyone up to date always ends.
 - Proved (traffic.stet): when the timetable changes, everyone keeps their goal and plans again. Someone who has begun a walk finishes it first. Riders stay on their train at that moment, unless it has been withdrawn or now has yet to start.
-- Proved (traffic.stet, exits.stet): after a change of timetable, no rider arrives later than they could by getting off where their train is standing, or has yet to call. A rider who has a way to go is only set down at a stop that their train has passed if that's quicker than staying aboard.
+- Proved (traffic.stet, exits.stet): after a change of timetable, no rider arrives later than they could by getting off where their train is standing, or has yet to call.
+- Proved (traffic.stet, passengers.stet): a rider is only set down at a stop that their train has passed if their latest plan was to get off there. If they have a way to go, it must also be quicker than staying aboard. That they're always set down there when it is quicker is only tested.
+- Proved (traffic.stet): a rider who's put back, because their train has been withdrawn or now has yet to start, is put at the stop where it last called, unless its dial has turned since. The claim leaves out a rider whose goal is that very stop, and that nobody is still aboard there is only tested. So is where riders are put back if the dial has turned since.
 - Proved (plans.stet): whatever happens to the other lines, someone who has set off for a platform can still catch their train, if it leaves when it did and they still have a way to their goal.
 - Proved (scene/world.stet, scene/spots.stet): after each frame, the passengers are using the lines that the map was given, at the minute that it was given. Each is assigned a spot in the town that they're in, on their own train, or in the crowd that's waiting for it.
-- Only tested: that a frame which skips minutes leaves everyone just where single minutes would.
+- Only tested: that a frame which skips minutes leaves everyone just where single minutes would, and that nobody plans to get off a train for the one behind it.
 
 **Boardings minus alightings equal a train's load exactly.**
 - Proved (ledger.stet): for every train, at all times, On minus Off is the number of passengers aboard. Moving one passenger moves nobody else, and loses nobody.
 - Proved (ledger.stet): getting on adds just one to that train's On, getting off adds just one to its Off, and no other train's counts change. Both start at 0, and are never below it.
 - Proved (traffic.stet, passengers.stet): nobody is aboard a train that has yet to leave its first stop, and someone who rides through a stop stays aboard. As the clock runs, no count goes down until its train is a day old.
 - Proved (traffic.stet, timetable.stet): when the timetable changes, a shifted train moves just as far as its dial's hand has, and keeps its counts if it's still under way. The trains of a closed line or a new one are at 0, 0, 0, as is any that has yet to start.
-- Proved (network.stet, traffic.stet): switching a line's frequency moves no hand, changes no other line and loses nobody. The hourly trains that are under way keep their riders and counts. Added trains start from 0, 0, 0, and when they go, their counts are cleared and their riders put back at their last stop.
+- Proved (network.stet, traffic.stet): switching a line's frequency moves no hand, changes no other line and loses nobody. The hourly trains that are under way keep their riders and counts. Added trains start from 0, 0, 0, and when they go, their counts are cleared and their riders are put back.
 - Proved (scene/world.stet): rebuilding the scene after a lost GPU changes no passenger and no count.
 - Only tested: that no line takes as long as a day, and that On and Off count only the people who really got on and off, as a conductor on each train would (conductors.tests).
 

@@ -5,11 +5,11 @@ import ./ledger { Place, Wait }
 import ./network { Minute }
 import ./planner { Planner }
 import ./plans {
-  follows_plan, is_carried_to, is_one_move, last_stop_on, misses_no_stop, picks_stop,
+  follows_plan, is_carried_to, is_one_move, last_stop_on, misses_no_stop, rides_again,
   planned_arrival, plans_after_walk, plans_from, slides_with_train,
 }
 import ./region { Town }
-import ./schedule { is_under_way }
+import ./schedule { is_under_way, is_yet_to_leave }
 import ./timetable { Hop, Leg, Position, Train, entrance_minutes, walking_minutes }
 
 // The journey that a passenger is on, or will make next. They're ready to leave at `sets_out`.
@@ -134,37 +134,18 @@ pub fn onward_leg(routes: Planner, goal: Town, leg: Leg, time: Int) -> Leg? {
   if next.train() == leg.train() { next } else { none }
 }
 
-// Whether these are all the legs that a rider has left on their train, if they next choose at
-// `until`.
-spec fn is_rest_of_ride(routes: Planner, goal: Town, legs: [Leg], until: Int) -> Bool {
-  legs.size > 0
-    and onward_leg(routes, goal, legs[0], until) == legs.get(1)
-    and every i in 1..legs.size {
-      onward_leg(routes, goal, legs[i], legs[i].arrives()) == legs.get(i + 1)
-    }
-}
-
-// Where a rider's plan has them leave their train.
+// Where a rider's plan has them leave their train, if they next choose at `until`.
 pub fn planned_stop(routes: Planner, goal: Town, leg: Leg, until: Int) -> Town {
   proved require until >= arrival(leg)
-  claim any legs: List<Leg> {
-    legs.first() == leg
-      and is_rest_of_ride(routes, goal, legs, until)
-      and legs.last()?.hop.to == result
+  claim if not is_yet_to_leave(routes.hops, leg.train(), leg.hop.to, until - 1) {
+    result == leg.hop.to
   }
 
   claim terminates
+  decreases (planned_arrival(routes, goal, :riding(leg, goal), until) else until) - until
 
-  var last = leg, time = until
-  spec var legs: List<Leg> = [leg]
-  while onward_leg(routes, goal, last, time) is some(next) {
-    decreases (planned_arrival(routes, goal, :riding(leg, goal), until) else 0) - time
-
-    (last, time) = (next, next.arrives())
-    spec legs = legs + [next]
-  }
-
-  last.hop.to
+  next = onward_leg(routes, goal, leg, until) else return leg.hop.to
+  planned_stop(routes, goal, next, next.arrives())
 }
 
 // ## When the timetable changes
@@ -257,9 +238,7 @@ pub fn ride_again(
   proved require last_stop != goal and are_best(routes, now, known)
   proved require routes.hops.has(own.hop)
     and is_under_way(routes.hops, own.hop.service, own.hour, now)
-  claim result.place is :riding(leg, stop)
-    and picks_stop(routes, goal, own, now, leg)
-    and stop == last_stop_on(routes.hops, goal, leg, last_stop, now)
+  claim rides_again(routes, goal, own, last_stop, now, result.place)
   claim is_up_to_date(routes, goal, result, now) and are_best(routes, now, known)
 
   leg = exits.pick(routes, edit known, goal, own, now)

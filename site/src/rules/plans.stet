@@ -214,7 +214,21 @@ pub spec fn is_carried_to(hops: [Hop], shifted: Leg, own_stop: Town, now: Int, l
       }))
 }
 
-// A rider stays on their train, and picks a stop again. If it has yet to start, they're put back.
+// A rider who was heading for the end of `own` stays on their train, and picks a stop again.
+pub spec fn rides_again(
+  routes: Planner,
+  goal: Town,
+  own: Leg,
+  last_stop: Town,
+  now: Int,
+  after: Place,
+) -> Bool {
+  after is :riding(picked, stop)
+    and picks_stop(routes, goal, own, now, picked)
+    and stop == last_stop_on(routes.hops, goal, picked, last_stop, now)
+}
+
+// The same, from wherever their train has carried them. If it has yet to start, they're put back.
 pub spec fn slides_with_train(
   routes: Planner,
   goal: Town,
@@ -231,12 +245,10 @@ pub spec fn slides_with_train(
         platform = routes.find_platform(last_stop, hop.from_platform)
         plans_from(routes, goal, last_stop, platform, now + 1, after)
       } else {
-        after is :riding(picked, stop)
-          and stop == last_stop_on(routes.hops, goal, picked, last_stop, now)
-          and any own: Leg {
-            is_carried_to(routes.hops, Leg { hop, hour: leg.hour }, own_stop, now, own)
-              and picks_stop(routes, goal, own, now, picked)
-          }
+        any own: Leg {
+          is_carried_to(routes.hops, Leg { hop, hour: leg.hour }, own_stop, now, own)
+            and rides_again(routes, goal, own, last_stop, now, after)
+        }
       }
   }
 }

@@ -10,11 +10,13 @@ import ./passengers {
 import ./planner { Planner }
 import ./plans {
   arrives_after_leaving, can_get_off, follows_plan, has_called_since, misses_no_stop,
-  planned_arrival, plans_after_walk, slides_with_train,
+  planned_arrival, plans_after_walk, rides_again, slides_with_train,
 }
 import ./region { Town }
 import ./schedule { is_timetable, is_under_way, runs }
-import ./timetable { Leg, Service, Train }
+import ./timetable { Hop, Leg, Service, Train }
+
+part proofs/traffic
 
 // `due` has the time at which each passenger next does something. Everything that was due by `now`
 // has happened. `slid_at` has the time when each dial last turned, for those that have.
@@ -213,12 +215,20 @@ fn kept_services(before: Network, after: Network) -> List<Service> {
   kept
 }
 
-// Where a rider's latest plan has them leave their train.
-spec fn Traffic.own_stop(self, passenger: Int) -> Town? {
+spec fn keeps_times(service: Service, before: [Hop], after: [Hop]) -> Bool {
+  every hop in before {
+    if hop.service == service { after.has(hop) }
+  }
+}
+
+// Whether someone is a rider whose latest plan has them leave their train at this town.
+spec fn Traffic.is_own_stop(self, passenger: Int, town: Town) -> Bool {
   require 0 <= passenger < @due.size
 
-  :riding(leg, _) = @ledger.places[passenger] else return none
-  planned_stop(@routes, @trips[passenger].goal, leg, @due[passenger])
+  :riding(leg, _) = @ledger.places[passenger] else return false
+  if planned_stop(@routes, @trips[passenger].goal, leg, @due[passenger]) returns stop {
+    stop == town
+  }
 }
 
 // Where a rider would be put back.
@@ -267,6 +277,8 @@ spec fn plans_again(
   after: Place,
   until: Int,
 ) -> Bool {
+  opaque
+
   require 0 <= passenger < was.due.size
 
   (trip, now) = (was.trips[passenger], was.now)
@@ -274,18 +286,19 @@ spec fn plans_again(
     :in_town(_) => after == place and until == max(trip.sets_out, now + 1)
     :waiting(wait) => plans_after_walk(routes, trip.goal, wait, now, after)
     :riding(leg, noted) => {
-      (some(own_stop), some(last_stop)) =
-        (was.own_stop(passenger), was.last_stop(passenger)) else return false
-      if not keeps_running(leg.hop.service, was.lines, lines) {
-        return after == :in_town(last_stop) and until == now + 1
+      is_kept = keeps_running(leg.hop.service, was.lines, lines)
+      is_unchanged = place == was.ledger.places[passenger]
+        and keeps_times(leg.hop.service, was.routes.hops, routes.hops)
+      if is_kept and is_unchanged and rides_again(routes, trip.goal, leg, noted, now, after) {
+        return true
       }
 
-      // Someone's last stop only has to be brought up to date if their train has changed.
-      is_unchanged = place == was.ledger.places[passenger] and routes.hops.has(leg.hop)
-      slides_with_train(routes, trip.goal, leg, own_stop, last_stop, now, after)
-        or (is_unchanged
-          and after is :riding(_, _)
-          and slides_with_train(routes, trip.goal, leg, own_stop, noted, now, after))
+      last_stop = was.last_stop(passenger) else return false
+      if not is_kept { return after == :in_town(last_stop) and until == now + 1 }
+      any own_stop: Town {
+        was.is_own_stop(passenger, own_stop)
+          and slides_with_train(routes, trip.goal, leg, own_stop, last_stop, now, after)
+      }
     }
   }
 }
@@ -305,7 +318,7 @@ pub fn Traffic.adopt(edit self, lines: Network) {
   // A rider is only set down at a stop that their train has passed if they meant to get off there.
   claim every i, place in @ledger.places {
     if place is :riding(leg, _) and not can_get_off(@routes.hops, leg, @now) {
-      (old self).own_stop(i) == leg.hop.to
+      (old self).is_own_stop(i, leg.hop.to)
     }
   }
 
@@ -403,15 +416,21 @@ pub fn Traffic.adopt(edit self, lines: Network) {
         continue
       }
       :waiting(wait) => wait_again(@routes, trip.goal, wait, @now)
-      :riding(leg, noted) if kept.has(leg.hop.service) and not altered.has(leg.hop.service) =>
+      :riding(leg, noted) if kept.has(leg.hop.service) and not altered.has(leg.hop.service) => {
+        prove (old @ledger).places[passenger] == :riding(leg, noted)
+        prove keeps_times(leg.hop.service, earlier.hops, hops)
         ride_again(@routes, edit known, trip.goal, leg, noted, @now)
+      }
       :riding(leg, noted) => {
         service = leg.hop.service
         was = Leg { ..leg, hour: leg.hour - (hours.get(service) else 0) }
         slid_at = @slid_at.get(service.livery)
         last_stop = last_stop_now(earlier.hops, trip.goal, was.train(), noted, slid_at, @now)
+        prove (old @ledger).places[passenger] == :riding(was, noted)
+        prove (old self).last_stop(passenger) == last_stop
         if kept.has(service) {
           own_stop = planned_stop(earlier, trip.goal, was, @due[passenger])
+          prove (old self).is_own_stop(passenger, own_stop)
           move_with_train(@routes, edit known, trip.goal, leg, own_stop, last_stop, @now)
         } else {
           strand(last_stop, @now)
@@ -419,8 +438,25 @@ pub fn Traffic.adopt(edit self, lines: Network) {
       }
     }
 
+    prove plans_again(
+      old self,
+      passenger,
+      lines,
+      @routes,
+      renumbered.places[passenger],
+      stay.place,
+      stay.until,
+    )
     @ledger.move(passenger, stay.place)
     @due[passenger] = stay.until
+  }
+
+  prove every i, place in @ledger.places {
+    if place is :riding(leg, _) and not can_get_off(@routes.hops, leg, @now) {
+      (old self).is_own_stop(i, leg.hop.to)
+    }
+  } by {
+    passed_stop_is_own(old self, i, lines, @routes, renumbered.places[i], place, @due[i])
   }
 
   prove every train: Train {
