@@ -1,4 +1,9 @@
+import random
+import shading { vec2 }
 import test_tabs { BoundingBox, BrowserTab, css, open_blank_tab, open_tab, wait }
+import ../rules/opening
+import ../scene/circuit { station_radius }
+import ../scene/lens { center_of, region_middle, region_size }
 
 with test_tabs
 
@@ -60,5 +65,58 @@ test "the card leaves Galemouth and Quill to be read, and needs no scrolling its
       boxes = tab.bounding_boxes(css("[aria-label={town}], [aria-label={town}] b"))
       expect boxes.size == 2 and not boxes.any(box => overlap(box, card))
     }
+  }
+}
+
+// The squares around the opening stations' outermost rings.
+fn stations(map: BoundingBox) -> List<BoundingBox> {
+  kilometer = min(map.width / F64(region_size.x), map.height / F64(region_size.y))
+  Town.all.map(town => {
+    radius = station_radius(opening.lines(), town)
+    corner = center_of(town) - region_middle - vec2(radius, radius)
+    BoundingBox {
+      x: map.width / 2.0 + F64(corner.x) * kilometer,
+      y: map.height / 2.0 + F64(corner.y) * kilometer,
+      width: 2.0 * F64(radius) * kilometer,
+      height: 2.0 * F64(radius) * kilometer,
+    }
+  })
+}
+
+fn covers_a_town(tab: BrowserTab) -> Bool {
+  (card, map) = (tab.bounding_box(css(".town-card")), tab.bounding_box(css("canvas")))
+  towns = tab.bounding_boxes(css(".town, .town b")) + stations(map)
+  overlap(card, map) and towns.any(box => overlap(box, card))
+}
+
+// Each side of each size at which the layout changes, some whose map just fills them, and others at
+// random.
+fn windows() -> List<(Int, Int)> {
+  var sizes: List<(Int, Int)> = [(390, 800), (844, 390), (1151, 561), (1200, 561), (2560, 1440)]
+  for (width, height) in [(1280, 700), (1340, 640), (1440, 800)] {
+    sizes += [(width, height), (width - 1, height), (width, height - 1), (width, 1200)]
+    sizes.push((392 + height * 146 / 98, height))
+  }
+
+  var rng = random.new(3)
+  sizes + List.filled_by(12, _ => (rng.between(1100, 2000), rng.between(540, 1000)))
+}
+
+test "in any window, the card covers no station, name or minutes" {
+  set_time_limit(12m)
+  tab = open_paused()
+  for (width, height) in windows() {
+    resize(tab, width, height)
+    for town in Town.all.filter(town => town.rank != :village) {
+      tab.focus(css("[aria-label={town.title}]"))
+      expect (width, height, town, covers_a_town(tab)) == (width, height, town, false)
+    }
+
+    // The card also gives the trains to take.
+    tab.press_in(css("[aria-label=Zennet]"), "enter")
+    tab.focus(css("[aria-label=Larkfield]"))
+    expect tab.count(css(".town-card li")) >= 3
+    expect (width, height, covers_a_town(tab)) == (width, height, false)
+    tab.press("escape")
   }
 }
