@@ -14,6 +14,7 @@ A made-up region at dusk, drawn by WebGPU. Its trains repeat every hour or half 
 - **Draw a line** by clicking towns or dragging through them, starting on a station or its name, or close one. There's room for ten lines, of up to twelve stops each.
 - **Undo and Redo** take a drag or a held key as one step. **Start over** brings back the opening lines, and can be undone too.
 - **Point at a town** for contours of how far you can get from it, leaving now, and for its worst changes. Click to pin it, and point at another for the trains to take.
+  - The town's card has the map's bottom left corner. Until you move or zoom the map, it covers no station, name or minutes of the opening lines. In a window that has no room for it there, it's in the panel.
 - **Drag and zoom** the map to watch people change, and slow the clock or hurry it. When the map has the focus, the arrow keys move it, and + and - zoom.
 
 The average journey starts at 90.9 minutes, with 25 of the fleet's 30 trains. Shifts alone can bring it under 80, and then the page asks for under 74. Best shift never adds a train that the fleet doesn't have, but your other changes may, and you're told how many too many. Neither goal is met with over 30, or while anyone has no way to go.

@@ -37,6 +37,7 @@ main { position: fixed; inset: 0; display: grid; grid-template: minmax(0, 1fr) /
 .town-card { pointer-events: none; }
 .town-card ul { display: grid; gap: 4px; margin: 0; padding: 0; }
 .town-card li { display: flex; justify-content: space-between; margin: 0; line-height: 1.3; }
+.town-card strong { flex: none; }
 .town-card small { display: block; font-size: 11px; color: var(--dim); }
 .legend { display: grid; grid-auto-flow: column; grid-auto-columns: 1fr; text-align: right; }
 .legend span { border-top: 4px solid; }
@@ -107,9 +108,28 @@ dd { margin: 0; font-weight: 700; }
   .panel > .tools { flex-wrap: nowrap; }
 }
 
-/* A small map has no room for the card, so it stays in the panel. */
-@media (max-width: 1150px) or (max-height: 560px) {
-  .town-card { position: static; width: auto; }
+/* The card has the corner that's left of Galemouth's name and under Quill's minutes, which is about
+   a third of the map each way. town_card.tests tries each side of the sizes below. */
+@media (min-width: 1151px) and (min-height: 561px) and ((max-width: 1439px) or (max-height: 799px)) {
+  .town-card { width: min(272px, 33vw - 202px); gap: 3px; padding: 7px 8px; font-size: 11px; }
+  .town-card h2 { font-size: 14px; line-height: 18px; }
+  .town-card p { font-size: 11px; line-height: 14px; }
+  .town-card ul { gap: 2px; }
+  .town-card :is(li, .legend) { line-height: 13px; }
+}
+
+/* Where that corner is too small, the card is in the panel. */
+@media (max-width: 1279px) or (max-height: 639px) or ((max-width: 1359px) and (max-height: 699px)) {
+  .town-card { position: static; width: auto; background: var(--night); pointer-events: auto; }
+
+  /* A town's card stays in sight at the foot, unless the window is so small that it'd be in the way. */
+  @media (min-width: 1151px) and (min-height: 561px) {
+    .town-card:has(h2) { position: sticky; bottom: -10px; z-index: 5; }
+  }
+
+  @media (min-width: 1200px) and (min-height: 561px) {
+    .town-card small { display: inline-block; margin-left: 4px; }
+  }
 }
 
 @media (max-width: 720px) and (orientation: portrait) {

@@ -93,7 +93,7 @@ fn covers_a_town(tab: BrowserTab) -> Bool {
 // random.
 fn windows() -> List<(Int, Int)> {
   var sizes: List<(Int, Int)> = [(390, 800), (844, 390), (1151, 561), (1200, 561), (2560, 1440)]
-  for (width, height) in [(1280, 700), (1340, 640), (1440, 800)] {
+  for (width, height) in [(1280, 700), (1360, 640), (1440, 800)] {
     sizes += [(width, height), (width - 1, height), (width, height - 1), (width, 1200)]
     sizes.push((392 + height * 146 / 98, height))
   }
