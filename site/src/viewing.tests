@@ -1,5 +1,7 @@
 // Helpers for the tests that look at the map. Places are in kilometers.
-import test_tabs { BrowserTab, TestColor, css, open_blank_tab, wait }
+import shading { Vec2 }
+import test_tabs { BoundingBox, BrowserTab, TestColor, css, open_blank_tab, wait }
+import ./scene/lens { region_middle, region_size }
 
 const frame = 250ms
 
@@ -11,6 +13,31 @@ pub fn open_map() -> BrowserTab {
   tab.visit("/")
   watch(tab, 1s)
   tab
+}
+
+// The map is fitted to this window but isn't drawn, and the clock stands at 07:50.
+pub fn open_paused(width: Int, height: Int, has_touch: Bool = false) -> BrowserTab {
+  tab = open_blank_tab()
+  tab.add_gpu()
+  if has_touch { tab.add_touch_screen() }
+  tab.set_gpu_drawing(false)
+  tab.set_frame_rate(4)
+  tab.visit("/")
+  tab.click("Pause")
+  resize(tab, width, height)
+  tab
+}
+
+pub fn resize(tab: BrowserTab, width: Int, height: Int) {
+  tab.resize(width, height)
+  wait(2 * frame)
+}
+
+// Where a place is, in pixels, on a map that hasn't been moved or zoomed.
+pub fn fitted(map: BoundingBox, at: Vec2) -> (F64, F64) {
+  kilometer = min(map.width / F64(region_size.x), map.height / F64(region_size.y))
+  offset = at - region_middle
+  (map.width / 2.0 + F64(offset.x) * kilometer, map.height / 2.0 + F64(offset.y) * kilometer)
 }
 
 // A test's GPU is slow, so only the last frame is drawn.

@@ -1,9 +1,10 @@
 import random
 import shading { vec2 }
-import test_tabs { BoundingBox, BrowserTab, css, open_blank_tab, open_tab, wait }
+import test_tabs { BoundingBox, BrowserTab, css, open_tab, wait }
 import ../rules/opening
 import ../scene/circuit { station_radius }
-import ../scene/lens { center_of, region_middle, region_size }
+import ../scene/lens { center_of }
+import ../viewing { fitted, open_paused, resize }
 
 with test_tabs
 
@@ -31,30 +32,13 @@ test "with one town pinned, pointing at another gives the trains to take" {
 
 // ## Where the card goes
 
-// The clock stands at 07:50.
-fn open_paused() -> BrowserTab {
-  tab = open_blank_tab()
-  tab.add_gpu()
-  tab.set_gpu_drawing(false)
-  tab.set_frame_rate(4)
-  tab.visit("/")
-  tab.click("Pause")
-  wait(1s)
-  tab
-}
-
-fn resize(tab: BrowserTab, width: Int, height: Int) {
-  tab.resize(width, height)
-  wait(500ms)
-}
-
 fn overlap(a: BoundingBox, b: BoundingBox) -> Bool {
   a.x < b.x + b.width and b.x < a.x + a.width and a.y < b.y + b.height and b.y < a.y + a.height
 }
 
 test "the card leaves Galemouth and Quill to be read, and needs no scrolling itself" {
   set_time_limit(12m)
-  tab = open_paused()
+  tab = open_paused(1280, 720)
   for (width, height) in [(1280, 720), (1366, 768), (1366, 650), (1280, 600)] {
     resize(tab, width, height)
     tab.hover("Averne")
@@ -70,16 +54,11 @@ test "the card leaves Galemouth and Quill to be read, and needs no scrolling its
 
 // The squares around the opening stations' outermost rings.
 fn stations(map: BoundingBox) -> List<BoundingBox> {
-  kilometer = min(map.width / F64(region_size.x), map.height / F64(region_size.y))
   Town.all.map(town => {
-    radius = station_radius(opening.lines(), town)
-    corner = center_of(town) - region_middle - vec2(radius, radius)
-    BoundingBox {
-      x: map.width / 2.0 + F64(corner.x) * kilometer,
-      y: map.height / 2.0 + F64(corner.y) * kilometer,
-      width: 2.0 * F64(radius) * kilometer,
-      height: 2.0 * F64(radius) * kilometer,
-    }
+    (center, radius) = (center_of(town), station_radius(opening.lines(), town))
+    ((x, y), (right, bottom)) =
+      (fitted(map, center - vec2(radius, radius)), fitted(map, center + vec2(radius, radius)))
+    BoundingBox { x, y, width: right - x, height: bottom - y }
   })
 }
 
@@ -104,7 +83,7 @@ fn windows() -> List<(Int, Int)> {
 
 test "in any window, the card covers no station, name or minutes" {
   set_time_limit(12m)
-  tab = open_paused()
+  tab = open_paused(1280, 720)
   for (width, height) in windows() {
     resize(tab, width, height)
     for town in Town.all.filter(town => town.rank != :village) {
