@@ -20,7 +20,8 @@ main { position: fixed; inset: 0; display: grid; grid-template: minmax(0, 1fr) /
 .town:focus-visible { outline: 2px solid white; }
 .town.origin { text-decoration: underline #fff0a8 2px; text-underline-offset: 3px; }
 .town.above b { top: auto; bottom: 100%; }
-.town b { position: absolute; top: 100%; left: 50%; translate: -50% 0; padding: 0 4px; border-radius: 6px; background: #0c121cb0; font-size: 0.9em; letter-spacing: 0; text-transform: none; color: #fff0a8; }
+/* A town's minutes may lie over another's name or station, which must still get the pointer. */
+.town b { pointer-events: none; position: absolute; top: 100%; left: 50%; translate: -50% 0; padding: 0 4px; border-radius: 6px; background: #0c121cb0; font-size: 0.9em; letter-spacing: 0; text-transform: none; color: #fff0a8; }
 .grip { position: absolute; inset: 0; touch-action: none; }
 .grip:not(.active) { pointer-events: none; }
 .rank-junction { font-size: 13px; color: var(--ink); }
