@@ -1,6 +1,10 @@
+import json
 import random
 import shading { Vec2 }
-import test_tabs { BrowserTab, css, open_tab }
+import test_tabs { BrowserTab, css, open_blank_tab }
+import ../rules/network { Network }
+import ../rules/opening
+import ../scene/circuit { ring_radius }
 import ../scene/lens { center_of, region_middle, region_size }
 import ../viewing { open_map }
 
@@ -25,8 +29,10 @@ test "the arrow keys bring the far corners into view, close up" {
 
 // With no GPU, steps are much quicker, and the region is fitted to 960 by 600 pixels. It's dragged
 // down, from under the notice that says so.
-fn open_without_gpu() -> BrowserTab {
-  tab = open_tab("/")
+fn open_without_gpu(lines: Network = opening.lines()) -> BrowserTab {
+  tab = open_blank_tab()
+  tab.store(:local, "lines", json.encode(lines))
+  tab.visit("/")
   tab.resize(1300, 900)
   tab.point_at(css("canvas"), 20.0, 400.0)
   tab.pointer_down()
@@ -135,5 +141,37 @@ test "a stroke that stays by a name keeps its town, and a click or a key then ta
     drag_from_name(tab, hand, :galemouth, [(box.x + box.width - 8.0, box.y + 8.0)])
     tab.press_in(name(:galemouth), "enter")
     expect tab.count(css(".sketch circle")) == 0
+  }
+}
+
+// ## Which town a spot picks
+
+// The point on one of Averne's rings that faces Juniper.
+fn toward_juniper(ring: Int) -> Vec2 {
+  heading = (center_of(:juniper) - center_of(:averne)).normalize_or_zero()
+  center_of(:averne) + heading * ring_radius(ring)
+}
+
+test "a stroke that starts on a station's outer ring starts at that town" {
+  set_time_limit(12m)
+  tab = open_without_gpu()
+  tab.click("Draw a line")
+  point_at(tab, toward_juniper(3))
+  tab.pointer_down()
+  for town in [Town.juniper, :eskby] { point_at(tab, center_of(town)) }
+  tab.pointer_up()
+  expect stops_drawn(tab) == "Averne – Juniper – Eskby"
+}
+
+test "pointing at any of a station's ten rings picks its town" {
+  set_time_limit(12m)
+  var lines = Network()
+  for town in [Town.juniper, :hollin, :ivel, :kestle, :quill] { lines.add([:averne, town], 0) }
+  for _ in 0..5 { lines.add([:averne, :corvale], 0) }
+  tab = open_without_gpu(lines: lines)
+  expect tab.count(css(".dials .dial")) == 10
+  for ring in 0..10 {
+    point_at(tab, toward_juniper(ring))
+    expect (ring, tab.texts(css(".town-card h2"))) == (ring, ["Averne"])
   }
 }
