@@ -40,6 +40,10 @@ pub fn fitted(map: BoundingBox, at: Vec2) -> (F64, F64) {
   (map.width / 2.0 + F64(offset.x) * kilometer, map.height / 2.0 + F64(offset.y) * kilometer)
 }
 
+pub fn holds(box: BoundingBox, x: F64, y: F64, slack: F64 = 0.0) -> Bool {
+  -slack <= x - box.x <= box.width + slack and -slack <= y - box.y <= box.height + slack
+}
+
 // A test's GPU is slow, so only the last frame is drawn.
 pub fn watch(tab: BrowserTab, time: Duration) {
   tab.set_gpu_drawing(false)

@@ -1,7 +1,7 @@
 import shading { vec2 }
-import test_tabs { BoundingBox, BrowserTab, css }
+import test_tabs { BrowserTab, css }
 import ../rules/opening
-import ../viewing { fitted, open_paused }
+import ../viewing { fitted, holds, open_paused }
 
 with test_tabs
 
@@ -28,17 +28,13 @@ test "on a phone, a tap on Averne's name isn't lost to Hollin's minutes" {
   expect stops_drawn(tab) == "Marrow – Averne"
 }
 
-fn holds(box: BoundingBox, x: F64, y: F64) -> Bool {
-  box.x - 1.0 <= x <= box.x + box.width + 1.0 and box.y - 1.0 <= y <= box.y + box.height + 1.0
-}
-
 // Points across a town's name and around its station, less those that are on another town's name.
 fn spots(tab: BrowserTab, town: Town) -> List<(F64, F64)> {
   (map, names) = (tab.bounding_box(css("canvas")), tab.bounding_boxes(css(".town")))
   (own, radius) = (names[Int(town)], station_radius(opening.lines(), town))
   on_name = [0.2, 0.5, 0.8].map(part => (own.x + own.width * part, own.y + own.height * part))
   on_station = [-1, 0, 1].map(side => fitted(map, center_of(town) + vec2(0, F32(side) * radius)))
-  (on_name + on_station).filter(((x, y)) => not names.any(box => box != own and holds(box, x, y)))
+  (on_name + on_station).filter(((x, y)) => not names.any(box => box != own and holds(box, x, y, slack: 1.0)))
 }
 
 test "whatever minutes are showing, a tap on a name or a station picks its town" {

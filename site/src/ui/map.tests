@@ -1,12 +1,13 @@
 import json
 import random
-import shading { Vec2 }
-import test_tabs { BrowserTab, css, open_blank_tab }
+import shading { Vec2, direction }
+import test_tabs { BoundingBox, BrowserTab, css, open_blank_tab }
 import ../rules/network { Network }
 import ../rules/opening
-import ../scene/circuit { ring_radius }
+import ../rules/samples
+import ../scene/circuit { ring_radius, station_radius }
 import ../scene/lens { center_of, region_middle, region_size }
-import ../viewing { open_map }
+import ../viewing { holds, open_map }
 
 with test_tabs
 
@@ -49,7 +50,7 @@ fn pixel_at(at: Vec2) -> (F64, F64) {
 
 fn point_at(tab: BrowserTab, at: Vec2) {
   (x, y) = pixel_at(at)
-  tab.point_at(css("canvas"), x, y)
+  tab.point_at(css(".map"), x, y)
 }
 
 fn name(town: Town) -> Text { css("[aria-label={town.title}]") }
@@ -173,5 +174,53 @@ test "pointing at any of a station's ten rings picks its town" {
   for ring in 0..10 {
     point_at(tab, toward_juniper(ring))
     expect (ring, tab.texts(css(".town-card h2"))) == (ring, ["Averne"])
+  }
+}
+
+// The town whose name is at a spot, if any, or else the nearest one whose rings are around it.
+fn rightful_town(lines: Network, names: [BoundingBox], at: Vec2) -> Town? {
+  (x, y) = pixel_at(at)
+  named = Town.all.last_where(town => holds(names[Int(town)], x, y))
+  if named is not none { return named }
+  Town.all
+    .filter(town => (center_of(town) - at).length() <= station_radius(lines, town))
+    .min_by(town => (center_of(town) - at).length())
+}
+
+test "on any network, pointing, a click and the start of a stroke all pick the rightful town" {
+  set_time_limit(12m)
+  lines = each(opening.lines(), samples.random_network(:full, 1), samples.random_network(:dense, 2))
+  tab = open_without_gpu(lines: lines)
+  var rng = random.new(4)
+  names = tab.bounding_boxes(css(".town"))
+  for near in Town.all[..12] {
+    for reach in [station_radius(lines, near), 6.5, F32(rng.float()) * 11] {
+      at = center_of(near) + direction(F32(rng.float()) * 6.28) * (reach - 0.01)
+      point_at(tab, at)
+      pointed = tab.texts(css(".town-card h2"))
+      if rightful_town(lines, names, at) is some(town) { expect pointed == [town.title] }
+
+      tab.click("Draw a line")
+      point_at(tab, at)
+      tab.pointer_down()
+      tab.pointer_up()
+      [title] = pointed else {
+        expect tab.count(css(".sketch circle")) == 0
+        tab.click("Cancel")
+        continue
+      }
+
+      expect stops_drawn(tab) == title
+
+      // That's taken back, and a stroke starts from the same spot.
+      tab.pointer_down()
+      tab.pointer_up()
+      expect tab.count(css(".sketch circle")) == 0
+      tab.pointer_down()
+      point_at(tab, at + (at - center_of(near)).normalize_or_zero() * 3)
+      tab.pointer_up()
+      expect stops_drawn(tab).starts_with(title)
+      tab.click("Cancel")
+    }
   }
 }
