@@ -11,9 +11,10 @@ A made-up region at dusk, drawn by WebGPU. Its trains repeat every hour or half 
   - The message says so if the line then needs more trains or fewer. If a minute that it may not take would be quicker than where it ends up, the message names the quickest, and the trains that the network would need there. Ties are broken in the same way, from where the hand was before the shift.
 - **Make a line half-hourly,** or hourly again, on its card. The card also says how many trains the line needs and how long they stand at each end, and has tabs for its counts and its timetable.
 - **Press Best shift on several lines,** and each waits its turn. It's worked out on the timetable and the trains as the earlier ones left them, and has its own message and its own step for Undo. Pressing it again for a line that's unfinished adds nothing. Any other change of timetable, even from another tab, drops all that's unfinished, and you're told once.
-- **Draw a line** by clicking towns or dragging through them, starting on a station or its name, or close one. There's room for ten lines, of up to twelve stops each.
+- **Draw a line** by clicking towns or dragging through them, or close one. There's room for ten lines, of up to twelve stops each. A stroke starts at whichever town a click on that spot would pick. After that it only picks up those whose centers it comes close to, so a name only counts where it begins.
 - **Undo and Redo** take a drag or a held key as one step. **Start over** brings back the opening lines, and can be undone too.
 - **Point at a town** for contours of how far you can get from it, leaving now, and for its worst changes. Click to pin it, and point at another for the trains to take.
+  - Pointing, a click or a tap picks a town on its name, or within its station's outermost ring unless that's on another town's name. Where two stations overlap, the nearer center wins, and a spot just outside them picks the nearest. The minutes that are showing make no difference.
   - The town's card has the map's bottom left corner. Until you move or zoom the map, it covers no station, name or minutes of the opening lines. In a window that has no room for it there, it's in the panel.
 - **Drag and zoom** the map to watch people change, and slow the clock or hurry it. When the map has the focus, the arrow keys move it, and + and - zoom.
 

@@ -18,6 +18,7 @@ var screen: HTMLCanvasElement? = none
 var has_gpu: Bool? = none
 var gpus_found = 0
 var pointers = gestures.Pointers()
+var pressed_town: Town? = none
 
 // A browser may take its GPU away, as after a long sleep, and then have none for a while.
 task find_gpu {
@@ -67,11 +68,19 @@ task play {
 
 fn town_under(x: F64, y: F64) -> Town? { pointing.town_near(viewport.to_map(x, y)) }
 
-fn move_pointer(event: PointerEvent, pressed_name: Town? = none) {
+// If the press becomes a stroke, that starts at the town that a click would have picked. A second
+// finger makes it a pinch instead.
+fn press_pointer(event: PointerEvent, town: Town?) {
+  if event.button != 0 { return }
+  @pointers.press(event)
+  @pressed_town = if @pointers.count() == 1 { town } else { none }
+}
+
+fn move_pointer(event: PointerEvent) {
   pointing.hover(town_under(event.x, event.y))
   motion = @pointers.move(event) else return
   if drawing.is_drawing and motion.pointer_count == 1 {
-    if pressed_name is some(town) { drawing.extend_to(town) }
+    if @pressed_town is some(town) { drawing.extend_to(town) }
     draw_along(motion)
   } else {
     viewport.follow(motion)
@@ -113,8 +122,8 @@ view Grip(town: Town) {
     class="grip"
     role="presentation"
     class.active={drawing.is_drawing}
-    on.pointerdown={if event.button == 0 { @pointers.press(on_canvas(event)) }}
-    on.pointermove={if @pointers.count() > 0 { move_pointer(on_canvas(event), pressed_name: town) }}
+    on.pointerdown={press_pointer(on_canvas(event), town)}
+    on.pointermove={if @pointers.count() > 0 { move_pointer(on_canvas(event)) }}
     on.pointerup={@was_tap = @pointers.lift(on_canvas(event))}
     on.pointercancel={@pointers.cancel(event)}
     on.click={if not @was_tap { event.stop_propagation() }}
@@ -129,7 +138,7 @@ pub view RegionMap() {
       aria-label="A map of the region's railway, with its trains and its crowds"
       on.mount={@screen = element}
       on.keydown={press_key(event)}
-      on.pointerdown={if event.button == 0 { @pointers.press(event) }}
+      on.pointerdown={press_pointer(event, town_under(event.x, event.y))}
       on.pointermove={move_pointer(event)}
       on.pointerleave={pointing.hover(none)}
       on.pointerup={if @pointers.lift(event) { choose(town_under(event.x, event.y)) }}

@@ -189,7 +189,11 @@ fn rightful_town(lines: Network, names: [BoundingBox], at: Vec2) -> Town? {
 
 test "on any network, pointing, a click and the start of a stroke all pick the rightful town" {
   set_time_limit(12m)
-  lines = each(opening.lines(), samples.random_network(:full, 1), samples.random_network(:dense, 2))
+  var lines =
+    each(opening.lines(), samples.random_network(:full, 1), samples.random_network(:dense, 2))
+
+  // This leaves room to draw another.
+  lines.remove(:silver)
   tab = open_without_gpu(lines: lines)
   var rng = random.new(4)
   names = tab.bounding_boxes(css(".town"))

@@ -4,6 +4,7 @@ import ../rules/advice { journey_minutes }
 import ../rules/planner { Planner }
 import ../rules/region { Town }
 import ../rules/timetable
+import ../scene/circuit { station_radius }
 import ../scene/lens { center_of, distance_to_segment }
 import ./clock
 import ./editor
@@ -25,8 +26,14 @@ fn minutes_from(planner: Planner, from: Town, time: Int) -> List<Int?> {
   Town.all.map(to => if to == from { some(0) } else { journey_minutes(planner, from, to, time) })
 }
 
+// A spot picks the station that it's in, or the one with the nearer center if it's in two. Outside
+// them all it picks the nearest ring, if it's just off that or within 7 kilometers of the center.
 pub fn town_near(at: Vec2) -> Town? {
-  Town.all.first_where(town => (center_of(town) - at).length() < 7)
+  (town, _, _) = try Town.all
+    .map(town => (town, (center_of(town) - at).length(), station_radius(editor.lines, town)))
+    .filter(((_, distance, radius)) => distance < max(7, radius + 0.5))
+    .min_by(((_, distance, radius)) => (max(distance - radius, 0), distance))
+  town
 }
 
 // The towns that a stroke goes through, in order. It has to come closer than a click does, so that
