@@ -34,7 +34,9 @@ fn spots(tab: BrowserTab, town: Town) -> List<(F64, F64)> {
   (own, radius) = (names[Int(town)], station_radius(opening.lines(), town))
   on_name = [0.2, 0.5, 0.8].map(part => (own.x + own.width * part, own.y + own.height * part))
   on_station = [-1, 0, 1].map(side => fitted(map, center_of(town) + vec2(0, F32(side) * radius)))
-  (on_name + on_station).filter(((x, y)) => not names.any(box => box != own and holds(box, x, y, slack: 1.0)))
+  (on_name + on_station).filter(
+    ((x, y)) => not names.any(box => box != own and holds(box, x, y, slack: 1.0))
+  )
 }
 
 test "whatever minutes are showing, a tap on a name or a station picks its town" {
