@@ -32,7 +32,7 @@ The average journey starts at 90.9 minutes, with 25 of the fleet's 30 trains. Sh
   - They can get off at any stop that it has yet to reach, even the one where they got on, or an earlier one.
   - If it has slid past their stop, they're set down there in the next minute, unless staying aboard is as quick. Their stop is where their latest plan had them leave the train, even if the clock hasn't moved since they made it, and they're set down at no other passed stop. From there they take the best way, even if it's the train behind.
   - Getting off takes the usual walk and adds one to Off. Nobody gets off in these ways while the clock is paused.
-  - If their line has closed, or their train now has yet to start, they're put back at their last stop. That's where their train last called, unless it has slid since. A slide forward takes it on to a later stop that the train has come to, and a slide back leaves it as it was.
+  - If their line has closed, or their train now has yet to start, they're put back at their last stop. That's where their train last called, unless it has slid since. A slide never takes it back to an earlier stop, and only takes it on to one that the train has come to.
   - Once a train that slid arrives at a stop, that's the last stop of everyone who stays aboard. So is a stop that it slid to and is standing at, once the clock moves on.
 - Switching between hourly and half-hourly is a change of timetable too. The trains at the hand's minute, and their mirror images, keep their riders and counts. The added ones appear empty, wherever the timetable has them, and on switching back they go as a closed line's do. Undo brings them back empty.
 - A train moves just as far as its dial's hand does, so Undo takes it back to its own time, however long the drag was, and Start over unwinds every turn. Any other hand that jumps to a minute goes the short way round, or forward if it's just half a turn.
@@ -46,7 +46,7 @@ The average journey starts at 90.9 minutes, with 25 of the fleet's 30 trains. Sh
 ## Its rules
 They're in site/src/rules, in whole minutes. The claims are stated in the terms of three files: journey.stet says what a journey is, schedule.stet what trains the lines should run, and plans.stet what it is to follow a plan.
 
-The proofs cover the rules, and not the page around them. The controls, saving, what the page hands to the rules, and all that it shows are only tested. Nor do the proofs show that nothing panics, or how long anything takes. Overflows, a line's limit on stops, and that the clock never runs backward are checked at run time, wherever the compiler can't rule them out. REVIEWS.md lists the known bugs.
+The proofs cover the rules, and not the page around them. The controls, saving, what the page hands to the rules, and all that it shows are only tested. Nor do the proofs show that nothing panics, or how long anything takes. Overflows, a line's limit on stops, and that the clock never runs backward are checked at run time, wherever the compiler can't rule them out. REVIEWS.md says which of the bugs that it lists are still open.
 
 **Each passenger plans the earliest arrival that the timetable allows, including time to change platforms.**
 - Proved (timetable.stet): the timetable has every ride of every line, in both directions, and no others. A train leaves at its dial's minute, and on a half-hourly line another leaves 30 minutes later from the same platforms. Each runs and stands for the times that region.stet gives, and stops at its own line's ring. The way back mirrors the way out. Each walk takes as long as is said above, so no change of line or direction takes under two minutes.
@@ -55,7 +55,7 @@ The proofs cover the rules, and not the page around them. The controls, saving, 
 - Proved (traffic.stet, passengers.stet): unless the timetable changes again, everyone arrives in the very minute that they planned. Nobody skips a walk, or boards a train that they weren't waiting for. Bringing everyone up to date always ends.
 - Proved (traffic.stet): when the timetable changes, everyone keeps their goal and plans again. Someone who has begun a walk finishes it first. Riders stay on their train at that moment, unless it has been withdrawn or now has yet to start.
 - Proved (traffic.stet, exits.stet): after a change of timetable, no rider arrives later than they could by getting off where their train is standing, or has yet to call.
-- Proved (traffic.stet, passengers.stet): a rider is only set down at a stop that their train has passed if their latest plan was to get off there. If they have a way to go, it must also be quicker than staying aboard. That they're always set down there when it is quicker is only tested.
+- Proved (traffic.stet, passengers.stet): a rider is only set down at a stop that their train has passed if their latest plan was to get off there. If they have a way to go, it must also be quicker than staying aboard. It's only tested that they always are set down there when that's quicker, and that the stop which is read from their plan is where they'd really have got off.
 - Proved (traffic.stet): a rider who's put back, because their train has been withdrawn or now has yet to start, is put at the stop where it last called, unless its dial has turned since. The claim leaves out a rider whose goal is that very stop, and that nobody is still aboard there is only tested. So is where riders are put back if the dial has turned since.
 - Proved (plans.stet): whatever happens to the other lines, someone who has set off for a platform can still catch their train, if it leaves when it did and they still have a way to their goal.
 - Proved (scene/world.stet, scene/spots.stet): after each frame, the passengers are using the lines that the map was given, at the minute that it was given. Each is assigned a spot in the town that they're in, on their own train, or in the crowd that's waiting for it.
@@ -89,7 +89,7 @@ The proofs cover the rules, and not the page around them. The controls, saving, 
 - Proved (goals.stet): no goal is met if the score counts over 30 trains, or anyone with no way to go.
 - Only tested: that a depot which sent out a train whenever none was ready would need just as many (fleet.tests), and that each goal is met under its own time.
 
-The generated tests try networks at four scales, up to ten lines of twelve stops among all 25 towns, with none, some or all of them half-hourly. site/src/app.tests opens the page with a GPU, and looks in the picture for the land, tracks, clocks, trains, crowds and contours. That GPU is drawn in software, so the frame rate on a real one hasn't been measured. How plain the gray rays are was judged from pictures.
+The generated tests try networks at four scales, up to ten lines of twelve stops among all 25 towns, with none, some or all of them half-hourly. site/src/app.tests opens the page with a GPU, and looks in the picture for the land, tracks, clocks, trains, crowds and contours. That GPU is drawn in software, so the frame rate on a real one hasn't been measured. How plain the gray rays are was judged from pictures, and that the town's card covers nothing is only tested with Chromium's fonts.
 
 ## The code
 site/src/scene draws the map, starting from world.stet. Once a minute the CPU says which spot each passenger belongs in, and the GPU walks them there. site/src/ui has the page's state and controls.

@@ -1,4 +1,5 @@
 # Reviews
+Of the bugs below, only 2 is still open. The first question for the owner is settled, as is the one about strokes and names, and README.md has both rules.
 
 ## 2027-01-08, at 11dc650
 Three bugs, none of them in Best shift or the fleet.

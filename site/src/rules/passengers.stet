@@ -128,7 +128,7 @@ pub fn strand(town: Town, now: Int) -> Stay { in_town(town, now + 1) }
 // ## Where a rider means to get off
 
 // The leg that a rider's plan has them stay aboard for, if they're at the end of this one.
-pub fn onward_leg(routes: Planner, goal: Town, leg: Leg, time: Int) -> Leg? {
+fn onward_leg(routes: Planner, goal: Town, leg: Leg, time: Int) -> Leg? {
   if leg.hop.to == goal { return none }
   next = try routes.choose(Position { ..leg.end(), time }, goal)?.leg
   if next.train() == leg.train() { next } else { none }
