@@ -787,6 +787,34 @@ test "putting a train off puts riders back at the stop that it has come through 
   expect party.size == 4687 and are_put_at(traffic, party, :brightling)
 }
 
+// Red's 07:01 to Wyndle had left Hollin, and as the 07:23 it's standing at Brightling at 07:51.
+test "a stop that a train slid back to is only its riders' last stop once the clock moves on" {
+  (minute, aboard, town) = each((51, 4227, Town.hollin), (52, 3906, Town.brightling))
+  var traffic = opening_traffic(7, 51)
+  traffic.adopt(traffic.lines.with_shift(:red, 23))
+  expect stop_now(traffic, outward(:red, 7)) == :brightling
+
+  traffic.run_until(7 * 60 + minute)
+  party = all_riders(traffic, outward(:red, 7))
+  traffic.adopt(without(traffic.lines, :red))
+  expect party.size == aboard and are_put_at(traffic, party, town)
+}
+
+test "added trains that have slid put their riders back too, when the line is made hourly" {
+  var traffic = opening_traffic(8, 20, lines: samples.tight_network())
+  traffic.adopt(traffic.lines.with_shift(:red, 27))
+  traffic.run_until(8 * 60 + 30)
+
+  // These are the 07:57 and the 06:57 to Wyndle, and the 07:03 to Saltings.
+  parties = [outward(:red, 7), outward(:red, 6), back(:red, 7)].map(
+    train => all_riders(traffic, added(train))
+  )
+  traffic.adopt(traffic.lines.with_frequency(:red, :hourly))
+  for i, (aboard, town) in [(2294, Town.brightling), (799, :eskby), (350, :hollin)] {
+    expect parties[i].size == aboard and are_put_at(traffic, parties[i], town)
+  }
+}
+
 // ## Switching between hourly and half-hourly
 
 fn added(train: Train) -> Train {

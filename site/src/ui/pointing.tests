@@ -15,3 +15,18 @@ test "a pinned town keeps showing the time to the others, as the dials turn" wit
   tab.hover("Scramble")
   expect tab.count(css(".town b")) == 0
 }
+
+test "Escape lets a pinned town go, as well as giving up a drawing" with test_tabs {
+  tab = open_tab("/")
+  tab.click("Averne")
+  expect tab.count(css(".town b")) == 24
+  tab.click("Draw a line")
+  tab.click(css("[aria-label=Quill]"))
+  expect tab.texts(css(".drawing-bar p")) == ["Quill"]
+
+  tab.press("escape")
+  tab.hover("Scramble")
+  tab.focus("Scramble")
+  expect tab.count(css(".drawing-bar")) == 0 and tab.count(css(".dials .dial")) == 7
+  expect tab.count(css(".town b")) == 0
+}

@@ -97,6 +97,21 @@ test "the goals come one after the other, and neither is met with too many train
   expect tab.count(css(".stranded")) == 1 and tab.count(css(".on-par, .too-many")) == 0
 }
 
+test "with every line closed, there are no figures and no way to go" {
+  set_time_limit(12m)
+  tab = open_tab("/")
+  for _ in 0..7 { tab.click("Close line") }
+  wait(1s)
+  expect tab.texts(css(".score dd")) == ["– min", "– min", "–%"]
+  expect tab.texts(css(".score p"))
+    == ["0 of 30 trains", "100,000 passengers have no way to get there."]
+
+  tab.click("Averne")
+  tab.hover("Eskby")
+  expect tab.texts(css(".town-card h2")) == ["Averne to Eskby"]
+  expect tab.is_visible("No trains go that way. Draw a line!") and tab.count(css(".town b")) == 0
+}
+
 test "lines that were saved before they had a frequency open as they were, all hourly" {
   set_time_limit(12m)
   tab = open_tab("/")
