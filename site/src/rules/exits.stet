@@ -26,26 +26,26 @@ pub spec fn are_best(routes: Planner, now: Int, known: Exits) -> Bool {
   every key, best in known { is_best(routes, key.0, key.1, now, best) }
 }
 
-// The leg at whose end a rider should next choose, if they were heading for the end of `own`.
-pub fn pick(routes: Planner, edit known: Exits, goal: Town, own: Leg, now: Int) -> Leg {
-  proved require routes.hops.has(own.hop) and are_best(routes, now, known)
+// The leg at whose end a rider should next choose, if they were heading for the end of `current`.
+pub fn pick(routes: Planner, edit known: Exits, goal: Town, current: Leg, now: Int) -> Leg {
+  proved require routes.hops.has(current.hop) and are_best(routes, now, known)
   claim routes.hops.has(result.hop) and are_best(routes, now, known)
-  claim picks_stop(routes, goal, own, now, result)
+  claim picks_stop(routes, goal, current, now, result)
   claim no_stop_is_quicker(
     routes,
     goal,
-    own.train(),
+    current.train(),
     now,
     arrival_from_stop(routes, goal, result, now),
   )
 
-  key = (own.train(), goal)
-  if not known.has(key) { known[key] = best_exit(routes, own.train(), goal, now) }
-  best = known[key] else return own
-  if best.leg == own { return own }
-  arrives = arrival_by(routes, goal, own, now) else return best.leg
-  is_passed = not is_open(routes, own, now)
-  if best.arrives < arrives or (is_passed and best.arrives == arrives) { best.leg } else { own }
+  key = (current.train(), goal)
+  if not known.has(key) { known[key] = best_exit(routes, current.train(), goal, now) }
+  best = known[key] else return current
+  if best.leg == current { return current }
+  arrives = arrival_by(routes, goal, current, now) else return best.leg
+  is_passed = not is_open(routes, current, now)
+  if best.arrives < arrives or (is_passed and best.arrives == arrives) { best.leg } else { current }
 }
 
 // Of stops that are as good, it gives the first, where riders can still choose to stay aboard.

@@ -8,9 +8,8 @@ part proofs/ledger
 pub data Wait { leg: Leg, from: Position }
 
 // A rider next chooses at the end of their leg, which may be some stops ahead of a train that slid
-// back. `last_stop` is as of their last choice or slide, so ask `passengers.last_stop_now` where
-// they'd be put back.
-pub type Place = in_town(Town) | waiting(Wait) | riding(leg: Leg, last_stop: Town)
+// back. last_stops.stet says what their `fallback` is for.
+pub type Place = in_town(Town) | waiting(Wait) | riding(leg: Leg, fallback: Town)
 
 pub fn Place.train(self) -> Train? {
   claim match self {
@@ -83,10 +82,10 @@ pub spec fn is_renumbered(before: Train, after: Train, hours: Map<Service, Int>)
 }
 
 pub spec fn stays_put(before: Place, after: Place, hours: Map<Service, Int>) -> Bool {
-  :riding(leg, last_stop) = before else return after == before
-  after is :riding(other, stop)
+  :riding(leg, fallback) = before else return after == before
+  after is :riding(other, other_fallback)
     and other.hop == leg.hop
-    and stop == last_stop
+    and other_fallback == fallback
     and is_renumbered(leg.train(), other.train(), hours)
 }
 

@@ -1,16 +1,17 @@
 // What one passenger does next, as time passes or when the timetable changes.
 import ./exits { Exits, are_best }
 import ./journey { arrival }
+import ./last_stops { move_fallback }
 import ./ledger { Place, Wait }
 import ./network { Minute }
 import ./planner { Planner }
 import ./plans {
-  follows_plan, is_carried_to, is_one_move, last_stop_on, misses_no_stop, rides_again,
-  planned_arrival, plans_after_walk, plans_from, slides_with_train,
+  follows_plan, is_carried_to, is_one_move, misses_no_stop, rides_again, planned_arrival,
+  plans_after_walk, plans_from, slides_with_train,
 }
 import ./region { Town }
 import ./schedule { is_under_way, is_yet_to_leave }
-import ./timetable { Hop, Leg, Position, Train, entrance_minutes, walking_minutes }
+import ./timetable { Hop, Leg, Position, entrance_minutes, walking_minutes }
 
 // The journey that a passenger is on, or will make next. They're ready to leave at `sets_out`.
 pub data Trip { origin: Town, goal: Town, sets_out: Int } where origin != goal
@@ -69,7 +70,7 @@ pub fn move_on(routes: Planner, passenger: Size, edit trip: Trip, place: Place, 
     :in_town(town) => set_out(routes, passenger, trip.goal, Position { town, time })
     :waiting(wait) => ride(wait.leg)
     :riding(leg, _) if leg.hop.to == trip.goal => finish(passenger, edit trip, time)
-    :riding(leg, last_stop) => reach_stop(routes, trip.goal, leg, last_stop, time)
+    :riding(leg, fallback) => reach_stop(routes, trip.goal, leg, fallback, time)
   }
 }
 
@@ -93,10 +94,10 @@ fn set_out(routes: Planner, passenger: Size, goal: Town, at: Position) -> Stay {
   in_town(at.town, leaves_town)
 }
 
-fn reach_stop(routes: Planner, goal: Town, leg: Leg, last_stop: Town, time: Int) -> Stay {
+fn reach_stop(routes: Planner, goal: Town, leg: Leg, fallback: Town, time: Int) -> Stay {
   proved require leg.hop.to != goal
-    and follows_plan(routes, goal, :riding(leg, last_stop), time, time)
-  claim keeps_plan(routes, goal, :riding(leg, last_stop), time, result)
+    and follows_plan(routes, goal, :riding(leg, fallback), time, time)
+  claim keeps_plan(routes, goal, :riding(leg, fallback), time, result)
   claim result.until > time or (result.until == time and result.place is :waiting(_))
 
   proof planner.waiting_opens_no_way(routes, leg.hop.to, leg.hop.to_platform, goal, time, time + 1)
@@ -184,8 +185,8 @@ fn choose_again(routes: Planner, goal: Town, at: Position, now: Int) -> Stay {
   wait_for(leg, at)
 }
 
-// A shift slides a train along its line with its riders. If the train now has yet to start, they're
-// put back at their last stop.
+// A shift slides a train along its line with its riders, and their last stop becomes their
+// fallback. If the train now has yet to start, they're put back there.
 pub fn move_with_train(
   routes: Planner,
   edit known: Exits,
@@ -231,45 +232,17 @@ pub fn ride_again(
   routes: Planner,
   edit known: Exits,
   goal: Town,
-  own: Leg,
-  last_stop: Town,
+  current: Leg,
+  fallback: Town,
   now: Int,
 ) -> Stay {
-  proved require last_stop != goal and are_best(routes, now, known)
-  proved require routes.hops.has(own.hop)
-    and is_under_way(routes.hops, own.hop.service, own.hour, now)
-  claim rides_again(routes, goal, own, last_stop, now, result.place)
+  proved require fallback != goal and are_best(routes, now, known)
+  proved require routes.hops.has(current.hop)
+    and is_under_way(routes.hops, current.hop.service, current.hour, now)
+  claim rides_again(routes, goal, current, fallback, now, result.place)
   claim is_up_to_date(routes, goal, result, now) and are_best(routes, now, known)
 
-  leg = exits.pick(routes, edit known, goal, own, now)
-  place = Place.riding(leg, move_last_stop(routes, goal, leg, last_stop, now))
+  leg = exits.pick(routes, edit known, goal, current, now)
+  place = Place.riding(leg, move_fallback(routes, goal, leg, fallback, now))
   Stay { place, until: max(leg.arrives(), now + 1) }
-}
-
-fn move_last_stop(routes: Planner, goal: Town, leg: Leg, last_stop: Town, now: Int) -> Town {
-  claim result == last_stop_on(routes.hops, goal, leg, last_stop, now)
-
-  if leg.hop.from == last_stop { return last_stop }
-  reached = if leg.departs() <= now { leg } else { leg.train().leg_at(routes.hops, now) else leg }
-  is_behind = routes.leaves_after(leg.train(), last_stop, reached.departs())
-  if is_behind or reached.hop.from == goal { last_stop } else { reached.hop.from }
-}
-
-// Where a rider would be put back. That's where their train last called, whether or not they chose
-// there. If it has slid since, it's the last stop that was noted for them then.
-pub fn last_stop_now(
-  hops: [Hop],
-  goal: Town,
-  train: Train,
-  noted: Town,
-  slid_at: Int?,
-  now: Int,
-) -> Town {
-  proved require noted != goal
-  claim result != goal
-
-  if slid_at is some(time) and time >= now { return noted }
-  leg = train.leg_at(hops, now) else return noted
-  has_slid = slid_at is some(time) and time >= leg.departs()
-  if has_slid or leg.hop.from == goal { noted } else { leg.hop.from }
 }

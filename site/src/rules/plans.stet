@@ -1,5 +1,6 @@
 // What it is to follow a plan. The claims about passengers are stated in these terms.
 import ./journey { arrival, departure, starts_with }
+import ./last_stops { fallback_on }
 import ./ledger { Place, Wait }
 import ./network { Network }
 import ./planner { Planner }
@@ -31,7 +32,7 @@ pub spec fn follows_plan(routes: Planner, goal: Town, place: Place, until: Int, 
 
     // A ride ends on time, or in the next minute if the timetable changed with the train at its
     // stop or past it.
-    :riding(leg, last_stop) => last_stop != goal
+    :riding(leg, fallback) => fallback != goal
       and routes.hops.has(leg.hop)
       and is_under_way(routes.hops, leg.hop.service, leg.hour, now)
       and arrival(leg) <= until <= max(arrival(leg), now + 1)
@@ -48,9 +49,9 @@ pub spec fn is_one_move(before: Place, time: Int, after: Place) -> Bool {
   match (before, after) {
     (:in_town(town), :in_town(next)) => next == town
     (:in_town(town), :waiting(wait)) => is_at(wait.from, town, none, time)
-    (:waiting(wait), :riding(leg, last_stop)) => leg == wait.leg and last_stop == leg.hop.from
-    (:riding(leg, _), :riding(next, last_stop)) => next.train() == leg.train()
-      and next.hop.from == leg.hop.to == last_stop
+    (:waiting(wait), :riding(leg, fallback)) => leg == wait.leg and fallback == leg.hop.from
+    (:riding(leg, _), :riding(next, fallback)) => next.train() == leg.train()
+      and next.hop.from == leg.hop.to == fallback
       and time <= departure(next)
     (:riding(leg, _), :waiting(wait)) =>
       wait.leg.train() != leg.train() and is_at(wait.from, leg.hop.to, leg.hop.to_platform, time)
@@ -166,38 +167,23 @@ pub spec fn misses_no_stop(
   no_stop_is_quicker(routes, goal, train, now, planned_arrival(routes, goal, place, until))
 }
 
-// Whether a rider who was heading for the end of `own` now plans well. They only head for another
-// stop if they can get off there, and it's quicker. But if their train has gone past their own,
-// they stay aboard unless being set down there is quicker.
-pub spec fn picks_stop(routes: Planner, goal: Town, own: Leg, now: Int, leg: Leg) -> Bool {
+// Whether a rider who was heading for the end of `current` now plans well. They only head for
+// another stop if they can get off there, and it's quicker. But if their train has gone past that
+// end, they stay aboard unless being set down there is quicker.
+pub spec fn picks_stop(routes: Planner, goal: Town, current: Leg, now: Int, picked: Leg) -> Bool {
   (before, after) =
-    (arrival_from_stop(routes, goal, own, now), arrival_from_stop(routes, goal, leg, now))
-  is_passed = not can_get_off(routes.hops, own, now)
-  if leg == own {
+    (arrival_from_stop(routes, goal, current, now), arrival_from_stop(routes, goal, picked, now))
+  is_passed = not can_get_off(routes.hops, current, now)
+  if picked == current {
     return if is_passed and before is some(arrives) {
-      no_stop_is_quicker(routes, goal, own.train(), now, arrives + 1)
+      no_stop_is_quicker(routes, goal, current.train(), now, arrives + 1)
     }
   }
 
-  leg.train() == own.train()
-    and can_get_off(routes.hops, leg, now)
+  picked.train() == current.train()
+    and can_get_off(routes.hops, picked, now)
     and after is some(sooner)
     and if before is some(arrives) { sooner < arrives or (is_passed and sooner == arrives) }
-}
-
-// When a rider plans again, their last stop moves on to the start of their leg, or as near to it as
-// their train has come. It never moves back, and nobody is put back at their goal.
-pub spec fn last_stop_on(hops: [Hop], goal: Town, leg: Leg, last_stop: Town, now: Int) -> Town {
-  if leg.hop.from == last_stop { return last_stop }
-  reached = if departure(leg) <= now { leg } else { leg.train().leg_at(hops, now) else leg }
-  is_behind = is_yet_to_leave(hops, leg.train(), last_stop, departure(reached))
-  if is_behind or reached.hop.from == goal { last_stop } else { reached.hop.from }
-}
-
-// Whether a train that's on this leg, or about to begin it, has been at its start in some minute
-// since it last slid.
-pub spec fn has_called_since(leg: Leg, slid_at: Int?, now: Int) -> Bool {
-  if slid_at is some(time) { time < now and time < departure(leg) }
 }
 
 // Whether a rider who was on the `shifted` leg, and meant to get off at `own_stop`, is now heading
@@ -214,18 +200,18 @@ pub spec fn is_carried_to(hops: [Hop], shifted: Leg, own_stop: Town, now: Int, l
       }))
 }
 
-// A rider who was heading for the end of `own` stays on their train, and picks a stop again.
+// A rider who was heading for the end of `current` stays on their train, and picks a stop again.
 pub spec fn rides_again(
   routes: Planner,
   goal: Town,
-  own: Leg,
-  last_stop: Town,
+  current: Leg,
+  fallback: Town,
   now: Int,
   after: Place,
 ) -> Bool {
-  after is :riding(picked, stop)
-    and picks_stop(routes, goal, own, now, picked)
-    and stop == last_stop_on(routes.hops, goal, picked, last_stop, now)
+  after is :riding(picked, moved)
+    and picks_stop(routes, goal, current, now, picked)
+    and moved == fallback_on(routes.hops, goal, picked, fallback, now)
 }
 
 // The same, from wherever their train has carried them. If it has yet to start, they're put back.
@@ -245,9 +231,9 @@ pub spec fn slides_with_train(
         platform = routes.find_platform(last_stop, hop.from_platform)
         plans_from(routes, goal, last_stop, platform, now + 1, after)
       } else {
-        any own: Leg {
-          is_carried_to(routes.hops, Leg { hop, hour: leg.hour }, own_stop, now, own)
-            and rides_again(routes, goal, own, last_stop, now, after)
+        any current: Leg {
+          is_carried_to(routes.hops, Leg { hop, hour: leg.hour }, own_stop, now, current)
+            and rides_again(routes, goal, current, last_stop, now, after)
         }
       }
   }

@@ -1,16 +1,17 @@
 // The passengers, as they go back and forth through the timetable.
 import ./demand { Errand, people_per_errand }
 import ./exits { Exits, are_best }
+import ./last_stops { Slides, has_noted_slides, last_call, last_stop, note_slides }
 import ./ledger { Ledger, Place, Tally, is_renumbered, stays_put }
-import ./network { Line, Livery, Network, hand }
+import ./network { Line, Network }
 import ./passengers {
-  Trip, is_way_back, last_stop_now, move_on, move_with_train, next_time_at, planned_stop,
-  ride_again, strand, wait_again,
+  Trip, is_way_back, move_on, move_with_train, next_time_at, planned_stop, ride_again, strand,
+  wait_again,
 }
 import ./planner { Planner }
 import ./plans {
-  arrives_after_leaving, can_get_off, follows_plan, has_called_since, misses_no_stop,
-  planned_arrival, plans_after_walk, rides_again, slides_with_train,
+  arrives_after_leaving, can_get_off, follows_plan, misses_no_stop, planned_arrival,
+  plans_after_walk, rides_again, slides_with_train,
 }
 import ./region { Town }
 import ./schedule { is_timetable, is_under_way, runs }
@@ -19,7 +20,7 @@ import ./timetable { Hop, Leg, Service, Train }
 part proofs/traffic
 
 // `due` has the time at which each passenger next does something. Everything that was due by `now`
-// has happened. `slid_at` has the time when each dial last turned, for those that have.
+// has happened.
 pub type Traffic {
   pub readonly lines: Network,
   routes: Planner,
@@ -27,7 +28,7 @@ pub type Traffic {
   trips: List<Trip>,
   pub readonly now: Int,
   due: List<Int>,
-  slid_at: Map<Livery, Int> = Map(),
+  slides: Slides = Map(),
 }
   // Everyone follows a plan that's made by the present lines' timetable, and nobody is overdue.
   claim is_timetable(@lines.lines, @routes.hops)
@@ -45,7 +46,7 @@ spec fn Traffic.planned(self, passenger: Int) -> Int? {
 
 // Everyone begins at home, and sets out within three hours.
 pub fn Traffic.new(lines: Network, errands: [Errand], now: Int) -> Traffic {
-  claim result.lines == lines and result.now == now and result.slid_at.is_empty()
+  claim result.lines == lines and result.now == now and result.slides.is_empty()
   claim result.trips.size == errands.size * people_per_errand
   claim every i, trip in result.trips {
     errand = errands[i / people_per_errand]
@@ -96,7 +97,7 @@ spec fn has_grown(before: Tally, after: Tally) -> Bool {
 pub fn Traffic.run_until(edit self, time: Int) {
   require time >= @now
   claim @now == time and @lines == old @lines and @due.size == old @due.size
-  claim @slid_at == old @slid_at
+  claim @slides == old @slides
   claim terminates
 
   // Everyone arrives in the very minute that they planned, and until then that plan doesn't change.
@@ -231,42 +232,6 @@ spec fn Traffic.is_own_stop(self, passenger: Int, town: Town) -> Bool {
   }
 }
 
-// Where a rider would be put back.
-spec fn Traffic.last_stop(self, passenger: Int) -> Town? {
-  require 0 <= passenger < @due.size
-
-  :riding(leg, noted) = @ledger.places[passenger] else return none
-  slid_at = @slid_at.get(leg.hop.service.livery)
-  last_stop_now(@routes.hops, @trips[passenger].goal, leg.train(), noted, slid_at, @now)
-}
-
-// The stop where a rider's train last called, unless it has slid since.
-spec fn Traffic.last_call(self, passenger: Int) -> Town? {
-  require 0 <= passenger < @due.size
-
-  train = try @ledger.places[passenger].train()
-  leg = try train.leg_at(@routes.hops, @now)
-  if has_called_since(leg, @slid_at.get(train.service.livery), @now) { leg.hop.from } else { none }
-}
-
-spec fn is_turned(livery: Livery, before: Network, after: Network) -> Bool {
-  before.line(livery) is some(line)
-    and after.line(livery) is some(latest)
-    and hand(latest) != hand(line)
-}
-
-fn note_turns(edit slid_at: Map<Livery, Int>, before: Network, after: Network, now: Int) {
-  claim every livery: Livery {
-    slid_at.get(livery)
-      == if is_turned(livery, before, after) { some(now) } else { (old slid_at).get(livery) }
-  }
-
-  for line in before.lines {
-    latest = after.line(line.livery) else continue
-    if (latest.turns, latest.shift) != (line.turns, line.shift) { slid_at[line.livery] = now }
-  }
-}
-
 // What becomes of someone who was in a place, once its train is known by its new hour.
 spec fn plans_again(
   was: Traffic,
@@ -285,19 +250,20 @@ spec fn plans_again(
   match place {
     :in_town(_) => after == place and until == max(trip.sets_out, now + 1)
     :waiting(wait) => plans_after_walk(routes, trip.goal, wait, now, after)
-    :riding(leg, noted) => {
+    :riding(leg, fallback) => {
       is_kept = keeps_running(leg.hop.service, was.lines, lines)
       is_unchanged = place == was.ledger.places[passenger]
         and keeps_times(leg.hop.service, was.routes.hops, routes.hops)
-      if is_kept and is_unchanged and rides_again(routes, trip.goal, leg, noted, now, after) {
+      if is_kept and is_unchanged and rides_again(routes, trip.goal, leg, fallback, now, after) {
         return true
       }
 
-      last_stop = was.last_stop(passenger) else return false
-      if not is_kept { return after == :in_town(last_stop) and until == now + 1 }
+      train = was.ledger.places[passenger].train() else return false
+      stop = last_stop(was.routes.hops, was.slides, train, trip.goal, fallback, now)
+      if not is_kept { return after == :in_town(stop) and until == now + 1 }
       any own_stop: Town {
         was.is_own_stop(passenger, own_stop)
-          and slides_with_train(routes, trip.goal, leg, own_stop, last_stop, now, after)
+          and slides_with_train(routes, trip.goal, leg, own_stop, stop, now, after)
       }
     }
   }
@@ -322,10 +288,11 @@ pub fn Traffic.adopt(edit self, lines: Network) {
     }
   }
 
-  // A rider is put back at the stop where their train last called, unless it has slid since. A
-  // train only counts as having slid when its own dial turns.
+  // A rider is put back at the stop where their train last called, unless it has slid since.
   claim every i, place in @ledger.places {
-    if (old self).last_call(i) is some(town) and town != @trips[i].goal {
+    if (old @ledger.places)[i].train() is some(train)
+        and last_call(old @routes.hops, old @slides, train, @now) is some(town)
+        and town != @trips[i].goal {
       match place {
         :in_town(put_at) => put_at == town
         :waiting(wait) => wait.from.town == town
@@ -334,10 +301,7 @@ pub fn Traffic.adopt(edit self, lines: Network) {
     }
   }
 
-  claim every livery: Livery {
-    @slid_at.get(livery)
-      == if is_turned(livery, old @lines, lines) { some(@now) } else { (old @slid_at).get(livery) }
-  }
+  claim has_noted_slides(old @slides, @slides, old @lines, lines, @now)
 
   // No rider will arrive later than they could by getting off where their train is, or on its way.
   claim every i, place in @ledger.places {
@@ -416,24 +380,22 @@ pub fn Traffic.adopt(edit self, lines: Network) {
         continue
       }
       :waiting(wait) => wait_again(@routes, trip.goal, wait, @now)
-      :riding(leg, noted) if kept.has(leg.hop.service) and not altered.has(leg.hop.service) => {
-        prove (old @ledger).places[passenger] == :riding(leg, noted)
+      :riding(leg, fallback) if kept.has(leg.hop.service) and not altered.has(leg.hop.service) => {
+        prove (old @ledger).places[passenger] == :riding(leg, fallback)
         prove keeps_times(leg.hop.service, earlier.hops, hops)
-        ride_again(@routes, edit known, trip.goal, leg, noted, @now)
+        ride_again(@routes, edit known, trip.goal, leg, fallback, @now)
       }
-      :riding(leg, noted) => {
+      :riding(leg, fallback) => {
         service = leg.hop.service
         was = Leg { ..leg, hour: leg.hour - (hours.get(service) else 0) }
-        slid_at = @slid_at.get(service.livery)
-        last_stop = last_stop_now(earlier.hops, trip.goal, was.train(), noted, slid_at, @now)
-        prove (old @ledger).places[passenger] == :riding(was, noted)
-        prove (old self).last_stop(passenger) == last_stop
+        stop = last_stop(earlier.hops, @slides, was.train(), trip.goal, fallback, @now)
+        prove (old @ledger).places[passenger] == :riding(was, fallback)
         if kept.has(service) {
           own_stop = planned_stop(earlier, trip.goal, was, @due[passenger])
           prove (old self).is_own_stop(passenger, own_stop)
-          move_with_train(@routes, edit known, trip.goal, leg, own_stop, last_stop, @now)
+          move_with_train(@routes, edit known, trip.goal, leg, own_stop, stop, @now)
         } else {
-          strand(last_stop, @now)
+          strand(stop, @now)
         }
       }
     }
@@ -464,6 +426,6 @@ pub fn Traffic.adopt(edit self, lines: Network) {
       or @ledger.places.count(place => place.train() == train) == 0
   }
 
-  note_turns(edit @slid_at, earlier_lines, lines, @now)
+  note_slides(edit @slides, earlier_lines, lines, @now)
   @ledger.forget(train => not kept.has(train.service) or not train.has_started(hops, @now))
 }
