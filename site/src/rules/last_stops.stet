@@ -34,10 +34,7 @@ pub fn last_stop(
 ) -> Town {
   proved require fallback != goal
   claim result != goal
-  claim result == match last_call(hops, slides, train, now) {
-    some(town) if town != goal => town
-    else => fallback
-  }
+  claim result == last_stop_by_rule(hops, slides, train, goal, fallback, now)
 
   // Calls only count from the minute after a slide. While a dial is being dragged that's often yet
   // to come, which saves searching the timetable for every rider on every frame.
@@ -50,7 +47,7 @@ pub fn last_stop(
 
 // The fallback of a rider who has just planned again, and is now heading for the end of `leg`.
 pub fn move_fallback(routes: Planner, goal: Town, leg: Leg, fallback: Town, now: Int) -> Town {
-  claim result == fallback_on(routes.hops, goal, leg, fallback, now)
+  claim result == fallback_by_rule(routes.hops, goal, leg, fallback, now)
 
   if leg.hop.from == fallback { return fallback }
   reached = if leg.departs() <= now { leg } else { leg.train().leg_at(routes.hops, now) else leg }
@@ -76,6 +73,17 @@ pub spec fn has_noted_slides(
   }
 }
 
+pub spec fn last_stop_by_rule(
+  hops: [Hop],
+  slides: Slides,
+  train: Train,
+  goal: Town,
+  fallback: Town,
+  now: Int,
+) -> Town {
+  if last_call(hops, slides, train, now) is some(town) and town != goal { town } else { fallback }
+}
+
 // The stop where a train last called, unless it has slid since. A stop that it slid to only counts
 // if it's still standing there when the clock moves on.
 pub spec fn last_call(hops: [Hop], slides: Slides, train: Train, now: Int) -> Town? {
@@ -89,7 +97,7 @@ pub spec fn last_call(hops: [Hop], slides: Slides, train: Train, now: Int) -> To
 
 // When a rider plans again, their fallback moves on to the start of their leg, or as near to it as
 // their train has come. It never moves back, or to their goal.
-pub spec fn fallback_on(hops: [Hop], goal: Town, leg: Leg, fallback: Town, now: Int) -> Town {
+pub spec fn fallback_by_rule(hops: [Hop], goal: Town, leg: Leg, fallback: Town, now: Int) -> Town {
   if leg.hop.from == fallback { return fallback }
   reached = if departure(leg) <= now { leg } else { leg.train().leg_at(hops, now) else leg }
   is_behind = is_yet_to_leave(hops, leg.train(), fallback, departure(reached))

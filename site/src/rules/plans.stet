@@ -1,6 +1,6 @@
 // What it is to follow a plan. The claims about passengers are stated in these terms.
 import ./journey { arrival, departure, starts_with }
-import ./last_stops { fallback_on }
+import ./last_stops { fallback_by_rule }
 import ./ledger { Place, Wait }
 import ./network { Network }
 import ./planner { Planner }
@@ -211,7 +211,7 @@ pub spec fn rides_again(
 ) -> Bool {
   after is :riding(picked, moved)
     and picks_stop(routes, goal, current, now, picked)
-    and moved == fallback_on(routes.hops, goal, picked, fallback, now)
+    and moved == fallback_by_rule(routes.hops, goal, picked, fallback, now)
 }
 
 // The same, from wherever their train has carried them. If it has yet to start, they're put back.
