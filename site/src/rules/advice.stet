@@ -1,49 +1,11 @@
-// Judges a timetable by its passengers' journeys, and finds the best shift of one line that the
-// fleet allows.
-import ./demand { Errand, people_per_errand }
+// Finds the best shift of one line that the fleet allows.
+import ./demand { Errand }
 import ./fleet { fleet_size, trains_in_all }
+import ./journey_times { total_minutes }
 import ./network { Line, Livery, Minute, Network, differ_only_in_times }
 import ./planner { Planner, times_strand_nobody }
 import ./region { Town }
 import ./schedule { is_timetable }
-import ./timetable { Position }
-
-// A journey's time runs from when someone is ready to leave until they arrive.
-pub fn journey_minutes(routes: Planner, from: Town, to: Town, time: Int) -> Int? {
-  claim match routes.earliest(from, none, time, to) {
-    some(arrives) => result == arrives - time and arrives > time
-    none => result is none
-  }
-
-  choice = try routes.choose(Position { town: from, time }, to)
-  choice.arrives - time
-}
-
-// The time that an errand takes one passenger, there and back.
-pub spec fn errand_minutes(routes: Planner, errand: Errand) -> Int {
-  there = routes.earliest(errand.home, none, errand.minute, errand.away) else errand.minute
-  back = routes.earliest(errand.away, none, errand.minute, errand.home) else errand.minute
-  there + back - 2 * errand.minute
-}
-
-// The total planned journey time of every passenger, there and back. Someone who has no way to get
-// there plans no journey.
-pub fn total_minutes(lines: Network, errands: [Errand]) -> Int {
-  claim if Planner(timetable.hops(lines)) returns planner {
-    result == errands.sum(errand => errand_minutes(planner, errand)) * people_per_errand
-  }
-
-  routes = Planner(timetable.hops(lines))
-  var total = 0
-  for done, errand in errands {
-    invariant total == errands[..done].sum(it => errand_minutes(routes, it))
-
-    total += journey_minutes(routes, errand.home, errand.away, errand.minute) else 0
-    total += journey_minutes(routes, errand.away, errand.home, errand.minute) else 0
-  }
-
-  total * people_per_errand
-}
 
 // No shift can lower the total by leaving someone out of it, since another train always comes.
 // Nor can a change of frequency.
@@ -273,16 +235,19 @@ pub fn advise(lines: Network, livery: Livery, errands: [Errand]) -> Advice {
   (now, totals) = (total_minutes(lines, errands), totals_by_shift(lines, livery, errands))
   (trains_now, trains) = (trains_in_all(lines), trains_by_shift(lines, livery))
   most_trains = if trains.any(needed => needed <= fleet_size) { fleet_size } else { trains_now }
-  (line, could_fit) = (lines.line(livery), trains_now > most_trains)
+  line = lines.line(livery)
+
+  // The network is over the fleet, though one of this line's minutes would fit.
+  is_avoidably_over = trains_now > most_trains
 
   // Getting back within the fleet is worth a shift that saves nothing, but not one that costs time.
   var advice = Advice {}, final_total = now
   if quickest(line, totals, shift => trains[shift] <= most_trains) is some(best)
-      and (totals[best] < now or (totals[best] == now and could_fit)) {
+      and (totals[best] < now or (totals[best] == now and is_avoidably_over)) {
     advice.suggestion = Suggestion { shift: best, minutes_saved: now - totals[best] }
     final_total = totals[best]
   } else {
-    advice.is_fitting_slower = could_fit
+    advice.is_fitting_slower = is_avoidably_over
   }
 
   if quickest(line, totals, shift => trains[shift] > most_trains) is some(barred)

@@ -1,7 +1,9 @@
 import random
 import ./demand
+import ./journey_times { journey_minutes }
 import ./opening
 import ./samples { Scale }
+import ./timetable
 
 // Red reaches Averne at :13, and leaves there for Hollin at :47.
 fn two_lines(blue_leaves: Minute) -> Network {

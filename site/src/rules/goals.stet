@@ -1,9 +1,11 @@
 // The two goals that the page sets.
 import ./fleet { fleet_size }
-import ./opening { par_minutes }
 import ./survey { Survey }
 
-// With some lines half-hourly, the fleet can bring the average journey under this.
+// Shifts alone can bring the average journey on the opening lines to just under this.
+pub const par_minutes = 80.0
+
+// With some lines half-hourly, the fleet can bring it under this.
 pub const stretch_minutes = 74.0
 
 pub type Progress = neither | par | stretch

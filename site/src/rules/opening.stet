@@ -16,6 +16,3 @@ pub fn lines() -> Network {
   network.add([:averne, :otterly, :yarrow, :zennet], 58)
   network
 }
-
-// Shifts alone can bring the average journey on those lines to just under this.
-pub const par_minutes = 80.0

@@ -102,7 +102,7 @@ fn reach_stop(routes: Planner, goal: Town, leg: Leg, fallback: Town, time: Int) 
 
   proof planner.waiting_opens_no_way(routes, leg.hop.to, leg.hop.to_platform, goal, time, time + 1)
   at = Position { ..leg.end(), time }
-  next = routes.choose(at, goal)?.leg else return strand(at.town, time)
+  next = routes.choose(at, goal)?.leg else return send_into_town(at.town, time)
   if next.train() == leg.train() { ride(next) } else { wait_for(next, at) }
 }
 
@@ -123,8 +123,8 @@ fn ride(leg: Leg) -> Stay {
   Stay { place: :riding(leg, leg.hop.from), until: leg.arrives() }
 }
 
-// Someone who has no way on goes into town until there is one.
-pub fn strand(town: Town, now: Int) -> Stay { in_town(town, now + 1) }
+// They look for a train again in the next minute, and stay in town for as long as there's none.
+pub fn send_into_town(town: Town, now: Int) -> Stay { in_town(town, now + 1) }
 
 // ## Where a rider means to get off
 
@@ -151,7 +151,7 @@ pub fn planned_stop(routes: Planner, goal: Town, leg: Leg, until: Int) -> Town {
 
 // ## When the timetable changes
 
-// Someone who's sent into town looks for a train again in the next minute.
+// Whether someone who has just planned again follows that plan, and has nothing overdue.
 spec fn is_up_to_date(routes: Planner, goal: Town, stay: Stay, now: Int) -> Bool {
   follows_plan(routes, goal, stay.place, stay.until, now)
     and misses_no_stop(routes, goal, stay.place, stay.until, now)
@@ -181,7 +181,7 @@ fn choose_again(routes: Planner, goal: Town, at: Position, now: Int) -> Stay {
   claim plans_from(routes, goal, at.town, at.platform, at.time, result.place)
   claim is_up_to_date(routes, goal, result, now)
 
-  leg = routes.choose(at, goal)?.leg else return strand(at.town, now)
+  leg = routes.choose(at, goal)?.leg else return send_into_town(at.town, now)
   wait_for(leg, at)
 }
 

@@ -150,7 +150,7 @@ fn replan_rider(
     before = change.earlier_leg(leg)
     stop = last_stop(earlier.routes.hops, earlier.slides, before.train(), goal, fallback, now)
     if fate == :withdrawn {
-      strand(stop, now)
+      send_into_town(stop, now)
     } else {
       own_stop = planned_stop(earlier.routes, goal, before, due)
       prove is_own_stop(earlier.routes, goal, before, due, own_stop)

@@ -1,7 +1,7 @@
 // Sums up everyone's plans: how long they take, and where they change trains.
-import ./advice { errand_minutes }
 import ./demand { Errand, people_per_errand }
 import ./journey { final_arrival }
+import ./journey_times { errand_minutes }
 import ./network { Network }
 import ./planner { Planner }
 import ./region { Town }
@@ -24,7 +24,7 @@ pub data Survey {
 
 pub fn Survey.new(lines: Network, errands: [Errand]) -> Survey {
   // The total that's shown is the one that advice lowers.
-  claim result.total_minutes == advice.total_minutes(lines, errands)
+  claim result.total_minutes == journey_times.total_minutes(lines, errands)
 
   routes = Planner(timetable.hops(lines))
   var survey = Survey {}
@@ -66,7 +66,7 @@ fn Survey.add(edit self, sets_out: Int, legs: [Leg]) {
   }
 }
 
-pub fn Survey.average_journey(self) -> F64? { ratio(@total_minutes, @journeys) }
+pub fn Survey.average_journey(self) -> F64? { average(@total_minutes, @journeys) }
 
 pub fn Survey.average_change(self) -> F64? { @mean_of_changes(change => change.minutes) }
 
@@ -84,9 +84,9 @@ pub fn Survey.costliest_changes(self, town: Town, most: Size) -> List<(Change, I
 }
 
 fn Survey.mean_of_changes(self, score: fn(Change) -> Int) -> F64? {
-  ratio(@changes.map((change, people) => score(change) * people).sum(), @changes.values().sum())
+  average(@changes.map((change, people) => score(change) * people).sum(), @changes.values().sum())
 }
 
-fn ratio(total: Int, count: Int) -> F64? {
+pub fn average(total: Int, count: Int) -> F64? {
   if count == 0 { none } else { F64(total) / F64(count) }
 }

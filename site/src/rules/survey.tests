@@ -1,4 +1,5 @@
-import ./advice
+import ./goals
+import ./journey_times
 import ./opening
 import ./samples { Scale }
 
@@ -28,14 +29,14 @@ test "with no lines, there's nothing to average" {
 test "the total that's shown is the one that advice lowers" (seed: u32) {
   scale = each(Scale.all)
   (lines, errands) = (samples.random_network(scale, seed), demand.errands(count: 100))
-  expect Survey(lines, errands).total_minutes == advice.total_minutes(lines, errands)
+  expect Survey(lines, errands).total_minutes == journey_times.total_minutes(lines, errands)
 }
 
 test "the opening lines can reach the par that the page sets" {
   var lines = opening.lines()
   for i, shift in [1, 31, 16, 2, 0, 1, 1] { lines = lines.with_shift(network.Livery.all[i], shift) }
-  average = Survey(lines, demand.errands()).average_journey() else panic("nobody travels")
-  expect average < opening.par_minutes
+  minutes = Survey(lines, demand.errands()).average_journey() else panic("nobody travels")
+  expect minutes < goals.par_minutes
 }
 
 test "a short change that many make can cost more than a long one that few do" {

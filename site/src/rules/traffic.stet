@@ -8,8 +8,8 @@ import ./last_stops {
 import ./ledger { Ledger, Place, Tally, is_renumbered, stays_put }
 import ./network { Network }
 import ./passengers {
-  Stay, Trip, is_way_back, move_on, move_with_train, next_time_at, planned_stop, ride_again, strand,
-  wait_again,
+  Stay, Trip, is_way_back, move_on, move_with_train, next_time_at, planned_stop, ride_again,
+  send_into_town, wait_again,
 }
 import ./planner { Planner }
 import ./plans {

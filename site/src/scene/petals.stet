@@ -24,7 +24,7 @@ pub fn arrange(lines: Network, laid: Tracks) -> List<Petal> {
   var petals =
     List.filled_by(petal_count, i => Petal { center: center_of(Town.all[i / way_count]) })
   for town in Town.all {
-    for Exit { way, stop, angle } in exits(lines, town) {
+    for WayOut { way, stop, angle } in ways_out(lines, town) {
       edit petal = petals[petal_number(town, way)]
       petal.heading = direction(angle)
       petal.stem = station_radius(lines, town) + 0.5
@@ -36,23 +36,23 @@ pub fn arrange(lines: Network, laid: Tracks) -> List<Petal> {
 }
 
 // A way out of a station, which of its stops that station is, and the angle of its petal.
-data Exit { way: Way, stop: Size, angle: F32 }
+data WayOut { way: Way, stop: Size, angle: F32 }
 
 // They're in order, clockwise. Each petal points at its next stop, as nearly as its neighbors
 // allow.
-fn exits(lines: Network, town: Town) -> List<Exit> {
-  var found = List<Exit>()
+fn ways_out(lines: Network, town: Town) -> List<WayOut> {
+  var found = List<WayOut>()
   for line in lines.lines {
     for heading in Direction.all {
       stops = if heading == :outward { line.stops } else { line.stops.reversed() }
       stop = stops.find(town) else continue
       next = stops.get(stop + 1) else continue
       angle = angle_of(center_of(next) - center_of(town))
-      found.push(Exit { way: Way { livery: line.livery, direction: heading }, stop, angle })
+      found.push(WayOut { way: Way { livery: line.livery, direction: heading }, stop, angle })
     }
   }
 
-  found.sort_by(exit => exit.angle)
+  found.sort_by(out => out.angle)
   spread(edit found)
   found
 }
@@ -62,17 +62,17 @@ const petal_gap: F32 = 0.5
 
 // Neighbors that are too close give way equally, until none are. If there are too many for the
 // usual gap, they share the circle.
-fn spread(edit exits: [Exit]) {
-  gap = min(petal_gap, tau / F32(max(exits.size, 1)))
+fn spread(edit ways: [WayOut]) {
+  gap = min(petal_gap, tau / F32(max(ways.size, 1)))
   var is_crowded = true
   while is_crowded {
     is_crowded = false
-    for i in 0..exits.size {
-      next = (i + 1) % exits.size
-      overlap = exits[i].angle + gap - exits[next].angle - (if next == 0 { tau } else { 0 })
+    for i in 0..ways.size {
+      next = (i + 1) % ways.size
+      overlap = ways[i].angle + gap - ways[next].angle - (if next == 0 { tau } else { 0 })
       if overlap > 0.001 {
-        exits[i].angle -= overlap / 2
-        exits[next].angle += overlap / 2
+        ways[i].angle -= overlap / 2
+        ways[next].angle += overlap / 2
         is_crowded = true
       }
     }
@@ -87,7 +87,7 @@ const name_reach = vec2(13, 4)
 // Which way a town's name is from its station: below if the petals leave room, or else above, or
 // else in the widest gap between them. It stays below if it would be off the map.
 pub fn name_heading(lines: Network, town: Town) -> Vec2 {
-  (angles, below) = (exits(lines, town).map(exit => exit.angle), vec2(0, 1))
+  (angles, below) = (ways_out(lines, town).map(out => out.angle), vec2(0, 1))
   side =
     [below, -below].first_where(it => angles.all(angle => direction(angle).dot(it) < cos(name_gap)))
   heading = side else widest_gap(angles)

@@ -4,10 +4,10 @@ import ../rules/samples { Scale }
 // How far each of a station's petals is turned clockwise from its next stop.
 fn errors_at(lines: Network, town: Town) -> List<F32> {
   hops = timetable.hops(lines)
-  exits(lines, town).map(exit => {
-    hop = hops.first_where(it => it.from == town and it.service.way() == exit.way)
+  ways_out(lines, town).map(out => {
+    hop = hops.first_where(it => it.from == town and it.service.way() == out.way)
       else panic("no train leaves")
-    exit.angle - angle_of(center_of(hop.to) - center_of(town))
+    out.angle - angle_of(center_of(hop.to) - center_of(town))
   })
 }
 
@@ -38,7 +38,7 @@ test "petals keep apart, and one is only turned from its stop if a neighbor is i
 ) {
   lines = samples.random_network(each(Scale.all), seed)
   for town in Town.all {
-    (angles, errors) = (exits(lines, town).map(exit => exit.angle), errors_at(lines, town))
+    (angles, errors) = (ways_out(lines, town).map(out => out.angle), errors_at(lines, town))
     count = angles.size
     gaps = List.filled_by(count, i => (angles.get(i + 1) else angles[0] + tau) - angles[i])
     for i, error in errors {

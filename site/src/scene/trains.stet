@@ -19,10 +19,11 @@ const car_pitch: F32 = 4
 // line's.
 data Route { service: Service, headway: Int, hops: List<Hop>, berths: List<F32> }
 
-pub type Fleet { routes: List<Route> }
+// The trains that the map can draw, which leaves out all but one of those standing at each end.
+pub type DrawnTrains { routes: List<Route> }
 
-pub fn Fleet.new(lines: Network, laid: Tracks) -> Fleet {
-  Fleet {
+pub fn DrawnTrains.new(lines: Network, laid: Tracks) -> DrawnTrains {
+  DrawnTrains {
     routes: lines.lines.flat_map(
       line => timetable.services(line).map(service => Route(lines, line, service, laid))
     ),
@@ -59,7 +60,7 @@ pub const hours_tracked = 24
 pub data Sighting { train: Train, place: F32, is_in_sight: Bool }
 
 // The trains of the next hour, and of the day up to it.
-pub fn Fleet.at(self, time: F64) -> List<Sighting> {
+pub fn DrawnTrains.at(self, time: F64) -> List<Sighting> {
   next_hour = (time / 60.0).to_int_clamped() + 1
   @routes.flat_map(route => List.filled_by(hours_tracked, age => {
     hour = next_hour - age

@@ -10,11 +10,11 @@ test "a train is in the station whenever the timetable has it leave or arrive" (
   scale = each(Scale.all)
   lines = samples.random_network(scale, seed)
   laid = Tracks(lines)
-  fleet = Fleet(lines, laid)
+  drawn = DrawnTrains(lines, laid)
   for hop in timetable.hops(lines) {
     leg = Leg { hop, hour: 30 }
     for (town, time) in [(hop.from, leg.departs()), (hop.to, leg.arrives())] {
-      seen = fleet.at(F64(time)).first_where(it => it.train == leg.train()) else panic("no train")
+      seen = drawn.at(F64(time)).first_where(it => it.train == leg.train()) else panic("no train")
       distance = (pose_at(laid.points, seen.place).at - center_of(town)).length()
       expect distance < circuit.station_radius(lines, town) + 0.6
     }
@@ -24,9 +24,9 @@ test "a train is in the station whenever the timetable has it leave or arrive" (
 test "no train appears or vanishes as it turns around" (seed: u32) {
   scale = each(Scale.all)
   lines = samples.random_network(scale, seed)
-  fleet = Fleet(lines, Tracks(lines))
+  drawn = DrawnTrains(lines, Tracks(lines))
   counts =
-    List.filled_by(60, minute => fleet.at(F64(2000 + minute)).count(seen => seen.is_in_sight))
+    List.filled_by(60, minute => drawn.at(F64(2000 + minute)).count(seen => seen.is_in_sight))
   expect counts.min() == counts.max() and counts[0] >= lines.lines.size
 }
 
@@ -35,7 +35,7 @@ test "no two of a line's trains are drawn in one place, or share their seats" (
   minute: Minute,
 ) {
   lines = samples.random_network(each(Scale.all), seed)
-  all = Fleet(lines, Tracks(lines)).at(F64(2000 + minute))
+  all = DrawnTrains(lines, Tracks(lines)).at(F64(2000 + minute))
   places = all.filter(seen => seen.is_in_sight).map(seen => seen.place).sorted_by(place => place)
   for i in 1..places.size { expect places[i - 1] < places[i] }
   expect Set.of(all.map(seen => spots.train_number(seen.train))).size == all.size

@@ -15,7 +15,7 @@ import ./lens { Lens }
 import ./spots
 import ./stations
 import ./tracks { Tracks }
-import ./trains { Fleet }
+import ./trains { DrawnTrains }
 
 // The railway has been running for this long when the viewer arrives, so it's already busy.
 const warm_up_minutes = 240
@@ -27,13 +27,13 @@ data Backdrop { lens: Lens, picture: Texture }
 pub data Focus { camera: Camera2d, selected: Livery? }
 
 // The parts of the scene that only change with the network.
-data Railway { lines: Network, tracks: Tracks, fleet: Fleet, ground: Ground }
+data Railway { lines: Network, tracks: Tracks, trains: DrawnTrains, ground: Ground }
 
 fn Railway.new(lines: Network) -> Railway {
   claim result.lines == lines
 
   laid = Tracks(lines)
-  Railway { lines, fleet: Fleet(lines, laid), ground: Ground(lines, laid), tracks: laid }
+  Railway { lines, trains: DrawnTrains(lines, laid), ground: Ground(lines, laid), tracks: laid }
 }
 
 // A dial may turn on every frame, and laying the tracks is too slow for that.
@@ -41,7 +41,7 @@ fn Railway.adopt(edit self, lines: Network) {
   claim @lines == lines
 
   if lines.has_same_tracks(@lines) {
-    (@lines, @fleet) = (lines, Fleet(lines, @tracks))
+    (@lines, @trains) = (lines, DrawnTrains(lines, @tracks))
   } else {
     self = Railway(lines)
   }
@@ -99,14 +99,14 @@ pub fn World.advance(edit self, lines: Network, time: F64, seconds: F64) -> Bool
 
   // While the clock is stopped, people still finish their walks.
   walked = if time == @time { seconds } else { time - @time }
-  @crowd.walk(F32(walked), @railway.ground, @railway.fleet.at(time))
+  @crowd.walk(F32(walked), @railway.ground, @railway.trains.at(time))
   @time = time
   has_changed
 }
 
 // The counts for each train that's in sight.
 pub fn World.tallies(self) -> List<(Train, Tally)> {
-  in_sight = @railway.fleet.at(@time).filter(seen => seen.is_in_sight)
+  in_sight = @railway.trains.at(@time).filter(seen => seen.is_in_sight)
   in_sight.map(seen => (seen.train, @traffic.ledger.tally(seen.train)))
 }
 
@@ -131,7 +131,7 @@ pub fn World.draw(edit self, canvas: HTMLCanvasElement, focus: Focus) {
     pass.fill(pixel => pixel.sample(ground, pixel.uv).rgb() + pixel.sample(haze, pixel.uv).rgb())
     @contours.draw(edit pass, lens, ground)
     @railway.tracks.draw(edit pass, lens, focus.selected)
-    trains.draw(edit pass, lens, @railway.fleet.at(@time), @railway.tracks.points)
+    trains.draw(edit pass, lens, @railway.trains.at(@time), @railway.tracks.points)
     pass.fill_with_alpha(:screen, pixel => glow.exposed(lights.sample(pixel.uv).rgb()).opaque())
     stations.draw_clocks(edit pass, lens, @time)
   })

@@ -112,9 +112,7 @@ fn Outlook.new(lines: Network, livery: Livery, errands: [Errand]) -> Outlook {
   }
 }
 
-fn Outlook.average(self, total: Int?) -> F64? {
-  Survey { journeys: @journeys, total_minutes: try total }.average_journey()
-}
+fn Outlook.average(self, total: Int?) -> F64? { survey.average(try total, @journeys) }
 
 // A line's large dial with its rays, and what the longest and the shortest of them stand for.
 pub view DialWithRays(line: Line) {

@@ -1,6 +1,6 @@
 // The town that the user is pointing at or has pinned, and how far one can get from it.
 import shading { Vec2 }
-import ../rules/advice { journey_minutes }
+import ../rules/journey_times { journey_minutes }
 import ../rules/planner { Planner }
 import ../rules/region { Town }
 import ../rules/timetable

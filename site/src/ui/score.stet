@@ -1,9 +1,8 @@
 // How well the timetable serves its passengers.
 import worker
 import ../rules/fleet { fleet_size, trains_in_all }
-import ../rules/goals { stretch_minutes }
+import ../rules/goals { par_minutes, stretch_minutes }
 import ../rules/network { Network }
-import ../rules/opening { par_minutes }
 import ../rules/survey { Survey, quick_minutes }
 import ./editor
 import ./format { figure, how_many }

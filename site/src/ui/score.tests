@@ -1,6 +1,7 @@
 import test_tabs { BrowserTab, css, open_tab, wait }
 import ../rules/demand
 import ../viewing { turn_to }
+import ../rules/opening
 
 with test_tabs
 
