@@ -2,34 +2,24 @@ import random
 import ./demand
 import ./journey_times { journey_minutes }
 import ./opening
-import ./samples { Scale }
+import ./samples { Scale, across_averne, two_lines }
 import ./timetable
-
-// Red reaches Averne at :13, and leaves there for Hollin at :47.
-fn two_lines(blue_leaves: Minute) -> Network {
-  var lines = Network()
-  lines.add([:hollin, :averne], 0)
-  lines.add([:averne, :juniper], blue_leaves)
-  lines
-}
-
-const across_averne = [Errand { home: :hollin, away: :juniper, minute: 27 }]
 
 test "the total counts ten people's journeys there and back" {
   // There, they're ready at 0:27 and arrive at 1:53. Back, they leave at 1:07 and arrive at 2:00.
-  expect total_minutes(two_lines(40), across_averne) == (86 + 93) * 10
+  expect total_minutes(two_lines(), across_averne) == (86 + 93) * 10
 }
 
 test "the best shift makes the connection as tight as the walk allows" {
   // They now arrive at 1:28, and are back at 1:00.
-  expect advise(two_lines(40), :blue, across_averne).suggestion
+  expect advise(two_lines(), :blue, across_averne).suggestion
     == Suggestion { shift: 15, minutes_saved: (25 + 60) * 10 }
 }
 
 test "nothing is suggested for a line that's at its best, is unused, or isn't there" {
-  expect advise(two_lines(15), :blue, across_averne).suggestion is none
-  expect advise(two_lines(40), :blue, []).suggestion is none
-  expect advise(two_lines(40), :lime, across_averne).suggestion is none
+  expect advise(two_lines(blue_leaves: 15), :blue, across_averne).suggestion is none
+  expect advise(two_lines(), :blue, []).suggestion is none
+  expect advise(two_lines(), :lime, across_averne).suggestion is none
 }
 
 test "of a half-hourly line's best minutes, the nearest is suggested, or the one ahead on a tie" {
@@ -39,7 +29,7 @@ test "of a half-hourly line's best minutes, the nearest is suggested, or the one
 }
 
 test "nothing is suggested for a half-hourly line that's at either of its best minutes" {
-  lines = two_lines(each(15, 45)).with_frequency(:blue, :half_hourly)
+  lines = two_lines(blue_leaves: each(15, 45)).with_frequency(:blue, :half_hourly)
   expect advise(lines, :blue, across_averne).suggestion is none
 }
 

@@ -1,12 +1,8 @@
 import ./network { Minute, Network }
 import ./samples { Scale }
 
-// Red reaches Averne at :13, and it's a walk of two minutes from there to Blue.
 fn change_at_averne(blue_leaves: Minute) -> Planner {
-  var lines = Network()
-  lines.add([:hollin, :averne], 0)
-  lines.add([:averne, :juniper], blue_leaves)
-  Planner(timetable.hops(lines))
+  Planner(timetable.hops(samples.two_lines(blue_leaves: blue_leaves)))
 }
 
 test "a change needs time to cross the platforms, and a minute less costs an hour" {

@@ -1,9 +1,20 @@
 // Networks and errands for tests to try, up to the largest that a user can draw.
 import random
 import ./demand { Errand }
-import ./network { Livery, Network }
+import ./network { Livery, Minute, Network }
 import ./opening
 import ./region { Town }
+
+// Red leaves Hollin at :00, reaches Averne at :13, and starts back at :47. It's a walk of two
+// minutes from there to Blue, which goes on to Juniper.
+pub fn two_lines(blue_leaves: Minute = 40) -> Network {
+  var lines = Network()
+  lines.add([:hollin, :averne], 0)
+  lines.add([:averne, :juniper], blue_leaves)
+  lines
+}
+
+pub const across_averne = [Errand { home: :hollin, away: :juniper, minute: 27 }]
 
 // A small network keeps to a few towns, so that its lines meet. In a dense one, every station has
 // all ten rings.

@@ -4,10 +4,7 @@ import ./opening
 import ./samples { Scale }
 
 test "a survey counts journeys, changes and the people who can't travel" {
-  var lines = Network()
-  lines.add([:hollin, :averne], 0)
-  lines.add([:averne, :juniper], 40)
-  survey = Survey(lines, [
+  survey = Survey(samples.two_lines(), [
     Errand { home: :hollin, away: :juniper, minute: 27 },
     Errand { home: :hollin, away: :quill, minute: 0 },
   ])

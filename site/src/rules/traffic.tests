@@ -4,17 +4,8 @@ import ./ledger { Place, Tally }
 import ./network { Minute }
 import ./opening
 import ./region { Town }
-import ./samples { Scale }
+import ./samples { Scale, across_averne, two_lines }
 import ./timetable { Leg, Position, Service, Train, entrance_minutes }
-
-const across_averne = [Errand { home: :hollin, away: :juniper, minute: 27 }]
-
-fn two_lines() -> Network {
-  var lines = Network()
-  lines.add([:hollin, :averne], 0)
-  lines.add([:averne, :juniper], 40)
-  lines
-}
 
 fn outward(livery: network.Livery, hour: Int) -> Train {
   Train { service: Service { livery, direction: :outward }, hour }
@@ -176,8 +167,7 @@ test "riders wait at their stop again if their train is put off until after now"
 }
 
 test "turning a dial back and forth in one minute doesn't add up anyone's walks" {
-  var lines = two_lines()
-  lines.add([:averne, :juniper], 41)
+  lines = three_rings()
   var traffic = Traffic(lines, across_averne, 0)
   traffic.run_until(90)
   for _ in 0..10 {
@@ -263,9 +253,7 @@ test "someone who's stranded on the way goes on from there once there's a line" 
 // At Averne, Red has the inner ring, Blue the next and Gold the outer one. Blue leaves for Juniper
 // at :40, and Gold at :41.
 fn three_rings() -> Network {
-  var lines = Network()
-  lines.add([:hollin, :averne], 0)
-  lines.add([:averne, :juniper], 40)
+  var lines = two_lines()
   lines.add([:averne, :juniper], 41)
   lines
 }
