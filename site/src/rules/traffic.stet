@@ -27,9 +27,9 @@ part proofs/traffic
 // has happened.
 pub type Traffic {
   pub readonly lines: Network,
-  routes: Planner,
+  pub readonly routes: Planner,
   pub readonly ledger: Ledger,
-  trips: List<Trip>,
+  pub readonly trips: List<Trip>,
   pub readonly now: Int,
   due: List<Int>,
   slides: Slides = Map(),
