@@ -1,6 +1,9 @@
 // Looks in the picture for each kind of thing that a viewer watches.
-import test_tabs { BrowserTab, TestColor, css, open_tab }
-import ./viewing { brightest_near, color_at, on_screen, open_map, point_at, watch }
+import shading { vec2 }
+import test_tabs { BrowserTab, TestColor, css }
+import ./visitor {
+  brightest_near, canvas_box, color_at, minutes_to, open_page, pixel_at, point_at, watch,
+}
 
 with test_tabs
 
@@ -8,7 +11,7 @@ fn is_water(color: TestColor) -> Bool { color.b > 30 and color.b > 3 * color.r }
 
 test "the map has a sea, a lake, land and the towns' names" {
   set_time_limit(12m)
-  tab = open_map()
+  tab = open_page(map: :drawn)
   expect is_water(color_at(tab, 10.0, 85.0)) and is_water(color_at(tab, 88.0, 68.0))
   expect not is_water(color_at(tab, 50.0, 55.0)) and color_at(tab, 50.0, 55.0).g > 20
   expect tab.count(css(".town")) == 25 and tab.is_visible("Galemouth")
@@ -16,20 +19,20 @@ test "the map has a sea, a lake, land and the towns' names" {
 
 test "zooming in moves the lake away from the middle" {
   set_time_limit(12m)
-  tab = open_map()
+  tab = open_page(map: :drawn)
   tab.click("Zoom in")
   watch(tab, 500ms)
   expect is_water(color_at(tab, 102.5, 89.0)) and not is_water(color_at(tab, 88.0, 68.0))
 }
 
 test "a browser with no GPU is told so" {
-  tab = open_tab("/")
+  tab = open_page()
   expect tab.is_visible("This map needs a browser that has WebGPU.")
 }
 
 test "each line's track has its color, and each station has a clock" {
   set_time_limit(12m)
-  tab = open_map()
+  tab = open_page(map: :drawn)
   (red, green) = (brightest_near(tab, 23.0, 40.5), brightest_near(tab, 36.5, 53.0))
   expect red.r > 100 and red.r > 2 * red.g
   expect green.g > 90 and green.g > green.r + 40
@@ -41,7 +44,7 @@ test "a train stands at its platform until it's due to leave" {
   set_time_limit(12m)
 
   // Red is at the far side of the ring at Saltings from 7:59 to 8:01.
-  tab = open_map()
+  tab = open_page(map: :drawn)
   watch(tab, 5750ms)
   expect brightest_near(tab, 9.1, 21.1).r > 220
   watch(tab, 5s)
@@ -53,7 +56,7 @@ fn pink_petal(tab: BrowserTab) -> TestColor { brightest_near(tab, 80.1, 52.7) }
 
 test "a crowd pools at Averne in its line's color, and leaves in its train" {
   set_time_limit(12m)
-  tab = open_map()
+  tab = open_page(map: :drawn)
   expect is_pink(pink_petal(tab))
 
   // By 7:56 they've all gone to the platform.
@@ -72,31 +75,20 @@ fn is_pink(color: TestColor) -> Bool { color.r > 220 and color.b > 180 and color
 
 test "the people in a town light its streets" {
   set_time_limit(12m)
-  street = brightest_near(open_map(), 43.5, 77.0)
+  street = brightest_near(open_page(map: :drawn), 43.5, 77.0)
   expect street.r > 80 and street.r > street.b
-}
-
-test "the clock can be stopped and hurried" {
-  set_time_limit(12m)
-  tab = open_map()
-  tab.click("Pause")
-  watch(tab, 1s)
-  expect tab.texts(css(".clock time")) == ["07:51"]
-  tab.click("Fast")
-  watch(tab, 1s)
-  expect tab.texts(css(".clock time")) == ["07:57"]
 }
 
 test "contours spread from the town under the pointer, and go when it leaves" {
   set_time_limit(12m)
-  tab = open_map()
+  tab = open_page(map: :drawn)
   tab.click("Pause")
   (near, far) = (color_at(tab, 135.0, 89.0), color_at(tab, 20.0, 15.0))
 
   // From Yarrow at 7:51, Zennet is 62 minutes away. So the 90-minute contour is 7 km beyond it.
-  point_at(tab, 122.0, 66.0)
+  point_at(tab, vec2(122, 66))
   watch(tab, 2s)
-  expect tab.texts(css("[aria-label=Zennet] b")) == ["62 min"]
+  expect minutes_to(tab, :zennet) == ["62 min"]
   line = brightest_near(tab, 135.0, 88.0, reach: 1)
   expect line.g > 120 and line.b > 120 and line.r < 90
 
@@ -111,12 +103,12 @@ test "contours spread from the town under the pointer, and go when it leaves" {
 
 test "a line that's dragged through towns gets its track" {
   set_time_limit(12m)
-  tab = open_map()
+  tab = open_page(map: :drawn)
   expect brightest_near(tab, 20.5, 16.0).r < 60
   tab.click("Draw a line")
-  point_at(tab, 10.0, 23.0)
+  point_at(tab, vec2(10, 23))
   tab.pointer_down()
-  point_at(tab, 31.0, 11.0)
+  point_at(tab, vec2(31, 11))
   tab.pointer_up()
   tab.click("Open the line")
   watch(tab, 500ms)
@@ -126,7 +118,7 @@ test "a line that's dragged through towns gets its track" {
 
 test "the map goes on with no lines at all, and after the GPU is lost" {
   set_time_limit(12m)
-  tab = open_map()
+  tab = open_page(map: :drawn)
   for _ in 0..7 { tab.click("Close line") }
   watch(tab, 5s)
   expect brightest_near(tab, 23.0, 40.5).r < 80 and not is_pink(pink_petal(tab))
@@ -137,23 +129,9 @@ test "the map goes on with no lines at all, and after the GPU is lost" {
   expect brightest_near(tab, 23.0, 40.5).r > 200
 }
 
-test "the table counts the people on each of the selected line's trains" {
-  set_time_limit(12m)
-  tab = open_map()
-  cells = tab.texts(css(".loads tbody td, .loads tbody th"))
-  rows =
-    List.filled_by(cells.size / 4, i => cells[i * 4..i * 4 + 4].map(cell => cell.replace(",", "")))
-  expect rows.map(row => row[0]) == ["07:58 to Zennet", "06:58 to Zennet", "07:07 to Averne"]
-  expect rows[0][1..] == ["0", "0", "0"]
-  for row in rows[1..] {
-    [on, off, aboard] = row.filter_map(cell => cell.to_int()) else panic("a count is missing")
-    expect on > off > 0 and aboard == on - off
-  }
-}
-
 test "turning a dial holds the train, and the crowd that would have pooled catches it" {
   set_time_limit(12m)
-  tab = open_map()
+  tab = open_page(map: :drawn)
   tab.press_in("Pink line", "PageUp")
 
   // At 8:15, Pink is where it would have been at 8:10.
@@ -165,7 +143,7 @@ test "turning a dial holds the train, and the crowd that would have pooled catch
 
 test "close up, Averne's clock tells the time, and a crowd lines the track for its train" {
   set_time_limit(12m)
-  tab = open_map()
+  tab = open_page(map: :drawn)
   for _ in 0..2 { tab.click("Zoom in") }
   tab.click("Pause")
   watch(tab, 500ms)
@@ -180,27 +158,27 @@ test "close up, Averne's clock tells the time, and a crowd lines the track for i
 
 test "a drag moves the picture, and a town's name stays under its station" {
   set_time_limit(12m)
-  tab = open_map()
-  point_at(tab, 20.0, 80.0)
+  tab = open_page(map: :drawn)
+  point_at(tab, vec2(20, 80))
   tab.pointer_down()
-  point_at(tab, 30.0, 75.0)
+  point_at(tab, vec2(30, 75))
   tab.pointer_up()
   watch(tab, 500ms)
   expect is_water(color_at(tab, 98.0, 63.0))
 
-  (name, (left, top)) = (tab.bounding_box("Hollin"), on_screen(tab, 62.0, 37.0))
+  (name, (left, top)) = (tab.bounding_box("Hollin"), pixel_at(canvas_box(tab), vec2(62, 37)))
   expect (name.x + name.width / 2.0 - left).abs() < 1.0 and 12.0 < name.y - top < 20.0
 }
 
 test "an empty train shows as it waits at the end of its line" {
   set_time_limit(12m)
-  car = brightest_near(open_map(), 29.0, 8.3)
+  car = brightest_near(open_page(map: :drawn), 29.0, 8.3)
   expect car.r > 220 and car.g > 170 and car.b < 100
 }
 
 test "Corvale's name goes above its station, clear of its petals" {
   set_time_limit(12m)
-  tab = open_map()
-  (name, (left, top)) = (tab.bounding_box("Corvale"), on_screen(tab, 54.0, 17.0))
+  tab = open_page(map: :drawn)
+  (name, (left, top)) = (tab.bounding_box("Corvale"), pixel_at(canvas_box(tab), vec2(54, 17)))
   expect (name.x + name.width / 2.0 - left).abs() < 1.0 and 22.0 < top - name.y - name.height < 30.0
 }

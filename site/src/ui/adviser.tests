@@ -1,11 +1,10 @@
-import json
 import random
-import test_tabs { BrowserTab, becomes_true, css, open_tab, wait }
+import test_tabs { BrowserTab, becomes_true, css, wait }
 import ../rules/demand
 import ../rules/network { Network }
 import ../rules/opening
 import ../rules/samples { tight_network }
-import ../viewing { turn_to }
+import ../visitor { open_page, score, turn_to }
 
 with test_tabs
 
@@ -14,8 +13,7 @@ fn average_journey(tab: BrowserTab) -> F64 {
 }
 
 test "the best shift is at the longest ray, and shortens the average journey" {
-  set_time_limit(12m)
-  tab = open_tab("/")
+  tab = open_page()
   wait(1s)
   before = average_journey(tab)
   expect tab.count(css(".rays line")) == 60
@@ -34,7 +32,7 @@ test "the best shift is at the longest ray, and shortens the average journey" {
 
 test "beside the rays are the average journeys that the best minute and the worst would give" {
   set_time_limit(12m)
-  tab = open_tab("/")
+  tab = open_page()
   wait(1s)
   averages = List.filled_by(
     60,
@@ -50,8 +48,7 @@ test "beside the rays are the average journeys that the best minute and the wors
 }
 
 test "advice is dropped if another dial turns while it's being worked out" {
-  set_time_limit(12m)
-  tab = open_tab("/")
+  tab = open_page()
   tab.click("Best shift")
   tab.press_in("Red line", "PageUp")
   wait(1s)
@@ -60,7 +57,7 @@ test "advice is dropped if another dial turns while it's being worked out" {
 
 test "the rays hold still while their own dial goes all the way round" {
   set_time_limit(12m)
-  tab = open_tab("/")
+  tab = open_page()
   wait(1s)
   always(
     () => tab.count(css(".rays line")) == 60,
@@ -72,8 +69,7 @@ test "the rays hold still while their own dial goes all the way round" {
 }
 
 test "a change of frequency drops unfinished advice, and the rays are measured again" {
-  set_time_limit(12m)
-  tab = open_tab("/")
+  tab = open_page()
   wait(1s)
   tab.click("Best shift")
   tab.click("Half-hourly")
@@ -93,8 +89,7 @@ fn messages(tab: BrowserTab) -> List<Text> {
 }
 
 test "a second line waits its turn, and each shift has its own message and its own Undo" {
-  set_time_limit(12m)
-  tab = open_tab("/")
+  tab = open_page()
   for line in ["Pink", "Green"] { ask_about(tab, line) }
   expect tab.is_visible("Pink :58")
   wait(1s)
@@ -108,8 +103,7 @@ test "a second line waits its turn, and each shift has its own message and its o
 }
 
 test "turning a dial drops all that's unfinished, with one message" {
-  set_time_limit(12m)
-  tab = open_tab("/")
+  tab = open_page()
   for line in ["Pink", "Green"] { ask_about(tab, line) }
   tab.press_in("Red line", "PageUp")
   wait(1s)
@@ -128,7 +122,7 @@ fn take_best_shift(tab: BrowserTab) -> Text {
 
 test "a half-hourly line goes to its nearest best minute, and any change in its trains is told" {
   set_time_limit(12m)
-  tab = open_tab("/")
+  tab = open_page()
   tab.click("Half-hourly")
   wait(1s)
   expect average_journey(tab) == 87.2 and tab.is_visible("27 of 30 trains")
@@ -148,23 +142,8 @@ test "a half-hourly line goes to its nearest best minute, and any change in its 
 expect change_in_trains(2, 1) == " It now needs 1 train, which is one fewer."
 expect saving(0) == "costs passengers no time"
 
-// A fresh page, with nothing to undo, that shows this line's card.
-fn open_with(lines: Network, line: Str) -> BrowserTab {
-  tab = open_tab("/")
-  tab.store(:local, "lines", json.encode(lines))
-  tab.reload()
-  tab.click("{line} line")
-  tab
-}
-
 fn red_and_pink_half_hourly() -> Network {
   opening.lines().with_frequency(:red, :half_hourly).with_frequency(:pink, :half_hourly)
-}
-
-// The average journey, and the trains that all the lines need.
-fn score(tab: BrowserTab) -> (F64, Text) {
-  wait(1s)
-  (average_journey(tab), tab.texts(css(".fleet b"))[0])
 }
 
 // The minutes whose rays are grayed out.
@@ -179,7 +158,8 @@ fn every_minute() -> List<Int> { List.filled_by(60, minute => minute) }
 
 test "the rays that don't fit are grayed out, but their lengths and the averages still count" {
   set_time_limit(12m)
-  tab = open_with(tight_network(), "Blue")
+  tab = open_page(lines: tight_network())
+  tab.click("Blue line")
   expect gray_rays(tab)
     == every_minute().filter(minute => minute is 0..=1 | 12..=16 | 27..=31 | 42..=46 | 57..=59)
   expect tab.texts(css(".outlook b")) == ["72.3", "75.5"]
@@ -195,44 +175,43 @@ test "the rays that don't fit are grayed out, but their lengths and the averages
 }
 
 test "where every minute fits, no ray is grayed out and the message names no other minute" {
-  set_time_limit(12m)
-  tab = open_tab("/")
+  tab = open_page()
   expect take_best_shift(tab)
     == "Pink now leaves at :01, which saves passengers 18,461 hours in all."
-  expect tab.is_visible("Pink :01") and score(tab) == (85.4, "25 of 30 trains")
+  expect tab.is_visible("Pink :01") and score(tab) == "85.4 min, 25 of 30 trains"
   expect gray_rays(tab).is_empty()
 }
 
 test "Best shift keeps the goal rather than take a 31st train, and says what it passed over" {
-  set_time_limit(12m)
-  tab = open_with(tight_network(), "Blue")
+  tab = open_page(lines: tight_network())
+  tab.click("Blue line")
   expect take_best_shift(tab)
     == "Blue stays at :02. Leaving at :00 would be quicker, but the network would need 31 trains."
   expect tab.is_visible("Blue :02 :32") and tab.is_disabled("Undo")
-  expect score(tab) == (72.5, "30 of 30 trains")
+  expect score(tab) == "72.5 min, 30 of 30 trains"
   expect tab.texts(css(".on-par")) == ["Under 74 minutes. It runs like clockwork!"]
 
   tab.click("Gold line")
   expect take_best_shift(tab) == "Gold now leaves at :42, which saves passengers 218 hours in all."
-  expect tab.is_visible("Gold :42") and score(tab) == (72.4, "30 of 30 trains")
+  expect tab.is_visible("Gold :42") and score(tab) == "72.4 min, 30 of 30 trains"
 }
 
 test "a line goes to the nearest of the best minutes that fit, in one step for Undo" {
-  set_time_limit(12m)
-  tab = open_with(tight_network(), "Blue")
+  tab = open_page(lines: tight_network())
+  tab.click("Blue line")
   turn_to(tab, "Blue", 40)
-  expect score(tab) == (75.4, "30 of 30 trains")
+  expect score(tab) == "75.4 min, 30 of 30 trains"
   expect take_best_shift(tab)
     == "Blue now leaves at :32, which saves passengers 9,677 hours in all. Leaving at :30 would be quicker, but the network would need 31 trains."
-  expect tab.is_visible("Blue :32 :02") and score(tab) == (72.5, "30 of 30 trains")
+  expect tab.is_visible("Blue :32 :02") and score(tab) == "72.5 min, 30 of 30 trains"
   tab.click("Undo")
   expect tab.is_visible("Blue :40 :10")
 }
 
 test "a line that only has two minutes that fit goes to the better" {
-  set_time_limit(12m)
-  tab = open_with(tight_network().with_shift(:violet, 32), "Violet")
-  expect score(tab) == (72.9, "30 of 30 trains")
+  tab = open_page(lines: tight_network().with_shift(:violet, 32))
+  tab.click("Violet line")
+  expect score(tab) == "72.9 min, 30 of 30 trains"
   expect gray_rays(tab) == every_minute().filter(minute => minute is not 2 | 32)
   expect take_best_shift(tab)
     == "Violet now leaves at :02, which saves passengers 1,342 hours in all. Leaving at :01 would be quicker, but the network would need 31 trains."
@@ -240,20 +219,20 @@ test "a line that only has two minutes that fit goes to the better" {
 }
 
 test "a network that's a train over is brought back within the fleet" {
-  set_time_limit(12m)
-  tab = open_with(red_and_pink_half_hourly(), "Violet")
-  expect score(tab) == (82.4, "31 of 30 trains")
+  tab = open_page(lines: red_and_pink_half_hourly())
+  tab.click("Violet line")
+  expect score(tab) == "82.4 min, 31 of 30 trains"
   expect take_best_shift(tab)
     == "Violet now leaves at :02, which saves passengers 7,198 hours in all. It now needs 2 trains, which is one fewer. Leaving at :01 would be quicker, but the network would need 31 trains."
-  expect tab.is_visible("Violet :02") and score(tab) == (80.3, "30 of 30 trains")
+  expect tab.is_visible("Violet :02") and score(tab) == "80.3 min, 30 of 30 trains"
 }
 
 test "a press that waits its turn can use the train that an earlier one freed" {
-  set_time_limit(12m)
-  tab = open_with(red_and_pink_half_hourly(), "Pink")
+  tab = open_page(lines: red_and_pink_half_hourly())
+  tab.click("Pink line")
   for line in ["Pink", "Violet"] { ask_about(tab, line) }
   expect tab.is_visible("Pink :58 :28")
-  expect score(tab) == (77.4, "30 of 30 trains")
+  expect score(tab) == "77.4 min, 30 of 30 trains"
   expect tab.is_visible("Pink :02 :32") and tab.is_visible("Violet :01")
   expect tab.texts(css(".on-par")) == ["Under 80 minutes. Now can you bring it under 74?"]
   tab.click("Undo")
@@ -261,8 +240,8 @@ test "a press that waits its turn can use the train that an earlier one freed" {
 }
 
 test "two presses that wait their turn don't both take the last train" {
-  set_time_limit(12m)
-  tab = open_with(red_and_pink_half_hourly().with_shift(:pink, 2).with_shift(:violet, 2), "Violet")
+  tab = open_page(lines: red_and_pink_half_hourly().with_shift(:pink, 2).with_shift(:violet, 2))
+  tab.click("Violet line")
   for line in ["Violet", "Teal"] { ask_about(tab, line) }
   expect tab.is_visible("29 of 30 trains")
   wait(1s)
@@ -272,28 +251,27 @@ test "two presses that wait their turn don't both take the last train" {
 }
 
 test "where no minute fits, a line takes the best that adds no train" {
-  set_time_limit(12m)
-  tab = open_with(red_and_pink_half_hourly(), "Green")
+  tab = open_page(lines: red_and_pink_half_hourly())
+  tab.click("Green line")
   expect gray_rays(tab) == every_minute()
   expect take_best_shift(tab)
     == "Green now leaves at :31, which saves passengers 8,706 hours in all."
-  expect tab.is_visible("Green :31") and score(tab) == (79.8, "31 of 30 trains")
+  expect tab.is_visible("Green :31") and score(tab) == "79.8 min, 31 of 30 trains"
 }
 
 test "where no minute fits, a quicker one that adds a train is only named" {
-  set_time_limit(12m)
-  tab = open_with(tight_network().with_shift(:red, 1).with_shift(:blue, 10), "Blue")
+  tab = open_page(lines: tight_network().with_shift(:red, 1).with_shift(:blue, 10))
+  tab.click("Blue line")
   expect tab.is_visible("31 of 30 trains")
   message = take_best_shift(tab)
   expect message.starts_with("Blue now leaves at :02, which saves passengers")
   expect message.ends_with(
     "in all. Leaving at :00 would be quicker, but the network would need 32 trains."
   )
-  expect tab.is_visible("Blue :02 :32") and score(tab) == (72.5, "31 of 30 trains")
+  expect tab.is_visible("Blue :02 :32") and score(tab) == "72.5 min, 31 of 30 trains"
 }
 
 test "a line isn't brought within the fleet by making journeys longer, and the message says so" {
-  set_time_limit(12m)
   (hand, message) = each(
     (
       1,
@@ -304,7 +282,8 @@ test "a line isn't brought within the fleet by making journeys longer, and the m
       "Violet stays at :00. Every minute that fits the fleet would make journeys longer. Leaving at :01 would be quicker, but the network would need 31 trains.",
     ),
   )
-  tab = open_with(tight_network().with_shift(:violet, hand), "Violet")
+  tab = open_page(lines: tight_network().with_shift(:violet, hand))
+  tab.click("Violet line")
   expect take_best_shift(tab) == message
   expect tab.is_visible("Violet {minute_past(hand)}") and tab.is_visible("31 of 30 trains")
   expect tab.is_disabled("Undo")
@@ -354,7 +333,7 @@ fn Model.take_step(edit self, tab: BrowserTab, step: Step) -> Text? {
 }
 
 fn expect_page_follows_model(steps: [Step]) {
-  tab = open_tab("/")
+  tab = open_page()
   var model = Model { versions: [opening.lines()] }
   for step in steps {
     message = model.take_step(tab, step)

@@ -1,19 +1,14 @@
-import test_tabs { BrowserTab, css, open_tab, wait }
+import test_tabs { BrowserTab, css, wait }
+import ../rules/region { Town }
+import ../visitor { dials, draw_line, open_page }
 
 with test_tabs
 
-fn dials(tab: BrowserTab) -> Text { tab.texts(css(".dials small")).join(" ") }
-
-fn draw_line(tab: BrowserTab) {
-  tab.click("Draw a line")
-  for town in ["Quill", "Kestle", "Juniper"] { tab.click(css("[aria-label={town}]")) }
-  tab.click("Open the line")
-}
+const new_line = [Town.quill, :kestle, :juniper]
 
 test "a line that's been drawn and shifted is still there after a reload" {
-  set_time_limit(12m)
-  tab = open_tab("/")
-  draw_line(tab)
+  tab = open_page()
+  draw_line(tab, new_line)
   tab.press_in("Orange line", "PageUp")
   tab.reload()
   expect dials(tab).ends_with("Pink :58 Orange :05")
@@ -22,9 +17,8 @@ test "a line that's been drawn and shifted is still there after a reload" {
 }
 
 test "a line isn't lost by one Undo too many" {
-  set_time_limit(12m)
-  tab = open_tab("/")
-  draw_line(tab)
+  tab = open_page()
+  draw_line(tab, new_line)
   tab.click("Undo")
   tab.click("Redo")
   expect dials(tab).ends_with("Pink :58 Orange :00")
@@ -32,8 +26,7 @@ test "a line isn't lost by one Undo too many" {
 
 // Only so many steps are kept, and a key repeats some 30 times a second.
 test "a key that's held down is one step, so it can't push a closed line out of Undo's reach" {
-  set_time_limit(12m)
-  tab = open_tab("/")
+  tab = open_page()
   before = dials(tab)
   tab.click("Close line")
   tab.focus("Red line")
@@ -52,7 +45,7 @@ fn network_shown(tab: BrowserTab) -> List<Text> {
 }
 
 fn network_saved() -> List<Text> {
-  tab = open_tab("/")
+  tab = open_page()
   found = network_shown(tab)
   tab.close()
   found
@@ -62,7 +55,7 @@ type Edit = draw | turn | switch | close | scramble | start_over
 
 fn Edit.make(self, tab: BrowserTab) {
   match self {
-    :draw => draw_line(tab)
+    :draw => draw_line(tab, new_line)
     :turn => tab.press_in("Departure minute", "PageUp")
     :switch => tab.click("Half-hourly")
     :close => tab.click("Close line")
@@ -73,7 +66,7 @@ fn Edit.make(self, tab: BrowserTab) {
 
 test "any edit can be undone and made again, and a new tab opens on the latest version" {
   set_time_limit(12m)
-  tab = open_tab("/")
+  tab = open_page()
   for change in Edit.all {
     before = network_shown(tab)
     change.make(tab)
@@ -87,10 +80,9 @@ test "any edit can be undone and made again, and a new tab opens on the latest v
 }
 
 test "two tabs keep each other's work, and neither can undo it" {
-  set_time_limit(12m)
-  (first, second) = (open_tab("/"), open_tab("/"))
+  (first, second) = (open_page(), open_page())
   first.press_in("Red line", "PageUp")
-  draw_line(second)
+  draw_line(second, new_line)
   expect first.is_disabled("Undo")
   first.press_in("Blue line", "PageUp")
   expect dials(first)
@@ -99,8 +91,7 @@ test "two tabs keep each other's work, and neither can undo it" {
 }
 
 test "the dials still turn if nothing can be saved" {
-  set_time_limit(12m)
-  tab = open_tab("/")
+  tab = open_page()
   tab.set_storage_full(true)
   for _ in 0..2 { tab.press_in("Red line", "PageUp") }
   expect tab.is_visible("Red :11")
@@ -109,8 +100,7 @@ test "the dials still turn if nothing can be saved" {
 }
 
 test "saved lines that break a rule give way to the opening ones" {
-  set_time_limit(12m)
-  tab = open_tab("/")
+  tab = open_page()
   at_first = dials(tab)
   red = `{"livery":"red","stops":["averne","ivel"],"shift":7}`
   tab.store(:local, "lines", "\{\"lines\":[{red}]}")

@@ -1,38 +1,26 @@
 // Reads the table under the dial, after each kind of change to the timetable.
 import test_tabs { BrowserTab, css, wait }
-import ../viewing { open_map }
+import ../rules/region { Town }
+import ../visitor { draw_line, let_map_catch_up, open_page, table_rows, time_shown }
 
 with test_tabs
-
-// The clock stands at 07:51. These tests don't look at the picture, so it isn't drawn.
-fn open_paused() -> BrowserTab {
-  tab = open_map()
-  tab.click("Pause")
-  tab.set_gpu_drawing(false)
-  tab
-}
-
-fn let_map_catch_up() { wait(500ms) }
 
 fn turn(tab: BrowserTab, dial: Str, key: Str) {
   tab.press_in(dial, key)
   let_map_catch_up()
 }
 
-fn rows(tab: BrowserTab) -> List<Text> {
-  cells = tab.texts(css(".loads tbody td, .loads tbody th")).map(cell => cell.replace(",", ""))
-  List.filled_by(cells.size / 4, i => "{cells[i * 4]}: {cells[i * 4 + 1..i * 4 + 4].join(", ")}")
+fn cells(tab: BrowserTab) -> List<List<Text>> {
+  table_rows(tab, "loads", 4).map(row => row.map(cell => cell.replace(",", "")))
 }
+
+fn rows(tab: BrowserTab) -> List<Text> { cells(tab).map(row => "{row[0]}: {row[1..].join(", ")}") }
 
 fn counts_nobody(tab: BrowserTab) -> Bool {
   not rows(tab).is_empty() and rows(tab).all(row => row.ends_with(": 0, 0, 0"))
 }
 
-fn draw_northern_line(tab: BrowserTab) {
-  tab.click("Draw a line")
-  for town in ["Saltings", "Thornby", "Upfell", "Wyndle"] { tab.click(css("[aria-label={town}]")) }
-  tab.click("Open the line")
-}
+const northern_line = [Town.saltings, :thornby, :upfell, :wyndle]
 
 const pink_at_first: List<Text> = [
   "07:58 to Zennet: 0, 0, 0",
@@ -40,9 +28,20 @@ const pink_at_first: List<Text> = [
   "07:07 to Averne: 2032, 657, 1375",
 ]
 
+test "the table counts the people on each of the selected line's trains" {
+  set_time_limit(12m)
+  shown = cells(open_page(map: :paused("07:51")))
+  expect shown.map(row => row[0]) == ["07:58 to Zennet", "06:58 to Zennet", "07:07 to Averne"]
+  expect shown[0][1..] == ["0", "0", "0"]
+  for row in shown[1..] {
+    [on, off, aboard] = row.filter_map(cell => cell.to_int()) else panic("a count is missing")
+    expect on > off > 0 and aboard == on - off
+  }
+}
+
 test "trains keep their counts through Best shift and Undo" {
   set_time_limit(12m)
-  tab = open_paused()
+  tab = open_page(map: :paused("07:51"))
   expect rows(tab) == pink_at_first
   tab.click("Best shift")
   wait(1s)
@@ -55,7 +54,7 @@ test "trains keep their counts through Best shift and Undo" {
 
 test "turning a dial back and forth adds nothing to the counts" {
   set_time_limit(12m)
-  tab = open_paused()
+  tab = open_page(map: :paused("07:51"))
   for _ in 0..5 {
     turn(tab, "Pink line", "PageUp")
     turn(tab, "Pink line", "PageDown")
@@ -66,7 +65,7 @@ test "turning a dial back and forth adds nothing to the counts" {
 
 test "a train on the way back keeps its counts when it's brought into the hour before" {
   set_time_limit(12m)
-  tab = open_paused()
+  tab = open_page(map: :paused("07:51"))
   for _ in 0..2 { turn(tab, "Pink line", "PageUp") }
   expect rows(tab) == [
     "07:08 to Zennet: 2598, 1516, 1082",
@@ -77,29 +76,29 @@ test "a train on the way back keeps its counts when it's brought into the hour b
 
 test "a train that's put off until after now starts its counts afresh" {
   set_time_limit(12m)
-  tab = open_paused()
+  tab = open_page(map: :paused("07:51"))
   turn(tab, "Violet line", "PageUp")
   expect rows(tab).has("07:56 to Eskby: 0, 0, 0")
   expect rows(tab).has("07:08 to Corvale: 2822, 1183, 1639")
 
   tab.click("Play")
   wait(5250ms)
-  expect tab.texts(css(".clock time")) == ["07:59"]
+  expect time_shown(tab) == "07:59"
   expect rows(tab).has("07:56 to Eskby: 956, 0, 956")
 }
 
 test "a new line has none of the counts of the closed line whose color it takes" {
   set_time_limit(12m)
-  tab = open_paused()
+  tab = open_page(map: :paused("07:51"))
   tab.click("Close line")
-  draw_northern_line(tab)
+  draw_line(tab, northern_line)
   let_map_catch_up()
   expect tab.is_visible("Pink :00") and counts_nobody(tab)
 }
 
 test "a closed line that's brought back by Undo starts its counts afresh" {
   set_time_limit(12m)
-  tab = open_paused()
+  tab = open_page(map: :paused("07:51"))
   tab.click("Close line")
   let_map_catch_up()
   tab.click("Undo")
@@ -109,19 +108,19 @@ test "a closed line that's brought back by Undo starts its counts afresh" {
 
 test "until the map catches up, no train is shown with another's counts" {
   set_time_limit(12m)
-  tab = open_paused()
+  tab = open_page(map: :paused("07:51"))
   tab.lose_gpu(missing_for: 1m)
   turn(tab, "Pink line", "PageUp")
   expect tab.is_visible("Pink :03") and rows(tab) == pink_at_first
 
   tab.click("Close line")
-  draw_northern_line(tab)
+  draw_line(tab, northern_line)
   expect tab.is_visible("Pink :00") and rows(tab).is_empty()
 }
 
 test "trains keep their counts when a drag of more than half an hour is undone" {
   set_time_limit(12m)
-  tab = open_paused()
+  tab = open_page(map: :paused("07:51"))
   tab.point_at("Departure minute", 80.0, 0.0)
   tab.pointer_down()
   let_map_catch_up()
@@ -142,8 +141,8 @@ fn lose_gpu_for_a_moment(tab: BrowserTab) {
 
 test "a new line has still carried nobody after the GPU is lost" {
   set_time_limit(12m)
-  tab = open_paused()
-  draw_northern_line(tab)
+  tab = open_page(map: :paused("07:51"))
+  draw_line(tab, northern_line)
   let_map_catch_up()
   expect tab.is_visible("Orange :00") and counts_nobody(tab)
   lose_gpu_for_a_moment(tab)
@@ -159,7 +158,7 @@ fn every_table(tab: BrowserTab) -> List<List<Text>> {
 
 test "whatever has gone before, a lost GPU changes no train's counts, even in a hidden tab" {
   set_time_limit(12m)
-  tab = open_paused()
+  tab = open_page(map: :paused("07:51"))
   for change in ["Scramble", "Close line", "Undo"] {
     tab.click(change)
     tab.click("Fast")
@@ -182,7 +181,7 @@ test "whatever has gone before, a lost GPU changes no train's counts, even in a 
 
 test "riders of a train that has slid back are counted off at that stop, and not while paused" {
   set_time_limit(12m)
-  tab = open_paused()
+  tab = open_page(map: :paused("07:51"))
   tab.click("Gold line")
   expect rows(tab).has("07:16 to Fennick: 2719, 327, 2392")
   for _ in 0..4 { turn(tab, "Gold line", "PageUp") }
@@ -191,7 +190,7 @@ test "riders of a train that has slid back are counted off at that stop, and not
   // At Corvale, 175 get off for Brightling and 203 for Galemouth.
   tab.click("Play")
   wait(1250ms)
-  expect tab.texts(css(".clock time")) == ["07:53"]
+  expect time_shown(tab) == "07:53"
   expect rows(tab).has("07:36 to Fennick: 2719, 705, 2014")
 }
 
@@ -202,7 +201,7 @@ fn choose_frequency(tab: BrowserTab, frequency: Str) {
 
 test "a line's added trains appear empty, and its old ones keep their counts" {
   set_time_limit(12m)
-  tab = open_paused()
+  tab = open_page(map: :paused("07:51"))
   choose_frequency(tab, "Half-hourly")
   expect tab.is_visible("Pink :58 :28")
   expect rows(tab) == [
@@ -219,12 +218,12 @@ test "a line's added trains appear empty, and its old ones keep their counts" {
 
 test "on switching to hourly, the added trains' rows go, and the others stay as they are" {
   set_time_limit(12m)
-  tab = open_paused()
+  tab = open_page(map: :paused("07:51"))
   choose_frequency(tab, "Half-hourly")
   tab.click("Fast")
   wait(9s)
   tab.click("Pause")
-  expect tab.texts(css(".clock time")) == ["08:45"]
+  expect time_shown(tab) == "08:45"
   running = rows(tab).filter(row => not row.ends_with(", 0"))
   expect running.map(row => row.cut_text(": ").0)
     == ["08:28 to Zennet", "07:58 to Zennet", "08:37 to Averne", "08:07 to Averne"]

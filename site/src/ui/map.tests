@@ -1,25 +1,23 @@
-import json
 import random
 import shading { Vec2, direction }
-import test_tabs { BoundingBox, BrowserTab, css, open_blank_tab }
+import test_tabs { BoundingBox, BrowserTab, css }
 import ../rules/network { Network }
 import ../rules/opening
 import ../rules/samples
 import ../scene/circuit { ring_radius, station_radius }
-import ../scene/lens { center_of, region_middle, region_size }
-import ../viewing { holds, open_map }
+import ../scene/lens { center_of }
+import ../visitor { canvas_box, holds, name_of, open_page, pixel_at, point_at, stops_drawn }
 
 with test_tabs
 
 fn is_in_view(tab: BrowserTab, town: Town) -> Bool {
-  (box, map) = (tab.bounding_box(name(town)), tab.bounding_box(css("canvas")))
+  (box, map) = (tab.bounding_box(name_of(town)), canvas_box(tab))
   0.0 < box.x < map.width - box.width and 0.0 < box.y < map.height - box.height
 }
 
 test "the arrow keys bring the far corners into view, close up" {
   set_time_limit(12m)
-  tab = open_map()
-  tab.set_gpu_drawing(false)
+  tab = open_page(map: :paused("07:51"))
   for _ in 0..2 { tab.click("Zoom in") }
   expect not is_in_view(tab, :saltings)
   for key in List.filled(16, "left") + List.filled(8, "up") { tab.press_in(css("canvas"), key) }
@@ -28,40 +26,24 @@ test "the arrow keys bring the far corners into view, close up" {
   expect is_in_view(tab, :zennet) and not is_in_view(tab, :saltings)
 }
 
-// With no GPU, steps are much quicker, and the region is fitted to 960 by 600 pixels. It's dragged
-// down, from under the notice that says so.
-fn open_without_gpu(lines: Network = opening.lines()) -> BrowserTab {
-  tab = open_blank_tab()
-  tab.store(:local, "lines", json.encode(lines))
-  tab.visit("/")
-  tab.resize(1300, 900)
+// With no GPU, the region is fitted to 960 by 600 pixels. These tests drag it down by 100, from
+// under the notice that says so.
+const dragged = BoundingBox { x: 0.0, y: 100.0, width: 960.0, height: 600.0 }
+
+fn open_and_drag_down(lines: Network? = none) -> BrowserTab {
+  tab = open_page(lines: lines, window: (1300, 900))
   tab.point_at(css("canvas"), 20.0, 400.0)
   tab.pointer_down()
-  tab.point_at(css("canvas"), 20.0, 500.0)
+  tab.point_at(css("canvas"), 20.0, 400.0 + dragged.y)
   tab.pointer_up()
   tab
 }
-
-// Where a place on that map is, in pixels.
-fn pixel_at(at: Vec2) -> (F64, F64) {
-  pixel = (at - region_middle) * (600 / region_size.y)
-  (480.0 + F64(pixel.x), 400.0 + F64(pixel.y))
-}
-
-fn point_at(tab: BrowserTab, at: Vec2) {
-  (x, y) = pixel_at(at)
-  tab.point_at(css(".map"), x, y)
-}
-
-fn name(town: Town) -> Text { css("[aria-label={town.title}]") }
-
-fn stops_drawn(tab: BrowserTab) -> Text { tab.texts(css(".drawing-bar p"))[0] }
 
 // Drags in a straight line, in this many moves of the pointer, and gives the stops that are drawn.
 fn stroke(tab: BrowserTab, from: Town, to: Town, moves: Int) -> Text {
   tab.click("Draw a line")
   for done in 0..=moves {
-    point_at(tab, center_of(from).mix(center_of(to), F32(done) / F32(moves)))
+    point_at(tab, center_of(from).mix(center_of(to), F32(done) / F32(moves)), fitted_to: dragged)
     if done == 0 { tab.pointer_down() }
   }
 
@@ -72,14 +54,13 @@ fn stroke(tab: BrowserTab, from: Town, to: Town, moves: Int) -> Text {
 }
 
 test "a quick stroke calls at the towns that it goes through" {
-  set_time_limit(12m)
-  expect stroke(open_without_gpu(), :eskby, :brightling, 1)
+  expect stroke(open_and_drag_down(), :eskby, :brightling, 1)
     == "Eskby – Juniper – Averne – Hollin – Brightling"
 }
 
 test "a stroke draws the same line, however many moves it comes in" {
   set_time_limit(12m)
-  tab = open_without_gpu()
+  tab = open_and_drag_down()
   var rng = random.new(1)
   for _ in 0..8 {
     [from, to] = rng.sample(Town.all, 2) else panic("there aren't two towns")
@@ -88,12 +69,11 @@ test "a stroke draws the same line, however many moves it comes in" {
 }
 
 test "a stroke that starts on a town's name starts at that town" {
-  set_time_limit(12m)
-  tab = open_without_gpu()
+  tab = open_and_drag_down()
   tab.click("Draw a line")
-  tab.hover(name(:eskby))
+  tab.hover(name_of(:eskby))
   tab.pointer_down()
-  for town in [Town.juniper, :averne] { point_at(tab, center_of(town)) }
+  for town in [Town.juniper, :averne] { point_at(tab, center_of(town), fitted_to: dragged) }
   tab.pointer_up()
   expect stops_drawn(tab) == "Eskby – Juniper – Averne"
 }
@@ -103,11 +83,11 @@ type Hand = mouse | finger
 // Presses a town's name near its top left corner, and drags through some points.
 fn drag_from_name(tab: BrowserTab, hand: Hand, town: Town, points: [(F64, F64)]) {
   if hand == :finger {
-    tab.finger_down(name(town), 8.0, 8.0)
+    tab.finger_down(name_of(town), 8.0, 8.0)
     for (x, y) in points { tab.finger_move(css("canvas"), x, y) }
     tab.finger_up()
   } else {
-    tab.point_at(name(town), 8.0, 8.0)
+    tab.point_at(name_of(town), 8.0, 8.0)
     tab.pointer_down()
     for (x, y) in points { tab.point_at(css("canvas"), x, y) }
     tab.pointer_up()
@@ -116,13 +96,13 @@ fn drag_from_name(tab: BrowserTab, hand: Hand, town: Town, points: [(F64, F64)])
 
 test "by mouse or finger, a stroke from a name draws what one from its station does" {
   set_time_limit(12m)
-  tab = open_without_gpu()
+  tab = open_and_drag_down()
   var rng = random.new(2)
   for hand in [Hand.mouse, :finger, :mouse, :finger, :mouse, :finger] {
     [from, to] = rng.sample(Town.all, 2) else panic("there aren't two towns")
     from_station = stroke(tab, from, to, 1)
     tab.click("Draw a line")
-    drag_from_name(tab, hand, from, [from, to].map(town => pixel_at(center_of(town))))
+    drag_from_name(tab, hand, from, [from, to].map(town => pixel_at(dragged, center_of(town))))
     expect stops_drawn(tab) == from_station
     tab.click("Cancel")
   }
@@ -131,16 +111,16 @@ test "by mouse or finger, a stroke from a name draws what one from its station d
 // A browser sends a click at the end of a drag too, and a click would take the last stop back.
 test "a stroke that stays by a name keeps its town, and a click or a key then takes it back" {
   set_time_limit(12m)
-  tab = open_without_gpu()
+  tab = open_and_drag_down()
   tab.click("Draw a line")
   for hand in Hand.all {
-    box = tab.bounding_box(name(:galemouth))
+    box = tab.bounding_box(name_of(:galemouth))
     drag_from_name(tab, hand, :galemouth, [(box.x + box.width - 8.0, box.y + 8.0)])
     expect stops_drawn(tab) == "Galemouth"
-    if hand == :finger { tab.tap(name(:galemouth)) } else { tab.click(name(:galemouth)) }
+    if hand == :finger { tab.tap(name_of(:galemouth)) } else { tab.click(name_of(:galemouth)) }
     expect tab.count(css(".sketch circle")) == 0
     drag_from_name(tab, hand, :galemouth, [(box.x + box.width - 8.0, box.y + 8.0)])
-    tab.press_in(name(:galemouth), "enter")
+    tab.press_in(name_of(:galemouth), "enter")
     expect tab.count(css(".sketch circle")) == 0
   }
 }
@@ -154,32 +134,30 @@ fn toward_juniper(ring: Int) -> Vec2 {
 }
 
 test "a stroke that starts on a station's outer ring starts at that town" {
-  set_time_limit(12m)
-  tab = open_without_gpu()
+  tab = open_and_drag_down()
   tab.click("Draw a line")
-  point_at(tab, toward_juniper(3))
+  point_at(tab, toward_juniper(3), fitted_to: dragged)
   tab.pointer_down()
-  for town in [Town.juniper, :eskby] { point_at(tab, center_of(town)) }
+  for town in [Town.juniper, :eskby] { point_at(tab, center_of(town), fitted_to: dragged) }
   tab.pointer_up()
   expect stops_drawn(tab) == "Averne – Juniper – Eskby"
 }
 
 test "pointing at any of a station's ten rings picks its town" {
-  set_time_limit(12m)
   var lines = Network()
   for town in [Town.juniper, :hollin, :ivel, :kestle, :quill] { lines.add([:averne, town], 0) }
   for _ in 0..5 { lines.add([:averne, :corvale], 0) }
-  tab = open_without_gpu(lines: lines)
+  tab = open_and_drag_down(lines: lines)
   expect tab.count(css(".dials .dial")) == 10
   for ring in 0..10 {
-    point_at(tab, toward_juniper(ring))
+    point_at(tab, toward_juniper(ring), fitted_to: dragged)
     expect (ring, tab.texts(css(".town-card h2"))) == (ring, ["Averne"])
   }
 }
 
 // The town whose name is at a spot, if any, or else the nearest one whose rings are around it.
 fn rightful_town(lines: Network, names: [BoundingBox], at: Vec2) -> Town? {
-  (x, y) = pixel_at(at)
+  (x, y) = pixel_at(dragged, at)
   named = Town.all.last_where(town => holds(names[Int(town)], x, y))
   if named is not none { return named }
   Town.all
@@ -194,18 +172,18 @@ test "on any network, pointing, a click and the start of a stroke all pick the r
 
   // This leaves room to draw another.
   lines.remove(:silver)
-  tab = open_without_gpu(lines: lines)
+  tab = open_and_drag_down(lines: lines)
   var rng = random.new(4)
   names = tab.bounding_boxes(css(".town"))
   for near in Town.all[..12] {
     for reach in [station_radius(lines, near), 6.5, F32(rng.float()) * 11] {
       at = center_of(near) + direction(F32(rng.float()) * 6.28) * (reach - 0.01)
-      point_at(tab, at)
+      point_at(tab, at, fitted_to: dragged)
       pointed = tab.texts(css(".town-card h2"))
       if rightful_town(lines, names, at) is some(town) { expect pointed == [town.title] }
 
       tab.click("Draw a line")
-      point_at(tab, at)
+      point_at(tab, at, fitted_to: dragged)
       tab.pointer_down()
       tab.pointer_up()
       [title] = pointed else {
@@ -221,7 +199,7 @@ test "on any network, pointing, a click and the start of a stroke all pick the r
       tab.pointer_up()
       expect tab.count(css(".sketch circle")) == 0
       tab.pointer_down()
-      point_at(tab, at + (at - center_of(near)).normalize_or_zero() * 3)
+      point_at(tab, at + (at - center_of(near)).normalize_or_zero() * 3, fitted_to: dragged)
       tab.pointer_up()
       expect stops_drawn(tab).starts_with(title)
       tab.click("Cancel")

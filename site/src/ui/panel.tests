@@ -1,15 +1,13 @@
-import test_tabs { BrowserTab, css, open_tab, wait }
+import test_tabs { BrowserTab, css }
 import ../rules/opening
-import ../viewing
+import ../visitor { dials, let_map_catch_up, open_page }
 
 with test_tabs
 
-fn shifts(tab: BrowserTab) -> Text { tab.texts(css(".dials small")).join(" ") }
-
-const opening_shifts = "Red :01 Blue :31 Gold :16 Green :09 Violet :51 Teal :39 Pink :58"
+const opening_dials = "Red :01 Blue :31 Gold :16 Green :09 Violet :51 Teal :39 Pink :58"
 
 test "a dial follows the pointer, and one Undo takes back the whole turn" {
-  tab = open_tab("/")
+  tab = open_page()
   tab.point_at("Departure minute", 80.0, 0.0)
   tab.pointer_down()
   expect tab.is_visible("Pink :15")
@@ -19,20 +17,20 @@ test "a dial follows the pointer, and one Undo takes back the whole turn" {
   // The line takes 55 minutes, so it reaches Zennet at :25, and leaves there 25 before the hour.
   expect tab.texts(css(".departures dd")) == [":30", ":35"]
   tab.click("Undo")
-  expect shifts(tab) == opening_shifts and tab.is_disabled("Undo")
+  expect dials(tab) == opening_dials and tab.is_disabled("Undo")
 }
 
 test "a click selects a line, and the keys turn its dial past the top of the hour" {
-  tab = open_tab("/")
+  tab = open_page()
   tab.click("Red line")
-  expect tab.is_visible("Leaves Saltings") and shifts(tab) == opening_shifts
+  expect tab.is_visible("Leaves Saltings") and dials(tab) == opening_dials
   tab.press("left")
   tab.press("left")
   expect tab.is_visible("Red :59")
 }
 
 test "a half-hourly line gives both minutes, and its hand still goes all the way round" {
-  tab = open_tab("/")
+  tab = open_page()
   tab.click("Hourly")
   expect tab.is_disabled("Undo")
   tab.click("Half-hourly")
@@ -43,11 +41,11 @@ test "a half-hourly line gives both minutes, and its hand still goes all the way
 }
 
 test "Scramble turns the dials, and can be undone" {
-  tab = open_tab("/")
+  tab = open_page()
   tab.click("Scramble")
-  expect shifts(tab) != opening_shifts
+  expect dials(tab) != opening_dials
   tab.click("Undo")
-  expect shifts(tab) == opening_shifts
+  expect dials(tab) == opening_dials
 }
 
 fn tab_to(tab: BrowserTab, target: Str) {
@@ -60,18 +58,17 @@ fn tab_to(tab: BrowserTab, target: Str) {
 }
 
 test "the keyboard can close a line that isn't the last" {
-  set_time_limit(12m)
-  tab = open_tab("/")
+  tab = open_page()
   tab_to(tab, "Gold line")
   tab.press("enter")
   tab_to(tab, "Close line")
   tab.press("enter")
-  expect shifts(tab) == "Red :01 Blue :31 Green :09 Violet :51 Teal :39 Pink :58"
+  expect dials(tab) == "Red :01 Blue :31 Green :09 Violet :51 Teal :39 Pink :58"
 }
 
 test "whichever line is chosen, by whichever key, Tab alone never chooses another" {
   set_time_limit(12m)
-  tab = open_tab("/")
+  tab = open_page()
   for i, line in opening.lines().lines {
     title = "{line.livery.title} line"
     tab.press_in(title, ["enter", "space", "right"][i % 3])
@@ -95,16 +92,13 @@ fn expect_table_in_view(tab: BrowserTab, sheet: Str) -> Int {
 
 test "at 1280 by 720, each opening line's counts and timetable show without scrolling" {
   set_time_limit(12m)
-  tab = viewing.open_map()
-  tab.set_gpu_drawing(false)
-  tab.click("Pause")
-  tab.resize(1280, 720)
+  tab = open_page(map: :paused("07:51"), window: (1280, 720))
 
   // Half-hourly lines have the most rows, and bring a warning too. Red, the longest, comes last.
   for line in opening.lines().lines.reversed() {
     tab.click("{line.livery.title} line")
     tab.click("Half-hourly")
-    wait(500ms)
+    let_map_catch_up()
     expect expect_table_in_view(tab, "Timetable") == line.stops.size
     expect expect_table_in_view(tab, "Counts") >= 5
   }

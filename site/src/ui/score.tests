@@ -1,7 +1,7 @@
-import test_tabs { BrowserTab, css, open_tab, wait }
+import test_tabs { BrowserTab, css, wait }
 import ../rules/demand
-import ../viewing { turn_to }
 import ../rules/opening
+import ../visitor { dials, open_page, score, turn_to }
 
 with test_tabs
 
@@ -15,8 +15,7 @@ fn figures(lines: Network) -> List<Text> {
 }
 
 test "the figures catch up with a dial that's turned twice in a moment" {
-  set_time_limit(12m)
-  tab = open_tab("/")
+  tab = open_page()
   wait(1s)
   expect tab.texts(css(".score dd")) == figures(opening.lines())
   tab.press_in("Pink line", "PageUp")
@@ -26,19 +25,13 @@ test "the figures catch up with a dial that's turned twice in a moment" {
   expect tab.is_visible("Can you bring the average journey under 80 minutes?")
 }
 
-fn score(tab: BrowserTab) -> Text {
-  wait(1s)
-  "{tab.texts(css(".score dd"))[0]}, {tab.texts(css(".fleet b"))[0]}"
-}
-
 fn needs(tab: BrowserTab, line: Str) -> Text {
   tab.click("{line} line")
   tab.texts(css(".needs"))[0]
 }
 
 test "each card says how many trains its line needs, and the sum keeps up as a dial turns" {
-  set_time_limit(12m)
-  tab = open_tab("/")
+  tab = open_page()
   expect score(tab) == "90.9 min, 25 of 30 trains"
   expect needs(tab, "Red") == "It needs 6 trains, standing 62 min at Saltings and 58 at Wyndle."
   expect needs(tab, "Blue").starts_with("It needs 4 trains")
@@ -53,8 +46,7 @@ test "each card says how many trains its line needs, and the sum keeps up as a d
 }
 
 test "a half-hourly line costs trains, is one step for Undo, and is saved" {
-  set_time_limit(12m)
-  tab = open_tab("/")
+  tab = open_page()
   tab.click("Red line")
   tab.click("Half-hourly")
   expect tab.is_visible("Red :01 :31") and score(tab) == "85.7 min, 29 of 30 trains"
@@ -71,7 +63,7 @@ test "a half-hourly line costs trains, is one step for Undo, and is saved" {
 
 test "the goals come one after the other, and neither is met with too many trains" {
   set_time_limit(12m)
-  tab = open_tab("/")
+  tab = open_page()
   for (line, minute) in [
     ("Gold", 15), ("Green", 2), ("Violet", 2), ("Teal", 5), ("Red", 2), ("Blue", 2), ("Pink", 2),
   ] {
@@ -99,8 +91,7 @@ test "the goals come one after the other, and neither is met with too many train
 }
 
 test "with every line closed, there are no figures and no way to go" {
-  set_time_limit(12m)
-  tab = open_tab("/")
+  tab = open_page()
   for _ in 0..7 { tab.click("Close line") }
   wait(1s)
   expect tab.texts(css(".score dd")) == ["– min", "– min", "–%"]
@@ -114,8 +105,7 @@ test "with every line closed, there are no figures and no way to go" {
 }
 
 test "lines that were saved before they had a frequency open as they were, all hourly" {
-  set_time_limit(12m)
-  tab = open_tab("/")
+  tab = open_page()
   saved = [
     `{"livery":"red","stops":["saltings","rushey","brightling","hollin","averne","juniper","eskby","vesper","wyndle"],"shift":1,"turns":0}`,
     `{"livery":"blue","stops":["galemouth","kestle","averne","ivel","dunmere","upfell"],"shift":31,"turns":0}`,
@@ -127,7 +117,6 @@ test "lines that were saved before they had a frequency open as they were, all h
   ]
   tab.store(:local, "lines", "\{\"lines\":[{saved.join(",")}]}")
   tab.reload()
-  expect tab.texts(css(".dials small")).join(" ")
-    == "Red :01 Blue :31 Gold :16 Green :09 Violet :51 Teal :39 Pink :01"
+  expect dials(tab) == "Red :01 Blue :31 Gold :16 Green :09 Violet :51 Teal :39 Pink :01"
   expect score(tab) == "85.4 min, 25 of 30 trains"
 }

@@ -1,14 +1,14 @@
-import test_tabs { BrowserTab, css, open_tab }
+import test_tabs { BrowserTab }
+import ../visitor { open_page, table_rows }
 
 with test_tabs
 
 fn rows(tab: BrowserTab) -> List<Text> {
-  tab.texts(css(".times tbody td, .times tbody th")).chunks(5).map(cells => cells.join(" | "))
+  table_rows(tab, "times", 5).map(cells => cells.join(" | "))
 }
 
 test "the timetable gives each stop's minutes in both directions, and follows the dial" {
-  set_time_limit(12m)
-  tab = open_tab("/")
+  tab = open_page()
   tab.click("Timetable")
   expect tab.is_visible("↓ to Zennet, ↑ to Averne")
   expect rows(tab) == [
@@ -29,8 +29,7 @@ test "the timetable gives each stop's minutes in both directions, and follows th
 }
 
 test "the timetable stays open as lines are chosen, closed and brought back" {
-  set_time_limit(12m)
-  tab = open_tab("/")
+  tab = open_page()
   tab.click("Timetable")
   tab.click("Gold line")
   expect rows(tab)[0] == "Thornby | – | :16 | :44 | –"

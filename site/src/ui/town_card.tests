@@ -1,16 +1,15 @@
 import random
 import shading { vec2 }
-import test_tabs { BoundingBox, BrowserTab, css, open_tab, wait }
+import test_tabs { BoundingBox, BrowserTab, css, wait }
 import ../rules/opening
 import ../scene/circuit { station_radius }
 import ../scene/lens { center_of }
-import ../viewing { fitted, open_paused, resize }
+import ../visitor { canvas_box, let_map_catch_up, minutes_to, name_of, open_page, pixel_at }
 
 with test_tabs
 
 test "a junction's card lists its worst changes, and a village has none" {
-  set_time_limit(12m)
-  tab = open_tab("/")
+  tab = open_page()
   wait(1s)
 
   // Pink leaves Averne at :58, just as Red and Blue come in.
@@ -23,7 +22,7 @@ test "a junction's card lists its worst changes, and a village has none" {
 }
 
 test "with one town pinned, pointing at another gives the trains to take" {
-  tab = open_tab("/")
+  tab = open_page()
   tab.click("Averne")
   tab.hover("Larkfield")
   expect tab.texts(css(".town-card li span")) == ["Gold to Corvale", "Green to Larkfield"]
@@ -36,13 +35,18 @@ fn overlap(a: BoundingBox, b: BoundingBox) -> Bool {
   a.x < b.x + b.width and b.x < a.x + a.width and a.y < b.y + b.height and b.y < a.y + a.height
 }
 
+fn resize(tab: BrowserTab, width: Int, height: Int) {
+  tab.resize(width, height)
+  let_map_catch_up()
+}
+
 test "the card leaves Galemouth and Quill to be read, and needs no scrolling itself" {
   set_time_limit(12m)
-  tab = open_paused(1280, 720)
+  tab = open_page(map: :paused("07:50"))
   for (width, height) in [(1280, 720), (1366, 768), (1366, 650), (1280, 600)] {
     resize(tab, width, height)
     tab.hover("Averne")
-    expect tab.texts(css("[aria-label=Galemouth] b")) == ["39 min"]
+    expect minutes_to(tab, :galemouth) == ["39 min"]
     card = tab.bounding_box(css(".town-card"))
     expect card.y >= 0.0 and card.y + card.height <= F64(height)
     for town in ["Galemouth", "Quill"] {
@@ -57,13 +61,13 @@ fn stations(map: BoundingBox) -> List<BoundingBox> {
   Town.all.map(town => {
     (center, radius) = (center_of(town), station_radius(opening.lines(), town))
     ((x, y), (right, bottom)) =
-      (fitted(map, center - vec2(radius, radius)), fitted(map, center + vec2(radius, radius)))
+      (pixel_at(map, center - vec2(radius, radius)), pixel_at(map, center + vec2(radius, radius)))
     BoundingBox { x, y, width: right - x, height: bottom - y }
   })
 }
 
 fn covers_a_town(tab: BrowserTab) -> Bool {
-  (card, map) = (tab.bounding_box(css(".town-card")), tab.bounding_box(css("canvas")))
+  (card, map) = (tab.bounding_box(css(".town-card")), canvas_box(tab))
   towns = tab.bounding_boxes(css(".town, .town b")) + stations(map)
   overlap(card, map) and towns.any(box => overlap(box, card))
 }
@@ -83,17 +87,17 @@ fn windows() -> List<(Int, Int)> {
 
 test "in any window, the card covers no station, name or minutes" {
   set_time_limit(12m)
-  tab = open_paused(1280, 720)
+  tab = open_page(map: :paused("07:50"))
   for (width, height) in windows() {
     resize(tab, width, height)
     for town in Town.all.filter(town => town.rank != :village) {
-      tab.focus(css("[aria-label={town.title}]"))
+      tab.focus(name_of(town))
       expect (width, height, town, covers_a_town(tab)) == (width, height, town, false)
     }
 
     // The card also gives the trains to take.
-    tab.press_in(css("[aria-label=Zennet]"), "enter")
-    tab.focus(css("[aria-label=Larkfield]"))
+    tab.press_in(name_of(:zennet), "enter")
+    tab.focus(name_of(:larkfield))
     expect tab.count(css(".town-card li")) >= 3
     expect (width, height, covers_a_town(tab)) == (width, height, false)
     tab.press("escape")
