@@ -9,7 +9,7 @@ main { position: fixed; inset: 0; display: grid; grid-template: minmax(0, 1fr) /
 
 /* The map */
 .map { position: relative; overflow: clip; min-height: 0; user-select: none; }
-.map canvas { position: absolute; inset: 0; width: 100%; height: 100%; touch-action: none; }
+.map canvas { position: absolute; inset: 0; width: 100%; height: 100%; }
 .map canvas:focus-visible { outline: 2px solid white; outline-offset: -2px; }
 .no-gpu { position: absolute; inset: 56px 16px auto; }
 .town {

@@ -127,6 +127,15 @@ test "a stroke that stays by a name keeps its town, and a click or a key then ta
 
 // ## Which town a spot picks
 
+test "a drag points at the town that it comes to, even if its first move lands on a name" {
+  tab = open_and_drag_down()
+  name = tab.bounding_box(name_of(:hollin))
+  tab.point_at(css(".map"), 20.0, 400.0)
+  tab.pointer_down()
+  tab.point_at(css(".map"), name.x + name.width / 2.0, name.y + name.height / 2.0)
+  expect tab.texts(css(".town-card h2")) == ["Hollin"]
+}
+
 // The point on one of Averne's rings that faces Juniper.
 fn toward_juniper(ring: Int) -> Vec2 {
   heading = (center_of(:juniper) - center_of(:averne)).normalize_or_zero()

@@ -9,6 +9,12 @@ import ../scene/lens { center_of, distance_to_segment }
 import ./clock
 import ./editor
 
+// How close the pointer has to come to a town, in kilometers. A stroke has to come closer than a
+// click does, so that an express can be drawn past one.
+const click_reach: F32 = 7    // From its center, however small its station is.
+const ring_margin: F32 = 0.5  // Beyond its outermost ring, if that's further.
+const stroke_reach: F32 = 4   // From its center.
+
 pub var hovered: Town? = none
 pub var pinned: Town? = none
 
@@ -27,20 +33,19 @@ fn minutes_from(planner: Planner, from: Town, time: Int) -> List<Int?> {
 }
 
 // A spot picks the station that it's in, or the one with the nearer center if it's in two. Outside
-// them all it picks the nearest ring, if it's just off that or within 7 kilometers of the center.
+// them all it picks the nearest ring, if that town is within reach.
 pub fn town_near(at: Vec2) -> Town? {
   (town, _, _) = try Town.all
     .map(town => (town, (center_of(town) - at).length(), station_radius(editor.lines, town)))
-    .filter(((_, distance, radius)) => distance < max(7, radius + 0.5))
+    .filter(((_, distance, radius)) => distance < max(click_reach, radius + ring_margin))
     .min_by(((_, distance, radius)) => (max(distance - radius, 0), distance))
   town
 }
 
-// The towns that a stroke goes through, in order. It has to come closer than a click does, so that
-// an express can be drawn past one.
+// The towns that a stroke goes through, in order.
 pub fn towns_along(from: Vec2, to: Vec2) -> List<Town> {
   Town.all
-    .filter(town => distance_to_segment(center_of(town), from, to) < 4)
+    .filter(town => distance_to_segment(center_of(town), from, to) < stroke_reach)
     .sorted_by(town => center_of(town).dot(to - from))
 }
 
