@@ -1,7 +1,7 @@
 @import "stet/look";
 @palette { color: #ffc93c; gray: cool }
 
-:root { --font-size: 14px; --night: #0c121c; --ink: #e9edf5; --dim: #97a3b8; --rule: #243044; --panel-width: 340px; }
+:root { --font-size: 14px; --night: #0c121c; --ink: #e9edf5; --dim: #97a3b8; --rule: #243044; --panel-width: 340px; --overlay-width: 272px; }
 html, body { height: 100%; overflow: hidden; background: var(--night); }
 main { position: fixed; inset: 0; display: grid; grid-template: minmax(0, 1fr) / minmax(0, 1fr) var(--panel-width); color: var(--ink); font-variant-numeric: tabular-nums; }
 
@@ -32,16 +32,28 @@ main { position: fixed; inset: 0; display: grid; grid-template: minmax(0, 1fr) /
 .sketch line { stroke: currentColor; stroke-width: 4; stroke-linecap: round; }
 .sketch .next { stroke-dasharray: 1 9; }
 .overlay {
-  position: fixed; left: 12px; bottom: 12px; display: grid; gap: 6px; width: min(272px, 100% - 24px); padding: 10px 12px;
+  position: fixed; left: 12px; bottom: 12px; display: grid; gap: 6px; width: min(var(--overlay-width), 100% - 24px); padding: 10px 12px;
   font-size: 12px; background: #0c121ce6; border: 1px solid var(--rule); border-radius: 10px;
 }
-.town-card { pointer-events: none; }
+
+/* The town's card. town_card.stet chooses its layout, by the size of the window. */
 .town-card ul { display: grid; gap: 4px; margin: 0; padding: 0; }
 .town-card li { display: flex; justify-content: space-between; margin: 0; line-height: 1.3; }
 .town-card strong { flex: none; }
 .town-card small { display: block; font-size: 11px; color: var(--dim); }
 .legend { display: grid; grid-auto-flow: column; grid-auto-columns: 1fr; text-align: right; }
 .legend span { border-top: 4px solid; }
+.town-card.tight { gap: 3px; padding: 7px 8px; font-size: 11px; }
+.town-card.tight h2 { font-size: 14px; line-height: 18px; }
+.town-card.tight p { font-size: 11px; line-height: 14px; }
+.town-card.tight ul { gap: 2px; }
+.town-card.tight :is(li, .legend) { line-height: 13px; }
+.town-card.in-corner { pointer-events: none; }
+/* Galemouth is a third of the way across the map. This allows for the panel, and for half its name. */
+.town-card.in-corner.tight { width: min(var(--overlay-width), 33vw - 202px); }
+.town-card.in-panel { position: static; width: auto; background: var(--night); }
+/* The hint that shows while no town is pointed at has no heading, and needn't stay in sight. */
+.town-card.at-foot:has(h2) { position: sticky; bottom: -10px; z-index: 5; }
 
 /* The panel. At 1280 by 720, it has room for Red's nine stops or its nine half-hourly trains. */
 .panel { display: flex; flex-direction: column; gap: 7px; padding: 10px 14px; overflow-y: auto; scrollbar-width: thin; background: var(--night); border-left: 1px solid var(--rule); }
@@ -103,34 +115,12 @@ dd { margin: 0; font-weight: 700; }
 .rays:has(.over-fleet) line:not(.over-fleet, .best) { opacity: 0.85; }
 .return-hand { stroke: var(--ink); stroke-width: 1.5; stroke-dasharray: 3 3; }
 
+/* A wider panel, in which more fits on each line. */
 @media (min-width: 1200px) {
   :root { --panel-width: 392px; }
   .panel button.small { min-height: 26px; padding-block: 0; }
   .panel > .tools { flex-wrap: nowrap; }
-}
-
-/* The card has the corner that's left of Galemouth's name and under Quill's minutes, which is about
-   a third of the map each way. town_card.tests tries each side of the sizes below. */
-@media (min-width: 1151px) and (min-height: 561px) and ((max-width: 1439px) or (max-height: 799px)) {
-  .town-card { width: min(272px, 33vw - 202px); gap: 3px; padding: 7px 8px; font-size: 11px; }
-  .town-card h2 { font-size: 14px; line-height: 18px; }
-  .town-card p { font-size: 11px; line-height: 14px; }
-  .town-card ul { gap: 2px; }
-  .town-card :is(li, .legend) { line-height: 13px; }
-}
-
-/* Where that corner is too small, the card is in the panel. */
-@media (max-width: 1279px) or (max-height: 639px) or ((max-width: 1359px) and (max-height: 699px)) {
-  .town-card { position: static; width: auto; background: var(--night); pointer-events: auto; }
-
-  /* A town's card stays in sight at the foot, unless the window is so small that it'd be in the way. */
-  @media (min-width: 1151px) and (min-height: 561px) {
-    .town-card:has(h2) { position: sticky; bottom: -10px; z-index: 5; }
-  }
-
-  @media (min-width: 1200px) and (min-height: 561px) {
-    .town-card small { display: inline-block; margin-left: 4px; }
-  }
+  .town-card.at-foot small { display: inline-block; margin-left: 4px; }
 }
 
 @media (max-width: 720px) and (orientation: portrait) {

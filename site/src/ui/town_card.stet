@@ -1,4 +1,5 @@
 // A card for the town that's pointed at: its worst changes, or the way from it to another town.
+import viewport as window
 import ../rules/network { Livery }
 import ../rules/region { Town }
 import ../rules/survey { Change }
@@ -10,8 +11,28 @@ import ./format { css_color, paint, time_of_day }
 import ./pointing
 import ./score
 
+// The card has the map's bottom left corner if it fits there, left of Galemouth's name and under
+// Quill's minutes. Otherwise it's in the panel. It stays in sight at the panel's foot, unless the
+// window is so small that it'd be in the way.
+table Layout   | class: Literal {
+  corner       | "in-corner"
+  small_corner | "in-corner tight"
+  panel_foot   | "in-panel tight at-foot"
+  panel_end    | "in-panel"
+}
+
+// By the window's size in CSS pixels. A wider window can be lower, since its map has room to spare
+// at the sides.
+table layout_in(width: Int, height: Int) -> Layout {
+  1440.. | 800.. => :corner
+  1360.. | 640.. => :small_corner
+  1280.. | 700.. => :small_corner
+  1151.. | 561.. => :panel_foot
+  _      | _     => :panel_end
+}
+
 pub view TownCard() {
-  <section class="overlay town-card">
+  <section class="overlay town-card {layout_in(window.width, window.height).class}">
     if pointing.origin is some(town) {
       if pointing.hovered is some(goal) and goal != town {
         <Itinerary from={town} to={goal}/>

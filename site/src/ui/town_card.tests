@@ -56,6 +56,33 @@ test "the card leaves Galemouth and Quill to be read, and needs no scrolling its
   }
 }
 
+// The layout that the card is seen to have, from where it is and how tall its heading is.
+fn layout_seen(tab: BrowserTab, window_height: Int) -> Layout {
+  card = tab.bounding_box(css(".town-card"))
+  is_tight = tab.bounding_box(css(".town-card h2")).height == 18.0
+  if overlap(card, canvas_box(tab)) {
+    return if is_tight { :small_corner } else { :corner }
+  }
+
+  is_in_sight = card.y + card.height <= F64(window_height)
+  expect is_in_sight == is_tight
+  if is_in_sight { :panel_foot } else { :panel_end }
+}
+
+test "the card takes each layout from the very size that's given for it" {
+  tab = open_page()
+  tab.focus(name_of(:averne))
+  for (width, height, layout) in [
+    (1440, 800, Layout.corner), (1439, 800, :small_corner), (1440, 799, :small_corner),
+    (1360, 640, :small_corner), (1359, 640, :panel_foot), (1360, 639, :panel_foot),
+    (1280, 700, :small_corner), (1279, 700, :panel_foot), (1280, 699, :panel_foot),
+    (1151, 561, :panel_foot), (1150, 561, :panel_end), (1151, 560, :panel_end),
+  ] {
+    resize(tab, width, height)
+    expect (width, height, layout_seen(tab, height)) == (width, height, layout)
+  }
+}
+
 // The squares around the opening stations' outermost rings.
 fn stations(map: BoundingBox) -> List<BoundingBox> {
   Town.all.map(town => {
@@ -72,11 +99,13 @@ fn covers_a_town(tab: BrowserTab) -> Bool {
   overlap(card, map) and towns.any(box => overlap(box, card))
 }
 
-// Each side of each size at which the layout changes, some whose map just fills them, and others at
-// random.
+// The smallest window for each layout, and the one at which the panel gets wider.
+const thresholds = [(1151, 561), (1200, 561), (1280, 700), (1360, 640), (1440, 800)]
+
+// Each side of each of those, some whose map just fills them, and others at random.
 fn windows() -> List<(Int, Int)> {
-  var sizes: List<(Int, Int)> = [(390, 800), (844, 390), (1151, 561), (1200, 561), (2560, 1440)]
-  for (width, height) in [(1280, 700), (1360, 640), (1440, 800)] {
+  var sizes: List<(Int, Int)> = [(390, 800), (844, 390), (2560, 1440)]
+  for (width, height) in thresholds {
     sizes += [(width, height), (width - 1, height), (width, height - 1), (width, 1200)]
     sizes.push((392 + height * 146 / 98, height))
   }
