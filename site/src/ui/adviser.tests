@@ -12,6 +12,14 @@ fn average_journey(tab: BrowserTab) -> F64 {
   tab.texts(css(".score dd"))[0].cut(' ').0.to_float() else panic("no figure")
 }
 
+test "README.md's example runs as shown" {
+  tab = open_page()
+  expect score(tab) == "90.9 min, 25 of 30 trains" and tab.is_visible("Pink :58")
+  expect tab.texts(css(".line-card h2")) == ["Pink line"]
+  tab.click("Best shift")
+  expect score(tab) == "85.4 min, 25 of 30 trains" and tab.is_visible("Pink :01")
+}
+
 test "the best shift is at the longest ray, and shortens the average journey" {
   tab = open_page()
   wait(1s)
