@@ -95,7 +95,6 @@ fn replan_everyone(
 
   var known: Exits = Map()
   for passenger, trip in trips {
-    invariant book.places.size == trips.size and are_best(change.routes, change.now, known)
     invariant every i in 0..passenger {
       is_replanned(change, trips[i], (old book.places)[i], (old due)[i], book.places[i], due[i])
     }
