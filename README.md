@@ -26,7 +26,7 @@ The proofs cover site/src/rules, and a little of the scene. The controls, saving
 
 **Best shift.** It's proved that a suggestion never increases the total journey time, saves just what it says, and never adds a train that the fleet doesn't have. The minute that it takes and the quicker one that it names follow the rules below, ties included. The score is worked out from the same total, and no shift can lower that by stranding someone. Adding up the lines' trains is only tested, as are the averages, the count of those with no way to go, and the answering of presses in turn.
 
-**The fleet.** It's proved that every departure has a train which has stood for four minutes, and that no way of working a line brings a train back to its first stop sooner. No goal is met with over 30 trains, or with anyone who has no way to go. It's only tested that a depot would have to send out just the number shown, and that each goal is met under its own time.
+**The fleet.** It's proved that every departure has a train which has stood for four minutes, and that however a line's trains were worked, none could be back at its first stop for an earlier departure. No goal is met with over 30 trains, or with anyone who has no way to go. It's only tested that a depot would have to send out just the number shown, and that each goal is met under its own time.
 
 The generated tests try networks up to the largest that you can draw. The page's tests use a GPU that's drawn in software, so the frame rate on a real one hasn't been measured. The gray rays were judged from pictures, and the town card's clearance is only tested with Chromium's fonts.
 
@@ -60,7 +60,7 @@ The generated tests try networks up to the largest that you can draw. The page's
 - Riders on every line plan again from where their train now is. They can get off at any stop that it has yet to reach, even the one where they got on or an earlier one. If it's standing at a stop and leaves after this minute, they can get off there in the next minute.
 - A rider's *own stop* is where their latest plan had them leave the train, even if the clock hasn't moved since they made it. If the train has slid past it, they're set down there in the next minute, unless staying aboard is as quick. They then take the best way, even if it's the train behind. Nobody is set down at any other passed stop.
 - Getting off in these ways takes the usual walk, adds one to Off, and doesn't happen while the clock is paused.
-- If a train is withdrawn, or *put off* so that it has yet to start, its riders are put back at their *last stop*. That's where the train last called. A slide never takes it back to an earlier stop, and only takes it on to one that the train has come to. Once the clock moves on, the next stop that the train stands at counts as a call, even if it slid there.
+- If a train is withdrawn, or *put off* so that it has yet to start, its riders are put back at their *last stop*. That's where the train last called. A slide never moves a rider's last stop back, and only moves it on to one that the train has come to. Once the clock moves on, any stop that the train stands at counts as a call, even if it slid there.
 
 ### Counts
 - The Counts tab shows how many got on and off each of the line's trains that the map draws.
